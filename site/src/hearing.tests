@@ -1,0 +1,90 @@
+import ./pattern { changes_to, from_letters }
+
+const slot_ms = 300
+
+// Just under a quarter of a slot.
+type Wobble = Int where -74 <= it <= 74
+type Delay = Int where -300 <= it <= 5000
+
+fn play(pattern: [Sound?], delay: Int, wobbles: [Wobble] = []) -> List<Tap> {
+  var taps = List<Tap>()
+  for slot, content in pattern {
+    sound = content else continue
+    taps.push(Tap { sound, at: slot * slot_ms + delay + (wobbles.get(slot) else 0) })
+  }
+
+  taps
+}
+
+fn hear_letters(played: Str, expected: Str, delay: Int, usual_delay: Int = 0) -> Hearing {
+  hear(play(from_letters(played), delay), from_letters(expected), slot_ms, usual_delay)
+}
+
+test "a steady delay is not a change, even one of half a slot or of several" {
+  delay = each(-120, 0, 149, 150, 151, 300, 600, 1950)
+  heard = hear_letters("S.C.KKC.", "S.C.KKC.", delay)
+  expect heard.is_exactly(from_letters("S.C.KKC."))
+  expect heard.average_delay() == delay
+}
+
+test "one late sound among punctual ones is a shift" {
+  expect hear_letters(".SC.K...", "S.C.K...", 0).pattern == from_letters(".SC.K...")
+  expect hear_letters("S.C..K..", "S.C.K...", 450).pattern == from_letters("S.C..K..")
+}
+
+test "her usual delay tells which of three even claps she left out" {
+  expect hear_letters("..C.C...", "C.C.C...", 0).pattern == from_letters("..C.C...")
+  late = hear_letters("C.C.....", "C.C.C...", 600, usual_delay: 580)
+  expect late.pattern == from_letters("C.C.....")
+}
+
+test "a second tap in a slot is a stray, so pressing every key catches nothing" {
+  expected = from_letters("S.C.")
+  taps = [
+    Tap { sound: :stamp, at: 0 },
+    Tap { sound: :clap, at: 600 },
+    Tap { sound: :knees, at: 600 },
+  ]
+  heard = hear(taps, expected, slot_ms, 0)
+  expect heard.matches == [some(0), none, some(1), none]
+  expect heard.stray_count() == 1 and not heard.is_exactly(expected)
+}
+
+test "a tap exactly between two slots fills only one" {
+  grid = Grid { slots: 2, slot_ms, delay: 0 }
+  expect match_taps([Tap { sound: :clap, at: 150 }], grid).matches == [none, some(0)]
+}
+
+test "no taps are heard as a bar of rests" {
+  heard = hear([], from_letters("S.C."), slot_ms, 40)
+  expect heard.pattern == from_letters("....") and heard.average_delay() == 40
+}
+
+test "the average delay evens out her wobbles" {
+  expected = from_letters("S.C.K.")
+  expect hear(play(expected, 100, [-30, 0, 60, 0, 0]), expected, slot_ms, 0).average_delay() == 110
+}
+
+test "any one change is heard as itself, through any delay" (
+  slots: [Sound?; 8],
+  delay: Delay,
+  wobbles: [Wobble; 8],
+  pick: u8,
+) {
+  if sound_count(slots) < 2 { return }
+  changes = changes_to(slots)
+  played = changes[pick % changes.size].applied_to(slots)
+  expect hear(play(played, delay, wobbles), slots, slot_ms, delay).is_exactly(played)
+}
+
+type Time = Int where 0 <= it <= 3000
+
+test "delaying any taps at all, however untidy, changes nothing that's heard" (
+  slots: [Sound?; 6],
+  presses: [(Sound, Time); 4],
+  delay: Delay,
+) {
+  early = presses.map(((sound, at)) => Tap { sound, at })
+  late = presses.map(((sound, at)) => Tap { sound, at: at + delay })
+  expect hear(late, slots, slot_ms, delay).matches == hear(early, slots, slot_ms, 0).matches
+}
