@@ -1,0 +1,35 @@
+import ./hearing { Tap, hear }
+import ./pattern { from_letters }
+
+// The neighbor has just shifted the clap from slot 2 to slot 3.
+const latest = from_letters("S..CK.K.")
+const shift = Change.shift(2, 3, :clap)
+
+fn heard(letters: Str, extra: [Tap] = []) -> Hearing {
+  var taps = List<Tap>()
+  for slot, content in from_letters(letters) {
+    if content is some(sound) { taps.push(Tap { sound, at: slot * 300 + 220 }) }
+  }
+
+  hear(taps + extra, latest, 300, 0)
+}
+
+test "a repeat is caught, missed, or right about the change and wrong elsewhere" {
+  expect judge_repeat(heard("S..CK.K."), latest, shift) == :caught
+  expect judge_repeat(heard("S.C.K.K."), latest, shift) == :missed
+  expect judge_repeat(heard("S.CCK.K."), latest, shift) == :missed
+  expect judge_repeat(heard("S..CK.C."), latest, shift) == :slipped
+}
+
+test "an offer has to have exactly one change" {
+  expect judge_offer(heard("S..CK.KC"), latest) == :accepted(:add(7, :clap))
+  expect judge_offer(heard("...CK.K."), latest) == :accepted(:remove(0, :stamp))
+  expect judge_offer(heard("S..CK.K."), latest) == :unchanged
+  expect judge_offer(heard("C..CK.KC"), latest) == :muddled
+}
+
+test "a stray tap spoils a repeat and an offer" {
+  stray = [Tap { sound: :clap, at: 230 }]
+  expect judge_repeat(heard("S..CK.K.", extra: stray), latest, shift) == :slipped
+  expect judge_offer(heard("S..CK.KC", extra: stray), latest) == :muddled
+}
