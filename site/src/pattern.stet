@@ -1,4 +1,5 @@
 // A pattern is one bar of body sounds, and a change is one of the four edits that the game allows.
+import json { Json }
 
 pub table Sound | label: Str | noun: Str {
   clap          | "Clap"     | "clap"
@@ -10,6 +11,7 @@ pub table Sound | label: Str | noun: Str {
 pub type Pattern = List<Sound?>
 
 pub type Kind = add | remove | shift | swap
+pub Kind is Json
 
 pub type Change =
   | add(slot: Int, sound: Sound)

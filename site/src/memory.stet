@@ -1,0 +1,61 @@
+// What the circle remembers of her ear, and how that tilts the changes that she's given.
+import json { Json }
+import ./pattern { Kind }
+
+// Only her latest tries at each kind count, so a kind stops coming back once she has learned it.
+pub const remembered_tries = 6
+
+// Each kind has whether she caught it, oldest first.
+pub data Memory is Json { catches: Map<Kind, List<Bool>> = Map() }
+
+pub fn Memory.recent(self, kind: Kind) -> List<Bool> {
+  claim result.size <= remembered_tries
+
+  tries = @catches.get(kind) else return []
+  tries[max(tries.size - remembered_tries, 0)..]
+}
+
+pub fn Memory.misses(self, kind: Kind) -> Int { @recent(kind).count(was_caught => not was_caught) }
+
+pub fn Memory.record(edit self, kind: Kind, was_caught: Bool) {
+  claim @recent(kind).last() == was_caught
+  claim every other: Kind { other == kind or @recent(other) == old @recent(other) }
+
+  var tries = @recent(kind)
+  if tries.size == remembered_tries { _ = tries.remove(0) }
+  tries.push(was_caught)
+  @catches[kind] = tries
+}
+
+// The slips from which a kind is drawn. Each of `kinds` gets one, and two more for each miss.
+pub fn Memory.hat(self, kinds: [Kind]) -> List<Kind> {
+  claim every kind: Kind { result.has(kind) == kinds.has(kind) }
+
+  // A kind that she misses more has more slips.
+  claim every a in kinds {
+    every b in kinds {
+      if @misses(a) > @misses(b) { result.count(it => it == a) > result.count(it => it == b) }
+    }
+  }
+
+  var slips = List<Kind>()
+  for at, kind in Kind.all {
+    invariant every other: Kind {
+      slips.count(it => it == other)
+        == if Int(other) < at and kinds.has(other) { 1 + 2 * @misses(other) } else { 0 }
+    }
+
+    if not kinds.has(kind) { continue }
+    spec before = slips
+    for added in 0..1 + 2 * @misses(kind) {
+      invariant every other: Kind {
+        slips.count(it => it == other)
+          == before.count(it => it == other) + if other == kind { added } else { 0 }
+      }
+
+      slips.push(kind)
+    }
+  }
+
+  slips
+}
