@@ -1,0 +1,74 @@
+// One turn of the game, and its timing. A turn is a few beats of lead-in, and then usually a bar.
+// Times are in milliseconds on the page's clock, except that taps count from the start of the bar.
+import ./hearing { Hearing, Tap }
+import ./pattern { Sound }
+import ./settings { Bar, Pace }
+import ./verdict { OfferVerdict, RepeatVerdict }
+
+// Two hands that come down together make one sound.
+const bounce_ms = 60
+
+pub type Part =
+  // A child plays the first pattern.
+  | opening
+  // A child plays her change.
+  | change
+  // A child has found the handkerchief, and repeats the pattern before she changes it.
+  | echo
+  // A child plays the pattern again after a pause, so that you can repeat it.
+  | recap
+  | repeat
+  | review(heard: Hearing, verdict: RepeatVerdict)
+  // A child plays the pattern again, so that you can change it.
+  | reminder
+  | offer
+  | answer(heard: Hearing, verdict: OfferVerdict)
+
+pub fn Part.is_played_by_child(self) -> Bool {
+  self is :opening | :change | :echo | :recap | :reminder
+}
+
+pub fn Part.is_played_by_you(self) -> Bool { self is :repeat | :offer }
+
+pub fn Part.lead_beats(self) -> Int {
+  match self {
+    :change | :reminder => 2
+    :opening | :echo | :recap | :repeat | :offer => 4
+    :review(_, _) | :answer(_, _) => 5
+  }
+}
+
+pub data Turn { part: Part, starts_at: Int, pace: Pace, bar: Bar, taps: List<Tap> = [] }
+
+pub fn Turn.beat_ms(self) -> Int { 2 * @pace.slot_ms }
+
+pub fn Turn.bar_ms(self) -> Int { @bar.slots * @pace.slot_ms }
+
+pub fn Turn.bar_starts_at(self) -> Int { @starts_at + @part.lead_beats() * @beat_ms() }
+
+// Every turn ends on a beat, so the pulse never stumbles.
+pub fn Turn.ends_at(self) -> Int {
+  // However late she begins, she has a whole bar in which to finish. Otherwise a long delay would
+  // cut off her last sound, and pass for a change.
+  claim if @part.is_played_by_you() and @taps.first() is some(first) {
+    result >= @bar_starts_at() + first.at + @bar_ms()
+  }
+
+  if @part.is_played_by_child() { return @bar_starts_at() + @bar_ms() }
+  if not @part.is_played_by_you() { return @bar_starts_at() }
+  extra_beats = max((@taps.first()?.at else 0).ceil_div(@beat_ms()), 1)
+  @bar_starts_at() + @bar_ms() + extra_beats * @beat_ms()
+}
+
+// The slot that's sounding. It's negative during the lead-in.
+pub fn Turn.slot_at(self, now: Int) -> Int { (now - @bar_starts_at()).floor_div(@pace.slot_ms) }
+
+// Listening begins a slot early, so she can tap along with the count without spoiling her bar.
+pub fn Turn.tap(edit self, sound: Sound, now: Int) {
+  claim identical(self, Turn { ..old self, taps: @taps })
+
+  at = now - @bar_starts_at()
+  if not @part.is_played_by_you() or at < -@pace.slot_ms or now >= @ends_at() { return }
+  if @taps.any(other => other.sound == sound and (at - other.at).abs() < bounce_ms) { return }
+  @taps.push(Tap { sound, at })
+}

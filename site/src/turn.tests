@@ -1,0 +1,30 @@
+// At this pace a slot is 400 ms, so a beat is 800 ms and the bar is 3,200 ms.
+fn turn_for(part: Part) -> Turn { Turn { part, starts_at: 1000, pace: :stroll, bar: :usual } }
+
+test "a child's turn is two beats of lead-in and a bar" {
+  turn = turn_for(:change)
+  expect turn.bar_starts_at() == 2600 and turn.ends_at() == 5800
+  expect [2599, 2600, 3000].map(now => turn.slot_at(now)) == [-1, 0, 1]
+}
+
+test "her turn has a beat to spare, and more if she begins late" {
+  var turn = turn_for(:repeat)
+  expect turn.bar_starts_at() == 4200 and turn.ends_at() == 8200
+  turn.tap(:clap, 4200 + 1700)
+  expect turn.ends_at() == 9800
+}
+
+test "taps during the count, after the end or in a child's turn are only noise" {
+  var hers = turn_for(:offer), theirs = turn_for(:change)
+  for now in [3400, 3799, 3800, 8200] { hers.tap(:clap, now) }
+  theirs.tap(:clap, 3000)
+  expect hers.taps == [Tap { sound: :clap, at: -400 }] and theirs.taps.is_empty()
+}
+
+test "one sound from both hands is one tap, but two sounds are two" {
+  var turn = turn_for(:repeat)
+  turn.tap(:clap, 4200)
+  turn.tap(:clap, 4230)
+  turn.tap(:stamp, 4240)
+  expect turn.taps == [Tap { sound: :clap, at: 0 }, Tap { sound: :stamp, at: 40 }]
+}
