@@ -1,0 +1,180 @@
+// The order of play. In each round the children change the pattern until the handkerchief falls
+// behind you. Then you repeat it, and offer a change of your own.
+import random { Rng }
+import ./chain { Chain }
+import ./hearing { Hearing, hear, is_played_with_delay }
+import ./memory { Memory }
+import ./neighbors { choose_change, choose_opening }
+import ./pattern { Kind, Sound, are_one_edit_apart }
+import ./players { Player, next_child }
+import ./settings { Settings }
+import ./turn { Part, Turn }
+import ./verdict { RepeatVerdict, judge_offer, judge_repeat }
+
+pub const round_count = 6
+
+// The game is `waiting` when she has let her bar go by in silence, which isn't held against her.
+pub type Status = playing | paused | waiting | over
+
+// How she did with the change that the chain has at `link`.
+pub data Round { link: Int, kind: Kind, verdict: RepeatVerdict }
+
+pub type Game {
+  pub readonly chain: Chain,
+  pub readonly turn: Turn,
+  pub readonly status: Status = :playing,
+  pub readonly rounds: List<Round> = [],
+  // The child who's playing, or who played last.
+  pub readonly child: Player = :mina,
+  // How late she was when she last played a pattern that we could be sure of.
+  pub readonly delay: Int? = none,
+  pub readonly is_second_offer: Bool = false,
+  // How many more children will play before the handkerchief falls behind her.
+  changes_left: Int = 1,
+  rng: Rng,
+}
+
+pub fn Game.new(settings: Settings, seed: Int, now: Int) -> Game {
+  var rng = random.new(seed)
+  chain = Chain(choose_opening(settings.bar.slots, edit rng))
+  turn = Turn { part: :opening, starts_at: now, pace: settings.pace, bar: settings.bar }
+  Game { chain, turn, rng }
+}
+
+pub fn Game.tap(edit self, sound: Sound, now: Int) {
+  claim identical(@chain, old @chain)
+
+  if @status == :playing { @turn.tap(sound, now) }
+}
+
+pub fn Game.pause(edit self) {
+  claim identical(@chain, old @chain)
+
+  if @status == :playing { @status = :paused }
+}
+
+// The turn starts over. If it was hers, a child first plays the pattern again.
+pub fn Game.resume(edit self, now: Int) {
+  claim identical(@chain, old @chain)
+
+  if @status is not (:paused | :waiting) { return }
+  @status = :playing
+  part: Part = match @turn.part {
+    :repeat => :recap
+    :offer => :reminder
+    else => @turn.part
+  }
+
+  @turn = Turn { ..@turn, part, starts_at: now, taps: [] }
+}
+
+// Ends the turn, and begins the next. If that settles a round, it's returned, to be remembered.
+pub fn Game.finish_turn(edit self, memory: Memory) -> Round? {
+  require @status == :playing
+  spec latest = old @chain.latest()
+  spec turn = old @turn
+
+  // A child's new pattern is one edit from the last, and so is one that's accepted from her.
+  // Nothing else alters the pattern.
+  claim if @status == :playing and @turn.part is (:change | :answer(_, :accepted(_))) {
+    are_one_edit_apart(latest, @chain.latest())
+  } else {
+    @chain.latest() == latest
+  }
+
+  // If she plays the pattern with a steady delay, her repeat is caught and her offer has no change.
+  claim every delay: Int {
+    if not turn.taps.is_empty()
+        and is_played_with_delay(turn.taps, latest, turn.pace.slot_ms, delay) {
+      (if turn.part == :repeat { @turn.part is :review(_, :caught) })
+        and (if turn.part == :offer { @turn.part is :answer(_, :unchanged) })
+    }
+  }
+
+  if @turn.part.is_played_by_you() and @turn.taps.is_empty() {
+    @status = :waiting
+    return none
+  }
+
+  match @turn.part {
+    :opening | :change => @go_round(memory)
+    :echo => @make_change(memory)
+    :recap => @begin(:repeat)
+    :repeat => return @review_repeat()
+    :review(_, verdict) => @begin(if verdict == :caught { :offer } else { :reminder })
+    :reminder => @begin(:offer)
+    :offer => @answer_offer()
+    :answer(_, verdict) => @follow_answer(verdict is :accepted(_), memory)
+  }
+
+  none
+}
+
+fn Game.begin(edit self, take part: Part) {
+  @turn = Turn { ..@turn, part, starts_at: @turn.ends_at(), taps: [] }
+}
+
+fn Game.go_round(edit self, memory: Memory) {
+  if @changes_left == 0 { return @begin(:repeat) }
+  @child = next_child(@child)
+
+  // Once she has seen how it goes, the handkerchief sometimes falls behind someone else.
+  if not @rounds.is_empty() and @rng.below(5) == 0 { return @begin(:echo) }
+  @make_change(memory)
+}
+
+// Only the change that she'll have to catch leans toward her weak kinds. If they all did, a run of
+// removals could strip the bar, and leave nothing to remove when it counted.
+fn Game.make_change(edit self, memory: Memory) {
+  @changes_left -= 1
+  leaning = if @changes_left == 0 { memory } else { Memory {} }
+  change = choose_change(@chain, leaning, edit @rng)
+  @chain.pass_on(@child, change)
+  @begin(:change)
+}
+
+fn Game.listen(edit self) -> Hearing {
+  latest = @chain.latest()
+  heard = hear(@turn.taps, latest, @turn.pace.slot_ms, @delay else 0)
+  if heard.is_exactly(latest) { @delay = heard.average_delay() }
+  heard
+}
+
+fn Game.review_repeat(edit self) -> Round {
+  link = @chain.links.size - 1
+  change = @chain.links[link].change
+  heard = @listen()
+  verdict = judge_repeat(heard, @chain.latest(), change)
+  round = Round { link, kind: change.kind(), verdict }
+  @rounds.push(round)
+  @is_second_offer = false
+  @begin(:review(heard, verdict))
+  round
+}
+
+fn Game.answer_offer(edit self) {
+  heard = @listen()
+  verdict = judge_offer(heard, @chain.latest())
+  if verdict is :accepted(change) { @chain.pass_on(:you, change) }
+  @begin(:answer(heard, verdict))
+}
+
+fn Game.follow_answer(edit self, was_accepted: Bool, memory: Memory) {
+  if not was_accepted and not @is_second_offer {
+    @is_second_offer = true
+    return @begin(:reminder)
+  }
+
+  if @rounds.size >= round_count {
+    @status = :over
+    return
+  }
+
+  // The runs get longer as the game goes on, and she never knows which child is the last.
+  @changes_left = 1 + @rng.below(min(@rounds.size + 1, 4))
+  @go_round(memory)
+}
+
+pub fn Game.catches(self) -> Int { @rounds.count(round => round.verdict == :caught) }
+
+pub fn Game.changes_of_yours(self) -> Int { @chain.links.count(link => link.author == :you) }

@@ -1,0 +1,139 @@
+import ./hearing { Tap }
+import ./pattern { Pattern, change_between, changes_to, sound_count }
+import ./settings { Bar, Pace }
+
+fn play(edit game: Game, pattern: [Sound?], delay: Int = 0) {
+  for slot, content in pattern {
+    sound = content else continue
+    game.tap(sound, game.turn.bar_starts_at() + slot * game.turn.pace.slot_ms + delay)
+  }
+}
+
+fn skip_to_her_turn(edit game: Game) {
+  while game.status == :playing and not game.turn.part.is_played_by_you() {
+    _ = game.finish_turn(Memory {})
+  }
+}
+
+fn at_first_repeat(seed: Int, settings: Settings = Settings {}) -> Game {
+  var game = Game(settings, seed, 0)
+  skip_to_her_turn(edit game)
+  game
+}
+
+fn answer(edit game: Game, pattern: [Sound?], delay: Int = 0) {
+  play(edit game, pattern, delay: delay)
+  _ = game.finish_turn(Memory {})
+}
+
+fn varied(pattern: [Sound?], pick: Int) -> Pattern {
+  changes = changes_to(pattern)
+  changes[pick % changes.size].applied_to(pattern)
+}
+
+test "a player who's always late by the same amount catches and changes all six" (seed: u8) {
+  delay = each(0, 160, 700)
+  var game = at_first_repeat(seed, settings: Settings { bar: each(Bar.short, Bar.long) })
+  while game.status == :playing {
+    answer(edit game, game.chain.latest(), delay: delay)
+    skip_to_her_turn(edit game)
+    hers = varied(game.chain.latest(), Int(seed) * 7 + game.rounds.size)
+    answer(edit game, hers, delay: delay)
+    expect game.chain.latest() == hers
+    skip_to_her_turn(edit game)
+  }
+
+  expect game.status == :over and game.delay == delay
+  expect game.catches() == 6 and game.changes_of_yours() == 6
+}
+
+test "a delay of most of a bar doesn't cut off her last sound" {
+  var game = at_first_repeat(3)
+  answer(edit game, game.chain.latest(), delay: 2000)
+  expect game.turn.part is :review(_, :caught)
+}
+
+test "playing the version before is a miss, and the child then plays hers again" (seed: u8) {
+  var game = at_first_repeat(seed)
+  play(edit game, game.chain.opening)
+  kind = game.chain.links[0].change.kind()
+  expect game.finish_turn(Memory {}) == Round { link: 0, kind, verdict: :missed }
+  _ = game.finish_turn(Memory {})
+  expect game.turn.part == :reminder and game.child == :theo
+}
+
+test "an offer with no change gets one more try, and then the pattern goes on as it was" {
+  var game = at_first_repeat(1)
+  latest = game.chain.latest()
+  answer(edit game, latest)
+  for _ in 0..2 {
+    skip_to_her_turn(edit game)
+    expect game.turn.part == :offer
+    answer(edit game, latest, delay: 300)
+    expect game.turn.part is :answer(_, :unchanged)
+  }
+
+  skip_to_her_turn(edit game)
+  expect game.turn.part == :repeat and game.chain.before(1) == latest
+  expect game.changes_of_yours() == 0
+}
+
+test "a silent bar makes the circle wait, and costs her nothing" {
+  var game = at_first_repeat(1)
+  expect game.finish_turn(Memory {}) is none
+  expect game.status == :waiting and game.rounds.is_empty()
+
+  game.resume(90_000)
+  expect game.turn.part == :recap and game.turn.starts_at == 90_000
+  _ = game.finish_turn(Memory {})
+  expect game.turn.part == :repeat and game.chain.links.size == 1
+}
+
+test "a pause drops a half-played bar, and hears no taps" {
+  var game = at_first_repeat(1)
+  game.tap(:clap, game.turn.bar_starts_at())
+  game.pause()
+  game.tap(:stamp, game.turn.bar_starts_at() + 320)
+  expect game.turn.taps.size == 1
+  game.resume(50_000)
+  expect game.turn.taps.is_empty()
+}
+
+// Plays twenty games, and counts the rounds that tested `kind`.
+fn rounds_of(kind: Kind, memory: Memory) -> Int {
+  var count = 0
+  for seed in 0..20 {
+    var game = Game(Settings {}, seed, 0)
+    while game.status == :playing {
+      play(edit game, game.chain.latest())
+      _ = game.finish_turn(memory)
+    }
+
+    count += game.rounds.count(round => round.kind == kind)
+  }
+
+  count
+}
+
+test "over whole games, the kind that she misses is tested at least twice as often" {
+  kind = each(Kind.add, Kind.remove, Kind.shift, Kind.swap)
+  var memory = Memory {}
+  for _ in 0..4 { memory.record(kind, false) }
+  expect rounds_of(kind, memory) >= 2 * rounds_of(kind, Memory {})
+}
+
+test "a child who finds the handkerchief repeats the pattern, and then changes it herself" {
+  var finds = 0
+  for seed in 0..10 {
+    var game = Game(Settings {}, seed, 0)
+    while game.status == :playing {
+      (part, finder, links) = (game.turn.part, game.child, game.chain.links.size)
+      answer(edit game, game.chain.latest())
+      if part != :echo { continue }
+      finds += 1
+      expect game.chain.links.size == links + 1 and game.chain.links[links].author == finder
+    }
+  }
+
+  expect finds >= 10
+}
