@@ -1,0 +1,49 @@
+import ./memory { Memory }
+import ./pattern { from_letters }
+import ./settings { Settings }
+
+fn after_turns(count: Int) -> Game {
+  var game = Game(Settings {}, 1, 0)
+  for _ in 0..count { _ = game.finish_turn(Memory {}) }
+  game
+}
+
+fn sounds(board: Board) -> List<Sound?> { board.cells.map(cell => cell.sound) }
+
+test "a child's change appears only as she plays it" {
+  game = after_turns(1)
+  before = board_for(game, :always, game.turn.bar_starts_at() - 1)
+  after = board_for(game, :always, game.turn.ends_at() - 1)
+  expect sounds(before) == game.chain.opening and before.current_slot is none
+  expect sounds(after) == game.chain.latest() and after.current_slot == 7
+}
+
+test "each chalk setting covers what it says" {
+  covered_in =
+    [1, 2].map(turns => Chalk.all.map(chalk => board_for(after_turns(turns), chalk, 0).is_covered))
+  expect covered_in[0] == [false, false, true]
+  expect covered_in[1] == [false, true, true]
+}
+
+test "a shift is pointed out at both ends, with a ghost where the sound was" {
+  expect compare(from_letters("SC."), from_letters("S.C")) == [
+    Cell { sound: :stamp },
+    Cell { is_changed: true, was: :clap },
+    Cell { sound: :clap, is_changed: true },
+  ]
+}
+
+test "once judged, her marks line up without her delay, and a stray one is wrong" {
+  var game = after_turns(2)
+  var slots = List<F64>()
+  for slot, content in game.chain.latest() {
+    game.tap(content else continue, game.turn.bar_starts_at() + slot * 320 + 200)
+    slots.push(F64(slot))
+  }
+
+  game.tap(:clap, game.turn.bar_starts_at() + 9 * 320 + 200)
+  _ = game.finish_turn(Memory {})
+  marks = board_for(game, :by_ear, 0).marks
+  expect marks.filter(mark => not mark.is_wrong).map(mark => mark.position) == slots
+  expect marks.last() == Mark { sound: :clap, position: 9.0, is_wrong: true }
+}

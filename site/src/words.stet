@@ -1,0 +1,81 @@
+// What the page says about each moment of a game.
+import ./game { Game }
+import ./pattern { Change, Sound }
+import ./verdict { OfferVerdict, RepeatVerdict }
+
+pub type Tone = plain | alert | good | bad
+
+pub data Caption { headline: Text, detail: Text, tone: Tone = :plain }
+
+// A bar is counted "1 & 2 &".
+pub fn count_of(slot: Int) -> Text {
+  if slot % 2 == 0 { "{slot / 2 + 1}" } else { "&" }
+}
+
+pub fn place_of(slot: Int) -> Text {
+  beat = slot / 2 + 1
+  if slot % 2 == 0 { "beat {beat}" } else { "the & after {beat}" }
+}
+
+pub fn describe(change: Change) -> Text {
+  match change {
+    :add(slot, sound) => "added a {sound.noun} on {place_of(slot)}"
+    :remove(slot, sound) => "removed the {sound.noun} on {place_of(slot)}"
+    :shift(from, to, sound) => "shifted the {sound.noun} from {place_of(from)} to {place_of(to)}"
+    :swap(slot, was, sound) => "swapped the {was.noun} on {place_of(slot)} for a {sound.noun}"
+  }
+}
+
+pub fn spell(pattern: [Sound?]) -> Text { pattern.map(slot => slot?.noun else "rest").join(", ") }
+
+fn say(headline: Str, detail: Str, tone: Tone = :plain) -> Caption {
+  Caption { headline, detail, tone }
+}
+
+pub fn caption_for(game: Game) -> Caption {
+  child = game.child.title
+  match game.turn.part {
+    :opening => say("{child} starts the pattern", "Listen. You can play along if it helps.")
+    :change => say("{child} changes one thing", "Keep the newest version in your head.")
+    :echo => say(
+      "{child} has the handkerchief",
+      "Not you this time. {child} repeats it, and then changes it.",
+    )
+    :recap => say("{child} plays it again", "Then it's your turn to repeat it.")
+    :repeat => say(
+      "The handkerchief is behind you!",
+      "After the count, repeat what {child} played.",
+      tone: :alert,
+    )
+    :review(_, verdict) => review_caption(verdict, latest_change(game))
+    :reminder => say("{child} plays it again", "Then it's your turn to change it.")
+    :offer => say(
+      "Now change one thing",
+      "Play the whole bar. Add, remove, shift or swap one sound.",
+      tone: :alert,
+    )
+    :answer(_, verdict) => answer_caption(verdict, game.is_second_offer)
+  }
+}
+
+fn latest_change(game: Game) -> Text {
+  link = game.chain.links.last() else return ""
+  "{link.author.title} {describe(link.change)}."
+}
+
+fn review_caption(verdict: RepeatVerdict, change: Str) -> Caption {
+  match verdict {
+    :caught => say("You caught it!", change, tone: :good)
+    :slipped => say("The change was right, but something else slipped", change, tone: :bad)
+    :missed => say("That one got past you", change, tone: :bad)
+  }
+}
+
+fn answer_caption(verdict: OfferVerdict, is_second_offer: Bool) -> Caption {
+  next = if is_second_offer { "The pattern stays as it was." } else { "Have one more try." }
+  match verdict {
+    :accepted(change) => say("The circle takes your change", "You {describe(change)}.", tone: :good)
+    :unchanged => say("That was the same pattern", next, tone: :bad)
+    :muddled => say("That was more than one change", next, tone: :bad)
+  }
+}
