@@ -1,4 +1,3 @@
-import ./hearing { Tap }
 import ./pattern { Pattern, change_between, changes_to, sound_count }
 import ./settings { Bar, Pace }
 

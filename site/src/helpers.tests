@@ -1,0 +1,60 @@
+// A player for the page tests. She knows only what the page shows her, and counts her own time.
+import test_tabs { BrowserTab, becomes_true, css, open_tab, wait }
+
+// At the usual pace.
+pub const slot = 320ms
+pub const beat = 640ms
+
+pub const your_repeat = "The handkerchief is behind you!"
+pub const your_offer = "Now change one thing"
+
+pub fn join() -> BrowserTab {
+  tab = open_tab("/")
+  tab.set_frame_rate(20)
+  tab.click("Join the circle")
+  tab
+}
+
+pub fn headline(tab: BrowserTab) -> Text { tab.texts(css(".caption h2")).join("") }
+
+pub fn detail(tab: BrowserTab) -> Text { tab.texts(css(".caption p")).join("") }
+
+pub fn wait_for(tab: BrowserTab, words: Str) {
+  expect becomes_true(60s, () => headline(tab) == words)
+}
+
+// Each slot's sound, by name.
+pub fn read_chalk(tab: BrowserTab) -> List<Text> { tab.texts(css(".board .square .sr-only")) }
+
+// Watches until the handkerchief falls, and returns the last pattern that was chalked.
+pub fn watch(tab: BrowserTab) -> List<Text> {
+  var seen = List<Text>()
+  expect becomes_true(60s, () => {
+    if headline(tab) == your_repeat { return true }
+    seen = read_chalk(tab)
+    false
+  })
+
+  seen
+}
+
+// Call this as her turn begins. It waits out the count, and plays the bar on the keys.
+pub fn play(tab: BrowserTab, pattern: [Text], delay: Duration = 0ms) {
+  wait(beat * 4 + delay)
+  for sound in pattern {
+    match sound {
+      "clap" => tab.press("j")
+      "knee slap" => tab.press("k")
+      "stamp" => tab.press("l")
+      else => {}
+    }
+
+    wait(slot)
+  }
+}
+
+pub fn with_sound(pattern: [Text], at: Int, sound: Str) -> List<Text> {
+  var changed: List<Text> = pattern
+  changed[at] = sound
+  changed
+}

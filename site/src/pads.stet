@@ -1,0 +1,47 @@
+// The instrument: three pads, and the keys that play them.
+import widgets/shortcuts { Command, KeyCaps }
+import ./glyph { Glyph }
+import ./pattern { Sound }
+import ./session
+
+pub type Action = play(Sound) | pause
+
+// Each sound is under the same finger of either hand.
+table keys_for(sound: Sound) -> List<shortcuts.Keys> {
+  :clap  => ["j", "f"]
+  :knees => ["k", "d"]
+  :stamp => ["l", "s"]
+}
+
+pub fn commands() -> List<Command<Action>> {
+  sounds = Sound.all.flat_map(sound => keys_for(sound)
+    .map(keys => Command { id: Action.play(sound), label: sound.label, keys }))
+  sounds + [Command { id: Action.pause, label: "Pause or carry on", keys: "p" }]
+}
+
+pub view Pads() {
+  <div class="pads" role="group" aria-label="Your sounds">
+    for sound in Sound.all {
+      <button
+        type="button"
+        class="plain pad {sound.name}"
+        class.struck={session.your_sound == sound}
+        aria-label={sound.label}
+        on.pointerdown={if event.button == 0 { session.tap(sound, event.time_stamp) }}
+        // A pointer has sounded already, on its way down. A click with no count is from a key.
+        on.click={
+          if event.click_count == 0 and not event.touch { session.tap(sound, event.time_stamp) }
+        }
+      >
+        <Glyph sound={sound}/>
+        <strong>{sound.label}</strong>
+        <span class="keys">
+          for index, keys in keys_for(sound) key index {
+            if index > 0 { "or" }
+            <KeyCaps keys={keys}/>
+          }
+        </span>
+      </button>
+    }
+  </div>
+}
