@@ -3,7 +3,10 @@ import ./board { board_for }
 import ./chalk { ChalkBoard }
 import ./pads { Pads }
 import ./session
+import ./speaker { Speaker, WebSpeaker }
 import ./words { caption_for }
+
+with Speaker = WebSpeaker {}
 
 var listener = shortcuts.Listener()
 

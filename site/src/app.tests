@@ -1,10 +1,10 @@
 import test_tabs { css, wait }
 import ./helpers {
-  beat, detail, headline, join, play, read_chalk, slot, wait_for, watch, with_sound, your_offer,
-  your_repeat,
+  FakeSpeaker, beat, detail, headline, join, play, read_chalk, slot, wait_for, watch, with_sound,
+  your_offer, your_repeat,
 }
 
-with test_tabs
+with test_tabs, Speaker = FakeSpeaker {}
 
 test "she catches a change and offers her own, and a steady delay counts as neither" {
   delay = each(0ms, 160ms, 900ms)

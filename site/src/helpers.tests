@@ -1,5 +1,15 @@
 // A player for the page tests. She knows only what the page shows her, and counts her own time.
 import test_tabs { BrowserTab, becomes_true, css, open_tab, wait }
+import ./cues { Cue }
+import ./speaker { Speaker }
+
+pub data FakeSpeaker {}
+
+pub FakeSpeaker is Speaker {
+  fn wake(self) {}
+  fn play(self, _cue: Cue) {}
+  fn play_now(self, _cue: Cue) {}
+}
 
 // At the usual pace.
 pub const slot = 320ms

@@ -1,0 +1,77 @@
+// What's heard, and when: the pulse, the children's patterns, and the bells between them.
+import ./game { Game }
+import ./pattern { Sound }
+import ./players { Player }
+import ./synth { Voice }
+import ./turn { Part }
+
+// `pitch` is in semitones from the voice's own, and `pan` runs from -1 on the left to 1.
+pub data Cue { at: Int, voice: Voice, volume: F64, pitch: F64 = 0.0, pan: F64 = 0.0 }
+
+// Each child is heard from where she stands, and has her own note of the playground scale.
+table place(player: Player) -> (F64, Int) {
+  :you  => (0.0, 0)
+  :mina => (-0.7, 0)
+  :theo => (-0.5, 2)
+  :ada  => (0.0, 4)
+  :kofi => (0.5, 7)
+  :yuki => (0.7, 9)
+}
+
+table voice_of(sound: Sound) -> Voice {
+  :clap  => :clap
+  :knees => :knees
+  :stamp => :stamp
+}
+
+pub fn body_sound(sound: Sound, player: Player, at: Int) -> Cue {
+  (pan, note) = place(player)
+  Cue { at, voice: voice_of(sound), volume: 0.8, pitch: F64(note) / 6.0, pan }
+}
+
+// The cues for one playing of a pattern.
+pub fn pattern_cues(pattern: [Sound?], player: Player, starts_at: Int, slot_ms: Int) -> List<Cue> {
+  var cues = List<Cue>()
+  for slot, content in pattern {
+    if content is some(sound) {
+      cues.push(body_sound(sound, player, starts_at + slot * slot_ms))
+    }
+  }
+
+  cues
+}
+
+// A tune for the lead-in, as (slot, note). Her count is three even notes that climb to the bar.
+fn tune(part: Part, child_note: Int) -> List<(Int, Int)> {
+  match part {
+    :change | :reminder => [(2, child_note)]
+    :opening | :recap => [(2, 7), (4, 4), (6, child_note)]
+    :echo => [(1, 12), (2, 9), (4, child_note), (6, child_note)]
+    :repeat => [(1, 19), (2, 12), (4, 14), (6, 16)]
+    :offer => [(2, 12), (4, 14), (6, 16)]
+    :review(_, :caught) | :answer(_, :accepted(_)) => [(1, 4), (2, 7), (3, 9), (4, 12)]
+    :review(_, _) | :answer(_, _) => [(1, -3), (2, -5)]
+  }
+}
+
+// A turn's cues come after its start, and up to its end. Its first beat belongs to the turn before,
+// since a sound has to be scheduled a little ahead.
+pub fn cues_for(game: Game) -> List<Cue> {
+  turn = game.turn
+  var cues = List<Cue>()
+  for beat in 1..=(turn.ends_at() - turn.starts_at) / turn.beat_ms() {
+    cues.push(Cue { at: turn.starts_at + beat * turn.beat_ms(), voice: :tick, volume: 0.13 })
+  }
+
+  (pan, child_note) = place(if turn.part.is_played_by_child() { game.child } else { :you })
+  for (slot, note) in tune(turn.part, child_note) {
+    at = turn.starts_at + slot * turn.pace.slot_ms
+    cues.push(Cue { at, voice: :bell, volume: 0.2, pitch: F64(note), pan })
+  }
+
+  if turn.part.is_played_by_child() {
+    cues += pattern_cues(game.chain.latest(), game.child, turn.bar_starts_at(), turn.pace.slot_ms)
+  }
+
+  cues
+}
