@@ -5,6 +5,7 @@ import ./pads { Pads }
 import ./session
 import ./speaker { Speaker, WebSpeaker }
 import ./words { caption_for }
+import ./yard { Yard }
 
 with Speaker = WebSpeaker {}
 
@@ -22,6 +23,7 @@ fn press(event: KeyEvent) {
 view Page() {
   <main on.keydown={press(event)}>
     <h1>"The Clapping Circle"</h1>
+    <Yard game={session.game} now={session.now} your_sound={session.your_sound}/>
     if session.is_paused {
       <button on.click={session.resume(event.time_stamp)}>"Carry on"</button>
     } else if session.is_playing and session.game is some(game) {

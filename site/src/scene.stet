@@ -1,0 +1,83 @@
+// Where everyone in the yard is, and what they're doing. The yard is 960 units by 660.
+import math { tau }
+import ./game { Game }
+import ./pattern { Sound }
+import ./players { Player }
+
+pub data Point { x: F64, y: F64 }
+
+pub table spot(player: Player) -> Point {
+  :you  => Point { x: 480.0, y: 604.0 }
+  :mina => Point { x: 128.0, y: 492.0 }
+  :theo => Point { x: 236.0, y: 308.0 }
+  :ada  => Point { x: 480.0, y: 268.0 }
+  :kofi => Point { x: 724.0, y: 308.0 }
+  :yuki => Point { x: 832.0, y: 492.0 }
+}
+
+// `lift` is the raised foot that comes before a stamp.
+pub type Pose = rest | ready | lift | cheer | making(Sound)
+
+// The player who has the pattern.
+pub fn in_turn(game: Game) -> Player {
+  if game.turn.part.is_played_by_child() { game.child } else { :you }
+}
+
+pub fn pose_of(player: Player, game: Game, now: Int) -> Pose {
+  if game.status == :over { return :cheer }
+  if game.status != :playing { return :rest }
+  turn = game.turn
+  if turn.part is :review(_, :caught) | :answer(_, :accepted(_)) {
+    return if player != :you and now - turn.starts_at < 3 * turn.beat_ms() { :cheer } else { :rest }
+  }
+
+  if player != in_turn(game) { return :rest }
+  if player == :you {
+    return if turn.part.is_played_by_you() { :ready } else { :rest }
+  }
+
+  // She holds each sound for the first part of its slot, and spends the rest preparing the next.
+  pattern = game.chain.latest()
+  slot = turn.slot_at(now)
+  is_early_in_slot = slot == turn.slot_at(now + turn.pace.slot_ms * 2 / 5)
+  if is_early_in_slot and pattern.get(slot) is some(some(sound)) { return :making(sound) }
+  if pattern.get(slot + 1) is some(some(:stamp)) { :lift } else { :ready }
+}
+
+const lap_ms = 11_000
+const toss_ms = 550
+
+pub data Fox { at: Point, faces_left: Bool, is_behind_ring: Bool }
+
+// The fox trots round the outside of the ring, and gives no hint of where he'll stop.
+pub fn fox_at(now: Int) -> Fox {
+  angle = tau * (0.14 + F64(now.floor_mod(lap_ms)) / F64(lap_ms))
+  at = Point { x: 480.0 + 432.0 * angle.cos(), y: 434.0 + 208.0 * angle.sin() }
+  Fox { at, faces_left: angle.sin() > 0.0, is_behind_ring: angle.sin() < 0.0 }
+}
+
+// Whom the handkerchief lies behind. It's none while the fox has it.
+pub fn finder(game: Game) -> Player? {
+  if game.status == :over { return none }
+  match game.turn.part {
+    :opening | :change | :recap => none
+    :echo => game.child
+    :repeat | :review(_, _) | :reminder | :offer | :answer(_, _) => :you
+  }
+}
+
+// As it's found, the handkerchief flies from the fox in an arc.
+pub fn handkerchief_at(game: Game, now: Int) -> Point? {
+  player = try finder(game)
+  feet = spot(player)
+  ground = Point { x: feet.x + 52.0, y: feet.y + if player == :you { 22.0 } else { -16.0 } }
+  elapsed = now - game.turn.starts_at
+  if game.turn.part is not (:echo | :repeat) or elapsed >= toss_ms { return ground }
+
+  from = fox_at(game.turn.starts_at).at
+  part = F64(max(elapsed, 0)) / F64(toss_ms)
+  Point {
+    x: from.x + (ground.x - from.x) * part,
+    y: from.y + (ground.y - from.y) * part - 400.0 * part * (1.0 - part),
+  }
+}

@@ -1,0 +1,25 @@
+import ./memory { Memory }
+import ./settings { Settings }
+
+fn after_turns(count: Int) -> Game {
+  var game = Game(Settings {}, 1, 0)
+  for _ in 0..count { _ = game.finish_turn(Memory {}) }
+  game
+}
+
+test "the child in turn acts out the pattern, and the others keep still" {
+  game = after_turns(1)
+  for slot, content in game.chain.latest() {
+    now = game.turn.bar_starts_at() + slot * 320 + 50
+    acted = if pose_of(:theo, game, now) is :making(sound) { some(sound) } else { none }
+    expect acted == content and pose_of(:mina, game, now) == :rest
+  }
+}
+
+test "the handkerchief flies from the fox, and lands behind her before the count begins" {
+  expect handkerchief_at(after_turns(1), 0) is none
+  game = after_turns(2)
+  start = game.turn.starts_at
+  expect handkerchief_at(game, start) == fox_at(start).at
+  expect handkerchief_at(game, start + 640) == Point { x: 532.0, y: 626.0 }
+}
