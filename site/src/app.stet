@@ -1,11 +1,9 @@
+import icons { Icon }
 import widgets/shortcuts
-import ./board { board_for }
-import ./chalk { ChalkBoard }
 import ./pads { Pads }
 import ./session
 import ./speaker { Speaker, WebSpeaker }
-import ./words { caption_for }
-import ./yard { Yard }
+import ./stage { Stage }
 
 with Speaker = WebSpeaker {}
 
@@ -21,19 +19,16 @@ fn press(event: KeyEvent) {
 }
 
 view Page() {
-  <main on.keydown={press(event)}>
-    <h1>"The Clapping Circle"</h1>
-    <Yard game={session.game} now={session.now} your_sound={session.your_sound}/>
-    if session.is_paused {
-      <button on.click={session.resume(event.time_stamp)}>"Carry on"</button>
-    } else if session.is_playing and session.game is some(game) {
-      caption = caption_for(game)
-      <div class="caption"><h2>{caption.headline}</h2><p>{caption.detail}</p></div>
-      <ChalkBoard board={board_for(game, session.settings.chalk, session.now)}/>
-      <button on.click={session.pause()}>"Pause"</button>
-    } else {
-      <button on.click={session.start(event.time_stamp)}>"Join the circle"</button>
-    }
-    <Pads/>
-  </main>
+  <div class="page" on.keydown={press(event)}>
+    <header>
+      <h1>"The Clapping Circle"</h1>
+      if session.is_playing {
+        <button class="ghost" on.click={session.pause()}><Icon name={icons.pause}/>"Pause"</button>
+      }
+    </header>
+    <main>
+      <Stage/>
+      <Pads/>
+    </main>
+  </div>
 }

@@ -86,3 +86,29 @@ test "after a pause in the middle of her bar, she hears the pattern again and st
   play(tab, latest)
   wait_for(tab, "You caught it!")
 }
+
+test "she's counted in, and if she stays silent the circle waits and lets her try again" {
+  tab = join()
+  latest = watch(tab)
+  var counts = List<Text>()
+  wait(slot)
+  for _ in 0..5 {
+    counts.push(tab.texts(css(".countdown")).join(""))
+    wait(beat)
+  }
+
+  expect counts == ["", "3", "2", "1", ""]
+  wait_for(tab, "That bar was yours")
+  tab.click("Carry on")
+  wait_for(tab, your_repeat)
+  play(tab, latest)
+  wait_for(tab, "You caught it!")
+}
+
+test "starting over from a pause begins a new game" {
+  tab = join()
+  _ = watch(tab)
+  tab.press("p")
+  tab.click("Start over")
+  expect headline(tab) == "Mina starts the pattern"
+}

@@ -15,6 +15,8 @@ pub data Board {
   is_covered: Bool = false,
   current_slot: Int? = none,
   marks: List<Mark> = [],
+  // The beats that are left before she begins.
+  countdown: Int? = none,
 }
 
 pub fn board_for(game: Game, chalk: Chalk, now: Int) -> Board {
@@ -34,6 +36,11 @@ pub fn board_for(game: Game, chalk: Chalk, now: Int) -> Board {
     is_covered,
     current_slot: if 0 <= slot < game.turn.bar.slots { slot } else { none },
     marks: marks_for(game),
+    countdown: if game.turn.part.is_played_by_you() and -6 <= slot < 0 {
+      (1 - slot) / 2
+    } else {
+      none
+    },
   }
 }
 

@@ -27,6 +27,7 @@ pub view ChalkBoard(board: Board) {
       }
     </ol>
     <div class="marks" aria-hidden="true">
+      if board.countdown is some(beats) { <span class="countdown" key={beats}>"{beats}"</span> }
       for index, mark in board.marks key index {
         <span
           class="mark"

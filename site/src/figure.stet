@@ -41,7 +41,7 @@ fn limbs_for(pose: Pose) -> Limbs {
 
 // Where a sound's shape bursts out.
 table burst_at(sound: Sound) -> (Int, Int) {
-  :clap  => (34, -146)
+  :clap  => (56, -116)
   :knees => (52, -34)
   :stamp => (64, -12)
 }
@@ -76,7 +76,7 @@ pub view Figure(player: Player, pose: Pose) {
       (x, y) = burst_at(sound)
       <g transform="translate({x} {y})"><path class="burst {sound.name}" d={outline(sound)}/></g>
     }
-    <text class="name" y="27">{player.title}</text>
+    <text class="name" y="34">{player.title}</text>
   </g>
 }
 

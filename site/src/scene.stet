@@ -9,9 +9,9 @@ pub data Point { x: F64, y: F64 }
 pub table spot(player: Player) -> Point {
   :you  => Point { x: 480.0, y: 604.0 }
   :mina => Point { x: 128.0, y: 492.0 }
-  :theo => Point { x: 236.0, y: 308.0 }
+  :theo => Point { x: 250.0, y: 298.0 }
   :ada  => Point { x: 480.0, y: 268.0 }
-  :kofi => Point { x: 724.0, y: 308.0 }
+  :kofi => Point { x: 710.0, y: 298.0 }
   :yuki => Point { x: 832.0, y: 492.0 }
 }
 
@@ -52,8 +52,8 @@ pub data Fox { at: Point, faces_left: Bool, is_behind_ring: Bool }
 // The fox trots round the outside of the ring, and gives no hint of where he'll stop.
 pub fn fox_at(now: Int) -> Fox {
   angle = tau * (0.14 + F64(now.floor_mod(lap_ms)) / F64(lap_ms))
-  at = Point { x: 480.0 + 432.0 * angle.cos(), y: 434.0 + 208.0 * angle.sin() }
-  Fox { at, faces_left: angle.sin() > 0.0, is_behind_ring: angle.sin() < 0.0 }
+  at = Point { x: 480.0 + 424.0 * angle.cos(), y: 434.0 + 208.0 * angle.sin() }
+  Fox { at, faces_left: angle.sin() > 0.0, is_behind_ring: at.y < spot(:mina).y }
 }
 
 // Whom the handkerchief lies behind. It's none while the fox has it.

@@ -3,9 +3,9 @@ import ./game { Game }
 import ./pattern { Change, Sound }
 import ./verdict { OfferVerdict, RepeatVerdict }
 
-pub type Tone = plain | alert | good | bad
+pub type Tone = calm | urgent | good | bad
 
-pub data Caption { headline: Text, detail: Text, tone: Tone = :plain }
+pub data Caption { headline: Text, detail: Text, tone: Tone = :calm }
 
 // A bar is counted "1 & 2 &".
 pub fn count_of(slot: Int) -> Text {
@@ -28,11 +28,34 @@ pub fn describe(change: Change) -> Text {
 
 pub fn spell(pattern: [Sound?]) -> Text { pattern.map(slot => slot?.noun else "rest").join(", ") }
 
-fn say(headline: Str, detail: Str, tone: Tone = :plain) -> Caption {
+fn say(headline: Str, detail: Str, tone: Tone = :calm) -> Caption {
   Caption { headline, detail, tone }
 }
 
-pub fn caption_for(game: Game) -> Caption {
+pub fn caption_for(game: Game?) -> Caption {
+  current = game else return say(
+    "Can you catch the change?",
+    "A rhythm goes round the ring, and everyone changes one thing.",
+  )
+  match current.status {
+    :playing => turn_caption(current)
+    :paused => say("Paused", "The circle will wait for you.")
+    :waiting =>
+      say("That bar was yours", "After 3, 2, 1, play it on the pads or the keys. Nothing is lost.")
+    :over => closing_caption(current)
+  }
+}
+
+fn closing_caption(game: Game) -> Caption {
+  changes = game.chain.links.size.with_noun("change", "changes")
+  say(
+    "You caught {game.catches()} of {game.rounds.size}",
+    "The pattern went through {changes}, and you made {game.changes_of_yours()}.",
+    tone: if 2 * game.catches() >= game.rounds.size { :good } else { :calm },
+  )
+}
+
+fn turn_caption(game: Game) -> Caption {
   child = game.child.title
   match game.turn.part {
     :opening => say("{child} starts the pattern", "Listen. You can play along if it helps.")
@@ -45,14 +68,14 @@ pub fn caption_for(game: Game) -> Caption {
     :repeat => say(
       "The handkerchief is behind you!",
       "After the count, repeat what {child} played.",
-      tone: :alert,
+      tone: :urgent,
     )
     :review(_, verdict) => review_caption(verdict, latest_change(game))
     :reminder => say("{child} plays it again", "Then it's your turn to change it.")
     :offer => say(
       "Now change one thing",
       "Play the whole bar. Add, remove, shift or swap one sound.",
-      tone: :alert,
+      tone: :urgent,
     )
     :answer(_, verdict) => answer_caption(verdict, game.is_second_offer)
   }

@@ -1,0 +1,49 @@
+/* Everything over the yard is sized by the stage's width, so that it stays inside the ring. */
+.stage {
+  container-type: inline-size;
+  position: relative;
+  overflow: hidden;
+  border-radius: 22px;
+  background: linear-gradient(#fde9c8, #fbd3ab 28%);
+}
+
+.caption { position: absolute; inset: 2.4cqw 2cqw auto; text-align: center; color: #3a2a24 }
+.caption h2 { margin: 0; font: 700 3.7cqw / 1.2 var(--font-heading) }
+.caption p { margin-top: 0.3cqw; font-size: max(2cqw, 14px) }
+.caption.urgent h2 { color: #b3241c }
+.caption.good h2 { color: #1c6b40 }
+.caption.bad h2 { color: #7b3f93 }
+
+.middle {
+  position: absolute;
+  inset: 52% 22% 28%;
+  display: grid;
+  align-content: center;
+  gap: 1.2cqw;
+  color: #fff;
+}
+
+.choices { display: flex; justify-content: center; gap: 12px }
+
+.choices button {
+  padding: 0.7em 1.5em;
+  border: 2px solid #fff8;
+  border-radius: 99px;
+  color: #fff;
+  font-size: max(2.2cqw, 16px);
+  font-weight: 700;
+  transition: scale 0.12s;
+}
+
+.choices button:hover { scale: 1.04 }
+.choices button:focus-visible { outline: 3px solid #ffd34e; outline-offset: 3px }
+.choices .go { border-color: #fff; background: #c8302a }
+.hint { text-align: center; font-size: max(1.7cqw, 13px); opacity: 0.85 }
+
+/* On a phone the ring is too small to hold the chalk, so the three parts are stacked. */
+@media (max-width: 600px) {
+  .stage { background: #fbd3ab }
+  .caption { position: static; height: 100px; padding: 12px 12px 0; margin-bottom: -11cqw }
+  .caption h2 { font-size: 20px }
+  .middle { position: static; height: 124px; padding: 0 12px; background: var(--tarmac) }
+}
