@@ -5,17 +5,26 @@
 :root {
   --font-heading: "Iowan Old Style", "Palatino Linotype", Palatino, Georgia, serif;
   --font-size: 15px;
+  --paper: #fbf4e6;
+  --panel: #fffdf8;
   --tarmac: #39465e;
   --handkerchief: #d93b32;
+  --caught: #2c8a57;
+  --missed: #9a5bb5;
+  --faint: #998c7880;
 }
 
-:root, body { background: light-dark(#fbf4e6, #1d1b22) }
+@media (prefers-color-scheme: dark) {
+  :root { --paper: #1d1b22; --panel: #2a2731 }
+}
+
+:root, body { background: var(--paper) }
 
 /* The stage is as wide as it can be while the pads still fit under it. */
 .page {
   --stage-width: clamp(620px, (100dvh - 168px) * 960 / 660, 1200px);
   display: grid;
-  grid-template-columns: minmax(0, var(--stage-width));
+  grid-template-columns: minmax(0, var(--stage-width)) 308px;
   justify-content: center;
   gap: 0 20px;
   padding: 0 16px 16px;
@@ -26,6 +35,13 @@
 .page > header h1 { margin: 0 auto 0 0; font: 700 26px var(--font-heading); white-space: nowrap }
 .page > main { display: grid; align-content: start; gap: 12px }
 
+/* The panels are as tall as the stage, and don't make the page any taller. */
+.page > aside { display: flex; flex-direction: column; gap: 12px; contain: size }
+
+.panel { display: flex; flex-direction: column; gap: 10px; padding: 14px 16px; border-radius: 18px; background: var(--panel) }
+.panel h2 { display: flex; align-items: baseline; justify-content: space-between; margin: 0; font: 700 18px var(--font-heading) }
+.panel h2 > * { font: 400 13px var(--font-sans); letter-spacing: 0 }
+
 .clap { --sound: #ffd34e }
 .knees { --sound: #6fe0cf }
 .stamp { --sound: #ff9478 }
@@ -35,6 +51,11 @@
 /* This is a sound that used to be in a slot. */
 .ghost-sound { display: contents }
 .ghost-sound .glyph { fill: none; stroke: var(--sound); stroke-width: 1.2; stroke-dasharray: 2 2 }
+
+@media (max-width: 940px) {
+  .page { grid-template-columns: minmax(0, var(--stage-width)) }
+  .page > aside { margin-top: 20px; contain: none }
+}
 
 @media (max-width: 600px) {
   .page { padding: 0 10px 16px }

@@ -1,6 +1,8 @@
 import icons { Icon }
+import widgets/dialog
 import widgets/shortcuts
 import ./pads { Pads }
+import ./progress { Ear, Tally }
 import ./session
 import ./speaker { Speaker, WebSpeaker }
 import ./stage { Stage }
@@ -30,5 +32,10 @@ view Page() {
       <Stage/>
       <Pads/>
     </main>
+    <aside>
+      if session.game is some(game) { <Tally game={game}/> }
+      <Ear memory={session.memory}/>
+    </aside>
+    <dialog.ConfirmDialog/>
   </div>
 }

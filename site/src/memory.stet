@@ -17,6 +17,12 @@ pub fn Memory.recent(self, kind: Kind) -> List<Bool> {
 
 pub fn Memory.misses(self, kind: Kind) -> Int { @recent(kind).count(was_caught => not was_caught) }
 
+// This is empty if no kind stands out from the rest.
+pub fn Memory.most_missed(self) -> List<Kind> {
+  worst = Kind.all.filter(kind => Kind.all.all(other => @misses(kind) >= @misses(other)))
+  if worst.size == Kind.all.size { [] } else { worst }
+}
+
 pub fn Memory.record(edit self, kind: Kind, was_caught: Bool) {
   claim @recent(kind).last() == was_caught
   claim every other: Kind { other == kind or @recent(other) == old @recent(other) }

@@ -56,6 +56,8 @@ pub fn resume(time_stamp: F64) {
   if edit @game is some(game) { game.resume(now_ms) }
 }
 
+pub fn forget() { @saved_memory.set(Memory {}) }
+
 // A tap is timed by its event and not by its handler, so a busy page doesn't make her late.
 pub fn tap(sound: Sound, time_stamp: F64) {
   Speaker.wake()

@@ -1,0 +1,86 @@
+import test_tabs { BrowserTab, css, open_blank_tab, open_tab }
+import ./helpers { FakeSpeaker, detail, join, play, read_chalk, wait_for, watch, with_sound }
+import ./speaker { Speaker }
+
+with test_tabs, Speaker = FakeSpeaker {}
+
+fn scores(tab: BrowserTab) -> List<Text> { tab.texts(css(".ear small")) }
+
+// What the scores should be if only the change that the caption describes has been met.
+fn only_score(tab: BrowserTab, score: Str) -> List<Text> {
+  verbs = ["added", "removed", "shifted", "swapped"]
+  verbs.map(verb => if detail(tab).contains(verb) { score } else { "not met yet" })
+}
+
+fn open_with_memory(saved: Str) -> BrowserTab {
+  tab = open_blank_tab()
+  tab.store(:local, "memory", saved)
+  tab.visit("/")
+  tab
+}
+
+test "a catch is counted for its own kind, and her delay is reported" {
+  tab = join()
+  play(tab, watch(tab), delay: 200ms)
+  wait_for(tab, "You caught it!")
+  expect scores(tab) == only_score(tab, "1 of 1 caught")
+  expect tab.texts(css(".tally li")) == ["caught"] + List.filled(5, Text("to come"))
+
+  // Her turn begins at 8,960 ms, and she counts from the frame at 9,000, which adds 40 ms.
+  expect tab.texts(css(".delay")) == ["You play about 240 ms late, and that's allowed for."]
+}
+
+test "a miss is remembered after a reload" {
+  tab = join()
+  opening = read_chalk(tab)
+  _ = watch(tab)
+  play(tab, opening)
+  wait_for(tab, "That one got past you")
+  expected = only_score(tab, "0 of 1 caught")
+  expect tab.texts(css(".tally li"))[0] == "missed" and tab.is_visible("0 caught")
+  tab.reload()
+  expect scores(tab) == expected
+}
+
+test "a slip elsewhere in the bar loses the handkerchief, and isn't held against the kind" {
+  tab = join()
+  play(tab, with_sound(watch(tab), 7, "clap"))
+  wait_for(tab, "The change was right, but something else slipped")
+  expect tab.texts(css(".tally li"))[0] == "slipped" and tab.count(css(".mark.wrong")) == 1
+  expect scores(tab) == List.filled(4, Text("not met yet"))
+}
+
+test "the ear names the kind that she misses most, and can be made to forget" {
+  tab = open_with_memory(`{"catches":[["add",[true,false,true]],["shift",[false,false,true]]]}`)
+  expect scores(tab) == ["2 of 3 caught", "not met yet", "1 of 3 caught", "not met yet"]
+  expect tab.count(css(".tries .missed")) == 3 and tab.count(css(".tries .caught")) == 3
+  expect tab.texts(css(".leaning")) == ["Expect more shifted sounds."]
+
+  tab.click("Start afresh")
+  tab.press("escape")
+  expect scores(tab)[0] == "2 of 3 caught"
+  tab.click("Start afresh")
+  tab.click("Forget")
+  expect scores(tab) == List.filled(4, Text("not met yet"))
+}
+
+test "what's remembered decides the changes that she's given" {
+  tab = open_with_memory(`{"catches":[["swap",[false,false,false,false,false,false]]]}`)
+  tab.set_frame_rate(2)
+  tab.click("Join the circle")
+
+  // A swap is the only change that leaves the rests where they were.
+  var swaps = 0
+  for _ in 0..10 {
+    opening = read_chalk(tab)
+    if watch(tab).map(it => it == "rest") == opening.map(it => it == "rest") { swaps += 1 }
+    tab.click("Pause")
+    tab.click("Start over")
+  }
+
+  expect swaps >= 7
+}
+
+test "a damaged memory is treated as an empty one" {
+  expect scores(open_with_memory("nonsense")) == List.filled(4, Text("not met yet"))
+}
