@@ -6,6 +6,7 @@ import ./progress { Ear, Tally }
 import ./session
 import ./speaker { Speaker, WebSpeaker }
 import ./stage { Stage }
+import ./trail { Trail }
 
 with Speaker = WebSpeaker {}
 
@@ -16,7 +17,11 @@ fn press(event: KeyEvent) {
   if event.repeat { return }
   match command {
     :play(sound) => session.tap(sound, event.time_stamp)
-    :pause => if session.is_paused { session.resume(event.time_stamp) } else { session.pause() }
+    :pause => if session.is_paused and session.replay is none {
+      session.resume(event.time_stamp)
+    } else {
+      session.pause()
+    }
   }
 }
 
@@ -24,7 +29,9 @@ view Page() {
   <div class="page" on.keydown={press(event)}>
     <header>
       <h1>"The Clapping Circle"</h1>
-      if session.is_playing {
+      if session.replay is not none {
+        <button class="ghost" on.click={session.pause()}><Icon name={icons.square}/>"Stop"</button>
+      } else if session.is_playing {
         <button class="ghost" on.click={session.pause()}><Icon name={icons.pause}/>"Pause"</button>
       }
     </header>
@@ -35,6 +42,7 @@ view Page() {
     <aside>
       if session.game is some(game) { <Tally game={game}/> }
       <Ear memory={session.memory}/>
+      if not session.story.is_empty() { <Trail versions={session.story}/> }
     </aside>
     <dialog.ConfirmDialog/>
   </div>

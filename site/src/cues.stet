@@ -41,6 +41,15 @@ pub fn pattern_cues(pattern: [Sound?], player: Player, starts_at: Int, slot_ms: 
   cues
 }
 
+// A tick on each beat after `from`, up to and including `to`.
+pub fn pulse(from: Int, to: Int, beat_ms: Int) -> List<Cue> {
+  List.filled_by((to - from) / beat_ms, beat => Cue {
+    at: from + (beat + 1) * beat_ms,
+    voice: :tick,
+    volume: 0.13,
+  })
+}
+
 // A tune for the lead-in, as (slot, note). Her count is three even notes that climb to the bar.
 fn tune(part: Part, child_note: Int) -> List<(Int, Int)> {
   match part {
@@ -58,11 +67,7 @@ fn tune(part: Part, child_note: Int) -> List<(Int, Int)> {
 // since a sound has to be scheduled a little ahead.
 pub fn cues_for(game: Game) -> List<Cue> {
   turn = game.turn
-  var cues = List<Cue>()
-  for beat in 1..=(turn.ends_at() - turn.starts_at) / turn.beat_ms() {
-    cues.push(Cue { at: turn.starts_at + beat * turn.beat_ms(), voice: :tick, volume: 0.13 })
-  }
-
+  var cues = pulse(turn.starts_at, turn.ends_at(), turn.beat_ms())
   (pan, child_note) = place(if turn.part.is_played_by_child() { game.child } else { :you })
   for (slot, note) in tune(turn.part, child_note) {
     at = turn.starts_at + slot * turn.pace.slot_ms

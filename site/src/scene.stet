@@ -36,10 +36,13 @@ pub fn pose_of(player: Player, game: Game, now: Int) -> Pose {
     return if turn.part.is_played_by_you() { :ready } else { :rest }
   }
 
-  // She holds each sound for the first part of its slot, and spends the rest preparing the next.
-  pattern = game.chain.latest()
-  slot = turn.slot_at(now)
-  is_early_in_slot = slot == turn.slot_at(now + turn.pace.slot_ms * 2 / 5)
+  acting(game.chain.latest(), now - turn.bar_starts_at(), turn.pace.slot_ms)
+}
+
+// She holds each sound for the first part of its slot, and spends the rest preparing the next.
+pub fn acting(pattern: [Sound?], elapsed: Int, slot_ms: Int) -> Pose {
+  slot = elapsed.floor_div(slot_ms)
+  is_early_in_slot = elapsed.floor_mod(slot_ms) < slot_ms * 3 / 5
   if is_early_in_slot and pattern.get(slot) is some(some(sound)) { return :making(sound) }
   if pattern.get(slot + 1) is some(some(:stamp)) { :lift } else { :ready }
 }

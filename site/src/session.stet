@@ -1,11 +1,12 @@
 // The page's state: the game in hand, the clock that drives it, and what's kept between visits.
 import storage
-import ./cues { body_sound, cues_for }
+import ./cues { Cue, body_sound, cues_for }
 import ./game { Game }
 import ./memory { Memory }
 import ./pattern { Sound }
 import ./settings { Settings }
 import ./speaker { Speaker }
+import ./story { Replay, Version, story_of }
 
 // After a gap this long between frames, she can't have been following.
 const longest_gap_ms = 1000
@@ -16,6 +17,9 @@ const lookahead_ms = 150
 const pose_time = 170ms
 
 pub var game: Game? = none
+
+// The versions that she has asked to hear again. There's never one while the game is playing.
+pub var replay: Replay? = none
 pub var now = 0
 
 // The sound that she has just made, for as long as it takes to see.
@@ -27,6 +31,7 @@ live saved_settings = storage.slot("settings", Settings {})
 
 pub live memory = @saved_memory.value
 pub live settings = @saved_settings.value
+pub live story: List<Version> = if @game is some(game) { story_of(game) } else { [] }
 pub live is_playing = @game?.status == some(:playing)
 pub live is_paused = @game?.status is some(:paused | :waiting)
 
@@ -37,6 +42,7 @@ fn to_ms(time_stamp: F64) -> Int {
 
 fn set_clock(time_stamp: F64) {
   Speaker.wake()
+  @replay = none
   @now = to_ms(time_stamp)
   @scheduled_until = @now
 }
@@ -47,6 +53,7 @@ pub fn start(time_stamp: F64) {
 }
 
 pub fn pause() {
+  @replay = none
   if edit @game is some(game) { game.pause() }
 }
 
@@ -54,6 +61,13 @@ pub fn resume(time_stamp: F64) {
   set_clock(time_stamp)
   now_ms = @now
   if edit @game is some(game) { game.resume(now_ms) }
+}
+
+pub fn play_back(versions: [Version], time_stamp: F64) {
+  if @is_playing or versions.is_empty() { return }
+  slot_ms = (@game else return).turn.pace.slot_ms
+  set_clock(time_stamp)
+  @replay = Replay { versions, starts_at: @now + lookahead_ms, slot_ms }
 }
 
 pub fn forget() { @saved_memory.set(Memory {}) }
@@ -75,21 +89,29 @@ action strike_pose(sound: Sound) {
 }
 
 task keep_time {
-  run while @is_playing
+  run while @is_playing or @replay is not none
 
   loop {
     frame = to_ms(await Window.next_frame())
-    if frame - @now > longest_gap_ms { return pause() }
-    @now = frame
-    schedule_sounds()
-    if @is_playing and @game is some(game) and frame >= game.turn.ends_at() { finish_turn() }
+    if frame - @now > longest_gap_ms { pause() } else { advance_to(frame) }
   }
 }
 
-fn schedule_sounds() {
-  current = @game else return
-  until = min(@now + lookahead_ms, current.turn.ends_at())
-  for cue in cues_for(current) {
+fn advance_to(frame: Int) {
+  @now = frame
+  if @replay is some(replay) {
+    schedule(replay.cues(), replay.ends_at())
+    if frame >= replay.ends_at() { @replay = none }
+  } else if @is_playing and @game is some(game) {
+    schedule(cues_for(game), game.turn.ends_at())
+    if frame >= game.turn.ends_at() { finish_turn() }
+  }
+}
+
+// Sends the speaker the cues that are nearly due, each of them once.
+fn schedule(cues: [Cue], ends_at: Int) {
+  until = min(@now + lookahead_ms, ends_at)
+  for cue in cues {
     if @scheduled_until < cue.at <= until { Speaker.play(cue) }
   }
 

@@ -19,11 +19,10 @@
   inset: 52% 22% 28%;
   display: grid;
   align-content: center;
-  gap: 1.2cqw;
   color: #fff;
 }
 
-.choices { display: flex; justify-content: center; gap: 12px }
+.choices { display: flex; flex-wrap: wrap; justify-content: center; gap: 12px }
 
 .choices button {
   padding: 0.7em 1.5em;
@@ -38,7 +37,7 @@
 .choices button:hover { scale: 1.04 }
 .choices button:focus-visible { outline: 3px solid #ffd34e; outline-offset: 3px }
 .choices .go { border-color: #fff; background: #c8302a }
-.hint { text-align: center; font-size: max(1.7cqw, 13px); opacity: 0.85 }
+.hint { width: 100%; text-align: center; font-size: max(1.7cqw, 13px); opacity: 0.85 }
 
 /* On a phone the ring is too small to hold the chalk, so the three parts are stacked. */
 @media (max-width: 600px) {

@@ -2,36 +2,49 @@
 import ./board { board_for }
 import ./chalk { ChalkBoard }
 import ./session
-import ./words { caption_for }
+import ./words { Caption, caption_for }
 import ./yard { Yard }
 
+fn current_caption() -> Caption {
+  replay = session.replay else return caption_for(session.game)
+  version = replay.position(session.now).0
+  Caption { headline: "Listening back", detail: "{version.author.title} {version.deed}." }
+}
+
 pub view Stage() {
-  live caption = caption_for(session.game)
+  live caption = current_caption()
 
   <div class="stage">
     <div class="caption {@caption.tone.name}" role="status">
       <h2>{@caption.headline}</h2>
       <p>{@caption.detail}</p>
     </div>
-    <Yard game={session.game} now={session.now} your_sound={session.your_sound}/>
+    <Yard/>
     <div class="middle">
-      if session.is_playing and session.game is some(game) {
+      if session.replay is some(replay) {
+        <ChalkBoard board={replay.board(session.now)}/>
+      } else if session.is_playing and session.game is some(game) {
         <ChalkBoard board={board_for(game, session.settings.chalk, session.now)}/>
-      } else if session.is_paused {
-        <div class="choices">
-          <button class="plain go" on.click={session.resume(event.time_stamp)}>"Carry on"</button>
-          <button class="plain" on.click={session.start(event.time_stamp)}>"Start over"</button>
-        </div>
       } else {
-        <div class="choices">
-          <button class="plain go" on.click={session.start(event.time_stamp)}>
-            if session.game is none { "Join the circle" } else { "Play again" }
-          </button>
-        </div>
-        if session.game is none {
-          <p class="hint">"Turn your sound on, and try the pads below."</p>
-        }
+        <Choices/>
       }
     </div>
+  </div>
+}
+
+view Choices() {
+  <div class="choices">
+    if session.game is none {
+      <button class="plain go" on.click={session.start(event.time_stamp)}>"Join the circle"</button>
+      <p class="hint">"Turn your sound on, and try the pads below."</p>
+    } else if session.is_paused {
+      <button class="plain go" on.click={session.resume(event.time_stamp)}>"Carry on"</button>
+      <button class="plain" on.click={session.start(event.time_stamp)}>"Start over"</button>
+    } else {
+      <button class="plain go" on.click={session.start(event.time_stamp)}>"Play again"</button>
+      <button class="plain" on.click={session.play_back(session.story, event.time_stamp)}>
+        "Hear it all"
+      </button>
+    }
   </div>
 }

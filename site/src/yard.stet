@@ -1,19 +1,29 @@
 // Draws the schoolyard, with the ring of players and the fox who carries the handkerchief.
 import ./figure { Figure }
-import ./game { Game }
-import ./pattern { Sound }
 import ./players { Player }
-import ./scene { Fox, Pose, fox_at, handkerchief_at, in_turn, pose_of, spot }
+import ./scene { Fox, Pose, acting, fox_at, handkerchief_at, in_turn, pose_of, spot }
+import ./session
 
-fn pose_now(player: Player, game: Game?, now: Int, your_sound: Sound?) -> Pose {
-  if player == :you and your_sound is some(sound) { return :making(sound) }
-  pose_of(player, game else return :rest, now)
+fn pose_now(player: Player) -> Pose {
+  if player == :you and session.your_sound is some(sound) { return :making(sound) }
+  if session.replay is some(replay) {
+    (version, elapsed) = replay.position(session.now)
+    if version.author != player { return :rest }
+    return acting(version.pattern(), elapsed, replay.slot_ms)
+  }
+
+  pose_of(player, session.game else return :rest, session.now)
 }
 
-pub view Yard(game: Game?, now: Int, your_sound: Sound?) {
-  fox = fox_at(now)
-  dropped = if game is some(current) { handkerchief_at(current, now) } else { none }
-  is_running = game?.status == some(:playing)
+fn in_spotlight() -> Player? {
+  if session.replay is some(replay) { return replay.position(session.now).0.author }
+  if session.is_playing and session.game is some(game) { in_turn(game) } else { none }
+}
+
+pub view Yard() {
+  fox = fox_at(session.now)
+  dropped = if session.game is some(game) { handkerchief_at(game, session.now) } else { none }
+  is_running = session.is_playing or session.replay is not none
 
   <svg
     class="yard"
@@ -22,8 +32,8 @@ pub view Yard(game: Game?, now: Int, your_sound: Sound?) {
     aria-label="You and five children stand in a ring, and a fox trots round it"
   >
     <Backdrop/>
-    if is_running and game is some(current) {
-      feet = spot(in_turn(current))
+    if in_spotlight() is some(player) {
+      feet = spot(player)
       <ellipse
         class="spotlight"
         rx="62"
@@ -35,7 +45,7 @@ pub view Yard(game: Game?, now: Int, your_sound: Sound?) {
       <TrottingFox fox={fox} is_running={is_running} is_carrying={dropped is none}/>
     }
     for player in Player.all {
-      <Figure player={player} pose={pose_now(player, game, now, your_sound)}/>
+      <Figure player={player} pose={pose_now(player)}/>
     }
     if dropped is some(at) {
       <g class="dropped" transform="translate({at.x} {at.y})"><Handkerchief/></g>

@@ -1,0 +1,81 @@
+import test_tabs { BrowserTab, css, wait }
+import ./helpers {
+  FakeSpeaker, detail, headline, join, play, read_chalk, slot, wait_for, watch, with_sound,
+  your_offer,
+}
+import ./speaker { Speaker }
+
+with test_tabs, Speaker = FakeSpeaker {}
+
+// Oldest first, each without its full stop.
+fn deeds(tab: BrowserTab) -> List<Text> { tab.texts(css(".deed")).reversed() }
+
+test "the list keeps a change secret until she has tried to catch it" {
+  tab = join()
+  latest = watch(tab)
+  expect deeds(tab).is_empty()
+  play(tab, latest)
+  wait_for(tab, "You caught it!")
+  expect deeds(tab).map(deed => "{deed}.") == ["Mina started it.", detail(tab)]
+
+  wait_for(tab, your_offer)
+  play(tab, with_sound(latest, 0, "clap"))
+  wait_for(tab, "Ada changes one thing")
+  expect deeds(tab).size == 3 and deeds(tab)[2].ends_with("on beat 1 for a clap")
+  expect tab.count(css(".yours .strip > :first-child.changed .clap")) == 1
+}
+
+test "during a pause a version can be heard again, and Stop cuts that short" {
+  tab = join()
+  opening = read_chalk(tab)
+  play(tab, watch(tab))
+  wait_for(tab, "You caught it!")
+  oldest = css(".trail li:last-child button")
+  expect tab.is_disabled(oldest)
+
+  tab.click("Pause")
+  before = Speaker.play.calls.size
+  tab.click(oldest)
+  expect detail(tab) == "Mina started it." and read_chalk(tab) == opening
+  wait_for(tab, "Paused")
+  cues = Speaker.play.calls[before..].map(call => call.args.cue)
+  expect cues.count(cue => cue.voice != :tick) == 3
+
+  tab.click(oldest)
+  wait(slot)
+  tab.click("Stop")
+  tab.click("Carry on")
+  expect headline(tab) == "You caught it!"
+}
+
+test "a whole game ends with her score, and can be heard from start to finish" {
+  set_time_limit(180s)
+  tab = join()
+  tab.set_frame_rate(4)
+  for round in 0..6 {
+    latest = watch(tab)
+    play(
+      tab,
+      if round == 2 { ["clap", "clap", "clap", "clap", "clap", "clap", "clap"] } else { latest },
+    )
+    wait_for(tab, your_offer)
+    swapped = with_sound(latest, 0, if latest[0] == "clap" { "stamp" } else { "clap" })
+    play(tab, swapped)
+    wait_for(tab, "The circle takes your change")
+  }
+
+  wait_for(tab, "You caught 5 of 6")
+  told = deeds(tab)
+  expect detail(tab) == "The pattern went through {told.size - 1} changes, and you made 6."
+  expect tab.count(css(".tally .caught")) == 5
+
+  tab.click("Hear it all")
+  wait(slot * 4)
+  for deed in told {
+    expect detail(tab) == "{deed}."
+    wait(slot * 8)
+  }
+
+  tab.click("Play again")
+  expect deeds(tab).is_empty() and tab.is_visible("0 caught")
+}
