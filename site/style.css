@@ -39,6 +39,7 @@
 .page > aside { display: flex; flex-direction: column; gap: 12px; contain: size }
 
 .panel { display: flex; flex-direction: column; gap: 10px; padding: 14px 16px; border-radius: 18px; background: var(--panel) }
+.panel p { margin: 0 }
 .panel h2 { display: flex; align-items: baseline; justify-content: space-between; margin: 0; font: 700 18px var(--font-heading) }
 .panel h2 > * { font: 400 13px var(--font-sans); letter-spacing: 0 }
 
@@ -46,11 +47,7 @@
 .knees { --sound: #6fe0cf }
 .stamp { --sound: #ff9478 }
 
-.glyph { display: block; width: 100%; height: auto; fill: var(--sound) }
-
-/* This is a sound that used to be in a slot. */
-.ghost-sound { display: contents }
-.ghost-sound .glyph { fill: none; stroke: var(--sound); stroke-width: 1.2; stroke-dasharray: 2 2 }
+.sound-shape { display: block; width: 100%; height: auto; fill: var(--sound) }
 
 @media (max-width: 940px) {
   .page { grid-template-columns: minmax(0, var(--stage-width)) }

@@ -1,6 +1,8 @@
 import icons { Icon }
 import widgets/dialog
 import widgets/shortcuts
+import ./guide { Guide }
+import ./options { Options }
 import ./pads { Pads }
 import ./progress { Ear, Tally }
 import ./session
@@ -11,6 +13,7 @@ import ./trail { Trail }
 with Speaker = WebSpeaker {}
 
 var listener = shortcuts.Listener()
+var is_choosing = false
 
 fn press(event: KeyEvent) {
   command = @listener.press(event, pads.commands()) else return
@@ -25,6 +28,11 @@ fn press(event: KeyEvent) {
   }
 }
 
+fn open_settings() {
+  session.pause()
+  @is_choosing = true
+}
+
 view Page() {
   <div class="page" on.keydown={press(event)}>
     <header>
@@ -34,6 +42,9 @@ view Page() {
       } else if session.is_playing {
         <button class="ghost" on.click={session.pause()}><Icon name={icons.pause}/>"Pause"</button>
       }
+      <button class="ghost" aria-label="Settings" on.click={open_settings()}>
+        <Icon name={icons.sliders_horizontal}/><span class="wide-only">"Settings"</span>
+      </button>
     </header>
     <main>
       <Stage/>
@@ -41,9 +52,10 @@ view Page() {
     </main>
     <aside>
       if session.game is some(game) { <Tally game={game}/> }
+      if session.story.is_empty() { <Guide/> } else { <Trail versions={session.story}/> }
       <Ear memory={session.memory}/>
-      if not session.story.is_empty() { <Trail versions={session.story}/> }
     </aside>
+    if @is_choosing { <Options on.close={@is_choosing = false}/> }
     <dialog.ConfirmDialog/>
   </div>
 }

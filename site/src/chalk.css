@@ -14,7 +14,7 @@
   border-radius: 9px 6px 10px 7px;
 }
 
-.square :global(.glyph) { width: min(82%, var(--unit) * 4.8) }
+.square :global(.sound-shape) { width: min(82%, var(--unit) * 4.8) }
 .offbeat .square { border-color: #fff5; border-radius: 6px 10px 7px 9px }
 
 .covered .square {
@@ -56,6 +56,25 @@
   text-align: center;
   animation: count 0.25s ease-out;
 }
+
+.strip { display: flex; gap: 2px }
+
+.strip > span {
+  display: grid;
+  flex: 1;
+  place-items: center;
+  min-width: 0;
+  height: 24px;
+  border-radius: 5px;
+  background: var(--tarmac);
+}
+
+.strip > .changed { background: #7b3f93 }
+.strip :global(.sound-shape) { width: 16px }
+
+/* This is a sound that used to be in a slot. */
+.ghost-sound { display: contents }
+.ghost-sound :global(.sound-shape) { fill: none; stroke: var(--sound); stroke-width: 1.4; stroke-dasharray: 2 2 }
 
 @keyframes count {
   from { scale: 1.6 }

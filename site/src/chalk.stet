@@ -41,7 +41,16 @@ pub view ChalkBoard(board: Board) {
   </div>
 }
 
-pub view SlotContent(cell: Cell) {
+// A small copy of a bar, for the panels.
+pub view Strip(cells: List<Cell>) {
+  <span class="strip">
+    for slot, cell in cells key slot {
+      <span class.changed={cell.is_changed}><SlotContent cell={cell}/></span>
+    }
+  </span>
+}
+
+view SlotContent(cell: Cell) {
   if cell.sound is some(sound) {
     <Glyph sound={sound}/>
   } else if cell.was is some(sound) {

@@ -8,7 +8,7 @@ pub table outline(sound: Sound) -> Str {
 }
 
 pub view Glyph(sound: Sound) {
-  <svg class="glyph {sound.name}" viewBox="-13 -13 26 26" aria-hidden="true">
+  <svg class="sound-shape {sound.name}" viewBox="-13 -13 26 26" aria-hidden="true">
     <path d={outline(sound)}/>
   </svg>
 }

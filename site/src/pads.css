@@ -16,7 +16,7 @@
   -webkit-tap-highlight-color: transparent;
 }
 
-.pad :global(.glyph) { width: 36px; fill: currentColor }
+.pad :global(.sound-shape) { width: 36px; fill: currentColor }
 .pad.struck { box-shadow: none; translate: 0 5px; filter: brightness(1.08) }
 .keys { display: flex; align-items: center; gap: 5px; font-size: 13px }
 .keys :global(kbd kbd) { min-width: 26px; border: 0; background: #fffc; color: inherit; font: 700 14px / 26px var(--font-sans); height: 26px }

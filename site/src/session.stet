@@ -70,6 +70,8 @@ pub fn play_back(versions: [Version], time_stamp: F64) {
   @replay = Replay { versions, starts_at: @now + lookahead_ms, slot_ms }
 }
 
+pub fn choose(chosen: Settings) { @saved_settings.set(chosen) }
+
 pub fn forget() { @saved_memory.set(Memory {}) }
 
 // A tap is timed by its event and not by its handler, so a busy page doesn't make her late.

@@ -1,6 +1,6 @@
 // The panel that lists each version of the pattern, newest first.
 import icons { Icon }
-import ./chalk { SlotContent }
+import ./chalk { Strip }
 import ./session
 import ./story { Version }
 import ./words { spell }
@@ -19,12 +19,7 @@ pub view Trail(versions: List<Version>) {
             on.click={session.play_back(versions[index..index + 1], event.time_stamp)}
           >
             <span class="deed"><b>{version.author.title}</b>" {version.deed}"</span>
-            <span class="strip">
-              for slot, cell in version.cells key slot {
-                <span class.changed={cell.is_changed}><SlotContent cell={cell}/></span>
-              }
-              <Icon name={icons.play}/>
-            </span>
+            <span class="sounds"><Strip cells={version.cells}/><Icon name={icons.play}/></span>
           </button>
         </li>
       }

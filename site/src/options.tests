@@ -1,0 +1,47 @@
+import test_tabs { css, open_tab, wait }
+import ./helpers { FakeSpeaker, headline, join, play, read_chalk, wait_for, watch, your_repeat }
+import ./speaker { Speaker }
+
+with test_tabs, Speaker = FakeSpeaker {}
+
+test "the pace and the bar are kept, and set the next game's timing" {
+  tab = open_tab("/")
+  for label in ["Settings", "Sprint", "6 beats", "Done"] { tab.click(label) }
+  tab.reload()
+  tab.set_frame_rate(20)
+  tab.click("Join the circle")
+  expect read_chalk(tab).size == 12
+
+  // The opening is four beats of lead-in and six of bar, at 500 ms each.
+  wait(4900ms)
+  expect headline(tab) == "Mina starts the pattern"
+  wait(200ms)
+  expect headline(tab) == "Theo changes one thing"
+}
+
+test "opening the settings pauses the game, and a new bar waits for the next one" {
+  tab = join()
+  for label in ["Settings", "3 beats", "Done"] { tab.click(label) }
+  tab.click("Carry on")
+  expect read_chalk(tab).size == 8
+  tab.click("Pause")
+  tab.click("Start over")
+  expect read_chalk(tab).size == 6
+}
+
+test "the pattern can be shown all the time" {
+  tab = join()
+  for label in ["Settings", "Always", "Done", "Carry on"] { tab.click(label) }
+  latest = watch(tab)
+  expect read_chalk(tab) == latest and latest.size == 8
+}
+
+test "by ear, nothing is chalked until she has had her try" {
+  tab = join()
+  for label in ["Settings", "By ear", "Done", "Carry on"] { tab.click(label) }
+  expect tab.count(css(".board .sound-shape")) == 0
+  expect watch(tab).is_empty()
+  play(tab, ["clap"])
+  expect test_tabs.becomes_true(10s, () => headline(tab) != your_repeat)
+  expect read_chalk(tab).size == 8
+}
