@@ -35,7 +35,7 @@
 .page > header h1 { margin: 0 auto 0 0; font: 700 26px var(--font-heading); white-space: nowrap }
 .page > main { display: grid; align-content: start; gap: 12px }
 
-/* The panels are as tall as the stage, and don't make the page any taller. */
+/* The panels are as tall as the stage, and the list of versions scrolls to fit. */
 .page > aside { display: flex; flex-direction: column; gap: 12px; contain: size }
 
 .panel { display: flex; flex-direction: column; gap: 10px; padding: 14px 16px; border-radius: 18px; background: var(--panel) }
@@ -51,6 +51,14 @@
 
 @media (max-width: 940px) {
   .page { grid-template-columns: minmax(0, var(--stage-width)) }
+  .page > aside { margin-top: 20px; contain: none }
+}
+
+/* A phone on its side has the pads beside the stage. */
+@media (max-height: 500px) and (orientation: landscape) {
+  .page { grid-template-columns: minmax(0, 1fr) }
+  .page > header { height: 44px }
+  .page > main { grid-template-columns: minmax(0, calc((100dvh - 52px) * 960 / 660)) minmax(140px, 1fr) }
   .page > aside { margin-top: 20px; contain: none }
 }
 

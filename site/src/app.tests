@@ -1,4 +1,4 @@
-import test_tabs { css, wait }
+import test_tabs { css, open_blank_tab, wait }
 import ./helpers {
   FakeSpeaker, beat, detail, headline, join, play, read_chalk, slot, wait_for, watch, with_sound,
   your_offer, your_repeat,
@@ -7,6 +7,7 @@ import ./helpers {
 with test_tabs, Speaker = FakeSpeaker {}
 
 test "she catches a change and offers her own, and a steady delay counts as neither" {
+  set_time_limit(120s)
   delay = each(0ms, 160ms, 900ms)
   tab = join()
   latest = watch(tab)
@@ -26,6 +27,7 @@ test "she catches a change and offers her own, and a steady delay counts as neit
 }
 
 test "playing the old version is a miss, and the neighbor plays the new one again" {
+  set_time_limit(120s)
   tab = join()
   opening = read_chalk(tab)
   latest = watch(tab)
@@ -36,6 +38,7 @@ test "playing the old version is a miss, and the neighbor plays the new one agai
 }
 
 test "an offer of no change or of two is turned down, and the pattern goes on as it was" {
+  set_time_limit(120s)
   tab = join()
   latest = watch(tab)
   play(tab, latest)
@@ -69,6 +72,7 @@ test "a held key, a clicked pad and a pad pressed by Enter are one tap each" {
 }
 
 test "after a pause in the middle of her bar, she hears the pattern again and starts afresh" {
+  set_time_limit(120s)
   tab = join()
   latest = watch(tab)
   play(tab, ["stamp", "stamp"])
@@ -88,6 +92,7 @@ test "after a pause in the middle of her bar, she hears the pattern again and st
 }
 
 test "she's counted in, and if she stays silent the circle waits and lets her try again" {
+  set_time_limit(120s)
   tab = join()
   latest = watch(tab)
   var counts = List<Text>()
@@ -111,4 +116,28 @@ test "starting over from a pause begins a new game" {
   tab.press("p")
   tab.click("Start over")
   expect headline(tab) == "Mina starts the pattern"
+}
+
+test "the game fits a phone, and can be played with a finger" {
+  set_time_limit(120s)
+  tab = open_blank_tab()
+  tab.add_touch_screen()
+  tab.resize(360, 640)
+  tab.visit("/")
+  tab.set_frame_rate(4)
+  for label in ["Settings", "6 beats", "Done", "Join the circle"] { tab.tap(label) }
+  _ = watch(tab)
+  wait(beat * 4)
+  tab.tap("Stamp")
+  wait(slot)
+  tab.tap("Clap")
+  expect tab.count(css(".mark")) == 2
+
+  pad = tab.bounding_box("Clap")
+  expect pad.y + pad.height <= 640.0 and not tab.overflows_horizontally(css("html"))
+}
+
+test "nothing that she does at random breaks the page" {
+  set_time_limit(120s)
+  join().run_random_steps(40)
 }

@@ -1,4 +1,8 @@
-.board { --unit: max(1cqw, 6.5px) }
+.board { --unit: 1cqw }
+
+@media (max-width: 600px) and (orientation: portrait) {
+  .board { --unit: 6.5px }
+}
 
 .slots { display: flex; justify-content: center; margin: 0; padding: 0; list-style: none }
 .slot { flex: 1; min-width: 0; margin: 0; padding: 0 calc(var(--unit) * 0.25); text-align: center }

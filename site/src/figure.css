@@ -29,6 +29,10 @@
   animation: burst 90ms ease-out;
 }
 
+@media (max-width: 600px) {
+  .name { font-size: 26px }
+}
+
 @keyframes burst {
   from { transform: scale(1) }
 }

@@ -27,5 +27,6 @@ pub view Guide() {
     <p>
       <b>"Change."</b>" Play it once more with a change of your own, and the ring passes it on."
     </p>
+    <p class="muted wide-only">"Press P to pause."</p>
   </section>
 }

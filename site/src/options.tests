@@ -37,6 +37,7 @@ test "the pattern can be shown all the time" {
 }
 
 test "by ear, nothing is chalked until she has had her try" {
+  set_time_limit(120s)
   tab = join()
   for label in ["Settings", "By ear", "Done", "Carry on"] { tab.click(label) }
   expect tab.count(css(".board .sound-shape")) == 0

@@ -5,6 +5,7 @@ import ./game { Game, round_count }
 import ./memory { Memory, remembered_tries }
 import ./pattern { Kind }
 import ./session
+import ./words { as_list }
 
 table kind_title(kind: Kind) -> Str {
   :add    => "Added"
@@ -84,7 +85,7 @@ pub view Ear(memory: Memory) {
         "The kinds of change that you miss will come round more often."
       } else {
         names = memory.most_missed().map(kind => kind_title(kind).lower_ascii())
-        "Expect more {names.join(" and ")} sounds."
+        "Expect more {as_list(names)} sounds."
       }
     </p>
   </section>

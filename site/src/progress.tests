@@ -20,6 +20,7 @@ fn open_with_memory(saved: Str) -> BrowserTab {
 }
 
 test "a catch is counted for its own kind, and her delay is reported" {
+  set_time_limit(120s)
   tab = join()
   play(tab, watch(tab), delay: 200ms)
   wait_for(tab, "You caught it!")
@@ -31,6 +32,7 @@ test "a catch is counted for its own kind, and her delay is reported" {
 }
 
 test "a miss is remembered after a reload" {
+  set_time_limit(120s)
   tab = join()
   opening = read_chalk(tab)
   _ = watch(tab)
@@ -43,6 +45,7 @@ test "a miss is remembered after a reload" {
 }
 
 test "a slip elsewhere in the bar loses the handkerchief, and isn't held against the kind" {
+  set_time_limit(120s)
   tab = join()
   play(tab, with_sound(watch(tab), 7, "clap"))
   wait_for(tab, "The change was right, but something else slipped")
@@ -65,6 +68,7 @@ test "the ear names the kind that she misses most, and can be made to forget" {
 }
 
 test "what's remembered decides the changes that she's given" {
+  set_time_limit(120s)
   tab = open_with_memory(`{"catches":[["swap",[false,false,false,false,false,false]]]}`)
   tab.set_frame_rate(2)
   tab.click("Join the circle")

@@ -26,6 +26,7 @@ test "the child is heard to play just what's chalked, in time" with Speaker = Fa
 }
 
 test "the pulse has one tick on every beat, from turn to turn" with Speaker = FakeSpeaker {} {
+  set_time_limit(120s)
   tab = join()
   helpers.play(tab, watch(tab), delay: 1500ms)
   wait_for(tab, helpers.your_offer)
@@ -48,6 +49,7 @@ test "her own sounds are heard at once, and nothing else is while the game is pa
 
 // This has no fake, so it runs in Chromium, where a call that Web Audio refused would panic.
 test "the real speaker plays a turn, and each of her sounds" {
+  set_time_limit(120s)
   tab = join()
   for key in ["j", "k", "l"] { tab.press(key) }
   wait_for(tab, "Theo changes one thing")

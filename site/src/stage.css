@@ -40,7 +40,7 @@
 .hint { width: 100%; text-align: center; font-size: max(1.7cqw, 13px); opacity: 0.85 }
 
 /* On a phone the ring is too small to hold the chalk, so the three parts are stacked. */
-@media (max-width: 600px) {
+@media (max-width: 600px) and (orientation: portrait) {
   .stage { background: #fbd3ab }
   .caption { position: static; height: 100px; padding: 12px 12px 0; margin-bottom: -11cqw }
   .caption h2 { font-size: 20px }

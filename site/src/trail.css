@@ -1,4 +1,4 @@
-.trail { flex: 1; min-height: 0; padding-bottom: 0 }
+.trail { flex: 1; min-height: 190px; padding-bottom: 0 }
 ol { display: grid; align-content: start; gap: 4px; margin: 0 -8px; padding: 2px 2px 12px; overflow-y: auto; list-style: none }
 li { margin: 0 }
 

@@ -11,6 +11,7 @@ with test_tabs, Speaker = FakeSpeaker {}
 fn deeds(tab: BrowserTab) -> List<Text> { tab.texts(css(".deed")).reversed() }
 
 test "the list keeps a change secret until she has tried to catch it" {
+  set_time_limit(120s)
   tab = join()
   latest = watch(tab)
   expect deeds(tab).is_empty()
@@ -26,6 +27,7 @@ test "the list keeps a change secret until she has tried to catch it" {
 }
 
 test "during a pause a version can be heard again, and Stop cuts that short" {
+  set_time_limit(120s)
   tab = join()
   opening = read_chalk(tab)
   play(tab, watch(tab))

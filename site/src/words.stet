@@ -28,6 +28,11 @@ pub fn describe(change: Change) -> Text {
 
 pub fn spell(pattern: [Sound?]) -> Text { pattern.map(slot => slot?.noun else "rest").join(", ") }
 
+pub fn as_list(names: [Text]) -> Text {
+  if names.size <= 1 { return names.join("") }
+  "{names[..names.size - 1].join(", ")} and {names[names.size - 1]}"
+}
+
 fn say(headline: Str, detail: Str, tone: Tone = :calm) -> Caption {
   Caption { headline, detail, tone }
 }
