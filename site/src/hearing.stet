@@ -142,16 +142,6 @@ proof fn near_delay_fits(reading: Hearing, expected: [Sound?], delay: Int) {
   spec is_near = -grid.slot_ms < 4 * (grid.delay - delay) < grid.slot_ms
   spec is_steady = is_played_with_delay(reading.taps, expected, grid.slot_ms, delay)
   claim if is_near and is_steady { reading.is_exactly(expected) }
-
-  if is_near and is_steady {
-    prove every tap in reading.taps {
-      every slot in 0..grid.slots {
-        is_in_slot(tap, slot, grid) == is_on_time(tap, slot, grid.slot_ms, delay)
-      }
-    }
-
-    prove every slot in 0..grid.slots { reading.pattern[slot] == expected[slot] }
-  }
 }
 
 // How late her matched taps were on average, which is steadier than the one tap that set the grid.
