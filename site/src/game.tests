@@ -136,3 +136,15 @@ test "a child who finds the handkerchief repeats the pattern, and then changes i
 
   expect finds >= 10
 }
+
+test "the delay from her repeat settles an offer that could be read in two ways" {
+  even_claps = pattern.from_letters("C.C.C...")
+  var game = at_first_repeat(1)
+  answer(edit game, game.chain.latest(), delay: 640)
+  skip_to_her_turn(edit game)
+  game.chain = Chain(even_claps)
+
+  // From someone who was on time, these same taps would mean that the first clap had gone.
+  answer(edit game, pattern.from_letters("C.C....."), delay: 640)
+  expect game.turn.part is :answer(_, :accepted(:remove(4, :clap)))
+}

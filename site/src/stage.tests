@@ -1,0 +1,55 @@
+import test_tabs { BrowserTab, css, open_tab, wait }
+import ./helpers { FakeSpeaker, beat, join, play, read_chalk, slot, wait_for, watch }
+import ./speaker { Speaker }
+
+with test_tabs, Speaker = FakeSpeaker {}
+
+fn style_of(tab: BrowserTab, selector: Str) -> Text {
+  tab.attribute(css(selector), "style") else ""
+}
+
+test "before a game, the pads make her own figure move for a moment" {
+  tab = open_tab("/")
+  tab.press("k")
+  expect tab.count(css(".figure.you .burst.knees")) == 1 and tab.count(css(".burst")) == 1
+  wait(300ms)
+  expect tab.count(css(".burst")) == 0
+}
+
+test "the chalk lights each slot as the child acts it out" {
+  tab = join()
+  opening = read_chalk(tab)
+  wait(beat * 4 + 80ms)
+  for index, sound in opening {
+    expect tab.count(css(".slot:nth-child({index + 1}).current")) == 1
+    expect tab.count(css(".figure.mina .burst")) == if sound == "rest" { 0 } else { 1 }
+    wait(slot)
+  }
+}
+
+test "the spotlight and the handkerchief go to whoever's turn it is" {
+  tab = join()
+  wait_for(tab, "Theo changes one thing")
+  expect style_of(tab, ".spotlight").contains("translate(250px, 298px)")
+  expect tab.count(css(".fox .cloth")) == 1 and tab.count(css(".dropped")) == 0
+
+  _ = watch(tab)
+  expect style_of(tab, ".spotlight").contains("translate(480px, 604px)")
+  expect tab.count(css(".fox .cloth")) == 0 and tab.count(css(".dropped")) == 1
+}
+
+test "once judged, a late player's marks sit under the middles of their slots" {
+  set_time_limit(120s)
+  tab = join()
+  latest = watch(tab)
+  play(tab, latest, delay: 200ms)
+  wait_for(tab, "You caught it!")
+  var marks = 0
+  for index, sound in latest {
+    if sound == "rest" { continue }
+    marks += 1
+    expect style_of(tab, ".mark:nth-child({marks})").contains("left: {6.25 + 12.5 * F64(index)}%")
+  }
+
+  expect tab.count(css(".mark")) == marks
+}
