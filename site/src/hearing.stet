@@ -27,15 +27,18 @@ pub type Hearing {
   claim every a in 0..@matches.size {
     every b in 0..a { @matches[a] is none or @matches[a] != @matches[b] }
   }
-  // Each sound that's heard comes from a tap in its slot, and a rest is heard only where none fell.
   claim every slot in 0..@matches.size {
-    match @matches[slot] {
-      some(index) => 0 <= index < @taps.size
-        and @pattern[slot] == @taps[index].sound
-        and is_in_slot(@taps[index], slot, @grid)
-      none => @pattern[slot] is none and every tap in @taps { not is_in_slot(tap, slot, @grid) }
-    }
+    is_heard_rightly(@taps, @grid, slot, @matches[slot], @pattern[slot])
   }
+
+// A sound that's heard comes from a tap in its slot, and a rest is heard only where no tap fell.
+spec fn is_heard_rightly(taps: [Tap], grid: Grid, slot: Int, found: Int?, heard: Sound?) -> Bool {
+  match found {
+    some(index) =>
+      0 <= index < taps.size and heard == taps[index].sound and is_in_slot(taps[index], slot, grid)
+    none => heard is none and every tap in taps { not is_in_slot(tap, slot, grid) }
+  }
+}
 
 spec fn is_in_slot(tap: Tap, slot: Int, grid: Grid) -> Bool {
   middle = grid.delay + slot * grid.slot_ms
@@ -43,8 +46,20 @@ spec fn is_in_slot(tap: Tap, slot: Int, grid: Grid) -> Bool {
 }
 
 fn match_taps(taps: [Tap], grid: Grid) -> Hearing {
-  matches = List.filled_by(grid.slots, slot => taps.find_where(tap => grid.covers(slot, tap)))
-  pattern = matches.map(found => found.map(index => taps[index].sound))
+  claim result.taps == taps and result.grid == grid
+
+  var matches = List<Int?>(), pattern = List<Sound?>()
+  for slot in 0..grid.slots {
+    invariant matches.size == slot and pattern.size == slot
+    invariant every done in 0..slot {
+      is_heard_rightly(taps, grid, done, matches[done], pattern[done])
+    }
+
+    found = taps.find_where(tap => grid.covers(slot, tap))
+    matches.push(found)
+    pattern.push(found.map(index => taps[index].sound))
+  }
+
   Hearing { taps, grid, matches, pattern }
 }
 
@@ -72,7 +87,7 @@ fn Hearing.distance_from(self, expected: [Sound?]) -> Int {
 
 // Whether these taps are `pattern`, played `delay` late, with no tap a quarter of a slot out.
 pub spec fn is_played_with_delay(taps: [Tap], pattern: [Sound?], slot_ms: Int, delay: Int) -> Bool {
-  taps.size == sound_count(pattern)
+  taps.size == pattern.count(slot => slot is not none)
     and (every tap in taps {
       any slot in 0..pattern.size {
         is_on_time(tap, slot, slot_ms, delay) and pattern[slot] == tap.sound
@@ -104,34 +119,52 @@ pub fn hear(taps: [Tap], expected: [Sound?], slot_ms: Int, usual_delay: Int) -> 
   delays = taps.flat_map(tap => List.filled_by(slots, slot => tap.at - slot * slot_ms))
   readings = delays.map(delay => match_taps(taps, Grid { slots, slot_ms, delay }))
 
-  // The delay of any one of her taps is near enough to the true one to read them all rightly.
-  prove every tap in taps {
-    every slot in 0..slots { delays.has(tap.at - slot * slot_ms) }
-  }
-
-  prove every delay: Int {
-    if is_played_with_delay(taps, expected, slot_ms, delay) and not taps.is_empty() {
-      any reading in readings { -slot_ms < 4 * (reading.grid.delay - delay) < slot_ms }
-    }
-  }
-
   prove every delay: Int {
     if is_played_with_delay(taps, expected, slot_ms, delay) and not taps.is_empty() {
       any reading in readings { reading.is_exactly(expected) }
     }
   } by {
-    prove every reading in readings {
-      if is_played_with_delay(taps, expected, slot_ms, delay)
-          and -slot_ms < 4 * (reading.grid.delay - delay) < slot_ms {
-        reading.is_exactly(expected)
-      }
-    } by {
-      near_delay_fits(reading, expected, delay)
-    }
+    some_reading_fits(taps, expected, slot_ms, delay, delays, readings)
   }
 
   readings.min_by(it => (it.distance_from(expected), (it.grid.delay - usual_delay).abs()))
     else match_taps(taps, Grid { slots, slot_ms, delay: usual_delay })
+}
+
+// The delay of any one of her taps is near enough to the true one to read them all rightly.
+proof fn some_reading_fits(
+  taps: [Tap],
+  expected: [Sound?],
+  slot_ms: Int,
+  delay: Int,
+  delays: [Int],
+  readings: [Hearing],
+) {
+  require readings.size == delays.size
+  require every tap in taps {
+    every slot in 0..expected.size { delays.has(tap.at - slot * slot_ms) }
+  }
+
+  require every at, reading in readings {
+    reading.taps == taps
+      and reading.grid.slots == expected.size
+      and reading.grid.slot_ms == slot_ms
+      and reading.grid.delay == delays[at]
+  }
+
+  spec is_steady = is_played_with_delay(taps, expected, slot_ms, delay) and not taps.is_empty()
+  claim if is_steady {
+    any reading in readings { reading.is_exactly(expected) }
+  }
+
+  if is_steady {
+    prove any tried in delays { -slot_ms < 4 * (tried - delay) < slot_ms }
+    prove every reading in readings {
+      if -slot_ms < 4 * (reading.grid.delay - delay) < slot_ms { reading.is_exactly(expected) }
+    } by {
+      near_delay_fits(reading, expected, delay)
+    }
+  }
 }
 
 // A grid that's within a quarter of a slot of her true delay puts every tap in its own slot.
@@ -142,6 +175,18 @@ proof fn near_delay_fits(reading: Hearing, expected: [Sound?], delay: Int) {
   spec is_near = -grid.slot_ms < 4 * (grid.delay - delay) < grid.slot_ms
   spec is_steady = is_played_with_delay(reading.taps, expected, grid.slot_ms, delay)
   claim if is_near and is_steady { reading.is_exactly(expected) }
+
+  if is_near and is_steady {
+    // No tap is half a slot from where the grid expects it, so the grid and she agree on its slot.
+    prove every tap in reading.taps {
+      every slot in 0..grid.slots {
+        is_in_slot(tap, slot, grid) == is_on_time(tap, slot, grid.slot_ms, delay)
+      }
+    }
+
+    // So every slot holds what she played there.
+    prove every slot in 0..grid.slots { reading.pattern[slot] == expected[slot] }
+  }
 }
 
 // How late her matched taps were on average, which is steadier than the one tap that set the grid.
