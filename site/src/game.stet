@@ -2,7 +2,7 @@
 // behind you. Then you repeat it, and offer a change of your own.
 import random { Rng }
 import ./chain { Chain }
-import ./hearing { Hearing, hear, is_played_with_delay }
+import ./hearing { Hearing, Tap, hear, is_played_with_delay }
 import ./memory { Memory }
 import ./neighbors { choose_change, choose_opening }
 import ./pattern { Kind, Sound, are_one_edit_apart }
@@ -42,7 +42,10 @@ pub fn Game.new(settings: Settings, seed: Int, now: Int) -> Game {
 }
 
 pub fn Game.tap(edit self, sound: Sound, now: Int) {
-  claim identical(@chain, old @chain)
+  spec tap = Tap { sound, at: now - old @turn.bar_starts_at() }
+  spec is_collected = old @status == :playing and (old @turn).collects(sound, now)
+  claim identical(self, Game { ..old self, turn: Turn { ..old @turn, taps: @turn.taps } })
+  claim @turn.taps == if is_collected { old @turn.taps + [tap] } else { old @turn.taps }
 
   if @status == :playing { @turn.tap(sound, now) }
 }

@@ -63,9 +63,26 @@ pub fn Turn.ends_at(self) -> Int {
 // The slot that's sounding. It's negative during the lead-in.
 pub fn Turn.slot_at(self, now: Int) -> Int { (now - @bar_starts_at()).floor_div(@pace.slot_ms) }
 
+// The rule for which taps are collected, with figures of its own so that it can judge the code's.
+pub spec fn Turn.collects(self, sound: Sound, now: Int) -> Bool {
+  at = now - @bar_starts_at()
+  @part is (:repeat | :offer)
+    and at >= -@pace.slot_ms
+    and now < @ends_at()
+    and every other in @taps { other.sound != sound or (at - other.at).abs() >= 60 }
+}
+
 // Listening begins a slot early, so she can tap along with the count without spoiling her bar.
 pub fn Turn.tap(edit self, sound: Sound, now: Int) {
+  spec tap = Tap { sound, at: now - old @bar_starts_at() }
   claim identical(self, Turn { ..old self, taps: @taps })
+  claim @taps == if (old self).collects(sound, now) { old @taps + [tap] } else { old @taps }
+
+  // Two sounds that she means are over half a slot apart, even if she drags one and hurries the
+  // next. At no pace is the second taken for a bounce.
+  claim if @part.is_played_by_you() and tap.at >= 0 and now < old @ends_at() {
+    @taps.has(tap) or any other in old @taps { 2 * (tap.at - other.at).abs() < @pace.slot_ms }
+  }
 
   at = now - @bar_starts_at()
   if not @part.is_played_by_you() or at < -@pace.slot_ms or now >= @ends_at() { return }

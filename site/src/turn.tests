@@ -28,3 +28,15 @@ test "one sound from both hands is one tap, but two sounds are two" {
   turn.tap(:stamp, 4240)
   expect turn.taps == [Tap { sound: :clap, at: 0 }, Tap { sound: :stamp, at: 40 }]
 }
+
+test "the same sound is a bounce after 59 ms, and a second tap after 60" {
+  var turn = turn_for(:repeat)
+  for now in [4200, 4259, 4260] { turn.tap(:clap, now) }
+  expect turn.taps.map(tap => tap.at) == [0, 60]
+}
+
+test "at Sprint, a hurried clap after a dragged one is still collected" {
+  var turn = Turn { ..turn_for(:repeat), pace: :sprint }
+  for at in [62, 250 - 62] { turn.tap(:clap, turn.bar_starts_at() + at) }
+  expect turn.taps.map(tap => tap.at) == [62, 188]
+}
