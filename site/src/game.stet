@@ -2,7 +2,7 @@
 // behind you. Then you repeat it, and offer a change of your own.
 import random { Rng }
 import ./chain { Chain }
-import ./hearing { Hearing, Tap, hear, is_played_with_delay }
+import ./hearing { Hearing, Tap, hear, is_count_clear, is_played_after_count, is_played_with_delay }
 import ./memory { Memory }
 import ./neighbors { choose_change, choose_opening }
 import ./pattern { Kind, Sound, are_one_edit_apart }
@@ -71,6 +71,11 @@ pub fn Game.resume(edit self, now: Int) {
   @turn = Turn { ..@turn, part, starts_at: now, taps: [] }
 }
 
+pub spec fn finds_no_change(played: Part, next: Part) -> Bool {
+  (if played == :repeat { next is :review(_, :caught) })
+    and (if played == :offer { next is :answer(_, :unchanged) })
+}
+
 // Ends the turn, and begins the next. If that settles a round, it's returned, to be remembered.
 pub fn Game.finish_turn(edit self, memory: Memory) -> Round? {
   require @status == :playing
@@ -89,8 +94,15 @@ pub fn Game.finish_turn(edit self, memory: Memory) -> Round? {
   claim every delay: Int {
     if not turn.taps.is_empty()
         and is_played_with_delay(turn.taps, latest, turn.pace.slot_ms, delay) {
-      (if turn.part == :repeat { @turn.part is :review(_, :caught) })
-        and (if turn.part == :offer { @turn.part is :answer(_, :unchanged) })
+      finds_no_change(turn.part, @turn.part)
+    }
+  }
+
+  // That's still so if she has tapped along with the count.
+  claim every delay: Int {
+    if is_played_after_count(turn.taps, latest, turn.pace.slot_ms, delay)
+        and is_count_clear(turn.taps, turn.pace.slot_ms, delay, old @delay else 0) {
+      finds_no_change(turn.part, @turn.part)
     }
   }
 

@@ -1,4 +1,4 @@
-import ./pattern { Pattern, change_between, changes_to, sound_count }
+import ./pattern { Pattern, change_between, changes_to, from_letters, sound_count }
 import ./settings { Bar, Pace }
 
 fn play(edit game: Game, pattern: [Sound?], delay: Int = 0) {
@@ -23,6 +23,27 @@ fn at_first_repeat(seed: Int, settings: Settings = Settings {}) -> Game {
 fn answer(edit game: Game, pattern: [Sound?], delay: Int = 0) {
   play(edit game, pattern, delay: delay)
   _ = game.finish_turn(Memory {})
+}
+
+// She claps on the last `beats` beats of the count.
+fn clap_count(edit game: Game, beats: Int, delay: Int) {
+  for beat in reverse 1..=beats {
+    game.tap(:clap, game.turn.bar_starts_at() - beat * game.turn.beat_ms() + delay)
+  }
+}
+
+// Her offer, when the pattern is `letters`. If she has a `measured` delay, it's from her repeat.
+fn at_offer(letters: Str, pace: Pace, measured: Int? = none) -> Game {
+  var game = at_first_repeat(1, settings: Settings { pace })
+  if measured is some(delay) {
+    answer(edit game, game.chain.latest(), delay: delay)
+  } else {
+    answer(edit game, game.chain.opening)
+  }
+
+  skip_to_her_turn(edit game)
+  game.chain = Chain(from_letters(letters))
+  game
 }
 
 fn varied(pattern: [Sound?], pick: Int) -> Pattern {
@@ -147,4 +168,58 @@ test "the delay from her repeat settles an offer that could be read in two ways"
   // From someone who was on time, these same taps would mean that the first clap had gone.
   answer(edit game, pattern.from_letters("C.C....."), delay: 640)
   expect game.turn.part is :answer(_, :accepted(:remove(4, :clap)))
+}
+
+test "clapping along with the count doesn't lose her first repeat, with a delay or without" (
+  seed: u8,
+) {
+  for pace in Pace.all {
+    for beats in 1..=3 {
+      for delay in [0, 260, 330, 500, 680] {
+        var game = at_first_repeat(seed, settings: Settings { pace })
+
+        // With a clap on the count in her bar, this pattern is a tie, which is tested below.
+        is_even = game.chain.latest() == from_letters("C.C.C...")
+        if is_even and 2 * delay >= 3 * pace.slot_ms { continue }
+        clap_count(edit game, beats, delay)
+        answer(edit game, game.chain.latest(), delay: delay)
+        expect game.turn.part is :review(_, :caught) and game.delay == delay
+      }
+    }
+  }
+}
+
+test "a late clap on the count isn't taken for an added clap" {
+  var game = at_offer("C.C.C...", :sprint, measured: each(none, some(0), some(260)))
+  clap_count(edit game, each(1, 3), 260)
+  answer(edit game, from_letters("C.C.C..."), delay: 260)
+  expect game.turn.part is :answer(_, :unchanged)
+}
+
+test "a clap that she does add to three even ones is accepted, count or no count" {
+  delay = each(0, 260, 500)
+  var game = at_offer("C.C.C...", :sprint, measured: delay)
+  clap_count(edit game, each(0, 1, 3), delay)
+  answer(edit game, from_letters("C.C.C.C."), delay: delay)
+  expect game.turn.part is :answer(_, :accepted(:add(6, :clap)))
+}
+
+test "four even claps are a tie between the count and an added clap, and her delay settles it" {
+  var late = at_offer("C.C.C...", :sprint, measured: each(300, 500))
+  var punctual = at_offer("C.C.C...", :sprint, measured: each(none, some(0)))
+  clap_count(edit late, 1, 500)
+  play(edit late, from_letters("C.C.C..."), delay: 500)
+  play(edit punctual, from_letters("C.C.C.C."))
+  expect late.turn.taps == punctual.turn.taps
+
+  _ = late.finish_turn(Memory {})
+  _ = punctual.finish_turn(Memory {})
+  expect late.turn.part is :answer(_, :unchanged)
+  expect punctual.turn.part is :answer(_, :accepted(:add(6, :clap)))
+}
+
+test "two changes aren't passed off as a clap on the count and one change" {
+  var game = at_offer("S.C.C...", :skip, measured: each(none, some(0)))
+  answer(edit game, from_letters("S.K.C.C."))
+  expect game.turn.part is :answer(_, :muddled)
 }

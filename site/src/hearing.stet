@@ -3,7 +3,7 @@
 // Her ears, her hands and her headphones all make her late, by an amount that we can't know. So we
 // try every delay that would put one of her taps squarely on a slot, and keep the reading that asks
 // for the fewest changes.
-import ./pattern { Pattern, Sound, change_between, sound_count }
+import ./pattern { Pattern, Sound, are_one_edit_apart, change_between, sound_count }
 
 pub data Tap { sound: Sound, at: Int }
 
@@ -15,7 +15,13 @@ fn Grid.covers(self, slot: Int, tap: Tap) -> Bool {
   -@slot_ms <= 2 * (tap.at - @delay - slot * @slot_ms) < @slot_ms
 }
 
+fn Grid.is_before_bar(self, tap: Tap) -> Bool { 2 * (tap.at - @delay) < -@slot_ms }
+
+// The count ends a slot before the bar. A tap between the two is a stray.
+fn Grid.is_in_count(self, tap: Tap) -> Bool { tap.at - @delay < -@slot_ms }
+
 pub type Hearing {
+  // These leave out any that were read as part of the count.
   pub readonly taps: List<Tap>,
   pub readonly grid: Grid,
   // For each slot, this has the index of the tap that filled it.
@@ -70,9 +76,14 @@ pub fn Hearing.is_exactly(self, expected: [Sound?]) -> Bool {
   @stray_count() == 0 and @pattern == expected
 }
 
+pub spec fn Hearing.is_one_edit_from(self, expected: [Sound?]) -> Bool {
+  @stray_count() == 0 and are_one_edit_apart(expected, @pattern)
+}
+
 // How far this reading is from what was expected. It's 0 if they're the same, and 1 for one change.
 fn Hearing.distance_from(self, expected: [Sound?]) -> Int {
   claim result >= 0 and (result == 0) == @is_exactly(expected)
+  claim (result == 1) == @is_one_edit_from(expected)
 
   if @is_exactly(expected) { return 0 }
   if @stray_count() == 0 and change_between(expected, @pattern) is not none { return 1 }
@@ -102,68 +113,177 @@ spec fn is_on_time(tap: Tap, slot: Int, slot_ms: Int, delay: Int) -> Bool {
   -slot_ms < 4 * (tap.at - delay - slot * slot_ms) < slot_ms
 }
 
+// A tap that's a slot and a quarter before her bar, or more, belongs to the count.
+pub spec fn is_on_count(tap: Tap, slot_ms: Int, delay: Int) -> Bool {
+  4 * (tap.at - delay) <= -5 * slot_ms
+}
+
+// Whether these taps are any number on the count and then `pattern`, all of it `delay` late.
+pub spec fn is_played_after_count(
+  taps: [Tap],
+  pattern: [Sound?],
+  slot_ms: Int,
+  delay: Int,
+) -> Bool {
+  bar = taps.filter(tap => not is_on_count(tap, slot_ms, delay))
+  not bar.is_empty() and is_played_with_delay(bar, pattern, slot_ms, delay)
+}
+
+// Whether her taps on the count would be outside the bar at her usual delay too. That's so if she
+// has none, or if she claps on its beats and is at most a slot and a quarter later than usual.
+pub spec fn is_count_clear(taps: [Tap], slot_ms: Int, delay: Int, usual_delay: Int) -> Bool {
+  every tap in taps {
+    not is_on_count(tap, slot_ms, delay) or 2 * (tap.at - usual_delay) < -slot_ms
+  }
+}
+
+spec fn is_near(tried: Int, delay: Int, slot_ms: Int) -> Bool {
+  -slot_ms < 4 * (tried - delay) < slot_ms
+}
+
+data Reading { heard: Hearing, cost: Int }
+
+// A delay makes her taps on the count late too, so each reading leaves out those that come before
+// its own bar. That would excuse any wrong start, if the delay were long enough. So a tap that's in
+// the bar at her `usual` delay is left out only if the rest are perfect, and that costs as much as
+// a change.
+fn read_at(grid: Grid, usual: Grid, taps: [Tap], expected: [Sound?]) -> Reading {
+  proved require grid.slots == expected.size and grid.slot_ms == usual.slot_ms
+  claim result.heard.grid == grid
+  claim result.cost >= 0 and if result.cost == 0 { result.heard.is_exactly(expected) }
+  claim if result.cost == 1 {
+    result.heard.is_exactly(expected) or result.heard.is_one_edit_from(expected)
+  }
+
+  claim every delay: Int {
+    if is_near(grid.delay, delay, grid.slot_ms)
+        and is_played_after_count(taps, expected, grid.slot_ms, delay) {
+      result.cost <= if is_count_clear(taps, grid.slot_ms, delay, usual.delay) { 0 } else { 1 }
+    }
+  }
+
+  cautious =
+    match_taps(taps.filter(tap => not (grid.is_in_count(tap) and usual.is_before_bar(tap))), grid)
+  generous = match_taps(taps.filter(tap => not grid.is_in_count(tap)), grid)
+
+  // A grid that's near her true delay leaves out just the count.
+  prove every delay: Int {
+    if is_near(grid.delay, delay, grid.slot_ms)
+        and is_played_after_count(taps, expected, grid.slot_ms, delay) {
+      generous.is_exactly(expected)
+        and if is_count_clear(taps, grid.slot_ms, delay, usual.delay) {
+          cautious.is_exactly(expected)
+        }
+    }
+  } by {
+    prove every tap in taps {
+      grid.is_in_count(tap) == is_on_count(tap, grid.slot_ms, delay)
+    }
+
+    prove generous.taps == taps.filter(tap => not is_on_count(tap, grid.slot_ms, delay))
+    prove if is_count_clear(taps, grid.slot_ms, delay, usual.delay) {
+      cautious.taps == generous.taps
+    }
+
+    near_delay_fits(generous, expected, delay)
+    near_delay_fits(cautious, expected, delay)
+  }
+
+  cost = cautious.distance_from(expected)
+  if cost > 1 and generous.is_exactly(expected) { return Reading { heard: generous, cost: 1 } }
+  Reading { heard: cautious, cost }
+}
+
 // Finds the reading of her taps that's closest to `expected`. Some taps can be read in two ways, as
 // when she leaves out the first or the last of three even claps, and `usual_delay` settles those.
 pub fn hear(taps: [Tap], expected: [Sound?], slot_ms: Int, usual_delay: Int) -> Hearing {
   proved require slot_ms > 0
-  claim result.taps == taps
-    and result.grid.slots == expected.size
-    and result.grid.slot_ms == slot_ms
+  claim result.grid.slots == expected.size and result.grid.slot_ms == slot_ms
+
+  // No tap is made up or counted twice, and none is left out unless it's over a slot before the
+  // bar.
+  claim every tap in result.taps {
+    result.taps.count(it => it == tap) == taps.count(it => it == tap)
+  }
+
+  claim every tap in taps {
+    result.taps.has(tap) or tap.at - result.grid.delay < -slot_ms
+  }
+
+  // A tap that's in the bar at her usual delay is never left out to make a change.
+  claim result.is_exactly(expected) or every tap in taps {
+    result.taps.has(tap) or 2 * (tap.at - usual_delay) < -slot_ms
+  }
 
   // A steady delay never counts as a change, however long it is.
   claim every delay: Int {
     if is_played_with_delay(taps, expected, slot_ms, delay) { result.is_exactly(expected) }
   }
 
-  slots = expected.size
-  delays = taps.flat_map(tap => List.filled_by(slots, slot => tap.at - slot * slot_ms))
-  readings = delays.map(delay => match_taps(taps, Grid { slots, slot_ms, delay }))
+  // Nor does it if she has tapped along with the count, unless the very same taps are one change
+  // played nearer to her usual time.
+  claim every delay: Int {
+    if is_played_after_count(taps, expected, slot_ms, delay) {
+      result.is_exactly(expected)
+        or (not is_count_clear(taps, slot_ms, delay, usual_delay)
+          and result.is_one_edit_from(expected)
+          and 4 * (result.grid.delay - usual_delay).abs()
+            < 4 * (delay - usual_delay).abs() + slot_ms)
+    }
+  }
+
+  usual = Grid { slots: expected.size, slot_ms, delay: usual_delay }
+  delays = taps.flat_map(tap => List.filled_by(usual.slots, slot => tap.at - slot * slot_ms))
+  readings = delays.map(delay => read_at(Grid { ..usual, delay }, usual, taps, expected))
+
+  prove every delay: Int {
+    if is_played_after_count(taps, expected, slot_ms, delay) {
+      any reading in readings {
+        is_near(reading.heard.grid.delay, delay, slot_ms)
+          and reading.cost <= if is_count_clear(taps, slot_ms, delay, usual_delay) { 0 } else { 1 }
+      }
+    }
+  } by {
+    some_delay_is_near(taps, expected, slot_ms, delay, delays)
+  }
 
   prove every delay: Int {
     if is_played_with_delay(taps, expected, slot_ms, delay) and not taps.is_empty() {
-      any reading in readings { reading.is_exactly(expected) }
+      any reading in readings { reading.cost == 0 }
     }
   } by {
-    some_reading_fits(taps, expected, slot_ms, delay, delays, readings)
+    no_count_is_clear(taps, expected, slot_ms, delay, usual_delay)
   }
 
-  readings.min_by(it => (it.distance_from(expected), (it.grid.delay - usual_delay).abs()))
-    else match_taps(taps, Grid { slots, slot_ms, delay: usual_delay })
+  best = readings.min_by(it => (it.cost, (it.heard.grid.delay - usual_delay).abs()))
+    else return match_taps(taps, usual)
+  best.heard
 }
 
-// The delay of any one of her taps is near enough to the true one to read them all rightly.
-proof fn some_reading_fits(
+// A bar with no taps on the count before it is a special case.
+proof fn no_count_is_clear(taps: [Tap], expected: [Sound?], slot_ms: Int, delay: Int, usual: Int) {
+  require slot_ms > 0
+
+  claim if is_played_with_delay(taps, expected, slot_ms, delay) and not taps.is_empty() {
+    is_played_after_count(taps, expected, slot_ms, delay)
+      and is_count_clear(taps, slot_ms, delay, usual)
+  }
+}
+
+// The delay of any one tap in her bar is near enough to the true one to read them all rightly.
+proof fn some_delay_is_near(
   taps: [Tap],
   expected: [Sound?],
   slot_ms: Int,
   delay: Int,
   delays: [Int],
-  readings: [Hearing],
 ) {
-  require readings.size == delays.size
   require every tap in taps {
     every slot in 0..expected.size { delays.has(tap.at - slot * slot_ms) }
   }
 
-  require every at, reading in readings {
-    reading.taps == taps
-      and reading.grid.slots == expected.size
-      and reading.grid.slot_ms == slot_ms
-      and reading.grid.delay == delays[at]
-  }
-
-  spec is_steady = is_played_with_delay(taps, expected, slot_ms, delay) and not taps.is_empty()
-  claim if is_steady {
-    any reading in readings { reading.is_exactly(expected) }
-  }
-
-  if is_steady {
-    prove any tried in delays { -slot_ms < 4 * (tried - delay) < slot_ms }
-    prove every reading in readings {
-      if -slot_ms < 4 * (reading.grid.delay - delay) < slot_ms { reading.is_exactly(expected) }
-    } by {
-      near_delay_fits(reading, expected, delay)
-    }
+  claim if is_played_after_count(taps, expected, slot_ms, delay) {
+    any tried in delays { is_near(tried, delay, slot_ms) }
   }
 }
 
@@ -172,11 +292,11 @@ proof fn near_delay_fits(reading: Hearing, expected: [Sound?], delay: Int) {
   require reading.grid.slots == expected.size
 
   spec grid = reading.grid
-  spec is_near = -grid.slot_ms < 4 * (grid.delay - delay) < grid.slot_ms
-  spec is_steady = is_played_with_delay(reading.taps, expected, grid.slot_ms, delay)
-  claim if is_near and is_steady { reading.is_exactly(expected) }
+  spec is_steady = is_near(grid.delay, delay, grid.slot_ms)
+    and is_played_with_delay(reading.taps, expected, grid.slot_ms, delay)
+  claim if is_steady { reading.is_exactly(expected) }
 
-  if is_near and is_steady {
+  if is_steady {
     // No tap is half a slot from where the grid expects it, so the grid and she agree on its slot.
     prove every tap in reading.taps {
       every slot in 0..grid.slots {

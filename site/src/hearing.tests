@@ -88,3 +88,16 @@ test "delaying any taps at all, however untidy, changes nothing that's heard" (
   late = presses.map(((sound, at)) => Tap { sound, at: at + delay })
   expect hear(late, slots, slot_ms, delay).matches == hear(early, slots, slot_ms, 0).matches
 }
+
+test "a tap over a slot before her own bar is on the count, and a later one is a stray" {
+  (delay, expected) = (each(0, 330), from_letters("S.C.K..."))
+  bar = play(expected, delay)
+  on_count = hear([Tap { sound: :clap, at: delay - 301 }] + bar, expected, slot_ms, delay)
+  expect on_count.is_exactly(expected) and on_count.taps == bar
+  too_late = hear([Tap { sound: :clap, at: delay - 300 }] + bar, expected, slot_ms, delay)
+  expect too_late.stray_count() == 1
+}
+
+test "a sound that she adds at the start of the bar isn't taken for the count" {
+  expect hear_letters("C.C.K.S.", "..C.K.S.", each(0, 330, 900)).pattern == from_letters("C.C.K.S.")
+}
