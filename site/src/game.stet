@@ -82,6 +82,15 @@ pub fn Game.finish_turn(edit self, memory: Memory) -> Round? {
   spec latest = old @chain.latest()
   spec turn = old @turn
 
+  // The circle waits if she hasn't tapped, and never if she has tapped in her bar.
+  claim if turn.part.is_played_by_you() and turn.taps.is_empty() { @status == :waiting }
+  claim if @status == :waiting {
+    identical(self, Game { ..old self, status: :waiting })
+      and result is none
+      and turn.part.is_played_by_you()
+      and every tap in turn.taps { 2 * (tap.at - turn.usual_delay) < -turn.pace.slot_ms }
+  }
+
   // A child's new pattern is one edit from the last, and so is one that's accepted from her.
   // Nothing else alters the pattern.
   claim if @status == :playing and @turn.part is (:change | :answer(_, :accepted(_))) {
@@ -101,12 +110,12 @@ pub fn Game.finish_turn(edit self, memory: Memory) -> Round? {
   // That's still so if she has tapped along with the count.
   claim every delay: Int {
     if is_played_after_count(turn.taps, latest, turn.pace.slot_ms, delay)
-        and is_count_clear(turn.taps, turn.pace.slot_ms, delay, old @delay else 0) {
+        and is_count_clear(turn.taps, turn.pace.slot_ms, delay, turn.usual_delay) {
       finds_no_change(turn.part, @turn.part)
     }
   }
 
-  if @turn.part.is_played_by_you() and @turn.taps.is_empty() {
+  if @turn.part.is_played_by_you() and not @has_tried() {
     @status = :waiting
     return none
   }
@@ -126,7 +135,7 @@ pub fn Game.finish_turn(edit self, memory: Memory) -> Round? {
 }
 
 fn Game.begin(edit self, take part: Part) {
-  @turn = Turn { ..@turn, part, starts_at: @turn.ends_at(), taps: [] }
+  @turn = Turn { ..@turn, part, starts_at: @turn.ends_at(), usual_delay: @delay else 0, taps: [] }
 }
 
 fn Game.go_round(edit self, memory: Memory) {
@@ -148,10 +157,20 @@ fn Game.make_change(edit self, memory: Memory) {
   @begin(:change)
 }
 
+fn Game.hear_taps(self) -> Hearing {
+  hear(@turn.taps, @chain.latest(), @turn.pace.slot_ms, @turn.usual_delay)
+}
+
+// Taps that all come before her usual time were only the count, unless they're near to the pattern.
+fn Game.has_tried(self) -> Bool {
+  if @turn.taps.is_empty() { return false }
+  @turn.taps.any(tap => 2 * (tap.at - @turn.usual_delay) >= -@turn.pace.slot_ms)
+    or @hear_taps().distance_from(@chain.latest()) <= 1
+}
+
 fn Game.listen(edit self) -> Hearing {
-  latest = @chain.latest()
-  heard = hear(@turn.taps, latest, @turn.pace.slot_ms, @delay else 0)
-  if heard.is_exactly(latest) { @delay = heard.average_delay() }
+  heard = @hear_taps()
+  if heard.is_exactly(@chain.latest()) { @delay = heard.average_delay() }
   heard
 }
 

@@ -223,3 +223,35 @@ test "two changes aren't passed off as a clap on the count and one change" {
   answer(edit game, from_letters("S.K.C.C."))
   expect game.turn.part is :answer(_, :muddled)
 }
+
+test "clapping the count doesn't cut off the last sound of a player who's known to be very late" {
+  delay = each(800, 1500)
+  var game = at_offer("S.C.K..C", :sprint, measured: delay)
+  clap_count(edit game, each(1, 3), delay)
+  answer(edit game, from_letters("S.C.K..C"), delay: delay)
+  expect game.turn.part is :answer(_, :unchanged)
+}
+
+test "if she claps the count and then stays silent, the circle waits, whatever her delay" {
+  delay = each(0, 330, 900)
+  var game = at_offer("S.C.K...", :skip, measured: delay)
+  clap_count(edit game, 3, delay)
+  expect game.finish_turn(Memory {}) is none
+  expect game.status == :waiting and game.turn.part == :offer
+}
+
+test "a player who was very late once, and is now on time, is still heard" {
+  var game = at_offer("S.C.K...", :skip, measured: 2000)
+  var other = copy game
+  answer(edit game, from_letters("S.C.K..."))
+  answer(edit other, from_letters("S.C.C..."))
+  expect game.turn.part is :answer(_, :unchanged) and game.delay == 0
+  expect other.turn.part is :answer(_, :accepted(:swap(4, :knees, :clap)))
+}
+
+test "one wrong tap in her bar is a try, and not a silence" {
+  delay = each(0, 330)
+  var game = at_offer("S.C.K...", :skip, measured: delay)
+  answer(edit game, from_letters("K......."), delay: delay - 160)
+  expect game.status == :playing and game.turn.part is :answer(_, :muddled)
+}

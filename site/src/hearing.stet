@@ -81,7 +81,7 @@ pub spec fn Hearing.is_one_edit_from(self, expected: [Sound?]) -> Bool {
 }
 
 // How far this reading is from what was expected. It's 0 if they're the same, and 1 for one change.
-fn Hearing.distance_from(self, expected: [Sound?]) -> Int {
+pub fn Hearing.distance_from(self, expected: [Sound?]) -> Int {
   claim result >= 0 and (result == 0) == @is_exactly(expected)
   claim (result == 1) == @is_one_edit_from(expected)
 

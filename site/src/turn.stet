@@ -38,7 +38,15 @@ pub fn Part.lead_beats(self) -> Int {
   }
 }
 
-pub data Turn { part: Part, starts_at: Int, pace: Pace, bar: Bar, taps: List<Tap> = [] }
+pub data Turn {
+  part: Part,
+  starts_at: Int,
+  pace: Pace,
+  bar: Bar,
+  // How late she's expected to be.
+  usual_delay: Int = 0,
+  taps: List<Tap> = [],
+}
 
 pub fn Turn.beat_ms(self) -> Int { 2 * @pace.slot_ms }
 
@@ -54,9 +62,15 @@ pub fn Turn.ends_at(self) -> Int {
     result >= @bar_starts_at() + first.at + @bar_ms()
   }
 
+  // Her first tap may be on the count, so there's also time for a whole bar at her usual delay.
+  claim if @part.is_played_by_you() {
+    result >= @bar_starts_at() + max(@usual_delay, @beat_ms()) + @bar_ms()
+  }
+
   if @part.is_played_by_child() { return @bar_starts_at() + @bar_ms() }
   if not @part.is_played_by_you() { return @bar_starts_at() }
-  extra_beats = max((@taps.first()?.at else 0).ceil_div(@beat_ms()), 1)
+  lateness = max(@taps.first()?.at else 0, @usual_delay)
+  extra_beats = max(lateness.ceil_div(@beat_ms()), 1)
   @bar_starts_at() + @bar_ms() + extra_beats * @beat_ms()
 }
 
@@ -72,7 +86,8 @@ pub spec fn Turn.collects(self, sound: Sound, now: Int) -> Bool {
     and every other in @taps { other.sound != sound or (at - other.at).abs() >= 60 }
 }
 
-// Listening begins a slot early, so she can tap along with the count without spoiling her bar.
+// Listening begins a slot early. If she's late, that takes in some of her taps on the count, which
+// `hear` leaves out.
 pub fn Turn.tap(edit self, sound: Sound, now: Int) {
   spec tap = Tap { sound, at: now - old @bar_starts_at() }
   claim identical(self, Turn { ..old self, taps: @taps })
