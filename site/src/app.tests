@@ -26,6 +26,20 @@ test "she catches a change and offers her own, and a steady delay counts as neit
   expect read_chalk(tab) == hers
 }
 
+test "a late player can clap along with the count, in her repeat and in her offer" {
+  set_time_limit(120s)
+  tab = join()
+  latest = watch(tab)
+  play(tab, latest, delay: 330ms, claps_count: true)
+  wait_for(tab, "You caught it!")
+  expect tab.count(css(".mark")) == latest.count(sound => sound != "rest")
+
+  wait_for(tab, your_offer)
+  play(tab, with_sound(latest, 7, "clap"), delay: 330ms, claps_count: true)
+  wait_for(tab, "The circle takes your change")
+  expect detail(tab) == "You added a clap on the & after 4."
+}
+
 test "playing the old version is a miss, and the neighbor plays the new one again" {
   set_time_limit(120s)
   tab = join()

@@ -33,6 +33,8 @@ pub type Game {
   changes_left: Int = 1,
   rng: Rng,
 }
+  // A turn is timed for the bar that's being played.
+  claim @turn.bar.slots == @chain.opening.size
 
 pub fn Game.new(settings: Settings, seed: Int, now: Int) -> Game {
   var rng = random.new(seed)

@@ -49,8 +49,13 @@ pub fn watch(tab: BrowserTab) -> List<Text> {
 }
 
 // Call this as her turn begins. It waits out the count, and plays the bar on the keys.
-pub fn play(tab: BrowserTab, pattern: [Text], delay: Duration = 0ms) {
-  wait(beat * 4 + delay)
+pub fn play(tab: BrowserTab, pattern: [Text], delay: Duration = 0ms, claps_count: Bool = false) {
+  wait(beat + delay)
+  for _ in 0..3 {
+    if claps_count { tab.press("j") }
+    wait(beat)
+  }
+
   for sound in pattern {
     match sound {
       "clap" => tab.press("j")

@@ -62,14 +62,15 @@ pub fn Turn.ends_at(self) -> Int {
     result >= @bar_starts_at() + first.at + @bar_ms()
   }
 
-  // Her first tap may be on the count, so there's also time for a whole bar at her usual delay.
+  // Her first tap may be on the count, so there's also time for a bar at a bit over her usual
+  // delay.
   claim if @part.is_played_by_you() {
-    result >= @bar_starts_at() + max(@usual_delay, @beat_ms()) + @bar_ms()
+    result >= @bar_starts_at() + max(@usual_delay + @pace.slot_ms / 2, @beat_ms()) + @bar_ms()
   }
 
   if @part.is_played_by_child() { return @bar_starts_at() + @bar_ms() }
   if not @part.is_played_by_you() { return @bar_starts_at() }
-  lateness = max(@taps.first()?.at else 0, @usual_delay)
+  lateness = max(@taps.first()?.at else 0, @usual_delay + @pace.slot_ms / 2)
   extra_beats = max(lateness.ceil_div(@beat_ms()), 1)
   @bar_starts_at() + @bar_ms() + extra_beats * @beat_ms()
 }

@@ -1,0 +1,67 @@
+// The rule about delay, from her first press to the verdict. The page never calls this. It plays
+// one turn as a steady player would, and the proof covers every game, pattern, pace and delay.
+import ./game { Game, finds_no_change }
+import ./hearing { Tap, is_count_clear, is_on_count, is_played_after_count, is_played_with_delay }
+import ./memory { Memory }
+import ./turn { Part, Turn }
+
+// She makes the taps in `count`, and then plays the pattern `delay` late, with each slot out by its
+// own wobble. Times are from the start of the bar. The result is the part that follows her turn.
+pub fn play_steadily(take game: Game, count: [Tap], delay: Int, wobbles: [Int]) -> Part {
+  spec turn = (old game).turn
+  spec pattern = (old game).chain.latest()
+  spec slot_ms = turn.pace.slot_ms
+  proved require game.status == :playing and turn.part.is_played_by_you() and turn.taps.is_empty()
+
+  // No sound is a quarter of a slot out.
+  proved require wobbles.size == pattern.size
+  proved require every wobble in wobbles { -slot_ms < 4 * wobble < slot_ms }
+
+  // She begins after the page has started to listen, and within a beat of the bar's end.
+  proved require 4 * delay >= -3 * slot_ms
+  proved require any slot in 0..pattern.size {
+    pattern[slot] is not none
+      and slot * slot_ms + delay + wobbles[slot] < (pattern.size + 2) * slot_ms
+  }
+
+  // If she taps along with the count, she stops at its last beat, and she's at most a slot and a
+  // quarter later than usual.
+  proved require every tap in count { 4 * (tap.at - delay + 2 * slot_ms) < slot_ms }
+  proved require count.is_empty() or 4 * (delay - turn.usual_delay) <= 5 * slot_ms
+
+  claim finds_no_change(turn.part, result)
+
+  start = game.turn.bar_starts_at()
+  for tap in count {
+    invariant game.status == :playing and game.chain == (old game).chain
+    invariant game.turn == Turn { ..turn, taps: game.turn.taps }
+    invariant every kept in game.turn.taps { count.has(kept) }
+
+    game.tap(tap.sound, start + tap.at)
+  }
+
+  spec on_count = game.turn.taps
+  spec var bar = List<Tap>()
+  latest = game.chain.latest()
+  for slot, content in latest {
+    invariant game.status == :playing and game.chain == (old game).chain
+    invariant game.turn == Turn { ..turn, taps: game.turn.taps }
+    invariant game.turn.taps == on_count + bar
+    invariant is_played_with_delay(bar, pattern[..slot], slot_ms, delay)
+
+    sound = content else continue
+    at = slot * game.turn.pace.slot_ms + delay + wobbles[slot]
+    game.tap(sound, start + at)
+    spec bar.push(Tap { sound, at })
+  }
+
+  // Every sound of her bar was collected, and whatever came before it can be told from it.
+  prove every tap in on_count { is_on_count(tap, slot_ms, delay) }
+  prove every tap in bar { not is_on_count(tap, slot_ms, delay) }
+  prove game.turn.taps.filter(tap => not is_on_count(tap, slot_ms, delay)) == bar
+  prove is_played_after_count(game.turn.taps, pattern, slot_ms, delay)
+  prove is_count_clear(game.turn.taps, slot_ms, delay, turn.usual_delay)
+
+  _ = game.finish_turn(Memory {})
+  game.turn.part
+}

@@ -1,0 +1,9 @@
+import ./settings { Settings }
+
+// This shows that the proof's conditions can be met, by the player who first had trouble.
+test "at Skip, a clap on the 1 and then the pattern is caught, 330 ms late" {
+  var game = Game(Settings { pace: :skip }, 1, 0)
+  while game.turn.part != :repeat { _ = game.finish_turn(Memory {}) }
+  count = [Tap { sound: :clap, at: 330 - 640 }]
+  expect play_steadily(game, count, 330, [79, 0, -79, 0, 79, 0, -79, 0]) is :review(_, :caught)
+}
