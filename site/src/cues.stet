@@ -29,10 +29,29 @@ pub fn body_sound(sound: Sound, player: Player, at: Int) -> Cue {
   Cue { at, voice: voice_of(sound), volume: 0.8, pitch: F64(note) / 6.0, pan }
 }
 
+pub spec fn Cue.is_body_sound(self) -> Bool { @voice is not (:tick | :bell) }
+
+// Whether these cues are the pattern: one for each of its sounds, squarely on its slot.
+pub spec fn is_performance(cues: [Cue], pattern: [Sound?], starts_at: Int, slot_ms: Int) -> Bool {
+  cues.size == pattern.count(slot => slot is not none) and every slot in 0..pattern.size {
+    pattern[slot] is none or any cue in cues {
+      cue.at == starts_at + slot * slot_ms
+        and (pattern[slot], cue.voice) is ((some(:clap), :clap)
+          | (some(:knees), :knees)
+          | (some(:stamp), :stamp))
+    }
+  }
+}
+
 // The cues for one playing of a pattern.
 pub fn pattern_cues(pattern: [Sound?], player: Player, starts_at: Int, slot_ms: Int) -> List<Cue> {
+  claim is_performance(result, pattern, starts_at, slot_ms)
+  claim every cue in result { cue.is_body_sound() }
+
   var cues = List<Cue>()
   for slot, content in pattern {
+    invariant is_performance(cues, pattern[..slot], starts_at, slot_ms)
+
     if content is some(sound) {
       cues.push(body_sound(sound, player, starts_at + slot * slot_ms))
     }
@@ -66,17 +85,31 @@ fn tune(part: Part, child_note: Int) -> List<(Int, Int)> {
 // A turn's cues come after its start, and up to its end. Its first beat belongs to the turn before,
 // since a sound has to be scheduled a little ahead.
 pub fn cues_for(game: Game) -> List<Cue> {
+  // In each of a child's turns she plays the newest version, at the game's pace. In the other turns
+  // nobody claps, slaps or stamps but you.
+  claim {
+    played = result.filter(cue => cue.is_body_sound())
+    if game.turn.part is :opening | :change | :echo | :recap | :reminder {
+      is_performance(played, game.chain.latest(), game.turn.bar_starts_at(), game.turn.pace.slot_ms)
+    } else {
+      played.is_empty()
+    }
+  }
+
   turn = game.turn
   var cues = pulse(turn.starts_at, turn.ends_at(), turn.beat_ms())
   (pan, child_note) = place(if turn.part.is_played_by_child() { game.child } else { :you })
   for (slot, note) in tune(turn.part, child_note) {
+    invariant every cue in cues { not cue.is_body_sound() }
+
     at = turn.starts_at + slot * turn.pace.slot_ms
     cues.push(Cue { at, voice: :bell, volume: 0.2, pitch: F64(note), pan })
   }
 
-  if turn.part.is_played_by_child() {
-    cues += pattern_cues(game.chain.latest(), game.child, turn.bar_starts_at(), turn.pace.slot_ms)
-  }
+  if not turn.part.is_played_by_child() { return cues }
+  hers = pattern_cues(game.chain.latest(), game.child, turn.bar_starts_at(), turn.pace.slot_ms)
 
-  cues
+  // The pulse and the bells add nothing to her pattern.
+  prove identical((cues + hers).filter(cue => cue.is_body_sound()), hers)
+  cues + hers
 }

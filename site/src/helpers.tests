@@ -18,9 +18,14 @@ pub const beat = 640ms
 pub const your_repeat = "The handkerchief is behind you!"
 pub const your_offer = "Now change one thing"
 
-pub fn join() -> BrowserTab {
+// `settings` are the labels of the options to choose first.
+pub fn join(settings: [Str] = []) -> BrowserTab {
   tab = open_tab("/")
   tab.set_frame_rate(20)
+  if not settings.is_empty() {
+    for label in ["Settings"] + settings + ["Done"] { tab.click(label) }
+  }
+
   tab.click("Join the circle")
   tab
 }
@@ -48,12 +53,13 @@ pub fn watch(tab: BrowserTab) -> List<Text> {
   seen
 }
 
-// Call this as her turn begins. It waits out the count, and plays the bar on the keys.
-pub fn play(tab: BrowserTab, pattern: [Text], delay: Duration = 0ms, claps_count: Bool = false) {
-  wait(beat + delay)
+// Call this as her turn begins. It waits out the count, and plays the bar on the keys, with a
+// slot to each `step`.
+pub fn play(tab: BrowserTab, pattern: [Text], delay: Duration = 0ms, claps_count: Bool = false, step: Duration = slot) {
+  wait(step * 2 + delay)
   for _ in 0..3 {
     if claps_count { tab.press("j") }
-    wait(beat)
+    wait(step * 2)
   }
 
   for sound in pattern {
@@ -64,7 +70,7 @@ pub fn play(tab: BrowserTab, pattern: [Text], delay: Duration = 0ms, claps_count
       else => {}
     }
 
-    wait(slot)
+    wait(step)
   }
 }
 

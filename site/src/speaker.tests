@@ -1,5 +1,8 @@
-import test_tabs { wait }
-import ./helpers { FakeSpeaker, beat, join, wait_for, watch }
+import test_tabs { BrowserTab, becomes_true, css, wait }
+import ./helpers {
+  FakeSpeaker, beat, headline, join, play, read_chalk, wait_for, watch, with_sound, your_offer,
+  your_repeat,
+}
 
 with test_tabs
 
@@ -25,11 +28,86 @@ test "the child is heard to play just what's chalked, in time" with Speaker = Fa
   expect heard == latest
 }
 
+// Waits out the turn that has just begun, and names what was heard in each slot of its last bar.
+// The pulse marks the bar, since a turn's last tick is at its end. `before` cues came before it.
+fn listen(tab: BrowserTab, before: Int, slots: Int, slot_ms: Int) -> List<Text> {
+  caption = headline(tab)
+  expect becomes_true(20s, () => headline(tab) != caption)
+  cues = scheduled()[before..]
+  ticks = cues.filter(cue => cue.voice == :tick).map(cue => cue.at)
+  for index in 1..ticks.size { expect ticks[index] - ticks[index - 1] == 2 * slot_ms }
+
+  bar_start = ticks[ticks.size - 1] - slots * slot_ms
+  var heard = List.filled(slots, Text("rest"))
+  for cue in cues.filter(cue => cue.voice is not (:tick | :bell)) {
+    slot = (cue.at - bar_start) / slot_ms
+    expect cue.at == bar_start + slot * slot_ms and heard[slot] == "rest"
+    heard[slot] = if cue.voice == :knees { "knee slap" } else { cue.voice.name }
+  }
+
+  heard
+}
+
+// The turn has to be a child's. What she played is on the chalk once she has finished.
+fn expect_to_hear(tab: BrowserTab, words: Str, slots: Int, slot_ms: Int) {
+  expect headline(tab).ends_with(words)
+  heard = listen(tab, scheduled().size, slots, slot_ms)
+  expect heard == read_chalk(tab)
+}
+
+test "at each pace, an opening, a change, a recap, a reminder and a replay are heard as chalked"
+    with Speaker = FakeSpeaker {} {
+  set_time_limit(120s)
+  (pace, slot_ms, bar, slots) =
+    each(("Stroll", 400, "3 beats", 6), ("Skip", 320, "4 beats", 8), ("Sprint", 250, "6 beats", 12))
+  tab = join(settings: [pace, bar, "Always"])
+  tab.set_frame_rate(5)
+  expect_to_hear(tab, "starts the pattern", slots, slot_ms)
+  opening = read_chalk(tab)
+  expect_to_hear(tab, "changes one thing", slots, slot_ms)
+  latest = read_chalk(tab)
+
+  tab.click("Pause")
+  tab.click("Carry on")
+  expect_to_hear(tab, "plays it again", slots, slot_ms)
+  play(tab, opening, step: Duration.from_ms(slot_ms))
+  wait_for(tab, "Theo plays it again")
+  expect_to_hear(tab, "plays it again", slots, slot_ms)
+
+  tab.click("Pause")
+  before = scheduled().size
+  tab.click(css(".trail li:first-child button"))
+  expect listen(tab, before, slots, slot_ms) == latest
+}
+
+test "a child who finds the handkerchief is heard to repeat the pattern"
+    with Speaker = FakeSpeaker {} {
+  set_time_limit(120s)
+  tab = join(settings: ["Sprint", "3 beats", "Always"])
+  tab.set_frame_rate(4)
+  while not headline(tab).ends_with("has the handkerchief") {
+    caption = headline(tab)
+    chalked = read_chalk(tab)
+    if caption == your_repeat { play(tab, chalked, step: 250ms) }
+    if caption == your_offer {
+      play(
+        tab,
+        with_sound(chalked, 0, if chalked[0] == "clap" { "stamp" } else { "clap" }),
+        step: 250ms,
+      )
+    }
+
+    expect becomes_true(20s, () => headline(tab) != caption)
+  }
+
+  expect_to_hear(tab, "has the handkerchief", 6, 250)
+}
+
 test "the pulse has one tick on every beat, from turn to turn" with Speaker = FakeSpeaker {} {
   set_time_limit(120s)
   tab = join()
-  helpers.play(tab, watch(tab), delay: 1500ms)
-  wait_for(tab, helpers.your_offer)
+  play(tab, watch(tab), delay: 1500ms)
+  wait_for(tab, your_offer)
   ticks = scheduled().filter(cue => cue.voice == :tick).map(cue => cue.at)
   expect ticks.size == 30
   for index in 1..ticks.size { expect ticks[index] - ticks[index - 1] == 640 }
