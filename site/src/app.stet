@@ -8,9 +8,10 @@ import ./progress { Ear, Tally }
 import ./session
 import ./speaker { Speaker, WebSpeaker }
 import ./stage { Stage }
+import ./timing { PageTiming, Timing }
 import ./trail { Trail }
 
-with Speaker = WebSpeaker {}
+with Speaker = WebSpeaker {}, Timing = PageTiming {}
 
 var listener = shortcuts.Listener()
 var is_choosing = false

@@ -7,6 +7,7 @@ import ./pattern { Sound }
 import ./settings { Settings }
 import ./speaker { Speaker }
 import ./story { Replay, Version, story_of }
+import ./timing { Timing }
 
 // After a gap this long between frames, she can't have been following.
 const longest_gap_ms = 1000
@@ -35,15 +36,10 @@ pub live story: List<Version> = if @game is some(game) { story_of(game) } else {
 pub live is_playing = @game?.status == some(:playing)
 pub live is_paused = @game?.status is some(:paused | :waiting)
 
-// Events and frames are stamped on the same clock, in milliseconds.
-fn to_ms(time_stamp: F64) -> Int {
-  time_stamp.round().to_int() else panic("a time isn't a number")
-}
-
 fn set_clock(time_stamp: F64) {
   Speaker.wake()
   @replay = none
-  @now = to_ms(time_stamp)
+  @now = Timing.to_ms(time_stamp)
   @scheduled_until = @now
 }
 
@@ -76,10 +72,11 @@ pub fn forget() { @saved_memory.set(Memory {}) }
 
 // A tap is timed by its event and not by its handler, so a busy page doesn't make her late.
 pub fn tap(sound: Sound, time_stamp: F64) {
+  at = Timing.to_ms(time_stamp)
   Speaker.wake()
-  Speaker.play_now(body_sound(sound, :you, to_ms(time_stamp)))
+  Speaker.play_now(body_sound(sound, :you, at))
   strike_pose(sound)
-  if edit @game is some(game) { game.tap(sound, to_ms(time_stamp)) }
+  if edit @game is some(game) { game.tap(sound, at) }
 }
 
 action strike_pose(sound: Sound) {
@@ -94,7 +91,7 @@ task keep_time {
   run while @is_playing or @replay is not none
 
   loop {
-    frame = to_ms(await Window.next_frame())
+    frame = Timing.to_ms(await Window.next_frame())
     if frame - @now > longest_gap_ms { pause() } else { advance_to(frame) }
   }
 }
@@ -130,10 +127,17 @@ fn finish_turn() {
   @saved_memory.change(it => it.record(round.kind, round.verdict == :caught))
 }
 
-// Her keys can't reach a window that she has left.
 task pause_when_away {
   loop {
-    await Window.wait_for(["blur", "visibilitychange"])
+    await wait_until_away()
     pause()
   }
+}
+
+// Her keys can't reach a window that she has left, whether it's hidden or has only lost the focus.
+fn wait_until_away() {
+  claim Window.wait_for called
+  claim before Window.wait_for(events) { events.has("blur") and events.has("visibilitychange") }
+
+  await Window.wait_for(["blur", "visibilitychange"])
 }
