@@ -1,0 +1,64 @@
+import test_tabs { BrowserTab, css, wait }
+import ./helpers { FakeSpeaker, beat, join, slot, wait_for, watch }
+import ./speaker { Speaker }
+
+with test_tabs, Speaker = FakeSpeaker {}
+
+fn last_heard() -> Text {
+  Speaker.play_now.calls.last()?.args.cue.voice.name else "nothing"
+}
+
+// Her marks, which show the taps that her turn has collected.
+fn marks(tab: BrowserTab) -> List<Int> {
+  ["clap", "knees", "stamp"].map(name => tab.count(css(".mark .{name}")))
+}
+
+test "each key and each pad makes its own sound, and that's the sound that's collected" {
+  tab = join()
+  expect tab.texts(css(".pad")) == ["Clap J or F", "Knees K or D", "Stamp L or S"]
+  _ = watch(tab)
+  wait(beat * 4)
+  var expected: List<Int> = [0, 0, 0]
+  for index, (sound, pad, right, left) in [
+    ("clap", "Clap", "j", "f"), ("knees", "Knees", "k", "d"), ("stamp", "Stamp", "l", "s"),
+  ] {
+    for control in [right, left, pad] {
+      if control == pad { tab.click(pad) } else { tab.press(control) }
+      expected[index] += 1
+      expect last_heard() == sound and marks(tab) == expected
+      wait(100ms)
+    }
+  }
+}
+
+// With two frames a second, the last frame can be more than a slot before a tap.
+test "a tap is timed by its own event, and not by the last frame" {
+  set_time_limit(120s)
+  way = each("key", "pointer", "enter")
+  tab = join()
+  tab.set_frame_rate(2)
+  latest = watch(tab)
+  wait(beat * 4 + 200ms)
+  for sound in latest {
+    if sound != "rest" { strike(tab, sound, way) }
+    wait(slot)
+  }
+
+  // Her turn begins at 8,960 ms, and she counts from the frame at 9,000, which adds 40 ms.
+  wait_for(tab, "You caught it!")
+  expect tab.texts(css(".delay")) == ["You play about 240 ms late, and that's allowed for."]
+}
+
+fn strike(tab: BrowserTab, sound: Str, way: Str) {
+  (key, pad) = match sound {
+    "clap" => ("f", "Clap")
+    "knee slap" => ("d", "Knees")
+    else => ("s", "Stamp")
+  }
+
+  match way {
+    "key" => tab.press(key)
+    "pointer" => tab.click(pad)
+    else => tab.press_in(pad, "enter")
+  }
+}
