@@ -54,8 +54,11 @@ Tests check the sounds' shape, pitch and timing. No test can say how they sound.
 - You only play when you have the handkerchief. Afterward the ring goes on from where it was.
 - The children keep at least three sounds in the bar, fill no more than one slot over half of it, and
   don't undo the last change.
-- Your taps are read with whichever delay needs the fewest changes. So moving every sound by the same
-  amount is never a change. If two readings tie, the one nearest your last measured delay wins.
+- Your taps are read with each delay that puts one of them squarely on a slot, and of those readings
+  the one with the fewest changes wins. So moving every sound by the same amount is never a change.
+  Delays in between aren't tried, so a sound that's well out of step with the rest is a shift, even
+  if some such delay would squeeze them all into their old slots. If two readings tie, the one
+  nearest your last measured delay wins.
 - The page listens from half a beat before your bar. If you haven't begun a beat after its end, the
   game waits, and nothing is counted. It also pauses when you leave the window.
 - A second tap in a slot, or one outside the bar, spoils that try. The same sound twice within 60 ms

@@ -200,6 +200,12 @@ pub fn hear(taps: [Tap], expected: [Sound?], slot_ms: Int, usual_delay: Int) -> 
   proved require slot_ms > 0
   claim result.grid.slots == expected.size and result.grid.slot_ms == slot_ms
 
+  // The only delays that are tried put one of her taps squarely on a slot. One in between might
+  // explain away a shift that she meant.
+  claim taps.is_empty() or expected.is_empty() or any tap in taps {
+    any slot in 0..expected.size { tap.at - result.grid.delay == slot * slot_ms }
+  }
+
   // No tap is made up or counted twice, and none is left out unless it's over a slot before the
   // bar.
   claim every tap in result.taps {

@@ -101,3 +101,14 @@ test "a tap over a slot before her own bar is on the count, and a later one is a
 test "a sound that she adds at the start of the bar isn't taken for the count" {
   expect hear_letters("C.C.K.S.", "..C.K.S.", each(0, 330, 900)).pattern == from_letters("C.C.K.S.")
 }
+
+test "only a delay that puts a tap squarely on a slot is tried, so this is heard as a shift" {
+  expected = from_letters("C.....KC")
+  taps = [
+    Tap { sound: :clap, at: -40 },
+    Tap { sound: :knees, at: 2112 },
+    Tap { sound: :clap, at: 2760 },
+  ]
+  expect match_taps(taps, Grid { slots: 8, slot_ms: 400, delay: -100 }).is_exactly(expected)
+  expect hear(taps, expected, 400, each(0, -100)).is_exactly(from_letters("C....K.C"))
+}
