@@ -1,7 +1,7 @@
 // The order of play. In each round the children change the pattern until the handkerchief falls
 // behind you. Then you repeat it, and offer a change of your own.
 import random { Rng }
-import ./chain { Chain }
+import ./chain { Chain, Link }
 import ./hearing { Hearing, Tap, hear, is_count_clear, is_played_after_count, is_played_with_delay }
 import ./memory { Memory }
 import ./neighbors { choose_change, choose_opening }
@@ -99,6 +99,29 @@ pub fn Game.finish_turn(edit self, memory: Memory) -> Round? {
     are_one_edit_apart(latest, @chain.latest())
   } else {
     @chain.latest() == latest
+  }
+
+  // An offer is accepted just when her taps are heard as one edit, and the ring then goes on from
+  // what was heard, in her name.
+  claim if turn.part == :offer and @status == :playing {
+    heard = hear(turn.taps, latest, turn.pace.slot_ms, turn.usual_delay)
+    (@turn.part is :answer(_, :accepted(_))) == heard.is_one_edit_from(latest)
+      and if @turn.part is :answer(_, :accepted(change)) {
+        @chain.links == old @chain.links + [Link { author: :you, change, pattern: heard.pattern }]
+      }
+  }
+
+  // A repeat is caught just when her taps are heard as the newest version. It settles one round,
+  // which is put down to the newest change.
+  claim (result is not none) == (turn.part == :repeat and @status == :playing)
+  claim if result is some(round) {
+    heard = hear(turn.taps, latest, turn.pace.slot_ms, turn.usual_delay)
+    (round.verdict == :caught) == heard.is_exactly(latest)
+      and @turn.part == :review(heard, round.verdict)
+      and @chain.links.last()?.change.kind() == round.kind
+      and @rounds == old @rounds + [round]
+  } else {
+    @rounds == old @rounds
   }
 
   // If she plays the pattern with a steady delay, her repeat is caught and her offer has no change.

@@ -70,9 +70,15 @@ fn match_taps(taps: [Tap], grid: Grid) -> Hearing {
 }
 
 // A tap is a stray if it fell outside the bar, or in a slot that another tap had filled.
-pub fn Hearing.stray_count(self) -> Int { @taps.size - sound_count(@pattern) }
+pub fn Hearing.stray_count(self) -> Int {
+  claim result == @taps.size - @matches.count(found => found is not none)
+
+  @taps.size - sound_count(@pattern)
+}
 
 pub fn Hearing.is_exactly(self, expected: [Sound?]) -> Bool {
+  claim result == (@pattern == expected and @taps.size == expected.count(slot => slot is not none))
+
   @stray_count() == 0 and @pattern == expected
 }
 

@@ -55,7 +55,13 @@ pub fn watch(tab: BrowserTab) -> List<Text> {
 
 // Call this as her turn begins. It waits out the count, and plays the bar on the keys, with a
 // slot to each `step`.
-pub fn play(tab: BrowserTab, pattern: [Text], delay: Duration = 0ms, claps_count: Bool = false, step: Duration = slot) {
+pub fn play(
+  tab: BrowserTab,
+  pattern: [Text],
+  delay: Duration = 0ms,
+  claps_count: Bool = false,
+  step: Duration = slot,
+) {
   wait(step * 2 + delay)
   for _ in 0..3 {
     if claps_count { tab.press("j") }

@@ -15,7 +15,11 @@ pub fn Memory.recent(self, kind: Kind) -> List<Bool> {
   tries[max(tries.size - remembered_tries, 0)..]
 }
 
-pub fn Memory.misses(self, kind: Kind) -> Int { @recent(kind).count(was_caught => not was_caught) }
+pub fn Memory.misses(self, kind: Kind) -> Int {
+  claim result == @recent(kind).size - @recent(kind).count(was_caught => was_caught)
+
+  @recent(kind).count(was_caught => not was_caught)
+}
 
 // This is empty if no kind stands out from the rest.
 pub fn Memory.most_missed(self) -> List<Kind> {
@@ -25,6 +29,13 @@ pub fn Memory.most_missed(self) -> List<Kind> {
 
 pub fn Memory.record(edit self, kind: Kind, was_caught: Bool) {
   claim @recent(kind).last() == was_caught
+
+  // Her earlier tries are kept, apart from the oldest once there are six.
+  claim {
+    tries = old @recent(kind) + [was_caught]
+    @recent(kind) == tries[max(tries.size - 6, 0)..]
+  }
+
   claim every other: Kind { other == kind or @recent(other) == old @recent(other) }
 
   var tries = @recent(kind)

@@ -11,6 +11,11 @@ pub type OfferVerdict = accepted(Change) | unchanged | muddled
 pub fn judge_repeat(heard: Hearing, latest: [Sound?], change: Change) -> RepeatVerdict {
   claim (result == :caught) == heard.is_exactly(latest)
 
+  // It's a miss just when she has the change itself wrong.
+  claim (result == :missed) == any slot in 0..latest.size {
+    change.touches(slot) and heard.pattern.get(slot) != some(latest[slot])
+  }
+
   if heard.is_exactly(latest) { return :caught }
   for slot, sound in latest {
     if change.touches(slot) and heard.pattern.get(slot) != some(sound) { return :missed }
