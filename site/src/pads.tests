@@ -1,6 +1,7 @@
 import test_tabs { BrowserTab, css, wait }
 import ./helpers { FakeSpeaker, beat, join, slot, wait_for, watch }
 import ./speaker { Speaker }
+import ./timing { Timing, to_ms }
 
 with test_tabs, Speaker = FakeSpeaker {}
 
@@ -31,8 +32,16 @@ test "each key and each pad makes its own sound, and that's the sound that's col
   }
 }
 
-// With two frames a second, the last frame can be more than a slot before a tap.
-test "a tap is timed by its own event, and not by the last frame" {
+// The test's browser draws a frame just before each step, whatever its rate. This dates every frame
+// to the last half second, so that a tap can be more than a slot after it.
+data SlowFrames {}
+
+SlowFrames is Timing {
+  fn of_event(self, time_stamp: F64) -> Int { to_ms(time_stamp) }
+  fn of_frame(self, time_stamp: F64) -> Int { to_ms(time_stamp) / 500 * 500 }
+}
+
+test "a tap is timed by its own event, and not by the last frame" with Timing = SlowFrames {} {
   set_time_limit(120s)
   way = each("key", "pointer", "enter")
   tab = join()

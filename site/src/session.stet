@@ -39,7 +39,7 @@ pub live is_paused = @game?.status is some(:paused | :waiting)
 fn set_clock(time_stamp: F64) {
   Speaker.wake()
   @replay = none
-  @now = Timing.to_ms(time_stamp)
+  @now = Timing.of_event(time_stamp)
   @scheduled_until = @now
 }
 
@@ -72,7 +72,7 @@ pub fn forget() { @saved_memory.set(Memory {}) }
 
 // A tap is timed by its event and not by its handler, so a busy page doesn't make her late.
 pub fn tap(sound: Sound, time_stamp: F64) {
-  at = Timing.to_ms(time_stamp)
+  at = Timing.of_event(time_stamp)
   Speaker.wake()
   Speaker.play_now(body_sound(sound, :you, at))
   strike_pose(sound)
@@ -91,7 +91,7 @@ task keep_time {
   run while @is_playing or @replay is not none
 
   loop {
-    frame = Timing.to_ms(await Window.next_frame())
+    frame = Timing.of_frame(await Window.next_frame())
     if frame - @now > longest_gap_ms { pause() } else { advance_to(frame) }
   }
 }

@@ -1,5 +1,6 @@
 import test_tabs { wait }
 import ./helpers { FakeSpeaker, headline, join }
+import ./timing { to_ms }
 
 with test_tabs, Speaker = FakeSpeaker {}
 
@@ -8,11 +9,14 @@ const opening = "Mina starts the pattern"
 // Two seconds after the page loads, its clock jumps ahead by `lost_ms`.
 data Stalling { lost_ms: Int }
 
+fn Stalling.time_of(self, time_stamp: F64) -> Int {
+  ms = to_ms(time_stamp)
+  if ms < 2000 { ms } else { ms + @lost_ms }
+}
+
 Stalling is Timing {
-  fn to_ms(self, time_stamp: F64) -> Int {
-    ms = time_stamp.round().to_int_clamped(0, 1 << 32)
-    if ms < 2000 { ms } else { ms + @lost_ms }
-  }
+  fn of_event(self, time_stamp: F64) -> Int { @time_of(time_stamp) }
+  fn of_frame(self, time_stamp: F64) -> Int { @time_of(time_stamp) }
 }
 
 // The frames are 50 ms apart, so the gap is that much more than the time that's lost.
