@@ -47,3 +47,23 @@ test "once judged, her marks line up without her delay, and a stray one is wrong
   expect marks.filter(mark => not mark.is_wrong).map(mark => mark.position) == slots
   expect marks.last() == Mark { sound: :clap, position: 9.0, is_wrong: true }
 }
+
+test "by ear, no turn shows a version before she has tried to repeat it" (seed: u8) {
+  var game = Game(Settings {}, seed, 0), pauses = 0
+  while game.status == :playing {
+    // She pauses once in each repeat, so that there's a recap too.
+    if game.turn.part == :repeat and pauses == game.rounds.size {
+      game.pause()
+      game.resume(game.turn.starts_at)
+      pauses += 1
+    }
+
+    is_secret = game.rounds.last()?.link != game.chain.links.size - 1
+    if is_secret or game.turn.part == :echo { expect board_for(game, :by_ear, 0).is_covered }
+    for slot, content in game.chain.latest() {
+      game.tap(content else continue, game.turn.bar_starts_at() + slot * 320)
+    }
+
+    _ = game.finish_turn(Memory {})
+  }
+}

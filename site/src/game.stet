@@ -60,7 +60,10 @@ pub fn Game.pause(edit self) {
 
 // The turn starts over. If it was hers, a child first plays the pattern again.
 pub fn Game.resume(edit self, now: Int) {
-  claim identical(@chain, old @chain)
+  claim identical(@chain, old @chain) and @rounds == old @rounds
+
+  // Only a repeat that was cut short leads to another, so no handkerchief is counted twice.
+  claim if @turn.part is :recap | :repeat { old @turn.part is :recap | :repeat }
 
   if @status is not (:paused | :waiting) { return }
   @status = :playing
@@ -123,6 +126,9 @@ pub fn Game.finish_turn(edit self, memory: Memory) -> Round? {
   } else {
     @rounds == old @rounds
   }
+
+  // Her delay is only measured from a bar that was the pattern.
+  claim @delay == old @delay or @turn.part is :review(_, :caught) | :answer(_, :unchanged)
 
   // If she plays the pattern with a steady delay, her repeat is caught and her offer has no change.
   claim every delay: Int {

@@ -255,3 +255,24 @@ test "one wrong tap in her bar is a try, and not a silence" {
   answer(edit game, from_letters("K......."), delay: delay - 160)
   expect game.status == :playing and game.turn.part is :answer(_, :muddled)
 }
+
+test "after a pause in her offer she's reminded, and doesn't have to repeat again" {
+  var game = at_offer("S.C.K...", :skip, measured: 0)
+  game.pause()
+  game.resume(90_000)
+  expect game.turn.part == :reminder
+  skip_to_her_turn(edit game)
+  expect game.turn.part == :offer and game.rounds.size == 1
+}
+
+test "in every round she has two tries at an offer, and the children go round in order" (seed: u8) {
+  var game = at_first_repeat(seed), offers = List.filled(6, 0)
+  while game.status == :playing {
+    if game.turn.part == :offer { offers[game.rounds.size - 1] += 1 }
+    answer(edit game, game.chain.latest())
+  }
+
+  expect offers == [2, 2, 2, 2, 2, 2]
+  ring = [Player.theo, :ada, :kofi, :yuki, :mina]
+  for index, link in game.chain.links { expect link.author == ring[index % 5] }
+}

@@ -112,3 +112,42 @@ test "only a delay that puts a tap squarely on a slot is tried, so this is heard
   expect match_taps(taps, Grid { slots: 8, slot_ms: 400, delay: -100 }).is_exactly(expected)
   expect hear(taps, expected, 400, each(0, -100)).is_exactly(from_letters("C....K.C"))
 }
+
+// How many things are wrong with the taps at this delay, worked out plainly.
+fn faults_at(taps: [Tap], expected: [Sound?], delay: Int) -> Int {
+  var heard: Pattern = expected.map(_ => none), strays = 0, on_count = 0
+  for tap in taps {
+    slot = (tap.at - delay + slot_ms / 2).floor_div(slot_ms)
+    if tap.at - delay < -slot_ms { on_count += 1 }
+    if heard.get(slot) is some(none) { heard[slot] = tap.sound } else { strays += 1 }
+  }
+
+  if heard == expected and strays == on_count { return min(strays, 1) }
+  if strays == 0 and changes_to(expected).any(change => change.applied_to(expected) == heard) {
+    return 1
+  }
+
+  var faults = 2 + strays
+  for slot, sound in expected {
+    if heard[slot] != sound { faults += 1 }
+  }
+
+  faults
+}
+
+test "untidy taps are read with the fewest faults, and a tie goes to the delay nearest her usual" (
+  slots: [Sound?; 6],
+  presses: [(Sound, Time); 4],
+) {
+  taps = presses.map(((sound, at)) => Tap { sound, at })
+  var ranks = List<(Int, Int)>()
+  for tap in taps {
+    for slot in 0..6 {
+      delay = tap.at - slot * slot_ms
+      ranks.push((faults_at(taps, slots, delay), delay.abs()))
+    }
+  }
+
+  chosen = hear(taps, slots, slot_ms, 0).grid.delay
+  expect ranks.min() == (faults_at(taps, slots, chosen), chosen.abs())
+}

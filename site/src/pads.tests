@@ -1,5 +1,5 @@
 import test_tabs { BrowserTab, css, wait }
-import ./helpers { FakeSpeaker, beat, join, slot, wait_for, watch }
+import ./helpers { FakeSpeaker, beat, headline, join, slot, wait_for, watch }
 import ./speaker { Speaker }
 import ./timing { Timing, to_ms }
 
@@ -70,4 +70,20 @@ fn strike(tab: BrowserTab, sound: Str, way: Str) {
     "pointer" => tab.click(pad)
     else => tab.press_in(pad, "enter")
   }
+}
+
+test "a right click on a pad makes no sound" {
+  tab = join()
+  tab.right_click("Clap")
+  expect last_heard() == "nothing"
+  tab.click("Clap")
+  expect last_heard() == "clap"
+}
+
+test "P pauses, and P again carries on" {
+  tab = join()
+  tab.press("p")
+  expect headline(tab) == "Paused"
+  tab.press("p")
+  expect headline(tab) == "Mina starts the pattern"
 }
