@@ -143,6 +143,12 @@ pub spec fn is_count_clear(taps: [Tap], slot_ms: Int, delay: Int, usual_delay: I
   }
 }
 
+pub spec fn is_tried(delay: Int, taps: [Tap], slots: Int, slot_ms: Int) -> Bool {
+  any tap in taps {
+    any slot in 0..slots { delay == tap.at - slot * slot_ms }
+  }
+}
+
 spec fn is_near(tried: Int, delay: Int, slot_ms: Int) -> Bool {
   -slot_ms < 4 * (tried - delay) < slot_ms
 }
@@ -208,9 +214,9 @@ pub fn hear(taps: [Tap], expected: [Sound?], slot_ms: Int, usual_delay: Int) -> 
 
   // The only delays that are tried put one of her taps squarely on a slot. One in between might
   // explain away a shift that she meant.
-  claim taps.is_empty() or expected.is_empty() or any tap in taps {
-    any slot in 0..expected.size { tap.at - result.grid.delay == slot * slot_ms }
-  }
+  claim taps.is_empty()
+    or expected.is_empty()
+    or is_tried(result.grid.delay, taps, expected.size, slot_ms)
 
   // No tap is made up or counted twice, and none is left out unless it's over a slot before the
   // bar.
@@ -246,6 +252,10 @@ pub fn hear(taps: [Tap], expected: [Sound?], slot_ms: Int, usual_delay: Int) -> 
 
   usual = Grid { slots: expected.size, slot_ms, delay: usual_delay }
   delays = taps.flat_map(tap => List.filled_by(usual.slots, slot => tap.at - slot * slot_ms))
+
+  // Stating this here keeps the proof quick.
+  prove every delay in delays { is_tried(delay, taps, expected.size, slot_ms) }
+
   readings = delays.map(delay => read_at(Grid { ..usual, delay }, usual, taps, expected))
 
   prove every delay: Int {
@@ -269,6 +279,9 @@ pub fn hear(taps: [Tap], expected: [Sound?], slot_ms: Int, usual_delay: Int) -> 
 
   best = readings.min_by(it => (it.cost, (it.heard.grid.delay - usual_delay).abs()))
     else return match_taps(taps, usual)
+
+  // The best reading was made with one of those delays.
+  prove delays.has(best.heard.grid.delay)
   best.heard
 }
 
