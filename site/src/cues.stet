@@ -50,8 +50,6 @@ pub fn pattern_cues(pattern: [Sound?], player: Player, starts_at: Int, slot_ms: 
 
   var cues = List<Cue>()
   for slot, content in pattern {
-    invariant is_performance(cues, pattern[..slot], starts_at, slot_ms)
-
     if content is some(sound) {
       cues.push(body_sound(sound, player, starts_at + slot * slot_ms))
     }

@@ -56,7 +56,6 @@ fn match_taps(taps: [Tap], grid: Grid) -> Hearing {
 
   var matches = List<Int?>(), pattern = List<Sound?>()
   for slot in 0..grid.slots {
-    invariant matches.size == slot and pattern.size == slot
     invariant every done in 0..slot {
       is_heard_rightly(taps, grid, done, matches[done], pattern[done])
     }
@@ -192,13 +191,7 @@ fn read_at(grid: Grid, usual: Grid, taps: [Tap], expected: [Sound?]) -> Reading 
       grid.is_in_count(tap) == is_on_count(tap, grid.slot_ms, delay)
     }
 
-    prove generous.taps == taps.filter(tap => not is_on_count(tap, grid.slot_ms, delay))
-    prove if is_count_clear(taps, grid.slot_ms, delay, usual.delay) {
-      cautious.taps == generous.taps
-    }
-
     near_delay_fits(generous, expected, delay)
-    near_delay_fits(cautious, expected, delay)
   }
 
   cost = cautious.distance_from(expected)

@@ -33,8 +33,6 @@ pub fn play_steadily(take game: Game, count: [Tap], delay: Int, wobbles: [Int]) 
 
   start = game.turn.bar_starts_at()
   for tap in count {
-    invariant game.status == :playing and game.chain == (old game).chain
-    invariant game.turn == Turn { ..turn, taps: game.turn.taps }
     invariant every kept in game.turn.taps { count.has(kept) }
 
     game.tap(tap.sound, start + tap.at)
@@ -44,8 +42,6 @@ pub fn play_steadily(take game: Game, count: [Tap], delay: Int, wobbles: [Int]) 
   spec var bar = List<Tap>()
   latest = game.chain.latest()
   for slot, content in latest {
-    invariant game.status == :playing and game.chain == (old game).chain
-    invariant game.turn == Turn { ..turn, taps: game.turn.taps }
     invariant game.turn.taps == on_count + bar
     invariant is_played_with_delay(bar, pattern[..slot], slot_ms, delay)
 
@@ -59,8 +55,10 @@ pub fn play_steadily(take game: Game, count: [Tap], delay: Int, wobbles: [Int]) 
   prove every tap in on_count { is_on_count(tap, slot_ms, delay) }
   prove every tap in bar { not is_on_count(tap, slot_ms, delay) }
   prove game.turn.taps.filter(tap => not is_on_count(tap, slot_ms, delay)) == bar
+
+  // These are the conditions of the claim that `finish_turn` makes about delay.
   prove is_played_after_count(game.turn.taps, pattern, slot_ms, delay)
-  prove is_count_clear(game.turn.taps, slot_ms, delay, turn.usual_delay)
+    and is_count_clear(game.turn.taps, slot_ms, delay, turn.usual_delay)
 
   _ = game.finish_turn(Memory {})
   game.turn.part
