@@ -127,7 +127,8 @@ pub fn Game.finish_turn(edit self, memory: Memory) -> Round? {
     @rounds == old @rounds
   }
 
-  // Her delay is only measured from a bar that was the pattern.
+  // Her delay is only measured from a bar that was the pattern, and the next turn allows for it.
+  claim if @status == :playing { @turn.usual_delay == (@delay else 0) }
   claim @delay == old @delay or @turn.part is :review(_, :caught) | :answer(_, :unchanged)
 
   // If she plays the pattern with a steady delay, her repeat is caught and her offer has no change.
