@@ -10,8 +10,8 @@ often. A game has six handkerchiefs, and afterward you can hear every version in
 |-|-|-|-|
 | J or F | K or D | L or S | P |
 
-The pads work with a mouse or a finger. Settings has the pace, the length of the bar, and whether the
-pattern is shown. The page synthesizes every sound, and sends nothing anywhere.
+The pads work with a mouse or a finger. Settings has the pace, the length of the bar, and whether
+the pattern is shown. The page synthesizes every sound, and sends nothing anywhere.
 
     stet run --watch    # serves it at http://127.0.0.1:8080
     stet test
@@ -21,29 +21,65 @@ It's written in Stet, whose pages are experimental. It has only been tried in Ch
 
 ## The rules that it keeps
 
+A slot is half a beat: 400 ms at Stroll, 320 at Skip and 250 at Sprint.
+
 **Each child's pattern is exactly one allowed edit from the one before, in a bar of the same
 length.** This is proved for every version in a game, including yours (`chain.stet`), and so is that
-each child's turn to change makes one such edit (`game.stet`). That she's then heard and seen to play
-that version is only tested.
+each child's turn to change makes one such edit (`game.stet`). It's proved that in every kind of
+turn a child's sounds are cued as just the newest version, at the game's pace (`cues.stet`). That
+the cues reach the speaker once each, that the chalk and the figures match them, and that a playback
+is right are only tested.
 
 **Every tap is matched to at most one slot.** This is proved, as is that each sound that's heard
-comes from a tap of that sound within half a slot of its place (`hearing.stet`).
+comes from a tap of that sound within half a slot of its place, and that a reading leaves out no tap
+unless it's over a slot before that reading's bar (`hearing.stet`).
 
-**A steady delay never counts as a change.** It's proved that if the taps collected in your turn are
-the pattern, late by any one amount and each less than a quarter of a slot out, your repeat is caught
-and your offer counts as unchanged (`game.stet`). It's also proved that your turn lasts a whole bar
-from your first tap (`turn.stet`). Collecting the taps from the keys and pads is only tested, and so
-is that a real change is recognized through a delay.
+**A steady delay never counts as a change.** Say that you play the pattern late by any one amount,
+with each sound less than a quarter of a slot out, and begin before the game stops to wait for you.
+It's proved that every sound is collected, your repeat is caught and your offer counts as unchanged
+(`steady.stet`). That also holds if you tap along with the count, provided that you're at most a
+slot and a quarter later than your last measured delay, which is 0 at first.
+
+It's also proved that your turn collects each tap from a slot before your bar to the turn's end,
+unless it repeats a sound within 60 ms, and that it lasts a whole bar from your first tap
+(`turn.stet`). The proofs start from a sound and a time. That each key and pad gives the right
+sound, timed by its own event, is only tested, and so is that a real change is recognized through a
+delay.
 
 **What's passed on is what you were heard to play.** It's proved that an offer is accepted just when
-it's heard as one edit with no stray taps, and that the change that's found leads to what was heard
-(`verdict.stet`). Handing that change to the ring, and the words for it, are only tested.
+it's heard as one edit with no stray taps, that the ring goes on from what was heard, and that the
+change that's recorded is the one that was made (`game.stet`, `chain.stet`). The words for it are
+only tested.
 
-**The changes that you miss come back.** It's proved that a kind with more recent misses has more
-slips in the hat that the kinds are drawn from, and that no possible kind is left out
-(`memory.stet`). Recording your misses from the page, and the draw itself, are only tested.
+**The changes that you miss come back.** It's proved that a repeat is a miss just when it has the
+newest change wrong (`verdict.stet`), that recording a try keeps the last six, that a kind with more
+recent misses has more slips in the hat that the kinds are drawn from, and that no kind on offer is
+left out (`memory.stet`). Saving your misses from the page, and the draw itself, are only tested.
 
-Tests check the sounds' shape, pitch and timing. No test can say how they sound.
+The order of the turns and the pauses are only tested, apart from a proof that the page listens for
+both a lost focus and a hidden tab (`session.stet`). The proofs say nothing about a call that
+panics. Indexes and sums that weren't proved safe are checked at run time.
+
+Tests check the sounds' shape, pitch and timing as far as the speaker. The code that hands them to
+Web Audio (`speaker.stet`) is only run, to see that Chromium refuses nothing. No test checks when it
+starts a sound, and none can say how they sound.
+
+### Where a delay still matters
+
+The first three need you to tap along with the count.
+
+- **Some taps fit two stories.** Against `C.C.C...`, four even claps are an added clap, or a clap on
+  the count and no change, a beat later. If the first is in the bar at your measured delay, the
+  story nearer to that delay wins. It's proved that only a tie with one change can stop the pattern
+  from being heard as itself, once all its taps are collected (`hearing.stet`). Three even claps
+  that are collected are always no change, even if the first was on the count and you meant to drop
+  the last.
+- **If you're a slot and a half later than measured,** your last tap on the count falls in the bar.
+  The pattern itself is still recognized, which measures your delay. Until then a real change is
+  refused, or in a tie misread. Excusing that tap would let two changes pass for one.
+- **If you're also nearly three slots late** (690 ms at Sprint), your turn may end before a sound in
+  the bar's last slots.
+- **If you're more than a slot early,** a sound in the first slot comes before the page listens.
 
 ## Where the brief was silent
 
@@ -52,17 +88,22 @@ Tests check the sounds' shape, pitch and timing. No test can say how they sound.
 - Children find the handkerchief too. Like you, they repeat the pattern before they change it. A
   child also plays it again after a pause, a miss or a refused offer. Those aren't new versions.
 - You only play when you have the handkerchief. Afterward the ring goes on from where it was.
-- The children keep at least three sounds in the bar, fill no more than one slot over half of it, and
-  don't undo the last change.
+- The children keep at least three sounds in the bar, fill no more than one slot over half of it,
+  and don't undo the last change.
 - Your taps are read with each delay that puts one of them squarely on a slot, and of those readings
   the one with the fewest changes wins. So moving every sound by the same amount is never a change.
   Delays in between aren't tried, so a sound that's well out of step with the rest is a shift, even
   if some such delay would squeeze them all into their old slots. If two readings tie, the one
   nearest your last measured delay wins.
-- The page listens from half a beat before your bar. If you haven't begun a beat after its end, the
-  game waits, and nothing is counted. It also pauses when you leave the window.
-- A second tap in a slot, or one outside the bar, spoils that try. The same sound twice within 60 ms
-  is one tap.
+- The page listens from half a beat before your bar. If you haven't begun a beat after its end, or
+  have only tapped the count, the game waits, and nothing is counted. A long measured delay gives
+  you more time. It also pauses when you leave the window, or the page stalls for over a second.
+- A tap that's over half a beat before your bar, allowing for your delay, belongs to the count and
+  is ignored. If it would be in the bar at your measured delay, it's ignored only when the rest are
+  just the pattern, and that reading ranks as one change.
+- Any other tap outside the bar, or a second tap in a slot, spoils that try. The same sound twice
+  within 60 ms is one tap.
+- Your delay is measured each time that you play just the pattern, and afresh in each game.
 - An offer with no change, or with more than one, gets one more try.
 - Your last six tries at each kind are kept in the browser. A repeat that has the change right and
   something else wrong loses the handkerchief, but doesn't count for or against that kind.
@@ -74,8 +115,9 @@ It's all in `site/src`, with each file's tests and styles beside it.
 | Part | Files |
 |-|-|
 | The rules | `pattern`, `chain`, `neighbors`, `memory`, `hearing`, `verdict`, `turn`, `game`, `players`, `settings` |
+| The proof about delay, which the page doesn't run | `steady` |
 | What to show and play | `board`, `scene`, `story`, `words`, `cues`, `synth` |
-| State, the clock and audio | `session`, `speaker` |
+| State, the clock and audio | `session`, `timing`, `speaker` |
 | Views | `app`, `stage`, `yard`, `figure`, `chalk`, `glyph`, `pads`, `progress`, `trail`, `guide`, `options` |
 
 The page uses Stet's look, icons, dialogs and shortcuts. It leaves out `extra/data_table`, since the
