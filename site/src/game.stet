@@ -121,7 +121,9 @@ pub fn Game.finish_turn(edit self, memory: Memory) -> Round? {
     heard = hear(turn.taps, latest, turn.pace.slot_ms, turn.usual_delay)
     (round.verdict == :caught) == heard.is_exactly(latest)
       and @turn.part == :review(heard, round.verdict)
-      and @chain.links.last()?.change.kind() == round.kind
+      and @chain.links.last() is some(newest)
+      and round.kind == newest.change.kind()
+      and round.verdict == judge_repeat(heard, latest, newest.change)
       and @rounds == old @rounds + [round]
   } else {
     @rounds == old @rounds

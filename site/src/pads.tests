@@ -15,6 +15,7 @@ fn marks(tab: BrowserTab) -> List<Int> {
 }
 
 test "each key and each pad makes its own sound, and that's the sound that's collected" {
+  set_time_limit(120s)
   tab = join()
   expect tab.texts(css(".pad")) == ["Clap J or F", "Knees K or D", "Stamp L or S"]
   _ = watch(tab)

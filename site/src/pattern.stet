@@ -77,6 +77,7 @@ pub fn Change.fits(self, pattern: [Sound?]) -> Bool {
 pub fn Change.applied_to(self, pattern: [Sound?]) -> Pattern {
   proved require @fits(pattern)
   claim are_one_edit_apart(pattern, result)
+  claim every slot in 0..pattern.size { @touches(slot) == (pattern[slot] != result[slot]) }
 
   var changed: Pattern = pattern
   match self {

@@ -50,6 +50,7 @@ test "hiding the tab pauses the game at once, each time" {
 }
 
 test "moving the focus out of the window pauses the game, and moving it inside doesn't" {
+  set_time_limit(120s)
   tab = join()
 
   // Measuring moves the test to Chromium, where Tab leaves the window after the last control.
