@@ -14,7 +14,7 @@ The pads work with a mouse or a finger. Settings has the pace, the length of the
 the pattern is shown. The page synthesizes every sound, and sends nothing anywhere.
 
     stet run --watch    # serves it at http://127.0.0.1:8080
-    stet test
+    stet test --scripts
     stet prove
 
 It's written in Stet, whose pages are experimental. It has only been tried in Chromium.
@@ -60,9 +60,9 @@ The order of the turns and the pauses are only tested, apart from a proof that t
 both a lost focus and a hidden tab (`session.stet`). The proofs say nothing about a call that
 panics. Indexes and sums that weren't proved safe are checked at run time.
 
-Tests check the sounds' shape, pitch and timing as far as the speaker. The code that hands them to
-Web Audio (`speaker.stet`) is only run, to see that Chromium refuses nothing. No test checks when it
-starts a sound, and none can say how they sound.
+Tests check the sounds' shape, pitch and timing as far as the speaker. `test/listen.py` records the
+built page in Chromium, and checks when each sound comes out of Web Audio. No test can say how they
+sound.
 
 ### Where a delay still matters
 
