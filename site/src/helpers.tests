@@ -2,6 +2,7 @@
 import test_tabs { BrowserTab, becomes_true, css, open_tab, wait }
 import ./cues { Cue }
 import ./speaker { Speaker }
+import ./timing { Timing }
 
 pub data FakeSpeaker {}
 
@@ -9,6 +10,19 @@ pub FakeSpeaker is Speaker {
   fn wake(self) {}
   fn play(self, _cue: Cue) {}
   fn play_now(self, _cue: Cue) {}
+}
+
+// The page's clock when the call with this index was made.
+fn time_of_call(index: Int) -> Int {
+  Timing.of_frame.calls.last_where(call => call.start_index < index)?.result else 0
+}
+
+// The cues as a real speaker would play them. One that's handed over after its time sounds late.
+pub fn heard() -> List<Cue> {
+  Speaker.play.calls.map(call => Cue {
+    ..call.args.cue,
+    at: max(call.args.cue.at, time_of_call(call.start_index)),
+  })
 }
 
 // At the usual pace.

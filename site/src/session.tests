@@ -1,17 +1,17 @@
 import test_tabs { wait }
-import ./helpers { FakeSpeaker, headline, join }
+import ./helpers { FakeSpeaker, headline, heard, join, wait_for }
 import ./timing { to_ms }
 
 with test_tabs, Speaker = FakeSpeaker {}
 
 const opening = "Mina starts the pattern"
 
-// Two seconds after the page loads, its clock jumps ahead by `lost_ms`.
-data Stalling { lost_ms: Int }
+// At `at_ms` after the page loads, its clock jumps ahead by `lost_ms`.
+data Stalling { lost_ms: Int, at_ms: Int = 2000 }
 
 fn Stalling.time_of(self, time_stamp: F64) -> Int {
   ms = to_ms(time_stamp)
-  if ms < 2000 { ms } else { ms + @lost_ms }
+  if ms < @at_ms { ms } else { ms + @lost_ms }
 }
 
 Stalling is Timing {
@@ -36,6 +36,14 @@ test "a gap of just a second doesn't pause the game" with Timing = Stalling { lo
   tab = join()
   wait(2500ms)
   expect headline(tab) == opening
+}
+
+test "a stall that's too short to pause the game doesn't bunch a child's sounds together"
+    with Timing = Stalling { lost_ms: 900, at_ms: 2400 } {
+  tab = join()
+  wait_for(tab, "Theo changes one thing")
+  sounds = heard().filter(cue => cue.voice is not (:tick | :bell))
+  expect sounds.map(cue => cue.at) == [2560, 3200, 3840]
 }
 
 test "hiding the tab pauses the game at once, each time" {
