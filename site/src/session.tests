@@ -1,5 +1,7 @@
-import test_tabs { wait }
-import ./helpers { FakeSpeaker, headline, heard, join, wait_for }
+import test_tabs { becomes_true, css, wait }
+import ./cues { Cue }
+import ./helpers { FakeSpeaker, headline, heard, join, wait_for, your_repeat }
+import ./speaker { Speaker }
 import ./timing { to_ms }
 
 with test_tabs, Speaker = FakeSpeaker {}
@@ -38,12 +40,62 @@ test "a gap of just a second doesn't pause the game" with Timing = Stalling { lo
   expect headline(tab) == opening
 }
 
+fn times_of_sounds(cues: [Cue]) -> List<Int> {
+  cues.filter(cue => cue.voice is not (:tick | :bell)).map(cue => cue.at)
+}
+
 test "a stall that's too short to pause the game doesn't bunch a child's sounds together"
     with Timing = Stalling { lost_ms: 900, at_ms: 2400 } {
   tab = join()
   wait_for(tab, "Theo changes one thing")
-  sounds = heard().filter(cue => cue.voice is not (:tick | :bell))
-  expect sounds.map(cue => cue.at) == [2560, 3200, 3840]
+  expect times_of_sounds(heard()) == [2560, 3200, 3840]
+}
+
+// Any gap between frames that doesn't pause the game.
+type Gap = Int where 100 <= it <= 1000
+
+// The test's frames are 50 ms apart. On this clock they're `gaps` apart, over and over.
+data Jerky { gaps: List<Gap> }
+
+fn Jerky.time_of(self, time_stamp: F64) -> Int {
+  var time = 0
+  for frame in 0..to_ms(time_stamp) / 50 { time += @gaps[frame % @gaps.size] }
+  time
+}
+
+Jerky is Timing {
+  fn of_event(self, time_stamp: F64) -> Int { @time_of(time_stamp) }
+  fn of_frame(self, time_stamp: F64) -> Int { @time_of(time_stamp) }
+}
+
+// It plays an opening, a change, a recap and a playback at Sprint, whose lead-ins are the shortest.
+fn expect_sounds_on_time() {
+  tab = join(settings: ["Sprint", "6 beats"])
+  wait_for(tab, "That bar was yours")
+  tab.click("Carry on")
+  wait_for(tab, your_repeat)
+  expect becomes_true(10s, () => tab.count(css(".slot.current")) == 1)
+  tab.press("j")
+  expect becomes_true(10s, () => headline(tab) != your_repeat)
+  tab.click("Pause")
+  tab.click(css(".trail li:last-child button"))
+  wait_for(tab, "Paused")
+
+  due = times_of_sounds(Speaker.play.calls.map(call => call.args.cue))
+  expect due.size >= 4 * 3
+  expect times_of_sounds(heard()) == due
+}
+
+test "however jerky the frames are, each child's sound is heard on its slot" (gaps: [Gap; 3])
+    with Timing = Jerky { gaps } {
+  set_time_limit(120s)
+  expect_sounds_on_time()
+}
+
+test "each child's sound is heard on its slot even with a second between frames"
+    with Timing = Jerky { gaps: [1000, 990] } {
+  set_time_limit(120s)
+  expect_sounds_on_time()
 }
 
 test "hiding the tab pauses the game at once, each time" {
@@ -67,5 +119,5 @@ test "moving the focus out of the window pauses the game, and moving it inside d
   for _ in 0..2 { tab.press("tab") }
   expect tab.is_focused("Stamp") and headline(tab) == opening
   tab.press("tab")
-  expect test_tabs.becomes_true(1s, () => headline(tab) == "Paused")
+  expect becomes_true(1s, () => headline(tab) == "Paused")
 }
