@@ -27,8 +27,8 @@ A slot is half a beat: 400 ms at Stroll, 320 at Skip and 250 at Sprint.
 length.** This is proved for every version in a game, including yours (`chain.stet`), and so is that
 each child's turn to change makes one such edit (`game.stet`). It's proved that in every kind of
 turn a child's sounds are cued as just the newest version, at the game's pace (`cues.stet`). That
-the cues reach the speaker once each, that the chalk and the figures match them, and that a playback
-is right are only tested.
+they reach the speaker once each and in time, however slow the frames, that the chalk and the
+figures match them, and that a playback is right are only tested.
 
 **Every tap is matched to at most one slot.** This is proved, as is that each sound that's heard
 comes from a tap of that sound within half a slot of its place, and that a reading leaves out no tap
@@ -61,8 +61,8 @@ both a lost focus and a hidden tab (`session.stet`). The proofs say nothing abou
 panics. Indexes and sums that weren't proved safe are checked at run time.
 
 Tests check the sounds' shape, pitch and timing as far as the speaker. `test/listen.py` records the
-built page in Chromium, and checks when each sound comes out of Web Audio. No test can say how they
-sound.
+built page in Chromium, and checks when each sound comes out of Web Audio and that a pause silences
+the rest. No test can say how they sound.
 
 ### Where a delay still matters
 

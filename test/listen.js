@@ -1,13 +1,15 @@
 // listen.py adds this to the page. It records the page's sound offline, and moves the page's clock
 // in step with the recording, so the result doesn't depend on how fast the machine is.
 {
-  const rate = 44100, frameMs = 40, lengthMs = 6000;
+  const rate = 44100, frameMs = 40, lengthMs = 10000;
 
   // The two clocks don't start together in a real page either.
   const clockGapMs = 70000;
 
   // What she presses, and when. The limiter fades in, so her clap isn't the first sound.
-  const presses = { 1000: "Join the circle", 1400: "Clap" };
+  const presses = {
+    1000: "Join the circle", 1400: "Clap", 4000: "Pause", 4520: "Stamp", 5000: "Carry on",
+  };
 
   const recorder = new OfflineAudioContext(2, (lengthMs / 1000) * rate, rate);
   const carryOn = recorder.resume.bind(recorder);

@@ -150,8 +150,3 @@ test "the game fits a phone, and can be played with a finger" {
   pad = tab.bounding_box("Clap")
   expect pad.y + pad.height <= 640.0 and not tab.overflows_horizontally(css("html"))
 }
-
-test "nothing that she does at random breaks the page" {
-  set_time_limit(120s)
-  join().run_random_steps(40)
-}

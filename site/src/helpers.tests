@@ -9,19 +9,27 @@ pub data FakeSpeaker {}
 pub FakeSpeaker is Speaker {
   fn wake(self) {}
   fn play(self, _cue: Cue) {}
+  fn hush(self) {}
   fn play_now(self, _cue: Cue) {}
 }
 
-// The page's clock when the call with this index was made.
-fn time_of_call(index: Int) -> Int {
-  Timing.of_frame.calls.last_where(call => call.start_index < index)?.result else 0
+pub fn latest_frame() -> Int { Timing.of_frame.calls.last()?.result else 0 }
+
+// The page's clock when the call with this index was made. Each frame is its index and its time.
+fn time_of_call(frames: [(Int, Int)], index: Int) -> Int {
+  frames.last_where(frame => frame.0 < index)?.1 else 0
 }
 
-// The cues as a real speaker would play them. One that's handed over after its time sounds late.
+// The cues as a real speaker would play them. One that's handed over after its time sounds late,
+// and one that's hushed before its time doesn't sound.
 pub fn heard() -> List<Cue> {
-  Speaker.play.calls.map(call => Cue {
-    ..call.args.cue,
-    at: max(call.args.cue.at, time_of_call(call.start_index)),
+  frames = Timing.of_frame.calls.map(call => (call.start_index, call.result else 0))
+  hushes = Speaker.hush.calls.map(call => call.start_index)
+  Speaker.play.calls.filter_map(call => {
+    at = max(call.args.cue.at, time_of_call(frames, call.start_index))
+    hush = hushes.first_where(index => index > call.start_index)
+    if hush is some(index) and time_of_call(frames, index) < at { return none }
+    Cue { ..call.args.cue, at }
   })
 }
 

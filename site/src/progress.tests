@@ -40,6 +40,9 @@ test "a miss is remembered after a reload" {
   wait_for(tab, "That one got past you")
   expected = only_score(tab, "0 of 1 caught")
   expect tab.texts(css(".tally li"))[0] == "missed" and tab.is_visible("0 caught")
+
+  // Leaving would pause the game too, but a page that's being reloaded can't call a fake speaker.
+  tab.click("Pause")
   tab.reload()
   expect scores(tab) == expected
 }

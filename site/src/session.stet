@@ -12,8 +12,11 @@ import ./timing { Timing }
 // After a gap this long between frames, she can't have been following.
 const longest_gap_ms = 1000
 
-// Sounds are scheduled this far ahead, so that a slow frame doesn't disturb the beat.
-const lookahead_ms = 150
+// The speaker needs this much warning to start a sound on time.
+const warning_ms = 150
+
+// Sounds are scheduled this far ahead, so that no gap that the game plays through makes one late.
+const lookahead_ms = longest_gap_ms + warning_ms
 
 const pose_time = 170ms
 
@@ -35,9 +38,16 @@ pub live settings = @saved_settings.value
 pub live story: List<Version> = if @game is some(game) { story_of(game) } else { [] }
 pub live is_playing = @game?.status == some(:playing)
 pub live is_paused = @game?.status is some(:paused | :waiting)
+pub live is_running = @is_playing or @replay is not none
+
+// Takes back the sounds that have been scheduled.
+fn hush() {
+  if @is_running { Speaker.hush() }
+}
 
 fn set_clock(time_stamp: F64) {
   Speaker.wake()
+  hush()
   @replay = none
   @now = Timing.of_event(time_stamp)
   @scheduled_until = @now
@@ -49,6 +59,7 @@ pub fn start(time_stamp: F64) {
 }
 
 pub fn pause() {
+  hush()
   @replay = none
   if edit @game is some(game) { game.pause() }
 }
@@ -63,7 +74,8 @@ pub fn play_back(versions: [Version], time_stamp: F64) {
   if @is_playing or versions.is_empty() { return }
   slot_ms = (@game else return).turn.pace.slot_ms
   set_clock(time_stamp)
-  @replay = Replay { versions, starts_at: @now + lookahead_ms, slot_ms }
+  @replay = Replay { versions, starts_at: @now + warning_ms, slot_ms }
+  schedule_ahead()
 }
 
 pub fn choose(chosen: Settings) { @saved_settings.set(chosen) }
@@ -88,7 +100,7 @@ action strike_pose(sound: Sound) {
 }
 
 task keep_time {
-  run while @is_playing or @replay is not none
+  run while @is_running
 
   loop {
     frame = Timing.of_frame(await Window.next_frame())
@@ -99,11 +111,21 @@ task keep_time {
 fn advance_to(frame: Int) {
   @now = frame
   if @replay is some(replay) {
-    schedule(replay.cues(), replay.ends_at())
     if frame >= replay.ends_at() { @replay = none }
   } else if @is_playing and @game is some(game) {
-    schedule(cues_for(game), game.turn.ends_at())
     if frame >= game.turn.ends_at() { finish_turn() }
+  }
+
+  // A new turn is scheduled in the frame that begins it. A child's lead-in is at least as long as
+  // the longest gap, so that's soon enough for her bar.
+  schedule_ahead()
+}
+
+fn schedule_ahead() {
+  if @replay is some(replay) {
+    schedule(replay.cues(), replay.ends_at())
+  } else if @is_playing and @game is some(game) {
+    schedule(cues_for(game), game.turn.ends_at())
   }
 }
 
@@ -114,7 +136,8 @@ fn schedule(cues: [Cue], ends_at: Int) {
     if @scheduled_until < cue.at <= until { Speaker.play(cue) }
   }
 
-  @scheduled_until = until
+  // A frame can be stamped a little before the click that it follows.
+  @scheduled_until = max(@scheduled_until, until)
 }
 
 fn finish_turn() {

@@ -1,6 +1,6 @@
 import test_tabs { becomes_true, css, wait }
 import ./cues { Cue }
-import ./helpers { FakeSpeaker, headline, heard, join, wait_for, your_repeat }
+import ./helpers { FakeSpeaker, headline, heard, join, play, wait_for, watch, your_repeat }
 import ./speaker { Speaker }
 import ./timing { to_ms }
 
@@ -51,25 +51,24 @@ test "a stall that's too short to pause the game doesn't bunch a child's sounds 
   expect times_of_sounds(heard()) == [2560, 3200, 3840]
 }
 
-// Any gap between frames that doesn't pause the game.
-type Gap = Int where 100 <= it <= 1000
-
-// The test's frames are 50 ms apart. On this clock they're `gaps` apart, over and over.
-data Jerky { gaps: List<Gap> }
-
-fn Jerky.time_of(self, time_stamp: F64) -> Int {
-  var time = 0
-  for frame in 0..to_ms(time_stamp) / 50 { time += @gaps[frame % @gaps.size] }
-  time
-}
+// On this clock the frames are `gaps` apart, over and over, and an event comes just after one.
+data Jerky { gaps: List<Int>, frames: Int = 0, now: Int = 0 }
 
 Jerky is Timing {
-  fn of_event(self, time_stamp: F64) -> Int { @time_of(time_stamp) }
-  fn of_frame(self, time_stamp: F64) -> Int { @time_of(time_stamp) }
+  fn of_event(self, _time_stamp: F64) -> Int { @now }
+
+  fn of_frame(edit self, _time_stamp: F64) -> Int {
+    @now += @gaps[@frames % @gaps.size]
+    @frames += 1
+    @now
+  }
 }
 
-// It plays an opening, a change, a recap and a playback at Sprint, whose lead-ins are the shortest.
-fn expect_sounds_on_time() {
+// A gap of up to a second doesn't pause the game. This plays an opening, a change, a recap and a
+// playback at Sprint, whose lead-ins are the shortest.
+test "however jerky the frames are, each child's sound is heard on its slot"
+    with Timing = Jerky { gaps: [each(1000, 990, 640, 176), each(1000, 370, 100)] } {
+  set_time_limit(120s)
   tab = join(settings: ["Sprint", "6 beats"])
   wait_for(tab, "That bar was yours")
   tab.click("Carry on")
@@ -86,16 +85,25 @@ fn expect_sounds_on_time() {
   expect times_of_sounds(heard()) == due
 }
 
-test "however jerky the frames are, each child's sound is heard on its slot" (gaps: [Gap; 3])
-    with Timing = Jerky { gaps } {
-  set_time_limit(120s)
-  expect_sounds_on_time()
+// Each frame is stamped well before the events that it follows.
+data StaleFrames {}
+
+StaleFrames is Timing {
+  fn of_event(self, time_stamp: F64) -> Int { to_ms(time_stamp) }
+  fn of_frame(self, time_stamp: F64) -> Int { to_ms(time_stamp) - 600 }
 }
 
-test "each child's sound is heard on its slot even with a second between frames"
-    with Timing = Jerky { gaps: [1000, 990] } {
+test "a frame that's stamped before her click doesn't make a playback's sound come twice"
+    with Timing = StaleFrames {} {
   set_time_limit(120s)
-  expect_sounds_on_time()
+  tab = join()
+  play(tab, watch(tab))
+  wait_for(tab, "You caught it!")
+  tab.click("Pause")
+  before = times_of_sounds(heard()).size
+  tab.click(css(".trail li:last-child button"))
+  wait_for(tab, "Paused")
+  expect times_of_sounds(heard()).size == before + 3
 }
 
 test "hiding the tab pauses the game at once, each time" {

@@ -10,6 +10,9 @@ pub port Speaker {
   // Plays the cue at its time on the page's clock.
   play(cue: Cue)
 
+  // Silences every cue that `play` has been given, whether or not it has begun.
+  hush()
+
   // Plays it as soon as possible.
   play_now(cue: Cue)
 }
@@ -18,7 +21,13 @@ pub port Speaker {
 // until it has drifted by this many seconds. Otherwise the beat would wobble.
 const largest_drift = 0.03
 
-data Output { context: AudioContext, input: AudioNode, buffers: List<AudioBuffer> }
+// Cues that are scheduled reach the limiter through `fader`, and her own sounds go straight there.
+data Output {
+  context: AudioContext,
+  limiter: AudioNode,
+  fader: GainNode,
+  buffers: List<AudioBuffer>,
+}
 
 var output: Output? = none
 var clock_gap = 0.0
@@ -27,7 +36,8 @@ pub data WebSpeaker {}
 
 pub WebSpeaker is Speaker {
   fn wake(self) { switch_on() }
-  fn play(self, cue: Cue) { start(cue, audio_time(cue.at)) }
+  fn play(self, cue: Cue) { start(cue, audio_time(cue.at), can_be_hushed: true) }
+  fn hush(self) { fade_out() }
   fn play_now(self, cue: Cue) { start(cue, 0.0) }
 }
 
@@ -43,6 +53,20 @@ fn audio_time(page_ms: Int) -> F64 {
   max(F64(page_ms) / 1000.0 + @clock_gap, 0.0)
 }
 
+// The fade takes a few milliseconds, so that it doesn't click. Later cues get a fader of their own.
+fn fade_out() {
+  if edit @output is some(open) {
+    open.fader.gain.set_target_at_time(0.0, open.context.current_time, 0.005)
+    open.fader = new_fader(open.context, open.limiter)
+  }
+}
+
+fn new_fader(context: AudioContext, limiter: AudioNode) -> GainNode {
+  fader = GainNode(context)
+  fader.connect(limiter)
+  fader
+}
+
 action resume(context: AudioContext) {
   restart if running
 
@@ -56,7 +80,8 @@ fn open_output() -> Output {
   // This keeps sounds that land together from clipping.
   limiter = DynamicsCompressorNode(context, threshold: -6, knee: 6, ratio: 12, attack: 0.002)
   limiter.connect(context.destination)
-  Output { context, input: limiter, buffers: Voice.all.map(voice => buffer_of(render(voice))) }
+  buffers = Voice.all.map(voice => buffer_of(render(voice)))
+  Output { context, limiter, fader: new_fader(context, limiter), buffers }
 }
 
 fn buffer_of(samples: [F64]) -> AudioBuffer {
@@ -65,7 +90,7 @@ fn buffer_of(samples: [F64]) -> AudioBuffer {
   buffer
 }
 
-fn start(cue: Cue, when: F64) {
+fn start(cue: Cue, when: F64, can_be_hushed: Bool = false) {
   open = @output else return
   context = open.context
   buffer = open.buffers[Int(cue.voice)]
@@ -74,6 +99,6 @@ fn start(cue: Cue, when: F64) {
   panner = StereoPannerNode(context, pan: cue.pan)
   source.connect(volume)
   volume.connect(panner)
-  panner.connect(open.input)
+  if can_be_hushed { panner.connect(open.fader) } else { panner.connect(open.limiter) }
   source.start(when)
 }

@@ -1,12 +1,18 @@
 import test_tabs { BrowserTab, becomes_true, css, wait }
 import ./helpers {
-  FakeSpeaker, beat, headline, join, play, read_chalk, wait_for, watch, with_sound, your_offer,
-  your_repeat,
+  FakeSpeaker, beat, headline, heard, join, latest_frame, play, read_chalk, wait_for, watch,
+  with_sound, your_offer, your_repeat,
 }
+import ./timing { PageTiming, Timing }
 
 with test_tabs
 
 fn scheduled() -> List<Cue> { Speaker.play.calls.map(call => call.args.cue) }
+
+fn heard_so_far() -> List<Cue> {
+  now = latest_frame()
+  heard().filter(cue => cue.at <= now)
+}
 
 test "the child is heard to play just what's chalked, in time" with Speaker = FakeSpeaker {} {
   tab = join()
@@ -15,48 +21,48 @@ test "the child is heard to play just what's chalked, in time" with Speaker = Fa
   // The opening takes 8 beats, and then Theo has a lead-in of 2.
   first_beat = scheduled()[0].at
   bar_start = first_beat + 9 * 640
-  var heard = List.filled(8, Text("rest"))
+  var played = List.filled(8, Text("rest"))
   for cue in scheduled().filter(cue => cue.at >= bar_start and cue.voice is not (:tick | :bell)) {
     expect (cue.at - bar_start) % 320 == 0
-    heard[(cue.at - bar_start) / 320] = if cue.voice == :knees {
+    played[(cue.at - bar_start) / 320] = if cue.voice == :knees {
       "knee slap"
     } else {
       cue.voice.name
     }
   }
 
-  expect heard == latest
+  expect played == latest
 }
 
 // Waits out the turn that has just begun, and names what was heard in each slot of its last bar.
-// The pulse marks the bar, since a turn's last tick is at its end. `before` cues came before it.
-fn listen(tab: BrowserTab, before: Int, slots: Int, slot_ms: Int) -> List<Text> {
-  caption = headline(tab)
+// The pulse marks the bar, since a turn's last tick is at its end.
+fn listen(tab: BrowserTab, slots: Int, slot_ms: Int) -> List<Text> {
+  (caption, began) = (headline(tab), latest_frame())
   expect becomes_true(20s, () => headline(tab) != caption)
-  cues = scheduled()[before..]
+  cues = heard_so_far().filter(cue => cue.at > began)
   ticks = cues.filter(cue => cue.voice == :tick).map(cue => cue.at)
   for index in 1..ticks.size { expect ticks[index] - ticks[index - 1] == 2 * slot_ms }
 
   bar_start = ticks[ticks.size - 1] - slots * slot_ms
-  var heard = List.filled(slots, Text("rest"))
+  var played = List.filled(slots, Text("rest"))
   for cue in cues.filter(cue => cue.voice is not (:tick | :bell)) {
     slot = (cue.at - bar_start) / slot_ms
-    expect cue.at == bar_start + slot * slot_ms and heard[slot] == "rest"
-    heard[slot] = if cue.voice == :knees { "knee slap" } else { cue.voice.name }
+    expect cue.at == bar_start + slot * slot_ms and played[slot] == "rest"
+    played[slot] = if cue.voice == :knees { "knee slap" } else { cue.voice.name }
   }
 
-  heard
+  played
 }
 
 // The turn has to be a child's. What she played is on the chalk once she has finished.
 fn expect_to_hear(tab: BrowserTab, words: Str, slots: Int, slot_ms: Int) {
   expect headline(tab).ends_with(words)
-  heard = listen(tab, scheduled().size, slots, slot_ms)
-  expect heard == read_chalk(tab)
+  played = listen(tab, slots, slot_ms)
+  expect played == read_chalk(tab)
 }
 
 test "at each pace, an opening, a change, a recap, a reminder and a replay are heard as chalked"
-    with Speaker = FakeSpeaker {} {
+    with Speaker = FakeSpeaker {}, Timing = PageTiming {} {
   set_time_limit(120s)
   (pace, slot_ms, bar, slots) =
     each(("Stroll", 400, "3 beats", 6), ("Skip", 320, "4 beats", 8), ("Sprint", 250, "6 beats", 12))
@@ -75,13 +81,12 @@ test "at each pace, an opening, a change, a recap, a reminder and a replay are h
   expect_to_hear(tab, "plays it again", slots, slot_ms)
 
   tab.click("Pause")
-  before = scheduled().size
   tab.click(css(".trail li:first-child button"))
-  expect listen(tab, before, slots, slot_ms) == latest
+  expect listen(tab, slots, slot_ms) == latest
 }
 
 test "a child who finds the handkerchief is heard to repeat the pattern"
-    with Speaker = FakeSpeaker {} {
+    with Speaker = FakeSpeaker {}, Timing = PageTiming {} {
   set_time_limit(120s)
   tab = join(settings: ["Sprint", "3 beats", "Always"])
   tab.set_frame_rate(4)
@@ -103,25 +108,26 @@ test "a child who finds the handkerchief is heard to repeat the pattern"
   expect_to_hear(tab, "has the handkerchief", 6, 250)
 }
 
-test "the pulse has one tick on every beat, from turn to turn" with Speaker = FakeSpeaker {} {
+test "the pulse has one tick on every beat, from turn to turn"
+    with Speaker = FakeSpeaker {}, Timing = PageTiming {} {
   set_time_limit(120s)
   tab = join()
   play(tab, watch(tab), delay: 1500ms)
   wait_for(tab, your_offer)
-  ticks = scheduled().filter(cue => cue.voice == :tick).map(cue => cue.at)
+  ticks = heard_so_far().filter(cue => cue.voice == :tick).map(cue => cue.at)
   expect ticks.size == 30
   for index in 1..ticks.size { expect ticks[index] - ticks[index - 1] == 640 }
 }
 
 test "her own sounds are heard at once, and nothing else is while the game is paused"
-    with Speaker = FakeSpeaker {} {
+    with Speaker = FakeSpeaker {}, Timing = PageTiming {} {
   tab = join()
   wait(beat * 5)
   tab.click("Pause")
   before = scheduled().size
   tab.press("l")
   wait(10s)
-  expect scheduled().size == before
+  expect scheduled().size == before and heard() == heard_so_far()
   expect Speaker.play_now.calls.map(call => call.args.cue.voice) == [Voice.stamp]
 }
 
@@ -131,4 +137,10 @@ test "the real speaker plays a turn, and each of her sounds" {
   tab = join()
   for key in ["j", "k", "l"] { tab.press(key) }
   wait_for(tab, "Theo changes one thing")
+}
+
+// This has no fake either, since a page that's being reloaded can't call one to hush it.
+test "nothing that she does at random breaks the page" {
+  set_time_limit(120s)
+  join().run_random_steps(40)
 }

@@ -1,9 +1,10 @@
 import test_tabs { BrowserTab, css, wait }
 import ./helpers {
-  FakeSpeaker, detail, headline, join, play, read_chalk, slot, wait_for, watch, with_sound,
-  your_offer,
+  FakeSpeaker, detail, headline, heard, join, latest_frame, play, read_chalk, slot, wait_for, watch,
+  with_sound, your_offer,
 }
 import ./speaker { Speaker }
+import ./timing { PageTiming, Timing }
 
 with test_tabs, Speaker = FakeSpeaker {}
 
@@ -48,6 +49,24 @@ test "during a pause a version can be heard again, and Stop cuts that short" {
   tab.click("Stop")
   tab.click("Carry on")
   expect headline(tab) == "You caught it!"
+}
+
+test "a playback that's stopped, or replaced by another, is heard no further"
+    with Timing = PageTiming {} {
+  set_time_limit(120s)
+  tab = join()
+  opening = read_chalk(tab)
+  play(tab, watch(tab))
+  wait_for(tab, "You caught it!")
+  tab.click("Pause")
+  tab.click(css(".trail li:first-child button"))
+  wait(slot)
+  if each(true, false) { tab.click("Stop") }
+  tab.click(css(".trail li:last-child button"))
+  cut_at = latest_frame()
+  wait_for(tab, "Paused")
+  sounds = heard().filter(cue => cue.at > cut_at and cue.voice != :tick)
+  expect sounds.size == opening.count(sound => sound != "rest")
 }
 
 test "a whole game ends with her score, and can be heard from start to finish" {

@@ -23,7 +23,6 @@ fn in_spotlight() -> Player? {
 pub view Yard() {
   fox = fox_at(session.now)
   dropped = if session.game is some(game) { handkerchief_at(game, session.now) } else { none }
-  is_running = session.is_playing or session.replay is not none
 
   <svg
     class="yard"
@@ -42,7 +41,7 @@ pub view Yard() {
       />
     }
     if fox.is_behind_ring {
-      <TrottingFox fox={fox} is_running={is_running} is_carrying={dropped is none}/>
+      <TrottingFox fox={fox} is_running={session.is_running} is_carrying={dropped is none}/>
     }
     for player in Player.all {
       <Figure player={player} pose={pose_now(player)}/>
@@ -51,7 +50,7 @@ pub view Yard() {
       <g class="dropped" transform="translate({at.x} {at.y})"><Handkerchief/></g>
     }
     if not fox.is_behind_ring {
-      <TrottingFox fox={fox} is_running={is_running} is_carrying={dropped is none}/>
+      <TrottingFox fox={fox} is_running={session.is_running} is_carrying={dropped is none}/>
     }
   </svg>
 }
