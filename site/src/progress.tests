@@ -31,6 +31,16 @@ test "a catch is counted for its own kind, and her delay is reported" {
   expect tab.texts(css(".delay")) == ["You play about 240 ms late, and that's allowed for."]
 }
 
+// This early, a first sound that's 30 ms out comes before the page listens.
+test "a player who's almost a slot early is warned, and isn't told that it's allowed for" {
+  set_time_limit(120s)
+  tab = join()
+  play(tab, watch(tab), delay: -340ms)
+  wait_for(tab, "You caught it!")
+  expect tab.texts(css(".delay"))
+    == ["You play about 300 ms early, so your first sound may be missed. Let the count finish."]
+}
+
 test "a miss is remembered after a reload" {
   set_time_limit(120s)
   tab = join()
