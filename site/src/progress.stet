@@ -5,7 +5,7 @@ import ./game { Game, round_count }
 import ./memory { Memory, remembered_tries }
 import ./pattern { Kind }
 import ./session
-import ./words { as_list }
+import ./words { as_list, describe_delay }
 
 table kind_title(kind: Kind) -> Str {
   :add    => "Added"
@@ -31,9 +31,7 @@ pub view Tally(game: Game) {
       }
     </ol>
     if game.delay is some(delay) and delay.abs() >= 20 {
-      <p class="delay">
-        "You play about {(delay.abs() + 5) / 10 * 10} ms {if delay > 0 { "late" } else { "early" }}, and that's allowed for."
-      </p>
+      <p class="delay">{describe_delay(delay, game.turn.allows_for_usual_delay())}</p>
     }
   </section>
 }

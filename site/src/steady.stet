@@ -17,11 +17,13 @@ pub fn play_steadily(take game: Game, count: [Tap], delay: Int, wobbles: [Int]) 
   proved require wobbles.size == pattern.size
   proved require every wobble in wobbles { -slot_ms < 4 * wobble < slot_ms }
 
-  // She begins after the page has started to listen, and within a beat of the bar's end.
-  proved require 4 * delay >= -3 * slot_ms
+  // She begins after the page has started to listen, and within a beat of the bar's end. Or else
+  // she keeps to a delay that the page has told her is allowed for, whatever that is.
+  spec is_promised = delay == turn.usual_delay and turn.allows_for_usual_delay()
+  proved require is_promised or 4 * delay >= -3 * slot_ms
   proved require any slot in 0..pattern.size {
     pattern[slot] is not none
-      and slot * slot_ms + delay + wobbles[slot] < (pattern.size + 2) * slot_ms
+      and (is_promised or slot * slot_ms + delay + wobbles[slot] < (pattern.size + 2) * slot_ms)
   }
 
   // If she taps along with the count, she stops at its last beat, and she's at most a slot and a

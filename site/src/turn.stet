@@ -75,6 +75,14 @@ pub fn Turn.ends_at(self) -> Int {
   @bar_starts_at() + @bar_ms() + extra_beats * @beat_ms()
 }
 
+// Whether she can be told that her usual delay is allowed for. `steady.stet` holds this to its
+// word.
+pub fn Turn.allows_for_usual_delay(self) -> Bool {
+  claim if @usual_delay >= 0 { result }
+
+  true
+}
+
 // The slot that's sounding. It's negative during the lead-in.
 pub fn Turn.slot_at(self, now: Int) -> Int { (now - @bar_starts_at()).floor_div(@pace.slot_ms) }
 

@@ -26,6 +26,13 @@ pub fn describe(change: Change) -> Text {
   }
 }
 
+pub fn describe_delay(delay: Int, is_allowed_for: Bool) -> Text {
+  habit =
+    "You play about {(delay.abs() + 5) / 10 * 10} ms {if delay > 0 { "late" } else { "early" }}"
+  if is_allowed_for { return "{habit}, and that's allowed for." }
+  "{habit}, so your first sound may be missed. Let the count finish."
+}
+
 pub fn spell(pattern: [Sound?]) -> Text { pattern.map(slot => slot?.noun else "rest").join(", ") }
 
 pub fn as_list(names: [Text]) -> Text {
