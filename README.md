@@ -40,6 +40,9 @@ It's proved that every sound is collected, your repeat is caught and your offer 
 (`steady.stet`). That also holds if you tap along with the count, provided that you're at most a
 slot and a quarter later than your last measured delay, which is 0 at first.
 
+When the page says that your delay is allowed for, the same is proved for that delay, however early
+or late it is. If you're over three quarters of a slot early, the page warns you instead.
+
 It's also proved that your turn collects each tap from a slot before your bar to the turn's end,
 unless it repeats a sound within 60 ms, and that it lasts a whole bar from your first tap
 (`turn.stet`). The proofs start from a sound and a time. That each key and pad gives the right

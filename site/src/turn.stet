@@ -80,7 +80,8 @@ pub fn Turn.ends_at(self) -> Int {
 pub fn Turn.allows_for_usual_delay(self) -> Bool {
   claim if @usual_delay >= 0 { result }
 
-  true
+  // Listening begins a slot early, and her first sound may be a quarter of a slot out.
+  4 * @usual_delay >= -3 * @pace.slot_ms
 }
 
 // The slot that's sounding. It's negative during the lead-in.

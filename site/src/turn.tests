@@ -21,6 +21,11 @@ test "taps during the count, after the end or in a child's turn are only noise" 
   expect hers.taps == [Tap { sound: :clap, at: -400 }] and theirs.taps.is_empty()
 }
 
+test "being early is allowed for up to three quarters of a slot, and being late always is" {
+  turns = [-301, -300, 0, 5000].map(usual_delay => Turn { ..turn_for(:offer), usual_delay })
+  expect turns.map(turn => turn.allows_for_usual_delay()) == [false, true, true, true]
+}
+
 test "one sound from both hands is one tap, but two sounds are two" {
   var turn = turn_for(:repeat)
   turn.tap(:clap, 4200)

@@ -8,6 +8,7 @@ test "each kind of change is told by its sound and its place in the count" {
 }
 
 expect [0, 1, 2, 11].map(count_of).join(" ") == "1 & 2 &"
+expect describe_delay(-96, true) == "You play about 100 ms early, and that's allowed for."
 expect spell(from_letters("S.K")) == "stamp, rest, knee slap"
 expect as_list(["added"]) == "added"
 expect as_list(["added", "shifted", "swapped"]) == "added, shifted and swapped"
