@@ -19,6 +19,24 @@ the pattern is shown. The page synthesizes every sound, and sends nothing anywhe
 
 It's written in Stet, whose pages are experimental. It has only been tried in Chromium.
 
+## Questions for the owner
+
+1. **Should the page listen during the count?** It doesn't, so if you come in on the count's "1",
+   your first sound is lost, and an unchanged offer is passed on as a removal. Listening would mend
+   that, but a clap on the count would more often be taken for a sound of the bar.
+2. **Should a game begin by measuring your delay,** or remember it from the last one? Now it's taken
+   as 0 until you play a pattern exactly, which is behind most of "Where a delay still matters".
+3. **Should a false start spoil a repeat?** Now a wrong sound and then the exact pattern, a beat
+   late, can be caught, and sets your delay a beat late. It looks the same as a late tap on the count.
+4. **Should pausing in your own bar cost you the try?** Now it doesn't, so it can dodge a miss.
+5. **Should the children make room for the kind that you miss?** They can't remove one of only three
+   sounds. So if you miss every removal, as few as one round in eight tests it, against two in three
+   or more for shifts.
+6. **Should a game outlast a reload?** Now its versions, including yours, are lost on a reload, Start
+   over or Play again, without a warning. Only your misses and settings are kept.
+7. **Should the keys go by their place on the keyboard?** Now they go by their letter, so they do
+   nothing in a Russian or Greek layout, or with Shift held.
+
 ## The rules that it keeps
 
 A slot is half a beat: 400 ms at Stroll, 320 at Skip and 250 at Sprint.
@@ -35,7 +53,7 @@ comes from a tap of that sound within half a slot of its place, and that a readi
 unless it's over a slot before that reading's bar (`hearing.stet`).
 
 **A steady delay never counts as a change.** Say that you play the pattern late by any one amount,
-with each sound less than a quarter of a slot out, and begin before the game stops to wait for you.
+with each sound less than a quarter of a slot out, and begin within a beat of the bar's end.
 It's proved that every sound is collected, your repeat is caught and your offer counts as unchanged
 (`steady.stet`). That also holds if you tap along with the count, provided that you're at most a
 slot and a quarter later than your last measured delay, which is 0 at first.
@@ -54,10 +72,11 @@ it's heard as one edit with no stray taps, that the ring goes on from what was h
 change that's recorded is the one that was made (`game.stet`, `chain.stet`). The words for it are
 only tested.
 
-**The changes that you miss come back.** It's proved that a repeat is a miss just when it has the
-newest change wrong (`verdict.stet`), that recording a try keeps the last six, that a kind with more
-recent misses has more slips in the hat that the kinds are drawn from, and that no kind on offer is
-left out (`memory.stet`). Saving your misses from the page, and the draw itself, are only tested.
+**The changes that you miss come back.** It's proved that a repeat is a miss just when it's heard
+with the newest change wrong (`verdict.stet`), and that recording a try keeps the last six. Of the
+kinds that a child can make just then, it's proved that each is in the hat that she draws from, and
+that one with more recent misses has more slips (`memory.stet`). Saving your misses from the page,
+and the draw itself, are only tested.
 
 The order of the turns and the pauses are only tested, apart from a proof that the page listens for
 both a lost focus and a hidden tab (`session.stet`). The proofs say nothing about a call that
@@ -76,13 +95,16 @@ The first three need you to tap along with the count.
   story nearer to that delay wins. It's proved that only a tie with one change can stop the pattern
   from being heard as itself, once all its taps are collected (`hearing.stet`). Three even claps
   that are collected are always no change, even if the first was on the count and you meant to drop
-  the last.
+  the last. That also sets your delay a beat too early, which leads to the next case.
 - **If you're a slot and a half later than measured,** your last tap on the count falls in the bar.
   The pattern itself is still recognized, which measures your delay. Until then a real change is
   refused, or in a tie misread. Excusing that tap would let two changes pass for one.
 - **If you're also nearly three slots late** (690 ms at Sprint), your turn may end before a sound in
   the bar's last slots.
-- **If you're more than a slot early,** a sound in the first slot comes before the page listens.
+- **If you're more than a slot early,** a sound in the first slot comes before the page listens, so
+  it's heard as removed.
+- **If you're half a slot or more from your measured delay,** a change that fits two stories can be
+  misread. If you're late, dropping the last sound of `SSS...` is heard as dropping the first.
 
 ## Where the brief was silent
 
@@ -94,13 +116,14 @@ The first three need you to tap along with the count.
 - The children keep at least three sounds in the bar, fill no more than one slot over half of it,
   and don't undo the last change.
 - Your taps are read with each delay that puts one of them squarely on a slot, and of those readings
-  the one with the fewest changes wins. So moving every sound by the same amount is never a change.
-  Delays in between aren't tried, so a sound that's well out of step with the rest is a shift, even
-  if some such delay would squeeze them all into their old slots. If two readings tie, the one
-  nearest your last measured delay wins.
+  the one with the fewest changes wins. So moving every sound by the same amount is never a change,
+  if the page is listening for them all. Delays in between aren't tried, so a sound that's well out
+  of step with the rest is a shift, even if some such delay would squeeze them all into their old
+  slots. If two readings tie, the one nearest your last measured delay wins.
 - The page listens from half a beat before your bar. If you haven't begun a beat after its end, or
   have only tapped the count, the game waits, and nothing is counted. A long measured delay gives
-  you more time. It also pauses when you leave the window, or the page stalls for over a second.
+  you more time. It also pauses when you leave the window, or the page stalls for over a second. A
+  shorter stall can delay a tick or a bell, but not a child's pattern.
 - A tap that's over half a beat before your bar, allowing for your delay, belongs to the count and
   is ignored. If it would be in the bar at your measured delay, it's ignored only when the rest are
   just the pattern, and that reading ranks as one change.
