@@ -142,6 +142,43 @@ test "over whole games, the kind that she misses is tested at least twice as oft
   expect rounds_of(kind, memory) >= 2 * rounds_of(kind, Memory {})
 }
 
+fn with_six_misses(kind: Kind) -> Memory {
+  var memory = Memory {}
+  for _ in 0..6 { memory.record(kind, false) }
+  memory
+}
+
+// A whole game, in which her record is held at `memory`. She catches every change, and offers one
+// of the `offered` kind whenever she can.
+fn played_out(seed: Int, bar: Bar, memory: Memory, offered: Kind?) -> Game {
+  var game = Game(Settings { bar }, seed, 0), rng = random.new(seed)
+  while game.status == :playing {
+    latest = game.chain.latest()
+    if game.turn.part == :offer {
+      change = rng.choice(changes_to(latest).filter(it => it.kind() == offered))
+      play(edit game, change?.applied_to(latest) else latest)
+    } else {
+      play(edit game, latest)
+    }
+
+    _ = game.finish_turn(memory)
+  }
+
+  game
+}
+
+test "the removals or adds that she misses come back, even if she uses up the room for them" {
+  set_time_limit(120s)
+  (kind, bar) = (each(Kind.remove, Kind.add), each(Bar.short, Bar.usual, Bar.long))
+  var tested = 0
+  for seed in 0..100 {
+    game = played_out(seed, bar, with_six_misses(kind), kind)
+    tested += game.rounds.count(round => round.kind == kind)
+  }
+
+  expect tested >= 400
+}
+
 test "a child who finds the handkerchief repeats the pattern, and then changes it herself" {
   var finds = 0
   for seed in 0..10 {
