@@ -148,13 +148,16 @@ fn with_six_misses(kind: Kind) -> Memory {
   memory
 }
 
-// A whole game, in which her record is held at `memory`. She catches every change, and offers one
-// of the `offered` kind whenever she can.
-fn played_out(seed: Int, bar: Bar, memory: Memory, offered: Kind?) -> Game {
+// The kind of change that she offers in each round, if she can.
+type Offers = [Kind?; 6]
+
+// A whole game, in which she catches every change, and her record is held at `memory`.
+fn played_out(seed: Int, bar: Bar, memory: Memory, offers: Offers) -> Game {
   var game = Game(Settings { bar }, seed, 0), rng = random.new(seed)
   while game.status == :playing {
     latest = game.chain.latest()
     if game.turn.part == :offer {
+      offered = offers[game.rounds.size - 1]
       change = rng.choice(changes_to(latest).filter(it => it.kind() == offered))
       play(edit game, change?.applied_to(latest) else latest)
     } else {
@@ -167,16 +170,48 @@ fn played_out(seed: Int, bar: Bar, memory: Memory, offered: Kind?) -> Game {
   game
 }
 
-test "the removals or adds that she misses come back, even if she uses up the room for them" {
-  set_time_limit(120s)
-  (kind, bar) = (each(Kind.remove, Kind.add), each(Bar.short, Bar.usual, Bar.long))
-  var tested = 0
-  for seed in 0..100 {
-    game = played_out(seed, bar, with_six_misses(kind), kind)
-    tested += game.rounds.count(round => round.kind == kind)
+// Of the 600 rounds in 100 games, these are how many test the one kind that she misses.
+fn rounds_of_missed(kind: Kind, bar: Bar, offers: Offers, first_seed: Int = 0) -> Int {
+  var count = 0
+  for seed in first_seed..first_seed + 100 {
+    game = played_out(seed, bar, with_six_misses(kind), offers)
+    count += game.rounds.count(round => round.kind == kind)
   }
 
-  expect tested >= 400
+  count
+}
+
+test "the removals or adds that she misses come back, even if she uses up the room for them" {
+  set_time_limit(120s)
+  kind = each(Kind.remove, Kind.add)
+  expect rounds_of_missed(kind, each(Bar.short, Bar.usual, Bar.long), [some(kind); 6]) >= 400
+}
+
+test "two rounds in three test the one kind that she misses, whatever the bar and her offers" (
+  kind: Kind,
+  bar: Bar,
+  offers: Offers,
+  first_seed: u16,
+) {
+  set_time_limit(120s)
+  expect rounds_of_missed(kind, bar, offers, first_seed: first_seed) >= 400
+}
+
+test "the children keep their limits, whatever she misses and offers" (
+  missed: [Kind],
+  bar: Bar,
+  offers: Offers,
+  seed: u16,
+) {
+  var memory = Memory {}
+  for kind in missed { memory.record(kind, false) }
+  chain = played_out(seed, bar, memory, offers).chain
+  for index, link in chain.links {
+    if link.author == :you { continue }
+    expect change_between(chain.before(index), link.pattern) is not none
+    expect 3 <= sound_count(link.pattern) <= bar.slots / 2 + 1
+    expect link.pattern != chain.before(max(index - 1, 0))
+  }
 }
 
 test "a child who finds the handkerchief repeats the pattern, and then changes it herself" {

@@ -48,6 +48,13 @@ pub fn Memory.record(edit self, kind: Kind, was_caught: Bool) {
 pub fn Memory.hat(self, kinds: [Kind]) -> List<Kind> {
   claim every kind: Kind { result.has(kind) == kinds.has(kind) }
 
+  // With six misses at one kind alone, at least two slips in three are for it.
+  claim every kind: Kind {
+    if @misses(kind) == 6 and every other: Kind { other == kind or @misses(other) == 0 } {
+      3 * result.count(it => it == kind) >= 2 * result.size and not result.is_empty()
+    }
+  }
+
   // A kind that she misses more has more slips.
   claim every a in kinds {
     every b in kinds {
