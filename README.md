@@ -29,9 +29,6 @@ It's written in Stet, whose pages are experimental. It has only been tried in Ch
 3. **Should a false start spoil a repeat?** Now a wrong sound and then the exact pattern, a beat
    late, can be caught, and sets your delay a beat late. It looks the same as a late tap on the count.
 4. **Should pausing in your own bar cost you the try?** Now it doesn't, so it can dodge a miss.
-5. **Should the children make room for the kind that you miss?** They can't remove one of only three
-   sounds. So if you miss every removal, as few as one round in eight tests it, against two in three
-   or more for shifts.
 6. **Should a game outlast a reload?** Now its versions, including yours, are lost on a reload, Start
    over or Play again, without a warning. Only your misses and settings are kept.
 7. **Should the keys go by their place on the keyboard?** Now they go by their letter, so they do
@@ -73,10 +70,12 @@ change that's recorded is the one that was made (`game.stet`, `chain.stet`). The
 only tested.
 
 **The changes that you miss come back.** It's proved that a repeat is a miss just when it's heard
-with the newest change wrong (`verdict.stet`), and that recording a try keeps the last six. Of the
-kinds that a child can make just then, it's proved that each is in the hat that she draws from, and
-that one with more recent misses has more slips (`memory.stet`). Saving your misses from the page,
-and the draw itself, are only tested.
+with the newest change wrong (`verdict.stet`), and that recording a try keeps the last six. It's
+proved that each kind that you've missed is in the hat that the last child draws from, that one with
+more recent misses has more slips, and that six misses at one kind alone give it at least two slips
+in three (`memory.stet`). The draw, making room for it, and saving your misses are only tested. With
+those six misses, at least two rounds in three test that kind, at every bar length and whatever you
+offer.
 
 The order of the turns and the pauses are only tested, apart from a proof that the page listens for
 both a lost focus and a hidden tab (`session.stet`). The proofs say nothing about a call that
@@ -114,7 +113,8 @@ The first three need you to tap along with the count.
   child also plays it again after a pause, a miss or a refused offer. Those aren't new versions.
 - You only play when you have the handkerchief. Afterward the ring goes on from where it was.
 - The children keep at least three sounds in the bar, fill no more than one slot over half of it,
-  and don't undo the last change.
+  and don't undo the last change. If that leaves no room for a kind that you've missed, and it's
+  drawn, one or two more children play first, to make room.
 - Your taps are read with each delay that puts one of them squarely on a slot, and of those readings
   the one with the fewest changes wins. So moving every sound by the same amount is never a change,
   if the page is listening for them all. Delays in between aren't tried, so a sound that's well out

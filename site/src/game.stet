@@ -4,7 +4,7 @@ import random { Rng }
 import ./chain { Chain, Link }
 import ./hearing { Hearing, Tap, hear, is_count_clear, is_played_after_count, is_played_with_delay }
 import ./memory { Memory }
-import ./neighbors { choose_change, choose_opening }
+import ./neighbors { choose_change, choose_kind, choose_opening }
 import ./pattern { Kind, Sound, are_one_edit_apart }
 import ./players { Player, next_child }
 import ./settings { Settings }
@@ -29,8 +29,11 @@ pub type Game {
   // How late she was when she last played a pattern that we could be sure of.
   pub readonly delay: Int? = none,
   pub readonly is_second_offer: Bool = false,
-  // How many more children will play before the handkerchief falls behind her.
+  // How many more children will play before the handkerchief falls behind her, apart from any who
+  // have to make room.
   changes_left: Int = 1,
+  // The kind that she's to be tested on, while the children make room for it.
+  awaited_kind: Kind? = none,
   rng: Rng,
 }
   // A turn is timed for the bar that's being played.
@@ -181,12 +184,13 @@ fn Game.go_round(edit self, memory: Memory) {
   @make_change(memory)
 }
 
-// Only the change that she'll have to catch leans toward her weak kinds. If they all did, a run of
-// removals could strip the bar, and leave nothing to remove when it counted.
+// Only the change that she'll have to catch leans toward her weak kinds. If the bar has no room for
+// that kind, this child makes some, and leaves the change to the next.
 fn Game.make_change(edit self, memory: Memory) {
-  @changes_left -= 1
-  leaning = if @changes_left == 0 { memory } else { Memory {} }
-  change = choose_change(@chain, leaning, edit @rng)
+  leaning = if @changes_left == 1 { memory } else { Memory {} }
+  kind = @awaited_kind.take() else choose_kind(@chain, leaning, edit @rng)
+  change = choose_change(@chain, kind, edit @rng)
+  if change.kind() == kind { @changes_left -= 1 } else { @awaited_kind = kind }
   @chain.pass_on(@child, change)
   @begin(:change)
 }

@@ -44,9 +44,12 @@ pub fn Memory.record(edit self, kind: Kind, was_caught: Bool) {
   @catches[kind] = tries
 }
 
-// The slips from which a kind is drawn. Each of `kinds` gets one, and two more for each miss.
-pub fn Memory.hat(self, kinds: [Kind]) -> List<Kind> {
-  claim every kind: Kind { result.has(kind) == kinds.has(kind) }
+// The slips from which a kind is drawn. A kind is in the hat if it's `possible` just now, or if she
+// has missed it. It gets one slip, and two more for each miss.
+pub fn Memory.hat(self, possible: [Kind]) -> List<Kind> {
+  claim every kind: Kind {
+    result.has(kind) == (possible.has(kind) or @misses(kind) > 0)
+  }
 
   // With six misses at one kind alone, at least two slips in three are for it.
   claim every kind: Kind {
@@ -56,8 +59,8 @@ pub fn Memory.hat(self, kinds: [Kind]) -> List<Kind> {
   }
 
   // A kind that she misses more has more slips.
-  claim every a in kinds {
-    every b in kinds {
+  claim every a: Kind {
+    every b: Kind {
       if @misses(a) > @misses(b) { result.count(it => it == a) > result.count(it => it == b) }
     }
   }
@@ -65,11 +68,13 @@ pub fn Memory.hat(self, kinds: [Kind]) -> List<Kind> {
   var slips = List<Kind>()
   for at, kind in Kind.all {
     invariant every other: Kind {
-      slips.count(it => it == other)
-        == if Int(other) < at and kinds.has(other) { 1 + 2 * @misses(other) } else { 0 }
+      is_in = Int(other) < at and (possible.has(other) or @misses(other) > 0)
+      slips.count(it => it == other) == if is_in { 1 + 2 * @misses(other) } else { 0 }
     }
 
-    if not kinds.has(kind) { continue }
+    invariant slips.size == Kind.all.sum(other => slips.count(it => it == other))
+
+    if not possible.has(kind) and @misses(kind) == 0 { continue }
     spec before = slips
     for added in 0..1 + 2 * @misses(kind) {
       invariant every other: Kind {

@@ -2,6 +2,13 @@ test "with no misses, each kind that's possible has one slip" {
   expect Memory {}.hat([:swap, :add, :add]) == [Kind.add, Kind.swap]
 }
 
+test "a kind that she has missed is in the hat even when it isn't possible" {
+  var memory = Memory {}
+  memory.record(:remove, false)
+  memory.record(:shift, true)
+  expect memory.hat([:add]) == [Kind.add, Kind.remove, Kind.remove, Kind.remove]
+}
+
 test "each miss adds two slips, until six catches have pushed it out" {
   var memory = Memory {}
   memory.record(:shift, false)

@@ -2,7 +2,7 @@
 import random { Rng }
 import ./chain { Chain }
 import ./memory { Memory }
-import ./pattern { Change, Pattern, Sound, changes_to, from_letters, sound_count }
+import ./pattern { Change, Kind, Pattern, Sound, changes_to, from_letters, sound_count }
 
 // With fewer sounds than this, a pattern has too little shape to tell a shift from a delay.
 const fewest_sounds = 3
@@ -21,17 +21,38 @@ pub fn choose_opening(slots: BarSize, edit rng: Rng) -> Pattern {
   List.filled_by(slots, slot => tune[slot])
 }
 
-// She draws a kind from `memory`'s hat, and then any pleasant change of that kind.
-pub fn choose_change(chain: Chain, memory: Memory, edit rng: Rng) -> Change {
+// She draws a kind from `memory`'s hat. It may be one that the bar has no room for yet.
+pub fn choose_kind(chain: Chain, memory: Memory, edit rng: Rng) -> Kind {
+  options = pleasant_changes(chain)
+  if options.is_empty() { return change_first_slot(chain.latest()[0]).kind() }
+  rng.choice(memory.hat(options.map(change => change.kind()))) else panic("the hat is empty")
+}
+
+// She makes any pleasant change of the `wanted` kind, or else one that makes room for it.
+pub fn choose_change(chain: Chain, wanted: Kind, edit rng: Rng) -> Change {
   claim result.fits(chain.latest())
 
+  options = pleasant_changes(chain)
+  for kind in [wanted, makes_room_for(wanted)] {
+    of_kind = options.filter(change => change.kind() == kind)
+    if rng.choice(of_kind) is some(change) { return change }
+  }
+
+  // The bar is too bare or too crowded even for a swap, and each of her options mends that.
+  rng.choice(options) else change_first_slot(chain.latest()[0])
+}
+
+// If the only shift would undo the last change, it no longer does after a swap.
+table makes_room_for(kind: Kind) -> Kind {
+  :add            => :remove
+  :remove         => :add
+  :shift or :swap => :swap
+}
+
+fn pleasant_changes(chain: Chain) -> List<Change> {
   latest = chain.latest()
   previous = chain.before(max(chain.links.size - 1, 0))
-  options = changes_to(latest).filter(change => is_pleasant(change, latest, previous))
-  kind = rng.choice(memory.hat(options.map(change => change.kind())))
-  of_kind = options.filter(change => change.kind() == kind)
-  if of_kind.is_empty() { return change_first_slot(latest[0]) }
-  of_kind[rng.below(of_kind.size)]
+  changes_to(latest).filter(change => is_pleasant(change, latest, previous))
 }
 
 // A pleasant change leaves the bar neither bare nor crowded, and doesn't just undo the last one.

@@ -1,5 +1,5 @@
 import random
-import ./pattern { Kind, change_between }
+import ./pattern { change_between }
 
 test "a long chain keeps its bar, takes one change at a time, and stays playable" (seed: u16) {
   slots: BarSize = each(6, 8, 12)
@@ -7,7 +7,8 @@ test "a long chain keeps its bar, takes one change at a time, and stays playable
   var chain = Chain(choose_opening(slots, edit rng))
   for _ in 0..25 {
     before = chain.latest()
-    chain.pass_on(:mina, choose_change(chain, Memory {}, edit rng))
+    kind = choose_kind(chain, Memory {}, edit rng)
+    chain.pass_on(:mina, choose_change(chain, kind, edit rng))
     after = chain.latest()
     expect after.size == slots and change_between(before, after) is not none
     expect 3 <= sound_count(after) <= slots / 2 + 1
@@ -16,15 +17,46 @@ test "a long chain keeps its bar, takes one change at a time, and stays playable
 }
 
 test "a neighbor has something to play even after a silent bar" {
+  var rng = random.new(1), memory = Memory {}
+  memory.record(:remove, false)
+  chain = Chain(from_letters("......"))
+  expect choose_kind(chain, memory, edit rng) == :add
+  expect choose_change(chain, :add, edit rng) == :add(0, :stamp)
+}
+
+// This is the tightest bar. It tries each way to place three or four claps, and then each change,
+// such as hers, which needn't keep to the limits.
+test "in a 3-beat bar, no more than two children are needed to make room for any kind" {
+  set_time_limit(120s)
   var rng = random.new(1)
-  expect choose_change(Chain(from_letters("......")), Memory {}, edit rng) == :add(0, :stamp)
+  for places in 0..64 {
+    opening = from_letters(
+      List.filled_by(6, at => if (places >> at) % 2 == 1 { "C" } else { "." }).join("")
+    )
+    if sound_count(opening) is not 3..=4 { continue }
+    for hers in changes_to(opening) {
+      for kind in Kind.all {
+        var chain = Chain(opening)
+        chain.pass_on(:you, hers)
+        loop {
+          previous = chain.before(chain.links.size - 1)
+          change = choose_change(chain, kind, edit rng)
+          chain.pass_on(:mina, change)
+          expect 3 <= sound_count(chain.latest()) <= 4 and chain.latest() != previous
+          expect chain.links.size <= 4
+          if change.kind() == kind { break }
+        }
+      }
+    }
+  }
 }
 
 fn draws_of(kind: Kind, memory: Memory) -> Int {
   var rng = random.new(7), count = 0
   chain = Chain(from_letters("S.C.K.C."))
   for _ in 0..400 {
-    if choose_change(chain, memory, edit rng).kind() == kind { count += 1 }
+    drawn = choose_kind(chain, memory, edit rng)
+    if choose_change(chain, drawn, edit rng).kind() == kind { count += 1 }
   }
 
   count
