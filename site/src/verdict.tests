@@ -5,13 +5,17 @@ import ./pattern { from_letters }
 const latest = from_letters("S..CK.K.")
 const shift = Change.shift(2, 3, :clap)
 
-fn heard(letters: Str, extra: [Tap] = []) -> Hearing {
+fn taps_of(letters: Str) -> List<Tap> {
   var taps = List<Tap>()
   for slot, content in from_letters(letters) {
     if content is some(sound) { taps.push(Tap { sound, at: slot * 300 + 220 }) }
   }
 
-  hear(taps + extra, latest, 300, 0)
+  taps
+}
+
+fn heard(letters: Str, extra: [Tap] = []) -> Hearing {
+  hear(taps_of(letters) + extra, latest, 300, 0)
 }
 
 test "a repeat is caught, missed, or right about the change and wrong elsewhere" {
@@ -32,4 +36,13 @@ test "a stray tap spoils a repeat and an offer" {
   stray = [Tap { sound: :clap, at: 230 }]
   expect judge_repeat(heard("S..CK.K.", extra: stray), latest, shift) == :slipped
   expect judge_offer(heard("S..CK.KC", extra: stray), latest) == :muddled
+}
+
+test "after a removal, a repeat that's further off than one slip is a miss" {
+  (removal, shorter) = (Change.remove(6, :knees), from_letters("S.C.C..."))
+  verdicts = ["K.......", "K.K.K...", "S.C.K..."].map(letters => {
+    judge_repeat(hear(taps_of(letters), shorter, 300, 220), shorter, removal)
+  })
+
+  expect verdicts == [RepeatVerdict.missed, :missed, :slipped]
 }
