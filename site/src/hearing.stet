@@ -85,6 +85,14 @@ pub spec fn Hearing.is_one_edit_from(self, expected: [Sound?]) -> Bool {
   @stray_count() == 0 and are_one_edit_apart(expected, @pattern)
 }
 
+// Whether she played each sound of `expected` in its slot, and made just one other tap.
+pub spec fn Hearing.is_one_tap_over(self, expected: [Sound?]) -> Bool {
+  @taps.size == expected.count(slot => slot is not none) + 1 and every slot in 0..expected.size {
+    expected[slot] is none
+      or any tap in @taps { is_in_slot(tap, slot, @grid) and expected[slot] == tap.sound }
+  }
+}
+
 // How far this reading is from what was expected. It's 0 if they're the same, and 1 for one change.
 pub fn Hearing.distance_from(self, expected: [Sound?]) -> Int {
   claim result >= 0 and (result == 0) == @is_exactly(expected)

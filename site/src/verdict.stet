@@ -11,6 +11,11 @@ pub type OfferVerdict = accepted(Change) | unchanged | muddled
 pub fn judge_repeat(heard: Hearing, latest: [Sound?], change: Change) -> RepeatVerdict {
   claim (result == :caught) == heard.is_exactly(latest)
 
+  // She's told that the change was right only when she was one slip from the pattern.
+  claim if result == :slipped {
+    heard.is_one_edit_from(latest) or heard.is_one_tap_over(latest)
+  }
+
   // It's a miss just when she has the change itself wrong.
   claim (result == :missed) == any slot in 0..latest.size {
     change.touches(slot) and heard.pattern.get(slot) != some(latest[slot])
