@@ -69,8 +69,12 @@ it's heard as one edit with no stray taps, that the ring goes on from what was h
 change that's recorded is the one that was made (`game.stet`, `chain.stet`). The words for it are
 only tested.
 
+**You're told that the change was right only when you were one slip from the pattern.** A slip is one
+allowed edit or one stray tap, once your delay and any taps on the count are taken out. This is proved
+of the verdict on what was heard (`verdict.stet`). The words for it are only tested.
+
 **The changes that you miss come back.** It's proved that a repeat is a miss just when it's heard
-with the newest change wrong (`verdict.stet`), and that recording a try keeps the last six. It's
+with the newest change wrong or with more than one slip (`verdict.stet`), and that recording a try keeps the last six. It's
 proved that each kind that you've missed is in the hat that the last child draws from, that one with
 more recent misses has more slips, and that six misses at one kind alone give it at least two slips
 in three (`memory.stet`). The draw, making room for it, and saving your misses are only tested. With
@@ -132,7 +136,7 @@ The first three need you to tap along with the count.
 - Your delay is measured each time that you play just the pattern, and afresh in each game.
 - An offer with no change, or with more than one, gets one more try.
 - Your last six tries at each kind are kept in the browser. A repeat that has the change right and
-  something else wrong loses the handkerchief, but doesn't count for or against that kind.
+  one slip elsewhere loses the handkerchief, but doesn't count for or against that kind.
 
 ## The code
 

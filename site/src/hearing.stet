@@ -93,6 +93,19 @@ pub spec fn Hearing.is_one_tap_over(self, expected: [Sound?]) -> Bool {
   }
 }
 
+// A stray that comes just before the right tap takes its slot, and is still only one slip.
+pub fn Hearing.is_one_slip_from(self, expected: [Sound?]) -> Bool {
+  claim result == (@is_one_edit_from(expected) or @is_one_tap_over(expected))
+
+  if @distance_from(expected) == 1 { return true }
+  for slot, content in expected {
+    sound = content else continue
+    if not @taps.any(tap => tap.sound == sound and @grid.covers(slot, tap)) { return false }
+  }
+
+  @taps.size == sound_count(expected) + 1
+}
+
 // How far this reading is from what was expected. It's 0 if they're the same, and 1 for one change.
 pub fn Hearing.distance_from(self, expected: [Sound?]) -> Int {
   claim result >= 0 and (result == 0) == @is_exactly(expected)

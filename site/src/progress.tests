@@ -66,6 +66,20 @@ test "a slip elsewhere in the bar loses the handkerchief, and isn't held against
   expect scores(tab) == List.filled(4, Text("not met yet"))
 }
 
+test "one tap in place of a removal is counted as a miss at removals" {
+  set_time_limit(120s)
+  tab = open_with_memory(`{"catches":[["remove",[false,false,false,false,false]]]}`)
+  tab.set_frame_rate(20)
+  tab.click("Join the circle")
+  _ = watch(tab)
+  play(tab, ["knee slap"])
+  wait_for(tab, "That one got past you")
+
+  // The opening had no sound to spare, so Theo made room.
+  expect detail(tab).starts_with("Ada removed")
+  expect scores(tab) == only_score(tab, "0 of 6 caught")
+}
+
 test "the ear names the kind that she misses most, and can be made to forget" {
   tab = open_with_memory(`{"catches":[["add",[true,false,true]],["shift",[false,false,true]]]}`)
   expect scores(tab) == ["2 of 3 caught", "not met yet", "1 of 3 caught", "not met yet"]

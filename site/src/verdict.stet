@@ -2,7 +2,7 @@
 import ./hearing { Hearing }
 import ./pattern { Change, Sound, are_one_edit_apart, change_between }
 
-// She has `slipped` if she had the neighbor's change right, and something else wrong.
+// She has `slipped` if she had the neighbor's change right, and just one other thing wrong.
 pub type RepeatVerdict = caught | slipped | missed
 
 pub type OfferVerdict = accepted(Change) | unchanged | muddled
@@ -16,9 +16,15 @@ pub fn judge_repeat(heard: Hearing, latest: [Sound?], change: Change) -> RepeatV
     heard.is_one_edit_from(latest) or heard.is_one_tap_over(latest)
   }
 
-  // It's a miss just when she has the change itself wrong.
-  claim (result == :missed) == any slot in 0..latest.size {
-    change.touches(slot) and heard.pattern.get(slot) != some(latest[slot])
+  // It's a miss just when she has the change itself wrong, or is further off than that.
+  claim {
+    has_change_wrong = any slot in 0..latest.size {
+      change.touches(slot) and heard.pattern.get(slot) != some(latest[slot])
+    }
+
+    is_near =
+      heard.is_exactly(latest) or heard.is_one_edit_from(latest) or heard.is_one_tap_over(latest)
+    (result == :missed) == (has_change_wrong or not is_near)
   }
 
   if heard.is_exactly(latest) { return :caught }
@@ -26,7 +32,7 @@ pub fn judge_repeat(heard: Hearing, latest: [Sound?], change: Change) -> RepeatV
     if change.touches(slot) and heard.pattern.get(slot) != some(sound) { return :missed }
   }
 
-  :slipped
+  if heard.is_one_slip_from(latest) { :slipped } else { :missed }
 }
 
 pub fn judge_offer(heard: Hearing, latest: [Sound?]) -> OfferVerdict {

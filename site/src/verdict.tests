@@ -15,7 +15,7 @@ fn taps_of(letters: Str) -> List<Tap> {
 }
 
 fn heard(letters: Str, extra: [Tap] = []) -> Hearing {
-  hear(taps_of(letters) + extra, latest, 300, 0)
+  hear((taps_of(letters) + extra).sorted_by(tap => tap.at), latest, 300, 0)
 }
 
 test "a repeat is caught, missed, or right about the change and wrong elsewhere" {
@@ -45,4 +45,13 @@ test "after a removal, a repeat that's further off than one slip is a miss" {
   })
 
   expect verdicts == [RepeatVerdict.missed, :missed, :slipped]
+}
+
+test "one stray tap is one slip wherever it falls, and a second slip makes a miss" {
+  // These are just before the stamp, just after it, and after the bar.
+  stray = Tap { sound: :knees, at: each(190, 250, 3000) }
+  second = Tap { sound: :clap, at: 2030 }
+  expect judge_repeat(heard("S..CK.K.", extra: [stray]), latest, shift) == :slipped
+  expect judge_repeat(heard("S..CK.K.", extra: [stray, second]), latest, shift) == :missed
+  expect judge_repeat(heard("S..CK.C.", extra: [stray]), latest, shift) == :missed
 }
