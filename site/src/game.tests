@@ -46,6 +46,17 @@ fn at_offer(letters: Str, pace: Pace, measured: Int? = none) -> Game {
   game
 }
 
+// The same, but in a repeat, after Theo has swapped the first sound for the one in `letters`.
+fn at_repeat(letters: Str, measured: Int = 0) -> Game {
+  var game = at_offer(letters, :skip, measured: measured), before = game.chain.latest()
+  before[0] = if before[0] == :clap { :stamp } else { :clap }
+  change = change_between(before, game.chain.latest()) else panic("no sound was changed")
+  game.chain = Chain(before)
+  game.chain.pass_on(:theo, change)
+  game.turn.part = :repeat
+  game
+}
+
 fn varied(pattern: [Sound?], pick: Int) -> Pattern {
   changes = changes_to(pattern)
   changes[pick % changes.size].applied_to(pattern)
@@ -347,4 +358,22 @@ test "in every round she has two tries at an offer, and the children go round in
   expect offers == [2, 2, 2, 2, 2, 2]
   ring = [Player.theo, :ada, :kofi, :yuki, :mina]
   for index, link in game.chain.links { expect link.author == ring[index % 5] }
+}
+
+test "the pattern, begun on the count's 1, is the pattern, and doesn't measure her delay" {
+  var repeat = at_repeat("S.C.C..."), offer = at_offer("S.C.C...", :skip, measured: 0)
+  answer(edit repeat, from_letters("S.C.C..."), delay: -640)
+  answer(edit offer, from_letters("S.C.C..."), delay: -640)
+  expect offer.turn.part is :answer(_, :unchanged) and offer.chain.links.is_empty()
+  expect repeat.turn.part is :review(_, :caught)
+  expect repeat.delay == 0 and offer.delay == 0
+}
+
+test "clapping the whole count isn't coming in early, even if the pattern is three even claps" {
+  var game = at_offer("C.C.C...", :skip, measured: 0)
+  clap_count(edit game, 3, 0)
+  var silent = copy game
+  answer(edit game, from_letters("C.C....."))
+  expect game.turn.part is :answer(_, :accepted(:remove(4, :clap)))
+  expect silent.finish_turn(Memory {}) is none and silent.status == :waiting
 }
