@@ -377,3 +377,18 @@ test "clapping the whole count isn't coming in early, even if the pattern is thr
   expect game.turn.part is :answer(_, :accepted(:remove(4, :clap)))
   expect silent.finish_turn(Memory {}) is none and silent.status == :waiting
 }
+
+// In hundredths of a slot.
+type Lead = Int where 0 <= it <= 300
+
+test "any pattern is itself when it's up to a beat and a half early" (
+  slots: [Sound?; 8],
+  pace: Pace,
+  lead: Lead,
+) {
+  if sound_count(slots) == 0 { return }
+  var game = at_offer("S.C.C...", pace, measured: each(none, some(0), some(500)))
+  game.chain = Chain(slots)
+  answer(edit game, slots, delay: -lead * pace.slot_ms / 100)
+  expect game.turn.part is :answer(_, :unchanged)
+}

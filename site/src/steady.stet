@@ -17,10 +17,11 @@ pub fn play_steadily(take game: Game, count: [Tap], delay: Int, wobbles: [Int]) 
   proved require wobbles.size == pattern.size
   proved require every wobble in wobbles { -slot_ms < 4 * wobble < slot_ms }
 
-  // She begins after the page has started to listen, and within a beat of the bar's end. Or else
-  // she keeps to a delay that the page has told her is allowed for, whatever that is.
+  // She's at most three quarters of a slot early, or two and three quarters if she leaves the count
+  // alone, and she begins within a beat of the bar's end. Or else she keeps to a delay that the page
+  // has told her is allowed for, whatever that is.
   spec is_promised = delay == turn.usual_delay and turn.allows_for_usual_delay()
-  proved require is_promised or 4 * delay >= -3 * slot_ms
+  proved require is_promised or 4 * delay >= if count.is_empty() { -11 * slot_ms } else { -3 * slot_ms }
   proved require any slot in 0..pattern.size {
     pattern[slot] is not none
       and (is_promised or slot * slot_ms + delay + wobbles[slot] < (pattern.size + 2) * slot_ms)
