@@ -21,9 +21,6 @@ It's written in Stet, whose pages are experimental. It has only been tried in Ch
 
 ## Questions for the owner
 
-1. **Should the page listen during the count?** It doesn't, so if you come in on the count's "1",
-   your first sound is lost, and an unchanged offer is passed on as a removal. Listening would mend
-   that, but a clap on the count would more often be taken for a sound of the bar.
 2. **Should a game begin by measuring your delay,** or remember it from the last one? Now it's taken
    as 0 until you play a pattern exactly, which is behind most of "Where a delay still matters".
 3. **Should a false start spoil a repeat?** Now a wrong sound and then the exact pattern, a beat
@@ -53,7 +50,9 @@ unless it's over a slot before that reading's bar (`hearing.stet`).
 with each sound less than a quarter of a slot out, and begin within a beat of the bar's end.
 It's proved that every sound is collected, your repeat is caught and your offer counts as unchanged
 (`steady.stet`). That also holds if you tap along with the count, provided that you're at most a
-slot and a quarter later than your last measured delay, which is 0 at first.
+slot and a quarter later than your last measured delay, which is 0 at first. If you leave the count
+alone, it also holds up to two and three quarter slots early. The last quarter of a slot, up to a beat
+and a half, is only tested.
 
 When the page says that your delay is allowed for, the same is proved for that delay, however early
 or late it is. If you're over three quarters of a slot early, the page warns you instead.
@@ -104,8 +103,9 @@ The first three need you to tap along with the count.
   refused, or in a tie misread. Excusing that tap would let two changes pass for one.
 - **If you're also nearly three slots late** (690 ms at Sprint), your turn may end before a sound in
   the bar's last slots.
-- **If you're more than a slot early,** a sound in the first slot comes before the page listens, so
-  it's heard as removed.
+- **If you're more than a slot early,** a sound in the first slot comes before the page listens, so a
+  real change can be misread. So can the pattern itself, if you also tapped on the count, or are over
+  a beat and a half early.
 - **If you're half a slot or more from your measured delay,** a change that fits two stories can be
   misread. If you're late, dropping the last sound of `SSS...` is heard as dropping the first.
 
@@ -124,7 +124,12 @@ The first three need you to tap along with the count.
   if the page is listening for them all. Delays in between aren't tried, so a sound that's well out
   of step with the rest is a shift, even if some such delay would squeeze them all into their old
   slots. If two readings tie, the one nearest your last measured delay wins.
-- The page listens from half a beat before your bar. If you haven't begun a beat after its end, or
+- If all your taps since the count's "3" are just the pattern, and it's at most a beat and a half
+  before the bar, it's the pattern. That's by the clock, whatever your delay, and one tap that's no
+  earlier than that is enough. If it took a tap from before the page listens, you're told that you
+  came in early, and your delay isn't measured. So against `C.C.C...`, a clap on the "1" and two more
+  are no change, even if you meant to drop the last.
+- For any other bar, the page listens from half a beat before it. If you haven't begun a beat after its end, or
   have only tapped the count, the game waits, and nothing is counted. A long measured delay gives
   you more time. It also pauses when you leave the window, or the page stalls for over a second. A
   shorter stall can delay a tick or a bell, but not a child's pattern.

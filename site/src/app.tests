@@ -40,6 +40,22 @@ test "a late player can clap along with the count, in her repeat and in her offe
   expect detail(tab) == "You added a clap on the & after 4."
 }
 
+test "if she comes in on the count's 1, it's still the pattern, and she's told to wait" {
+  set_time_limit(120s)
+  advice = "You came in early. Let the count finish."
+  tab = join()
+  latest = watch(tab)
+  play(tab, latest, delay: -640ms)
+  wait_for(tab, "You caught it!")
+  expect detail(tab) == "{tab.texts(css(".deed"))[0]}. {advice}"
+
+  wait_for(tab, your_offer)
+  play(tab, latest, delay: -640ms)
+  wait_for(tab, "That was the same pattern")
+  expect detail(tab) == "Have one more try. {advice}"
+  expect tab.count(css(".deed")) == 2 and tab.count(css(".delay")) == 0
+}
+
 test "playing the old version is a miss, and the neighbor plays the new one again" {
   set_time_limit(120s)
   tab = join()

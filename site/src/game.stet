@@ -2,7 +2,9 @@
 // behind you. Then you repeat it, and offer a change of your own.
 import random { Rng }
 import ./chain { Chain, Link }
-import ./hearing { Hearing, Tap, hear, is_count_clear, is_played_after_count, is_played_with_delay }
+import ./hearing {
+  Hearing, Tap, hear, hear_whole, is_count_clear, is_played_after_count, is_played_with_delay,
+}
 import ./memory { Memory }
 import ./neighbors { choose_change, choose_kind, choose_opening }
 import ./pattern { Kind, Sound, are_one_edit_apart }
@@ -49,8 +51,15 @@ pub fn Game.new(settings: Settings, seed: Int, now: Int) -> Game {
 pub fn Game.tap(edit self, sound: Sound, now: Int) {
   spec tap = Tap { sound, at: now - old @turn.bar_starts_at() }
   spec is_collected = old @status == :playing and (old @turn).collects(sound, now)
-  claim identical(self, Game { ..old self, turn: Turn { ..old @turn, taps: @turn.taps } })
+  spec is_since_count = old @status == :playing and (old @turn).collects_since_count(sound, now)
+  claim identical(self, Game {
+    ..old self,
+    turn: Turn { ..old @turn, taps: @turn.taps, taps_since_count: @turn.taps_since_count },
+  })
+
   claim @turn.taps == if is_collected { old @turn.taps + [tap] } else { old @turn.taps }
+  claim @turn.taps_since_count
+    == old @turn.taps_since_count + if is_since_count { [tap] } else { [] }
 
   if @status == :playing { @turn.tap(sound, now) }
 }
@@ -76,7 +85,7 @@ pub fn Game.resume(edit self, now: Int) {
     else => @turn.part
   }
 
-  @turn = Turn { ..@turn, part, starts_at: now, taps: [] }
+  @turn = Turn { ..@turn, part, starts_at: now, taps: [], taps_since_count: [] }
 }
 
 pub spec fn finds_no_change(played: Part, next: Part) -> Bool {
@@ -89,15 +98,23 @@ pub fn Game.finish_turn(edit self, memory: Memory) -> Round? {
   require @status == :playing
   spec latest = old @chain.latest()
   spec turn = old @turn
+  spec whole = hear_whole(turn.taps_since_count, latest, turn.pace.slot_ms)
+  spec heard = whole else hear(turn.taps, latest, turn.pace.slot_ms, turn.usual_delay)
 
   // The circle waits if she hasn't tapped, and never if she has tapped in her bar.
-  claim if turn.part.is_played_by_you() and turn.taps.is_empty() { @status == :waiting }
+  claim if turn.part.is_played_by_you() and turn.taps.is_empty() and whole is none {
+    @status == :waiting
+  }
+
   claim if @status == :waiting {
     identical(self, Game { ..old self, status: :waiting })
       and result is none
       and turn.part.is_played_by_you()
       and every tap in turn.taps { 2 * (tap.at - turn.usual_delay) < -turn.pace.slot_ms }
   }
+
+  // No tap is carried into the next turn.
+  claim if @status == :playing { @turn.taps.is_empty() and @turn.taps_since_count.is_empty() }
 
   // A child's new pattern is one edit from the last, and so is one that's accepted from her.
   // Nothing else alters the pattern.
@@ -110,7 +127,6 @@ pub fn Game.finish_turn(edit self, memory: Memory) -> Round? {
   // An offer is accepted just when her taps are heard as one edit, and the ring then goes on from
   // what was heard, in her name.
   claim if turn.part == :offer and @status == :playing {
-    heard = hear(turn.taps, latest, turn.pace.slot_ms, turn.usual_delay)
     (@turn.part is :answer(_, :accepted(_))) == heard.is_one_edit_from(latest)
       and if @turn.part is :answer(_, :accepted(change)) {
         @chain.links == old @chain.links + [Link { author: :you, change, pattern: heard.pattern }]
@@ -121,7 +137,6 @@ pub fn Game.finish_turn(edit self, memory: Memory) -> Round? {
   // which is put down to the newest change.
   claim (result is not none) == (turn.part == :repeat and @status == :playing)
   claim if result is some(round) {
-    heard = hear(turn.taps, latest, turn.pace.slot_ms, turn.usual_delay)
     (round.verdict == :caught) == heard.is_exactly(latest)
       and @turn.part == :review(heard, round.verdict)
       and @chain.links.last() is some(newest)
@@ -136,6 +151,11 @@ pub fn Game.finish_turn(edit self, memory: Memory) -> Round? {
   claim if @status == :playing { @turn.usual_delay == (@delay else 0) }
   claim @delay == old @delay or @turn.part is :review(_, :caught) | :answer(_, :unchanged)
 
+  // If all her taps since the count began are the pattern, it's the pattern. If she came in early,
+  // that says nothing about her delay.
+  claim if whole is not none { finds_no_change(turn.part, @turn.part) }
+  claim if turn.is_early_start(heard) { @delay == old @delay }
+
   // If she plays the pattern with a steady delay, her repeat is caught and her offer has no change.
   claim every delay: Int {
     if not turn.taps.is_empty()
@@ -144,7 +164,16 @@ pub fn Game.finish_turn(edit self, memory: Memory) -> Round? {
     }
   }
 
-  // That's still so if she has tapped along with the count.
+  // That's still so if she's early enough for the page not to have been listening.
+  claim every delay: Int {
+    if not turn.taps_since_count.is_empty()
+        and is_played_with_delay(turn.taps_since_count, latest, turn.pace.slot_ms, delay)
+        and 4 * delay >= -11 * turn.pace.slot_ms {
+      finds_no_change(turn.part, @turn.part)
+    }
+  }
+
+  // It's also so if she has tapped along with the count.
   claim every delay: Int {
     if is_played_after_count(turn.taps, latest, turn.pace.slot_ms, delay)
         and is_count_clear(turn.taps, turn.pace.slot_ms, delay, turn.usual_delay) {
@@ -172,7 +201,14 @@ pub fn Game.finish_turn(edit self, memory: Memory) -> Round? {
 }
 
 fn Game.begin(edit self, take part: Part) {
-  @turn = Turn { ..@turn, part, starts_at: @turn.ends_at(), usual_delay: @delay else 0, taps: [] }
+  @turn = Turn {
+    ..@turn,
+    part,
+    starts_at: @turn.ends_at(),
+    usual_delay: @delay else 0,
+    taps: [],
+    taps_since_count: [],
+  }
 }
 
 fn Game.go_round(edit self, memory: Memory) {
@@ -195,20 +231,21 @@ fn Game.make_change(edit self, memory: Memory) {
   @begin(:change)
 }
 
-fn Game.hear_taps(self) -> Hearing {
-  hear(@turn.taps, @chain.latest(), @turn.pace.slot_ms, @turn.usual_delay)
-}
+fn Game.hear_taps(self) -> Hearing { @turn.hear_taps(@chain.latest()) }
 
 // Taps that all come before her usual time were only the count, unless they're near to the pattern.
 fn Game.has_tried(self) -> Bool {
-  if @turn.taps.is_empty() { return false }
+  heard = @hear_taps()
   @turn.taps.any(tap => 2 * (tap.at - @turn.usual_delay) >= -@turn.pace.slot_ms)
-    or @hear_taps().distance_from(@chain.latest()) <= 1
+    or (not heard.taps.is_empty() and heard.distance_from(@chain.latest()) <= 1)
 }
 
 fn Game.listen(edit self) -> Hearing {
   heard = @hear_taps()
-  if heard.is_exactly(@chain.latest()) { @delay = heard.average_delay() }
+  if heard.is_exactly(@chain.latest()) and not @turn.is_early_start(heard) {
+    @delay = heard.average_delay()
+  }
+
   heard
 }
 

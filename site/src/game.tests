@@ -127,7 +127,7 @@ test "a pause drops a half-played bar, and hears no taps" {
   game.tap(:stamp, game.turn.bar_starts_at() + 320)
   expect game.turn.taps.size == 1
   game.resume(50_000)
-  expect game.turn.taps.is_empty()
+  expect game.turn.taps.is_empty() and game.turn.taps_since_count.is_empty()
 }
 
 // Plays twenty games, and counts the rounds that tested `kind`.
@@ -391,4 +391,30 @@ test "any pattern is itself when it's up to a beat and a half early" (
   game.chain = Chain(slots)
   answer(edit game, slots, delay: -lead * pace.slot_ms / 100)
   expect game.turn.part is :answer(_, :unchanged)
+}
+
+test "any other early bar is read from the taps that the page was listening for" {
+  (letters, delay, claps_count) =
+    each(("S.C.C...", -961, false), ("S.C.C...", -640, true), ("K.C.C...", -640, false))
+  var game = at_offer("S.C.C...", :skip, measured: 0)
+  if claps_count { game.tap(:clap, game.turn.bar_starts_at() - 1920) }
+  answer(edit game, from_letters(letters), delay: delay)
+  expect game.turn.part is :answer(heard, verdict)
+    and verdict != :unchanged
+    and heard.taps.all(tap => tap.at >= -320)
+}
+
+test "an early start isn't spoiled by a tap before the count, or by using both hands" {
+  var game = at_offer("S.C.C...", :skip, measured: 0)
+  game.tap(:clap, game.turn.bar_starts_at() - 1921)
+  game.tap(:stamp, game.turn.bar_starts_at() - 670)
+  answer(edit game, from_letters("S.C.C..."), delay: -640)
+  expect game.turn.part is :answer(_, :unchanged)
+}
+
+test "a pattern that's early only by its opening rests still measures her delay" {
+  var game = at_offer("..C.K.C.", :skip)
+  answer(edit game, from_letters("..C.K.C."), delay: -640)
+  expect game.turn.part is :answer(heard, :unchanged) and not game.turn.is_early_start(heard)
+  expect game.delay == -640
 }

@@ -265,7 +265,7 @@ pub fn hear(taps: [Tap], expected: [Sound?], slot_ms: Int, usual_delay: Int) -> 
   }
 
   usual = Grid { slots: expected.size, slot_ms, delay: usual_delay }
-  delays = taps.flat_map(tap => List.filled_by(usual.slots, slot => tap.at - slot * slot_ms))
+  delays = delays_to_try(taps, usual.slots, slot_ms)
 
   // Stating this here keeps the proof quick.
   prove every delay in delays { is_tried(delay, taps, expected.size, slot_ms) }
@@ -297,6 +297,56 @@ pub fn hear(taps: [Tap], expected: [Sound?], slot_ms: Int, usual_delay: Int) -> 
   // The best reading was made with one of those delays.
   prove delays.has(best.heard.grid.delay)
   best.heard
+}
+
+fn delays_to_try(taps: [Tap], slots: Size, slot_ms: Int) -> List<Int> {
+  taps.flat_map(tap => List.filled_by(slots, slot => tap.at - slot * slot_ms))
+}
+
+// Finds a reading in which her taps, with none left out, are just `expected`, and are at most a
+// beat and a half early.
+pub fn hear_whole(taps: [Tap], expected: [Sound?], slot_ms: Int) -> Hearing? {
+  proved require slot_ms > 0
+  claim if result is some(heard) {
+    heard.taps == taps
+      and not taps.is_empty()
+      and heard.is_exactly(expected)
+      and heard.grid.slot_ms == slot_ms
+      and heard.grid.delay >= -3 * slot_ms
+  }
+
+  // It's found if she's steady, and no wobble could put a tap further ahead than that.
+  claim every delay: Int {
+    if not taps.is_empty()
+        and is_played_with_delay(taps, expected, slot_ms, delay)
+        and 4 * delay >= -11 * slot_ms {
+      result is not none
+    }
+  }
+
+  delays = delays_to_try(taps, expected.size, slot_ms)
+  readings = delays.map(delay => match_taps(taps, Grid { slots: expected.size, slot_ms, delay }))
+
+  prove every delay: Int {
+    if not taps.is_empty() and is_played_with_delay(taps, expected, slot_ms, delay) {
+      any heard in readings {
+        is_near(heard.grid.delay, delay, slot_ms) and heard.is_exactly(expected)
+      }
+    }
+  } by {
+    no_count_is_clear(taps, expected, slot_ms, delay, 0)
+    some_delay_is_near(taps, expected, slot_ms, delay, delays)
+    prove every heard in readings {
+      if is_near(heard.grid.delay, delay, slot_ms)
+          and is_played_with_delay(taps, expected, slot_ms, delay) {
+        heard.is_exactly(expected)
+      }
+    } by {
+      near_delay_fits(heard, expected, delay)
+    }
+  }
+
+  readings.first_where(heard => heard.grid.delay >= -3 * slot_ms and heard.is_exactly(expected))
 }
 
 // A bar with no taps on the count before it is a special case.

@@ -11,17 +11,19 @@ pub fn play_steadily(take game: Game, count: [Tap], delay: Int, wobbles: [Int]) 
   spec turn = (old game).turn
   spec pattern = (old game).chain.latest()
   spec slot_ms = turn.pace.slot_ms
-  proved require game.status == :playing and turn.part.is_played_by_you() and turn.taps.is_empty()
+  proved require game.status == :playing and turn.part.is_played_by_you()
+  proved require turn.taps.is_empty() and turn.taps_since_count.is_empty()
 
   // No sound is a quarter of a slot out.
   proved require wobbles.size == pattern.size
   proved require every wobble in wobbles { -slot_ms < 4 * wobble < slot_ms }
 
   // She's at most three quarters of a slot early, or two and three quarters if she leaves the count
-  // alone, and she begins within a beat of the bar's end. Or else she keeps to a delay that the page
-  // has told her is allowed for, whatever that is.
+  // alone, and she begins within a beat of the bar's end. Or else she keeps to a delay that the
+  // page has told her is allowed for, whatever that is.
   spec is_promised = delay == turn.usual_delay and turn.allows_for_usual_delay()
-  proved require is_promised or 4 * delay >= if count.is_empty() { -11 * slot_ms } else { -3 * slot_ms }
+  spec is_listened_to = is_promised or 4 * delay >= -3 * slot_ms
+  proved require is_listened_to or (count.is_empty() and 4 * delay >= -11 * slot_ms)
   proved require any slot in 0..pattern.size {
     pattern[slot] is not none
       and (is_promised or slot * slot_ms + delay + wobbles[slot] < (pattern.size + 2) * slot_ms)
@@ -37,6 +39,7 @@ pub fn play_steadily(take game: Game, count: [Tap], delay: Int, wobbles: [Int]) 
   start = game.turn.bar_starts_at()
   for tap in count {
     invariant every kept in game.turn.taps { count.has(kept) }
+    invariant if count.is_empty() { game.turn.taps_since_count.is_empty() }
 
     game.tap(tap.sound, start + tap.at)
   }
@@ -45,7 +48,12 @@ pub fn play_steadily(take game: Game, count: [Tap], delay: Int, wobbles: [Int]) 
   spec var bar = List<Tap>()
   latest = game.chain.latest()
   for slot, content in latest {
-    invariant game.turn.taps == on_count + bar
+    invariant if is_listened_to {
+      game.turn.taps == on_count + bar
+    } else {
+      game.turn.taps_since_count == bar
+    }
+
     invariant is_played_with_delay(bar, pattern[..slot], slot_ms, delay)
 
     sound = content else continue
@@ -57,11 +65,17 @@ pub fn play_steadily(take game: Game, count: [Tap], delay: Int, wobbles: [Int]) 
   // Every sound of her bar was collected, and whatever came before it can be told from it.
   prove every tap in on_count { is_on_count(tap, slot_ms, delay) }
   prove every tap in bar { not is_on_count(tap, slot_ms, delay) }
-  prove game.turn.taps.filter(tap => not is_on_count(tap, slot_ms, delay)) == bar
+  prove if is_listened_to {
+    game.turn.taps.filter(tap => not is_on_count(tap, slot_ms, delay)) == bar
+  }
 
-  // These are the conditions of the claim that `finish_turn` makes about delay.
-  prove is_played_after_count(game.turn.taps, pattern, slot_ms, delay)
-    and is_count_clear(game.turn.taps, slot_ms, delay, turn.usual_delay)
+  // These are the conditions of the claims that `finish_turn` makes about delay.
+  prove if is_listened_to {
+    is_played_after_count(game.turn.taps, pattern, slot_ms, delay)
+      and is_count_clear(game.turn.taps, slot_ms, delay, turn.usual_delay)
+  } else {
+    is_played_with_delay(game.turn.taps_since_count, pattern, slot_ms, delay)
+  }
 
   _ = game.finish_turn(Memory {})
   game.turn.part

@@ -1,12 +1,15 @@
 // One turn of the game, and its timing. A turn is a few beats of lead-in, and then usually a bar.
 // Times are in milliseconds on the page's clock, except that taps count from the start of the bar.
-import ./hearing { Hearing, Tap }
+import ./hearing { Hearing, Tap, hear, hear_whole }
 import ./pattern { Sound }
 import ./settings { Bar, Pace }
 import ./verdict { OfferVerdict, RepeatVerdict }
 
 // Two hands that come down together make one sound.
 const bounce_ms = 60
+
+// She's counted in by "3, 2, 1".
+const count_beats = 3
 
 pub type Part =
   // A child plays the first pattern.
@@ -45,7 +48,10 @@ pub data Turn {
   bar: Bar,
   // How late she's expected to be.
   usual_delay: Int = 0,
+  // Her taps since the page began to listen, a slot before the bar.
   taps: List<Tap> = [],
+  // These go further back, in case she has come in early.
+  taps_since_count: List<Tap> = [],
 }
 
 pub fn Turn.beat_ms(self) -> Int { 2 * @pace.slot_ms }
@@ -96,12 +102,22 @@ pub spec fn Turn.collects(self, sound: Sound, now: Int) -> Bool {
     and every other in @taps { other.sound != sound or (at - other.at).abs() >= 60 }
 }
 
+pub spec fn Turn.collects_since_count(self, sound: Sound, now: Int) -> Bool {
+  at = now - @bar_starts_at()
+  @part is (:repeat | :offer)
+    and at >= -6 * @pace.slot_ms
+    and now < @ends_at()
+    and every other in @taps_since_count { other.sound != sound or (at - other.at).abs() >= 60 }
+}
+
 // Listening begins a slot early. If she's late, that takes in some of her taps on the count, which
 // `hear` leaves out.
 pub fn Turn.tap(edit self, sound: Sound, now: Int) {
   spec tap = Tap { sound, at: now - old @bar_starts_at() }
-  claim identical(self, Turn { ..old self, taps: @taps })
+  claim identical(self, Turn { ..old self, taps: @taps, taps_since_count: @taps_since_count })
   claim @taps == if (old self).collects(sound, now) { old @taps + [tap] } else { old @taps }
+  claim @taps_since_count
+    == old @taps_since_count + if (old self).collects_since_count(sound, now) { [tap] } else { [] }
 
   // Two sounds that she means are over half a slot apart, even if she drags one and hurries the
   // next. At no pace is the second taken for a bounce.
@@ -109,8 +125,32 @@ pub fn Turn.tap(edit self, sound: Sound, now: Int) {
     @taps.has(tap) or any other in old @taps { 2 * (tap.at - other.at).abs() < @pace.slot_ms }
   }
 
-  at = now - @bar_starts_at()
-  if not @part.is_played_by_you() or at < -@pace.slot_ms or now >= @ends_at() { return }
-  if @taps.any(other => other.sound == sound and (at - other.at).abs() < bounce_ms) { return }
-  @taps.push(Tap { sound, at })
+  made = Tap { sound, at: now - @bar_starts_at() }
+  if not @part.is_played_by_you() or now >= @ends_at() { return }
+  if made.at >= -count_beats * @beat_ms() { push_unless_bounce(edit @taps_since_count, made) }
+  if @is_listening_at(made.at) { push_unless_bounce(edit @taps, made) }
+}
+
+fn Turn.is_listening_at(self, at: Int) -> Bool { at >= -@pace.slot_ms }
+
+fn push_unless_bounce(edit taps: List<Tap>, tap: Tap) {
+  if taps.any(other => other.sound == tap.sound and (tap.at - other.at).abs() < bounce_ms) {
+    return
+  }
+
+  taps.push(tap)
+}
+
+// If all her taps since the count began are just the pattern, it's the pattern. Otherwise only
+// those that the page was listening for are read, since the rest may be claps on the count.
+pub fn Turn.hear_taps(self, expected: [Sound?]) -> Hearing {
+  hear_whole(@taps_since_count, expected, @pace.slot_ms)
+    else hear(@taps, expected, @pace.slot_ms, @usual_delay)
+}
+
+// Whether what was heard took a tap from before the page listens.
+pub fn Turn.is_early_start(self, heard: Hearing) -> Bool {
+  claim result == any tap in heard.taps { tap.at < -@pace.slot_ms }
+
+  heard.taps.any(tap => not @is_listening_at(tap.at))
 }

@@ -82,15 +82,22 @@ fn turn_caption(game: Game) -> Caption {
       "After the count, repeat what {child} played.",
       tone: :urgent,
     )
-    :review(_, verdict) => review_caption(verdict, latest_change(game))
+    :review(heard, verdict) =>
+      with_advice(review_caption(verdict, latest_change(game)), game.turn.is_early_start(heard))
     :reminder => say("{child} plays it again", "Then it's your turn to change it.")
     :offer => say(
       "Now change one thing",
       "Play the whole bar. Add, remove, shift or swap one sound.",
       tone: :urgent,
     )
-    :answer(_, verdict) => answer_caption(verdict, game.is_second_offer)
+    :answer(heard, verdict) =>
+      with_advice(answer_caption(verdict, game.is_second_offer), game.turn.is_early_start(heard))
   }
+}
+
+fn with_advice(caption: Caption, came_in_early: Bool) -> Caption {
+  if not came_in_early { return caption }
+  Caption { ..caption, detail: "{caption.detail} You came in early. Let the count finish." }
 }
 
 fn latest_change(game: Game) -> Text {
