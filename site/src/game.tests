@@ -418,3 +418,13 @@ test "a pattern that's early only by its opening rests still measures her delay"
   expect game.turn.part is :answer(heard, :unchanged) and not game.turn.is_early_start(heard)
   expect game.delay == -640
 }
+
+test "a false start and then the pattern, a beat late, is caught, and doesn't spoil her offer" {
+  var game = at_repeat("K.S.S...", measured: 0)
+  answer(edit game, from_letters("C.K.S.S."))
+  expect game.turn.part is :review(_, :caught)
+  skip_to_her_turn(edit game)
+  answer(edit game, from_letters("K.S.S.S."))
+  expect game.turn.part is :answer(_, :accepted(:add(6, :stamp)))
+  expect game.turn.usual_delay == 0
+}

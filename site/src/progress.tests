@@ -41,6 +41,22 @@ test "a player who's almost a slot early is warned, and isn't told that it's all
     == ["You play about 300 ms early, so your first sound may be missed. Let the count finish."]
 }
 
+test "her delay is kept for the next game, and the next visit" {
+  set_time_limit(120s)
+  tab = join()
+  play(tab, watch(tab), delay: 200ms)
+  wait_for(tab, "You caught it!")
+  tab.click("Pause")
+  if each(true, false) {
+    tab.click("Start over")
+  } else {
+    tab.reload()
+    tab.click("Join the circle")
+  }
+
+  expect tab.texts(css(".delay")) == ["You play about 240 ms late, and that's allowed for."]
+}
+
 test "a miss is remembered after a reload" {
   set_time_limit(120s)
   tab = join()
