@@ -428,3 +428,26 @@ test "a false start and then the pattern, a beat late, is caught, and doesn't sp
   expect game.turn.part is :answer(_, :accepted(:add(6, :stamp)))
   expect game.turn.usual_delay == 0
 }
+
+// She offers the pattern unchanged, which measures her delay. The result is the delay in use.
+fn measure(edit game: Game, delay: Int) -> Int {
+  game.turn = Turn { ..game.turn, part: :offer }
+  answer(edit game, game.chain.latest(), delay: delay)
+  expect game.turn.part is :answer(_, :unchanged)
+  game.turn.usual_delay
+}
+
+// In tenths of a slot, so that the limits are often met exactly.
+type Lateness = Int where -10 <= it <= 35
+
+test "her delay never moves by over a slot on the word of one bar, and otherwise follows her" (
+  pace: Pace,
+  bars: [Lateness; 8],
+) {
+  var game = at_offer("S.C.K...", pace), in_use = 0
+  for index, tenths in bars {
+    is_taken = index == 0 or (tenths - in_use).abs() <= 10 or (tenths - bars[index - 1]).abs() <= 5
+    if is_taken { in_use = tenths }
+    expect measure(edit game, tenths * pace.slot_ms / 10) == in_use * pace.slot_ms / 10
+  }
+}
