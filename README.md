@@ -21,10 +21,6 @@ It's written in Stet, whose pages are experimental. It has only been tried in Ch
 
 ## Questions for the owner
 
-2. **Should a game begin by measuring your delay,** or remember it from the last one? Now it's taken
-   as 0 until you play a pattern exactly, which is behind most of "Where a delay still matters".
-3. **Should a false start spoil a repeat?** Now a wrong sound and then the exact pattern, a beat
-   late, can be caught, and sets your delay a beat late. It looks the same as a late tap on the count.
 4. **Should pausing in your own bar cost you the try?** Now it doesn't, so it can dodge a miss.
 6. **Should a game outlast a reload?** Now its versions, including yours, are lost on a reload, Start
    over or Play again, without a warning. Only your misses and settings are kept.
@@ -50,7 +46,7 @@ unless it's over a slot before that reading's bar (`hearing.stet`).
 with each sound less than a quarter of a slot out, and begin within a beat of the bar's end.
 It's proved that every sound is collected, your repeat is caught and your offer counts as unchanged
 (`steady.stet`). That also holds if you tap along with the count, provided that you're at most a
-slot and a quarter later than your last measured delay, which is 0 at first. If you leave the count
+slot and a quarter later than your measured delay, which is 0 at first. If you leave the count
 alone, it also holds up to two and three quarter slots early. The last quarter of a slot, up to a beat
 and a half, is only tested.
 
@@ -62,6 +58,12 @@ unless it repeats a sound within 60 ms, and that it lasts a whole bar from your 
 (`turn.stet`). The proofs start from a sound and a time. That each key and pad gives the right
 sound, timed by its own event, is only tested, and so is that a real change is recognized through a
 delay.
+
+**One odd bar can't move your delay far.** It's proved that your first measure is taken at once, and
+that a later one that's over a slot from the delay in use is taken just when it's within half a slot
+of the measure before it (`delay.stet`). It's also proved that only a bar that was the pattern is
+measured, and that each turn allows for the delay in use (`game.stet`). The measure's value, keeping
+it in the browser and forgetting it are only tested.
 
 **What's passed on is what you were heard to play.** It's proved that an offer is accepted just when
 it's heard as one edit with no stray taps, that the ring goes on from what was heard, and that the
@@ -97,10 +99,10 @@ The first three need you to tap along with the count.
   story nearer to that delay wins. It's proved that only a tie with one change can stop the pattern
   from being heard as itself, once all its taps are collected (`hearing.stet`). Three even claps
   that are collected are always no change, even if the first was on the count and you meant to drop
-  the last. That also sets your delay a beat too early, which leads to the next case.
+  the last. If your turn was listening for that clap, the bar is also measured a beat too early.
 - **If you're a slot and a half later than measured,** your last tap on the count falls in the bar.
-  The pattern itself is still recognized, which measures your delay. Until then a real change is
-  refused, or in a tie misread. Excusing that tap would let two changes pass for one.
+  The pattern itself is still recognized, which measures your delay. Until that's taken, which needs
+  two such bars unless it's your first, a real change is refused, or in a tie misread. Excusing that tap would let two changes pass for one.
 - **If you're also nearly three slots late** (690 ms at Sprint), your turn may end before a sound in
   the bar's last slots.
 - **If you're more than a slot early,** a sound in the first slot comes before the page listens, so a
@@ -123,7 +125,7 @@ The first three need you to tap along with the count.
   the one with the fewest changes wins. So moving every sound by the same amount is never a change,
   if the page is listening for them all. Delays in between aren't tried, so a sound that's well out
   of step with the rest is a shift, even if some such delay would squeeze them all into their old
-  slots. If two readings tie, the one nearest your last measured delay wins.
+  slots. If two readings tie, the one nearest your measured delay wins.
 - If all your taps since the count's "3" are just the pattern, and it's at most a beat and a half
   before the bar, it's the pattern. That's by the clock, whatever your delay, and one tap that's no
   earlier than that is enough. If it took a tap from before the page listens, you're told that you
@@ -138,7 +140,11 @@ The first three need you to tap along with the count.
   just the pattern, and that reading ranks as one change.
 - Any other tap outside the bar, or a second tap in a slot, spoils that try. The same sound twice
   within 60 ms is one tap.
-- Your delay is measured each time that you play just the pattern, and afresh in each game.
+- Your delay is measured each time that you play just the pattern. The delay in use and your last
+  measure are kept in the browser, between games and visits, until you choose "Start afresh".
+- A false start and then the exact pattern, a beat late, can be caught, since it looks the same as a
+  late tap on the count. If that's your first measure, your delay is a beat out until you have played
+  the pattern twice more.
 - An offer with no change, or with more than one, gets one more try.
 - Your last six tries at each kind are kept in the browser. A repeat that has the change right and
   one slip elsewhere loses the handkerchief, but doesn't count for or against that kind.
@@ -149,7 +155,7 @@ It's all in `site/src`, with each file's tests and styles beside it.
 
 | Part | Files |
 |-|-|
-| The rules | `pattern`, `chain`, `neighbors`, `memory`, `hearing`, `verdict`, `turn`, `game`, `players`, `settings` |
+| The rules | `pattern`, `chain`, `neighbors`, `memory`, `hearing`, `delay`, `verdict`, `turn`, `game`, `players`, `settings` |
 | The proof about delay, which the page doesn't run | `steady` |
 | What to show and play | `board`, `scene`, `story`, `words`, `cues`, `synth` |
 | State, the clock and audio | `session`, `timing`, `speaker` |

@@ -85,7 +85,7 @@ fn marks_for(game: Game) -> List<Mark> {
   slot_ms = F64(game.turn.pace.slot_ms)
   game.turn.taps.map(tap => Mark {
     sound: tap.sound,
-    position: F64(tap.at - (game.delay else 0)) / slot_ms,
+    position: F64(tap.at - game.turn.usual_delay) / slot_ms,
   })
 }
 

@@ -2,6 +2,7 @@
 // behind you. Then you repeat it, and offer a change of your own.
 import random { Rng }
 import ./chain { Chain, Link }
+import ./delay { Delay }
 import ./hearing {
   Hearing, Tap, hear, hear_whole, is_count_clear, is_played_after_count, is_played_with_delay,
 }
@@ -28,8 +29,8 @@ pub type Game {
   pub readonly rounds: List<Round> = [],
   // The child who's playing, or who played last.
   pub readonly child: Player = :mina,
-  // How late she was when she last played a pattern that we could be sure of.
-  pub readonly delay: Int? = none,
+  // It's measured whenever she plays a pattern that we can be sure of.
+  pub readonly delay: Delay,
   pub readonly is_second_offer: Bool = false,
   // How many more children will play before the handkerchief falls behind her, apart from any who
   // have to make room.
@@ -41,11 +42,25 @@ pub type Game {
   // A turn is timed for the bar that's being played.
   claim @turn.bar.slots == @chain.opening.size
 
-pub fn Game.new(settings: Settings, seed: Int, now: Int) -> Game {
+pub fn Game.new(settings: Settings, seed: Int, now: Int, delay: Delay = Delay {}) -> Game {
+  claim result.delay == delay and result.turn.usual_delay == (delay.in_use else 0)
+
   var rng = random.new(seed)
   chain = Chain(choose_opening(settings.bar.slots, edit rng))
-  turn = Turn { part: :opening, starts_at: now, pace: settings.pace, bar: settings.bar }
-  Game { chain, turn, rng }
+  turn = Turn {
+    part: :opening,
+    starts_at: now,
+    pace: settings.pace,
+    bar: settings.bar,
+    usual_delay: delay.in_use else 0,
+  }
+
+  Game { chain, turn, delay, rng }
+}
+
+pub fn Game.set_delay(edit self, delay: Delay) {
+  @delay = delay
+  @turn.usual_delay = delay.in_use else 0
 }
 
 pub fn Game.tap(edit self, sound: Sound, now: Int) {
@@ -148,8 +163,16 @@ pub fn Game.finish_turn(edit self, memory: Memory) -> Round? {
   }
 
   // Her delay is only measured from a bar that was the pattern, and the next turn allows for it.
-  claim if @status == :playing { @turn.usual_delay == (@delay else 0) }
+  claim if @status == :playing { @turn.usual_delay == (@delay.in_use else 0) }
   claim @delay == old @delay or @turn.part is :review(_, :caught) | :answer(_, :unchanged)
+
+  // One bar never moves it by over a slot, unless the measure before was much the same.
+  claim if old @delay.in_use is some(was) {
+    @delay.in_use is some(in_use)
+      and ((in_use - was).abs() <= turn.pace.slot_ms
+        or (old @delay.last_measure is some(last)
+          and 2 * (in_use - last).abs() <= turn.pace.slot_ms))
+  }
 
   // If all her taps since the count began are the pattern, it's the pattern. If she came in early,
   // that says nothing about her delay.
@@ -205,7 +228,7 @@ fn Game.begin(edit self, take part: Part) {
     ..@turn,
     part,
     starts_at: @turn.ends_at(),
-    usual_delay: @delay else 0,
+    usual_delay: @delay.in_use else 0,
     taps: [],
     taps_since_count: [],
   }
@@ -243,7 +266,7 @@ fn Game.has_tried(self) -> Bool {
 fn Game.listen(edit self) -> Hearing {
   heard = @hear_taps()
   if heard.is_exactly(@chain.latest()) and not @turn.is_early_start(heard) {
-    @delay = heard.average_delay()
+    @delay.record(heard.average_delay(), @turn.pace.slot_ms)
   }
 
   heard

@@ -74,7 +74,7 @@ test "a player who's always late by the same amount catches and changes all six"
     skip_to_her_turn(edit game)
   }
 
-  expect game.status == :over and game.delay == delay
+  expect game.status == :over and game.delay.in_use == delay
   expect game.catches() == 6 and game.changes_of_yours() == 6
 }
 
@@ -266,7 +266,7 @@ test "clapping along with the count doesn't lose her first repeat, with a delay 
         if is_even and 2 * delay >= 3 * pace.slot_ms { continue }
         clap_count(edit game, beats, delay)
         answer(edit game, game.chain.latest(), delay: delay)
-        expect game.turn.part is :review(_, :caught) and game.delay == delay
+        expect game.turn.part is :review(_, :caught) and game.delay.in_use == delay
       }
     }
   }
@@ -328,8 +328,9 @@ test "a player who was very late once, and is now on time, is still heard" {
   var other = copy game
   answer(edit game, from_letters("S.C.K..."))
   answer(edit other, from_letters("S.C.C..."))
-  expect game.turn.part is :answer(_, :unchanged) and game.delay == 0
+  expect game.turn.part is :answer(_, :unchanged) and game.delay.in_use == 2000
   expect other.turn.part is :answer(_, :accepted(:swap(4, :knees, :clap)))
+  expect measure(edit game, 0) == 0
 }
 
 test "one wrong tap in her bar is a try, and not a silence" {
@@ -366,7 +367,7 @@ test "the pattern, begun on the count's 1, is the pattern, and doesn't measure h
   answer(edit offer, from_letters("S.C.C..."), delay: -640)
   expect offer.turn.part is :answer(_, :unchanged) and offer.chain.links.is_empty()
   expect repeat.turn.part is :review(_, :caught)
-  expect repeat.delay == 0 and offer.delay == 0
+  expect repeat.delay.in_use == 0 and offer.delay.in_use == 0
 }
 
 test "clapping the whole count isn't coming in early, even if the pattern is three even claps" {
@@ -416,7 +417,7 @@ test "a pattern that's early only by its opening rests still measures her delay"
   var game = at_offer("..C.K.C.", :skip)
   answer(edit game, from_letters("..C.K.C."), delay: -640)
   expect game.turn.part is :answer(heard, :unchanged) and not game.turn.is_early_start(heard)
-  expect game.delay == -640
+  expect game.delay.in_use == -640
 }
 
 test "a false start and then the pattern, a beat late, is caught, and doesn't spoil her offer" {
@@ -450,4 +451,14 @@ test "her delay never moves by over a slot on the word of one bar, and otherwise
     if is_taken { in_use = tenths }
     expect measure(edit game, tenths * pace.slot_ms / 10) == in_use * pace.slot_ms / 10
   }
+}
+
+test "a delay that's over a slot out is taken when her next measure bears it out" {
+  var game = at_offer("S.C.K...", :skip, measured: 0)
+  expect measure(edit game, 400) == 0
+
+  // Neither a change nor an early start is a measure, so they don't come between the two.
+  game.turn.part = :offer
+  answer(edit game, from_letters(each("S.C.K...", "S.C.C...")), delay: -640)
+  expect measure(edit game, 420) == 420
 }

@@ -30,7 +30,7 @@ pub view Tally(game: Game) {
         </li>
       }
     </ol>
-    if game.delay is some(delay) and delay.abs() >= 20 {
+    if game.delay.in_use is some(delay) and delay.abs() >= 20 {
       <p class="delay">{describe_delay(delay, game.turn.allows_for_usual_delay())}</p>
     }
   </section>
@@ -40,7 +40,7 @@ pub view Ear(memory: Memory) {
   fn forget() {
     session.pause()
     if await dialog.confirm(
-      "Forget what you've caught and missed?",
+      "Forget what you've caught and missed, and your timing?",
       accept: "Forget",
       is_destructive: true,
     ) {
@@ -51,7 +51,7 @@ pub view Ear(memory: Memory) {
   <section class="panel" aria-label="Your ear">
     <h2>
       "Your ear"
-      if not memory.catches.is_empty() {
+      if session.has_something_to_forget {
         <button class="link" on.click={await forget()}>"Start afresh"</button>
       }
     </h2>

@@ -1,5 +1,7 @@
 import test_tabs { BrowserTab, css, open_blank_tab, open_tab }
-import ./helpers { FakeSpeaker, detail, join, play, read_chalk, wait_for, watch, with_sound }
+import ./helpers {
+  FakeSpeaker, detail, join, play, read_chalk, wait_for, watch, with_sound, your_offer,
+}
 import ./speaker { Speaker }
 
 with test_tabs, Speaker = FakeSpeaker {}
@@ -55,6 +57,54 @@ test "her delay is kept for the next game, and the next visit" {
   }
 
   expect tab.texts(css(".delay")) == ["You play about 240 ms late, and that's allowed for."]
+}
+
+fn delay_told(tab: BrowserTab) -> Text { tab.texts(css(".delay")).join("") }
+
+fn open_with_delay(saved: Str) -> BrowserTab {
+  tab = open_blank_tab()
+  tab.store(:local, "delay", saved)
+  tab.visit("/")
+  tab.set_frame_rate(50)
+  tab.click("Join the circle")
+  tab
+}
+
+test "a new delay takes two bars, and outlasts a reload" {
+  set_time_limit(120s)
+  tab = open_with_delay(`{"in_use":0,"last_measure":0}`)
+  latest = watch(tab)
+  play(tab, latest, delay: 400ms)
+  wait_for(tab, "You caught it!")
+  expect delay_told(tab) == ""
+
+  wait_for(tab, your_offer)
+  play(tab, latest, delay: 420ms)
+  wait_for(tab, "That was the same pattern")
+  tab.click("Pause")
+  tab.reload()
+  tab.click("Join the circle")
+  expect delay_told(tab) == "You play about 420 ms late, and that's allowed for."
+}
+
+test "starting afresh, in this tab or another, forgets her delay in the middle of a game" {
+  set_time_limit(120s)
+  tab = open_with_delay(`{"in_use":900,"last_measure":900}`)
+  expect delay_told(tab) == "You play about 900 ms late, and that's allowed for."
+  tab.click("Pause")
+  forgetful = if each(true, false) { tab } else { open_tab("/") }
+  for label in ["Start afresh", "Forget"] { forgetful.click(label) }
+  expect delay_told(tab) == "" and not tab.is_visible("Start afresh")
+
+  tab.click("Carry on")
+  play(tab, watch(tab), delay: 400ms)
+  wait_for(tab, "You caught it!")
+  expect delay_told(tab) == "You play about 400 ms late, and that's allowed for."
+}
+
+test "a saved delay that's too early to allow for gets its warning, and a damaged one is ignored" {
+  expect delay_told(open_with_delay(`{"in_use":-300}`)).ends_with("Let the count finish.")
+  expect delay_told(open_with_delay("nonsense")) == ""
 }
 
 test "a miss is remembered after a reload" {

@@ -1,6 +1,7 @@
 // The page's state: the game in hand, the clock that drives it, and what's kept between visits.
 import storage
 import ./cues { Cue, body_sound, cues_for }
+import ./delay { Delay }
 import ./game { Game }
 import ./memory { Memory }
 import ./pattern { Sound }
@@ -31,10 +32,12 @@ pub var your_sound: Sound? = none
 var scheduled_until = 0
 
 live saved_memory = storage.slot("memory", Memory {})
+live saved_delay = storage.slot("delay", Delay {}, on.outside_change: use_saved_delay())
 live saved_settings = storage.slot("settings", Settings {})
 
 pub live memory = @saved_memory.value
 pub live settings = @saved_settings.value
+pub live has_something_to_forget = not @memory.catches.is_empty() or @saved_delay.value != Delay {}
 pub live story: List<Version> = if @game is some(game) { story_of(game) } else { [] }
 pub live is_playing = @game?.status == some(:playing)
 pub live is_paused = @game?.status is some(:paused | :waiting)
@@ -55,7 +58,7 @@ fn set_clock(time_stamp: F64) {
 
 pub fn start(time_stamp: F64) {
   set_clock(time_stamp)
-  @game = Game(@settings, Random.below(1 << 32), @now)
+  @game = Game(@settings, Random.below(1 << 32), @now, delay: @saved_delay.value)
 }
 
 pub fn pause() {
@@ -80,7 +83,17 @@ pub fn play_back(versions: [Version], time_stamp: F64) {
 
 pub fn choose(chosen: Settings) { @saved_settings.set(chosen) }
 
-pub fn forget() { @saved_memory.set(Memory {}) }
+pub fn forget() {
+  @saved_memory.set(Memory {})
+  @saved_delay.set(Delay {})
+  use_saved_delay()
+}
+
+// The game in hand has its own copy, which it would otherwise go on using, and save again.
+fn use_saved_delay() {
+  saved = @saved_delay.value
+  if edit @game is some(game) { game.set_delay(saved) }
+}
 
 // A tap is timed by its event and not by its handler, so a busy page doesn't make her late.
 pub fn tap(sound: Sound, time_stamp: F64) {
@@ -143,6 +156,7 @@ fn schedule(cues: [Cue], ends_at: Int) {
 fn finish_turn() {
   remembered = @memory
   settled = if edit @game is some(game) { game.finish_turn(remembered) } else { none }
+  if @game?.delay is some(delay) and delay != @saved_delay.value { @saved_delay.set(delay) }
   round = settled else return
 
   // A slip elsewhere in the bar says nothing about her ear for this kind of change.
