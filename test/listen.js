@@ -11,6 +11,9 @@
     1000: "Join the circle", 1400: "Clap", 4000: "Pause", 4520: "Stamp", 5000: "Carry on",
   };
 
+  // A page test can't choose a layout. This is S in a Russian one, and then H in Dvorak.
+  const keys = { 6000: { key: "ы", code: "KeyS" }, 6400: { key: "h", code: "KeyJ" } };
+
   const recorder = new OfflineAudioContext(2, (lengthMs / 1000) * rate, rate);
   const carryOn = recorder.resume.bind(recorder);
   Object.defineProperty(recorder, "state", { value: "running" });
@@ -39,6 +42,7 @@
       await stopped;
       now = clockGapMs + ms;
       if (presses[ms]) button(presses[ms]).click();
+      if (keys[ms]) button("Clap").dispatchEvent(new KeyboardEvent("keydown", { ...keys[ms], bubbles: true }));
       await settle();
       await drawFrame();
       await carryOn();

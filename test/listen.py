@@ -57,8 +57,9 @@ if "error" in report:
 
 # She joins at 1,000 ms, and claps at 1,400. Every opening has a sound on each of its first three
 # beats, which are 640 ms apart and follow four of lead-in. She pauses after the first, stamps at
-# 4,520, and carries on at 5,000, which starts the opening over.
-expected = [1400, 3560, 4520, 7560, 8200, 8840]
+# 4,520, and carries on at 5,000, which starts the opening over. She stamps again at 6,000, on a
+# Russian keyboard.
+expected = [1400, 3560, 4520, 6000, 7560, 8200, 8840]
 heard = report["sounds"]
 
 # The limiter holds a sound back by 6 ms, and a stamp takes a few more to grow loud.

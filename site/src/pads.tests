@@ -88,3 +88,13 @@ test "P pauses, and P again carries on" {
   tab.press("p")
   expect headline(tab) == "Mina starts the pattern"
 }
+
+test "the keys work with Shift held, and not with Ctrl or Alt" {
+  tab = join()
+  for keys in ["ctrl+j", "alt+j", "ctrl+shift+j"] { tab.press(keys) }
+  expect last_heard() == "nothing"
+  tab.press("shift+j")
+  expect last_heard() == "clap"
+  tab.press("shift+p")
+  expect headline(tab) == "Paused"
+}
