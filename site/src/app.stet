@@ -17,7 +17,7 @@ var listener = shortcuts.Listener()
 var is_choosing = false
 
 fn press(event: KeyEvent) {
-  command = @listener.press(event, pads.commands()) else return
+  command = pads.action_for(edit @listener, event) else return
   if event.repeat { return }
   match command {
     :play(sound) => session.tap(sound, event.time_stamp)

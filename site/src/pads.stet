@@ -13,10 +13,14 @@ table keys_for(sound: Sound) -> List<shortcuts.Keys> {
   :stamp => ["l", "s"]
 }
 
-pub fn commands() -> List<Command<Action>> {
+fn commands() -> List<Command<Action>> {
   sounds = Sound.all.flat_map(sound => keys_for(sound)
     .map(keys => Command { id: Action.play(sound), label: sound.label, keys }))
   sounds + [Command { id: Action.pause, label: "Pause or carry on", keys: "p" }]
+}
+
+pub fn action_for(edit listener: shortcuts.Listener, event: KeyEvent) -> Action? {
+  listener.press(event, commands())
 }
 
 pub view Pads() {

@@ -1,4 +1,5 @@
 import test_tabs { BrowserTab, css, wait }
+import unicode
 import ./helpers { FakeSpeaker, beat, headline, join, slot, wait_for, watch }
 import ./speaker { Speaker }
 import ./timing { Timing, to_ms }
@@ -97,4 +98,56 @@ test "the keys work with Shift held, and not with Ctrl or Alt" {
   expect last_heard() == "clap"
   tab.press("shift+p")
   expect headline(tab) == "Paused"
+}
+
+// What each layout types in the places that a US keyboard gives to these letters.
+const places = "asdfghjkl;pcrv"
+
+table Layout | typed: Str       | is_latin: Bool {
+  us         | "asdfghjkl;pcrv" | true
+  dvorak     | "aoeuidhtnsljpk" | true
+  colemak    | "arstdhneio;cpv" | true
+  turkish_f  | "uieaütkmlypvıc" | true
+  latvian    | "šusildatecğīrk" | true
+  russian    | "фывапролджзскм" | false
+  greek      | "ασδφγηξκλ΄πψρω" | false
+  hebrew     | "שדגכעיחלךףפברה" | false
+  hindi      | "\u{94b}\u{947}\u{94d}\u{93f}\u{941}परकतचजम\u{940}न" | false
+}
+
+table meaning(letter: Str) -> Action? {
+  "j" or "f" => :play(:clap)
+  "k" or "d" => :play(:knees)
+  "l" or "s" => :play(:stamp)
+  "p"        => :pause
+  else       => none
+}
+
+test "in each layout, a key goes by its Latin letter or else by its place, with Shift or without" {
+  (layout, shift, is_capital) = (each(Layout.all), each(false, true), each(false, true))
+  var listener = shortcuts.Listener(), at = 0
+  for char in layout.typed.chars {
+    (typed, place) = ("{char}", places[at..at + 1])
+    key = if is_capital { unicode.upper(typed) } else { typed }
+    code = if place == ";" { "Semicolon" } else { "Key{place.upper_ascii()}" }
+    event = KeyEvent { key, code, shift }
+    expect action_for(edit listener, event) == meaning(if layout.is_latin { typed } else { place })
+    for held in [
+      KeyEvent { ..event, ctrl: true },
+      KeyEvent { ..event, alt: true },
+      KeyEvent { ..event, meta: true },
+    ] {
+      expect action_for(edit listener, held) is none
+    }
+
+    at += 1
+  }
+}
+
+test "a key that types no letter does nothing, wherever it is" {
+  var listener = shortcuts.Listener()
+  for key in ["", "Dead", "Enter", "Unidentified", "1", ";", "№", "€", "٣"] {
+    expect action_for(edit listener, KeyEvent { key, code: "KeyJ", shift: each(false, true) })
+      is none
+  }
 }
