@@ -10,7 +10,8 @@ often. A game has six handkerchiefs, and afterward you can hear every version in
 |-|-|-|-|
 | J or F | K or D | L or S | P |
 
-The pads work with a mouse or a finger. Settings has the pace, the length of the bar, and whether
+The keys go by their letter, with or without Shift. One that types a letter of another alphabet goes
+by its place on a US keyboard. The pads work with a mouse or a finger. Settings has the pace, the length of the bar, and whether
 the pattern is shown. The page synthesizes every sound, and sends nothing anywhere.
 
     stet run --watch    # serves it at http://127.0.0.1:8080
@@ -18,14 +19,6 @@ the pattern is shown. The page synthesizes every sound, and sends nothing anywhe
     stet prove
 
 It's written in Stet, whose pages are experimental. It has only been tried in Chromium.
-
-## Questions for the owner
-
-4. **Should pausing in your own bar cost you the try?** Now it doesn't, so it can dodge a miss.
-6. **Should a game outlast a reload?** Now its versions, including yours, are lost on a reload, Start
-   over or Play again, without a warning. Only your misses and settings are kept.
-7. **Should the keys go by their place on the keyboard?** Now they go by their letter, so they do
-   nothing in a Russian or Greek layout, or with Shift held.
 
 ## The rules that it keeps
 
@@ -135,6 +128,7 @@ The first three need you to tap along with the count.
   have only tapped the count, the game waits, and nothing is counted. A long measured delay gives
   you more time. It also pauses when you leave the window, or the page stalls for over a second. A
   shorter stall can delay a tick or a bell, but not a child's pattern.
+- Pausing in your own bar costs nothing, so it can dodge a miss.
 - A tap that's over half a beat before your bar, allowing for your delay, belongs to the count and
   is ignored. If it would be in the bar at your measured delay, it's ignored only when the rest are
   just the pattern, and that reading ranks as one change.
@@ -145,6 +139,7 @@ The first three need you to tap along with the count.
 - A false start and then the exact pattern, a beat late, can be caught, since it looks the same as a
   late tap on the count. If that's your first measure, your delay is a beat out until you have played
   the pattern twice more.
+- A game and its versions are lost on a reload, Start over or Play again, without a warning.
 - An offer with no change, or with more than one, gets one more try.
 - Your last six tries at each kind are kept in the browser. A repeat that has the change right and
   one slip elsewhere loses the handkerchief, but doesn't count for or against that kind.

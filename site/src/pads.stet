@@ -1,4 +1,5 @@
 // The instrument: three pads, and the keys that play them.
+import unicode
 import widgets/shortcuts { Command, KeyCaps }
 import ./glyph { Glyph }
 import ./pattern { Sound }
@@ -19,8 +20,26 @@ fn commands() -> List<Command<Action>> {
   sounds + [Command { id: Action.pause, label: "Pause or carry on", keys: "p" }]
 }
 
+// A key goes by its letter, with or without Shift. If that's in another alphabet, it goes by its
+// place, which the browser names for a US keyboard, as in "KeyJ".
 pub fn action_for(edit listener: shortcuts.Listener, event: KeyEvent) -> Action? {
-  listener.press(event, commands())
+  key = if is_other_alphabet(event.key) and event.code.strip_prefix("Key") is some(place) {
+    place
+  } else {
+    event.key
+  }
+
+  listener.press(KeyEvent { ..event, key, shift: false }, commands())
+}
+
+// Hindi and Thai type some of their vowels as marks.
+fn is_other_alphabet(typed: Str) -> Bool {
+  for char in typed.chars {
+    is_letter = unicode.is_letter(char) or unicode.mark_category(char) is not none
+    if is_letter and unicode.script(char) != :latin { return true }
+  }
+
+  false
 }
 
 pub view Pads() {
