@@ -334,7 +334,6 @@ pub fn hear_whole(taps: [Tap], expected: [Sound?], slot_ms: Int) -> Hearing? {
       }
     }
   } by {
-    no_count_is_clear(taps, expected, slot_ms, delay, 0)
     some_delay_is_near(taps, expected, slot_ms, delay, delays)
     prove every heard in readings {
       if is_near(heard.grid.delay, delay, slot_ms)
