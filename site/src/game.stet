@@ -258,9 +258,9 @@ fn Game.hear_taps(self) -> Hearing { @turn.hear_taps(@chain.latest()) }
 
 // Taps that all come before her usual time were only the count, unless they're near to the pattern.
 fn Game.has_tried(self) -> Bool {
+  if @turn.taps.any(tap => 2 * (tap.at - @turn.usual_delay) >= -@turn.pace.slot_ms) { return true }
   heard = @hear_taps()
-  @turn.taps.any(tap => 2 * (tap.at - @turn.usual_delay) >= -@turn.pace.slot_ms)
-    or (not heard.taps.is_empty() and heard.distance_from(@chain.latest()) <= 1)
+  not heard.taps.is_empty() and heard.distance_from(@chain.latest()) <= 1
 }
 
 fn Game.listen(edit self) -> Hearing {

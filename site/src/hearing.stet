@@ -324,6 +324,7 @@ pub fn hear_whole(taps: [Tap], expected: [Sound?], slot_ms: Int) -> Hearing? {
     }
   }
 
+  if taps.size != sound_count(expected) { return none }
   delays = delays_to_try(taps, expected.size, slot_ms)
   readings = delays.map(delay => match_taps(taps, Grid { slots: expected.size, slot_ms, delay }))
 
