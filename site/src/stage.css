@@ -39,6 +39,12 @@
 .choices .go { border-color: #fff; background: #c8302a }
 .hint { width: 100%; text-align: center; font-size: max(1.7cqw, 13px); opacity: 0.85 }
 
+/* On a phone on its side, the caption is tighter, so that a second line clears Ada's head. */
+@media (max-height: 500px) and (orientation: landscape) {
+  .caption { top: 1cqw }
+  .caption p { line-height: 1.15 }
+}
+
 /* On a phone the ring is too small to hold the chalk, so the three parts are stacked. */
 @media (max-width: 600px) and (orientation: portrait) {
   .stage { background: #fbd3ab }
