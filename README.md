@@ -11,7 +11,9 @@ often. A game has six handkerchiefs, and afterward you can hear every version in
 | J or F | K or D | L or S | P |
 
 The keys go by their letter, with or without Shift. One that types a letter of another alphabet goes
-by its place on a US keyboard. The pads work with a mouse or a finger. Settings has the pace, the length of the bar, and whether
+by its place on a US keyboard.
+
+The pads work with a mouse or a finger. Settings has the pace, the length of the bar, and whether
 the pattern is shown. The page synthesizes every sound, and sends nothing anywhere.
 
     stet run --watch    # serves it at http://127.0.0.1:8080
@@ -36,12 +38,12 @@ comes from a tap of that sound within half a slot of its place, and that a readi
 unless it's over a slot before that reading's bar (`hearing.stet`).
 
 **A steady delay never counts as a change.** Say that you play the pattern late by any one amount,
-with each sound less than a quarter of a slot out, and begin within a beat of the bar's end.
-It's proved that every sound is collected, your repeat is caught and your offer counts as unchanged
+with each sound less than a quarter of a slot out, and begin within a beat of the bar's end. It's
+proved that every sound is collected, your repeat is caught and your offer counts as unchanged
 (`steady.stet`). That also holds if you tap along with the count, provided that you're at most a
 slot and a quarter later than your measured delay, which is 0 at first. If you leave the count
-alone, it also holds up to two and three quarter slots early. The last quarter of a slot, up to a beat
-and a half, is only tested.
+alone, it also holds up to two and three quarter slots early. The last quarter of a slot, up to a
+beat and a half, is only tested, and so are the words that tell you that you came in early.
 
 When the page says that your delay is allowed for, the same is proved for that delay, however early
 or late it is. If you're over three quarters of a slot early, the page warns you instead.
@@ -55,25 +57,26 @@ delay.
 **One odd bar can't move your delay far.** It's proved that your first measure is taken at once, and
 that a later one that's over a slot from the delay in use is taken just when it's within half a slot
 of the measure before it (`delay.stet`). It's also proved that only a bar that was the pattern is
-measured, and that each turn allows for the delay in use (`game.stet`). The measure's value, keeping
-it in the browser and forgetting it are only tested.
+measured, and that each turn allows for the delay in use (`game.stet`). That a bar is measured when
+it should be, the measure's value, keeping it in the browser and forgetting it are only tested.
 
 **What's passed on is what you were heard to play.** It's proved that an offer is accepted just when
 it's heard as one edit with no stray taps, that the ring goes on from what was heard, and that the
 change that's recorded is the one that was made (`game.stet`, `chain.stet`). The words for it are
 only tested.
 
-**You're told that the change was right only when you were one slip from the pattern.** A slip is one
-allowed edit or one stray tap, once your delay and any taps on the count are taken out. This is proved
-of the verdict on what was heard (`verdict.stet`). The words for it are only tested.
+**You're told that the change was right only when you were one slip from the pattern.** A slip is
+one allowed edit or one stray tap, once your delay and any taps on the count are taken out. This is
+proved of the verdict on what was heard (`verdict.stet`). The words for it are only tested.
 
 **The changes that you miss come back.** It's proved that a repeat is a miss just when it's heard
-with the newest change wrong or with more than one slip (`verdict.stet`), and that recording a try keeps the last six. It's
-proved that each kind that you've missed is in the hat that the last child draws from, that one with
-more recent misses has more slips, and that six misses at one kind alone give it at least two slips
-in three (`memory.stet`). The draw, making room for it, and saving your misses are only tested. With
-those six misses, at least two rounds in three test that kind, at every bar length and whatever you
-offer.
+with the newest change wrong or with more than one slip (`verdict.stet`), and that recording a try
+keeps the last six. It's proved that each kind that you've missed is in the hat, that one with more
+recent misses has more slips, and that six misses at one kind alone give it at least two slips in
+three (`memory.stet`). That the last child draws from that hat, that the children make room and keep
+their limits, and that your misses are saved are only tested. So is the outcome: with those six
+misses, at least two rounds in three test that kind, over many games, at every bar length and
+whatever you offer.
 
 The order of the turns and the pauses are only tested, apart from a proof that the page listens for
 both a lost focus and a hidden tab (`session.stet`). The proofs say nothing about a call that
@@ -95,7 +98,8 @@ The first three need you to tap along with the count.
   the last. If your turn was listening for that clap, the bar is also measured a beat too early.
 - **If you're a slot and a half later than measured,** your last tap on the count falls in the bar.
   The pattern itself is still recognized, which measures your delay. Until that's taken, which needs
-  two such bars unless it's your first, a real change is refused, or in a tie misread. Excusing that tap would let two changes pass for one.
+  two such bars unless it's your first, a real change is refused, or in a tie misread. Excusing that
+  tap would let two changes pass for one.
 - **If you're also nearly three slots late** (690 ms at Sprint), your turn may end before a sound in
   the bar's last slots.
 - **If you're more than a slot early,** a sound in the first slot comes before the page listens, so a
@@ -124,18 +128,19 @@ The first three need you to tap along with the count.
   earlier than that is enough. If it took a tap from before the page listens, you're told that you
   came in early, and your delay isn't measured. So against `C.C.C...`, a clap on the "1" and two more
   are no change, even if you meant to drop the last.
-- For any other bar, the page listens from half a beat before it. If you haven't begun a beat after its end, or
-  have only tapped the count, the game waits, and nothing is counted. A long measured delay gives
-  you more time. It also pauses when you leave the window, or the page stalls for over a second. A
-  shorter stall can delay a tick or a bell, but not a child's pattern.
+- For any other bar, the page listens from half a beat before it. If you haven't begun a beat after
+  the bar's end, or have only tapped the count, the game waits, and nothing is counted. A long
+  measured delay gives you more time. It also pauses when you leave the window, or the page stalls
+  for over a second. A shorter stall can delay a tick or a bell, but not a child's pattern.
 - Pausing in your own bar costs nothing, so it can dodge a miss.
 - A tap that's over half a beat before your bar, allowing for your delay, belongs to the count and
   is ignored. If it would be in the bar at your measured delay, it's ignored only when the rest are
   just the pattern, and that reading ranks as one change.
 - Any other tap outside the bar, or a second tap in a slot, spoils that try. The same sound twice
   within 60 ms is one tap.
-- Your delay is measured each time that you play just the pattern. The delay in use and your last
-  measure are kept in the browser, between games and visits, until you choose "Start afresh".
+- There's no measuring bar. Your delay is measured each time that you play just the pattern, unless
+  you came in early. The delay in use and your last measure are kept in the browser, between games
+  and visits, until you choose "Start afresh".
 - A false start and then the exact pattern, a beat late, can be caught, since it looks the same as a
   late tap on the count. If that's your first measure, your delay is a beat out until you have played
   the pattern twice more.
