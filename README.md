@@ -22,6 +22,30 @@ the pattern is shown. The page synthesizes every sound, and sends nothing anywhe
 
 It's written in Stet, whose pages are experimental. It has only been tried in Chromium.
 
+## Practice
+
+Each miss in a game goes into "To practice", with its two versions, the child and the game's pace.
+A slip doesn't. The list has the newest eight and is kept in the browser. If you miss the same two
+versions again, that entry moves to the top, with the newer child and pace.
+
+Choose an entry whenever no game is playing, or "Practice" at the end of a game for the top one. In
+each try the child plays the version before and the version after, and then you're counted in to
+play the version after. It's judged as a repeat is in a game.
+
+| Step | Pace | Chalk |
+|-|-|-|
+| 1 | Slow, with slots half as long again | Shown, with the change marked |
+| 2 | The entry's | The same |
+| 3 | The entry's | Covered until your verdict, and so are both lists |
+
+A catch goes up a step, a slip stays, and a miss goes down one. A catch at step 3 takes the entry
+off the list and ends the practice, and "Next one" takes the top one that's left.
+
+A practice pauses and waits as a game does, and carrying on starts that try over. "Stop practicing"
+leaves it, and so does choosing another entry. The settings don't apply to it. It changes nothing
+but the list, so a paused game is still there afterward. "Start afresh" empties the list and ends
+any practice.
+
 ## The rules that it keeps
 
 A slot is half a beat: 400 ms at Stroll, 320 at Skip and 250 at Sprint.
