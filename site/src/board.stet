@@ -82,7 +82,7 @@ fn marks_for(game: Game) -> List<Mark> {
     return judged_marks(heard, game.chain.latest())
   }
 
-  slot_ms = F64(game.turn.pace.slot_ms)
+  slot_ms = F64(game.turn.slot_ms())
   game.turn.taps.map(tap => Mark {
     sound: tap.sound,
     position: F64(tap.at - game.turn.usual_delay) / slot_ms,

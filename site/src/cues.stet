@@ -100,12 +100,12 @@ pub fn cues_for(game: Game) -> List<Cue> {
   for (slot, note) in tune(turn.part, child_note) {
     invariant every cue in cues { not cue.is_body_sound() }
 
-    at = turn.starts_at + slot * turn.pace.slot_ms
+    at = turn.starts_at + slot * turn.slot_ms()
     cues.push(Cue { at, voice: :bell, volume: 0.2, pitch: F64(note), pan })
   }
 
   if not turn.part.is_played_by_child() { return cues }
-  hers = pattern_cues(game.chain.latest(), game.child, turn.bar_starts_at(), turn.pace.slot_ms)
+  hers = pattern_cues(game.chain.latest(), game.child, turn.bar_starts_at(), turn.slot_ms())
 
   // The pulse and the bells add nothing to her pattern.
   prove identical((cues + hers).filter(cue => cue.is_body_sound()), hers)

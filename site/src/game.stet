@@ -41,6 +41,8 @@ pub type Game {
 }
   // A turn is timed for the bar that's being played.
   claim @turn.bar.slots == @chain.opening.size
+  // A game keeps to its pace.
+  claim @turn.slot_ms() == @turn.pace.slot_ms
 
 pub fn Game.new(settings: Settings, seed: Int, now: Int, delay: Delay = Delay {}) -> Game {
   claim result.delay == delay and result.turn.usual_delay == (delay.in_use else 0)
@@ -204,7 +206,7 @@ pub fn Game.finish_turn(edit self, memory: Memory) -> Round? {
     }
   }
 
-  if @turn.part.is_played_by_you() and not @has_tried() {
+  if @turn.part.is_played_by_you() and not @turn.has_tried(@chain.latest()) {
     @status = :waiting
     return none
   }
@@ -255,13 +257,6 @@ fn Game.make_change(edit self, memory: Memory) {
 }
 
 fn Game.hear_taps(self) -> Hearing { @turn.hear_taps(@chain.latest()) }
-
-// Taps that all come before her usual time were only the count, unless they're near to the pattern.
-fn Game.has_tried(self) -> Bool {
-  if @turn.taps.any(tap => 2 * (tap.at - @turn.usual_delay) >= -@turn.pace.slot_ms) { return true }
-  heard = @hear_taps()
-  not heard.taps.is_empty() and heard.distance_from(@chain.latest()) <= 1
-}
 
 fn Game.listen(edit self) -> Hearing {
   heard = @hear_taps()

@@ -36,7 +36,7 @@ pub fn pose_of(player: Player, game: Game, now: Int) -> Pose {
     return if turn.part.is_played_by_you() { :ready } else { :rest }
   }
 
-  acting(game.chain.latest(), now - turn.bar_starts_at(), turn.pace.slot_ms)
+  acting(game.chain.latest(), now - turn.bar_starts_at(), turn.slot_ms())
 }
 
 // She holds each sound for the first part of its slot, and spends the rest preparing the next.

@@ -45,6 +45,8 @@ pub data Turn {
   part: Part,
   starts_at: Int,
   pace: Pace,
+  // A practice begins slowly. So go by the turn's `slot_ms`, and not by its pace's.
+  is_slow: Bool = false,
   bar: Bar,
   // How late she's expected to be.
   usual_delay: Int = 0,
@@ -54,9 +56,13 @@ pub data Turn {
   taps_since_count: List<Tap> = [],
 }
 
-pub fn Turn.beat_ms(self) -> Int { 2 * @pace.slot_ms }
+pub fn Turn.slot_ms(self) -> Int {
+  if @is_slow { @pace.slot_ms * 3 / 2 } else { @pace.slot_ms }
+}
 
-pub fn Turn.bar_ms(self) -> Int { @bar.slots * @pace.slot_ms }
+pub fn Turn.beat_ms(self) -> Int { 2 * @slot_ms() }
+
+pub fn Turn.bar_ms(self) -> Int { @bar.slots * @slot_ms() }
 
 pub fn Turn.bar_starts_at(self) -> Int { @starts_at + @part.lead_beats() * @beat_ms() }
 
@@ -71,12 +77,12 @@ pub fn Turn.ends_at(self) -> Int {
   // Her first tap may be on the count, so there's also time for a bar at a bit over her usual
   // delay.
   claim if @part.is_played_by_you() {
-    result >= @bar_starts_at() + max(@usual_delay + @pace.slot_ms / 2, @beat_ms()) + @bar_ms()
+    result >= @bar_starts_at() + max(@usual_delay + @slot_ms() / 2, @beat_ms()) + @bar_ms()
   }
 
   if @part.is_played_by_child() { return @bar_starts_at() + @bar_ms() }
   if not @part.is_played_by_you() { return @bar_starts_at() }
-  lateness = max(@taps.first()?.at else 0, @usual_delay + @pace.slot_ms / 2)
+  lateness = max(@taps.first()?.at else 0, @usual_delay + @slot_ms() / 2)
   extra_beats = max(lateness.ceil_div(@beat_ms()), 1)
   @bar_starts_at() + @bar_ms() + extra_beats * @beat_ms()
 }
@@ -87,17 +93,17 @@ pub fn Turn.allows_for_usual_delay(self) -> Bool {
   claim if @usual_delay >= 0 { result }
 
   // Listening begins a slot early, and her first sound may be a quarter of a slot out.
-  4 * @usual_delay >= -3 * @pace.slot_ms
+  4 * @usual_delay >= -3 * @slot_ms()
 }
 
 // The slot that's sounding. It's negative during the lead-in.
-pub fn Turn.slot_at(self, now: Int) -> Int { (now - @bar_starts_at()).floor_div(@pace.slot_ms) }
+pub fn Turn.slot_at(self, now: Int) -> Int { (now - @bar_starts_at()).floor_div(@slot_ms()) }
 
 // The rule for which taps are collected, with figures of its own so that it can judge the code's.
 pub spec fn Turn.collects(self, sound: Sound, now: Int) -> Bool {
   at = now - @bar_starts_at()
   @part is (:repeat | :offer)
-    and at >= -@pace.slot_ms
+    and at >= -@slot_ms()
     and now < @ends_at()
     and every other in @taps { other.sound != sound or (at - other.at).abs() >= 60 }
 }
@@ -105,7 +111,7 @@ pub spec fn Turn.collects(self, sound: Sound, now: Int) -> Bool {
 pub spec fn Turn.collects_since_count(self, sound: Sound, now: Int) -> Bool {
   at = now - @bar_starts_at()
   @part is (:repeat | :offer)
-    and at >= -6 * @pace.slot_ms
+    and at >= -6 * @slot_ms()
     and now < @ends_at()
     and every other in @taps_since_count { other.sound != sound or (at - other.at).abs() >= 60 }
 }
@@ -122,7 +128,7 @@ pub fn Turn.tap(edit self, sound: Sound, now: Int) {
   // Two sounds that she means are over half a slot apart, even if she drags one and hurries the
   // next. At no pace is the second taken for a bounce.
   claim if @part.is_played_by_you() and tap.at >= 0 and now < old @ends_at() {
-    @taps.has(tap) or any other in old @taps { 2 * (tap.at - other.at).abs() < @pace.slot_ms }
+    @taps.has(tap) or any other in old @taps { 2 * (tap.at - other.at).abs() < @slot_ms() }
   }
 
   made = Tap { sound, at: now - @bar_starts_at() }
@@ -131,7 +137,7 @@ pub fn Turn.tap(edit self, sound: Sound, now: Int) {
   if @is_listening_at(made.at) { push_unless_bounce(edit @taps, made) }
 }
 
-fn Turn.is_listening_at(self, at: Int) -> Bool { at >= -@pace.slot_ms }
+fn Turn.is_listening_at(self, at: Int) -> Bool { at >= -@slot_ms() }
 
 fn push_unless_bounce(edit taps: List<Tap>, tap: Tap) {
   if taps.any(other => other.sound == tap.sound and (tap.at - other.at).abs() < bounce_ms) {
@@ -144,13 +150,20 @@ fn push_unless_bounce(edit taps: List<Tap>, tap: Tap) {
 // If all her taps since the count began are just the pattern, it's the pattern. Otherwise only
 // those that the page was listening for are read, since the rest may be claps on the count.
 pub fn Turn.hear_taps(self, expected: [Sound?]) -> Hearing {
-  hear_whole(@taps_since_count, expected, @pace.slot_ms)
-    else hear(@taps, expected, @pace.slot_ms, @usual_delay)
+  hear_whole(@taps_since_count, expected, @slot_ms())
+    else hear(@taps, expected, @slot_ms(), @usual_delay)
+}
+
+// Taps that all come before her usual time were only the count, unless they're near to the pattern.
+pub fn Turn.has_tried(self, expected: [Sound?]) -> Bool {
+  if @taps.any(tap => 2 * (tap.at - @usual_delay) >= -@slot_ms()) { return true }
+  heard = @hear_taps(expected)
+  not heard.taps.is_empty() and heard.distance_from(expected) <= 1
 }
 
 // Whether what was heard took a tap from before the page listens.
 pub fn Turn.is_early_start(self, heard: Hearing) -> Bool {
-  claim result == any tap in heard.taps { tap.at < -@pace.slot_ms }
+  claim result == any tap in heard.taps { tap.at < -@slot_ms() }
 
   heard.taps.any(tap => not @is_listening_at(tap.at))
 }

@@ -45,3 +45,15 @@ test "at Sprint, a hurried clap after a dragged one is still collected" {
   for at in [62, 250 - 62] { turn.tap(:clap, turn.bar_starts_at() + at) }
   expect turn.taps.map(tap => tap.at) == [62, 188]
 }
+
+test "a slow turn's slots are half as long again, and its count and its listening go by them" {
+  var turn = Turn { ..turn_for(:repeat), is_slow: true }
+  expect Pace.all.map(pace => Turn { ..turn, pace }.slot_ms()) == [600, 480, 375]
+  expect turn.bar_starts_at() == 5800 and turn.ends_at() == 11_800
+  for (sound, at) in [(Sound.clap, -3601), (:stamp, -3600), (:clap, -601), (:stamp, -600)] {
+    turn.tap(sound, 5800 + at)
+  }
+
+  expect turn.taps.map(tap => tap.at) == [-600]
+  expect turn.taps_since_count.map(tap => tap.at) == [-3600, -601, -600]
+}
