@@ -157,6 +157,7 @@ pub fn Game.finish_turn(edit self, memory: Memory) -> Round? {
     (round.verdict == :caught) == heard.is_exactly(latest)
       and @turn.part == :review(heard, round.verdict)
       and @chain.links.last() is some(newest)
+      and round.link == @chain.links.size - 1
       and round.kind == newest.change.kind()
       and round.verdict == judge_repeat(heard, latest, newest.change)
       and @rounds == old @rounds + [round]

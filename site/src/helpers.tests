@@ -1,6 +1,10 @@
 // A player for the page tests. She knows only what the page shows her, and counts her own time.
 import test_tabs { BrowserTab, becomes_true, css, open_tab, wait }
 import ./cues { Cue }
+import ./misses { Miss }
+import ./pattern { from_letters }
+import ./players { Player }
+import ./settings { Pace }
 import ./speaker { Speaker }
 import ./timing { Timing }
 
@@ -107,3 +111,9 @@ pub fn with_sound(pattern: [Text], at: Int, sound: Str) -> List<Text> {
   changed[at] = sound
   changed
 }
+
+pub fn miss_of(before: Str, after: Str, child: Player = :theo, pace: Pace = :skip) -> Miss {
+  Miss { before: from_letters(before), after: from_letters(after), child, pace }
+}
+
+pub const theos_swap = miss_of("S.C.C...", "S.C.K...")

@@ -1,7 +1,7 @@
 // A pattern is one bar of body sounds, and a change is one of the four edits that the game allows.
 import json { Json }
 
-pub table Sound | label: Str | noun: Str {
+pub table Sound is Json | label: Str | noun: Str {
   clap          | "Clap"     | "clap"
   knees         | "Knees"    | "knee slap"
   stamp         | "Stamp"    | "stamp"

@@ -1,6 +1,7 @@
 // The people in the circle, in the order in which they sit.
+import json { Json }
 
-pub table Player | title: Str {
+pub table Player is Json | title: Str {
   you            | "You"
   mina           | "Mina"
   theo           | "Theo"
