@@ -102,7 +102,7 @@ pub fn Game.resume(edit self, now: Int) {
     else => @turn.part
   }
 
-  @turn = Turn { ..@turn, part, starts_at: now, taps: [], taps_since_count: [] }
+  @turn.begin(part, now)
 }
 
 pub spec fn finds_no_change(played: Part, next: Part) -> Bool {
@@ -227,14 +227,8 @@ pub fn Game.finish_turn(edit self, memory: Memory) -> Round? {
 }
 
 fn Game.begin(edit self, take part: Part) {
-  @turn = Turn {
-    ..@turn,
-    part,
-    starts_at: @turn.ends_at(),
-    usual_delay: @delay.in_use else 0,
-    taps: [],
-    taps_since_count: [],
-  }
+  @turn.begin(part, @turn.ends_at())
+  @turn.usual_delay = @delay.in_use else 0
 }
 
 fn Game.go_round(edit self, memory: Memory) {

@@ -4,6 +4,7 @@ import ./cues { Cue }
 import ./misses { Miss }
 import ./pattern { from_letters }
 import ./players { Player }
+import ./practice { Practice, Step }
 import ./settings { Pace }
 import ./speaker { Speaker }
 import ./timing { Timing }
@@ -117,3 +118,18 @@ pub fn miss_of(before: Str, after: Str, child: Player = :theo, pace: Pace = :ski
 }
 
 pub const theos_swap = miss_of("S.C.C...", "S.C.K...")
+
+// The start of her first try at this step, when she has caught it at each step before.
+pub fn practice_at(step: Step, miss: Miss = theos_swap) -> Practice {
+  var practice = Practice(miss, 0)
+  while practice.step != step {
+    for index, content in miss.after {
+      sound = content else continue
+      practice.tap(sound, practice.turn.bar_starts_at() + index * practice.turn.slot_ms())
+    }
+
+    practice.finish_turn()
+  }
+
+  practice
+}

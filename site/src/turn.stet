@@ -56,6 +56,11 @@ pub data Turn {
   taps_since_count: List<Tap> = [],
 }
 
+// Makes this the next turn.
+pub fn Turn.begin(edit self, take part: Part, starts_at: Int) {
+  self = Turn { ..self, part, starts_at, taps: [], taps_since_count: [] }
+}
+
 pub fn Turn.slot_ms(self) -> Int {
   if @is_slow { @pace.slot_ms * 3 / 2 } else { @pace.slot_ms }
 }

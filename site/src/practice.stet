@@ -1,0 +1,149 @@
+// Practicing one miss. A try has the turns that a game begins with: the child opens with the
+// version before and changes it to the version after, and then she repeats that and is reviewed.
+import ./delay { Delay }
+import ./game { Status }
+import ./hearing { Tap, hear, hear_whole }
+import ./misses { Miss }
+import ./pattern { Pattern, Sound }
+import ./turn { Part, Turn }
+import ./verdict { RepeatVerdict, judge_repeat }
+
+pub table Step | number: Int | label: Str {
+  slow         | 1           | "Slowly"
+  at_pace      | 2           | "Up to speed"
+  by_ear       | 3           | "By ear"
+}
+
+table step_after(step: Step, verdict: RepeatVerdict) -> Step {
+  :slow    | :caught  => :at_pace
+  :slow    | _        => :slow
+  :at_pace | :caught  => :by_ear
+  :at_pace | :slipped => :at_pace
+  :at_pace | :missed  => :slow
+  :by_ear  | :missed  => :at_pace
+  :by_ear  | _        => :by_ear
+}
+
+pub type Practice {
+  pub readonly miss: Miss,
+  // The step of this try. A verdict moves it when the next try begins.
+  pub readonly step: Step = :slow,
+  pub readonly turn: Turn,
+  pub readonly status: Status = :playing,
+}
+  // The bar and the pace are the entry's, and only step 1 is slow.
+  claim @turn.bar.slots == @miss.after.size and @turn.pace == @miss.pace
+  claim 2 * @turn.slot_ms() == @miss.pace.slot_ms * if @step.number == 1 { 3 } else { 2 }
+  // There's no offer.
+  claim @turn.part is :opening | :change | :repeat | :review(_, _)
+  // It's over just when she has caught it at step 3.
+  claim (@status == :over) == (@step.number == 3 and @turn.part is :review(_, :caught))
+
+pub fn Practice.new(miss: Miss, now: Int, delay: Delay = Delay {}) -> Practice {
+  claim result.miss == miss and result.step.number == 1 and result.turn.part == :opening
+  claim result.turn.usual_delay == (delay.in_use else 0)
+
+  turn = Turn {
+    part: :opening,
+    starts_at: now,
+    pace: miss.pace,
+    is_slow: true,
+    bar: miss.bar(),
+    usual_delay: delay.in_use else 0,
+  }
+
+  Practice { miss, turn }
+}
+
+pub fn Practice.set_delay(edit self, delay: Delay) { @turn.usual_delay = delay.in_use else 0 }
+
+// The version that this turn is about.
+pub fn Practice.version(self) -> Pattern {
+  if @turn.part == :opening { @miss.before } else { @miss.after }
+}
+
+pub fn Practice.tap(edit self, sound: Sound, now: Int) {
+  if @status == :playing { @turn.tap(sound, now) }
+}
+
+pub fn Practice.pause(edit self) {
+  claim identical(self, Practice { ..old self, status: @status })
+
+  if @status == :playing { @status = :paused }
+}
+
+// A catch goes up a step, a slip stays, and a miss goes down one, but not below 1. A try that has
+// had no verdict is made again.
+spec fn Practice.is_next_try_after(self, earlier: Practice) -> Bool {
+  @turn.part == :opening
+    and @step.number == match earlier.turn.part {
+      :review(_, :caught) => earlier.step.number + 1
+      :review(_, :missed) => max(earlier.step.number - 1, 1)
+      else => earlier.step.number
+    }
+}
+
+pub fn Practice.resume(edit self, now: Int) {
+  claim @miss == old @miss and @turn.usual_delay == old @turn.usual_delay
+  claim if old @status is :paused | :waiting {
+    @status == :playing and @is_next_try_after(old self)
+  } else {
+    identical(self, old self)
+  }
+
+  if @status is not (:paused | :waiting) { return }
+  @status = :playing
+  @begin_try(now)
+}
+
+// Ends the turn, and begins the next.
+pub fn Practice.finish_turn(edit self) {
+  require @status == :playing
+  spec turn = old @turn
+  spec after = old @miss.after
+  spec whole = hear_whole(turn.taps_since_count, after, turn.slot_ms())
+  spec heard = whole else hear(turn.taps, after, turn.slot_ms(), turn.usual_delay)
+
+  // She goes on with the same two versions, and her delay isn't measured.
+  claim @miss == old @miss and @turn.usual_delay == turn.usual_delay
+
+  // Her bar is heard and judged as a repeat is in a game.
+  claim @status == :waiting or match turn.part {
+    :opening => @turn.part == :change and @step == old @step
+    :change => @turn.part == :repeat and @step == old @step
+    :repeat => @turn.part == :review(heard, judge_repeat(heard, after, @miss.change()))
+      and @step == old @step
+    else => @is_next_try_after(old self)
+  }
+
+  // It waits if she hasn't tapped, and never if she has tapped in her bar.
+  claim if turn.part == :repeat and turn.taps.is_empty() and whole is none { @status == :waiting }
+  claim if @status == :waiting {
+    identical(self, Practice { ..old self, status: :waiting })
+      and turn.part == :repeat
+      and every tap in turn.taps { 2 * (tap.at - turn.usual_delay) < -turn.slot_ms() }
+  } else {
+    @turn.taps.is_empty() and @turn.taps_since_count.is_empty()
+  }
+
+  now = @turn.ends_at()
+  match @turn.part {
+    :opening => @turn.begin(:change, now)
+    :change => @turn.begin(:repeat, now)
+    :repeat => if @turn.has_tried(@miss.after) { @review(now) } else { @status = :waiting }
+    else => @begin_try(now)
+  }
+}
+
+fn Practice.review(edit self, now: Int) {
+  heard = @turn.hear_taps(@miss.after)
+  verdict = judge_repeat(heard, @miss.after, @miss.change())
+  @turn.begin(:review(heard, verdict), now)
+  if @step == :by_ear and verdict == :caught { @status = :over }
+}
+
+fn Practice.begin_try(edit self, now: Int) {
+  if @turn.part is :review(_, verdict) { @step = step_after(@step, verdict) }
+  @turn.is_slow = @step == :slow
+  @turn.begin(:opening, now)
+}
