@@ -2,7 +2,9 @@
 import ./game { Game }
 import ./hearing { Hearing }
 import ./pattern { Sound }
+import ./practice { Practice }
 import ./settings { Chalk }
+import ./turn { Turn }
 
 // `was` is what a slot that's pointed out as changed used to hold.
 pub data Cell { sound: Sound? = none, is_changed: Bool = false, was: Sound? = none }
@@ -25,22 +27,46 @@ pub fn board_for(game: Game, chalk: Chalk, now: Int) -> Board {
     every cell in result.cells { cell == Cell {} }
   }
 
-  slot = game.turn.slot_at(now)
-  is_covered = is_hidden(game, chalk)
+  cells = if is_hidden(game, chalk) { none } else { some(cells_for(game, game.turn.slot_at(now))) }
+  turn_board(game.turn, game.chain.latest(), cells, now)
+}
+
+pub fn practice_board(practice: Practice, now: Int) -> Board {
+  // At step 3 it gives nothing away until her verdict. Otherwise it shows the version that's being
+  // played, and marks just the slots that the change touches.
+  spec miss = practice.miss
+  claim result.is_covered == (practice.step.number == 3 and practice.turn.part is not :review(_, _))
+  claim result.cells.size == miss.after.size and every slot, cell in result.cells {
+    if result.is_covered {
+      cell == Cell {}
+    } else {
+      cell.is_changed == (miss.before[slot] != miss.after[slot])
+        and cell.sound
+          == if practice.turn.part == :opening { miss.before[slot] } else { miss.after[slot] }
+    }
+  }
+
+  turn_board(practice.turn, practice.miss.after, practice_cells(practice), now)
+}
+
+fn practice_cells(practice: Practice) -> List<Cell>? {
+  miss = practice.miss
+  if practice.is_secret() { return none }
+  if practice.turn.part != :opening { return compare(miss.before, miss.after) }
+
+  // The change is still to come, so no sound has left a ghost.
+  compare(miss.after, miss.before).map(cell => Cell { ..cell, was: none })
+}
+
+// With no `cells`, it's covered.
+fn turn_board(turn: Turn, expected: [Sound?], take cells: List<Cell>?, now: Int) -> Board {
+  slot = turn.slot_at(now)
   Board {
-    cells: if is_covered {
-      List.filled(game.turn.bar.slots, Cell {})
-    } else {
-      cells_for(game, slot)
-    },
-    is_covered,
-    current_slot: if 0 <= slot < game.turn.bar.slots { slot } else { none },
-    marks: marks_for(game),
-    countdown: if game.turn.part.is_played_by_you() and -6 <= slot < 0 {
-      (1 - slot) / 2
-    } else {
-      none
-    },
+    is_covered: cells is none,
+    cells: cells else List.filled(turn.bar.slots, Cell {}),
+    current_slot: if 0 <= slot < turn.bar.slots { slot } else { none },
+    marks: marks_for(turn, expected),
+    countdown: if turn.part.is_played_by_you() and -6 <= slot < 0 { (1 - slot) / 2 } else { none },
   }
 }
 
@@ -77,15 +103,13 @@ pub fn compare(before: [Sound?], after: [Sound?]) -> List<Cell> {
   })
 }
 
-fn marks_for(game: Game) -> List<Mark> {
-  if game.turn.part is :review(heard, _) | :answer(heard, _) {
-    return judged_marks(heard, game.chain.latest())
-  }
+fn marks_for(turn: Turn, expected: [Sound?]) -> List<Mark> {
+  if turn.part is :review(heard, _) | :answer(heard, _) { return judged_marks(heard, expected) }
 
-  slot_ms = F64(game.turn.slot_ms())
-  game.turn.taps.map(tap => Mark {
+  slot_ms = F64(turn.slot_ms())
+  turn.taps.map(tap => Mark {
     sound: tap.sound,
-    position: F64(tap.at - game.turn.usual_delay) / slot_ms,
+    position: F64(tap.at - turn.usual_delay) / slot_ms,
   })
 }
 

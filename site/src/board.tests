@@ -1,5 +1,7 @@
+import ./helpers { miss_of, practice_at }
 import ./memory { Memory }
 import ./pattern { from_letters }
+import ./practice { Step }
 import ./settings { Settings }
 
 fn after_turns(count: Int) -> Game {
@@ -66,4 +68,22 @@ test "by ear, no turn shows a version before she has tried to repeat it" (seed: 
 
     _ = game.finish_turn(Memory {})
   }
+}
+
+test "a practice chalks each version with the change marked, through her bar, except at step 3" {
+  step = each(Step.all)
+  var practice = practice_at(step, miss: miss_of("SC..C.", "S.C.C.")), shown = List<List<Cell>>()
+  for _ in 0..3 {
+    shown.push(practice_board(practice, 0).cells[..3])
+    practice.tap(:clap, practice.turn.bar_starts_at())
+    practice.finish_turn()
+  }
+
+  (stamp, clap) = (Cell { sound: :stamp }, Cell { sound: :clap, is_changed: true })
+  before: List<Cell> = [stamp, clap, Cell { is_changed: true }]
+  after: List<Cell> = [stamp, Cell { is_changed: true, was: :clap }, clap]
+  covered = List.filled(3, Cell {})
+  expect shown == if step == :by_ear { [covered, covered, covered] } else { [before, after, after] }
+  expect practice.turn.part is :review(_, :missed)
+    and practice_board(practice, 0).cells[..3] == after
 }

@@ -2,8 +2,9 @@
 import ./game { Game }
 import ./pattern { Sound }
 import ./players { Player }
+import ./practice { Practice }
 import ./synth { Voice }
-import ./turn { Part }
+import ./turn { Part, Turn }
 
 // `pitch` is in semitones from the voice's own, and `pan` runs from -1 on the left to 1.
 pub data Cue { at: Int, voice: Voice, volume: F64, pitch: F64 = 0.0, pan: F64 = 0.0 }
@@ -94,9 +95,28 @@ pub fn cues_for(game: Game) -> List<Cue> {
     }
   }
 
-  turn = game.turn
+  turn_cues(game.turn, game.child, game.chain.latest())
+}
+
+pub fn practice_cues(practice: Practice) -> List<Cue> {
+  // The child plays the entry's version before, and then its version after, with the slots of this
+  // try. In the other turns nobody claps, slaps or stamps but you.
+  claim {
+    played = result.filter(cue => cue.is_body_sound())
+    (starts_at, slot_ms) = (practice.turn.bar_starts_at(), practice.turn.slot_ms())
+    match practice.turn.part {
+      :opening => is_performance(played, practice.miss.before, starts_at, slot_ms)
+      :change => is_performance(played, practice.miss.after, starts_at, slot_ms)
+      else => played.is_empty()
+    }
+  }
+
+  turn_cues(practice.turn, practice.miss.child, practice.version())
+}
+
+fn turn_cues(turn: Turn, child: Player, pattern: [Sound?]) -> List<Cue> {
   var cues = pulse(turn.starts_at, turn.ends_at(), turn.beat_ms())
-  (pan, child_note) = place(if turn.part.is_played_by_child() { game.child } else { :you })
+  (pan, child_note) = place(if turn.part.is_played_by_child() { child } else { :you })
   for (slot, note) in tune(turn.part, child_note) {
     invariant every cue in cues { not cue.is_body_sound() }
 
@@ -105,7 +125,7 @@ pub fn cues_for(game: Game) -> List<Cue> {
   }
 
   if not turn.part.is_played_by_child() { return cues }
-  hers = pattern_cues(game.chain.latest(), game.child, turn.bar_starts_at(), turn.slot_ms())
+  hers = pattern_cues(pattern, child, turn.bar_starts_at(), turn.slot_ms())
 
   // The pulse and the bells add nothing to her pattern.
   prove identical((cues + hers).filter(cue => cue.is_body_sound()), hers)

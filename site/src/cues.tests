@@ -1,4 +1,7 @@
+import ./helpers { practice_at, theos_swap }
 import ./memory { Memory }
+import ./misses { Miss }
+import ./practice { Step }
 import ./scene { spot }
 import ./settings { Bar, Pace, Settings }
 
@@ -22,4 +25,28 @@ test "every cue falls inside its turn, and can be heard, a child's from her side
 
     _ = game.finish_turn(Memory {})
   }
+}
+
+test "in a practice the child plays one version and then the other, slowly at step 1" {
+  (pace, step, beat_ms) = each(
+    (Pace.skip, Step.slow, 960),
+    (:skip, :at_pace, 640),
+    (:skip, :by_ear, 640),
+    (:stroll, :slow, 1200),
+    (:sprint, :slow, 750),
+  )
+
+  var practice = practice_at(step, miss: Miss { ..theos_swap, pace })
+  for last in [Voice.clap, :knees] {
+    cues = practice_cues(practice)
+    expect cues.all(cue => practice.turn.starts_at < cue.at <= practice.turn.ends_at())
+    sounds = cues.filter(cue => cue.voice is not (:tick | :bell))
+    expect sounds.map(cue => (cue.voice, cue.at - practice.turn.bar_starts_at()))
+      == [(Voice.stamp, 0), (:clap, beat_ms), (last, 2 * beat_ms)]
+    practice.finish_turn()
+  }
+
+  bells = practice_cues(practice).filter(cue => cue.voice == :bell)
+  expect bells[bells.size - 3..].map(cue => practice.turn.bar_starts_at() - cue.at)
+    == [3 * beat_ms, 2 * beat_ms, beat_ms]
 }

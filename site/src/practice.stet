@@ -62,6 +62,9 @@ pub fn Practice.version(self) -> Pattern {
   if @turn.part == :opening { @miss.before } else { @miss.after }
 }
 
+// Whether the page has to keep both versions and the change from her, even during a pause.
+pub fn Practice.is_secret(self) -> Bool { @step == :by_ear and @turn.part is not :review(_, _) }
+
 pub fn Practice.tap(edit self, sound: Sound, now: Int) {
   if @status == :playing { @turn.tap(sound, now) }
 }

@@ -1,6 +1,7 @@
-// What the page says about each moment of a game.
+// What the page says about each moment of a game or a practice.
 import ./game { Game }
 import ./pattern { Change, Sound }
+import ./practice { Practice }
 import ./verdict { OfferVerdict, RepeatVerdict }
 
 pub type Tone = calm | urgent | good | bad
@@ -44,6 +45,11 @@ fn say(headline: Str, detail: Str, tone: Tone = :calm) -> Caption {
   Caption { headline, detail, tone }
 }
 
+const paused_caption = say("Paused", "The circle will wait for you.")
+
+const waiting_caption =
+  say("That bar was yours", "After 3, 2, 1, play it on the pads or the keys. Nothing is lost.")
+
 pub fn caption_for(game: Game?) -> Caption {
   current = game else return say(
     "Can you catch the change?",
@@ -51,10 +57,32 @@ pub fn caption_for(game: Game?) -> Caption {
   )
   match current.status {
     :playing => turn_caption(current)
-    :paused => say("Paused", "The circle will wait for you.")
-    :waiting =>
-      say("That bar was yours", "After 3, 2, 1, play it on the pads or the keys. Nothing is lost.")
+    :paused => paused_caption
+    :waiting => waiting_caption
     :over => closing_caption(current)
+  }
+}
+
+pub fn practice_caption(practice: Practice) -> Caption {
+  if practice.status == :paused { return paused_caption }
+  if practice.status == :waiting { return waiting_caption }
+  child = practice.miss.child.title
+  change = "{child} {describe(practice.miss.change())}."
+  match practice.turn.part {
+    :opening => say("{child} plays the version before", "Listen. This is how it used to go.")
+    :change => say(
+      "{child} plays the version after",
+      if practice.is_secret() { "Listen for the change." } else { change },
+    )
+    :review(heard, verdict) => with_advice(
+      if practice.status == :over {
+        say("You've got it", change, tone: :good)
+      } else {
+        review_caption(verdict, change)
+      },
+      practice.turn.is_early_start(heard),
+    )
+    else => say("Now you play it", "Wait for the count, and play the version after.", tone: :urgent)
   }
 }
 

@@ -1,3 +1,5 @@
+import ./helpers { practice_at }
+import ./practice { Step }
 import ./pattern { from_letters }
 
 test "each kind of change is told by its sound and its place in the count" {
@@ -12,3 +14,21 @@ expect describe_delay(-96, true) == "You play about 100 ms early, and that's all
 expect spell(from_letters("S.K")) == "stamp, rest, knee slap"
 expect as_list(["added"]) == "added"
 expect as_list(["added", "shifted", "swapped"]) == "added, shifted and swapped"
+
+test "a practice says which version is which, and at step 3 names the change only in its verdict" {
+  step = each(Step.all)
+  var practice = practice_at(step), said = List<(Text, Bool)>()
+  for _ in 0..4 {
+    caption = practice_caption(practice)
+    said.push((caption.headline, caption.detail.contains("swapped")))
+    practice.tap(:clap, practice.turn.bar_starts_at())
+    practice.finish_turn()
+  }
+
+  expect said == [
+    ("Theo plays the version before", false),
+    ("Theo plays the version after", step != :by_ear),
+    ("Now you play it", false),
+    ("That one got past you", true),
+  ]
+}
