@@ -1,8 +1,10 @@
 // Where everyone in the yard is, and what they're doing. The yard is 960 units by 660.
 import math { tau }
-import ./game { Game }
-import ./pattern { Sound }
+import ./game { Game, Status }
+import ./pattern { Pattern, Sound }
 import ./players { Player }
+import ./practice { Practice }
+import ./turn { Turn }
 
 pub data Point { x: F64, y: F64 }
 
@@ -18,25 +20,38 @@ pub table spot(player: Player) -> Point {
 // `lift` is the raised foot that comes before a stamp.
 pub type Pose = rest | ready | lift | cheer | making(Sound)
 
-// The player who has the pattern.
-pub fn in_turn(game: Game) -> Player {
-  if game.turn.part.is_played_by_child() { game.child } else { :you }
+// What the yard needs to know of a game or a practice. `acted` is what the child is seen to play.
+pub data Scene { status: Status, turn: Turn, child: Player, acted: Pattern }
+
+pub fn game_scene(game: Game) -> Scene {
+  Scene { status: game.status, turn: game.turn, child: game.child, acted: game.chain.latest() }
 }
 
-pub fn pose_of(player: Player, game: Game, now: Int) -> Pose {
-  if game.status == :over { return :cheer }
-  if game.status != :playing { return :rest }
-  turn = game.turn
+// At step 3 the child keeps still, or the versions could be read from her hands and feet.
+pub fn practice_scene(practice: Practice) -> Scene {
+  acted: Pattern = if practice.is_secret() { [] } else { practice.version() }
+  Scene { status: practice.status, turn: practice.turn, child: practice.miss.child, acted }
+}
+
+// The player who has the pattern.
+pub fn in_turn(scene: Scene) -> Player {
+  if scene.turn.part.is_played_by_child() { scene.child } else { :you }
+}
+
+pub fn pose_of(player: Player, scene: Scene, now: Int) -> Pose {
+  if scene.status == :over { return :cheer }
+  if scene.status != :playing { return :rest }
+  turn = scene.turn
   if turn.part is :review(_, :caught) | :answer(_, :accepted(_)) {
     return if player != :you and now - turn.starts_at < 3 * turn.beat_ms() { :cheer } else { :rest }
   }
 
-  if player != in_turn(game) { return :rest }
+  if player != in_turn(scene) { return :rest }
   if player == :you {
     return if turn.part.is_played_by_you() { :ready } else { :rest }
   }
 
-  acting(game.chain.latest(), now - turn.bar_starts_at(), turn.slot_ms())
+  acting(scene.acted, now - turn.bar_starts_at(), turn.slot_ms())
 }
 
 // She holds each sound for the first part of its slot, and spends the rest preparing the next.
@@ -60,24 +75,24 @@ pub fn fox_at(now: Int) -> Fox {
 }
 
 // Whom the handkerchief lies behind. It's none while the fox has it.
-pub fn finder(game: Game) -> Player? {
-  if game.status == :over { return none }
-  match game.turn.part {
+pub fn finder(scene: Scene) -> Player? {
+  if scene.status == :over { return none }
+  match scene.turn.part {
     :opening | :change | :recap => none
-    :echo => game.child
+    :echo => scene.child
     :repeat | :review(_, _) | :reminder | :offer | :answer(_, _) => :you
   }
 }
 
 // As it's found, the handkerchief flies from the fox in an arc.
-pub fn handkerchief_at(game: Game, now: Int) -> Point? {
-  player = try finder(game)
+pub fn handkerchief_at(scene: Scene, now: Int) -> Point? {
+  player = try finder(scene)
   feet = spot(player)
   ground = Point { x: feet.x + 52.0, y: feet.y + if player == :you { 22.0 } else { -16.0 } }
-  elapsed = now - game.turn.starts_at
-  if game.turn.part is not (:echo | :repeat) or elapsed >= toss_ms { return ground }
+  elapsed = now - scene.turn.starts_at
+  if scene.turn.part is not (:echo | :repeat) or elapsed >= toss_ms { return ground }
 
-  from = fox_at(game.turn.starts_at).at
+  from = fox_at(scene.turn.starts_at).at
   part = F64(max(elapsed, 0)) / F64(toss_ms)
   Point {
     x: from.x + (ground.x - from.x) * part,

@@ -5,6 +5,7 @@ import ./delay { Delay }
 import ./game { Game }
 import ./memory { Memory }
 import ./pattern { Sound }
+import ./scene { Scene, game_scene }
 import ./settings { Settings }
 import ./speaker { Speaker }
 import ./story { Replay, Version, story_of }
@@ -39,6 +40,7 @@ pub live memory = @saved_memory.value
 pub live settings = @saved_settings.value
 pub live has_something_to_forget = not @memory.catches.is_empty() or @saved_delay.value != Delay {}
 pub live story: List<Version> = if @game is some(game) { story_of(game) } else { [] }
+pub live scene: Scene? = @game.map(game_scene)
 pub live is_playing = @game?.status == some(:playing)
 pub live is_paused = @game?.status is some(:paused | :waiting)
 pub live is_running = @is_playing or @replay is not none

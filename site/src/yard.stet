@@ -12,17 +12,17 @@ fn pose_now(player: Player) -> Pose {
     return acting(version.pattern(), elapsed, replay.slot_ms)
   }
 
-  pose_of(player, session.game else return :rest, session.now)
+  pose_of(player, session.scene else return :rest, session.now)
 }
 
 fn in_spotlight() -> Player? {
   if session.replay is some(replay) { return replay.position(session.now).0.author }
-  if session.is_playing and session.game is some(game) { in_turn(game) } else { none }
+  if session.is_playing and session.scene is some(scene) { in_turn(scene) } else { none }
 }
 
 pub view Yard() {
   fox = fox_at(session.now)
-  dropped = if session.game is some(game) { handkerchief_at(game, session.now) } else { none }
+  dropped = if session.scene is some(scene) { handkerchief_at(scene, session.now) } else { none }
 
   <svg
     class="yard"
