@@ -9,7 +9,7 @@ import ./session
 import ./speaker { Speaker, WebSpeaker }
 import ./stage { Stage }
 import ./timing { PageTiming, Timing }
-import ./trail { Trail }
+import ./trail { ToPractice, Trail }
 
 with Speaker = WebSpeaker {}, Timing = PageTiming {}
 
@@ -53,6 +53,7 @@ view Page() {
     </main>
     <aside>
       if session.game is some(game) { <Tally game={game}/> }
+      if not session.to_practice.is_empty() { <ToPractice misses={session.to_practice}/> }
       if session.story.is_empty() { <Guide/> } else { <Trail versions={session.story}/> }
       <Ear memory={session.memory}/>
     </aside>

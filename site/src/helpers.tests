@@ -1,5 +1,6 @@
 // A player for the page tests. She knows only what the page shows her, and counts her own time.
-import test_tabs { BrowserTab, becomes_true, css, open_tab, wait }
+import json
+import test_tabs { BrowserTab, becomes_true, css, open_blank_tab, open_tab, wait }
 import ./cues { Cue }
 import ./misses { Miss }
 import ./pattern { from_letters }
@@ -132,4 +133,36 @@ pub fn practice_at(step: Step, miss: Miss = theos_swap) -> Practice {
   }
 
   practice
+}
+
+pub const theos_deed = "Theo swapped the clap on beat 3 for a knee slap"
+
+// Starts over until a game begins with `theos_swap`, and returns as her repeat begins. A test can't
+// choose a page's random numbers, but they're the same on every run.
+pub fn join_theos_swap() -> BrowserTab {
+  tab = join()
+  tab.set_frame_rate(2)
+  while read_chalk(tab) != named("S.C.C...") or watch(tab) != named("S.C.K...") {
+    for label in ["Pause", "Start over"] { tab.click(label) }
+  }
+
+  tab.set_frame_rate(10)
+  tab
+}
+
+// A pattern as `play` takes it, and as the chalk is read.
+pub fn named(letters: Str) -> List<Text> {
+  from_letters(letters).map(it => Text(it?.noun else "rest"))
+}
+
+pub fn to_practice(tab: BrowserTab) -> List<Text> { tab.texts(css(".to-practice .deed")) }
+
+// Her delay has been measured as 0.
+pub fn open_with_misses(misses: [Miss]) -> BrowserTab {
+  tab = open_blank_tab()
+  tab.store(:local, "misses", "\{\"entries\":{json.encode(misses)}}")
+  tab.store(:local, "delay", `{"in_use":0,"last_measure":0}`)
+  tab.visit("/")
+  tab.set_frame_rate(10)
+  tab
 }

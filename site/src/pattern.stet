@@ -2,9 +2,9 @@
 import json { Json }
 
 pub table Sound is Json | label: Str | noun: Str {
-  clap          | "Clap"     | "clap"
-  knees         | "Knees"    | "knee slap"
-  stamp         | "Stamp"    | "stamp"
+  clap                  | "Clap"     | "clap"
+  knees                 | "Knees"    | "knee slap"
+  stamp                 | "Stamp"    | "stamp"
 }
 
 // Each slot lasts half a beat, and holds a sound or a rest.

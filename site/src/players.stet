@@ -2,12 +2,12 @@
 import json { Json }
 
 pub table Player is Json | title: Str {
-  you            | "You"
-  mina           | "Mina"
-  theo           | "Theo"
-  ada            | "Ada"
-  kofi           | "Kofi"
-  yuki           | "Yuki"
+  you                    | "You"
+  mina                   | "Mina"
+  theo                   | "Theo"
+  ada                    | "Ada"
+  kofi                   | "Kofi"
+  yuki                   | "Yuki"
 }
 
 // The pattern passes you by unless you have the handkerchief.

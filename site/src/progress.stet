@@ -40,7 +40,7 @@ pub view Ear(memory: Memory) {
   fn forget() {
     session.pause()
     if await dialog.confirm(
-      "Forget what you've caught and missed, and your timing?",
+      "Forget what you've caught and missed, your timing, and your list to practice?",
       accept: "Forget",
       is_destructive: true,
     ) {

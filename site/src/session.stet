@@ -4,6 +4,7 @@ import ./cues { Cue, body_sound, cues_for }
 import ./delay { Delay }
 import ./game { Game }
 import ./memory { Memory }
+import ./misses { Misses, miss_in, read_misses }
 import ./pattern { Sound }
 import ./scene { Scene, game_scene }
 import ./settings { Settings }
@@ -34,11 +35,16 @@ var scheduled_until = 0
 
 live saved_memory = storage.slot("memory", Memory {})
 live saved_delay = storage.slot("delay", Delay {}, on.outside_change: use_saved_delay())
+live saved_misses = storage.slot("misses", Misses(), from_text: read_misses)
 live saved_settings = storage.slot("settings", Settings {})
 
 pub live memory = @saved_memory.value
+pub live to_practice = @saved_misses.value.entries
 pub live settings = @saved_settings.value
-pub live has_something_to_forget = not @memory.catches.is_empty() or @saved_delay.value != Delay {}
+
+pub live has_something_to_forget =
+  not @memory.catches.is_empty() or @saved_delay.value != Delay {} or not @to_practice.is_empty()
+
 pub live story: List<Version> = if @game is some(game) { story_of(game) } else { [] }
 pub live scene: Scene? = @game.map(game_scene)
 pub live is_playing = @game?.status == some(:playing)
@@ -87,6 +93,7 @@ pub fn choose(chosen: Settings) { @saved_settings.set(chosen) }
 
 pub fn forget() {
   @saved_memory.set(Memory {})
+  @saved_misses.set(Misses())
   @saved_delay.set(Delay {})
   use_saved_delay()
 }
@@ -160,6 +167,8 @@ fn finish_turn() {
   settled = if edit @game is some(game) { game.finish_turn(remembered) } else { none }
   if @game?.delay is some(delay) and delay != @saved_delay.value { @saved_delay.set(delay) }
   round = settled else return
+  missed = if @game is some(game) { miss_in(game, round) } else { none }
+  if missed is some(miss) { @saved_misses.change(it => it.add(miss)) }
 
   // A slip elsewhere in the bar says nothing about her ear for this kind of change.
   if round.verdict == :slipped { return }

@@ -2,11 +2,20 @@
 import ./board { Board, Cell, compare, plain }
 import ./cues { Cue, pattern_cues, pulse }
 import ./game { Game }
+import ./misses { Miss }
 import ./pattern { Pattern }
 import ./players { Player }
 import ./words { describe }
 
 pub data Version { author: Player, deed: Text, cells: List<Cell> }
+
+pub fn version_after(miss: Miss) -> Version {
+  Version {
+    author: miss.child,
+    deed: describe(miss.change()),
+    cells: compare(miss.before, miss.after),
+  }
+}
 
 // The story stops at her last repeat, or the change that she made after it. Any later version would
 // give away what she has yet to catch.

@@ -1,8 +1,9 @@
-// The panel that lists each version of the pattern, newest first.
+// The panels that list versions, newest first: those of this game, and those that got past her.
 import icons { Icon }
 import ./chalk { Strip }
+import ./misses { Miss }
 import ./session
-import ./story { Version }
+import ./story { Version, version_after }
 import ./words { spell }
 
 pub view Trail(versions: List<Version>) {
@@ -18,11 +19,26 @@ pub view Trail(versions: List<Version>) {
             aria-label="Hear version {index + 1}. {version.author.title} {version.deed}: {spell(version.pattern())}"
             on.click={session.play_back(versions[index..index + 1], event.time_stamp)}
           >
-            <span class="deed"><b>{version.author.title}</b>" {version.deed}"</span>
-            <span class="sounds"><Strip cells={version.cells}/><Icon name={icons.play}/></span>
+            <Told version={version}/>
           </button>
         </li>
       }
     </ol>
   </section>
+}
+
+pub view ToPractice(misses: List<Miss>) {
+  <section class="panel to-practice" aria-label="To practice">
+    <h2>"To practice" <small>"{misses.size} to go"</small></h2>
+    <ol>
+      for index, miss in misses key index {
+        <li><Told version={version_after(miss)}/></li>
+      }
+    </ol>
+  </section>
+}
+
+view Told(version: Version) {
+  <span class="deed"><b>{version.author.title}</b>" {version.deed}"</span>
+  <span class="sounds"><Strip cells={version.cells}/><Icon name={icons.play}/></span>
 }

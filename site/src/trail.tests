@@ -1,6 +1,7 @@
-import test_tabs { BrowserTab, css, wait }
+import test_tabs { BrowserTab, becomes_true, css, open_blank_tab, wait }
 import ./helpers {
-  FakeSpeaker, detail, headline, heard, join, latest_frame, play, read_chalk, slot, wait_for, watch,
+  FakeSpeaker, join_theos_swap, named, open_with_misses, theos_deed, theos_swap, to_practice,
+  your_repeat, detail, headline, heard, join, latest_frame, play, read_chalk, slot, wait_for, watch,
   with_sound, your_offer,
 }
 import ./speaker { Speaker }
@@ -9,7 +10,7 @@ import ./timing { PageTiming, Timing }
 with test_tabs, Speaker = FakeSpeaker {}
 
 // Oldest first, each without its full stop.
-fn deeds(tab: BrowserTab) -> List<Text> { tab.texts(css(".deed")).reversed() }
+fn deeds(tab: BrowserTab) -> List<Text> { tab.texts(css(".trail .deed")).reversed() }
 
 test "the list keeps a change secret until she has tried to catch it" {
   set_time_limit(120s)
@@ -99,4 +100,69 @@ test "a whole game ends with her score, and can be heard from start to finish" {
 
   tab.click("Play again")
   expect deeds(tab).is_empty() and tab.is_visible("0 caught")
+}
+
+test "a miss is listed to practice, in words and as a pattern, and outlasts a reload" {
+  set_time_limit(120s)
+  tab = join_theos_swap()
+  expect to_practice(tab).is_empty()
+  play(tab, named("S.C.C..."))
+  wait_for(tab, "That one got past you")
+  expect to_practice(tab) == [theos_deed]
+
+  tab.click("Pause")
+  tab.reload()
+  expect to_practice(tab) == [theos_deed]
+  expect tab.count(css(".to-practice .strip .sound-shape")) == 3
+  expect tab.count(css(".to-practice .strip > :nth-child(5).changed .knees")) == 1
+}
+
+test "a catch or a slip isn't listed to practice" {
+  set_time_limit(120s)
+  (letters, verdict) = each(("S.C.K...", "caught"), ("S.K.K...", "slipped"))
+  tab = join_theos_swap()
+  play(tab, named(letters))
+  expect becomes_true(10s, () => headline(tab) != your_repeat)
+  expect tab.texts(css(".tally li"))[0] == verdict and to_practice(tab).is_empty()
+}
+
+test "what was saved before there was a list still opens, with an empty one" {
+  tab = open_blank_tab()
+  tab.store(:local, "memory", `{"catches":[["swap",[false]]]}`)
+  tab.store(:local, "settings", `{"pace":"sprint","bar":"long","chalk":"always"}`)
+  tab.store(:local, "delay", `{"in_use":200,"last_measure":200}`)
+  tab.visit("/")
+  tab.click("Join the circle")
+  expect tab.is_visible("0 of 1 caught") and read_chalk(tab).size == 12
+  expect tab.has_text(css(".delay"), "200 ms late") and to_practice(tab).is_empty()
+}
+
+test "a saved entry isn't shown unless its versions are one edit apart" {
+  (after, is_shown) = each(
+    (`"stamp",null,"clap",null,"knees",null`, true),
+    (`"stamp",null,"clap",null,"clap",null`, false),
+    (`"stamp",null,"knees",null,"knees",null`, false),
+    (`"stamp",null,"clap",null,"knees",null,null,null`, false),
+    ("nonsense", false),
+  )
+
+  before = `"stamp",null,"clap",null,"clap",null`
+  tab = open_blank_tab()
+  entry = `{"before":[` + before + `],"after":[` + after + `],"child":"theo","pace":"skip"}`
+  tab.store(:local, "misses", `{"entries":[` + entry + "]}")
+  tab.visit("/")
+  expect tab.is_visible("Join the circle")
+  expect if is_shown { to_practice(tab) == [theos_deed] } else { to_practice(tab).is_empty() }
+}
+
+test "starting afresh asks about the list, and empties it, even if nothing else is saved" {
+  tab = open_with_misses([theos_swap])
+  tab.store(:local, "delay", none)
+  tab.click("Start afresh")
+  expect tab.has_text(css("dialog"), "your list to practice")
+  tab.press("escape")
+  expect to_practice(tab) == [theos_deed]
+  for label in ["Start afresh", "Forget"] { tab.click(label) }
+  tab.reload()
+  expect to_practice(tab).is_empty()
 }
