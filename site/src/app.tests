@@ -1,7 +1,8 @@
 import test_tabs { css, open_blank_tab, wait }
 import ./helpers {
-  FakeSpeaker, beat, detail, headline, join, play, read_chalk, slot, wait_for, watch, with_sound,
-  your_offer, your_repeat,
+  FakeSpeaker, beat, detail, entry, have_a_try, headline, heard, join, join_theos_swap,
+  latest_frame, named, open_with_misses, play, read_chalk, slot, step_shown, theos_deed, theos_swap,
+  to_practice, version_before, wait_for, watch, with_sound, your_offer, your_repeat, your_try,
 }
 
 with test_tabs, Speaker = FakeSpeaker {}
@@ -165,4 +166,79 @@ test "the game fits a phone, and can be played with a finger" {
 
   pad = tab.bounding_box("Clap")
   expect pad.y + pad.height <= 640.0 and not tab.overflows_horizontally(css("html"))
+}
+
+test "she practices a miss slowly and then at its own pace, whatever the settings"
+    with Timing = PageTiming {} {
+  set_time_limit(180s)
+  tab = join_theos_swap()
+  play(tab, named("S.C.C..."))
+  wait_for(tab, "That one got past you")
+  expect tab.is_disabled(entry(1))
+  for label in ["Settings", "Sprint", "6 beats", "By ear", "Done"] { tab.click(label) }
+  began = latest_frame()
+  tab.click(entry(1))
+  expect headline(tab) == version_before and read_chalk(tab) == named("S.C.C...")
+  for words in ["Theo plays the version after", your_try] {
+    wait_for(tab, words)
+    expect read_chalk(tab) == named("S.C.K...")
+    expect tab.count(css(".slot:nth-child(5).changed")) == 1
+  }
+
+  for verdict in ["You caught it!", "You caught it!", "You've got it"] {
+    expect to_practice(tab) == [theos_deed]
+    expect have_a_try(tab, "S.C.K...") == verdict and detail(tab) == "{theos_deed}."
+  }
+
+  expect to_practice(tab).is_empty() and not tab.is_visible("Stop practicing")
+  expect tab.texts(css(".ear small"))[3] == "0 of 1 caught"
+
+  cues = heard().filter(cue => cue.at > began)
+  bars = cues.filter(cue => cue.voice is not (:tick | :bell))
+  expect bars.size == 18
+  for index, gap in [960, 960, 640, 640, 640, 640] {
+    bar = bars[3 * index..3 * index + 3]
+    expect bar.map(cue => cue.at - bar[0].at) == [0, gap, 2 * gap]
+    expect bar[2].voice == if index % 2 == 0 { :clap } else { :knees }
+  }
+
+  // The last catch gets the rising bells too.
+  expect cues[cues.size - 4..].map(cue => cue.pitch) == [4.0, 7.0, 9.0, 12.0]
+  tab.click("Carry on")
+  expect headline(tab) == "That one got past you"
+}
+
+test "the page shows her step, and if she stops, the entry stays and begins again at step 1" {
+  set_time_limit(180s)
+  tab = open_with_misses([theos_swap])
+  tab.click(entry(1))
+  for (letters, verdict, step) in [
+    ("S.C.C...", "That one got past you", 1),
+    ("S.C.K...", "You caught it!", 1),
+    ("S.K.K...", "The change was right, but something else slipped", 2),
+    ("S.C.K...", "You caught it!", 2),
+  ] {
+    expect have_a_try(tab, letters) == verdict and step_shown(tab) == "Step {step} of 3"
+  }
+
+  tab.click("Stop practicing")
+  expect tab.is_visible("Join the circle") and to_practice(tab) == [theos_deed]
+  tab.click(entry(1))
+  expect step_shown(tab) == "Step 1 of 3"
+}
+
+test "a practice allows for a late or early bar, measures neither, and waits for a silent one" {
+  set_time_limit(180s)
+  (delay, advice) = each((300ms, ""), (-960ms, " You came in early. Let the count finish."))
+  tab = open_with_misses([theos_swap])
+  tab.click(entry(1))
+  expect have_a_try(tab, "S.C.K...", delay: delay) == "You caught it!"
+  expect detail(tab) == "{theos_deed}.{advice}"
+
+  wait_for(tab, "That bar was yours")
+  tab.click("Carry on")
+  expect headline(tab) == version_before and read_chalk(tab) == named("S.C.C...")
+  expect step_shown(tab) == "Step 2 of 3"
+  expect tab.stored(:local, "delay") == `{"in_use":0,"last_measure":0}`
+  expect tab.stored(:local, "memory") is none
 }

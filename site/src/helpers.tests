@@ -166,3 +166,24 @@ pub fn open_with_misses(misses: [Miss]) -> BrowserTab {
   tab.set_frame_rate(10)
   tab
 }
+
+pub const version_before = "Theo plays the version before"
+pub const your_try = "Now you play it"
+
+// The button of an entry in "To practice", counting from 1.
+pub fn entry(number: Int) -> Text { css(".to-practice li:nth-child({number}) button") }
+
+pub fn step_shown(tab: BrowserTab) -> Text { tab.texts(css(".practice-bar b")).join("") }
+
+// Plays her next bar in a practice of an entry from Skip, and returns the verdict's headline.
+pub fn have_a_try(tab: BrowserTab, letters: Str, delay: Duration = 0ms) -> Text {
+  wait_for(tab, your_try)
+  play(
+    tab,
+    named(letters),
+    delay: delay,
+    step: if step_shown(tab) == "Step 1 of 3" { 480ms } else { slot },
+  )
+  expect becomes_true(10s, () => headline(tab) != your_try)
+  headline(tab)
+}

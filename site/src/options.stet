@@ -27,7 +27,9 @@ pub view Options(on.close) {
           />
         }
       </Choice>
-      if session.is_paused {
+      if session.is_practicing {
+        <small>"These settings are for games, and don't apply to a practice."</small>
+      } else if session.is_paused {
         <small>"A new pace or length takes effect when you start over."</small>
       }
       <Choice legend="Show the pattern">

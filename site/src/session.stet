@@ -1,12 +1,14 @@
-// The page's state: the game in hand, the clock that drives it, and what's kept between visits.
+// The page's state: the game and the practice in hand, the clock that drives them, and what's kept
+// between visits.
 import storage
-import ./cues { Cue, body_sound, cues_for }
+import ./cues { Cue, body_sound, cues_for, practice_cues }
 import ./delay { Delay }
 import ./game { Game }
 import ./memory { Memory }
-import ./misses { Misses, miss_in, read_misses }
+import ./misses { Miss, Misses, miss_in, read_misses }
 import ./pattern { Sound }
-import ./scene { Scene, game_scene }
+import ./practice { Practice }
+import ./scene { Scene, game_scene, practice_scene }
 import ./settings { Settings }
 import ./speaker { Speaker }
 import ./story { Replay, Version, story_of }
@@ -25,7 +27,11 @@ const pose_time = 170ms
 
 pub var game: Game? = none
 
-// The versions that she has asked to hear again. There's never one while the game is playing.
+// This takes the game's place in the yard, and there's never one while the game is playing. Once
+// it's over, it stays only to tell her so.
+pub var practice: Practice? = none
+
+// The versions that she has asked to hear again. There's never one while either is playing.
 pub var replay: Replay? = none
 pub var now = 0
 
@@ -35,7 +41,10 @@ var scheduled_until = 0
 
 live saved_memory = storage.slot("memory", Memory {})
 live saved_delay = storage.slot("delay", Delay {}, on.outside_change: use_saved_delay())
-live saved_misses = storage.slot("misses", Misses(), from_text: read_misses)
+
+live saved_misses =
+  storage.slot("misses", Misses(), from_text: read_misses, on.outside_change: follow_list())
+
 live saved_settings = storage.slot("settings", Settings {})
 
 pub live memory = @saved_memory.value
@@ -46,14 +55,25 @@ pub live has_something_to_forget =
   not @memory.catches.is_empty() or @saved_delay.value != Delay {} or not @to_practice.is_empty()
 
 pub live story: List<Version> = if @game is some(game) { story_of(game) } else { [] }
-pub live scene: Scene? = @game.map(game_scene)
-pub live is_playing = @game?.status == some(:playing)
-pub live is_paused = @game?.status is some(:paused | :waiting)
+
+pub live scene: Scene? = if @practice is some(practice) {
+  practice_scene(practice)
+} else {
+  @game.map(game_scene)
+}
+
+pub live is_game_playing = @game?.status == some(:playing)
+pub live is_practicing = @practice is some(practice) and practice.status != :over
+
+// These are about the practice while one is open, and otherwise the game.
+live status = if @is_practicing { @practice?.status } else { @game?.status }
+pub live is_playing = @status == some(:playing)
+pub live is_paused = @status is some(:paused | :waiting)
 pub live is_running = @is_playing or @replay is not none
 
-// Takes back the sounds that have been scheduled.
+// Takes back the sounds that have been scheduled. A practice's last bells outlast the clock.
 fn hush() {
-  if @is_running { Speaker.hush() }
+  if @is_running or @practice?.status == some(:over) { Speaker.hush() }
 }
 
 fn set_clock(time_stamp: F64) {
@@ -66,18 +86,34 @@ fn set_clock(time_stamp: F64) {
 
 pub fn start(time_stamp: F64) {
   set_clock(time_stamp)
+  @practice = none
   @game = Game(@settings, Random.below(1 << 32), @now, delay: @saved_delay.value)
+}
+
+pub fn start_practice(miss: Miss, time_stamp: F64) {
+  if @is_game_playing { return }
+  set_clock(time_stamp)
+  @practice = Practice(miss, @now, delay: @saved_delay.value)
+}
+
+pub fn stop_practice() {
+  if @practice is none { return }
+  pause()
+  @practice = none
 }
 
 pub fn pause() {
   hush()
   @replay = none
+  if edit @practice is some(practice) { practice.pause() }
   if edit @game is some(game) { game.pause() }
 }
 
 pub fn resume(time_stamp: F64) {
   set_clock(time_stamp)
   now_ms = @now
+  if @is_practicing and edit @practice is some(practice) { return practice.resume(now_ms) }
+  @practice = none
   if edit @game is some(game) { game.resume(now_ms) }
 }
 
@@ -92,16 +128,23 @@ pub fn play_back(versions: [Version], time_stamp: F64) {
 pub fn choose(chosen: Settings) { @saved_settings.set(chosen) }
 
 pub fn forget() {
+  stop_practice()
   @saved_memory.set(Memory {})
   @saved_misses.set(Misses())
   @saved_delay.set(Delay {})
   use_saved_delay()
 }
 
-// The game in hand has its own copy, which it would otherwise go on using, and save again.
+// Another tab may have started afresh, or taken this entry off the list.
+fn follow_list() {
+  if @practice is some(practice) and not @saved_misses.value.has(practice.miss) { stop_practice() }
+}
+
+// The game and the practice each have their own copy, which they would otherwise go on using.
 fn use_saved_delay() {
   saved = @saved_delay.value
   if edit @game is some(game) { game.set_delay(saved) }
+  if edit @practice is some(practice) { practice.set_delay(saved) }
 }
 
 // A tap is timed by its event and not by its handler, so a busy page doesn't make her late.
@@ -111,6 +154,7 @@ pub fn tap(sound: Sound, time_stamp: F64) {
   Speaker.play_now(body_sound(sound, :you, at))
   strike_pose(sound)
   if edit @game is some(game) { game.tap(sound, at) }
+  if edit @practice is some(practice) { practice.tap(sound, at) }
 }
 
 action strike_pose(sound: Sound) {
@@ -134,6 +178,8 @@ fn advance_to(frame: Int) {
   @now = frame
   if @replay is some(replay) {
     if frame >= replay.ends_at() { @replay = none }
+  } else if @is_playing and @practice is some(practice) {
+    if frame >= practice.turn.ends_at() { finish_practice_turn() }
   } else if @is_playing and @game is some(game) {
     if frame >= game.turn.ends_at() { finish_turn() }
   }
@@ -146,6 +192,8 @@ fn advance_to(frame: Int) {
 fn schedule_ahead() {
   if @replay is some(replay) {
     schedule(replay.cues(), replay.ends_at())
+  } else if @is_playing and @practice is some(practice) {
+    schedule(practice_cues(practice), practice.turn.ends_at())
   } else if @is_playing and @game is some(game) {
     schedule(cues_for(game), game.turn.ends_at())
   }
@@ -173,6 +221,19 @@ fn finish_turn() {
   // A slip elsewhere in the bar says nothing about her ear for this kind of change.
   if round.verdict == :slipped { return }
   @saved_memory.change(it => it.record(round.kind, round.verdict == :caught))
+}
+
+fn finish_practice_turn() {
+  if edit @practice is some(practice) { practice.finish_turn() }
+  if @practice is some(practice) and practice.status == :over {
+    learned = practice.miss
+    @saved_misses.change(it => it.remove(learned))
+
+    // The clock stops here, so the bells for her catch are all sent now.
+    for cue in practice_cues(practice) {
+      if cue.voice == :bell { Speaker.play(cue) }
+    }
+  }
 }
 
 task pause_when_away {

@@ -1,8 +1,11 @@
-import test_tabs { becomes_true, css, wait }
+import test_tabs { becomes_true, css, open_tab, wait }
 import ./cues { Cue }
-import ./helpers { FakeSpeaker, headline, heard, join, play, wait_for, watch, your_repeat }
+import ./helpers {
+  FakeSpeaker, entry, headline, heard, join, latest_frame, open_with_misses, play, theos_swap,
+  to_practice, version_before, wait_for, watch, your_repeat,
+}
 import ./speaker { Speaker }
-import ./timing { to_ms }
+import ./timing { PageTiming, to_ms }
 
 with test_tabs, Speaker = FakeSpeaker {}
 
@@ -128,4 +131,44 @@ test "moving the focus out of the window pauses the game, and moving it inside d
   expect tab.is_focused("Stamp") and headline(tab) == opening
   tab.press("tab")
   expect becomes_true(1s, () => headline(tab) == "Paused")
+}
+
+test "a practice pauses for all that pauses a game, and then starts its try over"
+    with Timing = Stalling { lost_ms: 1000, at_ms: 9000 } {
+  set_time_limit(120s)
+  tab = open_with_misses([theos_swap])
+  tab.click(entry(1))
+  wait_for(tab, "Theo plays the version after")
+  match each("key", "button", "hidden", "settings", "question", "stall") {
+    "key" => tab.press("p")
+    "button" => tab.click("Pause")
+    "hidden" => tab.hide()
+    "settings" => for label in ["Settings", "Done"] { tab.click(label) }
+    "question" => for label in ["Start afresh", "Cancel"] { tab.click(label) }
+    else => wait(2s)
+  }
+
+  expect headline(tab) == "Paused"
+  tab.show()
+  tab.click("Carry on")
+  expect headline(tab) == version_before
+}
+
+test "a practice that she stops is heard no further" with Timing = PageTiming {} {
+  tab = open_with_misses([theos_swap])
+  tab.click(entry(1))
+  wait(4s)
+  tab.click("Stop practicing")
+  wait(4s)
+  expect times_of_sounds(heard()) == [3840] and heard().all(cue => cue.at <= latest_frame())
+}
+
+test "starting afresh, in this tab or another, ends a practice and empties the list" {
+  tab = open_with_misses([theos_swap])
+  tab.click(entry(1))
+  expect tab.is_visible("Stop practicing")
+  forgetful = if each(true, false) { tab } else { open_tab("/") }
+  for label in ["Start afresh", "Forget"] { forgetful.click(label) }
+  expect tab.is_visible("Join the circle") and not tab.is_visible("Stop practicing")
+  expect to_practice(tab).is_empty()
 }

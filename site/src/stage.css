@@ -39,6 +39,17 @@
 .choices .go { border-color: #fff; background: #c8302a }
 .hint { width: 100%; text-align: center; font-size: max(1.7cqw, 13px); opacity: 0.85 }
 
+.practice-bar {
+  position: absolute;
+  inset: auto 1.5cqw 1.5cqw;
+  display: flex;
+  justify-content: space-between;
+  font-size: max(1.9cqw, 13px);
+}
+
+.practice-bar > * { margin: 0; padding: 0.45em 0.9em; border-radius: 99px; background: #fffaf0; color: #3a2a24; font-size: inherit; line-height: 1.5; white-space: nowrap }
+.practice-bar button { color: #b3241c; font-weight: 700 }
+
 /* On a phone on its side, the caption is tighter, so that a second line clears Ada's head. */
 @media (max-height: 500px) and (orientation: landscape) {
   .caption { top: 1cqw }
@@ -51,4 +62,6 @@
   .caption { position: static; height: 100px; padding: 12px 12px 0; margin-bottom: -11cqw }
   .caption h2 { font-size: 20px }
   .middle { position: static; height: 124px; padding: 0 12px; background: var(--tarmac) }
+  .practice-bar { position: static; padding: 0 12px 6px; background: var(--tarmac) }
+  .practice-bar p { padding-inline: 0; background: none; color: #fff }
 }

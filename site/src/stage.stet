@@ -1,14 +1,19 @@
 // The yard, with a caption in its sky, and the chalk or a button in the middle of its ring.
-import ./board { board_for }
+import ./board { board_for, practice_board }
 import ./chalk { ChalkBoard }
+import ./practice { Step }
 import ./session
-import ./words { Caption, caption_for }
+import ./words { Caption, caption_for, practice_caption }
 import ./yard { Yard }
 
 fn current_caption() -> Caption {
-  replay = session.replay else return caption_for(session.game)
-  version = replay.position(session.now).0
-  Caption { headline: "Listening back", detail: "{version.author.title} {version.deed}." }
+  if session.replay is some(replay) {
+    version = replay.position(session.now).0
+    return Caption { headline: "Listening back", detail: "{version.author.title} {version.deed}." }
+  }
+
+  if session.practice is some(practice) { return practice_caption(practice) }
+  caption_for(session.game)
 }
 
 pub view Stage() {
@@ -23,18 +28,32 @@ pub view Stage() {
     <div class="middle">
       if session.replay is some(replay) {
         <ChalkBoard board={replay.board(session.now)}/>
+      } else if session.is_playing and session.practice is some(practice) {
+        <ChalkBoard board={practice_board(practice, session.now)}/>
       } else if session.is_playing and session.game is some(game) {
         <ChalkBoard board={board_for(game, session.settings.chalk, session.now)}/>
       } else {
         <Choices/>
       }
     </div>
+    if session.is_practicing and session.practice is some(practice) {
+      <PracticeBar step={practice.step}/>
+    }
+  </div>
+}
+
+view PracticeBar(step: Step) {
+  <div class="practice-bar">
+    <p role="status"><b>"Step {step.number} of {Step.all.size}"</b>" · {step.label}"</p>
+    <button class="plain" on.click={session.stop_practice()}>"Stop practicing"</button>
   </div>
 }
 
 view Choices() {
   <div class="choices">
-    if session.game is none {
+    if session.is_practicing {
+      <button class="plain go" on.click={session.resume(event.time_stamp)}>"Carry on"</button>
+    } else if session.game is none {
       <button class="plain go" on.click={session.start(event.time_stamp)}>"Join the circle"</button>
       <p class="hint">"Turn your sound on, and try the pads below."</p>
     } else if session.is_paused {

@@ -5,6 +5,7 @@ li { margin: 0 }
 button { display: grid; grid-template-columns: minmax(0, 1fr); gap: 3px; width: 100%; padding: 4px 6px 6px; border-radius: 10px; text-align: left }
 button:disabled { color: inherit; cursor: default; opacity: 1 }
 button:enabled:hover { background: #998c7826 }
+button[aria-current="true"] { box-shadow: inset 0 0 0 2px var(--missed) }
 button.yours { background: #d93b321a }
 
 .deed { font-size: 12.5px; line-height: 1.3 }

@@ -32,7 +32,18 @@ pub view ToPractice(misses: List<Miss>) {
     <h2>"To practice" <small>"{misses.size} to go"</small></h2>
     <ol>
       for index, miss in misses key index {
-        <li><Told version={version_after(miss)}/></li>
+        version = version_after(miss)
+        <li>
+          <button
+            class="plain"
+            disabled={session.is_game_playing}
+            aria-current={session.is_practicing and session.practice?.miss == miss}
+            aria-label="Practice. {version.author.title} {version.deed}: {spell(miss.after)}"
+            on.click={session.start_practice(miss, event.time_stamp)}
+          >
+            <Told version={version}/>
+          </button>
+        </li>
       }
     </ol>
   </section>

@@ -148,8 +148,8 @@ test "a saved entry isn't shown unless its versions are one edit apart" {
 
   before = `"stamp",null,"clap",null,"clap",null`
   tab = open_blank_tab()
-  entry = `{"before":[` + before + `],"after":[` + after + `],"child":"theo","pace":"skip"}`
-  tab.store(:local, "misses", `{"entries":[` + entry + "]}")
+  saved = `{"before":[` + before + `],"after":[` + after + `],"child":"theo","pace":"skip"}`
+  tab.store(:local, "misses", `{"entries":[` + saved + "]}")
   tab.visit("/")
   expect tab.is_visible("Join the circle")
   expect if is_shown { to_practice(tab) == [theos_deed] } else { to_practice(tab).is_empty() }
