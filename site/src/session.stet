@@ -65,6 +65,9 @@ pub live scene: Scene? = if @practice is some(practice) {
 pub live is_game_playing = @game?.status == some(:playing)
 pub live is_practicing = @practice is some(practice) and practice.status != :over
 
+// The panels then show no version at all, since any of them may be one of the two, or close to it.
+pub live is_secret = @practice is some(practice) and practice.is_secret()
+
 // These are about the practice while one is open, and otherwise the game.
 live status = if @is_practicing { @practice?.status } else { @game?.status }
 pub live is_playing = @status == some(:playing)

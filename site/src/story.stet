@@ -17,6 +17,14 @@ pub fn version_after(miss: Miss) -> Version {
   }
 }
 
+pub fn covered_version(miss: Miss) -> Version {
+  Version {
+    author: miss.child,
+    deed: "changed one thing",
+    cells: List.filled(miss.after.size, Cell {}),
+  }
+}
+
 // The story stops at her last repeat, or the change that she made after it. Any later version would
 // give away what she has yet to catch.
 pub fn story_of(game: Game) -> List<Version> {

@@ -3,27 +3,31 @@ import icons { Icon }
 import ./chalk { Strip }
 import ./misses { Miss }
 import ./session
-import ./story { Version, version_after }
+import ./story { Version, covered_version, version_after }
 import ./words { spell }
 
 pub view Trail(versions: List<Version>) {
   <section class="panel trail" aria-label="The pattern so far">
     <h2>"The pattern so far"</h2>
-    <ol>
-      for index, version in reverse versions key index {
-        <li>
-          <button
-            class="plain"
-            class.yours={version.author == :you}
-            disabled={session.is_playing}
-            aria-label="Hear version {index + 1}. {version.author.title} {version.deed}: {spell(version.pattern())}"
-            on.click={session.play_back(versions[index..index + 1], event.time_stamp)}
-          >
-            <Told version={version}/>
-          </button>
-        </li>
-      }
-    </ol>
+    if session.is_secret {
+      <p class="muted">"It's covered until you've had your try."</p>
+    } else {
+      <ol>
+        for index, version in reverse versions key index {
+          <li>
+            <button
+              class="plain"
+              class.yours={version.author == :you}
+              disabled={session.is_playing}
+              aria-label="Hear version {index + 1}. {version.author.title} {version.deed}: {spell(version.pattern())}"
+              on.click={session.play_back(versions[index..index + 1], event.time_stamp)}
+            >
+              <Told version={version}/>
+            </button>
+          </li>
+        }
+      </ol>
+    }
   </section>
 }
 
@@ -32,13 +36,14 @@ pub view ToPractice(misses: List<Miss>) {
     <h2>"To practice" <small>"{misses.size} to go"</small></h2>
     <ol>
       for index, miss in misses key index {
-        version = version_after(miss)
+        version = if session.is_secret { covered_version(miss) } else { version_after(miss) }
+        sounds: Text = if session.is_secret { "" } else { ": {spell(miss.after)}" }
         <li>
           <button
             class="plain"
             disabled={session.is_game_playing}
             aria-current={session.is_practicing and session.practice?.miss == miss}
-            aria-label="Practice. {version.author.title} {version.deed}: {spell(miss.after)}"
+            aria-label="Practice number {index + 1}. {version.author.title} {version.deed}{sounds}"
             on.click={session.start_practice(miss, event.time_stamp)}
           >
             <Told version={version}/>

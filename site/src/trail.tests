@@ -1,8 +1,8 @@
 import test_tabs { BrowserTab, becomes_true, css, open_blank_tab, wait }
 import ./helpers {
-  FakeSpeaker, join_theos_swap, named, open_with_misses, theos_deed, theos_swap, to_practice,
-  your_repeat, detail, headline, heard, join, latest_frame, play, read_chalk, slot, wait_for, watch,
-  with_sound, your_offer,
+  FakeSpeaker, entry, have_a_try, step_shown, version_before, your_try, join_theos_swap, named,
+  open_with_misses, theos_deed, theos_swap, to_practice, your_repeat, detail, headline, heard, join,
+  latest_frame, play, read_chalk, slot, wait_for, watch, with_sound, your_offer,
 }
 import ./speaker { Speaker }
 import ./timing { PageTiming, Timing }
@@ -165,4 +165,63 @@ test "starting afresh asks about the list, and empties it, even if nothing else 
   for label in ["Start afresh", "Forget"] { tab.click(label) }
   tab.reload()
   expect to_practice(tab).is_empty()
+}
+
+// How many places give a version or name the change, to her eyes or to a screen reader.
+fn giveaways(tab: BrowserTab) -> Int {
+  selectors = [
+    ".square .sound-shape", ".square .sr-only", ".strip .sound-shape", ".changed", ".theo .burst",
+    "[aria-label*=swapped]", "[aria-label*=rest]",
+  ]
+
+  selectors.sum(it => tab.count(css(it)))
+    + if tab.screen().contains("swapped the clap") { 1 } else { 0 }
+}
+
+test "at step 3 nothing gives the change away, even in a pause, until her verdict or she stops" {
+  set_time_limit(180s)
+  tab = join_theos_swap()
+  play(tab, named("S.C.C..."))
+  wait_for(tab, "That one got past you")
+  tab.click("Pause")
+  tab.click(entry(1))
+  tab.set_frame_rate(5)
+  for _ in 0..2 { _ = have_a_try(tab, "S.C.K...") }
+  wait_for(tab, version_before)
+  expect step_shown(tab) == "Step 3 of 3"
+  while headline(tab) != "That bar was yours" {
+    expect giveaways(tab) == 0
+    wait(200ms)
+  }
+
+  expect giveaways(tab) == 0 and tab.is_enabled(entry(1))
+  if each(true, false) {
+    tab.click("Stop practicing")
+  } else {
+    tab.click("Carry on")
+    expect have_a_try(tab, "S.C.C...") == "That one got past you"
+    expect read_chalk(tab) == named("S.C.K...")
+  }
+
+  expect to_practice(tab) == [theos_deed] and deeds(tab) == ["Mina started it", theos_deed]
+  expect tab.count(css("[aria-label*=swapped][aria-label*=rest]")) == 2
+}
+
+test "a game's version can be heard while a practice is paused, and not while it plays" {
+  set_time_limit(120s)
+  tab = open_with_misses([theos_swap])
+  tab.click("Join the circle")
+  play(tab, watch(tab))
+  wait_for(tab, "You caught it!")
+  tab.click("Pause")
+  tab.click(entry(1))
+  oldest = css(".trail li:last-child button")
+  expect tab.is_disabled(oldest)
+
+  tab.click("Pause")
+  tab.click(oldest)
+  expect detail(tab) == "Mina started it."
+  wait_for(tab, "Paused")
+  tab.click("Carry on")
+  expect headline(tab) == version_before
 }
