@@ -36,7 +36,9 @@
 
 .choices button:hover { scale: 1.04 }
 .choices button:focus-visible { outline: 3px solid #ffd34e; outline-offset: 3px }
-.choices .go { border-color: #fff; background: #c8302a }
+.choices:has(button:nth-of-type(3)) { gap: 8px }
+.choices:has(button:nth-of-type(3)) button { padding-inline: 0.8em; font-size: max(2.2cqw, 14px) }
+.choices button:first-child { border-color: #fff; background: #c8302a }
 .hint { width: 100%; text-align: center; font-size: max(1.7cqw, 13px); opacity: 0.85 }
 
 .practice-bar {

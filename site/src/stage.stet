@@ -50,20 +50,34 @@ view PracticeBar(step: Step) {
 }
 
 view Choices() {
+  has_next = session.practice?.status == some(:over) and not session.to_practice.is_empty()
+
   <div class="choices">
+    if has_next {
+      <button class="plain" on.click={practice_top(event.time_stamp)}>"Next one"</button>
+    }
     if session.is_practicing {
-      <button class="plain go" on.click={session.resume(event.time_stamp)}>"Carry on"</button>
+      <button class="plain" on.click={session.resume(event.time_stamp)}>"Carry on"</button>
     } else if session.game is none {
-      <button class="plain go" on.click={session.start(event.time_stamp)}>"Join the circle"</button>
-      <p class="hint">"Turn your sound on, and try the pads below."</p>
+      <button class="plain" on.click={session.start(event.time_stamp)}>"Join the circle"</button>
+      if session.practice is none {
+        <p class="hint">"Turn your sound on, and try the pads below."</p>
+      }
     } else if session.is_paused {
-      <button class="plain go" on.click={session.resume(event.time_stamp)}>"Carry on"</button>
+      <button class="plain" on.click={session.resume(event.time_stamp)}>"Carry on"</button>
       <button class="plain" on.click={session.start(event.time_stamp)}>"Start over"</button>
     } else {
-      <button class="plain go" on.click={session.start(event.time_stamp)}>"Play again"</button>
+      <button class="plain" on.click={session.start(event.time_stamp)}>"Play again"</button>
       <button class="plain" on.click={session.play_back(session.story, event.time_stamp)}>
         "Hear it all"
       </button>
+      if not has_next and not session.to_practice.is_empty() {
+        <button class="plain" on.click={practice_top(event.time_stamp)}>"Practice"</button>
+      }
     }
   </div>
+}
+
+fn practice_top(time_stamp: F64) {
+  if session.to_practice.first() is some(miss) { session.start_practice(miss, time_stamp) }
 }

@@ -1,5 +1,8 @@
 import test_tabs { BrowserTab, css, open_tab, wait }
-import ./helpers { FakeSpeaker, beat, join, play, read_chalk, slot, wait_for, watch }
+import ./helpers {
+  FakeSpeaker, beat, entry, have_a_try, headline, join, miss_of, named, open_with_misses, play,
+  read_chalk, slot, step_shown, theos_swap, to_practice, wait_for, watch,
+}
 import ./speaker { Speaker }
 
 with test_tabs, Speaker = FakeSpeaker {}
@@ -52,4 +55,36 @@ test "once judged, a late player's marks sit under the middles of their slots" {
   }
 
   expect tab.count(css(".mark")) == marks
+}
+
+test "once she's got it, Next one takes the top entry, if any remain" {
+  set_time_limit(180s)
+  others = [miss_of("S.C.C.", "S.C.CK", child: :ada), miss_of("K.K.C.", "K.S.C.")][..each(0, 2)]
+  tab = open_with_misses(others + [theos_swap])
+  tab.set_frame_rate(5)
+  tab.click(entry(others.size + 1))
+  for _ in 0..3 { _ = have_a_try(tab, "S.C.K...") }
+  expect headline(tab) == "You've got it" and to_practice(tab).size == others.size
+  if others.is_empty() {
+    expect tab.texts(css(".choices button")) == ["Join the circle"]
+    tab.click("Join the circle")
+    expect headline(tab) == "Mina starts the pattern"
+  } else {
+    tab.click("Next one")
+    expect headline(tab) == "Ada plays the version before" and read_chalk(tab) == named("S.C.C.")
+    expect step_shown(tab) == "Step 1 of 3"
+  }
+}
+
+test "choosing another entry leaves this one on the list, and begins at step 1" {
+  set_time_limit(120s)
+  tab = open_with_misses([theos_swap, miss_of("S.C.C.", "S.C.CK", child: :ada)])
+  tab.click(entry(1))
+  _ = have_a_try(tab, "S.C.K...")
+  wait(6s)
+  expect step_shown(tab) == "Step 2 of 3"
+  tab.click(entry(2))
+  expect headline(tab) == "Ada plays the version before" and step_shown(tab) == "Step 1 of 3"
+  expect tab.texts(css("[aria-current=true] .deed")) == ["Ada added a knee slap on the & after 3"]
+  expect to_practice(tab).size == 2
 }

@@ -91,6 +91,13 @@ test "a whole game ends with her score, and can be heard from start to finish" {
   expect detail(tab) == "The pattern went through {told.size - 1} changes, and you made 6."
   expect tab.count(css(".tally .caught")) == 5
 
+  // Her one miss can be practiced, which leaves the game as it was.
+  tab.click("Practice")
+  expect becomes_true(20s, () => headline(tab).ends_with("plays the version after"))
+  expect to_practice(tab).map(deed => "{deed}.") == [detail(tab)]
+  tab.click("Stop practicing")
+  expect headline(tab) == "You caught 5 of 6"
+
   tab.click("Hear it all")
   wait(slot * 4)
   for deed in told {
