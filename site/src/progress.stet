@@ -15,6 +15,13 @@ table kind_title(kind: Kind) -> Str {
 }
 
 pub view Tally(game: Game) {
+  // How early she can be depends on the slot, and a practice has its own.
+  turn = if session.is_practicing and session.practice is some(practice) {
+    practice.turn
+  } else {
+    game.turn
+  }
+
   <section class="panel" aria-label="Handkerchiefs">
     <h2>"Handkerchiefs" <small>"{game.catches()} caught"</small></h2>
     <ol class="tally">
@@ -31,7 +38,7 @@ pub view Tally(game: Game) {
       }
     </ol>
     if game.delay.in_use is some(delay) and delay.abs() >= 20 {
-      <p class="delay">{describe_delay(delay, game.turn.allows_for_usual_delay())}</p>
+      <p class="delay">{describe_delay(delay, turn.allows_for_usual_delay())}</p>
     }
   </section>
 }

@@ -1,6 +1,7 @@
 import test_tabs { BrowserTab, css, open_blank_tab, open_tab }
 import ./helpers {
-  FakeSpeaker, detail, join, play, read_chalk, wait_for, watch, with_sound, your_offer,
+  FakeSpeaker, entry, open_with_misses, theos_swap, detail, join, play, read_chalk, wait_for, watch,
+  with_sound, your_offer,
 }
 import ./speaker { Speaker }
 
@@ -180,4 +181,14 @@ test "what's remembered decides the changes that she's given" {
 
 test "a damaged memory is treated as an empty one" {
   expect scores(open_with_memory("nonsense")) == List.filled(4, Text("not met yet"))
+}
+
+test "in a practice, whether her delay is allowed for goes by the slot of that try" {
+  tab = open_with_misses([theos_swap])
+  tab.store(:local, "delay", `{"in_use":-300}`)
+  for label in ["Join the circle", "Pause"] { tab.click(label) }
+  tab.click(entry(1))
+  expect delay_told(tab).ends_with("that's allowed for.")
+  tab.click("Stop practicing")
+  expect delay_told(tab).ends_with("Let the count finish.")
 }
