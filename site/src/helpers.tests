@@ -157,10 +157,12 @@ pub fn named(letters: Str) -> List<Text> {
 
 pub fn to_practice(tab: BrowserTab) -> List<Text> { tab.texts(css(".to-practice .deed")) }
 
+pub fn saved_list(misses: [Miss]) -> Text { "\{\"entries\":{json.encode(misses)}}" }
+
 // Her delay has been measured as 0.
 pub fn open_with_misses(misses: [Miss]) -> BrowserTab {
   tab = open_blank_tab()
-  tab.store(:local, "misses", "\{\"entries\":{json.encode(misses)}}")
+  tab.store(:local, "misses", saved_list(misses))
   tab.store(:local, "delay", `{"in_use":0,"last_measure":0}`)
   tab.visit("/")
   tab.set_frame_rate(10)

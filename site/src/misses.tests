@@ -1,6 +1,7 @@
 import ./helpers { miss_of, theos_swap }
 import ./memory { Memory }
 import ./pattern { changes_to }
+import ./practice { Practice }
 import ./settings { Settings }
 
 // No two of these have the same versions.
@@ -21,6 +22,7 @@ test "a ninth miss drops the oldest, and one that's missed again moves to the to
   again = Miss { ..numbered(4), child: :ada, pace: :sprint }
   misses.add(again)
   expect misses.entries == [again] + [8, 7, 6, 5, 3, 2, 1].map(numbered)
+  expect Practice(misses.entries[0], 0).turn.slot_ms() == 375
 }
 
 test "misses are the same only if both versions are, in the same order" {

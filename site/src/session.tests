@@ -1,8 +1,9 @@
-import test_tabs { becomes_true, css, open_tab, wait }
+import test_tabs { BrowserTab, becomes_true, css, open_tab, wait }
 import ./cues { Cue }
 import ./helpers {
-  FakeSpeaker, entry, headline, heard, join, latest_frame, open_with_misses, play, theos_swap,
-  to_practice, version_before, wait_for, watch, your_repeat,
+  FakeSpeaker, detail, have_a_try, join_theos_swap, miss_of, named, saved_list, theos_deed,
+  with_sound, your_offer, your_try, entry, headline, heard, join, latest_frame, open_with_misses,
+  play, theos_swap, to_practice, version_before, wait_for, watch, your_repeat,
 }
 import ./speaker { Speaker }
 import ./timing { PageTiming, to_ms }
@@ -171,4 +172,106 @@ test "starting afresh, in this tab or another, ends a practice and empties the l
   for label in ["Start afresh", "Forget"] { forgetful.click(label) }
   expect tab.is_visible("Join the circle") and not tab.is_visible("Stop practicing")
   expect to_practice(tab).is_empty()
+}
+
+// The random numbers are the same in both runs, so both have to tell the same story.
+test "a game that's paused in her third repeat goes on just the same, practice or no practice"
+    with Timing = PageTiming {} {
+  set_time_limit(240s)
+  tab = open_with_misses([miss_of("S.C.C.", "S.C.K.", pace: :stroll)])
+  tab.set_frame_rate(4)
+  tab.click("Join the circle")
+  for round in 1..=4 {
+    latest = watch(tab)
+    if round == 3 {
+      play(tab, ["stamp"])
+      tab.press("p")
+      if each(false, true) { practice_at_stroll(tab) }
+      resumed_at = latest_frame()
+      tab.click("Carry on")
+      expect headline(tab).ends_with("plays it again") and watch(tab) == latest
+      times = times_of_sounds(heard()).filter(at => at > resumed_at)
+      slots = List.filled_by(8, slot => slot).filter(slot => latest[slot] != "rest")
+      expect times.map(at => at - times[0]) == slots.map(slot => (slot - slots[0]) * 320)
+    }
+
+    play(tab, latest)
+    wait_for(tab, your_offer)
+    play(tab, with_sound(latest, 0, if latest[0] == "clap" { "stamp" } else { "clap" }))
+  }
+
+  expect tab.is_visible("4 caught")
+  expect tab.texts(css(".trail .deed")).reversed() == [
+    "Mina started it",
+    "Theo swapped the clap on beat 3 for a stamp",
+    "You swapped the stamp on beat 1 for a clap",
+    "Ada shifted the stamp from beat 2 to the & after 1",
+    "Kofi shifted the stamp from beat 3 to the & after 2",
+    "You swapped the clap on beat 1 for a stamp",
+    "Yuki added a knee slap on the & after 4",
+    "You swapped the stamp on beat 1 for a clap",
+    "Mina added a stamp on the & after 3",
+    "Theo swapped the knee slap on the & after 4 for a stamp",
+    "Ada removed the stamp on the & after 2",
+  ]
+}
+
+// She has a miss and a catch, with a pause before each, and stops.
+fn practice_at_stroll(tab: BrowserTab) {
+  keys = ["memory", "delay", "settings", "misses"]
+  (panels, saved) = (tab.texts(css("aside")), keys.map(key => tab.stored(:local, key)))
+  tab.click(entry(1))
+  for (letters, verdict) in [("S.C.C.", "That one got past you"), ("S.C.K.", "You caught it!")] {
+    tab.press("p")
+    expect headline(tab) == "Paused"
+    tab.press("p")
+    expect headline(tab) == version_before
+    wait_for(tab, your_try)
+    play(tab, named(letters), delay: 200ms, step: 600ms)
+    wait_for(tab, verdict)
+  }
+
+  tab.click("Stop practicing")
+  expect tab.texts(css("aside")) == panels and keys.map(key => tab.stored(:local, key)) == saved
+}
+
+test "in a full list, a new miss drops the oldest, and one that's there already moves to the top" {
+  set_time_limit(120s)
+  is_there = each(true, false)
+  afters = [
+    "K.C.C...",
+    "C.C.C...",
+    "SSC.C...",
+    "S.K.C...",
+    if is_there { "S.C.K..." } else { "S.S.C..." },
+    "S.CSC...",
+    "S.C.CS..",
+    "S.C.C.S.",
+  ]
+
+  tab = join_theos_swap()
+  full = afters.map(after => miss_of("S.C.C...", after, child: :ada, pace: :sprint))
+  tab.store(:local, "misses", saved_list(full))
+  var others = to_practice(tab)
+  _ = others.remove(if is_there { 4 } else { 7 })
+  play(tab, named("S.C.C..."))
+  wait_for(tab, "That one got past you")
+  expect to_practice(tab) == [Text(theos_deed)] + others
+
+  // It has this game's pace, and not Sprint.
+  tab.click("Pause")
+  tab.click(entry(1))
+  expect have_a_try(tab, "S.C.K...") == "You caught it!"
+}
+
+test "a practice allows for her saved delay, even one that's measured in another tab meanwhile" {
+  set_time_limit(120s)
+  tab = open_with_misses([theos_swap])
+  is_meanwhile = each(true, false)
+  if is_meanwhile { tab.click(entry(1)) }
+  tab.store(:local, "delay", `{"in_use":5000}`)
+  if not is_meanwhile { tab.click(entry(1)) }
+
+  // Without that delay, her turn would have ended before she began.
+  expect have_a_try(tab, "S.C.K...", delay: 5s) == "You caught it!"
 }
