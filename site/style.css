@@ -38,6 +38,9 @@
 /* The panels are as tall as the stage, and the list of versions scrolls to fit. */
 .page > aside { display: flex; flex-direction: column; gap: 12px; contain: size }
 
+/* A list to practice may leave no room for them all. They scroll then, and the yard stays put. */
+.page > aside:has(.to-practice) { overflow-y: auto; scrollbar-width: thin; border-radius: 18px }
+
 .panel { display: flex; flex-direction: column; gap: 10px; padding: 14px 16px; border-radius: 18px; background: var(--panel) }
 .panel p { margin: 0 }
 .panel h2 { display: flex; align-items: baseline; justify-content: space-between; margin: 0; font: 700 18px var(--font-heading) }

@@ -1,9 +1,11 @@
 import test_tabs { css, open_blank_tab, wait }
 import ./helpers {
-  FakeSpeaker, beat, detail, entry, have_a_try, headline, heard, join, join_theos_swap,
-  latest_frame, named, open_with_misses, play, read_chalk, slot, step_shown, theos_deed, theos_swap,
-  to_practice, version_before, wait_for, watch, with_sound, your_offer, your_repeat, your_try,
+  FakeSpeaker, miss_of, saved_list, beat, detail, entry, have_a_try, headline, heard, join,
+  join_theos_swap, latest_frame, named, open_with_misses, play, read_chalk, slot, step_shown,
+  theos_deed, theos_swap, to_practice, version_before, wait_for, watch, with_sound, your_offer,
+  your_repeat, your_try,
 }
+import ./misses { Miss }
 
 with test_tabs, Speaker = FakeSpeaker {}
 
@@ -241,4 +243,62 @@ test "a practice allows for a late or early bar, measures neither, and waits for
   expect step_shown(tab) == "Step 2 of 3"
   expect tab.stored(:local, "delay") == `{"in_use":0,"last_measure":0}`
   expect tab.stored(:local, "memory") is none
+}
+
+// The longest bars, and the longest words.
+fn full_list() -> List<Miss> {
+  List.filled_by(
+    8,
+    index => miss_of(
+      "S{".".repeat(index)}K.".pad_end(12, fill: '.'),
+      "S{".".repeat(index)}.K".pad_end(12, fill: '.'),
+    ),
+  )
+}
+
+test "a full list doesn't move the yard or the pads on a laptop, or make the page longer" {
+  set_time_limit(120s)
+  (width, height) = each((1366, 657), (1440, 800))
+  tab = open_with_misses([])
+  tab.resize(width, height)
+  boxes = tab.bounding_boxes(css(".stage, .pad"))
+  tab.store(:local, "misses", saved_list(full_list()))
+  for target in [Text("Join the circle"), "Pause", entry(8), "Start afresh"] {
+    tab.click(target)
+    expect tab.bounding_boxes(css(".stage, .pad")) == boxes
+  }
+
+  expect boxes.all(box => box.y + box.height <= F64(height))
+}
+
+test "on a phone, starting a practice brings the yard and the pads into view" {
+  set_time_limit(120s)
+  (width, height) = each((360, 640), (740, 360))
+  tab = open_with_misses(full_list())
+  tab.resize(width, height)
+  for number in [8, 7] {
+    tab.hover(entry(number))
+    expect tab.bounding_box(css(".stage")).y < 0.0
+    tab.click(entry(number))
+    wait(200ms)
+    for box in tab.bounding_boxes(css(".stage, .pad, .practice-bar button")) {
+      expect 0.0 <= box.y and box.y + box.height <= F64(height)
+    }
+  }
+
+  expect not tab.overflows_horizontally(css("html"))
+}
+
+test "on a phone, Next one brings the yard into view too" {
+  set_time_limit(180s)
+  tab = open_with_misses([theos_swap] + full_list())
+  tab.resize(360, 640)
+  tab.set_frame_rate(3)
+  tab.click(entry(1))
+  for _ in 0..3 { _ = have_a_try(tab, "S.C.K...") }
+  tab.scroll_by(css("html"), 0.0, 300.0)
+  expect tab.bounding_box(css(".yard")).y < 0.0
+  tab.click("Next one")
+  wait(400ms)
+  expect tab.bounding_box(css(".stage")).y >= 0.0
 }

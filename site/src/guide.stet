@@ -27,6 +27,9 @@ pub view Guide() {
     <p>
       <b>"Change."</b>" Play it once more with a change of your own, and the ring passes it on."
     </p>
+    <p>
+      <b>"Practice."</b>" A miss goes on a list. Pause and choose it, to learn it in three steps."
+    </p>
     <p class="muted wide-only">"Press P to pause."</p>
   </section>
 }

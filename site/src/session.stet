@@ -97,6 +97,9 @@ pub fn start_practice(miss: Miss, time_stamp: F64) {
   if @is_game_playing { return }
   set_clock(time_stamp)
   @practice = Practice(miss, @now, delay: @saved_delay.value)
+
+  // On a phone, the list is far below the yard.
+  Window.scroll("html", 0, 0)
 }
 
 pub fn stop_practice() {

@@ -56,14 +56,17 @@
 @media (max-height: 500px) and (orientation: landscape) {
   .caption { top: 1cqw }
   .caption p { line-height: 1.15 }
+  .choices:has(button:nth-of-type(3)) { margin-inline: -12cqw }
 }
 
 /* On a phone the ring is too small to hold the chalk, so the three parts are stacked. */
 @media (max-width: 600px) and (orientation: portrait) {
-  .stage { background: #fbd3ab }
+  .stage { display: flex; flex-direction: column; background: #fbd3ab }
   .caption { position: static; height: 100px; padding: 12px 12px 0; margin-bottom: -11cqw }
   .caption h2 { font-size: 20px }
-  .middle { position: static; height: 124px; padding: 0 12px; background: var(--tarmac) }
-  .practice-bar { position: static; padding: 0 12px 6px; background: var(--tarmac) }
+  .middle { position: static; order: 1; height: 124px; padding: 0 12px; background: var(--tarmac) }
+
+  /* This goes above the chalk, where a finger that misses a pad won't stop her practice. */
+  .practice-bar { position: static; padding: 6px 12px 0; background: var(--tarmac) }
   .practice-bar p { padding-inline: 0; background: none; color: #fff }
 }

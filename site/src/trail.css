@@ -1,4 +1,5 @@
 .trail { flex: 1; min-height: 190px; padding-bottom: 0 }
+.to-practice { padding-bottom: 0 }
 ol { display: grid; align-content: start; gap: 4px; margin: 0 -8px; padding: 2px 2px 12px; overflow-y: auto; list-style: none }
 li { margin: 0 }
 
@@ -12,3 +13,8 @@ button.yours { background: #d93b321a }
 .sounds { display: grid; grid-template-columns: 1fr auto; align-items: center; gap: 6px }
 .sounds > :global(svg) { color: var(--muted-foreground) }
 button:disabled .sounds > :global(svg) { visibility: hidden }
+
+/* Beside the yard, the list shows enough of its third entry to say that it scrolls. */
+@media (min-width: 941px) and (min-height: 501px) {
+  .to-practice ol { max-height: 160px }
+}
