@@ -139,6 +139,8 @@ pub fn Practice.finish_turn(edit self) {
 }
 
 fn Practice.review(edit self, now: Int) {
+  proved require @status == :playing
+
   heard = @turn.hear_taps(@miss.after)
   verdict = judge_repeat(heard, @miss.after, @miss.change())
   @turn.begin(:review(heard, verdict), now)
@@ -146,6 +148,8 @@ fn Practice.review(edit self, now: Int) {
 }
 
 fn Practice.begin_try(edit self, now: Int) {
+  proved require @status == :playing
+
   if @turn.part is :review(_, verdict) { @step = step_after(@step, verdict) }
   @turn.is_slow = @step == :slow
   @turn.begin(:opening, now)
