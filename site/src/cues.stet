@@ -115,6 +115,15 @@ pub fn practice_cues(practice: Practice) -> List<Cue> {
 }
 
 fn turn_cues(turn: Turn, child: Player, pattern: [Sound?]) -> List<Cue> {
+  claim {
+    played = result.filter(cue => cue.is_body_sound())
+    if turn.part.is_played_by_child() {
+      is_performance(played, pattern, turn.bar_starts_at(), turn.slot_ms())
+    } else {
+      played.is_empty()
+    }
+  }
+
   var cues = pulse(turn.starts_at, turn.ends_at(), turn.beat_ms())
   (pan, child_note) = place(if turn.part.is_played_by_child() { child } else { :you })
   for (slot, note) in tune(turn.part, child_note) {

@@ -2,7 +2,9 @@
 // version before and changes it to the version after, and then she repeats that and is reviewed.
 import ./delay { Delay }
 import ./game { Status }
-import ./hearing { Tap, hear, hear_whole }
+import ./hearing {
+  Tap, hear, hear_whole, is_count_clear, is_played_after_count, is_played_with_delay,
+}
 import ./misses { Miss }
 import ./pattern { Pattern, Sound }
 import ./turn { Part, Turn }
@@ -127,6 +129,18 @@ pub fn Practice.finish_turn(edit self) {
       and every tap in turn.taps { 2 * (tap.at - turn.usual_delay) < -turn.slot_ms() }
   } else {
     @turn.taps.is_empty() and @turn.taps_since_count.is_empty()
+  }
+
+  // If she plays the version after with a steady delay, it's caught at any step. That's so if she
+  // has tapped along with the count, and if she's too early for the page to have been listening.
+  claim every delay: Int {
+    slot_ms = turn.slot_ms()
+    is_after_count = is_played_after_count(turn.taps, after, slot_ms, delay)
+      and is_count_clear(turn.taps, slot_ms, delay, turn.usual_delay)
+    is_whole = not turn.taps_since_count.is_empty()
+      and is_played_with_delay(turn.taps_since_count, after, slot_ms, delay)
+      and 4 * delay >= -11 * slot_ms
+    if turn.part == :repeat and (is_after_count or is_whole) { @turn.part is :review(_, :caught) }
   }
 
   now = @turn.ends_at()
