@@ -69,8 +69,9 @@ slot and a quarter later than your measured delay, which is 0 at first. If you l
 alone, it also holds up to two and three quarter slots early. The last quarter of a slot, up to a
 beat and a half, is only tested, and so are the words that tell you that you came in early.
 
-When the page says that your delay is allowed for, the same is proved for that delay, however early
-or late it is. If you're over three quarters of a slot early, the page warns you instead.
+When the page says that your delay is allowed for, the same is proved of a game for that delay,
+however early or late it is. If you're over three quarters of a slot early, the page warns you
+instead.
 
 It's also proved that your turn collects each tap from a slot before your bar to the turn's end,
 unless it repeats a sound within 60 ms, and that it lasts a whole bar from your first tap
@@ -102,9 +103,31 @@ their limits, and that your misses are saved are only tested. So is the outcome:
 misses, at least two rounds in three test that kind, over many games, at every bar length and
 whatever you offer.
 
-The order of the turns and the pauses are only tested, apart from a proof that the page listens for
-both a lost focus and a hidden tab (`session.stet`). The proofs say nothing about a call that
-panics. Indexes and sums that weren't proved safe are checked at run time.
+**What you practice is just what you missed.** It's proved that a round makes an entry just when
+it's a miss, with that round's two versions, its child and the game's pace, and that every entry's
+versions are one allowed edit apart. So are the list's order, its limit of eight, and that no two
+entries have the same versions (`misses.stet`). It's proved that a practice keeps its entry, and that
+the child's sounds are cued as just the version before and then the version after (`practice.stet`,
+`cues.stet`). Saving the list, leaving out a damaged entry, starting the entry that you chose and
+taking it off at the end are only tested.
+
+**A practice is judged as a repeat is, and a steady delay is no change at any step.** It's proved
+that your taps are heard and judged by the game's own rules, with the slot of that try, and that a
+steady bar is caught once its taps are collected. The steps, the order of a try, each step's slot,
+and when a practice waits or ends are proved too (`practice.stet`). Which taps a turn collects is
+proved for any slot (`turn.stet`), but that those are all the taps of a steady bar is only tested for
+a practice.
+
+**Practicing changes nothing but the list.** This is only tested, by playing one game with and
+without a practice in the middle, and comparing the panels and what's saved.
+
+**Step 3 gives nothing away.** It's proved that the chalk is given no sound and no mark until your
+verdict, and otherwise the right version with just the change marked (`board.stet`). What's drawn,
+the captions, the panels and their labels for a screen reader are only tested.
+
+The order of a game's turns and the pauses are only tested, apart from a proof that the page
+listens for both a lost focus and a hidden tab (`session.stet`). The proofs say nothing about a call
+that panics. Indexes and sums that weren't proved safe are checked at run time.
 
 Tests check the sounds' shape, pitch and timing as far as the speaker. `test/listen.py` records the
 built page in Chromium, and checks when each sound comes out of Web Audio and that a pause silences
@@ -172,6 +195,12 @@ The first three need you to tap along with the count.
 - An offer with no change, or with more than one, gets one more try.
 - Your last six tries at each kind are kept in the browser. A repeat that has the change right and
   one slip elsewhere loses the handkerchief, but doesn't count for or against that kind.
+- At step 3 the child keeps still, since her hands and feet would show the version. Every entry in
+  both lists is covered, in a pause too. "Your ear" stays, since it's about no one change.
+- If you pause a practice after your verdict, the verdict stands, and "Carry on" begins the next try.
+- A game's versions can be heard while a practice is paused, unless they're covered.
+- "To practice" isn't shown while it's empty. A damaged entry is left out, and the rest are kept.
+- A practice ends if another tab takes its entry off the list, and it's lost on a reload.
 
 ## The code
 
@@ -179,11 +208,11 @@ It's all in `site/src`, with each file's tests and styles beside it.
 
 | Part | Files |
 |-|-|
-| The rules | `pattern`, `chain`, `neighbors`, `memory`, `hearing`, `delay`, `verdict`, `turn`, `game`, `players`, `settings` |
+| The rules | `pattern`, `chain`, `neighbors`, `memory`, `hearing`, `delay`, `verdict`, `turn`, `game`, `misses`, `practice`, `players`, `settings` |
 | The proof about delay, which the page doesn't run | `steady` |
 | What to show and play | `board`, `scene`, `story`, `words`, `cues`, `synth` |
 | State, the clock and audio | `session`, `timing`, `speaker` |
 | Views | `app`, `stage`, `yard`, `figure`, `chalk`, `glyph`, `pads`, `progress`, `trail`, `guide`, `options` |
 
 The page uses Stet's look, icons, dialogs and shortcuts. It leaves out `extra/data_table`, since the
-four lines of "Your ear" and the list of versions have no columns to head, sort or filter.
+four lines of "Your ear" and the two lists of versions have no columns to head, sort or filter.
