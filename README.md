@@ -22,6 +22,21 @@ the pattern is shown. The page synthesizes every sound, and sends nothing anywhe
 
 It's written in Stet, whose pages are experimental. It has only been tried in Chromium.
 
+## When your turn ends
+
+Your turn ends with your bar, rests and all, in a repeat, an offer or a practice. If you play in
+time, the verdict comes on the next "1". A tap from then on makes its sound, and isn't judged.
+
+- **If you play late, your bar ends late.** It lasts until half a slot after its last slot is due,
+  both at your measured delay and at the delay that this bar is heard with. Later taps aren't
+  judged, and the verdict comes on the next beat. Playing early never brings it forward.
+- **If you may not have finished, the page waits for your next sound,** until that's half a slot
+  overdue. It does so when your taps are the start of the pattern, played late, with or without a
+  late tap on the count. If they aren't yet within a slip of the whole pattern, they may have one
+  slip in them too.
+- **If you haven't played, or have only tapped the count,** the circle waits a beat after the bar's
+  end, or later if your measured delay is long. Nothing is counted.
+
 ## Practice
 
 Each miss in a game goes into "To practice", with its two versions, the child and the game's pace.
@@ -175,16 +190,15 @@ The first three need you to tap along with the count.
   earlier than that is enough. If it took a tap from before the page listens, you're told that you
   came in early, and your delay isn't measured. So against `C.C.C...`, a clap on the "1" and two more
   are no change, even if you meant to drop the last.
-- For any other bar, the page listens from half a beat before it. If you haven't begun a beat after
-  the bar's end, or have only tapped the count, the game waits, and nothing is counted. A long
-  measured delay gives you more time. It also pauses when you leave the window, or the page stalls
-  for over a second. A shorter stall can delay a tick or a bell, but not a child's pattern.
+- For any other bar, the page listens from half a beat before it.
+- The game pauses when you leave the window, or the page stalls for over a second. A shorter stall
+  can delay a tick or a bell, but not a child's pattern.
 - Pausing in your own bar costs nothing, so it can dodge a miss.
 - A tap that's over half a beat before your bar, allowing for your delay, belongs to the count and
   is ignored. If it would be in the bar at your measured delay, it's ignored only when the rest are
   just the pattern, and that reading ranks as one change.
-- Any other tap outside the bar, or a second tap in a slot, spoils that try. The same sound twice
-  within 60 ms is one tap.
+- Any other tap in your turn that's outside the bar's slots, or a second tap in a slot, spoils that
+  try. The same sound twice within 60 ms is one tap.
 - There's no measuring bar. Your delay is measured each time that you play just the pattern, unless
   you came in early. The delay in use and your last measure are kept in the browser, between games
   and visits, until you choose "Start afresh".
