@@ -271,6 +271,21 @@ test "a full list doesn't move the yard or the pads on a laptop, or make the pag
   expect boxes.all(box => box.y + box.height <= F64(height))
 }
 
+// The ring is drawn up to 4 px outside an entry, and the list cuts off whatever is outside it.
+test "on a laptop, the focus ring on the top entry is whole, even after the list has scrolled" {
+  set_time_limit(120s)
+  tab = open_with_misses(full_list())
+  tab.resize(1366, 657)
+  tab.focus("Stamp")
+  others = each(0, 7)
+  for _ in 0..=others { tab.press("tab") }
+  for _ in 0..others { tab.press("shift+tab") }
+  expect tab.is_focused(entry(1))
+  (list, top) = (tab.bounding_box(css(".to-practice ol")), tab.bounding_box(entry(1)))
+  expect top.y - list.y >= 4.0 and top.x - list.x >= 4.0
+  expect list.x + list.width - (top.x + top.width) >= 4.0
+}
+
 test "on a phone, starting a practice brings the yard and the pads into view" {
   set_time_limit(120s)
   (width, height) = each((360, 640), (740, 360))

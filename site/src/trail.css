@@ -1,6 +1,8 @@
 .trail { flex: 1; min-height: 190px; padding-bottom: 0 }
 .to-practice { padding-bottom: 0 }
-ol { display: grid; align-content: start; gap: 4px; margin: 0 -8px; padding: 2px 2px 12px; overflow-y: auto; list-style: none }
+
+/* A list that scrolls cuts off whatever is outside it, so its padding has to hold the focus ring. */
+ol { display: grid; align-content: start; gap: 4px; margin: -2px -10px 0; padding: 4px 4px 12px; overflow-y: auto; scroll-padding: 4px; list-style: none }
 li { margin: 0 }
 
 button { display: grid; grid-template-columns: minmax(0, 1fr); gap: 3px; width: 100%; padding: 4px 6px 6px; border-radius: 10px; text-align: left }
@@ -16,5 +18,5 @@ button:disabled .sounds > :global(svg) { visibility: hidden }
 
 /* Beside the yard, the list shows enough of its third entry to say that it scrolls. */
 @media (min-width: 941px) and (min-height: 501px) {
-  .to-practice ol { max-height: 160px }
+  .to-practice ol { max-height: 162px }
 }
