@@ -38,16 +38,16 @@ test "a shift is pointed out at both ends, with a ghost where the sound was" {
 test "once judged, her marks line up without her delay, and a stray one is wrong" {
   var game = after_turns(2)
   var slots = List<F64>()
+  game.tap(:clap, game.turn.bar_starts_at() - 320 + 200)
   for slot, content in game.chain.latest() {
     game.tap(content else continue, game.turn.bar_starts_at() + slot * 320 + 200)
     slots.push(F64(slot))
   }
 
-  game.tap(:clap, game.turn.bar_starts_at() + 9 * 320 + 200)
   _ = game.finish_turn(Memory {})
   marks = board_for(game, :by_ear, 0).marks
   expect marks.filter(mark => not mark.is_wrong).map(mark => mark.position) == slots
-  expect marks.last() == Mark { sound: :clap, position: 9.0, is_wrong: true }
+  expect marks.first() == Mark { sound: :clap, position: -1.0, is_wrong: true }
 }
 
 test "by ear, no turn shows a version before she has tried to repeat it" (seed: u8) {

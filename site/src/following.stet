@@ -17,8 +17,10 @@ pub fn plays_until(taps: [Tap], heard: Hearing, expected: [Sound?], usual_delay:
 
   // Whatever else these taps could be, they may be the start of the pattern, played late.
   var times: List<Int?> = [latest + 1, next_sound_by(bar, expected, slot_ms)]
+
+  // Unless they're the pattern already, that may follow a late clap on the count.
   is_exact = heard.is_exactly(expected)
-  if not is_exact {
+  if bar[0].sound == :clap and not is_exact {
     times.push(next_sound_after_count(bar, 1, expected, slot_ms, usual_delay))
   }
 
@@ -26,7 +28,10 @@ pub fn plays_until(taps: [Tap], heard: Hearing, expected: [Sound?], usual_delay:
     times.push(slot_closes_at(expected.size - 1, slot_ms, heard.average_delay()))
   } else {
     // They make no sense as a whole bar, so they may be part of a late one that has a slip.
-    times.push(next_sound_after_count(bar, 2, expected, slot_ms, usual_delay))
+    for beats in 2..=3 {
+      times.push(next_sound_after_count(bar, beats, expected, slot_ms, usual_delay))
+    }
+
     for change in changes_to(expected) {
       times.push(next_sound_by(bar, change.applied_to(expected), slot_ms))
     }

@@ -48,6 +48,7 @@ test "a late start is waited for through a change, a stray tap or a count" {
     (taps_of("S.C.", delay: 1280) + [stray], 1280),
     (taps_of("C.S.C.", delay: 200), 840),
     (taps_of("C.C.S.C."), 1280),
+    (taps_of("C.C.C.S.C."), 1920),
   )
 
   expect until(taps, "S.C.K..C") == delay + 1280 + 160

@@ -71,14 +71,19 @@ pub fn Game.tap(edit self, sound: Sound, now: Int) {
   spec is_since_count = old @status == :playing and (old @turn).collects_since_count(sound, now)
   claim identical(self, Game {
     ..old self,
-    turn: Turn { ..old @turn, taps: @turn.taps, taps_since_count: @turn.taps_since_count },
+    turn: Turn {
+      ..old @turn,
+      taps: @turn.taps,
+      taps_since_count: @turn.taps_since_count,
+      plays_until: @turn.plays_until,
+    },
   })
 
   claim @turn.taps == if is_collected { old @turn.taps + [tap] } else { old @turn.taps }
   claim @turn.taps_since_count
     == old @turn.taps_since_count + if is_since_count { [tap] } else { [] }
 
-  if @status == :playing { @turn.tap(sound, now) }
+  if @status == :playing { @turn.tap(sound, now, @chain.latest()) }
 }
 
 pub fn Game.pause(edit self) {

@@ -68,7 +68,7 @@ pub fn Practice.version(self) -> Pattern {
 pub fn Practice.is_secret(self) -> Bool { @step == :by_ear and @turn.part is not :review(_, _) }
 
 pub fn Practice.tap(edit self, sound: Sound, now: Int) {
-  if @status == :playing { @turn.tap(sound, now) }
+  if @status == :playing { @turn.tap(sound, now, @miss.after) }
 }
 
 pub fn Practice.pause(edit self) {

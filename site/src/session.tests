@@ -213,6 +213,7 @@ test "a game that's paused in her third repeat goes on just the same, practice o
     "Mina added a stamp on the & after 3",
     "Theo swapped the knee slap on the & after 4 for a stamp",
     "Ada removed the stamp on the & after 2",
+    "You swapped the clap on beat 1 for a stamp",
   ]
 }
 

@@ -1,5 +1,6 @@
 // One turn of the game, and its timing. A turn is a few beats of lead-in, and then usually a bar.
 // Times are in milliseconds on the page's clock, except that taps count from the start of the bar.
+import ./following { plays_until, slot_closes_at }
 import ./hearing { Hearing, Tap, hear, hear_whole }
 import ./pattern { Sound }
 import ./settings { Bar, Pace }
@@ -54,11 +55,13 @@ pub data Turn {
   taps: List<Tap> = [],
   // These go further back, in case she has come in early.
   taps_since_count: List<Tap> = [],
+  // How long she may be playing, going by those taps. It's none until one of them is in the bar.
+  plays_until: Int? = none,
 }
 
 // Makes this the next turn.
 pub fn Turn.begin(edit self, take part: Part, starts_at: Int) {
-  self = Turn { ..self, part, starts_at, taps: [], taps_since_count: [] }
+  self = Turn { ..self, part, starts_at, taps: [], taps_since_count: [], plays_until: none }
 }
 
 pub fn Turn.slot_ms(self) -> Int {
@@ -71,25 +74,45 @@ pub fn Turn.bar_ms(self) -> Int { @bar.slots * @slot_ms() }
 
 pub fn Turn.bar_starts_at(self) -> Int { @starts_at + @part.lead_beats() * @beat_ms() }
 
-// Every turn ends on a beat, so the pulse never stumbles.
 pub fn Turn.ends_at(self) -> Int {
-  // However late she begins, she has a whole bar in which to finish. Otherwise a long delay would
-  // cut off her last sound, and pass for a change.
-  claim if @part.is_played_by_you() and @taps.first() is some(first) {
-    result >= @bar_starts_at() + first.at + @bar_ms()
-  }
+  // Every turn ends on a beat, so the pulse never stumbles.
+  claim (result - @starts_at) % @beat_ms() == 0
 
-  // Her first tap may be on the count, so there's also time for a bar at a bit over her usual
-  // delay.
-  claim if @part.is_played_by_you() {
-    result >= @bar_starts_at() + max(@usual_delay + @slot_ms() / 2, @beat_ms()) + @bar_ms()
-  }
+  // Hers ends on the first beat after the page has stopped listening.
+  claim if @part.is_played_by_you() { 0 <= result - @listens_until() < @beat_ms() }
 
   if @part.is_played_by_child() { return @bar_starts_at() + @bar_ms() }
   if not @part.is_played_by_you() { return @bar_starts_at() }
+  @bar_starts_at() + (@listens_until() - @bar_starts_at()).ceil_div(@beat_ms()) * @beat_ms()
+}
+
+// When her bar is over. If she's late, that may be between two beats.
+pub fn Turn.listens_until(self) -> Int {
+  spec length = result - @bar_starts_at()
+
+  // It's never before the bar's end, or before its last slot is over at her usual delay.
+  claim length >= @bar_ms() and 2 * (length - @usual_delay - @bar_ms()) >= -@slot_ms()
+
+  // Until she has tapped in it, she has a beat to spare, and time for a bar at a bit over her usual
+  // delay.
+  claim if @plays_until is none {
+    length >= max(@usual_delay + @slot_ms() / 2, @beat_ms()) + @bar_ms()
+  }
+
+  // However late she begins, she has a whole bar in which to finish, unless she has stopped.
+  claim if @taps.first() is some(first) {
+    length >= first.at + @bar_ms() or (@plays_until is some(until) and length >= until)
+  }
+
+  // Once she has played, there's no time to spare.
+  claim if @plays_until is some(until) {
+    length <= max(until, @bar_ms()) or 2 * (length - @usual_delay - @bar_ms()) <= 1 - @slot_ms()
+  }
+
   lateness = max(@taps.first()?.at else 0, @usual_delay + @slot_ms() / 2)
-  extra_beats = max(lateness.ceil_div(@beat_ms()), 1)
-  @bar_starts_at() + @bar_ms() + extra_beats * @beat_ms()
+  longest = @bar_ms() + max(lateness.ceil_div(@beat_ms()), 1) * @beat_ms()
+  shortest = max(@bar_ms(), slot_closes_at(@bar.slots - 1, @slot_ms(), @usual_delay))
+  @bar_starts_at() + (@plays_until else longest).clamp(shortest, longest)
 }
 
 // Whether she can be told that her usual delay is allowed for. `steady.stet` holds this to its
@@ -109,7 +132,7 @@ pub spec fn Turn.collects(self, sound: Sound, now: Int) -> Bool {
   at = now - @bar_starts_at()
   @part is (:repeat | :offer)
     and at >= -@slot_ms()
-    and now < @ends_at()
+    and now < @listens_until()
     and every other in @taps { other.sound != sound or (at - other.at).abs() >= 60 }
 }
 
@@ -117,29 +140,36 @@ pub spec fn Turn.collects_since_count(self, sound: Sound, now: Int) -> Bool {
   at = now - @bar_starts_at()
   @part is (:repeat | :offer)
     and at >= -6 * @slot_ms()
-    and now < @ends_at()
+    and now < @listens_until()
     and every other in @taps_since_count { other.sound != sound or (at - other.at).abs() >= 60 }
 }
 
 // Listening begins a slot early. If she's late, that takes in some of her taps on the count, which
-// `hear` leaves out.
-pub fn Turn.tap(edit self, sound: Sound, now: Int) {
+// `hear` leaves out. `expected` is the pattern that she has to repeat or change.
+pub fn Turn.tap(edit self, sound: Sound, now: Int, expected: [Sound?]) {
   spec tap = Tap { sound, at: now - old @bar_starts_at() }
-  claim identical(self, Turn { ..old self, taps: @taps, taps_since_count: @taps_since_count })
+  claim identical(self, Turn {
+    ..old self,
+    taps: @taps,
+    taps_since_count: @taps_since_count,
+    plays_until: @plays_until,
+  })
+
   claim @taps == if (old self).collects(sound, now) { old @taps + [tap] } else { old @taps }
   claim @taps_since_count
     == old @taps_since_count + if (old self).collects_since_count(sound, now) { [tap] } else { [] }
 
   // Two sounds that she means are over half a slot apart, even if she drags one and hurries the
   // next. At no pace is the second taken for a bounce.
-  claim if @part.is_played_by_you() and tap.at >= 0 and now < old @ends_at() {
+  claim if @part.is_played_by_you() and tap.at >= 0 and now < old @listens_until() {
     @taps.has(tap) or any other in old @taps { 2 * (tap.at - other.at).abs() < @slot_ms() }
   }
 
   made = Tap { sound, at: now - @bar_starts_at() }
-  if not @part.is_played_by_you() or now >= @ends_at() { return }
+  if not @part.is_played_by_you() or now >= @listens_until() { return }
   if made.at >= -count_beats * @beat_ms() { push_unless_bounce(edit @taps_since_count, made) }
   if @is_listening_at(made.at) { push_unless_bounce(edit @taps, made) }
+  @plays_until = plays_until(@taps, @hear_taps(expected), expected, @usual_delay)
 }
 
 fn Turn.is_listening_at(self, at: Int) -> Bool { at >= -@slot_ms() }

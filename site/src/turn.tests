@@ -1,3 +1,7 @@
+import ./pattern { changes_to, from_letters, sound_count }
+
+const expected = from_letters("C.C.S...")
+
 // At this pace a slot is 400 ms, so a beat is 800 ms and the bar is 3,200 ms.
 fn turn_for(part: Part) -> Turn { Turn { part, starts_at: 1000, pace: :stroll, bar: :usual } }
 
@@ -7,17 +11,111 @@ test "a child's turn is two beats of lead-in and a bar" {
   expect [2599, 2600, 3000].map(now => turn.slot_at(now)) == [-1, 0, 1]
 }
 
-test "her turn has a beat to spare, and more if she begins late" {
+test "her turn has a beat to spare until she plays, and is longer if she begins late" {
   var turn = turn_for(:repeat)
   expect turn.bar_starts_at() == 4200 and turn.ends_at() == 8200
-  turn.tap(:clap, 4200 + 1700)
-  expect turn.ends_at() == 9800
+  play(edit turn, expected, expected, delay: 1700)
+  expect turn.listens_until() == 4200 + 1700 + 3000 and turn.ends_at() == 9000
+}
+
+// `asked` is the pattern that she has to repeat or change.
+fn play(edit turn: Turn, played: [Sound?], asked: [Sound?], delay: Int = 0) {
+  for slot, content in played {
+    turn.tap(content else continue, turn.bar_starts_at() + slot * turn.slot_ms() + delay, asked)
+  }
+}
+
+// In hundredths of a slot.
+type Lateness = Int where 0 <= it <= 500
+type Wobble = Int where -24 <= it <= 24
+
+test "at any pace and length, the pattern ends her turn on the beat after her last slot is over" (
+  slots: [Sound?; 12],
+  wobbles: [Wobble; 12],
+  pace: Pace,
+  bar: Bar,
+  is_slow: Bool,
+  lateness: Lateness,
+) {
+  asked = slots[..bar.slots]
+  if sound_count(asked) == 0 { return }
+  var late = Turn { ..turn_for(:offer), pace, bar, is_slow }, punctual = copy late
+  (start, slot_ms) = (late.bar_starts_at(), late.slot_ms())
+  for slot, content in asked {
+    punctual.tap(content else continue, start + (100 * slot + wobbles[slot]) * slot_ms / 100, asked)
+  }
+
+  expect punctual.ends_at() == start + bar.slots * slot_ms
+
+  // She has to begin before the circle waits.
+  delay = lateness * slot_ms / 100
+  first_slot = asked.find_where(content => content is not none) else 0
+  if first_slot * slot_ms + delay >= (bar.slots + 2) * slot_ms { return }
+  play(edit late, asked, asked, delay: delay)
+  var end = start + bar.slots * slot_ms
+  while 2 * (end - start - delay) < (2 * bar.slots - 1) * slot_ms { end += 2 * slot_ms }
+  expect late.ends_at() == end and late.hear_taps(asked).is_exactly(asked)
+}
+
+test "every change to these patterns ends her turn with the bar, or is heard whole if she's late" {
+  asked = from_letters(each("S.C.K...", "S.C.C...", "K.K.C..S", "...CK.S.", "SK.C.SKC"))
+  for change in changes_to(asked) {
+    for (delay, ends_at) in [(0, 7400), (200, 7400), (201, 8200), (900, 8200), (1500, 9000)] {
+      var turn = turn_for(:offer)
+      played = change.applied_to(asked)
+      play(edit turn, played, asked, delay: delay)
+      expect turn.hear_taps(asked).is_exactly(played) and turn.ends_at() == ends_at
+    }
+  }
+}
+
+test "in a short bar too, every change that's played in time ends her turn with the bar" {
+  asked = from_letters(each("S.C.C.", "K.K.C.", "S.S.C.", "S.K.C."))
+  for change in changes_to(asked) {
+    var turn = Turn { ..turn_for(:offer), bar: :short }
+    play(edit turn, change.applied_to(asked), asked)
+    expect turn.ends_at() == 4200 + 2400
+  }
+}
+
+test "a change that's also the start of the pattern, played late, waits to see which it is" {
+  asked = from_letters("C.C.C.C.")
+  var turn = turn_for(:offer)
+  play(edit turn, from_letters("..C.C.C."), asked)
+  expect turn.ends_at() == 8200 and turn.hear_taps(asked).is_exactly(from_letters("..C.C.C."))
+  turn.tap(:clap, 7400, asked)
+  expect turn.ends_at() == 8200 and turn.hear_taps(asked).is_exactly(asked)
+}
+
+test "a sound in the last slot is heard at her measured delay, whatever came before it" {
+  usual_delay = each(0, 200, 201, 1000)
+  var turn = Turn { ..turn_for(:offer), usual_delay }
+  play(edit turn, from_letters(each("K.......", "C.C.S...", "SSSSSS..")), expected)
+  at = 2800 + usual_delay + 199
+  turn.tap(:knees, 4200 + at, expected)
+  expect turn.taps.last() == Tap { sound: :knees, at }
+}
+
+test "landing on her next 1 isn't judged, even if she's late and the verdict is still to come" {
+  (delay, usual_delay) = each((0, 0), (250, 0), (250, 250), (900, 0), (900, 900))
+  var turn = Turn { ..turn_for(:repeat), usual_delay }
+  play(edit turn, expected, expected, delay: delay)
+  played = copy turn
+  turn.tap(:clap, 7400 + delay, expected)
+  expect turn == played
+}
+
+test "however long she drums, her turn ends within a bar and a beat of her first tap" {
+  asked = from_letters("C.......")
+  var turn = turn_for(:repeat)
+  for beat in 0..40 { turn.tap(:clap, 4200 + 800 * beat, asked) }
+  expect turn.ends_at() == 8200
 }
 
 test "taps during the count, after the end or in a child's turn are only noise" {
   var hers = turn_for(:offer), theirs = turn_for(:change)
-  for now in [3400, 3799, 3800, 8200] { hers.tap(:clap, now) }
-  theirs.tap(:clap, 3000)
+  for now in [3400, 3799, 3800, 8200] { hers.tap(:clap, now, expected) }
+  theirs.tap(:clap, 3000, expected)
   expect hers.taps == [Tap { sound: :clap, at: -400 }] and theirs.taps.is_empty()
 }
 
@@ -28,21 +126,21 @@ test "being early is allowed for up to three quarters of a slot, and being late 
 
 test "one sound from both hands is one tap, but two sounds are two" {
   var turn = turn_for(:repeat)
-  turn.tap(:clap, 4200)
-  turn.tap(:clap, 4230)
-  turn.tap(:stamp, 4240)
+  turn.tap(:clap, 4200, expected)
+  turn.tap(:clap, 4230, expected)
+  turn.tap(:stamp, 4240, expected)
   expect turn.taps == [Tap { sound: :clap, at: 0 }, Tap { sound: :stamp, at: 40 }]
 }
 
 test "the same sound is a bounce after 59 ms, and a second tap after 60" {
   var turn = turn_for(:repeat)
-  for now in [4200, 4259, 4260] { turn.tap(:clap, now) }
+  for now in [4200, 4259, 4260] { turn.tap(:clap, now, expected) }
   expect turn.taps.map(tap => tap.at) == [0, 60]
 }
 
 test "at Sprint, a hurried clap after a dragged one is still collected" {
   var turn = Turn { ..turn_for(:repeat), pace: :sprint }
-  for at in [62, 250 - 62] { turn.tap(:clap, turn.bar_starts_at() + at) }
+  for at in [62, 250 - 62] { turn.tap(:clap, turn.bar_starts_at() + at, expected) }
   expect turn.taps.map(tap => tap.at) == [62, 188]
 }
 
@@ -51,7 +149,7 @@ test "a slow turn's slots are half as long again, and its count and its listenin
   expect Pace.all.map(pace => Turn { ..turn, pace }.slot_ms()) == [600, 480, 375]
   expect turn.bar_starts_at() == 5800 and turn.ends_at() == 11_800
   for (sound, at) in [(Sound.clap, -3601), (:stamp, -3600), (:clap, -601), (:stamp, -600)] {
-    turn.tap(sound, 5800 + at)
+    turn.tap(sound, 5800 + at, expected)
   }
 
   expect turn.taps.map(tap => tap.at) == [-600]
