@@ -108,6 +108,33 @@ pub fn play(
   }
 }
 
+// Call this as her turn begins. Her bar begins three beats after the bell for the count's "3".
+pub fn start_of_her_bar(tab: BrowserTab, step: Duration = slot) -> Int {
+  tab.set_frame_rate(100)
+  wait(500ms)
+  cues = Speaker.play.calls.map(call => call.args.cue)
+  bell = cues.last_where(cue => cue.voice == :bell and cue.pitch == 12.0) else panic("no count")
+  bell.at + 6 * step.ms()
+}
+
+pub fn wait_until(time: Int) { wait(Duration.from_ms(time - latest_frame())) }
+
+// Each press is a key, and its time from `start`.
+pub fn press_at(tab: BrowserTab, start: Int, presses: [(Str, Int)]) {
+  for (key, at) in presses {
+    wait_until(start + at)
+    tab.press(key)
+  }
+}
+
+// The caption changes to `words` in the frame at `time`, and no sooner.
+pub fn expect_caption_at(tab: BrowserTab, time: Int, words: Str) {
+  wait_until(time - 10)
+  expect headline(tab) != words
+  wait(10ms)
+  expect headline(tab) == words and latest_frame() == time
+}
+
 pub fn with_sound(pattern: [Text], at: Int, sound: Str) -> List<Text> {
   var changed: List<Text> = pattern
   changed[at] = sound

@@ -37,7 +37,11 @@ pub var now = 0
 
 // The sound that she has just made, for as long as it takes to see.
 pub var your_sound: Sound? = none
+
+// Her turn can end sooner than it was scheduled to. The ticks that were sent past its end are still
+// right, but the next turn's other cues have yet to be sent, so the two are counted apart.
 var scheduled_until = 0
+var ticked_until = 0
 
 live saved_memory = storage.slot("memory", Memory {})
 live saved_delay = storage.slot("delay", Delay {}, on.outside_change: use_saved_delay())
@@ -85,6 +89,7 @@ fn set_clock(time_stamp: F64) {
   @replay = none
   @now = Timing.of_event(time_stamp)
   @scheduled_until = @now
+  @ticked_until = @now
 }
 
 pub fn start(time_stamp: F64) {
@@ -185,9 +190,15 @@ fn advance_to(frame: Int) {
   if @replay is some(replay) {
     if frame >= replay.ends_at() { @replay = none }
   } else if @is_playing and @practice is some(practice) {
-    if frame >= practice.turn.ends_at() { finish_practice_turn() }
+    if frame >= practice.turn.ends_at() {
+      @scheduled_until = practice.turn.ends_at()
+      finish_practice_turn()
+    }
   } else if @is_playing and @game is some(game) {
-    if frame >= game.turn.ends_at() { finish_turn() }
+    if frame >= game.turn.ends_at() {
+      @scheduled_until = game.turn.ends_at()
+      finish_turn()
+    }
   }
 
   // A new turn is scheduled in the frame that begins it. A child's lead-in is at least as long as
@@ -209,11 +220,13 @@ fn schedule_ahead() {
 fn schedule(cues: [Cue], ends_at: Int) {
   until = min(@now + lookahead_ms, ends_at)
   for cue in cues {
-    if @scheduled_until < cue.at <= until { Speaker.play(cue) }
+    sent_until = if cue.voice == :tick { @ticked_until } else { @scheduled_until }
+    if sent_until < cue.at <= until { Speaker.play(cue) }
   }
 
   // A frame can be stamped a little before the click that it follows.
   @scheduled_until = max(@scheduled_until, until)
+  @ticked_until = max(@ticked_until, until)
 }
 
 fn finish_turn() {

@@ -1,7 +1,8 @@
 import test_tabs { BrowserTab, becomes_true, css, wait }
 import ./helpers {
-  FakeSpeaker, beat, headline, heard, join, latest_frame, play, read_chalk, wait_for, watch,
-  with_sound, your_offer, your_repeat,
+  FakeSpeaker, beat, entry, expect_caption_at, headline, heard, join, join_theos_swap, latest_frame,
+  miss_of, open_with_misses, play, press_at, read_chalk, start_of_her_bar, wait_for, watch,
+  with_sound, your_offer, your_repeat, your_try,
 }
 import ./timing { PageTiming, Timing }
 
@@ -117,6 +118,40 @@ test "the pulse has one tick on every beat, from turn to turn"
   ticks = heard_so_far().filter(cue => cue.voice == :tick).map(cue => cue.at)
   expect ticks.size == 30
   for index in 1..ticks.size { expect ticks[index] - ticks[index - 1] == 640 }
+}
+
+// The slots from `start` on in which this voice has been heard.
+fn slots_heard(voice: Voice, start: Int, slot_ms: Int) -> List<Int> {
+  heard_so_far()
+    .filter(cue => cue.voice == voice and cue.at >= start)
+    .map(cue => (cue.at - start) / slot_ms)
+}
+
+// Until her first tap, the page takes it that her turn will run a beat past the bar.
+test "in a practice, no bell or tick is lost or doubled if her first sound is near the end"
+    with Speaker = FakeSpeaker {}, Timing = PageTiming {} {
+  set_time_limit(120s)
+  tab = open_with_misses([miss_of("......C.", ".......C")])
+  tab.click(entry(1))
+  wait_for(tab, your_try)
+  start = start_of_her_bar(tab, step: 480ms)
+  press_at(tab, start, [("j", 3360)])
+  expect_caption_at(tab, start + 3840, "You caught it!")
+  wait(2s)
+  expect slots_heard(:bell, start, 480) == [9, 10, 11, 12]
+  expect slots_heard(:tick, start, 480) == [0, 2, 4, 6, 8, 10, 12]
+}
+
+test "in a game, no bell or tick is lost or doubled if her first sound is near the end"
+    with Speaker = FakeSpeaker {}, Timing = PageTiming {} {
+  set_time_limit(120s)
+  tab = join_theos_swap()
+  start = start_of_her_bar(tab)
+  press_at(tab, start, [("k", 2240), ("l", 2250), ("j", 2260)])
+  expect_caption_at(tab, start + 2560, "That one got past you")
+  wait(1300ms)
+  expect slots_heard(:bell, start, 320) == [9, 10]
+  expect slots_heard(:tick, start, 320) == [0, 2, 4, 6, 8, 10, 12]
 }
 
 test "her own sounds are heard at once, and nothing else is while the game is paused"
