@@ -462,3 +462,30 @@ test "a delay that's over a slot out is taken when her next measure bears it out
   answer(edit game, from_letters(each("S.C.K...", "S.C.C...")), delay: -640)
   expect measure(edit game, 420) == 420
 }
+
+test "a repeat is caught as her bar ends, at any pace and length, and after opening rests" {
+  (pace, bar, before, after, length) = each(
+    (Pace.skip, Bar.usual, "...CK.C.", "...CK.S.", 2560),
+    (:sprint, :short, "S.C.C.", "S.K.C.", 1500),
+    (:stroll, :long, "K.K.C...K.C.", "K.K.C...S.C.", 4800),
+  )
+
+  var game = at_first_repeat(1, settings: Settings { pace, bar })
+  game.set_delay(Delay { in_use: 0, last_measure: 0 })
+  game.chain = Chain(from_letters(before))
+  game.chain.pass_on(
+    :theo,
+    change_between(from_letters(before), from_letters(after)) else panic("no change"),
+  )
+  start = game.turn.bar_starts_at()
+  answer(edit game, from_letters(after))
+  expect game.turn.part is :review(_, :caught) and game.turn.starts_at == start + length
+}
+
+test "a late sound in the last slot is heard before her delay is measured, count or no count" {
+  delay = each(160, 330, 500, 680, 950)
+  var game = at_offer(each("S.C.K..C", "C.C.C.K.", "...CK.SS"), :skip)
+  clap_count(edit game, each(0, 1, 3), delay)
+  answer(edit game, game.chain.latest(), delay: delay)
+  expect game.turn.part is :answer(_, :unchanged) and game.delay.in_use == delay
+}

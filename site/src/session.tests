@@ -1,9 +1,10 @@
 import test_tabs { BrowserTab, becomes_true, css, open_tab, wait }
 import ./cues { Cue }
 import ./helpers {
-  FakeSpeaker, detail, have_a_try, join_theos_swap, miss_of, named, saved_list, theos_deed,
-  with_sound, your_offer, your_try, entry, headline, heard, join, latest_frame, open_with_misses,
-  play, theos_swap, to_practice, version_before, wait_for, watch, your_repeat,
+  FakeSpeaker, detail, entry, expect_caption_at, have_a_try, headline, heard, join, join_theos_swap,
+  latest_frame, miss_of, named, open_with_misses, play, press_at, saved_list, start_of_her_bar,
+  step_shown, theos_deed, theos_swap, to_practice, version_before, wait_for, wait_until, watch,
+  with_sound, your_offer, your_repeat, your_try,
 }
 import ./speaker { Speaker }
 import ./timing { PageTiming, to_ms }
@@ -275,4 +276,97 @@ test "a practice allows for her saved delay, even one that's measured in another
 
   // Without that delay, her turn would have ended before she began.
   expect have_a_try(tab, "S.C.K...", delay: 5s) == "You caught it!"
+}
+
+// Her repeat of Theo's swap, with her delay measured as 0. It gives the time when her bar begins.
+fn at_her_repeat() -> (BrowserTab, Int) {
+  tab = join_theos_swap()
+  tab.store(:local, "delay", `{"in_use":0,"last_measure":0}`)
+  (tab, start_of_her_bar(tab))
+}
+
+fn clap_count(tab: BrowserTab, start: Int) {
+  press_at(tab, start, [("j", -1920), ("j", -1280), ("j", -640)])
+}
+
+test "a catch comes on the beat after her bar, with its marks, and her offer five beats later"
+    with Timing = PageTiming {} {
+  set_time_limit(120s)
+  (tab, start) = at_her_repeat()
+  if each(false, true) { clap_count(tab, start) }
+  press_at(tab, start, [("l", 30), ("j", 610), ("k", 1320)])
+  wait_until(start + 2400)
+  expect headline(tab) == your_repeat and tab.count(css(".slot.changed")) == 0
+  expect_caption_at(tab, start + 2560, "You caught it!")
+  expect tab.count(css(".mark")) == 3 and tab.count(css(".slot.changed")) == 1
+  expect_caption_at(tab, start + 5760, your_offer)
+}
+
+test "a miss or a slip comes on the beat after her bar too" with Timing = PageTiming {} {
+  set_time_limit(120s)
+  (key, verdict, listed) = each(
+    ("j", "That one got past you", 1),
+    ("k", "The change was right, but something else slipped", 0),
+  )
+  (tab, start) = at_her_repeat()
+  press_at(tab, start, [("l", 0), (key, 640), (key, 1280)])
+  expect_caption_at(tab, start + 2560, verdict)
+  expect to_practice(tab) == List.filled(listed, Text(theos_deed))
+    and tab.count(css(".mark.wrong")) == 1
+}
+
+test "if she lands on the next 1, she hears it, and her repeat is still caught"
+    with Timing = PageTiming {} {
+  set_time_limit(120s)
+  (tab, start) = at_her_repeat()
+  press_at(tab, start, [("l", 0), ("j", 640), ("k", 1280), ("l", 2600)])
+  expect Speaker.play_now.calls.map(call => call.args.cue.voice.name)
+    == ["stamp", "clap", "knees", "stamp"]
+  expect headline(tab) == "You caught it!" and tab.count(css(".mark")) == 3
+}
+
+test "an offer is answered on the beat after her bar, and a sound in its last slot is heard"
+    with Timing = PageTiming {} {
+  set_time_limit(120s)
+  (tab, repeat_start) = at_her_repeat()
+  press_at(tab, repeat_start, [("l", 0), ("j", 640), ("k", 1280)])
+  wait_for(tab, your_offer)
+  start = start_of_her_bar(tab)
+  press_at(tab, start, [("l", 0), ("j", 640), ("k", 1280)])
+  if each(true, false) {
+    press_at(tab, start, [("j", 2270)])
+    expect_caption_at(tab, start + 2560, "The circle takes your change")
+    expect detail(tab) == "You added a clap on the & after 4."
+  } else {
+    expect_caption_at(tab, start + 2560, "That was the same pattern")
+  }
+}
+
+test "at each step of a practice, the verdict comes on the beat after her bar"
+    with Timing = PageTiming {} {
+  set_time_limit(120s)
+  tab = open_with_misses([theos_swap])
+  tab.click(entry(1))
+  for (number, step, ends_at, verdict) in [
+    (1, 480ms, 3840, "You caught it!"),
+    (2, 320ms, 2560, "You caught it!"),
+    (3, 320ms, 2560, "You've got it"),
+  ] {
+    tab.set_frame_rate(10)
+    wait_for(tab, your_try)
+    expect step_shown(tab) == "Step {number} of 3"
+    start = start_of_her_bar(tab, step: step)
+    press_at(tab, start, [("l", 0), ("j", 2 * step.ms()), ("k", 4 * step.ms())])
+    expect_caption_at(tab, start + ends_at, verdict)
+  }
+}
+
+test "if she plays nothing, or only the count, the circle waits a beat after the bar"
+    with Timing = PageTiming {} {
+  set_time_limit(120s)
+  (tab, start) = at_her_repeat()
+  if each(false, true) { clap_count(tab, start) }
+  expect_caption_at(tab, start + 3200, "That bar was yours")
+  expect tab.texts(css(".tally li")) == List.filled(6, Text("to come"))
+  expect tab.stored(:local, "memory") is none and to_practice(tab).is_empty()
 }
