@@ -1,6 +1,6 @@
 // Follows her taps as they come, to tell when her bar is over. The clock alone can't say, since she
 // may be later than she has ever been measured. All times are from the start of the bar.
-import ./hearing { Hearing, Tap }
+import ./hearing { Hearing, Tap, is_on_time }
 import ./pattern { Pattern, Sound, changes_to }
 
 // A sound is in time for its slot until half a slot after it's due.
@@ -8,9 +8,45 @@ pub fn slot_closes_at(slot: Int, slot_ms: Int, delay: Int) -> Int {
   delay + slot * slot_ms + (slot_ms + 1) / 2
 }
 
+// Whether these taps are the sounds of `pattern` before the slot `next`, in order and `delay` late,
+// with none a quarter of a slot out.
+pub spec fn is_steady_start(
+  taps: [Tap],
+  pattern: [Sound?],
+  next: Int,
+  slot_ms: Int,
+  delay: Int,
+) -> Bool {
+  0 <= next <= pattern.size
+    and taps.size == pattern[..next].count(slot => slot is not none)
+    and every slot in 0..next {
+      pattern[slot] is none
+        or (taps.get(pattern[..slot].count(it => it is not none)) is some(tap)
+          and pattern[slot] == tap.sound
+          and is_on_time(tap, slot, slot_ms, delay))
+    }
+}
+
+// Whether `until` leaves time for her next sound, if these taps are a steady start of `pattern`.
+pub spec fn awaits_next_sound(until: Int?, taps: [Tap], pattern: [Sound?], slot_ms: Int) -> Bool {
+  every delay: Int {
+    every next in 0..pattern.size {
+      if not taps.is_empty()
+          and pattern[next] is not none
+          and is_steady_start(taps, pattern, next, slot_ms, delay) {
+        until is some(time) and 4 * (time - delay - next * slot_ms) >= slot_ms
+      }
+    }
+  }
+}
+
 // How long she may yet be playing, or none if she hasn't tapped in the bar at her usual delay.
 // `heard` is what her taps would be heard as, if she stopped now.
 pub fn plays_until(taps: [Tap], heard: Hearing, expected: [Sound?], usual_delay: Int) -> Int? {
+  spec in_bar = taps.filter(tap => 2 * (tap.at - usual_delay) >= -heard.grid.slot_ms)
+  claim (result is none) == in_bar.is_empty()
+  claim awaits_next_sound(result, in_bar, expected, heard.grid.slot_ms)
+
   slot_ms = heard.grid.slot_ms
   bar = taps.filter(tap => 2 * (tap.at - usual_delay) >= -slot_ms)
   latest = try bar.map(tap => tap.at).max()
@@ -47,8 +83,19 @@ pub fn plays_until(taps: [Tap], heard: Hearing, expected: [Sound?], usual_delay:
 // If these taps are the start of `version` at some steady delay, and it has more sounds to come,
 // this is when the next would be overdue.
 fn next_sound_by(taps: [Tap], version: [Sound?], slot_ms: Int) -> Int? {
+  claim awaits_next_sound(result, taps, version, slot_ms)
+
   var delays = List<Int>()
   for slot, content in version {
+    invariant delays.size == version[..slot].count(it => it is not none)
+    invariant every delay: Int {
+      every next in 0..version.size {
+        if version[next] is not none and is_steady_start(taps, version, next, slot_ms, delay) {
+          slot <= next and every found in delays { -slot_ms < 4 * (found - delay) < slot_ms }
+        }
+      }
+    }
+
     sound = content else continue
     tap = taps.get(delays.size) else {
       steady = delays.filter(delay => delays.all(other => 2 * (other - delay).abs() <= slot_ms))

@@ -83,6 +83,8 @@ pub fn Game.tap(edit self, sound: Sound, now: Int) {
   claim @turn.taps_since_count
     == old @turn.taps_since_count + if is_since_count { [tap] } else { [] }
 
+  claim if (old @turn).is_following(@chain.latest()) { @turn.is_following(@chain.latest()) }
+
   if @status == :playing { @turn.tap(sound, now, @chain.latest()) }
 }
 
@@ -135,8 +137,13 @@ pub fn Game.finish_turn(edit self, memory: Memory) -> Round? {
       and every tap in turn.taps { 2 * (tap.at - turn.usual_delay) < -turn.pace.slot_ms }
   }
 
+  // The next turn begins as this one ends, which is on a beat.
+  claim if @status == :playing { @turn.starts_at == turn.ends_at() }
+
   // No tap is carried into the next turn.
-  claim if @status == :playing { @turn.taps.is_empty() and @turn.taps_since_count.is_empty() }
+  claim if @status == :playing {
+    @turn.taps.is_empty() and @turn.taps_since_count.is_empty() and @turn.plays_until is none
+  }
 
   // A child's new pattern is one edit from the last, and so is one that's accepted from her.
   // Nothing else alters the pattern.

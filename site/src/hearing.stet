@@ -135,7 +135,7 @@ pub spec fn is_played_with_delay(taps: [Tap], pattern: [Sound?], slot_ms: Int, d
     }
 }
 
-spec fn is_on_time(tap: Tap, slot: Int, slot_ms: Int, delay: Int) -> Bool {
+pub spec fn is_on_time(tap: Tap, slot: Int, slot_ms: Int, delay: Int) -> Bool {
   -slot_ms < 4 * (tap.at - delay - slot * slot_ms) < slot_ms
 }
 

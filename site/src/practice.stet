@@ -112,6 +112,9 @@ pub fn Practice.finish_turn(edit self) {
   // She goes on with the same two versions, and her delay isn't measured.
   claim @miss == old @miss and @turn.usual_delay == turn.usual_delay
 
+  // The next turn begins as this one ends, which is on a beat.
+  claim @status == :waiting or @turn.starts_at == turn.ends_at()
+
   // Her bar is heard and judged as a repeat is in a game.
   claim @status == :waiting or match turn.part {
     :opening => @turn.part == :change and @step == old @step
@@ -128,7 +131,7 @@ pub fn Practice.finish_turn(edit self) {
       and turn.part == :repeat
       and every tap in turn.taps { 2 * (tap.at - turn.usual_delay) < -turn.slot_ms() }
   } else {
-    @turn.taps.is_empty() and @turn.taps_since_count.is_empty()
+    @turn.taps.is_empty() and @turn.taps_since_count.is_empty() and @turn.plays_until is none
   }
 
   // If she plays the version after with a steady delay, it's caught at any step. That's so if she

@@ -1,5 +1,6 @@
 // The rule about delay, from her first press to the verdict. The page never calls this. It plays
 // one turn as a steady player would, and the proof covers every game, pattern, pace and delay.
+import ./following { awaits_next_sound, is_steady_start }
 import ./game { Game, finds_no_change }
 import ./hearing { Tap, is_count_clear, is_on_count, is_played_after_count, is_played_with_delay }
 import ./memory { Memory }
@@ -12,7 +13,9 @@ pub fn play_steadily(take game: Game, count: [Tap], delay: Int, wobbles: [Int]) 
   spec pattern = (old game).chain.latest()
   spec slot_ms = turn.pace.slot_ms
   proved require game.status == :playing and turn.part.is_played_by_you()
-  proved require turn.taps.is_empty() and turn.taps_since_count.is_empty()
+  proved require turn.taps.is_empty()
+    and turn.taps_since_count.is_empty()
+    and turn.plays_until is none
 
   // No sound is a quarter of a slot out.
   proved require wobbles.size == pattern.size
@@ -40,6 +43,7 @@ pub fn play_steadily(take game: Game, count: [Tap], delay: Int, wobbles: [Int]) 
   for tap in count {
     invariant every kept in game.turn.taps { count.has(kept) }
     invariant if count.is_empty() { game.turn.taps_since_count.is_empty() }
+    invariant game.turn.is_following(pattern)
 
     game.tap(tap.sound, start + tap.at)
   }
@@ -55,16 +59,36 @@ pub fn play_steadily(take game: Game, count: [Tap], delay: Int, wobbles: [Int]) 
     }
 
     invariant is_played_with_delay(bar, pattern[..slot], slot_ms, delay)
+    invariant is_steady_start(bar, pattern, slot, slot_ms, delay)
+    invariant game.turn.is_following(pattern)
 
     sound = content else continue
     at = slot * game.turn.pace.slot_ms + delay + wobbles[slot]
+
+    // If she's later than usual, the turn is following just her bar, and so waits for this sound.
+    spec is_later = 4 * (delay - turn.usual_delay) > slot_ms and is_listened_to
+    spec in_bar = game.turn.taps.filter(tap => 2 * (tap.at - turn.usual_delay) >= -slot_ms)
+    prove if is_later { identical(in_bar, bar) }
+    prove if is_later and bar.is_empty() { game.turn.plays_until is none }
+    prove if is_later and not bar.is_empty() {
+      awaits_next_sound(game.turn.plays_until, bar, pattern, slot_ms)
+    }
+
+    prove if is_later and not bar.is_empty() { game.turn.plays_until is some(until) and at < until }
+    spec before = game.turn
     game.tap(sound, start + at)
+    prove if not is_later { start + at < before.listens_until() }
+    prove if is_later and bar.is_empty() { start + at < before.listens_until() }
+    prove if is_later and not bar.is_empty() { start + at < before.listens_until() }
     spec bar.push(Tap { sound, at })
   }
 
   // Every sound of her bar was collected, and whatever came before it can be told from it.
   prove every tap in on_count { is_on_count(tap, slot_ms, delay) }
   prove every tap in bar { not is_on_count(tap, slot_ms, delay) }
+  prove on_count.filter(tap => not is_on_count(tap, slot_ms, delay)).is_empty()
+  prove identical(bar.filter(tap => not is_on_count(tap, slot_ms, delay)), bar)
+  prove if is_listened_to { identical(game.turn.taps, on_count + bar) }
   prove if is_listened_to {
     game.turn.taps.filter(tap => not is_on_count(tap, slot_ms, delay)) == bar
   }

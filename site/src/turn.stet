@@ -1,6 +1,6 @@
 // One turn of the game, and its timing. A turn is a few beats of lead-in, and then usually a bar.
 // Times are in milliseconds on the page's clock, except that taps count from the start of the bar.
-import ./following { plays_until, slot_closes_at }
+import ./following { awaits_next_sound, plays_until, slot_closes_at }
 import ./hearing { Hearing, Tap, hear, hear_whole }
 import ./pattern { Sound }
 import ./settings { Bar, Pace }
@@ -104,6 +104,11 @@ pub fn Turn.listens_until(self) -> Int {
     length >= first.at + @bar_ms() or (@plays_until is some(until) and length >= until)
   }
 
+  // It's never a beat longer than a whole bar from her first tap, or than the time that she has to
+  // begin.
+  claim length
+    <= @bar_ms() + @beat_ms() + max(max(@taps.first()?.at else 0, @usual_delay + @slot_ms() / 2), 0)
+
   // Once she has played, there's no time to spare.
   claim if @plays_until is some(until) {
     length <= max(until, @bar_ms()) or 2 * (length - @usual_delay - @bar_ms()) <= 1 - @slot_ms()
@@ -144,6 +149,13 @@ pub spec fn Turn.collects_since_count(self, sound: Sound, now: Int) -> Bool {
     and every other in @taps_since_count { other.sound != sound or (at - other.at).abs() >= 60 }
 }
 
+// Whether `plays_until` is up to date, so that a steady bar is followed however late it is.
+pub spec fn Turn.is_following(self, expected: [Sound?]) -> Bool {
+  in_bar = @taps.filter(tap => 2 * (tap.at - @usual_delay) >= -@slot_ms())
+  (@plays_until is none) == in_bar.is_empty()
+    and awaits_next_sound(@plays_until, in_bar, expected, @slot_ms())
+}
+
 // Listening begins a slot early. If she's late, that takes in some of her taps on the count, which
 // `hear` leaves out. `expected` is the pattern that she has to repeat or change.
 pub fn Turn.tap(edit self, sound: Sound, now: Int, expected: [Sound?]) {
@@ -158,6 +170,22 @@ pub fn Turn.tap(edit self, sound: Sound, now: Int, expected: [Sound?]) {
   claim @taps == if (old self).collects(sound, now) { old @taps + [tap] } else { old @taps }
   claim @taps_since_count
     == old @taps_since_count + if (old self).collects_since_count(sound, now) { [tap] } else { [] }
+
+  claim if (old self).is_following(expected) { @is_following(expected) }
+
+  // A sound that's in time for any slot is heard, by the clock or at her usual delay, whatever she
+  // has played before it.
+  claim every slot in 0..@bar.slots {
+    off = tap.at - slot * @slot_ms()
+    is_in_time =
+      -@slot_ms() <= 2 * off < @slot_ms() or -@slot_ms() <= 2 * (off - @usual_delay) < @slot_ms()
+    if @part.is_played_by_you() and is_in_time and tap.at >= -@slot_ms() {
+      any kept in @taps { kept.sound == sound and (kept.at - tap.at).abs() < 60 }
+    }
+  }
+
+  // A tap after her turn isn't judged.
+  claim if @part.is_played_by_you() and now >= old @ends_at() { identical(self, old self) }
 
   // Two sounds that she means are over half a slot apart, even if she drags one and hurries the
   // next. At no pace is the second taken for a bounce.
