@@ -75,6 +75,16 @@ pub fn play_steadily(take game: Game, count: [Tap], delay: Int, wobbles: [Int]) 
     }
 
     prove if is_later and not bar.is_empty() { game.turn.plays_until is some(until) and at < until }
+
+    // The turn can be that long, whether her first tap was on the count or in her bar.
+    prove if is_later and not count.is_empty() {
+      2 * (at - turn.usual_delay - pattern.size * slot_ms) < slot_ms
+    }
+
+    prove if is_later and count.is_empty() and not bar.is_empty() {
+      game.turn.taps.first() is some(first) and at < first.at + pattern.size * slot_ms
+    }
+
     spec before = game.turn
     game.tap(sound, start + at)
     prove if not is_later { start + at < before.listens_until() }
