@@ -77,16 +77,14 @@ pub fn play_steadily(take game: Game, count: [Tap], delay: Int, wobbles: [Int]) 
     prove if is_later and not bar.is_empty() { game.turn.plays_until is some(until) and at < until }
 
     // The turn can be that long, whether her first tap was on the count or in her bar.
-    prove if is_later and not count.is_empty() {
-      2 * (at - turn.usual_delay - pattern.size * slot_ms) < slot_ms
-    }
-
-    prove if is_later and count.is_empty() and not bar.is_empty() {
-      game.turn.taps.first() is some(first) and at < first.at + pattern.size * slot_ms
+    prove if is_later and not bar.is_empty() {
+      game.turn.taps.first() is some(first)
+        and at < game.turn.bar_ms() + max(first.at, game.turn.usual_delay + game.turn.slot_ms() / 2)
     }
 
     spec before = game.turn
     game.tap(sound, start + at)
+    prove before.bar_starts_at() == start
     prove if not is_later { start + at < before.listens_until() }
     prove if is_later and bar.is_empty() { start + at < before.listens_until() }
     prove if is_later and not bar.is_empty() { start + at < before.listens_until() }

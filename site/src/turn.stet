@@ -99,9 +99,11 @@ pub fn Turn.listens_until(self) -> Int {
     length >= max(@usual_delay + @slot_ms() / 2, @beat_ms()) + @bar_ms()
   }
 
-  // However late she begins, she has a whole bar in which to finish, unless she has stopped.
+  // After that she has as long as she may be playing, up to a whole bar from her first tap. That
+  // tap may be on the count, so there's also time for a bar at a bit over her usual delay.
   claim if @taps.first() is some(first) {
-    length >= first.at + @bar_ms() or (@plays_until is some(until) and length >= until)
+    whole_bar = @bar_ms() + max(first.at, @usual_delay + @slot_ms() / 2)
+    length >= min(@plays_until else whole_bar, whole_bar)
   }
 
   // It's never a beat longer than a whole bar from her first tap, or than the time that she has to
