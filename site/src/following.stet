@@ -3,6 +3,9 @@
 import ./hearing { Hearing, Tap, is_on_time }
 import ./pattern { Pattern, Sound, changes_to }
 
+// She's counted in by "3, 2, 1".
+pub const count_beats = 3
+
 // A sound is in time for its slot until half a slot after it's due.
 pub fn slot_closes_at(slot: Int, slot_ms: Int, delay: Int) -> Int {
   delay + slot * slot_ms + (slot_ms + 1) / 2
@@ -41,20 +44,29 @@ pub spec fn awaits_next_sound(until: Int?, taps: [Tap], pattern: [Sound?], slot_
 }
 
 // How long she may yet be playing, or none if she hasn't tapped in the bar at her usual delay.
-// `heard` is what her taps would be heard as, if she stopped now.
-pub fn plays_until(taps: [Tap], heard: Hearing, expected: [Sound?], usual_delay: Int) -> Int? {
-  spec in_bar = taps.filter(tap => 2 * (tap.at - usual_delay) >= -heard.grid.slot_ms)
+// `hear_so_far` gives what her taps would be heard as, if she stopped now.
+pub fn plays_until(
+  taps: [Tap],
+  expected: [Sound?],
+  slot_ms: Int,
+  usual_delay: Int,
+  hear_so_far: fn() -> Hearing,
+) -> Int? {
+  spec in_bar = taps.filter(tap => 2 * (tap.at - usual_delay) >= -slot_ms)
   claim (result is none) == in_bar.is_empty()
-  claim awaits_next_sound(result, in_bar, expected, heard.grid.slot_ms)
+  claim awaits_next_sound(result, in_bar, expected, slot_ms)
 
-  slot_ms = heard.grid.slot_ms
   bar = taps.filter(tap => 2 * (tap.at - usual_delay) >= -slot_ms)
   latest = try bar.map(tap => tap.at).max()
+
+  // No count and bar come to this many taps, and hearing them all again at each would be slow.
+  if bar.size > count_beats + expected.size { return latest + 1 }
 
   // Whatever else these taps could be, they may be the start of the pattern, played late.
   var times: List<Int?> = [latest + 1, next_sound_by(bar, expected, slot_ms)]
 
   // Unless they're the pattern already, that may follow a late clap on the count.
+  heard = hear_so_far()
   is_exact = heard.is_exactly(expected)
   if bar[0].sound == :clap and not is_exact {
     times.push(next_sound_after_count(bar, 1, expected, slot_ms, usual_delay))
@@ -64,7 +76,7 @@ pub fn plays_until(taps: [Tap], heard: Hearing, expected: [Sound?], usual_delay:
     times.push(slot_closes_at(expected.size - 1, slot_ms, heard.average_delay()))
   } else {
     // They make no sense as a whole bar, so they may be part of a late one that has a slip.
-    for beats in 2..=3 {
+    for beats in 2..=count_beats {
       times.push(next_sound_after_count(bar, beats, expected, slot_ms, usual_delay))
     }
 

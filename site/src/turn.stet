@@ -1,6 +1,6 @@
 // One turn of the game, and its timing. A turn is a few beats of lead-in, and then usually a bar.
 // Times are in milliseconds on the page's clock, except that taps count from the start of the bar.
-import ./following { awaits_next_sound, plays_until, slot_closes_at }
+import ./following { awaits_next_sound, count_beats, plays_until, slot_closes_at }
 import ./hearing { Hearing, Tap, hear, hear_whole }
 import ./pattern { Sound }
 import ./settings { Bar, Pace }
@@ -8,9 +8,6 @@ import ./verdict { OfferVerdict, RepeatVerdict }
 
 // Two hands that come down together make one sound.
 const bounce_ms = 60
-
-// She's counted in by "3, 2, 1".
-const count_beats = 3
 
 pub type Part =
   // A child plays the first pattern.
@@ -199,7 +196,7 @@ pub fn Turn.tap(edit self, sound: Sound, now: Int, expected: [Sound?]) {
   if not @part.is_played_by_you() or now >= @listens_until() { return }
   if made.at >= -count_beats * @beat_ms() { push_unless_bounce(edit @taps_since_count, made) }
   if @is_listening_at(made.at) { push_unless_bounce(edit @taps, made) }
-  @plays_until = plays_until(@taps, @hear_taps(expected), expected, @usual_delay)
+  @plays_until = plays_until(@taps, expected, @slot_ms(), @usual_delay, () => @hear_taps(expected))
 }
 
 fn Turn.is_listening_at(self, at: Int) -> Bool { at >= -@slot_ms() }
