@@ -31,9 +31,10 @@ time, the verdict comes on the next "1". A tap from then on makes its sound, and
   both at your measured delay and at the delay that this bar is heard with. Later taps aren't
   judged, and the verdict comes on the next beat. Playing early never brings it forward.
 - **If you may not have finished, the page waits for your next sound,** until that's half a slot
-  overdue. It does so when your taps are the start of the pattern, played late, with or without a
-  late tap on the count. If they aren't yet within a slip of the whole pattern, they may have one
-  slip in them too.
+  overdue, since a delay must never count as a change. It does so when your taps are the start of
+  the pattern, played late, with or without a late clap on the count. So against `C.C.C.C.`,
+  dropping the first clap is answered a beat later than other changes. If your taps aren't yet
+  within a slip of the whole pattern, it also waits if they could start a late bar with one slip.
 - **If you haven't played, or have only tapped the count,** the circle waits a beat after the bar's
   end, or later if your measured delay is long. Nothing is counted.
 
@@ -88,11 +89,23 @@ When the page says that your delay is allowed for, the same is proved of a game 
 however early or late it is. If you're over three quarters of a slot early, the page warns you
 instead.
 
-It's also proved that your turn collects each tap from a slot before your bar to the turn's end,
-unless it repeats a sound within 60 ms, and that it lasts a whole bar from your first tap
-(`turn.stet`). The proofs start from a sound and a time. That each key and pad gives the right
-sound, timed by its own event, is only tested, and so is that a real change is recognized through a
-delay.
+It's also proved that your turn collects each tap from a slot before your bar until your bar is
+over, unless it repeats a sound within 60 ms (`turn.stet`). The proofs start from a sound and a
+time. That each key and pad gives the right sound, timed by its own event, is only tested, and so is
+that a real change is recognized through a delay.
+
+**A sound that you play in time is always collected, even in the last slot.** This is proved of any
+sound within half a slot of its place, by the clock or at your measured delay, whatever you played
+before it, unless it comes before the page listens or repeats a sound within 60 ms (`turn.stet`).
+
+**The pulse never stumbles.** It's proved that every turn lasts a whole number of beats, and that
+the next begins as it ends (`turn.stet`, `game.stet`, `practice.stet`). That each tick and bell
+reaches the speaker once is only tested.
+
+**Your turn ends with your bar.** It's proved that it never ends before the bar does, that it ends
+on the first beat after the page stops listening, and that a later tap isn't judged (`turn.stet`).
+That the page stops listening as soon as your bar is over, so that a bar in time is answered on the
+next "1", is only tested.
 
 **One odd bar can't move your delay far.** It's proved that your first measure is taken at once, and
 that a later one that's over a slot from the delay in use is taken just when it's within half a slot
@@ -157,7 +170,8 @@ The first three need you to tap along with the count.
   story nearer to that delay wins. It's proved that only a tie with one change can stop the pattern
   from being heard as itself, once all its taps are collected (`hearing.stet`). Three even claps
   that are collected are always no change, even if the first was on the count and you meant to drop
-  the last. If your turn was listening for that clap, the bar is also measured a beat too early.
+  the last. If your turn was listening for that clap, the bar is also measured a beat too early. So
+  is `C.C.C.C.` when a late clap on the count makes it the whole pattern before your last clap.
 - **If you're a slot and a half later than measured,** your last tap on the count falls in the bar.
   The pattern itself is still recognized, which measures your delay. Until that's taken, which needs
   two such bars unless it's your first, a real change is refused, or in a tie misread. Excusing that
@@ -168,7 +182,9 @@ The first three need you to tap along with the count.
   real change can be misread. So can the pattern itself, if you also tapped on the count, or are over
   a beat and a half early.
 - **If you're half a slot or more from your measured delay,** a change that fits two stories can be
-  misread. If you're late, dropping the last sound of `SSS...` is heard as dropping the first.
+  misread. If you're late, dropping the last sound of `SSS...` is heard as dropping the first. Your
+  turn also ends with the bar if your taps so far are one change in time, even if they were the
+  start of another, played late.
 
 ## Where the brief was silent
 
@@ -198,7 +214,9 @@ The first three need you to tap along with the count.
   is ignored. If it would be in the bar at your measured delay, it's ignored only when the rest are
   just the pattern, and that reading ranks as one change.
 - Any other tap in your turn that's outside the bar's slots, or a second tap in a slot, spoils that
-  try. The same sound twice within 60 ms is one tap.
+  try. So if you land on the next "1" just before it comes, that's still a stray. The same sound
+  twice within 60 ms is one tap.
+- A verdict's caption and marks come on its beat, and its bells begin half a beat later.
 - There's no measuring bar. Your delay is measured each time that you play just the pattern, unless
   you came in early. The delay in use and your last measure are kept in the browser, between games
   and visits, until you choose "Start afresh".
@@ -222,7 +240,7 @@ It's all in `site/src`, with each file's tests and styles beside it.
 
 | Part | Files |
 |-|-|
-| The rules | `pattern`, `chain`, `neighbors`, `memory`, `hearing`, `delay`, `verdict`, `turn`, `game`, `misses`, `practice`, `players`, `settings` |
+| The rules | `pattern`, `chain`, `neighbors`, `memory`, `hearing`, `following`, `delay`, `verdict`, `turn`, `game`, `misses`, `practice`, `players`, `settings` |
 | The proof about delay, which the page doesn't run | `steady` |
 | What to show and play | `board`, `scene`, `story`, `words`, `cues`, `synth` |
 | State, the clock and audio | `session`, `timing`, `speaker` |
