@@ -1,0 +1,71 @@
+# Reviews
+
+## 2027-01-09, at ffb3e66
+
+Patterns are written as in TICKET.md. Times are in ms from the start of her bar. It's a game at Skip
+and her delay is measured as 0, unless a case says otherwise.
+
+### What I tried
+
+- **The built page in Chromium, with real key presses:** both bugs below, the three steps of a
+  practice, a last-slot sound during a 700 ms stall, mashing the keys, a reload in mid-game, P in the
+  Settings dialog, the focus ring on a laptop, and a phone's width.
+- **Page tests:** a whole game with pauses in its verdicts, full storage, damaged storage, one entry
+  practiced in two tabs, and random steps.
+- **A turn by itself:** every pattern that a child can play in 3 or 4 beats, with every change in
+  time, and unchanged at nine delays after a clapped or a stamped count. Also samples at all three
+  lengths, with wobble, two mistakes, and a landing on the next "1".
+
+Only the two bugs and the questions below came of it. Every change in time, with no other tap, was
+read rightly.
+
+### Bugs
+
+**1. A steady delay counts as a change if she taps the count with stamps or knee slaps.**
+
+- Input: a first game, with no delay measured, at Sprint with 3 beats. Theo turns `S.S.C.` into
+  `S.S.K.`. She's 540 ms late throughout. She stamps the count at -960, -460 and 40, and plays S at
+  540, S at 1040 and K at 1540. She does the same for her offer.
+- Right: "You caught it!", and then "That was the same pattern". SPEC.md says that a steady delay
+  never counts as a change. README.md says that when her last tap on the count falls in the bar,
+  "the pattern itself is still recognized", and she's well short of its "nearly three slots late".
+  The page gave those answers at a9f995f, before the last ticket, and measured her delay as 539.
+- Seen: at 1500, before her knee slap, "That one got past you". The miss is saved in "To practice"
+  and "Your ear", and her delay isn't measured. Her offer gets "The circle takes your change. You
+  swapped the knee slap on beat 3 for a stamp."
+- Also seen at step 2 of a practice of `S.S.C...` to `S.S.C.C.`, played 700 ms late. With a stamped
+  count it's a slip, and with a clapped count it's caught. At 650 ms late, a stamped count spoils 20
+  of the 1,755 patterns in 3 beats, and 39 of the 20,790 in 4.
+
+**2. Landing on the next "1" still spoils some offers that were played in time.**
+
+- Input: a 3-beat game in which Theo turns `K.K.C.` into `K.K.K.`. She offers C at 0, K at 640 and K
+  at 1280, and lands on a clap at 1960, after her bar has ended at 1920.
+- Right: "You swapped the knee slap on beat 1 for a clap." The ticket says that a landing mustn't
+  spoil a good bar, in an offer too. README.md lets the page wait here for a late pattern's last
+  knee slap, but that clap is no part of any late `K.K.K.`.
+- Seen: "That was more than one change", at 2560, which uses up one of her two tries. Without the
+  landing, the change is taken. In 4 beats, offering `C.C.C.K.` for `C.C.K.K.` with a clap at 2600
+  goes the same way.
+
+### For the owner to decide
+
+README.md names each of these gaps, and each can hurt a player.
+
+1. **Should a landing just before the next "1" be excused?** In the ticket's case 3, a stamp at 2520
+   makes it a slip. A player who's measured as 100 ms early, which the page says is allowed for, gets
+   a slip for landing squarely on her own "1" at 2460. One who's 100 ms late is excused.
+2. **Should a bar in time ever wait, in case it's a late one?** Of all the changes in time, 38 of
+   36,450 wait in 3 beats, and 66 of 578,340 in 4, by up to two beats. They include plain ones. Against
+   `K.K.K.`, dropping the first sound and landing on a stamp at 1960 is passed on as "You swapped the
+   knee slap on beat 3 for a stamp".
+3. **Should a late player still have a dead beat?** Measured and playing 200 ms late, as wireless
+   headphones could make her, she has case 1's verdict at 3200.
+4. **Should the bells come with the caption, as the ticket says?** They begin half a beat later.
+5. **Should a late count cost her anything?** At 520 ms late, clapping the count and nothing else is
+   "That one got past you", and a real change after it is refused. An unchanged `C.C.C...` after it is
+   passed on as an added clap. At 1000 ms late, over half of all patterns are cut short.
+6. **Should being early turn the pattern into a change?** At 340 ms early, with a clap on the count's
+   "1", an unchanged `S.C.K...` is passed on as "You removed the stamp on beat 1".
+7. **Should a change that fits two stories be passed on without asking?** At 200 ms late, dropping
+   the last sound of `SSS.....` is passed on as dropping the first.
