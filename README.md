@@ -64,94 +64,97 @@ any practice.
 
 ## The rules that it keeps
 
-A slot is half a beat: 400 ms at Stroll, 320 at Skip and 250 at Sprint.
+A slot is half a beat: 400 ms at Stroll, 320 at Skip and 250 at Sprint. Your measured delay is how
+late the page has found you to play, and is 0 at first. A tap is collected if it's kept to be judged.
+
+The proofs are about the rules, and start from a sound and a time. What surrounds them is only
+tested: that each key and pad gives the right sound at the right time, that the page's clock ends
+each turn when it's due, that each sound reaches the speaker once and in time, and all that's drawn,
+said or saved.
 
 **Each child's pattern is exactly one allowed edit from the one before, in a bar of the same
 length.** This is proved for every version in a game, including yours (`chain.stet`), and so is that
-each child's turn to change makes one such edit (`game.stet`). It's proved that in every kind of
-turn a child's sounds are cued as just the newest version, at the game's pace (`cues.stet`). That
-they reach the speaker once each and in time, however slow the frames, that the chalk and the
-figures match them, and that a playback is right are only tested.
+each child's turn to change makes one such edit (`game.stet`). It's proved that a child is given just
+the newest version to play, at the game's pace (`cues.stet`). Playing a version back is only tested.
 
-**Every tap is matched to at most one slot.** This is proved, as is that each sound that's heard
-comes from a tap of that sound within half a slot of its place, and that a reading leaves out no tap
-unless it's over a slot before that reading's bar (`hearing.stet`).
+**Every tap is matched to at most one slot.** This is proved. So is that, once your delay is taken
+out, each sound that's heard comes from a tap of that sound within half a slot of its place, and no
+collected tap is left out unless it's over a slot before the bar (`hearing.stet`).
 
-**A steady delay never counts as a change.** Say that you play the pattern late by any one amount,
-with each sound less than a quarter of a slot out, and begin within a beat of the bar's end. It's
-proved that every sound is collected, your repeat is caught and your offer counts as unchanged
-(`steady.stet`). That also holds if you tap along with the count, provided that you're at most a
-slot and a quarter later than your measured delay, which is 0 at first. If you leave the count
-alone, it also holds up to two and three quarter slots early. The last quarter of a slot, up to a
-beat and a half, is only tested, and so are the words that tell you that you came in early.
+**A steady delay never counts as a change.** Say that you play the pattern with one steady delay,
+each sound less than a quarter of a slot out, and no other tap except on the count. It's proved that
+your repeat is caught and your offer counts as unchanged (`steady.stet`), in these cases:
 
-When the page says that your delay is allowed for, the same is proved of a game for that delay,
-however early or late it is. If you're over three quarters of a slot early, the page warns you
-instead.
+- You leave the count alone, and are anywhere from two and three quarter slots early to so late that
+  your first sound comes just under a beat after the bar's end.
+- You tap along with the count, and are anywhere from three quarters of a slot early to a slot and a
+  quarter later than your measured delay.
+- You keep to a delay that the page says is allowed for, however long it is. If you're over three
+  quarters of a slot early, the page warns you instead.
 
-It's also proved that your turn collects each tap from a slot before your bar until your bar is
-over, unless it repeats a sound within 60 ms (`turn.stet`). The proofs start from a sound and a
-time. That each key and pad gives the right sound, timed by its own event, is only tested, and so is
-that a real change is recognized through a delay.
+Outside those cases the rule isn't proved, and can fail: see "Where a delay still matters". That a
+real change is recognized through a delay is only tested.
 
 **A sound that you play in time is always collected, even in the last slot.** This is proved of any
 sound within half a slot of its place, by the clock or at your measured delay, whatever you played
-before it, unless it comes before the page listens or repeats a sound within 60 ms (`turn.stet`).
+before it. So is that every tap is collected from a slot before the bar until the page stops
+listening. The exceptions are a sound that's earlier than that, and the same sound twice within
+60 ms (`turn.stet`).
+
+**Your turn ends with your bar.** It's proved that the page listens to the end of the last slot, by
+the clock and at your measured delay, that your turn ends on the first beat after it stops, and that
+a later tap isn't judged (`turn.stet`). If you're later than measured, it's only proved to wait for
+you in the steady cases above, so another late bar can be cut short. That a bar in time is answered
+on the next "1", and that landing there isn't judged, are only tested.
 
 **The pulse never stumbles.** It's proved that every turn lasts a whole number of beats, and that
-the next begins as it ends (`turn.stet`, `game.stet`, `practice.stet`). That each tick and bell
-reaches the speaker once is only tested.
+the next begins as it ends, unless the circle pauses or waits (`turn.stet`, `game.stet`,
+`practice.stet`).
 
-**Your turn ends with your bar.** It's proved that it never ends before the bar does, that it ends
-on the first beat after the page stops listening, and that a later tap isn't judged (`turn.stet`).
-That the page stops listening as soon as your bar is over, so that a bar in time is answered on the
-next "1", is only tested.
-
-**One odd bar can't move your delay far.** It's proved that your first measure is taken at once, and
-that a later one that's over a slot from the delay in use is taken just when it's within half a slot
-of the measure before it (`delay.stet`). It's also proved that only a bar that was the pattern is
-measured, and that each turn allows for the delay in use (`game.stet`). That a bar is measured when
-it should be, the measure's value, keeping it in the browser and forgetting it are only tested.
+**One odd bar can't move your delay far, unless it's the first to be measured.** It's proved that
+your first measure is taken at once, and that a later one that's over a slot from your measured delay
+is taken just when it's within half a slot of the measure before it (`delay.stet`). It's also proved
+that only a bar that was heard as the pattern is measured, and that each turn allows for your
+measured delay (`game.stet`). That a bar is measured when it should be, the measure's value and
+forgetting it are only tested.
 
 **What's passed on is what you were heard to play.** It's proved that an offer is accepted just when
 it's heard as one edit with no stray taps, that the ring goes on from what was heard, and that the
-change that's recorded is the one that was made (`game.stet`, `chain.stet`). The words for it are
-only tested.
+change that's recorded is the one that was heard (`game.stet`, `chain.stet`).
 
 **You're told that the change was right only when you were one slip from the pattern.** A slip is
 one allowed edit or one stray tap, once your delay and any taps on the count are taken out. This is
-proved of the verdict on what was heard (`verdict.stet`). The words for it are only tested.
+proved of the verdict on what was heard (`verdict.stet`).
 
 **The changes that you miss come back.** It's proved that a repeat is a miss just when it's heard
 with the newest change wrong or with more than one slip (`verdict.stet`), and that recording a try
-keeps the last six. It's proved that each kind that you've missed is in the hat, that one with more
-recent misses has more slips, and that six misses at one kind alone give it at least two slips in
-three (`memory.stet`). That the last child draws from that hat, that the children make room and keep
-their limits, and that your misses are saved are only tested. So is the outcome: with those six
-misses, at least two rounds in three test that kind, over many games, at every bar length and
-whatever you offer.
+keeps the last six. The kind of change that you have to catch is drawn by lot. It's proved that each
+kind that you've missed is in that draw, that one with more recent misses has more chances, and that
+six misses at one kind alone give it at least two chances in three (`memory.stet`). That the last
+child uses that draw, and that the children make room and keep their limits, are only tested. So is
+the outcome: with those six misses, at least two rounds in three test that kind, over many games, at
+every bar length and whatever you offer.
 
 **What you practice is just what you missed.** It's proved that a round makes an entry just when
 it's a miss, with that round's two versions, its child and the game's pace, and that every entry's
 versions are one allowed edit apart. So are the list's order, its limit of eight, and that no two
 entries have the same versions (`misses.stet`). It's proved that a practice keeps its entry, and that
-the child's sounds are cued as just the version before and then the version after (`practice.stet`,
-`cues.stet`). Saving the list, leaving out a damaged entry, starting the entry that you chose and
-taking it off at the end are only tested.
+the child is given just the version before and then the version after to play (`practice.stet`,
+`cues.stet`). Leaving out a damaged entry, starting the entry that you chose and taking it off at the
+end are only tested.
 
 **A practice is judged as a repeat is, and a steady delay is no change at any step.** It's proved
-that your taps are heard and judged by the game's own rules, with the slot of that try, and that a
-steady bar is caught once its taps are collected. The steps, the order of a try, each step's slot,
-and when a practice waits or ends are proved too (`practice.stet`). Which taps a turn collects is
-proved for any slot (`turn.stet`), but that those are all the taps of a steady bar is only tested for
-a practice.
+that your taps are heard and judged by the game's own rules, at the pace of that try, and that a
+steady bar is caught once its taps are collected, with the same limits on being early and on tapping
+the count. That a practice collects all of a steady bar's taps is only tested. The steps, the order
+of a try, each step's pace, and when a practice waits or ends are proved (`practice.stet`).
 
 **Practicing changes nothing but the list.** This is only tested, by playing one game with and
 without a practice in the middle, and comparing the panels and what's saved.
 
-**Step 3 gives nothing away.** It's proved that the chalk is given no sound and no mark until your
-verdict, and otherwise the right version with just the change marked (`board.stet`). What's drawn,
-the captions, the panels and their labels for a screen reader are only tested.
+**Step 3 gives nothing away.** It's proved that the chalk's squares are blank until your verdict, and
+otherwise hold the right version with just the change marked (`board.stet`). That the captions, the
+child, the panels and their labels for a screen reader give nothing away is only tested.
 
 The order of a game's turns and the pauses are only tested, apart from a proof that the page
 listens for both a lost focus and a hidden tab (`session.stet`). The proofs say nothing about a call
