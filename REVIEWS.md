@@ -69,3 +69,56 @@ README.md names each of these gaps, and each can hurt a player.
    "1", an unchanged `S.C.K...` is passed on as "You removed the stamp on beat 1".
 7. **Should a change that fits two stories be passed on without asking?** At 200 ms late, dropping
    the last sound of `SSS.....` is passed on as dropping the first.
+
+## 2027-01-09, a second review, at c2585e2
+
+The code is as it was for the review above, so its two bugs are still open. I looked where it didn't.
+Cases are written in the same way.
+
+### What I tried
+
+- **Input and sound, in Chromium in real time:** a first touch, a long touch, two fingers, a pen, a
+  held Enter, double clicks, keys after the focused button is disabled, P behind "Start afresh", a
+  processor six times slower, and large audio buffers. I listened at Web Audio's output for the bug.
+- **Saved state:** blocked storage, and going Back to a game after another tab has started afresh.
+- **Eighteen whole games on the built page, with a stepped clock:** every pace and length, in time
+  and 210 ms late, with misses, silent bars, pauses, practices and playbacks. The player knew only
+  the sounds that were scheduled. Every verdict, the score, the panels and "Hear it all" agreed with
+  her own record.
+- **A turn by itself:** every change to every 3-beat pattern, at nine pairs of measured and real
+  delay, with and without claps on the count and 50 ms of wobble. Also every pattern in 3 or 4 beats
+  with one stray tap, at eleven times. The few misreadings were ties that README.md allows.
+- **Looks:** screens from 320 to 950 wide, phones on their side, dark mode and forced colors.
+
+### Bugs
+
+**1. On a touch screen, her first tap on a pad is silent, and sounds at her next tap.** It's small,
+and happens once on each visit that begins with a pad.
+
+- Input: open the page on a phone (Chromium, with touch emulated at 390 by 664). It says "Turn your
+  sound on, and try the pads below." Touch Stamp, lift the finger, and wait three seconds. Then touch
+  Clap, or "Join the circle".
+- Right: she hears a stamp, by the time that her finger lifts. README.md says that the pads work with
+  a finger, and this tap is how the page tells her to check her sound. With a mouse or a key it
+  sounds at once.
+- Seen: nothing comes out for those three seconds, so her sound seems to be off. The stamp then comes
+  out with her next touch, on top of the clap or as the game begins.
+
+### For the owner to decide
+
+1. **Should a first measure be taken at once, however far out it is?** README.md names this gap. If
+   she misses her very first entry and plays the pattern a bar late, from 2560, it's caught and
+   saved: "You play about 2560 ms late, and that's allowed for." When she then plays in time, she's
+   answered at 5760, after five dead beats. A bar in time with two or more mistakes gets "That bar
+   was yours", as if she hadn't played, so such a miss isn't recorded. By README.md that lasts until
+   she has played the pattern exactly twice more. A player in time can get a wrong first measure too:
+   repeating `C.C.C.` and landing on a clap at 1880 is saved as 626 ms late.
+2. **Should the pulse hold on a device with a large audio buffer?** With Chromium's buffer forced to
+   87 ms, Sprint's 500 ms beats were scheduled from 434 to 569 ms apart, and the children's sounds
+   wobbled as much. At 10, 20 and 41 ms they were exact. I had no such device, so I don't count it
+   as a bug, but "The pulse never stumbles" should be tried on a phone with wireless headphones.
+3. **Should the catch that ends a practice show its marks?** The ticket says that the marks come with
+   every verdict, in a practice too. After a catch at step 3 the buttons take the chalk's place at
+   once, so she sees neither her marks nor the uncovered pattern.
+4. **Should a practice fit a short phone?** With 375 by 553 to draw in, choosing an entry scrolls to
+   the top, where only 23 of the pads' 112 pixels show, with no names. She has to scroll to play.
