@@ -25,10 +25,10 @@ fn answer(edit game: Game, pattern: [Sound?], delay: Int = 0) {
   _ = game.finish_turn(Memory {})
 }
 
-// She claps on the last `beats` beats of the count.
-fn clap_count(edit game: Game, beats: Int, delay: Int) {
+// She taps on the last `beats` beats of the count.
+fn tap_count(edit game: Game, beats: Int, delay: Int, sound: Sound = :clap) {
   for beat in reverse 1..=beats {
-    game.tap(:clap, game.turn.bar_starts_at() - beat * game.turn.beat_ms() + delay)
+    game.tap(sound, game.turn.bar_starts_at() - beat * game.turn.beat_ms() + delay)
   }
 }
 
@@ -264,7 +264,7 @@ test "clapping along with the count doesn't lose her first repeat, with a delay 
         // With a clap on the count in her bar, this pattern is a tie, which is tested below.
         is_even = game.chain.latest() == from_letters("C.C.C...")
         if is_even and 2 * delay >= 3 * pace.slot_ms { continue }
-        clap_count(edit game, beats, delay)
+        tap_count(edit game, beats, delay)
         answer(edit game, game.chain.latest(), delay: delay)
         expect game.turn.part is :review(_, :caught) and game.delay.in_use == delay
       }
@@ -274,7 +274,7 @@ test "clapping along with the count doesn't lose her first repeat, with a delay 
 
 test "a late clap on the count isn't taken for an added clap" {
   var game = at_offer("C.C.C...", :sprint, measured: each(none, some(0), some(260)))
-  clap_count(edit game, each(1, 3), 260)
+  tap_count(edit game, each(1, 3), 260)
   answer(edit game, from_letters("C.C.C..."), delay: 260)
   expect game.turn.part is :answer(_, :unchanged)
 }
@@ -282,7 +282,7 @@ test "a late clap on the count isn't taken for an added clap" {
 test "a clap that she does add to three even ones is accepted, count or no count" {
   delay = each(0, 260, 500)
   var game = at_offer("C.C.C...", :sprint, measured: delay)
-  clap_count(edit game, each(0, 1, 3), delay)
+  tap_count(edit game, each(0, 1, 3), delay)
   answer(edit game, from_letters("C.C.C.C."), delay: delay)
   expect game.turn.part is :answer(_, :accepted(:add(6, :clap)))
 }
@@ -290,7 +290,7 @@ test "a clap that she does add to three even ones is accepted, count or no count
 test "four even claps are a tie between the count and an added clap, and her delay settles it" {
   var late = at_offer("C.C.C...", :sprint, measured: each(300, 500))
   var punctual = at_offer("C.C.C...", :sprint, measured: each(none, some(0)))
-  clap_count(edit late, 1, 500)
+  tap_count(edit late, 1, 500)
   play(edit late, from_letters("C.C.C..."), delay: 500)
   play(edit punctual, from_letters("C.C.C.C."))
   expect late.turn.taps == punctual.turn.taps
@@ -310,7 +310,7 @@ test "two changes aren't passed off as a clap on the count and one change" {
 test "clapping the count doesn't cut off the last sound of a player who's known to be very late" {
   delay = each(800, 1500)
   var game = at_offer("S.C.K..C", :sprint, measured: delay)
-  clap_count(edit game, each(1, 3), delay)
+  tap_count(edit game, each(1, 3), delay)
   answer(edit game, from_letters("S.C.K..C"), delay: delay)
   expect game.turn.part is :answer(_, :unchanged)
 }
@@ -318,7 +318,7 @@ test "clapping the count doesn't cut off the last sound of a player who's known 
 test "if she claps the count and then stays silent, the circle waits, whatever her delay" {
   delay = each(0, 330, 900)
   var game = at_offer("S.C.K...", :skip, measured: delay)
-  clap_count(edit game, 3, delay)
+  tap_count(edit game, 3, delay)
   expect game.finish_turn(Memory {}) is none
   expect game.status == :waiting and game.turn.part == :offer
 }
@@ -372,7 +372,7 @@ test "the pattern, begun on the count's 1, is the pattern, and doesn't measure h
 
 test "clapping the whole count isn't coming in early, even if the pattern is three even claps" {
   var game = at_offer("C.C.C...", :skip, measured: 0)
-  clap_count(edit game, 3, 0)
+  tap_count(edit game, 3, 0)
   var silent = copy game
   answer(edit game, from_letters("C.C....."))
   expect game.turn.part is :answer(_, :accepted(:remove(4, :clap)))
@@ -464,19 +464,13 @@ test "a delay that's over a slot out is taken when her next measure bears it out
 }
 
 test "a repeat is caught as her bar ends, at any pace and length, and after opening rests" {
-  (pace, bar, before, after, length) = each(
-    (Pace.skip, Bar.usual, "...CK.C.", "...CK.S.", 2560),
-    (:sprint, :short, "S.C.C.", "S.K.C.", 1500),
-    (:stroll, :long, "K.K.C...K.C.", "K.K.C...S.C.", 4800),
+  (pace, before, after, length) = each(
+    (Pace.skip, "...CK.C.", "...CK.S.", 2560),
+    (:sprint, "S.C.C.", "S.K.C.", 1500),
+    (:stroll, "K.K.C...K.C.", "K.K.C...S.C.", 4800),
   )
 
-  var game = at_first_repeat(1, settings: Settings { pace, bar })
-  game.set_delay(Delay { in_use: 0, last_measure: 0 })
-  game.chain = Chain(from_letters(before))
-  game.chain.pass_on(
-    :theo,
-    change_between(from_letters(before), from_letters(after)) else panic("no change"),
-  )
+  var game = after_change(before, after, :repeat, pace: pace)
   start = game.turn.bar_starts_at()
   answer(edit game, from_letters(after))
   expect game.turn.part is :review(_, :caught) and game.turn.starts_at == start + length
@@ -485,7 +479,55 @@ test "a repeat is caught as her bar ends, at any pace and length, and after open
 test "a late sound in the last slot is heard before her delay is measured, count or no count" {
   delay = each(160, 330, 500, 680, 950)
   var game = at_offer(each("S.C.K..C", "C.C.C.K.", "...CK.SS"), :skip)
-  clap_count(edit game, each(0, 1, 3), delay)
+  tap_count(edit game, each(0, 1, 3), delay)
   answer(edit game, game.chain.latest(), delay: delay)
   expect game.turn.part is :answer(_, :unchanged) and game.delay.in_use == delay
+}
+
+// Theo has just turned `before` into `after`, and it's her turn to repeat it or to offer a change.
+fn after_change(
+  before: Str,
+  after: Str,
+  part: Part,
+  pace: Pace = :skip,
+  measured: Int? = some(0),
+) -> Game {
+  bar = Bar.all.first_where(it => it.slots == after.size) else panic("no such bar")
+  change = change_between(from_letters(before), from_letters(after)) else panic("no change")
+  var game = at_first_repeat(1, settings: Settings { pace, bar })
+  game.set_delay(Delay { in_use: measured, last_measure: measured })
+  game.chain = Chain(from_letters(before))
+  game.chain.pass_on(:theo, change)
+  game.turn.part = part
+  game
+}
+
+// Each tap is a sound's letter and its time in her bar. The result is when her verdict comes.
+fn answer_with(edit game: Game, taps: [(Str, Int)]) -> Int {
+  start = game.turn.bar_starts_at()
+  for (letter, at) in taps {
+    game.tap(from_letters(letter)[0] else panic("no such sound"), start + at)
+  }
+
+  _ = game.finish_turn(Memory {})
+  game.turn.starts_at - start
+}
+
+test "at Sprint, 540 ms late after a stamped count, her repeat is caught and her offer is the same" {
+  var game = after_change("S.S.C.", "S.S.K.", :repeat, pace: :sprint, measured: none)
+  taps = [("S", -960), ("S", -460), ("S", 40), ("S", 540), ("S", 1040), ("K", 1540)]
+  expect answer_with(edit game, taps) == 2000
+  expect game.turn.part is :review(_, :caught) and game.delay.in_use == 540
+  skip_to_her_turn(edit game)
+  _ = answer_with(edit game, taps)
+  expect game.turn.part is :answer(_, :unchanged)
+}
+
+test "a beat late after a stamped count, an unchanged offer isn't passed on as a swap" {
+  (before, after, answered_at) = each(("S.S.C.C.", "S.S.S.C.", 3200), ("K.K.C.", "K.K.K.", 2560))
+  var game = after_change(before, after, :offer)
+  start = game.turn.bar_starts_at()
+  tap_count(edit game, 3, 640, sound: :stamp)
+  answer(edit game, from_letters(after), delay: 640)
+  expect game.turn.part is :answer(_, :unchanged) and game.turn.starts_at == start + answered_at
 }
