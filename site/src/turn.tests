@@ -1,4 +1,4 @@
-import ./pattern { changes_to, from_letters, sound_count }
+import ./pattern { Pattern, changes_to, from_letters, sound_count }
 
 const expected = from_letters("C.C.S...")
 
@@ -154,4 +154,59 @@ test "a slow turn's slots are half as long again, and its count and its listenin
 
   expect turn.taps.map(tap => tap.at) == [-600]
   expect turn.taps_since_count.map(tap => tap.at) == [-3600, -601, -600]
+}
+
+// Every pattern of this length that has three sounds or more, all on the beat. They're the ones
+// that a late count can be mistaken for a part of.
+fn on_the_beat(bar: Bar) -> List<Pattern> {
+  var patterns: List<Pattern> = [[]]
+  for _ in 0..bar.slots / 2 {
+    patterns =
+      patterns.flat_map(start => ["C.", "K.", "S.", ".."].map(it => start + from_letters(it)))
+  }
+
+  patterns.filter(pattern => sound_count(pattern) >= 3)
+}
+
+fn tap_count(edit turn: Turn, sound: Sound, asked: [Sound?], delay: Int) {
+  for beat in reverse 1..=3 {
+    turn.tap(sound, turn.bar_starts_at() - beat * turn.beat_ms() + delay, asked)
+  }
+}
+
+test "whichever sound she counts with, a steady bar is the pattern up to nearly three slots late" {
+  set_time_limit(120s)
+  (bar, sound, delay) = (each(Bar.short, Bar.usual), each(Sound.all), each(0, 599, 600, 800, 1090))
+  for asked in on_the_beat(bar) {
+    var turn = Turn { ..turn_for(:offer), bar }
+    tap_count(edit turn, sound, asked, delay)
+    play(edit turn, asked, asked, delay: delay)
+
+    // With the count in the bar, three even sounds like it are the very taps of an added fourth.
+    is_tie = delay >= 600 and asked == [some(sound), none].repeat(3) + [none, none]
+    expect turn.hear_taps(asked).is_exactly(asked) or is_tie
+  }
+}
+
+table renamed(sound: Sound) -> Sound {
+  :clap  => :knees
+  :knees => :stamp
+  :stamp => :clap
+}
+
+// From the count's "1" to a beat after the bar, in tenths of a slot.
+type Tenths = Int where -20 <= it <= 80
+
+test "no sound is special: renaming them all changes neither her turn's end nor what's heard" (
+  slots: [Sound?; 6],
+  presses: [(Sound, Tenths); 5],
+) {
+  others = slots.map(content => content.map(renamed))
+  var turn = Turn { ..turn_for(:offer), bar: :short }, other = copy turn
+  for (sound, tenths) in presses.sorted_by(press => press.1) {
+    turn.tap(sound, 4200 + 40 * tenths, slots)
+    other.tap(renamed(sound), 4200 + 40 * tenths, others)
+    expect other.listens_until() == turn.listens_until()
+    expect other.hear_taps(others).matches == turn.hear_taps(slots).matches
+  }
 }
