@@ -32,9 +32,10 @@ time, the verdict comes on the next "1". A tap from then on makes its sound, and
   judged, and the verdict comes on the next beat. Playing early never brings it forward.
 - **If you may not have finished, the page waits for your next sound,** until that's half a slot
   overdue, since a delay must never count as a change. It does so when your taps are the start of
-  the pattern, played late, with or without a late clap on the count. So against `C.C.C.C.`,
-  dropping the first clap is answered a beat later than other changes. If your taps aren't yet
-  within a slip of the whole pattern, it also waits if they could start a late bar with one slip.
+  the pattern, played late, with or without a late tap on the count, of any sound. So against
+  `C.C.C.C.`, dropping the first clap is answered a beat later than other changes, and so is
+  `K.K.K.` against `K.K.C.`. If your taps aren't yet within a slip of the whole pattern, it also
+  waits if they could start a late bar with one slip.
 - **If you haven't played, or have only tapped the count,** the circle waits a beat after the bar's
   end, or later if your measured delay is long. Nothing is counted.
 

@@ -65,10 +65,10 @@ pub fn plays_until(
   // Whatever else these taps could be, they may be the start of the pattern, played late.
   var times: List<Int?> = [latest + 1, next_sound_by(bar, expected, slot_ms)]
 
-  // Unless they're the pattern already, that may follow a late clap on the count.
+  // Unless they're the pattern already, that may follow a late tap on the count.
   heard = hear_so_far()
   is_exact = heard.is_exactly(expected)
-  if bar[0].sound == :clap and not is_exact {
+  if not is_exact {
     times.push(next_sound_after_count(bar, 1, expected, slot_ms, usual_delay))
   }
 

@@ -69,12 +69,21 @@ test "every change to these patterns ends her turn with the bar, or is heard who
   }
 }
 
-test "in a short bar too, every change that's played in time ends her turn with the bar" {
-  asked = from_letters(each("S.C.C.", "K.K.C.", "S.S.C.", "S.K.C."))
+test "in a short bar too, a change in time ends her turn with the bar, unless it may be a count" {
+  // The second of each pair is also a late tap on the count, and all but the last of the first.
+  (letters, waits) = each(
+    ("S.C.C.", some("S.S.C.")),
+    ("K.K.C.", some("K.K.K.")),
+    ("S.S.C.", some("S.S.S.")),
+    ("S.K.C.", none),
+  )
+
+  asked = from_letters(letters)
   for change in changes_to(asked) {
     var turn = Turn { ..turn_for(:offer), bar: :short }
-    play(edit turn, change.applied_to(asked), asked)
-    expect turn.ends_at() == 4200 + 2400
+    played = change.applied_to(asked)
+    play(edit turn, played, asked)
+    expect turn.ends_at() == 4200 + if waits.map(from_letters) == played { 3200 } else { 2400 }
   }
 }
 
