@@ -1,5 +1,6 @@
 import ./pattern { Pattern, change_between, changes_to, from_letters, sound_count }
 import ./settings { Bar, Pace }
+import ./verdict { OfferVerdict }
 
 fn play(edit game: Game, pattern: [Sound?], delay: Int = 0) {
   for slot, content in pattern {
@@ -502,11 +503,13 @@ fn after_change(
   game
 }
 
-// Each tap is a sound's letter and its time in her bar. The result is when her verdict comes.
-fn answer_with(edit game: Game, taps: [(Str, Int)]) -> Int {
+// Each tap is a letter and a time in her bar, as in "S0 C640". The result is when her verdict
+// comes.
+fn answer_with(edit game: Game, taps: Str) -> Int {
   start = game.turn.bar_starts_at()
-  for (letter, at) in taps {
-    game.tap(from_letters(letter)[0] else panic("no such sound"), start + at)
+  for tap in taps.words() {
+    sound = from_letters(tap)[0] else panic("no such sound")
+    game.tap(sound, start + (tap[1..].to_int() else panic("no such time")))
   }
 
   _ = game.finish_turn(Memory {})
@@ -515,7 +518,7 @@ fn answer_with(edit game: Game, taps: [(Str, Int)]) -> Int {
 
 test "at Sprint, 540 ms late after a stamped count, her repeat is caught and her offer is the same" {
   var game = after_change("S.S.C.", "S.S.K.", :repeat, pace: :sprint, measured: none)
-  taps = [("S", -960), ("S", -460), ("S", 40), ("S", 540), ("S", 1040), ("K", 1540)]
+  taps = "S-960 S-460 S40 S540 S1040 K1540"
   expect answer_with(edit game, taps) == 2000
   expect game.turn.part is :review(_, :caught) and game.delay.in_use == 540
   skip_to_her_turn(edit game)
@@ -530,4 +533,49 @@ test "a beat late after a stamped count, an unchanged offer isn't passed on as a
   tap_count(edit game, 3, 640, sound: :stamp)
   answer(edit game, from_letters(after), delay: 640)
   expect game.turn.part is :answer(_, :unchanged) and game.turn.starts_at == start + answered_at
+}
+
+test "a tap from the end of the last slot on is a landing, and one before that is judged" {
+  (taps, measured, verdict) = each(
+    ("S0 C640 K1280 S2420", 0, RepeatVerdict.caught),
+    ("S0 C640 K1280 S2540", 0, :caught),
+    ("S0 C640 K1280 S2400", 0, :caught),
+    ("S0 C640 K1280 S2399", 0, :slipped),
+    ("S0 C640 K1280 S2380", 0, :slipped),
+    ("S0 C640 K1280 S2499", 100, :slipped),
+    ("S-100 C540 K1180 S2460", -100, :caught),
+    ("S-100 C540 K1180 S2399", -100, :slipped),
+    ("S0 K640 K1280 S2540", 0, :slipped),
+  )
+
+  var game = after_change("S.C.C...", "S.C.K...", :repeat, measured: measured)
+  expect answer_with(edit game, taps) == 2560
+  expect game.turn.part is :review(_, given) and given == verdict
+}
+
+test "an offer isn't spoiled by a landing, and a late bar's last slot isn't taken for one" {
+  var landed = after_change("S.C.C...", "S.C.K...", :offer), late = copy landed
+  expect answer_with(edit landed, "S0 C640 K1280 C1920 S2530") == 2560
+  expect landed.turn.part is :answer(_, :accepted(:add(6, :clap)))
+  expect answer_with(edit late, "S200 C840 K1480 C2440") == 3200
+  expect late.turn.part is :answer(_, :accepted(:add(7, :clap)))
+}
+
+test "while the page waits for a late pattern, a tap that doesn't complete it is a landing" {
+  (taps, verdict) = each(
+    ("C0 K640 K1280 C1960", OfferVerdict.accepted(:swap(0, :knees, :clap))),
+    ("K640 K1280 S1960", :accepted(:remove(0, :knees))),
+    ("K640 K1280 S1900", :accepted(:remove(0, :knees))),
+    ("K640 K1280 K1920", :unchanged),
+  )
+
+  var game = after_change("K.K.C.", "K.K.K.", :offer)
+  expect answer_with(edit game, taps) == 2560
+  expect game.turn.part is :answer(_, given) and given == verdict
+}
+
+test "a landing plays no part in measuring her delay" {
+  var game = after_change("C.C.K.", "C.C.C.", :repeat, measured: none)
+  expect answer_with(edit game, "C0 C640 C1280 C1880") == 1920
+  expect game.turn.part is :review(_, :caught) and game.delay.in_use == 0
 }

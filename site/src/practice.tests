@@ -105,3 +105,17 @@ test "a verdict stands if she pauses while it's given" {
   practice.resume(90_000)
   expect practice.step.number == next and practice.turn.part == :opening
 }
+
+test "at step 2 a landing just before the next 1 is caught, and a tap in the last slot is a slip" {
+  (last_at, verdict) = each((2420, RepeatVerdict.caught), (2540, :caught), (2380, :slipped))
+  var practice = practice_at(:at_pace)
+  skip_to_her_turn(edit practice)
+  start = practice.turn.bar_starts_at()
+  for (sound, at) in [(Sound.stamp, 0), (:clap, 640), (:knees, 1280), (Sound.stamp, last_at)] {
+    practice.tap(sound, start + at)
+  }
+
+  practice.finish_turn()
+  expect practice.turn.part is :review(_, given) and given == verdict
+  expect practice.turn.starts_at == start + 2560
+}

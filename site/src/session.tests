@@ -319,7 +319,8 @@ test "if she lands on the next 1, she hears it, and her repeat is still caught"
     with Timing = PageTiming {} {
   set_time_limit(120s)
   (tab, start) = at_her_repeat()
-  press_at(tab, start, [("l", 0), ("j", 640), ("k", 1280), ("l", 2600)])
+  press_at(tab, start, [("l", 0), ("j", 640), ("k", 1280), ("l", each(2540, 2600))])
+  wait_until(start + 2600)
   expect Speaker.play_now.calls.map(call => call.args.cue.voice.name)
     == ["stamp", "clap", "knees", "stamp"]
   expect headline(tab) == "You caught it!" and tab.count(css(".mark")) == 3
