@@ -155,6 +155,14 @@ pub spec fn Turn.is_following(self, expected: [Sound?]) -> Bool {
     and awaits_next_sound(@plays_until, in_bar, expected, @slot_ms())
 }
 
+// Whether this tap is half a slot after her last slot is due, or later: by the clock, at her usual
+// delay and at the delay of the bar that was `heard`.
+spec fn Turn.is_after_last_slot(self, tap: Tap, heard: Hearing) -> Bool {
+  every delay in [0, @usual_delay, heard.average_delay()] {
+    2 * (tap.at - delay - @bar_ms()) >= -@slot_ms()
+  }
+}
+
 // Listening begins a slot early. If she's late, that takes in some of her taps on the count, which
 // `hear` leaves out. `expected` is the pattern that she has to repeat or change.
 pub fn Turn.tap(edit self, sound: Sound, now: Int, expected: [Sound?]) {
@@ -181,6 +189,15 @@ pub fn Turn.tap(edit self, sound: Sound, now: Int, expected: [Sound?]) {
     if @part.is_played_by_you() and is_in_time and tap.at >= -@slot_ms() {
       any kept in @taps { kept.sound == sound and (kept.at - tap.at).abs() < 60 }
     }
+  }
+
+  // If her bar is within a slip of the pattern, a tap after its last slot leaves it as it was
+  // heard, or else completes the pattern.
+  spec so_far = (old self).hear_taps(expected)
+  claim if (so_far.is_exactly(expected) or so_far.is_one_slip_from(expected))
+      and @is_after_last_slot(tap, so_far) {
+    @hear_taps(expected) == so_far
+      or (not so_far.is_exactly(expected) and @hear_taps(expected).is_exactly(expected))
   }
 
   // A tap after her turn isn't judged.

@@ -219,3 +219,76 @@ test "no sound is special: renaming them all changes neither her turn's end nor 
     expect other.hear_taps(others).matches == turn.hear_taps(slots).matches
   }
 }
+
+// Whether `played`, and then `landing` on the next "1", are the very taps of `asked` played late,
+// after any count, which ends a beat before it.
+fn is_late_pattern(played: [Sound?], landing: Sound, asked: [Sound?]) -> Bool {
+  taps = played + [some(landing)] + asked.map(_ => none)
+  for late in 1..=asked.size {
+    is_count = List.filled_by(late, slot => taps[slot] is none or late - slot >= 2).all(it => it)
+    if is_count and taps[late..late + asked.size] == asked { return true }
+  }
+
+  false
+}
+
+// She plays `asked`, or each change to it, with her first slot `hurry` early, and lands.
+fn expect_landings_to_be_excused(
+  asked: [Sound?],
+  turn: Turn,
+  landing: Sound,
+  off: Int,
+  hurry: Int,
+) {
+  start = turn.bar_starts_at() + turn.usual_delay
+  var versions = changes_to(asked).map(change => change.applied_to(asked))
+  versions.push(asked)
+  for played in versions {
+    var hers = turn
+    for slot, content in played {
+      early = if slot < 2 { hurry } else { 0 }
+      hers.tap(content else continue, start + slot * turn.slot_ms() - early, asked)
+    }
+
+    (bar, ends_at) = (hers.hear_taps(asked), hers.ends_at())
+    lands_at = start + turn.bar_ms() + off
+    is_heard = lands_at < hers.listens_until()
+    hers.tap(landing, lands_at, asked)
+    heard = hers.hear_taps(asked)
+    expect bar.is_exactly(played) and hers.ends_at() >= ends_at
+    if is_heard and played != asked and is_late_pattern(played, landing, asked) {
+      expect heard.is_exactly(asked)
+    } else {
+      expect heard == bar
+    }
+  }
+}
+
+test "no landing spoils a pattern on the beat or any change to it, unless it makes the pattern" {
+  set_time_limit(120s)
+  (landing, off, hurry) = (each(Sound.all), each(-40, 40), each(0, 20))
+  for asked in on_the_beat(:short) {
+    expect_landings_to_be_excused(
+      asked,
+      Turn { ..turn_for(:offer), bar: :short },
+      landing,
+      off,
+      hurry,
+    )
+  }
+}
+
+// In milliseconds from the next "1".
+type Landing = Int where -60 <= it <= 60
+
+test "nor does one spoil any other pattern or change, at any pace or measured delay" (
+  slots: [Sound?; 8],
+  pace: Pace,
+  lateness: Lateness,
+  landing: Sound,
+  off: Landing,
+) {
+  if sound_count(slots) < 3 { return }
+  turn = Turn { ..turn_for(:offer), pace, usual_delay: lateness * pace.slot_ms / 100 }
+  expect_landings_to_be_excused(slots, turn, landing, off, 0)
+}
