@@ -39,6 +39,31 @@ time, the verdict comes on the next "1". A tap from then on makes its sound, and
 - **If you haven't played, or have only tapped the count,** the circle waits a beat after the bar's
   end, or later if your measured delay is long. Nothing is counted.
 
+### Landing on the next "1"
+
+Your last slot ends half a slot after it's due: by the clock, at your measured delay or at this
+bar's delay, whichever is latest. If your bar until then is the pattern, or one slip or change from
+it, any later tap is a landing. It makes its sound, isn't judged, and plays no part in measuring
+your delay. That's so in a repeat, an offer and a practice.
+
+There's one exception. If your bar wasn't the pattern, and the later taps complete the pattern
+played late, with or without the count, it's the pattern. The count is then any taps up to half a
+slot after its last beat. That late bar has its own last slot, and a tap before that ends is judged.
+
+The taps can't always say what you meant, so the rule has limits.
+
+- **A landing that completes the pattern undoes your change.** Against `K.K.K.`, if you drop or swap
+  the first sound and land on a knee slap, it's the same pattern, and it's measured as a beat late.
+- **A landing that's over half a slot early is in your last slot,** and is judged. If you play or
+  were measured late, your last slot ends late too, so landing by the clock may be too soon.
+- **After a bar that's more than one slip out,** a tap is judged until your turn ends.
+- **A late change can be cut short.** If you're later than measured, and the start of your bar is
+  one change in time, the rest is a landing. Against `K.K.K.`, `K.K.S.` played a beat late is heard
+  as dropping the first sound.
+
+A landing never brings the verdict forward. It puts it off only if it may be part of the late
+pattern, and the page then waits for your next sound.
+
 ## Practice
 
 Each miss in a game goes into "To practice", with its two versions, the child and the game's pace.
@@ -96,17 +121,27 @@ your repeat is caught and your offer counts as unchanged (`steady.stet`), in the
 Outside those cases the rule isn't proved, and can fail: see "Where a delay still matters". That a
 real change is recognized through a delay is only tested.
 
-**A sound that you play in time is always collected, even in the last slot.** This is proved of any
-sound within half a slot of its place, by the clock or at your measured delay, whatever you played
-before it. So is that every tap is collected from a slot before the bar until the page stops
-listening. The exceptions are a sound that's earlier than that, and the same sound twice within
-60 ms (`turn.stet`).
+**Whichever sound you tap the count with, your delay is excused alike.** The proof above covers any
+sound. If you're so late that the count falls in the bar, it's only tested, with a count that's all
+one sound.
+
+**A sound that you play in time is always judged, even in the last slot.** It's proved that any
+sound within half a slot of its place, by the clock or at your measured delay, is collected and isn't
+taken for a landing, whatever you played before it. So is that every tap is collected from a slot
+before the bar until the page stops listening. The exceptions are a sound that's earlier than that,
+and the same sound twice within 60 ms (`turn.stet`).
+
+**A landing never spoils your bar, within the limits above.** It's proved that if your bar is within
+a slip of the pattern, a tap after its last slot either leaves what's heard just as it was, or turns
+a bar that wasn't the pattern into the pattern. So is that no other tap is taken for a landing
+(`turn.stet`). Just which taps complete the pattern, the value of this bar's delay, and when the
+verdict then comes are only tested.
 
 **Your turn ends with your bar.** It's proved that the page listens to the end of the last slot, by
 the clock and at your measured delay, that your turn ends on the first beat after it stops, and that
 a later tap isn't judged (`turn.stet`). If you're later than measured, it's only proved to wait for
 you in the steady cases above, so another late bar can be cut short. That a bar in time is answered
-on the next "1", and that landing there isn't judged, are only tested.
+on the next "1" is only tested.
 
 **The pulse never stumbles.** It's proved that every turn lasts a whole number of beats, and that
 the next begins as it ends, unless the circle pauses or waits (`turn.stet`, `game.stet`,
@@ -175,11 +210,12 @@ The first three need you to tap along with the count.
   from being heard as itself, once all its taps are collected (`hearing.stet`). Three even claps
   that are collected are always no change, even if the first was on the count and you meant to drop
   the last. If your turn was listening for that clap, the bar is also measured a beat too early. So
-  is `C.C.C.C.` when a late clap on the count makes it the whole pattern before your last clap.
+  is `C.C.C.C.` when a late clap on the count makes it the whole pattern before your last clap. The
+  same goes for stamps or knee slaps, after a count of the same sound.
 - **If you're a slot and a half later than measured,** your last tap on the count falls in the bar.
   The pattern itself is still recognized, which measures your delay. Until that's taken, which needs
-  two such bars unless it's your first, a real change is refused, or in a tie misread. Excusing that
-  tap would let two changes pass for one.
+  two such bars unless it's your first, a real change is refused, or misread if the count and the
+  start of your bar make another change. Excusing that tap would let two changes pass for one.
 - **If you're also nearly three slots late** (690 ms at Sprint), your turn may end before a sound in
   the bar's last slots.
 - **If you're more than a slot early,** a sound in the first slot comes before the page listens, so a
@@ -217,9 +253,8 @@ The first three need you to tap along with the count.
 - A tap that's over half a beat before your bar, allowing for your delay, belongs to the count and
   is ignored. If it would be in the bar at your measured delay, it's ignored only when the rest are
   just the pattern, and that reading ranks as one change.
-- Any other tap in your turn that's outside the bar's slots, or a second tap in a slot, spoils that
-  try. So if you land on the next "1" just before it comes, that's still a stray. The same sound
-  twice within 60 ms is one tap.
+- Any other tap in your turn that's outside the bar's slots and isn't a landing, or a second tap in
+  a slot, spoils that try. The same sound twice within 60 ms is one tap.
 - A verdict's caption and marks come on its beat, and its bells begin half a beat later.
 - There's no measuring bar. Your delay is measured each time that you play just the pattern, unless
   you came in early. The delay in use and your last measure are kept in the browser, between games

@@ -44,12 +44,14 @@ pub spec fn awaits_next_sound(until: Int?, taps: [Tap], pattern: [Sound?], slot_
 }
 
 // How long she may yet be playing, or none if she hasn't tapped in the bar at her usual delay.
-// `hear_so_far` gives what her taps would be heard as, if she stopped now.
+// `has_landed` says that her latest tap came after a bar that was over, and `hear_so_far` gives
+// what her taps would be heard as, if she stopped now.
 pub fn plays_until(
   taps: [Tap],
   expected: [Sound?],
   slot_ms: Int,
   usual_delay: Int,
+  has_landed: Bool,
   hear_so_far: fn() -> Hearing,
 ) -> Int? {
   spec in_bar = taps.filter(tap => 2 * (tap.at - usual_delay) >= -slot_ms)
@@ -72,14 +74,18 @@ pub fn plays_until(
     times.push(next_sound_after_count(bar, 1, expected, slot_ms, usual_delay))
   }
 
-  if is_exact or heard.is_one_slip_from(expected) {
-    times.push(slot_closes_at(expected.size - 1, slot_ms, heard.average_delay()))
-  } else {
-    // They make no sense as a whole bar, so they may be part of a late one that has a slip.
+  // If they don't make a bar, or go on after it, more of her count may be among them.
+  is_close = heard.is_close_to(expected)
+  if not is_exact and (not is_close or has_landed) {
     for beats in 2..=count_beats {
       times.push(next_sound_after_count(bar, beats, expected, slot_ms, usual_delay))
     }
+  }
 
+  if is_close {
+    times.push(slot_closes_at(expected.size - 1, slot_ms, heard.average_delay()))
+  } else {
+    // They make no sense as a whole bar, so they may be part of a late one that has a slip.
     for change in changes_to(expected) {
       times.push(next_sound_by(bar, change.applied_to(expected), slot_ms))
     }

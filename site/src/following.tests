@@ -13,7 +13,7 @@ fn taps_of(letters: Str, delay: Int = 0) -> List<Tap> {
 
 fn until(taps: [Tap], letters: Str, usual_delay: Int = 0) -> Int? {
   expected = from_letters(letters)
-  plays_until(taps, expected, 320, usual_delay, () => hear(taps, expected, 320, usual_delay))
+  plays_until(taps, expected, 320, usual_delay, false, () => hear(taps, expected, 320, usual_delay))
 }
 
 test "a slot closes just as a tap would be heard in the next, even if its length is odd" {
@@ -72,5 +72,6 @@ test "any tap may set the delay of a start, so long as the rest are within half 
 
 test "a crowded bar isn't heard again at each tap, and is over after the last" {
   taps = List.filled_by(12, index => Tap { sound: :clap, at: 200 * index })
-  expect plays_until(taps, from_letters("S.C.K..."), 320, 0, () => panic("it was heard")) == 2201
+  expect plays_until(taps, from_letters("S.C.K..."), 320, 0, false, () => panic("it was heard"))
+    == 2201
 }

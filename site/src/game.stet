@@ -4,7 +4,7 @@ import random { Rng }
 import ./chain { Chain, Link }
 import ./delay { Delay }
 import ./hearing {
-  Hearing, Tap, hear, hear_whole, is_count_clear, is_played_after_count, is_played_with_delay,
+  Hearing, Tap, hear_whole, is_count_clear, is_played_after_count, is_played_with_delay,
 }
 import ./memory { Memory }
 import ./neighbors { choose_change, choose_kind, choose_opening }
@@ -76,6 +76,7 @@ pub fn Game.tap(edit self, sound: Sound, now: Int) {
       taps: @turn.taps,
       taps_since_count: @turn.taps_since_count,
       plays_until: @turn.plays_until,
+      before_landing: @turn.before_landing,
     },
   })
 
@@ -123,7 +124,7 @@ pub fn Game.finish_turn(edit self, memory: Memory) -> Round? {
   spec latest = old @chain.latest()
   spec turn = old @turn
   spec whole = hear_whole(turn.taps_since_count, latest, turn.pace.slot_ms)
-  spec heard = whole else hear(turn.taps, latest, turn.pace.slot_ms, turn.usual_delay)
+  spec heard = turn.hear_taps(latest)
 
   // The circle waits if she hasn't tapped, and never if she has tapped in her bar.
   claim if turn.part.is_played_by_you() and turn.taps.is_empty() and whole is none {
@@ -142,7 +143,10 @@ pub fn Game.finish_turn(edit self, memory: Memory) -> Round? {
 
   // No tap is carried into the next turn.
   claim if @status == :playing {
-    @turn.taps.is_empty() and @turn.taps_since_count.is_empty() and @turn.plays_until is none
+    @turn.taps.is_empty()
+      and @turn.taps_since_count.is_empty()
+      and @turn.plays_until is none
+      and @turn.before_landing is none
   }
 
   // A child's new pattern is one edit from the last, and so is one that's accepted from her.

@@ -579,3 +579,20 @@ test "a landing plays no part in measuring her delay" {
   expect answer_with(edit game, "C0 C640 C1280 C1880") == 1920
   expect game.turn.part is :review(_, :caught) and game.delay.in_use == 0
 }
+
+test "once later taps have completed the pattern, it's a late bar with a last slot of its own" {
+  (taps, verdict) = each(
+    ("K640 K1280 K1920 C2240", OfferVerdict.accepted(:add(5, :clap))),
+    ("K640 K1280 K1920 C2400", :unchanged),
+  )
+
+  var game = after_change("K.K.C.", "K.K.K.", :offer)
+  expect answer_with(edit game, taps) == 2560
+  expect game.turn.part is :answer(_, given) and given == verdict
+}
+
+test "it may take two later taps to complete the pattern, after two beats of a late count" {
+  var game = after_change("K.K.S.", "K.K.C.", :offer)
+  expect answer_with(edit game, "K-80 K560 K1200 K1840 C2480") == 2560
+  expect game.turn.part is :answer(_, :unchanged)
+}

@@ -106,6 +106,21 @@ pub fn Hearing.is_one_slip_from(self, expected: [Sound?]) -> Bool {
   @taps.size == sound_count(expected) + 1
 }
 
+// Whether it's `expected`, or one slip or change from it.
+pub fn Hearing.is_close_to(self, expected: [Sound?]) -> Bool {
+  @is_exactly(expected) or @is_one_slip_from(expected)
+}
+
+// Whether each of `taps` that this reading leaves out could be on the count. It's before the bar at
+// her usual delay, or else at most half a slot after the count's last beat.
+pub fn Hearing.leaves_out_only_count(self, taps: [Tap], usual_delay: Int) -> Bool {
+  taps.all(
+    tap => @taps.has(tap)
+      or 2 * (tap.at - usual_delay) < -@grid.slot_ms
+      or 2 * (tap.at - @grid.delay) < -3 * @grid.slot_ms
+  )
+}
+
 // How far this reading is from what was expected. It's 0 if they're the same, and 1 for one change.
 pub fn Hearing.distance_from(self, expected: [Sound?]) -> Int {
   claim result >= 0 and (result == 0) == @is_exactly(expected)
@@ -183,6 +198,7 @@ fn read_at(grid: Grid, usual: Grid, taps: [Tap], expected: [Sound?]) -> Reading 
   proved require grid.slots == expected.size and grid.slot_ms == usual.slot_ms
   claim result.heard.grid == grid
   claim result.cost >= 0 and if result.cost == 0 { result.heard.is_exactly(expected) }
+  claim if result.cost == 0 { result.heard.leaves_out_only_count(taps, usual.delay) }
   claim if result.cost == 1 {
     result.heard.is_exactly(expected) or result.heard.is_one_edit_from(expected)
   }
@@ -261,6 +277,15 @@ pub fn hear(taps: [Tap], expected: [Sound?], slot_ms: Int, usual_delay: Int) -> 
           and result.is_one_edit_from(expected)
           and 4 * (result.grid.delay - usual_delay).abs()
             < 4 * (delay - usual_delay).abs() + slot_ms)
+    }
+  }
+
+  // If her count is clear of a steady bar, nothing but the count is left out.
+  claim every delay: Int {
+    if is_played_with_delay(taps, expected, slot_ms, delay)
+        or (is_played_after_count(taps, expected, slot_ms, delay)
+          and is_count_clear(taps, slot_ms, delay, usual_delay)) {
+      result.leaves_out_only_count(taps, usual_delay)
     }
   }
 

@@ -2,9 +2,7 @@
 // version before and changes it to the version after, and then she repeats that and is reviewed.
 import ./delay { Delay }
 import ./game { Status }
-import ./hearing {
-  Tap, hear, hear_whole, is_count_clear, is_played_after_count, is_played_with_delay,
-}
+import ./hearing { Tap, hear_whole, is_count_clear, is_played_after_count, is_played_with_delay }
 import ./misses { Miss }
 import ./pattern { Pattern, Sound }
 import ./turn { Part, Turn }
@@ -107,7 +105,7 @@ pub fn Practice.finish_turn(edit self) {
   spec turn = old @turn
   spec after = old @miss.after
   spec whole = hear_whole(turn.taps_since_count, after, turn.slot_ms())
-  spec heard = whole else hear(turn.taps, after, turn.slot_ms(), turn.usual_delay)
+  spec heard = turn.hear_taps(after)
 
   // She goes on with the same two versions, and her delay isn't measured.
   claim @miss == old @miss and @turn.usual_delay == turn.usual_delay
@@ -131,7 +129,10 @@ pub fn Practice.finish_turn(edit self) {
       and turn.part == :repeat
       and every tap in turn.taps { 2 * (tap.at - turn.usual_delay) < -turn.slot_ms() }
   } else {
-    @turn.taps.is_empty() and @turn.taps_since_count.is_empty() and @turn.plays_until is none
+    @turn.taps.is_empty()
+      and @turn.taps_since_count.is_empty()
+      and @turn.plays_until is none
+      and @turn.before_landing is none
   }
 
   // If she plays the version after with a steady delay, it's caught at any step. That's so if she

@@ -54,11 +54,21 @@ pub data Turn {
   taps_since_count: List<Tap> = [],
   // How long she may be playing, going by those taps. It's none until one of them is in the bar.
   plays_until: Int? = none,
+  // Her bar as it was heard, if her latest tap was a landing after it.
+  before_landing: Hearing? = none,
 }
 
 // Makes this the next turn.
 pub fn Turn.begin(edit self, take part: Part, starts_at: Int) {
-  self = Turn { ..self, part, starts_at, taps: [], taps_since_count: [], plays_until: none }
+  self = Turn {
+    ..self,
+    part,
+    starts_at,
+    taps: [],
+    taps_since_count: [],
+    plays_until: none,
+    before_landing: none,
+  }
 }
 
 pub fn Turn.slot_ms(self) -> Int {
@@ -172,6 +182,7 @@ pub fn Turn.tap(edit self, sound: Sound, now: Int, expected: [Sound?]) {
     taps: @taps,
     taps_since_count: @taps_since_count,
     plays_until: @plays_until,
+    before_landing: @before_landing,
   })
 
   claim @taps == if (old self).collects(sound, now) { old @taps + [tap] } else { old @taps }
@@ -180,24 +191,29 @@ pub fn Turn.tap(edit self, sound: Sound, now: Int, expected: [Sound?]) {
 
   claim if (old self).is_following(expected) { @is_following(expected) }
 
-  // A sound that's in time for any slot is heard, by the clock or at her usual delay, whatever she
+  // A sound that's in time for any slot is judged, by the clock or at her usual delay, whatever she
   // has played before it.
   claim every slot in 0..@bar.slots {
     off = tap.at - slot * @slot_ms()
     is_in_time =
       -@slot_ms() <= 2 * off < @slot_ms() or -@slot_ms() <= 2 * (off - @usual_delay) < @slot_ms()
     if @part.is_played_by_you() and is_in_time and tap.at >= -@slot_ms() {
-      any kept in @taps { kept.sound == sound and (kept.at - tap.at).abs() < 60 }
+      @before_landing is none
+        and any kept in @taps { kept.sound == sound and (kept.at - tap.at).abs() < 60 }
     }
   }
 
   // If her bar is within a slip of the pattern, a tap after its last slot leaves it as it was
   // heard, or else completes the pattern.
   spec so_far = (old self).hear_taps(expected)
-  claim if (so_far.is_exactly(expected) or so_far.is_one_slip_from(expected))
-      and @is_after_last_slot(tap, so_far) {
+  claim if so_far.is_close_to(expected) and @is_after_last_slot(tap, so_far) {
     @hear_taps(expected) == so_far
       or (not so_far.is_exactly(expected) and @hear_taps(expected).is_exactly(expected))
+  }
+
+  // No other tap is taken for a landing.
+  claim if (old self).collects(sound, now) and @before_landing is some(bar) {
+    bar == so_far and so_far.is_close_to(expected) and @is_after_last_slot(tap, so_far)
   }
 
   // A tap after her turn isn't judged.
@@ -211,9 +227,28 @@ pub fn Turn.tap(edit self, sound: Sound, now: Int, expected: [Sound?]) {
 
   made = Tap { sound, at: now - @bar_starts_at() }
   if not @part.is_played_by_you() or now >= @listens_until() { return }
+  @before_landing = @bar_over_at(made.at, expected)
   if made.at >= -count_beats * @beat_ms() { push_unless_bounce(edit @taps_since_count, made) }
   if @is_listening_at(made.at) { push_unless_bounce(edit @taps, made) }
-  @plays_until = plays_until(@taps, expected, @slot_ms(), @usual_delay, () => @hear_taps(expected))
+  has_landed = @before_landing is not none
+  until =
+    plays_until(@taps, expected, @slot_ms(), @usual_delay, has_landed, () => @hear_taps(expected))
+
+  // A landing doesn't bring her verdict forward.
+  @plays_until = if has_landed and @plays_until is some(was) {
+    until.map(it => max(it, was))
+  } else {
+    until
+  }
+}
+
+// Her bar, if it's within a slip of the pattern and its last slot has ended by this time.
+fn Turn.bar_over_at(self, at: Int, expected: [Sound?]) -> Hearing? {
+  last_slot = @bar.slots - 1
+  if at < slot_closes_at(last_slot, @slot_ms(), max(0, @usual_delay)) { return none }
+  heard = @hear_taps(expected)
+  if at < slot_closes_at(last_slot, @slot_ms(), heard.average_delay()) { return none }
+  if heard.is_close_to(expected) { heard } else { none }
 }
 
 fn Turn.is_listening_at(self, at: Int) -> Bool { at >= -@slot_ms() }
@@ -226,17 +261,41 @@ fn push_unless_bounce(edit taps: List<Tap>, tap: Tap) {
   taps.push(tap)
 }
 
-// If all her taps since the count began are just the pattern, it's the pattern. Otherwise only
-// those that the page was listening for are read, since the rest may be claps on the count.
+// What's judged. Landings are left out, unless her bar wasn't the pattern and they complete it.
 pub fn Turn.hear_taps(self, expected: [Sound?]) -> Hearing {
+  // Without a landing, all her taps are heard.
+  claim if @before_landing is none {
+    result
+      == (hear_whole(@taps_since_count, expected, @slot_ms())
+        else hear(@taps, expected, @slot_ms(), @usual_delay))
+  }
+
+  bar = @before_landing else return @hear_all_taps(expected)
+  if bar.is_exactly(expected) { bar } else { @hear_late_pattern(expected) else bar }
+}
+
+// If all her taps since the count began are just the pattern, it's the pattern. Otherwise only
+// those that the page was listening for are read, since the rest may be taps on the count.
+fn Turn.hear_all_taps(self, expected: [Sound?]) -> Hearing {
   hear_whole(@taps_since_count, expected, @slot_ms())
     else hear(@taps, expected, @slot_ms(), @usual_delay)
+}
+
+// The same, but only if they're the pattern, with or without the count.
+fn Turn.hear_late_pattern(self, expected: [Sound?]) -> Hearing? {
+  if hear_whole(@taps_since_count, expected, @slot_ms()) is some(whole) { return whole }
+  heard = hear(@taps, expected, @slot_ms(), @usual_delay)
+  if heard.is_exactly(expected) and heard.leaves_out_only_count(@taps, @usual_delay) {
+    heard
+  } else {
+    none
+  }
 }
 
 // Taps that all come before her usual time were only the count, unless they're near to the pattern.
 pub fn Turn.has_tried(self, expected: [Sound?]) -> Bool {
   if @taps.any(tap => 2 * (tap.at - @usual_delay) >= -@slot_ms()) { return true }
-  heard = @hear_taps(expected)
+  heard = @hear_all_taps(expected)
   not heard.taps.is_empty() and heard.distance_from(expected) <= 1
 }
 
