@@ -63,7 +63,5 @@
     return starts;
   }
 
-  record()
-    .then((recording) => ({ sounds: loudSounds(recording) }), (error) => ({ error: error.stack }))
-    .then((report) => fetch("/", { method: "POST", body: JSON.stringify(report) }));
+  window.loudSoundsHeard = record().then(loudSounds);
 }
