@@ -18,6 +18,7 @@ the pattern is shown. The page synthesizes every sound, and sends nothing anywhe
 
     stet run --watch    # serves it at http://127.0.0.1:8080
     stet test --scripts
+    stet build && SITE=site/tmp/site slow/buffers.py    # listens in real time, for 90 s
     stet prove
 
 It's written in Stet, whose pages are experimental. It has only been tried in Chromium.
@@ -145,7 +146,12 @@ on the next "1" is only tested.
 
 **The pulse never stumbles.** It's proved that every turn lasts a whole number of beats, and that
 the next begins as it ends, unless the circle pauses or waits (`turn.stet`, `game.stet`,
-`practice.stet`).
+`practice.stet`). That the pulse you hear is even is only tested: the beats and the children's sounds
+keep their spacing to within 5 ms, though they may all be late by one steady amount. That has been
+tried in Chromium with audio buffers of 10, 44, 87 and 171 ms (`slow/buffers.py`), and with made-up
+devices from 3 to 171 ms (`test/pulse.py`), but not with real headphones. A sound that's due before
+the device has started is left out. If the device drops out, or its clock drifts by more than about
+two buffers and 30 ms, one beat is uneven as the page catches up.
 
 **One odd bar can't move your delay far, unless it's the first to be measured.** It's proved that
 your first measure is taken at once, and that a later one that's over a slot from your measured delay

@@ -12,7 +12,6 @@ window.playGame = async ({ bufferMs, startUpMs, outageMs }) => {
   const buffersFilled = () => (now < startsAt ? 0 : Math.floor((now - startsAt) / bufferMs) + 2);
   let filled = 0;
   Object.defineProperty(audio, "state", { value: "running" });
-  Object.defineProperty(audio, "baseLatency", { value: bufferMs / 1000 });
   Object.defineProperty(audio, "currentTime", { get: () => (filled * bufferMs) / 1000 });
   window.AudioContext = function () {
     startsAt = now + startUpMs;

@@ -17,9 +17,16 @@ pub port Speaker {
   play_now(cue: Cue)
 }
 
-// The audio clock is read in coarse steps, so the gap between it and the page's is kept as it is
-// until it has drifted by this many seconds. Otherwise the beat would wobble.
+// The gap between the audio clock and the page's is kept as it is until it has drifted by this many
+// seconds. Otherwise the beat would wobble.
 const largest_drift = 0.03
+
+// If the audio clock seems to take a longer step than this, it's the page that has stalled.
+const longest_step = 0.2
+
+// It's `gap` seconds ahead of the page's clock, and moves a buffer of about `step` seconds at a
+// time.
+data AudioClock { gap: F64, step: F64 }
 
 // Cues that are scheduled reach the limiter through `fader`, and her own sounds go straight there.
 data Output {
@@ -30,13 +37,16 @@ data Output {
 }
 
 var output: Output? = none
-var clock_gap = 0.0
+var clock: AudioClock? = none
+
+// The cues that are waiting for that clock to be measured.
+var waiting: List<Cue> = []
 
 pub data WebSpeaker {}
 
 pub WebSpeaker is Speaker {
   fn wake(self) { switch_on() }
-  fn play(self, cue: Cue) { start(cue, audio_time(cue.at), can_be_hushed: true) }
+  fn play(self, cue: Cue) { schedule(cue) }
   fn hush(self) { fade_out() }
   fn play_now(self, cue: Cue) { start(cue, 0.0) }
 }
@@ -46,15 +56,50 @@ fn switch_on() {
   if @output is some(output) and output.context.state != :running { resume(output.context) }
 }
 
-fn audio_time(page_ms: Int) -> F64 {
-  open = @output else return 0.0
-  gap = open.context.current_time - window.performance.now() / 1000.0
-  if (gap - @clock_gap).abs() > largest_drift { @clock_gap = gap }
-  max(F64(page_ms) / 1000.0 + @clock_gap, 0.0)
+fn page_seconds() -> F64 { window.performance.now() / 1000.0 }
+
+fn read_gap(context: AudioContext) -> F64 { context.current_time - page_seconds() }
+
+fn schedule(cue: Cue) {
+  context = (@output else return).context
+
+  // Between its steps the audio clock falls behind, and it may take two at once. That isn't drift.
+  if @clock is some(clock)
+      and not measure_clock.running
+      and (read_gap(context) - clock.gap).abs() <= largest_drift + 2.0 * clock.step {
+    return start(cue, F64(cue.at) / 1000.0 + clock.gap, can_be_hushed: true)
+  }
+
+  @waiting.push(cue)
+  measure_clock(context)
+}
+
+// The audio clock is only right just after a step, and it takes none until the device has started.
+action measure_clock(context: AudioContext) {
+  skip if running
+
+  stood_at = context.current_time
+  while context.current_time == stood_at { _ = await Window.next_frame() }
+  step = min(context.current_time - stood_at, longest_step)
+
+  // It may be partway through that step, so it's read once more.
+  var gap = read_gap(context)
+  _ = await Window.next_frame()
+  gap = max(gap, read_gap(context))
+  if @clock is some(was) and (gap - was.gap).abs() <= largest_drift { gap = was.gap }
+  @clock = AudioClock { gap, step }
+
+  // Any whose time has passed are left out, or they would all come at once.
+  for cue in replace(edit @waiting, []) {
+    due = F64(cue.at) / 1000.0
+    if due >= page_seconds() { start(cue, due + gap, can_be_hushed: true) }
+  }
 }
 
 // The fade takes a few milliseconds, so that it doesn't click. Later cues get a fader of their own.
 fn fade_out() {
+  measure_clock.stop()
+  @waiting = []
   if edit @output is some(open) {
     open.fader.gain.set_target_at_time(0.0, open.context.current_time, 0.005)
     open.fader = new_fader(open.context, open.limiter)
