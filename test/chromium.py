@@ -48,8 +48,8 @@ class Page:
         box = self.run(f"{found}.getBoundingClientRect().toJSON()")
         return {"x": box["x"] + box["width"] / 2, "y": box["y"] + box["height"] / 2}
 
-    def click(self, label):
-        place = self.middle_of(label)
+    def click(self, label, **options):
+        place = {**self.middle_of(label), **options}
         for step in ["mousePressed", "mouseReleased"]:
             self.call("Input.dispatchMouseEvent", type=step, button="left", clickCount=1, **place)
 

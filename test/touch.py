@@ -7,6 +7,7 @@ sys.dont_write_bytecode = True
 from chromium import open_page
 
 script = pathlib.Path(__file__).with_suffix(".js").read_text()
+faults = []
 
 
 @contextlib.contextmanager
@@ -24,22 +25,88 @@ def fingers(page, step, *labels):
 
 # These are all that she hears, with nothing more done, and nothing else follows them.
 def expect_to_hear(page, names, when):
-    deadline = time.monotonic() + 10
+    deadline = time.monotonic() + 5
     while page.run("heard.length") < len(names) and time.monotonic() < deadline:
         time.sleep(0.02)
 
     time.sleep(0.6)
     heard = page.run("heard.splice(0)")
     if sorted(heard) != sorted(names):
-        sys.exit(f"{when}, she should have heard {names}, and heard {heard}")
+        faults.append(f"{when}: she should have heard {names}, and heard {heard}")
 
 
-with open_phone() as page:
+# Each of these is a way to begin on the pads, and returns what she should have heard by its end.
+def a_tap(page):
     fingers(page, "touchStart", "Stamp")
     fingers(page, "touchEnd")
-    expect_to_hear(page, ["stamp"], "as her first touch lifted")
-    time.sleep(2.4)
-    fingers(page, "touchStart", "Clap")
-    expect_to_hear(page, ["clap"], "as her next touch landed")
+    return ["stamp"]
+
+
+def a_long_touch(page):
+    fingers(page, "touchStart", "Stamp")
+    time.sleep(1.5)
     fingers(page, "touchEnd")
-    expect_to_hear(page, [], "as that lifted")
+    return ["stamp"]
+
+
+def a_finger_that_slides_off(page):
+    fingers(page, "touchStart", "Stamp")
+    fingers(page, "touchMove", "Join the circle")
+    fingers(page, "touchEnd")
+    return ["stamp"]
+
+
+def two_fingers(page):
+    fingers(page, "touchStart", "Stamp", "Clap")
+    fingers(page, "touchEnd")
+    return ["stamp", "clap"]
+
+
+def a_pen(page):
+    page.click("Stamp", pointerType="pen")
+    return ["stamp"]
+
+
+def a_mouse(page):
+    page.click("Stamp")
+    return ["stamp"]
+
+
+def a_key(page):
+    page.middle_of("Stamp")
+    page.call("Input.dispatchKeyEvent", type="keyDown", key="s", code="KeyS", text="s")
+    return ["stamp"]
+
+
+def a_canceled_touch(page):
+    fingers(page, "touchStart", "Stamp")
+    fingers(page, "touchCancel")
+    return []
+
+
+def a_tap_that_is_refused(page):
+    page.run("resume = AudioContext.prototype.resume; AudioContext.prototype.resume = () => new Promise(() => {})")
+    a_tap(page)
+    page.run("AudioContext.prototype.resume = resume")
+    return []
+
+
+for begin in [
+    a_tap, a_long_touch, a_finger_that_slides_off, two_fingers, a_pen, a_mouse, a_key,
+    a_canceled_touch, a_tap_that_is_refused,
+]:
+    name = begin.__name__.replace("_", " ")
+    with open_phone() as page:
+        first = begin(page)
+        expect_to_hear(page, first, name)
+        if begin == a_tap:
+            time.sleep(2.4)
+
+        # Once the browser has seen a whole press, a touch sounds as it lands.
+        is_allowed = begin != a_canceled_touch
+        fingers(page, "touchStart", "Clap")
+        expect_to_hear(page, ["clap"] if is_allowed else [], f"after {name}, as a finger lands")
+        fingers(page, "touchEnd")
+        expect_to_hear(page, [] if is_allowed else ["clap"], f"after {name}, as it lifts")
+
+sys.exit("\n".join(faults) or 0)
