@@ -13,8 +13,10 @@ often. A game has six handkerchiefs, and afterward you can hear every version in
 The keys go by their letter, with or without Shift. One that types a letter of another alphabet goes
 by its place on a US keyboard.
 
-The pads work with a mouse or a finger. Settings has the pace, the length of the bar, and whether
-the pattern is shown. The page synthesizes every sound, and sends nothing anywhere.
+The pads work with a mouse or a finger. A browser won't play until a finger has lifted, so your
+first touch sounds then, and later ones as they land. A tap that the browser won't let sound is
+dropped. Settings has the pace, the length of the bar, and whether the pattern is shown. The page
+synthesizes every sound, and sends nothing anywhere.
 
     stet run --watch    # serves it at http://127.0.0.1:8080
     stet test --scripts
@@ -204,7 +206,8 @@ that panics. Indexes and sums that weren't proved safe are checked at run time.
 
 Tests check the sounds' shape, pitch and timing as far as the speaker. `test/listen.py` records the
 built page in Chromium, and checks when each sound comes out of Web Audio and that a pause silences
-the rest. No test can say how they sound.
+the rest. `test/touch.py` listens there to each way of making a first tap, with touch emulated. No
+test can say how they sound.
 
 ### Where a delay still matters
 
@@ -255,6 +258,8 @@ The first three need you to tap along with the count.
 - For any other bar, the page listens from half a beat before it.
 - The game pauses when you leave the window, or the page stalls for over a second. A shorter stall
   can delay a tick or a bell, but not a child's pattern.
+- Until the sound has started, taps within a quarter of a second of each other are heard together,
+  as when two fingers land. An older one is dropped by the next press.
 - Pausing in your own bar costs nothing, so it can dodge a miss.
 - A tap that's over half a beat before your bar, allowing for your delay, belongs to the count and
   is ignored. If it would be in the bar at your measured delay, it's ignored only when the rest are

@@ -14,6 +14,7 @@ pub data FakeSpeaker {}
 
 pub FakeSpeaker is Speaker {
   fn wake(self) {}
+  fn end_touch(self, _was_lifted: Bool) {}
   fn play(self, _cue: Cue) {}
   fn hush(self) {}
   fn play_now(self, _cue: Cue) {}

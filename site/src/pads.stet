@@ -4,6 +4,7 @@ import widgets/shortcuts { Command, KeyCaps }
 import ./glyph { Glyph }
 import ./pattern { Sound }
 import ./session
+import ./speaker { Speaker }
 
 pub type Action = play(Sound) | pause
 
@@ -51,6 +52,8 @@ pub view Pads() {
         class.struck={session.your_sound == sound}
         aria-label={sound.label}
         on.pointerdown={if event.button == 0 { session.tap(sound, event.time_stamp) }}
+        on.pointerup={Speaker.end_touch(true)}
+        on.pointercancel={Speaker.end_touch(false)}
         // A pointer has sounded already, on its way down. A click with no count is from a key.
         on.click={
           if event.click_count == 0 and not event.touch { session.tap(sound, event.time_stamp) }

@@ -1,7 +1,6 @@
 import test_tabs { BrowserTab, css, wait }
 import unicode
 import ./helpers { FakeSpeaker, beat, headline, join, slot, wait_for, watch }
-import ./speaker { Speaker }
 import ./timing { Timing, to_ms }
 
 with test_tabs, Speaker = FakeSpeaker {}

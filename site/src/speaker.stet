@@ -4,8 +4,12 @@ import ./cues { Cue }
 import ./synth { Voice, render, sample_rate }
 
 pub port Speaker {
-  // A browser allows sound only after a click or a key press, so call this from one.
+  // A browser allows sound only after a click or a key press, so call this from one. It takes back
+  // any earlier tap that the browser wouldn't let sound.
   wake()
+
+  // A touch counts as a press only when the finger lifts, and not at all if it's canceled.
+  end_touch(was_lifted: Bool)
 
   // Plays the cue at its time on the page's clock.
   play(cue: Cue)
@@ -42,18 +46,51 @@ var clock: AudioClock? = none
 // The cues that are waiting for that clock to be measured.
 var waiting: List<Cue> = []
 
+// A tap that was made while the output wasn't running, and would come out as soon as it does.
+data Unheard { source: AudioBufferSourceNode, made_at: F64 }
+
+var unheard: List<Unheard> = []
+
+// Taps within this many seconds go together, as when two fingers land, so both can still be heard.
+const together = 0.25
+
 pub data WebSpeaker {}
 
 pub WebSpeaker is Speaker {
   fn wake(self) { switch_on() }
+
+  fn end_touch(self, was_lifted: Bool) {
+    if was_lifted { ask_to_play() } else { drop_unheard(0.0) }
+  }
+
   fn play(self, cue: Cue) { schedule(cue) }
   fn hush(self) { fade_out() }
-  fn play_now(self, cue: Cue) { start(cue, 0.0) }
+  fn play_now(self, cue: Cue) { play_tap(cue) }
 }
 
 fn switch_on() {
   if @output is none and window.supports("AudioContext") { @output = open_output() }
+  drop_unheard(together)
+  ask_to_play()
+}
+
+fn ask_to_play() {
   if @output is some(output) and output.context.state != :running { resume(output.context) }
+}
+
+fn play_tap(cue: Cue) {
+  open = @output else return
+  source = source_for(cue, open, open.limiter)
+  source.start(0.0)
+  if open.context.state != :running { @unheard.push(Unheard { source, made_at: page_seconds() }) }
+}
+
+// Stops each tap that has waited this many seconds for the output to run.
+fn drop_unheard(waited: F64) {
+  if @output?.context.state == some(:running) { @unheard = [] }
+  latest = page_seconds() - waited
+  for tap in @unheard.filter(tap => tap.made_at <= latest) { tap.source.stop() }
+  @unheard.retain(tap => tap.made_at > latest)
 }
 
 fn page_seconds() -> F64 { window.performance.now() / 1000.0 }
@@ -67,7 +104,7 @@ fn schedule(cue: Cue) {
   if @clock is some(clock)
       and not measure_clock.running
       and (read_gap(context) - clock.gap).abs() <= largest_drift + 2.0 * clock.step {
-    return start(cue, F64(cue.at) / 1000.0 + clock.gap, can_be_hushed: true)
+    return start(cue, clock.gap)
   }
 
   @waiting.push(cue)
@@ -91,8 +128,7 @@ action measure_clock(context: AudioContext) {
 
   // Any whose time has passed are left out, or they would all come at once.
   for cue in replace(edit @waiting, []) {
-    due = F64(cue.at) / 1000.0
-    if due >= page_seconds() { start(cue, due + gap, can_be_hushed: true) }
+    if F64(cue.at) / 1000.0 >= page_seconds() { start(cue, gap) }
   }
 }
 
@@ -135,8 +171,12 @@ fn buffer_of(samples: [F64]) -> AudioBuffer {
   buffer
 }
 
-fn start(cue: Cue, when: F64, can_be_hushed: Bool = false) {
+fn start(cue: Cue, gap: F64) {
   open = @output else return
+  source_for(cue, open, open.fader).start(max(F64(cue.at) / 1000.0 + gap, 0.0))
+}
+
+fn source_for(cue: Cue, open: Output, destination: AudioNode) -> AudioBufferSourceNode {
   context = open.context
   buffer = open.buffers[Int(cue.voice)]
   source = AudioBufferSourceNode(context, buffer: buffer, detune: 100.0 * cue.pitch)
@@ -144,6 +184,6 @@ fn start(cue: Cue, when: F64, can_be_hushed: Bool = false) {
   panner = StereoPannerNode(context, pan: cue.pan)
   source.connect(volume)
   volume.connect(panner)
-  if can_be_hushed { panner.connect(open.fader) } else { panner.connect(open.limiter) }
-  source.start(when)
+  panner.connect(destination)
+  source
 }
