@@ -1,4 +1,4 @@
-import test_tabs { css, open_blank_tab, wait }
+import test_tabs { BrowserTab, css, open_blank_tab, wait }
 import ./helpers {
   FakeSpeaker, miss_of, saved_list, beat, detail, entry, have_a_try, headline, heard, join,
   join_theos_swap, latest_frame, named, open_with_misses, play, read_chalk, slot, step_shown,
@@ -316,4 +316,32 @@ test "on a phone, Next one brings the yard into view too" {
   tab.click("Next one")
   wait(400ms)
   expect tab.bounding_box(css(".stage")).y >= 0.0
+}
+
+// All that she plays by is on the screen, whole, and big enough to use.
+fn expect_all_in_view(tab: BrowserTab, width: Int, height: Int) {
+  parts = ".caption h2, .caption p, .tarmac, .practice-bar > *, .board, .choices, .pad, .pad strong"
+  for box in tab.bounding_boxes(css(parts)) {
+    expect 0.0 <= box.y and box.y + box.height <= F64(height) + 0.1
+    expect 0.0 <= box.x and box.x + box.width <= F64(width)
+  }
+
+  (stage, middle) = (tab.bounding_box(css(".stage")), tab.bounding_box(css(".board, .choices")))
+  expect middle.y + middle.height <= stage.y + stage.height
+  expect tab.bounding_box(css(".tarmac")).width >= 150.0
+  for box in tab.bounding_boxes(css(".pad")) { expect box.height >= 60.0 }
+}
+
+test "on a short phone, the caption, the ring, the chalk and the pads are on the screen together" {
+  set_time_limit(120s)
+  (width, height) = each((375, 553), (360, 560))
+  tab = open_with_misses([theos_swap])
+  tab.resize(width, height)
+  tab.click("Join the circle")
+  expect_all_in_view(tab, width, height)
+  for target in [Text("Pause"), entry(1)] { tab.click(target) }
+  wait(200ms)
+  expect tab.is_visible("Stop practicing")
+    and tab.texts(css(".pad strong")) == ["Clap", "Knees", "Stamp"]
+  expect_all_in_view(tab, width, height)
 }
