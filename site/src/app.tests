@@ -345,3 +345,30 @@ test "on a short phone, the caption, the ring, the chalk and the pads are on the
     and tab.texts(css(".pad strong")) == ["Clap", "Knees", "Stamp"]
   expect_all_in_view(tab, width, height)
 }
+
+test "they're in view on any screen from 320 by 454 up, playing or paused, upright or on its side" {
+  set_time_limit(240s)
+  tab = open_with_misses([theos_swap])
+  tab.click(each(Text("Join the circle"), entry(1)))
+  if each(false, true) { tab.click("Pause") }
+  for width in [320, 360, 414, 560, 600, 601, 740, 941, 1280] {
+    for height in [320, 454, 500, 501, 553, 570, 620, 700, 800] {
+      if height < 454 and width < 560 { continue }
+      tab.resize(width, height)
+      expect_all_in_view(tab, width, height)
+    }
+  }
+}
+
+test "a phone that has the room keeps its tall pads, and a ring as wide as the stage" {
+  set_time_limit(120s)
+  (target, width, height) =
+    each((entry(1), 360, 640), (entry(1), 375, 643), (Text("Join the circle"), 375, 606))
+  tab = open_with_misses([theos_swap])
+  tab.resize(width, height)
+  tab.click(target)
+  yard = tab.bounding_box(css(".yard"))
+  expect yard.width == F64(width - 20) and (yard.height - yard.width * 660.0 / 960.0).abs() < 0.1
+  expect tab.bounding_box("Clap").height == 112.0
+    and tab.bounding_box(css(".middle")).height == 124.0
+}
