@@ -281,6 +281,9 @@ The first three need you to tap along with the count.
   both lists is covered, in a pause too. "Your ear" stays, since it's about no one change.
 - If you pause a practice after your verdict, the verdict stands, and "Carry on" begins the next try.
 - A game's versions can be heard while a practice is paused, unless they're covered.
+- On a phone that's too short for them all, the pads get lower, then the space round the chalk, and
+  then the ring gets smaller. In a low, wide window it's the ring alone. That the caption, the ring,
+  the chalk and the pads are in view together is tested from 320 by 454 up.
 - "To practice" isn't shown while it's empty. A damaged entry is left out, and the rest are kept.
 - A practice ends if another tab takes its entry off the list, and it's lost on a reload.
 

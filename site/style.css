@@ -70,3 +70,8 @@
   .page > header { height: 52px }
   .page > header h1 { font-size: 21px }
 }
+
+/* If a phone is too short for them, the pads give up some height, then the chalk, then the yard. */
+@media (max-width: 600px) and (orientation: portrait) {
+  .page > main { display: flex; flex-direction: column; max-height: max(100svh - 52px, 390px) }
+}

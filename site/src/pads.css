@@ -32,6 +32,15 @@
   .pad { flex-direction: column; gap: 4px; height: 112px; font-size: 17px }
 }
 
+@media (max-width: 600px) and (orientation: portrait) {
+  .pads { container-type: size; flex: 0 100000 112px; min-height: 74px }
+
+  /* They're then at the foot of the screen, and need room for their shadows. */
+  @container (height < 111.5px) {
+    .pad { height: calc(100cqh - 8px) }
+  }
+}
+
 @media (max-height: 500px) and (orientation: landscape) {
   .pads { grid-template-columns: 1fr }
   .pad { height: auto }

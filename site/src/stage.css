@@ -52,6 +52,15 @@
 .practice-bar > * { margin: 0; padding: 0.45em 0.9em; border-radius: 99px; background: #fffaf0; color: #3a2a24; font-size: inherit; line-height: 1.5; white-space: nowrap }
 .practice-bar button { color: #b3241c; font-weight: 700 }
 
+/* In a low window, it's no taller than the header and the pads leave room for. */
+@media (min-height: 501px) and (orientation: landscape) {
+  .stage { width: min(100%, (100dvh - 144px) * 960 / 660); margin-inline: auto }
+
+  @media (max-width: 600px) {
+    .stage { width: min(100%, (100dvh - 176px) * 960 / 660) }
+  }
+}
+
 /* On a phone on its side, the caption is tighter, so that a second line clears Ada's head. */
 @media (max-height: 500px) and (orientation: landscape) {
   .caption { top: 1cqw }
@@ -62,11 +71,22 @@
 /* On a phone the ring is too small to hold the chalk, so the three parts are stacked. */
 @media (max-width: 600px) and (orientation: portrait) {
   .stage { display: flex; flex-direction: column; background: #fbd3ab }
-  .caption { position: static; height: 100px; padding: 12px 12px 0; margin-bottom: -11cqw }
+  .caption { position: static; flex: none; height: 100px; padding: 12px 12px 0; margin-bottom: -11cqw }
   .caption h2 { font-size: 20px }
-  .middle { position: static; order: 1; height: 124px; padding: 0 12px; background: var(--tarmac) }
+
+  /* On a short phone this shrinks before the yard does, down to the height of what's in it. */
+  .middle {
+    position: static;
+    order: 1;
+    flex-shrink: 100000;
+    grid-template-rows: minmax(88px, auto);
+    align-items: center;
+    height: 124px;
+    padding: 6px 12px;
+    background: var(--tarmac);
+  }
 
   /* This goes above the chalk, where a finger that misses a pad won't stop her practice. */
-  .practice-bar { position: static; padding: 6px 12px 0; background: var(--tarmac) }
+  .practice-bar { position: static; flex: none; padding: 6px 12px 0; background: var(--tarmac) }
   .practice-bar p { padding-inline: 0; background: none; color: #fff }
 }

@@ -1,4 +1,4 @@
-.yard { display: block; width: 100%; stroke-linecap: round; stroke-linejoin: round }
+.yard { display: block; width: 100%; min-height: 0; stroke-linecap: round; stroke-linejoin: round }
 
 .sun { fill: #fff3c9 }
 .far-hill { fill: #c3d3a0 }

@@ -58,14 +58,15 @@ pub view Yard() {
 view Backdrop() {
   <g>
     <circle class="sun" cx="838" cy="150" r="46"/>
-    <path class="far-hill" d="M0 170q130-62 300-8 150 36 330 2 190-40 330 20v90H0Z"/>
+    // The hill and the grass go on past the edges, which show when a short phone squeezes the yard.
+    <path class="far-hill" d="M-900 150Q-100 218 0 170q130-62 300-8 150 36 330 2 190-40 330 20q80 34 900-34v124H-900Z"/>
     for (x, y, size) in [(52, 212, 1.15), (136, 204, 0.75), (912, 214, 0.95)] key x {
       <g transform="translate({x} {y}) scale({size})">
         <path class="trunk" d="M0 4v-60M0-30l14-16"/>
         <path class="leaves" d="M-30-44a25 25 0 0 1-6-46 37 37 0 0 1 72 0 25 25 0 0 1-6 46Z"/>
       </g>
     }
-    <path class="grass" d="M0 212q480-44 960 0v448H0Z"/>
+    <path class="grass" d="M-900 240Q-200 230 0 212q480-44 960 0q200 18 900 28v420H-900Z"/>
     for (x, y) in [
       (34, 268), (112, 244), (870, 262), (930, 318), (40, 610), (120, 640), (846, 636), (922, 596),
     ]
