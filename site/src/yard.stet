@@ -59,7 +59,10 @@ view Backdrop() {
   <g>
     <circle class="sun" cx="838" cy="150" r="46"/>
     // The hill and the grass go on past the edges, which show when a short phone squeezes the yard.
-    <path class="far-hill" d="M-900 150Q-100 218 0 170q130-62 300-8 150 36 330 2 190-40 330 20q80 34 900-34v124H-900Z"/>
+    <path
+      class="far-hill"
+      d="M-900 150Q-100 218 0 170q130-62 300-8 150 36 330 2 190-40 330 20q80 34 900-34v124H-900Z"
+    />
     for (x, y, size) in [(52, 212, 1.15), (136, 204, 0.75), (912, 214, 0.95)] key x {
       <g transform="translate({x} {y}) scale({size})">
         <path class="trunk" d="M0 4v-60M0-30l14-16"/>
