@@ -108,6 +108,9 @@ pub fn Hearing.is_one_slip_from(self, expected: [Sound?]) -> Bool {
 
 // Whether it's `expected`, or one slip or change from it.
 pub fn Hearing.is_close_to(self, expected: [Sound?]) -> Bool {
+  claim result
+    == (@is_exactly(expected) or @is_one_edit_from(expected) or @is_one_tap_over(expected))
+
   @is_exactly(expected) or @is_one_slip_from(expected)
 }
 
