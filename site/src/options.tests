@@ -1,5 +1,8 @@
 import test_tabs { css, open_tab, wait }
-import ./helpers { FakeSpeaker, headline, join, play, read_chalk, wait_for, watch, your_repeat }
+import ./helpers {
+  FakeSpeaker, headline, join, play, read_chalk, entry, open_with_misses, theos_swap, wait_for,
+  watch, your_repeat,
+}
 import ./speaker { Speaker }
 
 with test_tabs, Speaker = FakeSpeaker {}
@@ -27,6 +30,19 @@ test "opening the settings pauses the game, and a new bar waits for the next one
   tab.click("Pause")
   tab.click("Start over")
   expect read_chalk(tab).size == 6
+}
+
+test "the settings say when they take effect in a game, and that they don't in a practice" {
+  in_game = "A new pace or length takes effect when you start over."
+  in_practice = "These settings are for games, and don't apply to a practice."
+  (has_game, has_practice) = (each(false, true), each(false, true))
+  tab = open_with_misses([theos_swap])
+  if has_game { tab.click("Join the circle") }
+  if has_game and has_practice { tab.click("Pause") }
+  if has_practice { tab.click(entry(1)) }
+  tab.click("Settings")
+  expect tab.is_visible(in_game) == (has_game and not has_practice)
+  expect tab.is_visible(in_practice) == has_practice
 }
 
 test "the pattern can be shown all the time" {

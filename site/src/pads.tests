@@ -1,6 +1,9 @@
 import test_tabs { BrowserTab, css, wait }
 import unicode
-import ./helpers { FakeSpeaker, beat, headline, join, slot, wait_for, watch }
+import ./helpers {
+  FakeSpeaker, beat, entry, headline, join, miss_of, named, open_with_misses, play, slot, wait_for,
+  watch,
+}
 import ./timing { Timing, to_ms }
 
 with test_tabs, Speaker = FakeSpeaker {}
@@ -57,6 +60,26 @@ test "a tap is timed by its own event, and not by the last frame" with Timing = 
   // Her turn begins at 8,960 ms, and she counts from the frame at 9,000, which adds 40 ms.
   wait_for(tab, "You caught it!")
   expect tab.texts(css(".delay")) == ["You play about 240 ms late, and that's allowed for."]
+}
+
+test "a practice's taps are timed by their own events too" with Timing = SlowFrames {} {
+  set_time_limit(120s)
+  tab = open_with_misses([miss_of("SK.CK...", "SKSCK...")])
+  tab.set_frame_rate(2)
+  tab.click(entry(1))
+
+  // She keeps her own time. The child's two turns take 14 beats, and a verdict takes five.
+  for (step, verdict) in [
+    (480ms, "You caught it!"),
+    (slot, "You caught it!"),
+    (slot, "You've got it"),
+  ] {
+    wait(step * 28)
+    play(tab, named("SKSCK..."), step: step)
+    wait(step * 4)
+    expect headline(tab) == verdict
+    wait(step * 6)
+  }
 }
 
 fn strike(tab: BrowserTab, sound: Str, way: Str) {

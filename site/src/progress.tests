@@ -71,6 +71,17 @@ fn open_with_delay(saved: Str) -> BrowserTab {
   tab
 }
 
+test "her delay is told from 20 ms, late or early" {
+  (delay, told) = each(
+    (19, ""),
+    (-19, ""),
+    (20, "You play about 20 ms late, and that's allowed for."),
+    (-20, "You play about 20 ms early, and that's allowed for."),
+  )
+
+  expect delay_told(open_with_delay("\{\"in_use\":{delay}}")) == told
+}
+
 test "a new delay takes two bars, and outlasts a reload" {
   set_time_limit(120s)
   tab = open_with_delay(`{"in_use":0,"last_measure":0}`)
@@ -159,6 +170,21 @@ test "the ear names the kind that she misses most, and can be made to forget" {
   tab.click("Start afresh")
   tab.click("Forget")
   expect scores(tab) == List.filled(4, Text("not met yet"))
+}
+
+test "the ear names each kind that ties for the most misses, unless all four do" {
+  (saved, leaning) = each(
+    (
+      `{"catches":[["add",[false,false]],["shift",[false,false]],["swap",[false]]]}`,
+      "Expect more added and shifted sounds.",
+    ),
+    (
+      `{"catches":[["add",[false]],["remove",[false]],["shift",[false]],["swap",[false]]]}`,
+      "The kinds of change that you miss will come round more often.",
+    ),
+  )
+
+  expect open_with_memory(saved).texts(css(".leaning")) == [leaning]
 }
 
 test "what's remembered decides the changes that she's given" {

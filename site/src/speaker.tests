@@ -2,7 +2,7 @@ import test_tabs { BrowserTab, becomes_true, css, wait }
 import ./helpers {
   FakeSpeaker, beat, entry, expect_caption_at, headline, heard, join, join_theos_swap, latest_frame,
   miss_of, open_with_misses, play, press_at, read_chalk, start_of_her_bar, wait_for, watch,
-  with_sound, your_offer, your_repeat, your_try,
+  with_sound, your_offer, your_repeat, your_try, have_a_try, theos_swap,
 }
 import ./timing { PageTiming, Timing }
 
@@ -152,6 +152,23 @@ test "in a game, no bell or tick is lost or doubled if her first sound is near t
   wait(1300ms)
   expect slots_heard(:bell, start, 320) == [9, 10]
   expect slots_heard(:tick, start, 320) == [0, 2, 4, 6, 8, 10, 12]
+}
+
+test "choosing Next one at once takes back the bells for her last catch"
+    with Speaker = FakeSpeaker {}, Timing = PageTiming {} {
+  set_time_limit(120s)
+  tab = open_with_misses([theos_swap, miss_of("K.K.C...", "K.S.C...")])
+  tab.click(entry(1))
+  for _ in 0..3 { _ = have_a_try(tab, "S.C.K...") }
+  expect headline(tab) == "You've got it"
+  caught_at = latest_frame()
+  expect heard().count(cue => cue.voice == :bell and cue.at > caught_at) == 4
+
+  tab.click("Next one")
+  clicked_at = Timing.of_event.calls.last()?.result else panic("the click wasn't timed")
+  wait(1500ms)
+  bells = heard_so_far().filter(cue => cue.voice == :bell and cue.at > caught_at)
+  expect bells.map(cue => cue.at - clicked_at) == [960]
 }
 
 test "her own sounds are heard at once, and nothing else is while the game is paused"

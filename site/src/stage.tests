@@ -1,9 +1,11 @@
 import test_tabs { BrowserTab, css, open_tab, wait }
 import ./helpers {
   FakeSpeaker, beat, entry, have_a_try, headline, join, miss_of, named, open_with_misses, play,
-  read_chalk, slot, step_shown, theos_swap, to_practice, wait_for, watch,
+  read_chalk, slot, step_shown, theos_swap, to_practice, wait_for, watch, join_theos_swap, press_at,
+  start_of_her_bar, your_repeat,
 }
 import ./speaker { Speaker }
+import ./timing { PageTiming, Timing }
 
 with test_tabs, Speaker = FakeSpeaker {}
 
@@ -39,6 +41,17 @@ test "the spotlight and the handkerchief go to whoever's turn it is" {
   _ = watch(tab)
   expect style_of(tab, ".spotlight").contains("translate(480px, 604px)")
   expect tab.count(css(".fox .cloth")) == 0 and tab.count(css(".dropped")) == 1
+}
+
+test "before her verdict, her marks already allow for her measured delay"
+    with Timing = PageTiming {} {
+  set_time_limit(120s)
+  tab = join_theos_swap()
+  tab.store(:local, "delay", `{"in_use":320,"last_measure":320}`)
+  press_at(tab, start_of_her_bar(tab), [("l", 320), ("j", 960)])
+  expect headline(tab) == your_repeat and tab.count(css(".mark")) == 2
+  expect style_of(tab, ".mark:nth-child(1)").contains("left: 6.25%")
+  expect style_of(tab, ".mark:nth-child(2)").contains("left: 31.25%")
 }
 
 test "once judged, a late player's marks sit under the middles of their slots" {

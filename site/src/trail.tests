@@ -52,6 +52,21 @@ test "during a pause a version can be heard again, and Stop cuts that short" {
   expect headline(tab) == "You caught it!"
 }
 
+test "during a playback, P stops it, and a second P carries on" {
+  set_time_limit(120s)
+  tab = join()
+  play(tab, watch(tab))
+  wait_for(tab, "You caught it!")
+  tab.click("Pause")
+  tab.click(css(".trail li:last-child button"))
+  wait(slot)
+  expect headline(tab) == "Listening back"
+  tab.press("p")
+  expect headline(tab) == "Paused"
+  tab.press("p")
+  expect headline(tab) == "You caught it!"
+}
+
 test "a playback that's stopped, or replaced by another, is heard no further"
     with Timing = PageTiming {} {
   set_time_limit(120s)
