@@ -15,13 +15,6 @@ table kind_title(kind: Kind) -> Str {
 }
 
 pub view Tally(game: Game) {
-  // How early she can be depends on the slot, and a practice has its own.
-  turn = if session.is_practicing and session.practice is some(practice) {
-    practice.turn
-  } else {
-    game.turn
-  }
-
   <section class="panel" aria-label="Handkerchiefs">
     <h2>"Handkerchiefs" <small>"{game.catches()} caught"</small></h2>
     <ol class="tally">
@@ -37,8 +30,11 @@ pub view Tally(game: Game) {
         </li>
       }
     </ol>
-    if game.delay.in_use is some(delay) and delay.abs() >= 20 {
-      <p class="delay">{describe_delay(delay, turn.allows_for_usual_delay())}</p>
+    if game.delay.in_use is some(delay)
+        and delay.abs() >= 20
+        and session.in_hand is some(activity) {
+      // How early she can be depends on the slot, and a practice has its own.
+      <p class="delay">{describe_delay(delay, activity.turn().allows_for_usual_delay())}</p>
     }
   </section>
 }

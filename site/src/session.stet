@@ -1,14 +1,15 @@
 // The page's state: the game and the practice in hand, the clock that drives them, and what's kept
 // between visits.
 import storage
-import ./cues { Cue, body_sound, cues_for, practice_cues }
+import ./activity { Activity }
+import ./cues { Cue, body_sound, practice_cues }
 import ./delay { Delay }
 import ./game { Game }
 import ./memory { Memory }
 import ./misses { Miss, Misses, miss_in, read_misses }
 import ./pattern { Sound }
 import ./practice { Practice }
-import ./scene { Scene, game_scene, practice_scene }
+import ./scene { Scene }
 import ./settings { Settings }
 import ./speaker { Speaker }
 import ./story { Replay, Version, story_of }
@@ -27,9 +28,8 @@ const pose_time = 170ms
 
 pub var game: Game? = none
 
-// This takes the game's place in the yard, and there's never one while the game is playing. Once
-// it's over, it stays only to tell her so.
-pub var practice: Practice? = none
+// There's never one while the game is playing.
+var practice: Practice? = none
 
 // The versions that she has asked to hear again. There's never one while either is playing.
 pub var replay: Replay? = none
@@ -60,27 +60,34 @@ pub live has_something_to_forget =
 
 pub live story: List<Version> = if @game is some(game) { story_of(game) } else { [] }
 
-pub live scene: Scene? = if @practice is some(practice) {
-  practice_scene(practice)
+// What the yard and the caption show. A practice takes the game's place, and keeps it once it's
+// over, to tell her so.
+pub live on_show: Activity? = if @practice is some(practice) {
+  :practice(practice)
 } else {
-  @game.map(game_scene)
+  the_game()
 }
 
-pub live is_game_playing = @game?.status == some(:playing)
-pub live is_practicing = @practice is some(practice) and practice.status != :over
+// What she would pause or carry on. That's the one on show, unless it's a practice that's over.
+pub live in_hand: Activity? = if @is_practice_over { the_game() } else { @on_show }
+
+fn the_game() -> Activity? { @game.map(game => Activity.game(game)) }
+
+pub live is_practice_over = @practice?.status == some(:over)
+pub live is_practicing = @in_hand is some(:practice(_))
+pub live is_playing = @in_hand?.status() == some(:playing)
+pub live is_paused = @in_hand?.status() is some(:paused | :waiting)
+pub live is_game_playing = @is_playing and not @is_practicing
+pub live is_running = @is_playing or @replay is not none
+
+pub live scene: Scene? = @on_show?.scene()
 
 // The panels then show no version at all, since any of them may be one of the two, or close to it.
-pub live is_secret = @practice is some(practice) and practice.is_secret()
-
-// These are about the practice while one is open, and otherwise the game.
-live status = if @is_practicing { @practice?.status } else { @game?.status }
-pub live is_playing = @status == some(:playing)
-pub live is_paused = @status is some(:paused | :waiting)
-pub live is_running = @is_playing or @replay is not none
+pub live is_secret = @in_hand is some(:practice(practice)) and practice.is_secret()
 
 // Takes back the sounds that have been scheduled. A practice's last bells outlast the clock.
 fn hush() {
-  if @is_running or @practice?.status == some(:over) { Speaker.hush() }
+  if @is_running or @is_practice_over { Speaker.hush() }
 }
 
 fn set_clock(time_stamp: F64) {
@@ -123,9 +130,12 @@ pub fn pause() {
 pub fn resume(time_stamp: F64) {
   set_clock(time_stamp)
   now_ms = @now
-  if @is_practicing and edit @practice is some(practice) { return practice.resume(now_ms) }
-  @practice = none
-  if edit @game is some(game) { game.resume(now_ms) }
+  if @is_practicing {
+    if edit @practice is some(practice) { practice.resume(now_ms) }
+  } else {
+    @practice = none
+    if edit @game is some(game) { game.resume(now_ms) }
+  }
 }
 
 pub fn play_back(versions: [Version], time_stamp: F64) {
@@ -189,16 +199,9 @@ fn advance_to(frame: Int) {
   @now = frame
   if @replay is some(replay) {
     if frame >= replay.ends_at() { @replay = none }
-  } else if @is_playing and @practice is some(practice) {
-    if frame >= practice.turn.ends_at() {
-      @scheduled_until = practice.turn.ends_at()
-      finish_practice_turn()
-    }
-  } else if @is_playing and @game is some(game) {
-    if frame >= game.turn.ends_at() {
-      @scheduled_until = game.turn.ends_at()
-      finish_turn()
-    }
+  } else if @is_playing and @in_hand is some(activity) and frame >= activity.turn().ends_at() {
+    @scheduled_until = activity.turn().ends_at()
+    if @is_practicing { finish_practice_turn() } else { finish_game_turn() }
   }
 
   // A new turn is scheduled in the frame that begins it. A child's lead-in is at least as long as
@@ -209,10 +212,8 @@ fn advance_to(frame: Int) {
 fn schedule_ahead() {
   if @replay is some(replay) {
     schedule(replay.cues(), replay.ends_at())
-  } else if @is_playing and @practice is some(practice) {
-    schedule(practice_cues(practice), practice.turn.ends_at())
-  } else if @is_playing and @game is some(game) {
-    schedule(cues_for(game), game.turn.ends_at())
+  } else if @is_playing and @in_hand is some(activity) {
+    schedule(activity.cues(), activity.turn().ends_at())
   }
 }
 
@@ -229,7 +230,7 @@ fn schedule(cues: [Cue], ends_at: Int) {
   @ticked_until = max(@ticked_until, until)
 }
 
-fn finish_turn() {
+fn finish_game_turn() {
   remembered = @memory
   settled = if edit @game is some(game) { game.finish_turn(remembered) } else { none }
   if @game?.delay is some(delay) and delay != @saved_delay.value { @saved_delay.set(delay) }

@@ -1,9 +1,8 @@
 // The yard, with a caption in its sky, and the chalk or a button in the middle of its ring.
-import ./board { board_for, practice_board }
 import ./chalk { ChalkBoard }
 import ./practice { Step }
 import ./session
-import ./words { Caption, caption_for, practice_caption }
+import ./words { Caption, welcome_caption }
 import ./yard { Yard }
 
 fn current_caption() -> Caption {
@@ -12,8 +11,7 @@ fn current_caption() -> Caption {
     return Caption { headline: "Listening back", detail: "{version.author.title} {version.deed}." }
   }
 
-  if session.practice is some(practice) { return practice_caption(practice) }
-  caption_for(session.game)
+  session.on_show?.caption() else welcome_caption
 }
 
 pub view Stage() {
@@ -28,15 +26,13 @@ pub view Stage() {
     <div class="middle">
       if session.replay is some(replay) {
         <ChalkBoard board={replay.board(session.now)}/>
-      } else if session.is_playing and session.practice is some(practice) {
-        <ChalkBoard board={practice_board(practice, session.now)}/>
-      } else if session.is_playing and session.game is some(game) {
-        <ChalkBoard board={board_for(game, session.settings.chalk, session.now)}/>
+      } else if session.is_playing and session.in_hand is some(activity) {
+        <ChalkBoard board={activity.board(session.settings.chalk, session.now)}/>
       } else {
         <Choices/>
       }
     </div>
-    if session.is_practicing and session.practice is some(practice) {
+    if session.in_hand is some(:practice(practice)) {
       <PracticeBar step={practice.step}/>
     }
   </div>
@@ -50,7 +46,7 @@ view PracticeBar(step: Step) {
 }
 
 view Choices() {
-  has_next = session.practice?.status == some(:over) and not session.to_practice.is_empty()
+  has_next = session.is_practice_over and not session.to_practice.is_empty()
 
   <div class="choices">
     if has_next {
@@ -60,7 +56,7 @@ view Choices() {
       <button class="plain" on.click={session.resume(event.time_stamp)}>"Carry on"</button>
     } else if session.game is none {
       <button class="plain" on.click={session.start(event.time_stamp)}>"Join the circle"</button>
-      if session.practice is none {
+      if not session.is_practice_over {
         <p class="hint">"Turn your sound on, and try the pads below."</p>
       }
     } else if session.is_paused {

@@ -42,7 +42,7 @@ pub view ToPractice(misses: List<Miss>) {
           <button
             class="plain"
             disabled={session.is_game_playing}
-            aria-current={session.is_practicing and session.practice?.miss == miss}
+            aria-current={session.in_hand is some(:practice(practice)) and practice.miss == miss}
             aria-label="Practice number {index + 1}. {version.author.title} {version.deed}{sounds}"
             on.click={session.start_practice(miss, event.time_stamp)}
           >

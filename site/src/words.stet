@@ -50,16 +50,15 @@ const paused_caption = say("Paused", "The circle will wait for you.")
 const waiting_caption =
   say("That bar was yours", "After 3, 2, 1, play it on the pads or the keys. Nothing is lost.")
 
-pub fn caption_for(game: Game?) -> Caption {
-  current = game else return say(
-    "Can you catch the change?",
-    "A rhythm goes round the ring, and everyone changes one thing.",
-  )
-  match current.status {
-    :playing => turn_caption(current)
+pub const welcome_caption =
+  say("Can you catch the change?", "A rhythm goes round the ring, and everyone changes one thing.")
+
+pub fn game_caption(game: Game) -> Caption {
+  match game.status {
+    :playing => turn_caption(game)
     :paused => paused_caption
     :waiting => waiting_caption
-    :over => closing_caption(current)
+    :over => closing_caption(game)
   }
 }
 
