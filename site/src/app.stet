@@ -5,6 +5,7 @@ import ./guide { Guide }
 import ./options { Options }
 import ./pads { Pads }
 import ./progress { Ear, Tally }
+import ./saved
 import ./session
 import ./speaker { Speaker, WebSpeaker }
 import ./stage { Stage }
@@ -53,9 +54,9 @@ view Page() {
     </main>
     <aside>
       if session.game is some(game) { <Tally game={game}/> }
-      if not session.to_practice.is_empty() { <ToPractice misses={session.to_practice}/> }
+      if not saved.misses.entries.is_empty() { <ToPractice misses={saved.misses.entries}/> }
       if session.story.is_empty() { <Guide/> } else { <Trail versions={session.story}/> }
-      <Ear memory={session.memory}/>
+      <Ear memory={saved.memory}/>
     </aside>
     if @is_choosing { <Options on.close={@is_choosing = false}/> }
     <dialog.ConfirmDialog/>

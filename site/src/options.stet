@@ -1,10 +1,11 @@
 // The dialog in which she chooses the pace, the bar and how much help she gets.
 import widgets/dialog
+import ./saved
 import ./session
 import ./settings { Bar, Chalk, Pace, Settings }
 
 pub view Options(on.close) {
-  live chosen = session.settings
+  live chosen = saved.settings
 
   <dialog.Dialog aria-label="Settings" on.close={on.close()}>
     <h2>"Settings"</h2>
@@ -14,7 +15,7 @@ pub view Options(on.close) {
           <Option
             label={pace.label}
             is_chosen={@chosen.pace == pace}
-            on.choose={session.choose(Settings { ..@chosen, pace })}
+            on.choose={saved.set_settings(Settings { ..@chosen, pace })}
           />
         }
       </Choice>
@@ -23,7 +24,7 @@ pub view Options(on.close) {
           <Option
             label={bar.label}
             is_chosen={@chosen.bar == bar}
-            on.choose={session.choose(Settings { ..@chosen, bar })}
+            on.choose={saved.set_settings(Settings { ..@chosen, bar })}
           />
         }
       </Choice>
@@ -37,7 +38,7 @@ pub view Options(on.close) {
           <Option
             label={chalk.label}
             is_chosen={@chosen.chalk == chalk}
-            on.choose={session.choose(Settings { ..@chosen, chalk })}
+            on.choose={saved.set_settings(Settings { ..@chosen, chalk })}
           />
         }
       </Choice>

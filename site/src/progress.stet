@@ -4,6 +4,7 @@ import widgets/dialog
 import ./game { Game, round_count }
 import ./memory { Memory, remembered_tries }
 import ./pattern { Kind }
+import ./saved
 import ./session
 import ./words { as_list, describe_delay }
 
@@ -54,7 +55,7 @@ pub view Ear(memory: Memory) {
   <section class="panel" aria-label="Your ear">
     <h2>
       "Your ear"
-      if session.has_something_to_forget {
+      if saved.has_something_to_forget {
         <button class="link" on.click={await forget()}>"Start afresh"</button>
       }
     </h2>

@@ -1,28 +1,17 @@
-// The page's state: the game and the practice in hand, the clock that drives them, and what's kept
-// between visits.
-import storage
+// The page's state: the game, the practice and the playback, and what she and the clock do to them.
 import ./activity { Activity }
-import ./cues { Cue, body_sound, practice_cues }
-import ./delay { Delay }
+import ./clock
+import ./cues { body_sound, practice_cues }
 import ./game { Game }
-import ./memory { Memory }
-import ./misses { Miss, Misses, miss_in, read_misses }
+import ./misses { Miss }
 import ./pattern { Sound }
 import ./practice { Practice }
+import ./saved
 import ./scene { Scene }
-import ./settings { Settings }
+import ./schedule { warning_ms }
 import ./speaker { Speaker }
 import ./story { Replay, Version, story_of }
 import ./timing { Timing }
-
-// After a gap this long between frames, she can't have been following.
-const longest_gap_ms = 1000
-
-// The speaker needs this much warning to start a sound on time.
-const warning_ms = 150
-
-// Sounds are scheduled this far ahead, so that no gap that the game plays through makes one late.
-const lookahead_ms = longest_gap_ms + warning_ms
 
 const pose_time = 170ms
 
@@ -33,30 +22,9 @@ var practice: Practice? = none
 
 // The versions that she has asked to hear again. There's never one while either is playing.
 pub var replay: Replay? = none
-pub var now = 0
 
 // The sound that she has just made, for as long as it takes to see.
 pub var your_sound: Sound? = none
-
-// Her turn can end sooner than it was scheduled to. The ticks that were sent past its end are still
-// right, but the next turn's other cues have yet to be sent, so the two are counted apart.
-var scheduled_until = 0
-var ticked_until = 0
-
-live saved_memory = storage.slot("memory", Memory {})
-live saved_delay = storage.slot("delay", Delay {}, on.outside_change: use_saved_delay())
-
-live saved_misses =
-  storage.slot("misses", Misses(), from_text: read_misses, on.outside_change: follow_list())
-
-live saved_settings = storage.slot("settings", Settings {})
-
-pub live memory = @saved_memory.value
-pub live to_practice = @saved_misses.value.entries
-pub live settings = @saved_settings.value
-
-pub live has_something_to_forget =
-  not @memory.catches.is_empty() or @saved_delay.value != Delay {} or not @to_practice.is_empty()
 
 pub live story: List<Version> = if @game is some(game) { story_of(game) } else { [] }
 
@@ -90,25 +58,25 @@ fn hush() {
   if @is_running or @is_practice_over { Speaker.hush() }
 }
 
-fn set_clock(time_stamp: F64) {
+// Whatever plays next begins at her press, in place of anything that was playing.
+fn begin_at_press(time_stamp: F64) {
   Speaker.wake()
   hush()
   @replay = none
-  @now = Timing.of_event(time_stamp)
-  @scheduled_until = @now
-  @ticked_until = @now
+  clock.move_to_event(time_stamp)
+  schedule.restart()
 }
 
 pub fn start(time_stamp: F64) {
-  set_clock(time_stamp)
+  begin_at_press(time_stamp)
   @practice = none
-  @game = Game(@settings, Random.below(1 << 32), @now, delay: @saved_delay.value)
+  @game = Game(saved.settings, Random.below(1 << 32), clock.now, delay: saved.delay)
 }
 
 pub fn start_practice(miss: Miss, time_stamp: F64) {
   if @is_game_playing { return }
-  set_clock(time_stamp)
-  @practice = Practice(miss, @now, delay: @saved_delay.value)
+  begin_at_press(time_stamp)
+  @practice = Practice(miss, clock.now, delay: saved.delay)
 
   // On a phone, the list is far below the yard.
   Window.scroll("html", 0, 0)
@@ -128,44 +96,39 @@ pub fn pause() {
 }
 
 pub fn resume(time_stamp: F64) {
-  set_clock(time_stamp)
-  now_ms = @now
+  begin_at_press(time_stamp)
   if @is_practicing {
-    if edit @practice is some(practice) { practice.resume(now_ms) }
+    if edit @practice is some(practice) { practice.resume(clock.now) }
   } else {
     @practice = none
-    if edit @game is some(game) { game.resume(now_ms) }
+    if edit @game is some(game) { game.resume(clock.now) }
   }
 }
 
 pub fn play_back(versions: [Version], time_stamp: F64) {
   if @is_playing or versions.is_empty() { return }
   slot_ms = (@game else return).turn.pace.slot_ms
-  set_clock(time_stamp)
-  @replay = Replay { versions, starts_at: @now + warning_ms, slot_ms }
+  begin_at_press(time_stamp)
+  @replay = Replay { versions, starts_at: clock.now + warning_ms, slot_ms }
   schedule_ahead()
 }
 
-pub fn choose(chosen: Settings) { @saved_settings.set(chosen) }
-
 pub fn forget() {
   stop_practice()
-  @saved_memory.set(Memory {})
-  @saved_misses.set(Misses())
-  @saved_delay.set(Delay {})
-  use_saved_delay()
+  saved.forget()
+  follow_saved_delay()
 }
 
 // Another tab may have started afresh, or taken this entry off the list.
-fn follow_list() {
-  if @practice is some(practice) and not @saved_misses.value.has(practice.miss) { stop_practice() }
+pub fn follow_saved_misses() {
+  if @practice is some(practice) and not saved.misses.has(practice.miss) { stop_practice() }
 }
 
 // The game and the practice each have their own copy, which they would otherwise go on using.
-fn use_saved_delay() {
-  saved = @saved_delay.value
-  if edit @game is some(game) { game.set_delay(saved) }
-  if edit @practice is some(practice) { practice.set_delay(saved) }
+pub fn follow_saved_delay() {
+  delay = saved.delay
+  if edit @game is some(game) { game.set_delay(delay) }
+  if edit @practice is some(practice) { practice.set_delay(delay) }
 }
 
 // A tap is timed by its event and not by its handler, so a busy page doesn't make her late.
@@ -190,17 +153,22 @@ task keep_time {
   run while @is_running
 
   loop {
-    frame = Timing.of_frame(await Window.next_frame())
-    if frame - @now > longest_gap_ms { pause() } else { advance_to(frame) }
+    if clock.move_to_frame(await Window.next_frame()) { keep_up() } else { pause() }
   }
 }
 
-fn advance_to(frame: Int) {
-  @now = frame
+task pause_when_away {
+  loop {
+    await clock.wait_until_away()
+    pause()
+  }
+}
+
+fn keep_up() {
   if @replay is some(replay) {
-    if frame >= replay.ends_at() { @replay = none }
-  } else if @is_playing and @in_hand is some(activity) and frame >= activity.turn().ends_at() {
-    @scheduled_until = activity.turn().ends_at()
+    if clock.now >= replay.ends_at() { @replay = none }
+  } else if @is_playing and @in_hand is some(activity) and clock.now >= activity.turn().ends_at() {
+    schedule.begin_turn(activity.turn().ends_at())
     if @is_practicing { finish_practice_turn() } else { finish_game_turn() }
   }
 
@@ -211,62 +179,25 @@ fn advance_to(frame: Int) {
 
 fn schedule_ahead() {
   if @replay is some(replay) {
-    schedule(replay.cues(), replay.ends_at())
+    schedule.send_nearly_due(replay.cues(), replay.ends_at())
   } else if @is_playing and @in_hand is some(activity) {
-    schedule(activity.cues(), activity.turn().ends_at())
+    schedule.send_nearly_due(activity.cues(), activity.turn().ends_at())
   }
-}
-
-// Sends the speaker the cues that are nearly due, each of them once.
-fn schedule(cues: [Cue], ends_at: Int) {
-  until = min(@now + lookahead_ms, ends_at)
-  for cue in cues {
-    sent_until = if cue.voice == :tick { @ticked_until } else { @scheduled_until }
-    if sent_until < cue.at <= until { Speaker.play(cue) }
-  }
-
-  // A frame can be stamped a little before the click that it follows.
-  @scheduled_until = max(@scheduled_until, until)
-  @ticked_until = max(@ticked_until, until)
 }
 
 fn finish_game_turn() {
-  remembered = @memory
-  settled = if edit @game is some(game) { game.finish_turn(remembered) } else { none }
-  if @game?.delay is some(delay) and delay != @saved_delay.value { @saved_delay.set(delay) }
-  round = settled else return
-  missed = if @game is some(game) { miss_in(game, round) } else { none }
-  if missed is some(miss) { @saved_misses.change(it => it.add(miss)) }
-
-  // A slip elsewhere in the bar says nothing about her ear for this kind of change.
-  if round.verdict == :slipped { return }
-  @saved_memory.change(it => it.record(round.kind, round.verdict == :caught))
+  memory = saved.memory
+  settled = if edit @game is some(game) { game.finish_turn(memory) } else { none }
+  if @game is some(game) {
+    saved.set_delay(game.delay)
+    if settled is some(round) { saved.record_round(game, round) }
+  }
 }
 
 fn finish_practice_turn() {
   if edit @practice is some(practice) { practice.finish_turn() }
-  if @practice is some(practice) and practice.status == :over {
-    learned = practice.miss
-    @saved_misses.change(it => it.remove(learned))
-
-    // The clock stops here, so the bells for her catch are all sent now.
-    for cue in practice_cues(practice) {
-      if cue.voice == :bell { Speaker.play(cue) }
-    }
+  if @is_practice_over and @practice is some(practice) {
+    saved.remove_miss(practice.miss)
+    schedule.send_all_bells(practice_cues(practice))
   }
-}
-
-task pause_when_away {
-  loop {
-    await wait_until_away()
-    pause()
-  }
-}
-
-// Her keys can't reach a window that she has left, whether it's hidden or has only lost the focus.
-fn wait_until_away() {
-  claim Window.wait_for called
-  claim before Window.wait_for(events) { events.has("blur") and events.has("visibilitychange") }
-
-  await Window.wait_for(["blur", "visibilitychange"])
 }

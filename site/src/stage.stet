@@ -1,13 +1,15 @@
 // The yard, with a caption in its sky, and the chalk or a button in the middle of its ring.
 import ./chalk { ChalkBoard }
+import ./clock
 import ./practice { Step }
+import ./saved
 import ./session
 import ./words { Caption, welcome_caption }
 import ./yard { Yard }
 
 fn current_caption() -> Caption {
   if session.replay is some(replay) {
-    version = replay.position(session.now).0
+    version = replay.position(clock.now).0
     return Caption { headline: "Listening back", detail: "{version.author.title} {version.deed}." }
   }
 
@@ -25,9 +27,9 @@ pub view Stage() {
     <Yard/>
     <div class="middle">
       if session.replay is some(replay) {
-        <ChalkBoard board={replay.board(session.now)}/>
+        <ChalkBoard board={replay.board(clock.now)}/>
       } else if session.is_playing and session.in_hand is some(activity) {
-        <ChalkBoard board={activity.board(session.settings.chalk, session.now)}/>
+        <ChalkBoard board={activity.board(saved.settings.chalk, clock.now)}/>
       } else {
         <Choices/>
       }
@@ -46,7 +48,7 @@ view PracticeBar(step: Step) {
 }
 
 view Choices() {
-  has_next = session.is_practice_over and not session.to_practice.is_empty()
+  has_next = session.is_practice_over and not saved.misses.entries.is_empty()
 
   <div class="choices">
     if has_next {
@@ -67,7 +69,7 @@ view Choices() {
       <button class="plain" on.click={session.play_back(session.story, event.time_stamp)}>
         "Hear it all"
       </button>
-      if not has_next and not session.to_practice.is_empty() {
+      if not has_next and not saved.misses.entries.is_empty() {
         <button class="plain" on.click={practice_top(event.time_stamp)}>"Practice"</button>
       }
     }
@@ -75,5 +77,5 @@ view Choices() {
 }
 
 fn practice_top(time_stamp: F64) {
-  if session.to_practice.first() is some(miss) { session.start_practice(miss, time_stamp) }
+  if saved.misses.entries.first() is some(miss) { session.start_practice(miss, time_stamp) }
 }

@@ -1,4 +1,5 @@
 // Draws the schoolyard, with the ring of players and the fox who carries the handkerchief.
+import ./clock
 import ./figure { Figure }
 import ./players { Player }
 import ./scene { Fox, Pose, acting, fox_at, handkerchief_at, in_turn, pose_of, spot }
@@ -7,22 +8,22 @@ import ./session
 fn pose_now(player: Player) -> Pose {
   if player == :you and session.your_sound is some(sound) { return :making(sound) }
   if session.replay is some(replay) {
-    (version, elapsed) = replay.position(session.now)
+    (version, elapsed) = replay.position(clock.now)
     if version.author != player { return :rest }
     return acting(version.pattern(), elapsed, replay.slot_ms)
   }
 
-  pose_of(player, session.scene else return :rest, session.now)
+  pose_of(player, session.scene else return :rest, clock.now)
 }
 
 fn in_spotlight() -> Player? {
-  if session.replay is some(replay) { return replay.position(session.now).0.author }
+  if session.replay is some(replay) { return replay.position(clock.now).0.author }
   if session.is_playing and session.scene is some(scene) { in_turn(scene) } else { none }
 }
 
 pub view Yard() {
-  fox = fox_at(session.now)
-  dropped = if session.scene is some(scene) { handkerchief_at(scene, session.now) } else { none }
+  fox = fox_at(clock.now)
+  dropped = if session.scene is some(scene) { handkerchief_at(scene, clock.now) } else { none }
 
   <svg
     class="yard"
