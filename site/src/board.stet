@@ -107,7 +107,7 @@ fn marks_for(turn: Turn, expected: [Sound?]) -> List<Mark> {
   if turn.part is :review(heard, _) | :answer(heard, _) { return judged_marks(heard, expected) }
 
   slot_ms = F64(turn.slot_ms())
-  turn.taps.map(tap => Mark {
+  turn.attempt.taps.map(tap => Mark {
     sound: tap.sound,
     position: F64(tap.at - turn.usual_delay) / slot_ms,
   })

@@ -1,10 +1,8 @@
 // Follows her taps as they come, to tell when her bar is over. The clock alone can't say, since she
 // may be later than she has ever been measured. All times are from the start of the bar.
+import ./attempt { count_beats }
 import ./hearing { Hearing, Tap, is_on_time }
 import ./pattern { Pattern, Sound, changes_to }
-
-// She's counted in by "3, 2, 1".
-pub const count_beats = 3
 
 // A sound is in time for its slot until half a slot after it's due.
 pub fn slot_closes_at(slot: Int, slot_ms: Int, delay: Int) -> Int {

@@ -1,6 +1,7 @@
 // The order of play. In each round the children change the pattern until the handkerchief falls
 // behind you. Then you repeat it, and offer a change of your own.
 import random { Rng }
+import ./attempt { Attempt }
 import ./chain { Chain, Link }
 import ./delay { Delay }
 import ./hearing {
@@ -69,20 +70,11 @@ pub fn Game.tap(edit self, sound: Sound, now: Int) {
   spec tap = Tap { sound, at: now - old @turn.bar_starts_at() }
   spec is_collected = old @status == :playing and (old @turn).collects(sound, now)
   spec is_since_count = old @status == :playing and (old @turn).collects_since_count(sound, now)
-  claim identical(self, Game {
-    ..old self,
-    turn: Turn {
-      ..old @turn,
-      taps: @turn.taps,
-      taps_since_count: @turn.taps_since_count,
-      plays_until: @turn.plays_until,
-      before_landing: @turn.before_landing,
-    },
-  })
-
-  claim @turn.taps == if is_collected { old @turn.taps + [tap] } else { old @turn.taps }
-  claim @turn.taps_since_count
-    == old @turn.taps_since_count + if is_since_count { [tap] } else { [] }
+  claim identical(self, Game { ..old self, turn: Turn { ..old @turn, attempt: @turn.attempt } })
+  claim @turn.attempt.taps
+    == if is_collected { old @turn.attempt.taps + [tap] } else { old @turn.attempt.taps }
+  claim @turn.attempt.taps_since_count
+    == old @turn.attempt.taps_since_count + if is_since_count { [tap] } else { [] }
 
   claim if (old @turn).is_following(@chain.latest()) { @turn.is_following(@chain.latest()) }
 
@@ -123,11 +115,11 @@ pub fn Game.finish_turn(edit self, memory: Memory) -> Round? {
   require @status == :playing
   spec latest = old @chain.latest()
   spec turn = old @turn
-  spec whole = hear_whole(turn.taps_since_count, latest, turn.pace.slot_ms)
+  spec whole = hear_whole(turn.attempt.taps_since_count, latest, turn.pace.slot_ms)
   spec heard = turn.hear_taps(latest)
 
   // The circle waits if she hasn't tapped, and never if she has tapped in her bar.
-  claim if turn.part.is_played_by_you() and turn.taps.is_empty() and whole is none {
+  claim if turn.part.is_played_by_you() and turn.attempt.taps.is_empty() and whole is none {
     @status == :waiting
   }
 
@@ -135,19 +127,14 @@ pub fn Game.finish_turn(edit self, memory: Memory) -> Round? {
     identical(self, Game { ..old self, status: :waiting })
       and result is none
       and turn.part.is_played_by_you()
-      and every tap in turn.taps { 2 * (tap.at - turn.usual_delay) < -turn.pace.slot_ms }
+      and every tap in turn.attempt.taps { 2 * (tap.at - turn.usual_delay) < -turn.pace.slot_ms }
   }
 
   // The next turn begins as this one ends, which is on a beat.
   claim if @status == :playing { @turn.starts_at == turn.ends_at() }
 
   // No tap is carried into the next turn.
-  claim if @status == :playing {
-    @turn.taps.is_empty()
-      and @turn.taps_since_count.is_empty()
-      and @turn.plays_until is none
-      and @turn.before_landing is none
-  }
+  claim if @status == :playing { @turn.attempt == Attempt {} }
 
   // A child's new pattern is one edit from the last, and so is one that's accepted from her.
   // Nothing else alters the pattern.
@@ -200,16 +187,16 @@ pub fn Game.finish_turn(edit self, memory: Memory) -> Round? {
 
   // If she plays the pattern with a steady delay, her repeat is caught and her offer has no change.
   claim every delay: Int {
-    if not turn.taps.is_empty()
-        and is_played_with_delay(turn.taps, latest, turn.pace.slot_ms, delay) {
+    if not turn.attempt.taps.is_empty()
+        and is_played_with_delay(turn.attempt.taps, latest, turn.pace.slot_ms, delay) {
       finds_no_change(turn.part, @turn.part)
     }
   }
 
   // That's still so if she's early enough for the page not to have been listening.
   claim every delay: Int {
-    if not turn.taps_since_count.is_empty()
-        and is_played_with_delay(turn.taps_since_count, latest, turn.pace.slot_ms, delay)
+    if not turn.attempt.taps_since_count.is_empty()
+        and is_played_with_delay(turn.attempt.taps_since_count, latest, turn.pace.slot_ms, delay)
         and 4 * delay >= -11 * turn.pace.slot_ms {
       finds_no_change(turn.part, @turn.part)
     }
@@ -217,8 +204,8 @@ pub fn Game.finish_turn(edit self, memory: Memory) -> Round? {
 
   // It's also so if she has tapped along with the count.
   claim every delay: Int {
-    if is_played_after_count(turn.taps, latest, turn.pace.slot_ms, delay)
-        and is_count_clear(turn.taps, turn.pace.slot_ms, delay, turn.usual_delay) {
+    if is_played_after_count(turn.attempt.taps, latest, turn.pace.slot_ms, delay)
+        and is_count_clear(turn.attempt.taps, turn.pace.slot_ms, delay, turn.usual_delay) {
       finds_no_change(turn.part, @turn.part)
     }
   }

@@ -126,9 +126,9 @@ test "a pause drops a half-played bar, and hears no taps" {
   game.tap(:clap, game.turn.bar_starts_at())
   game.pause()
   game.tap(:stamp, game.turn.bar_starts_at() + 320)
-  expect game.turn.taps.size == 1
+  expect game.turn.attempt.taps.size == 1
   game.resume(50_000)
-  expect game.turn.taps.is_empty() and game.turn.taps_since_count.is_empty()
+  expect game.turn.attempt.taps.is_empty() and game.turn.attempt.taps_since_count.is_empty()
 }
 
 // Plays twenty games, and counts the rounds that tested `kind`.
@@ -294,7 +294,7 @@ test "four even claps are a tie between the count and an added clap, and her del
   tap_count(edit late, 1, 500)
   play(edit late, from_letters("C.C.C..."), delay: 500)
   play(edit punctual, from_letters("C.C.C.C."))
-  expect late.turn.taps == punctual.turn.taps
+  expect late.turn.attempt.taps == punctual.turn.attempt.taps
 
   _ = late.finish_turn(Memory {})
   _ = punctual.finish_turn(Memory {})

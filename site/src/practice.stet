@@ -1,5 +1,6 @@
 // Practicing one miss. A try has the turns that a game begins with: the child opens with the
 // version before and changes it to the version after, and then she repeats that and is reviewed.
+import ./attempt { Attempt }
 import ./delay { Delay }
 import ./game { Status }
 import ./hearing { Tap, hear_whole, is_count_clear, is_played_after_count, is_played_with_delay }
@@ -104,7 +105,7 @@ pub fn Practice.finish_turn(edit self) {
   require @status == :playing
   spec turn = old @turn
   spec after = old @miss.after
-  spec whole = hear_whole(turn.taps_since_count, after, turn.slot_ms())
+  spec whole = hear_whole(turn.attempt.taps_since_count, after, turn.slot_ms())
   spec heard = turn.hear_taps(after)
 
   // She goes on with the same two versions, and her delay isn't measured.
@@ -123,26 +124,26 @@ pub fn Practice.finish_turn(edit self) {
   }
 
   // It waits if she hasn't tapped, and never if she has tapped in her bar.
-  claim if turn.part == :repeat and turn.taps.is_empty() and whole is none { @status == :waiting }
+  claim if turn.part == :repeat and turn.attempt.taps.is_empty() and whole is none {
+    @status == :waiting
+  }
+
   claim if @status == :waiting {
     identical(self, Practice { ..old self, status: :waiting })
       and turn.part == :repeat
-      and every tap in turn.taps { 2 * (tap.at - turn.usual_delay) < -turn.slot_ms() }
+      and every tap in turn.attempt.taps { 2 * (tap.at - turn.usual_delay) < -turn.slot_ms() }
   } else {
-    @turn.taps.is_empty()
-      and @turn.taps_since_count.is_empty()
-      and @turn.plays_until is none
-      and @turn.before_landing is none
+    @turn.attempt == Attempt {}
   }
 
   // If she plays the version after with a steady delay, it's caught at any step. That's so if she
   // has tapped along with the count, and if she's too early for the page to have been listening.
   claim every delay: Int {
     slot_ms = turn.slot_ms()
-    is_after_count = is_played_after_count(turn.taps, after, slot_ms, delay)
-      and is_count_clear(turn.taps, slot_ms, delay, turn.usual_delay)
-    is_whole = not turn.taps_since_count.is_empty()
-      and is_played_with_delay(turn.taps_since_count, after, slot_ms, delay)
+    is_after_count = is_played_after_count(turn.attempt.taps, after, slot_ms, delay)
+      and is_count_clear(turn.attempt.taps, slot_ms, delay, turn.usual_delay)
+    is_whole = not turn.attempt.taps_since_count.is_empty()
+      and is_played_with_delay(turn.attempt.taps_since_count, after, slot_ms, delay)
       and 4 * delay >= -11 * slot_ms
     if turn.part == :repeat and (is_after_count or is_whole) { @turn.part is :review(_, :caught) }
   }

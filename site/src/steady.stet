@@ -13,9 +13,9 @@ pub fn play_steadily(take game: Game, count: [Tap], delay: Int, wobbles: [Int]) 
   spec pattern = (old game).chain.latest()
   spec slot_ms = turn.pace.slot_ms
   proved require game.status == :playing and turn.part.is_played_by_you()
-  proved require turn.taps.is_empty()
-    and turn.taps_since_count.is_empty()
-    and turn.plays_until is none
+  proved require turn.attempt.taps.is_empty()
+    and turn.attempt.taps_since_count.is_empty()
+    and turn.attempt.plays_until is none
 
   // No sound is a quarter of a slot out.
   proved require wobbles.size == pattern.size
@@ -41,21 +41,21 @@ pub fn play_steadily(take game: Game, count: [Tap], delay: Int, wobbles: [Int]) 
 
   start = game.turn.bar_starts_at()
   for tap in count {
-    invariant every kept in game.turn.taps { count.has(kept) }
-    invariant if count.is_empty() { game.turn.taps_since_count.is_empty() }
+    invariant every kept in game.turn.attempt.taps { count.has(kept) }
+    invariant if count.is_empty() { game.turn.attempt.taps_since_count.is_empty() }
     invariant game.turn.is_following(pattern)
 
     game.tap(tap.sound, start + tap.at)
   }
 
-  spec on_count = game.turn.taps
+  spec on_count = game.turn.attempt.taps
   spec var bar = List<Tap>()
   latest = game.chain.latest()
   for slot, content in latest {
     invariant if is_listened_to {
-      game.turn.taps == on_count + bar
+      game.turn.attempt.taps == on_count + bar
     } else {
-      game.turn.taps_since_count == bar
+      game.turn.attempt.taps_since_count == bar
     }
 
     invariant is_played_with_delay(bar, pattern[..slot], slot_ms, delay)
@@ -67,18 +67,20 @@ pub fn play_steadily(take game: Game, count: [Tap], delay: Int, wobbles: [Int]) 
 
     // If she's later than usual, the turn is following just her bar, and so waits for this sound.
     spec is_later = 4 * (delay - turn.usual_delay) > slot_ms and is_listened_to
-    spec in_bar = game.turn.taps.filter(tap => 2 * (tap.at - turn.usual_delay) >= -slot_ms)
+    spec in_bar = game.turn.attempt.taps.filter(tap => 2 * (tap.at - turn.usual_delay) >= -slot_ms)
     prove if is_later { identical(in_bar, bar) }
-    prove if is_later and bar.is_empty() { game.turn.plays_until is none }
+    prove if is_later and bar.is_empty() { game.turn.attempt.plays_until is none }
     prove if is_later and not bar.is_empty() {
-      awaits_next_sound(game.turn.plays_until, bar, pattern, slot_ms)
+      awaits_next_sound(game.turn.attempt.plays_until, bar, pattern, slot_ms)
     }
 
-    prove if is_later and not bar.is_empty() { game.turn.plays_until is some(until) and at < until }
+    prove if is_later and not bar.is_empty() {
+      game.turn.attempt.plays_until is some(until) and at < until
+    }
 
     // The turn can be that long, whether her first tap was on the count or in her bar.
     prove if is_later and not bar.is_empty() {
-      game.turn.taps.first() is some(first)
+      game.turn.attempt.taps.first() is some(first)
         and at < game.turn.bar_ms() + max(first.at, game.turn.usual_delay + game.turn.slot_ms() / 2)
     }
 
@@ -96,17 +98,17 @@ pub fn play_steadily(take game: Game, count: [Tap], delay: Int, wobbles: [Int]) 
   prove every tap in bar { not is_on_count(tap, slot_ms, delay) }
   prove on_count.filter(tap => not is_on_count(tap, slot_ms, delay)).is_empty()
   prove identical(bar.filter(tap => not is_on_count(tap, slot_ms, delay)), bar)
-  prove if is_listened_to { identical(game.turn.taps, on_count + bar) }
+  prove if is_listened_to { identical(game.turn.attempt.taps, on_count + bar) }
   prove if is_listened_to {
-    game.turn.taps.filter(tap => not is_on_count(tap, slot_ms, delay)) == bar
+    game.turn.attempt.taps.filter(tap => not is_on_count(tap, slot_ms, delay)) == bar
   }
 
   // These are the conditions of the claims that `finish_turn` makes about delay.
   prove if is_listened_to {
-    is_played_after_count(game.turn.taps, pattern, slot_ms, delay)
-      and is_count_clear(game.turn.taps, slot_ms, delay, turn.usual_delay)
+    is_played_after_count(game.turn.attempt.taps, pattern, slot_ms, delay)
+      and is_count_clear(game.turn.attempt.taps, slot_ms, delay, turn.usual_delay)
   } else {
-    is_played_with_delay(game.turn.taps_since_count, pattern, slot_ms, delay)
+    is_played_with_delay(game.turn.attempt.taps_since_count, pattern, slot_ms, delay)
   }
 
   _ = game.finish_turn(Memory {})

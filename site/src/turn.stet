@@ -1,13 +1,11 @@
 // One turn of the game, and its timing. A turn is a few beats of lead-in, and then usually a bar.
 // Times are in milliseconds on the page's clock, except that taps count from the start of the bar.
-import ./following { awaits_next_sound, count_beats, plays_until, slot_closes_at }
+import ./attempt { Attempt, is_listened_for }
+import ./following { awaits_next_sound, plays_until, slot_closes_at }
 import ./hearing { Hearing, Tap, hear, hear_whole }
 import ./pattern { Sound }
 import ./settings { Bar, Pace }
 import ./verdict { OfferVerdict, RepeatVerdict }
-
-// Two hands that come down together make one sound.
-const bounce_ms = 60
 
 pub type Part =
   // A child plays the first pattern.
@@ -48,27 +46,12 @@ pub data Turn {
   bar: Bar,
   // How late she's expected to be.
   usual_delay: Int = 0,
-  // Her taps since the page began to listen, a slot before the bar.
-  taps: List<Tap> = [],
-  // These go further back, in case she has come in early.
-  taps_since_count: List<Tap> = [],
-  // How long she may be playing, going by those taps. It's none until one of them is in the bar.
-  plays_until: Int? = none,
-  // Her bar as it was heard, if her latest tap was a landing after it.
-  before_landing: Hearing? = none,
+  attempt: Attempt = Attempt {},
 }
 
 // Makes this the next turn.
 pub fn Turn.begin(edit self, take part: Part, starts_at: Int) {
-  self = Turn {
-    ..self,
-    part,
-    starts_at,
-    taps: [],
-    taps_since_count: [],
-    plays_until: none,
-    before_landing: none,
-  }
+  self = Turn { ..self, part, starts_at, attempt: Attempt {} }
 }
 
 pub fn Turn.slot_ms(self) -> Int {
@@ -102,31 +85,33 @@ pub fn Turn.listens_until(self) -> Int {
 
   // Until she has tapped in it, she has a beat to spare, and time for a bar at a bit over her usual
   // delay.
-  claim if @plays_until is none {
+  claim if @attempt.plays_until is none {
     length >= max(@usual_delay + @slot_ms() / 2, @beat_ms()) + @bar_ms()
   }
 
   // After that she has as long as she may be playing, up to a whole bar from her first tap. That
   // tap may be on the count, so there's also time for a bar at a bit over her usual delay.
-  claim if @taps.first() is some(first) {
+  claim if @attempt.taps.first() is some(first) {
     whole_bar = @bar_ms() + max(first.at, @usual_delay + @slot_ms() / 2)
-    length >= min(@plays_until else whole_bar, whole_bar)
+    length >= min(@attempt.plays_until else whole_bar, whole_bar)
   }
 
   // It's never a beat longer than a whole bar from her first tap, or than the time that she has to
   // begin.
   claim length
-    <= @bar_ms() + @beat_ms() + max(max(@taps.first()?.at else 0, @usual_delay + @slot_ms() / 2), 0)
+    <= @bar_ms()
+      + @beat_ms()
+      + max(max(@attempt.taps.first()?.at else 0, @usual_delay + @slot_ms() / 2), 0)
 
   // Once she has played, there's no time to spare.
-  claim if @plays_until is some(until) {
+  claim if @attempt.plays_until is some(until) {
     length <= max(until, @bar_ms()) or 2 * (length - @usual_delay - @bar_ms()) <= 1 - @slot_ms()
   }
 
-  lateness = max(@taps.first()?.at else 0, @usual_delay + @slot_ms() / 2)
+  lateness = max(@attempt.taps.first()?.at else 0, @usual_delay + @slot_ms() / 2)
   longest = @bar_ms() + max(lateness.ceil_div(@beat_ms()), 1) * @beat_ms()
   shortest = max(@bar_ms(), slot_closes_at(@bar.slots - 1, @slot_ms(), @usual_delay))
-  @bar_starts_at() + (@plays_until else longest).clamp(shortest, longest)
+  @bar_starts_at() + (@attempt.plays_until else longest).clamp(shortest, longest)
 }
 
 // Whether she can be told that her usual delay is allowed for. `steady.stet` holds this to its
@@ -147,7 +132,7 @@ pub spec fn Turn.collects(self, sound: Sound, now: Int) -> Bool {
   @part is (:repeat | :offer)
     and at >= -@slot_ms()
     and now < @listens_until()
-    and every other in @taps { other.sound != sound or (at - other.at).abs() >= 60 }
+    and every other in @attempt.taps { other.sound != sound or (at - other.at).abs() >= 60 }
 }
 
 pub spec fn Turn.collects_since_count(self, sound: Sound, now: Int) -> Bool {
@@ -155,14 +140,16 @@ pub spec fn Turn.collects_since_count(self, sound: Sound, now: Int) -> Bool {
   @part is (:repeat | :offer)
     and at >= -6 * @slot_ms()
     and now < @listens_until()
-    and every other in @taps_since_count { other.sound != sound or (at - other.at).abs() >= 60 }
+    and every other in @attempt.taps_since_count {
+      other.sound != sound or (at - other.at).abs() >= 60
+    }
 }
 
 // Whether `plays_until` is up to date, so that a steady bar is followed however late it is.
 pub spec fn Turn.is_following(self, expected: [Sound?]) -> Bool {
-  in_bar = @taps.filter(tap => 2 * (tap.at - @usual_delay) >= -@slot_ms())
-  (@plays_until is none) == in_bar.is_empty()
-    and awaits_next_sound(@plays_until, in_bar, expected, @slot_ms())
+  in_bar = @attempt.taps.filter(tap => 2 * (tap.at - @usual_delay) >= -@slot_ms())
+  (@attempt.plays_until is none) == in_bar.is_empty()
+    and awaits_next_sound(@attempt.plays_until, in_bar, expected, @slot_ms())
 }
 
 // Whether this tap is half a slot after her last slot is due, or later: by the clock, at her usual
@@ -173,21 +160,15 @@ spec fn Turn.is_after_last_slot(self, tap: Tap, heard: Hearing) -> Bool {
   }
 }
 
-// Listening begins a slot early. If she's late, that takes in some of her taps on the count, which
-// `hear` leaves out. `expected` is the pattern that she has to repeat or change.
+// `expected` is the pattern that she has to repeat or change.
 pub fn Turn.tap(edit self, sound: Sound, now: Int, expected: [Sound?]) {
   spec tap = Tap { sound, at: now - old @bar_starts_at() }
-  claim identical(self, Turn {
-    ..old self,
-    taps: @taps,
-    taps_since_count: @taps_since_count,
-    plays_until: @plays_until,
-    before_landing: @before_landing,
-  })
-
-  claim @taps == if (old self).collects(sound, now) { old @taps + [tap] } else { old @taps }
-  claim @taps_since_count
-    == old @taps_since_count + if (old self).collects_since_count(sound, now) { [tap] } else { [] }
+  claim identical(self, Turn { ..old self, attempt: @attempt })
+  claim @attempt.taps
+    == if (old self).collects(sound, now) { old @attempt.taps + [tap] } else { old @attempt.taps }
+  claim @attempt.taps_since_count
+    == old @attempt.taps_since_count
+      + if (old self).collects_since_count(sound, now) { [tap] } else { [] }
 
   claim if (old self).is_following(expected) { @is_following(expected) }
 
@@ -198,8 +179,8 @@ pub fn Turn.tap(edit self, sound: Sound, now: Int, expected: [Sound?]) {
     is_in_time =
       -@slot_ms() <= 2 * off < @slot_ms() or -@slot_ms() <= 2 * (off - @usual_delay) < @slot_ms()
     if @part.is_played_by_you() and is_in_time and tap.at >= -@slot_ms() {
-      @before_landing is none
-        and any kept in @taps { kept.sound == sound and (kept.at - tap.at).abs() < 60 }
+      @attempt.before_landing is none
+        and any kept in @attempt.taps { kept.sound == sound and (kept.at - tap.at).abs() < 60 }
     }
   }
 
@@ -212,7 +193,7 @@ pub fn Turn.tap(edit self, sound: Sound, now: Int, expected: [Sound?]) {
   }
 
   // No other tap is taken for a landing.
-  claim if (old self).collects(sound, now) and @before_landing is some(bar) {
+  claim if (old self).collects(sound, now) and @attempt.before_landing is some(bar) {
     bar == so_far and so_far.is_close_to(expected) and @is_after_last_slot(tap, so_far)
   }
 
@@ -222,20 +203,26 @@ pub fn Turn.tap(edit self, sound: Sound, now: Int, expected: [Sound?]) {
   // Two sounds that she means are over half a slot apart, even if she drags one and hurries the
   // next. At no pace is the second taken for a bounce.
   claim if @part.is_played_by_you() and tap.at >= 0 and now < old @listens_until() {
-    @taps.has(tap) or any other in old @taps { 2 * (tap.at - other.at).abs() < @slot_ms() }
+    @attempt.taps.has(tap)
+      or any other in old @attempt.taps { 2 * (tap.at - other.at).abs() < @slot_ms() }
   }
 
   made = Tap { sound, at: now - @bar_starts_at() }
   if not @part.is_played_by_you() or now >= @listens_until() { return }
-  @before_landing = @bar_over_at(made.at, expected)
-  if made.at >= -count_beats * @beat_ms() { push_unless_bounce(edit @taps_since_count, made) }
-  if @is_listening_at(made.at) { push_unless_bounce(edit @taps, made) }
-  has_landed = @before_landing is not none
-  until =
-    plays_until(@taps, expected, @slot_ms(), @usual_delay, has_landed, () => @hear_taps(expected))
+  @attempt.before_landing = @bar_over_at(made.at, expected)
+  @attempt.collect(made, @slot_ms())
+  has_landed = @attempt.before_landing is not none
+  until = plays_until(
+    @attempt.taps,
+    expected,
+    @slot_ms(),
+    @usual_delay,
+    has_landed,
+    () => @hear_taps(expected),
+  )
 
   // A landing doesn't bring her verdict forward.
-  @plays_until = if has_landed and @plays_until is some(was) {
+  @attempt.plays_until = if has_landed and @attempt.plays_until is some(was) {
     until.map(it => max(it, was))
   } else {
     until
@@ -251,41 +238,31 @@ fn Turn.bar_over_at(self, at: Int, expected: [Sound?]) -> Hearing? {
   if heard.is_close_to(expected) { heard } else { none }
 }
 
-fn Turn.is_listening_at(self, at: Int) -> Bool { at >= -@slot_ms() }
-
-fn push_unless_bounce(edit taps: List<Tap>, tap: Tap) {
-  if taps.any(other => other.sound == tap.sound and (tap.at - other.at).abs() < bounce_ms) {
-    return
-  }
-
-  taps.push(tap)
-}
-
 // What's judged. Landings are left out, unless her bar wasn't the pattern and they complete it.
 pub fn Turn.hear_taps(self, expected: [Sound?]) -> Hearing {
   // Without a landing, all her taps are heard.
-  claim if @before_landing is none {
+  claim if @attempt.before_landing is none {
     result
-      == (hear_whole(@taps_since_count, expected, @slot_ms())
-        else hear(@taps, expected, @slot_ms(), @usual_delay))
+      == (hear_whole(@attempt.taps_since_count, expected, @slot_ms())
+        else hear(@attempt.taps, expected, @slot_ms(), @usual_delay))
   }
 
-  bar = @before_landing else return @hear_all_taps(expected)
+  bar = @attempt.before_landing else return @hear_all_taps(expected)
   if bar.is_exactly(expected) { bar } else { @hear_late_pattern(expected) else bar }
 }
 
 // If all her taps since the count began are just the pattern, it's the pattern. Otherwise only
 // those that the page was listening for are read, since the rest may be taps on the count.
 fn Turn.hear_all_taps(self, expected: [Sound?]) -> Hearing {
-  hear_whole(@taps_since_count, expected, @slot_ms())
-    else hear(@taps, expected, @slot_ms(), @usual_delay)
+  hear_whole(@attempt.taps_since_count, expected, @slot_ms())
+    else hear(@attempt.taps, expected, @slot_ms(), @usual_delay)
 }
 
 // The same, but only if they're the pattern, with or without the count.
 fn Turn.hear_late_pattern(self, expected: [Sound?]) -> Hearing? {
-  if hear_whole(@taps_since_count, expected, @slot_ms()) is some(whole) { return whole }
-  heard = hear(@taps, expected, @slot_ms(), @usual_delay)
-  if heard.is_exactly(expected) and heard.leaves_out_only_count(@taps, @usual_delay) {
+  if hear_whole(@attempt.taps_since_count, expected, @slot_ms()) is some(whole) { return whole }
+  heard = hear(@attempt.taps, expected, @slot_ms(), @usual_delay)
+  if heard.is_exactly(expected) and heard.leaves_out_only_count(@attempt.taps, @usual_delay) {
     heard
   } else {
     none
@@ -294,7 +271,7 @@ fn Turn.hear_late_pattern(self, expected: [Sound?]) -> Hearing? {
 
 // Taps that all come before her usual time were only the count, unless they're near to the pattern.
 pub fn Turn.has_tried(self, expected: [Sound?]) -> Bool {
-  if @taps.any(tap => 2 * (tap.at - @usual_delay) >= -@slot_ms()) { return true }
+  if @attempt.taps.any(tap => 2 * (tap.at - @usual_delay) >= -@slot_ms()) { return true }
   heard = @hear_all_taps(expected)
   not heard.taps.is_empty() and heard.distance_from(expected) <= 1
 }
@@ -303,5 +280,5 @@ pub fn Turn.has_tried(self, expected: [Sound?]) -> Bool {
 pub fn Turn.is_early_start(self, heard: Hearing) -> Bool {
   claim result == any tap in heard.taps { tap.at < -@slot_ms() }
 
-  heard.taps.any(tap => not @is_listening_at(tap.at))
+  heard.taps.any(tap => not is_listened_for(tap, @slot_ms()))
 }

@@ -102,7 +102,7 @@ test "a sound in the last slot is heard at her measured delay, whatever came bef
   play(edit turn, from_letters(each("K.......", "C.C.S...", "SSSSSS..")), expected)
   at = 2800 + usual_delay + 199
   turn.tap(:knees, 4200 + at, expected)
-  expect turn.taps.last() == Tap { sound: :knees, at }
+  expect turn.attempt.taps.last() == Tap { sound: :knees, at }
 }
 
 test "landing on her next 1 isn't judged, even if she's late and the verdict is still to come" {
@@ -125,7 +125,7 @@ test "taps during the count, after the end or in a child's turn are only noise" 
   var hers = turn_for(:offer), theirs = turn_for(:change)
   for now in [3400, 3799, 3800, 8200] { hers.tap(:clap, now, expected) }
   theirs.tap(:clap, 3000, expected)
-  expect hers.taps == [Tap { sound: :clap, at: -400 }] and theirs.taps.is_empty()
+  expect hers.attempt.taps == [Tap { sound: :clap, at: -400 }] and theirs.attempt.taps.is_empty()
 }
 
 test "being early is allowed for up to three quarters of a slot, and being late always is" {
@@ -138,19 +138,19 @@ test "one sound from both hands is one tap, but two sounds are two" {
   turn.tap(:clap, 4200, expected)
   turn.tap(:clap, 4230, expected)
   turn.tap(:stamp, 4240, expected)
-  expect turn.taps == [Tap { sound: :clap, at: 0 }, Tap { sound: :stamp, at: 40 }]
+  expect turn.attempt.taps == [Tap { sound: :clap, at: 0 }, Tap { sound: :stamp, at: 40 }]
 }
 
 test "the same sound is a bounce after 59 ms, and a second tap after 60" {
   var turn = turn_for(:repeat)
   for now in [4200, 4259, 4260] { turn.tap(:clap, now, expected) }
-  expect turn.taps.map(tap => tap.at) == [0, 60]
+  expect turn.attempt.taps.map(tap => tap.at) == [0, 60]
 }
 
 test "at Sprint, a hurried clap after a dragged one is still collected" {
   var turn = Turn { ..turn_for(:repeat), pace: :sprint }
   for at in [62, 250 - 62] { turn.tap(:clap, turn.bar_starts_at() + at, expected) }
-  expect turn.taps.map(tap => tap.at) == [62, 188]
+  expect turn.attempt.taps.map(tap => tap.at) == [62, 188]
 }
 
 test "a slow turn's slots are half as long again, and its count and its listening go by them" {
@@ -161,8 +161,8 @@ test "a slow turn's slots are half as long again, and its count and its listenin
     turn.tap(sound, 5800 + at, expected)
   }
 
-  expect turn.taps.map(tap => tap.at) == [-600]
-  expect turn.taps_since_count.map(tap => tap.at) == [-3600, -601, -600]
+  expect turn.attempt.taps.map(tap => tap.at) == [-600]
+  expect turn.attempt.taps_since_count.map(tap => tap.at) == [-3600, -601, -600]
 }
 
 // Every pattern of this length that has three sounds or more, all on the beat. They're the ones
