@@ -1,6 +1,7 @@
 // Her bar so far: what she has played in one repeat or offer. Times are in milliseconds from the
 // start of the bar.
-import ./hearing { Hearing, Tap }
+import ./hearing { Grid, Hearing, Tap, hear, hear_whole }
+import ./pattern { Sound }
 
 // She's counted in by "3, 2, 1".
 pub const count_beats = 3
@@ -34,4 +35,12 @@ fn push_unless_bounce(edit taps: List<Tap>, tap: Tap) {
   }
 
   taps.push(tap)
+}
+
+// This isn't what's judged, if she has landed: see `hear_judged`. If all her taps since the count
+// began are just the pattern, it's the pattern. Otherwise only those that the page was listening
+// for are read, since the rest may be taps on the count.
+pub fn Attempt.hear_with_landings(self, expected: [Sound?], usual: Grid) -> Hearing {
+  hear_whole(@taps_since_count, expected, usual.slot_ms)
+    else hear(@taps, expected, usual.slot_ms, usual.delay)
 }

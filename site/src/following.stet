@@ -1,13 +1,9 @@
 // Follows her taps as they come, to tell when her bar is over. The clock alone can't say, since she
 // may be later than she has ever been measured. All times are from the start of the bar.
-import ./attempt { count_beats }
-import ./hearing { Hearing, Tap, is_on_time }
+import ./attempt { Attempt, count_beats }
+import ./hearing { Grid, Hearing, Tap, hear, hear_whole, is_on_time, slot_closes_at }
+import ./landing { hear_judged, may_complete_pattern, wait_kept_by_landing }
 import ./pattern { Pattern, Sound, changes_to }
-
-// A sound is in time for its slot until half a slot after it's due.
-pub fn slot_closes_at(slot: Int, slot_ms: Int, delay: Int) -> Int {
-  delay + slot * slot_ms + (slot_ms + 1) / 2
-}
 
 // Whether these taps are the sounds of `pattern` before the slot `next`, in order and `delay` late,
 // with none a quarter of a slot out.
@@ -42,58 +38,44 @@ pub spec fn awaits_next_sound(until: Int?, taps: [Tap], pattern: [Sound?], slot_
 }
 
 // How long she may yet be playing, or none if she hasn't tapped in the bar at her usual delay.
-// `has_landed` says that her latest tap came after a bar that was over, and `hear_so_far` gives
-// what her taps would be heard as, if she stopped now.
-pub fn plays_until(
-  taps: [Tap],
-  expected: [Sound?],
-  slot_ms: Int,
-  usual_delay: Int,
-  has_landed: Bool,
-  hear_so_far: fn() -> Hearing,
-) -> Int? {
-  spec in_bar = taps.filter(tap => 2 * (tap.at - usual_delay) >= -slot_ms)
-  claim (result is none) == in_bar.is_empty()
-  claim awaits_next_sound(result, in_bar, expected, slot_ms)
-
-  bar = taps.filter(tap => 2 * (tap.at - usual_delay) >= -slot_ms)
-  latest = try bar.map(tap => tap.at).max()
+pub fn plays_until(attempt: Attempt, expected: [Sound?], usual: Grid) -> Int? {
+  spec followed = attempt.taps.filter(tap => 2 * (tap.at - usual.delay) >= -usual.slot_ms)
+  claim (result is none) == followed.is_empty()
+  claim awaits_next_sound(result, followed, expected, usual.slot_ms)
 
   // No count and bar come to this many taps, and hearing them all again at each would be slow.
-  if bar.size > count_beats + expected.size { return latest + 1 }
+  claim if followed.size > 3 + expected.size { hear never called and hear_whole never called }
 
-  // Whatever else these taps could be, they may be the start of the pattern, played late.
-  var times: List<Int?> = [latest + 1, next_sound_by(bar, expected, slot_ms)]
+  in_bar = attempt.taps.filter(tap => 2 * (tap.at - usual.delay) >= -usual.slot_ms)
+  latest_tap = try in_bar.map(tap => tap.at).max()
+  at_least = latest_of([latest_tap + 1, wait_kept_by_landing(attempt)])
+  if in_bar.size > count_beats + expected.size { return at_least }
 
-  // Unless they're the pattern already, that may follow a late tap on the count.
-  heard = hear_so_far()
-  is_exact = heard.is_exactly(expected)
-  if not is_exact {
-    times.push(next_sound_after_count(bar, 1, expected, slot_ms, usual_delay))
-  }
+  heard = hear_judged(attempt, expected, usual)
+  latest_of([
+    at_least,
+    // Whatever else these taps could be, they may be the start of the pattern, played late.
+    next_sound_by(in_bar, expected, usual.slot_ms),
+    next_sound_after_count(in_bar, most_late_beats(attempt, heard, expected), expected, usual),
+    if heard.is_close_to(expected) {
+      slot_closes_at(expected.size - 1, usual.slot_ms, heard.average_delay())
+    } else {
+      next_sound_with_slip(in_bar, expected, usual.slot_ms)
+    },
+  ])
+}
 
-  // If they don't make a bar, or go on after it, more of her count may be among them.
-  is_close = heard.is_close_to(expected)
-  if not is_exact and (not is_close or has_landed) {
-    for beats in 2..=count_beats {
-      times.push(next_sound_after_count(bar, beats, expected, slot_ms, usual_delay))
-    }
-  }
+fn latest_of(times: [Int?]) -> Int? { times.filter_map(time => time).max() }
 
-  if is_close {
-    times.push(slot_closes_at(expected.size - 1, slot_ms, heard.average_delay()))
+// How many beats of her count may be among her taps in the bar. There are none if she has been
+// heard to play the pattern. If she's a slip from it, there may be one, and otherwise any number.
+fn most_late_beats(attempt: Attempt, heard: Hearing, expected: [Sound?]) -> Size {
+  if heard.is_exactly(expected) { return 0 }
+  if heard.is_close_to(expected) and not may_complete_pattern(attempt, expected) {
+    1
   } else {
-    // They make no sense as a whole bar, so they may be part of a late one that has a slip.
-    for change in changes_to(expected) {
-      times.push(next_sound_by(bar, change.applied_to(expected), slot_ms))
-    }
-
-    for stray in 0..bar.size {
-      times.push(next_sound_by(bar[..stray] + bar[stray + 1..], expected, slot_ms))
-    }
+    count_beats
   }
-
-  times.filter_map(time => time).max()
 }
 
 // If these taps are the start of `version` at some steady delay, and it has more sounds to come,
@@ -125,17 +107,28 @@ fn next_sound_by(taps: [Tap], version: [Sound?], slot_ms: Int) -> Int? {
   none
 }
 
-// The same, if she's so late that the last `beats` of her count fall in the bar. One of them is
+// The same, if she's so late that up to `most_beats` of her count fall in the bar. One of them is
 // then in its first beat.
-fn next_sound_after_count(
-  taps: [Tap],
-  beats: Size,
-  expected: [Sound?],
-  slot_ms: Int,
-  usual_delay: Int,
-) -> Int? {
+fn next_sound_after_count(taps: [Tap], most_beats: Size, expected: [Sound?], usual: Grid) -> Int? {
   first = try taps.first()
-  if first.at >= slot_closes_at(1, slot_ms, usual_delay) { return none }
-  count: Pattern = List.filled_by(2 * beats, slot => if slot % 2 == 0 { first.sound } else { none })
-  next_sound_by(taps, count + expected, slot_ms)
+  if first.at >= slot_closes_at(1, usual.slot_ms, usual.delay) { return none }
+  var version: Pattern = expected, times = List<Int?>()
+  for _ in 0..most_beats {
+    version = [some(first.sound), none] + version
+    times.push(next_sound_by(taps, version, usual.slot_ms))
+  }
+
+  latest_of(times)
+}
+
+// The same, for taps that make no sense as a whole bar, and so may be part of a late one that has a
+// change or a stray tap.
+fn next_sound_with_slip(taps: [Tap], expected: [Sound?], slot_ms: Int) -> Int? {
+  with_change =
+    changes_to(expected).map(change => next_sound_by(taps, change.applied_to(expected), slot_ms))
+  with_stray = List.filled_by(
+    taps.size,
+    stray => next_sound_by(taps[..stray] + taps[stray + 1..], expected, slot_ms),
+  )
+  latest_of(with_change + with_stray)
 }

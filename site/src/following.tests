@@ -1,4 +1,3 @@
-import ./hearing { hear }
 import ./pattern { from_letters }
 
 // A slot is 320 ms, so the bar ends at 2,560 and its last slot closes at 2,400.
@@ -12,12 +11,8 @@ fn taps_of(letters: Str, delay: Int = 0) -> List<Tap> {
 }
 
 fn until(taps: [Tap], letters: Str, usual_delay: Int = 0) -> Int? {
-  expected = from_letters(letters)
-  plays_until(taps, expected, 320, usual_delay, false, () => hear(taps, expected, 320, usual_delay))
-}
-
-test "a slot closes just as a tap would be heard in the next, even if its length is odd" {
-  expect slot_closes_at(7, 320, 0) == 2400 and slot_closes_at(1, 375, 10) == 573
+  usual = Grid { slots: 8, slot_ms: 320, delay: usual_delay }
+  plays_until(Attempt { taps }, from_letters(letters), usual)
 }
 
 test "taps that come before the bar at her usual delay say nothing" {
@@ -70,8 +65,8 @@ test "any tap may set the delay of a start, so long as the rest are within half 
   expect next_sound_by(taps, expected, 320) == if wobble == 160 { 2900 } else { none }
 }
 
-test "a crowded bar isn't heard again at each tap, and is over after the last" {
+// That it isn't heard again at each tap is a claim of `plays_until`.
+test "a crowded bar is over after its last tap" {
   taps = List.filled_by(12, index => Tap { sound: :clap, at: 200 * index })
-  expect plays_until(taps, from_letters("S.C.K..."), 320, 0, false, () => panic("it was heard"))
-    == 2201
+  expect until(taps, "S.C.K...") == 2201
 }

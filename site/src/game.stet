@@ -116,7 +116,7 @@ pub fn Game.finish_turn(edit self, memory: Memory) -> Round? {
   spec latest = old @chain.latest()
   spec turn = old @turn
   spec whole = hear_whole(turn.attempt.taps_since_count, latest, turn.pace.slot_ms)
-  spec heard = turn.hear_taps(latest)
+  spec heard = turn.hear_judged(latest)
 
   // The circle waits if she hasn't tapped, and never if she has tapped in her bar.
   claim if turn.part.is_played_by_you() and turn.attempt.taps.is_empty() and whole is none {
@@ -254,10 +254,8 @@ fn Game.make_change(edit self, memory: Memory) {
   @begin(:change)
 }
 
-fn Game.hear_taps(self) -> Hearing { @turn.hear_taps(@chain.latest()) }
-
 fn Game.listen(edit self) -> Hearing {
-  heard = @hear_taps()
+  heard = @turn.hear_judged(@chain.latest())
   if heard.is_exactly(@chain.latest()) and not @turn.is_early_start(heard) {
     @delay.record(heard.average_delay(), @turn.pace.slot_ms)
   }

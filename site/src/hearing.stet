@@ -20,6 +20,11 @@ fn Grid.is_before_bar(self, tap: Tap) -> Bool { 2 * (tap.at - @delay) < -@slot_m
 // The count ends a slot before the bar. A tap between the two is a stray.
 fn Grid.is_in_count(self, tap: Tap) -> Bool { tap.at - @delay < -@slot_ms }
 
+// A sound is in time for its slot until half a slot after it's due.
+pub fn slot_closes_at(slot: Int, slot_ms: Int, delay: Int) -> Int {
+  delay + slot * slot_ms + (slot_ms + 1) / 2
+}
+
 pub type Hearing {
   // These leave out any that were read as part of the count.
   pub readonly taps: List<Tap>,

@@ -55,6 +55,10 @@ test "a tap exactly between two slots fills only one" {
   expect match_taps([Tap { sound: :clap, at: 150 }], grid).matches == [none, some(0)]
 }
 
+test "a slot closes just as a tap would be heard in the next, even if its length is odd" {
+  expect slot_closes_at(7, 320, 0) == 2400 and slot_closes_at(1, 375, 10) == 573
+}
+
 test "no taps are heard as a bar of rests" {
   heard = hear([], from_letters("S.C."), slot_ms, 40)
   expect heard.pattern == from_letters("....") and heard.average_delay() == 40

@@ -106,7 +106,7 @@ pub fn Practice.finish_turn(edit self) {
   spec turn = old @turn
   spec after = old @miss.after
   spec whole = hear_whole(turn.attempt.taps_since_count, after, turn.slot_ms())
-  spec heard = turn.hear_taps(after)
+  spec heard = turn.hear_judged(after)
 
   // She goes on with the same two versions, and her delay isn't measured.
   claim @miss == old @miss and @turn.usual_delay == turn.usual_delay
@@ -160,7 +160,7 @@ pub fn Practice.finish_turn(edit self) {
 fn Practice.review(edit self, now: Int) {
   proved require @status == :playing
 
-  heard = @turn.hear_taps(@miss.after)
+  heard = @turn.hear_judged(@miss.after)
   verdict = judge_repeat(heard, @miss.after, @miss.change())
   @turn.begin(:review(heard, verdict), now)
   if @step == :by_ear and verdict == :caught { @status = :over }

@@ -1,8 +1,9 @@
 // One turn of the game, and its timing. A turn is a few beats of lead-in, and then usually a bar.
 // Times are in milliseconds on the page's clock, except that taps count from the start of the bar.
 import ./attempt { Attempt, is_listened_for }
-import ./following { awaits_next_sound, plays_until, slot_closes_at }
-import ./hearing { Hearing, Tap, hear, hear_whole }
+import ./following { awaits_next_sound, plays_until }
+import ./hearing { Grid, Hearing, Tap, hear, hear_whole, slot_closes_at }
+import ./landing
 import ./pattern { Sound }
 import ./settings { Bar, Pace }
 import ./verdict { OfferVerdict, RepeatVerdict }
@@ -63,6 +64,11 @@ pub fn Turn.beat_ms(self) -> Int { 2 * @slot_ms() }
 pub fn Turn.bar_ms(self) -> Int { @bar.slots * @slot_ms() }
 
 pub fn Turn.bar_starts_at(self) -> Int { @starts_at + @part.lead_beats() * @beat_ms() }
+
+// Her slots, at her usual delay.
+fn Turn.usual_grid(self) -> Grid {
+  Grid { slots: @bar.slots, slot_ms: @slot_ms(), delay: @usual_delay }
+}
 
 pub fn Turn.ends_at(self) -> Int {
   // Every turn ends on a beat, so the pulse never stumbles.
@@ -186,10 +192,10 @@ pub fn Turn.tap(edit self, sound: Sound, now: Int, expected: [Sound?]) {
 
   // If her bar is within a slip of the pattern, a tap after its last slot leaves it as it was
   // heard, or else completes the pattern.
-  spec so_far = (old self).hear_taps(expected)
+  spec so_far = (old self).hear_judged(expected)
   claim if so_far.is_close_to(expected) and @is_after_last_slot(tap, so_far) {
-    @hear_taps(expected) == so_far
-      or (not so_far.is_exactly(expected) and @hear_taps(expected).is_exactly(expected))
+    @hear_judged(expected) == so_far
+      or (not so_far.is_exactly(expected) and @hear_judged(expected).is_exactly(expected))
   }
 
   // No other tap is taken for a landing.
@@ -209,37 +215,14 @@ pub fn Turn.tap(edit self, sound: Sound, now: Int, expected: [Sound?]) {
 
   made = Tap { sound, at: now - @bar_starts_at() }
   if not @part.is_played_by_you() or now >= @listens_until() { return }
-  @attempt.before_landing = @bar_over_at(made.at, expected)
-  @attempt.collect(made, @slot_ms())
-  has_landed = @attempt.before_landing is not none
-  until = plays_until(
-    @attempt.taps,
-    expected,
-    @slot_ms(),
-    @usual_delay,
-    has_landed,
-    () => @hear_taps(expected),
-  )
-
-  // A landing doesn't bring her verdict forward.
-  @attempt.plays_until = if has_landed and @attempt.plays_until is some(was) {
-    until.map(it => max(it, was))
-  } else {
-    until
-  }
+  usual = @usual_grid()
+  @attempt.before_landing = landing.heard_before_landing(@attempt, made, expected, usual)
+  @attempt.collect(made, usual.slot_ms)
+  @attempt.plays_until = plays_until(@attempt, expected, usual)
 }
 
-// Her bar, if it's within a slip of the pattern and its last slot has ended by this time.
-fn Turn.bar_over_at(self, at: Int, expected: [Sound?]) -> Hearing? {
-  last_slot = @bar.slots - 1
-  if at < slot_closes_at(last_slot, @slot_ms(), max(0, @usual_delay)) { return none }
-  heard = @hear_taps(expected)
-  if at < slot_closes_at(last_slot, @slot_ms(), heard.average_delay()) { return none }
-  if heard.is_close_to(expected) { heard } else { none }
-}
-
-// What's judged. Landings are left out, unless her bar wasn't the pattern and they complete it.
-pub fn Turn.hear_taps(self, expected: [Sound?]) -> Hearing {
+// What her verdict goes by, if she stops now.
+pub fn Turn.hear_judged(self, expected: [Sound?]) -> Hearing {
   // Without a landing, all her taps are heard.
   claim if @attempt.before_landing is none {
     result
@@ -247,32 +230,15 @@ pub fn Turn.hear_taps(self, expected: [Sound?]) -> Hearing {
         else hear(@attempt.taps, expected, @slot_ms(), @usual_delay))
   }
 
-  bar = @attempt.before_landing else return @hear_all_taps(expected)
-  if bar.is_exactly(expected) { bar } else { @hear_late_pattern(expected) else bar }
-}
-
-// If all her taps since the count began are just the pattern, it's the pattern. Otherwise only
-// those that the page was listening for are read, since the rest may be taps on the count.
-fn Turn.hear_all_taps(self, expected: [Sound?]) -> Hearing {
-  hear_whole(@attempt.taps_since_count, expected, @slot_ms())
-    else hear(@attempt.taps, expected, @slot_ms(), @usual_delay)
-}
-
-// The same, but only if they're the pattern, with or without the count.
-fn Turn.hear_late_pattern(self, expected: [Sound?]) -> Hearing? {
-  if hear_whole(@attempt.taps_since_count, expected, @slot_ms()) is some(whole) { return whole }
-  heard = hear(@attempt.taps, expected, @slot_ms(), @usual_delay)
-  if heard.is_exactly(expected) and heard.leaves_out_only_count(@attempt.taps, @usual_delay) {
-    heard
-  } else {
-    none
-  }
+  landing.hear_judged(@attempt, expected, @usual_grid())
 }
 
 // Taps that all come before her usual time were only the count, unless they're near to the pattern.
 pub fn Turn.has_tried(self, expected: [Sound?]) -> Bool {
   if @attempt.taps.any(tap => 2 * (tap.at - @usual_delay) >= -@slot_ms()) { return true }
-  heard = @hear_all_taps(expected)
+
+  // No tap that's this early is a landing, so there are none to leave out.
+  heard = @attempt.hear_with_landings(expected, @usual_grid())
   not heard.taps.is_empty() and heard.distance_from(expected) <= 1
 }
 

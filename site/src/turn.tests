@@ -54,7 +54,7 @@ test "at any pace and length, the pattern ends her turn on the beat after her la
   play(edit late, asked, asked, delay: delay)
   var end = start + bar.slots * slot_ms
   while 2 * (end - start - delay) < (2 * bar.slots - 1) * slot_ms { end += 2 * slot_ms }
-  expect late.ends_at() == end and late.hear_taps(asked).is_exactly(asked)
+  expect late.ends_at() == end and late.hear_judged(asked).is_exactly(asked)
 }
 
 test "every change to these patterns ends her turn with the bar, or is heard whole if she's late" {
@@ -64,7 +64,7 @@ test "every change to these patterns ends her turn with the bar, or is heard who
       var turn = turn_for(:offer)
       played = change.applied_to(asked)
       play(edit turn, played, asked, delay: delay)
-      expect turn.hear_taps(asked).is_exactly(played) and turn.ends_at() == ends_at
+      expect turn.hear_judged(asked).is_exactly(played) and turn.ends_at() == ends_at
     }
   }
 }
@@ -91,9 +91,9 @@ test "a change that's also the start of the pattern, played late, waits to see w
   asked = from_letters("C.C.C.C.")
   var turn = turn_for(:offer)
   play(edit turn, from_letters("..C.C.C."), asked)
-  expect turn.ends_at() == 8200 and turn.hear_taps(asked).is_exactly(from_letters("..C.C.C."))
+  expect turn.ends_at() == 8200 and turn.hear_judged(asked).is_exactly(from_letters("..C.C.C."))
   turn.tap(:clap, 7400, asked)
-  expect turn.ends_at() == 8200 and turn.hear_taps(asked).is_exactly(asked)
+  expect turn.ends_at() == 8200 and turn.hear_judged(asked).is_exactly(asked)
 }
 
 test "a sound in the last slot is heard at her measured delay, whatever came before it" {
@@ -193,7 +193,7 @@ test "whichever sound she counts with, a steady bar is the pattern up to nearly 
 
     // With the count in the bar, three even sounds like it are the very taps of an added fourth.
     is_tie = delay >= 600 and asked == [some(sound), none].repeat(3) + [none, none]
-    expect turn.hear_taps(asked).is_exactly(asked) or is_tie
+    expect turn.hear_judged(asked).is_exactly(asked) or is_tie
   }
 }
 
@@ -216,7 +216,7 @@ test "no sound is special: renaming them all changes neither her turn's end nor 
     turn.tap(sound, 4200 + 40 * tenths, slots)
     other.tap(renamed(sound), 4200 + 40 * tenths, others)
     expect other.listens_until() == turn.listens_until()
-    expect other.hear_taps(others).matches == turn.hear_taps(slots).matches
+    expect other.hear_judged(others).matches == turn.hear_judged(slots).matches
   }
 }
 
@@ -250,11 +250,11 @@ fn expect_landings_to_be_excused(
       hers.tap(content else continue, start + slot * turn.slot_ms() - early, asked)
     }
 
-    (bar, ends_at) = (hers.hear_taps(asked), hers.ends_at())
+    (bar, ends_at) = (hers.hear_judged(asked), hers.ends_at())
     lands_at = start + turn.bar_ms() + off
     is_heard = lands_at < hers.listens_until()
     hers.tap(landing, lands_at, asked)
-    heard = hers.hear_taps(asked)
+    heard = hers.hear_judged(asked)
     expect bar.is_exactly(played) and hers.ends_at() >= ends_at
     if is_heard and played != asked and is_late_pattern(played, landing, asked) {
       expect heard.is_exactly(asked)
