@@ -1,9 +1,9 @@
 import test_tabs { BrowserTab, css, open_blank_tab, wait }
+import ./fixtures { miss_of, theos_swap }
 import ./helpers {
-  FakeSpeaker, miss_of, saved_list, beat, detail, entry, have_a_try, headline, heard, join,
-  join_theos_swap, latest_frame, named, open_with_misses, play, read_chalk, slot, step_shown,
-  theos_deed, theos_swap, to_practice, version_before, wait_for, watch, with_sound, your_offer,
-  your_repeat, your_try,
+  FakeSpeaker, beat, detail, entry, have_a_try, headline, heard, join, join_theos_swap,
+  latest_frame, named, open_with_misses, play, read_chalk, saved_list, slot, step_shown, theos_deed,
+  to_practice, version_before, wait_for, watch, with_sound, your_offer, your_repeat, your_try,
 }
 import ./misses { Miss }
 

@@ -1,14 +1,10 @@
-import ./helpers { miss_of, practice_at }
+import ./fixtures {
+  after_turns, at_first_repeat, miss_of, play_in_game, practice_at, tap_in_game, taps_of,
+}
 import ./memory { Memory }
 import ./pattern { from_letters }
 import ./practice { Step }
 import ./settings { Settings }
-
-fn after_turns(count: Int) -> Game {
-  var game = Game(Settings {}, 1, 0)
-  for _ in 0..count { _ = game.finish_turn(Memory {}) }
-  game
-}
 
 fn sounds(board: Board) -> List<Sound?> { board.cells.map(cell => cell.sound) }
 
@@ -36,14 +32,12 @@ test "a shift is pointed out at both ends, with a ghost where the sound was" {
 }
 
 test "once judged, her marks line up without her delay, and a stray one is wrong" {
-  var game = after_turns(2)
-  var slots = List<F64>()
+  var game = at_first_repeat()
+  latest = game.chain.latest()
+  slots =
+    List.filled_by(8, slot => slot).filter(slot => latest[slot] is not none).map(slot => F64(slot))
   game.tap(:clap, game.turn.bar_starts_at() - 320 + 200)
-  for slot, content in game.chain.latest() {
-    game.tap(content else continue, game.turn.bar_starts_at() + slot * 320 + 200)
-    slots.push(F64(slot))
-  }
-
+  tap_in_game(edit game, taps_of(latest, 320, delay: 200))
   _ = game.finish_turn(Memory {})
   marks = board_for(game, :by_ear, 0).marks
   expect marks.filter(mark => not mark.is_wrong).map(mark => mark.position) == slots
@@ -62,10 +56,7 @@ test "by ear, no turn shows a version before she has tried to repeat it" (seed: 
 
     is_secret = game.rounds.last()?.link != game.chain.links.size - 1
     if is_secret or game.turn.part == :echo { expect board_for(game, :by_ear, 0).is_covered }
-    for slot, content in game.chain.latest() {
-      game.tap(content else continue, game.turn.bar_starts_at() + slot * 320)
-    }
-
+    play_in_game(edit game, game.chain.latest())
     _ = game.finish_turn(Memory {})
   }
 }

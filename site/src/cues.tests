@@ -1,4 +1,4 @@
-import ./helpers { practice_at, theos_swap }
+import ./fixtures { play_in_game, practice_at, theos_swap }
 import ./memory { Memory }
 import ./misses { Miss }
 import ./practice { Step }
@@ -11,10 +11,7 @@ test "every cue falls inside its turn, and can be heard, a child's from her side
 ) {
   var game = Game(Settings { pace: each(Pace.all), bar: each(Bar.all) }, seed, 0)
   while game.status == :playing {
-    for slot, content in game.chain.latest() {
-      game.tap(content else continue, game.turn.bar_starts_at() + slot * game.turn.pace.slot_ms)
-    }
-
+    play_in_game(edit game, game.chain.latest())
     for cue in cues_for(game) {
       expect game.turn.starts_at < cue.at <= game.turn.ends_at()
       expect cue.volume >= if cue.voice is :tick | :bell { 0.1 } else { 0.5 }

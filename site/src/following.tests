@@ -1,13 +1,9 @@
+import ./fixtures { taps_of }
 import ./pattern { from_letters }
 
 // A slot is 320 ms, so the bar ends at 2,560 and its last slot closes at 2,400.
-fn taps_of(letters: Str, delay: Int = 0) -> List<Tap> {
-  var taps = List<Tap>()
-  for slot, content in from_letters(letters) {
-    if content is some(sound) { taps.push(Tap { sound, at: slot * 320 + delay }) }
-  }
-
-  taps
+fn at_skip(letters: Str, delay: Int = 0) -> List<Tap> {
+  taps_of(from_letters(letters), 320, delay: delay)
 }
 
 fn until(taps: [Tap], letters: Str, usual_delay: Int = 0) -> Int? {
@@ -17,33 +13,33 @@ fn until(taps: [Tap], letters: Str, usual_delay: Int = 0) -> Int? {
 
 test "taps that come before the bar at her usual delay say nothing" {
   expect until([], "S.C.K...") is none
-  expect until(taps_of("C", delay: 339), "S.C.K...", usual_delay: 500) is none
-  expect until(taps_of("C", delay: 340), "S.C.K...", usual_delay: 500) is not none
+  expect until(at_skip("C", delay: 339), "S.C.K...", usual_delay: 500) is none
+  expect until(at_skip("C", delay: 340), "S.C.K...", usual_delay: 500) is not none
 }
 
 test "the pattern, or one slip from it, lasts to its last slot at the delay that it's heard with" {
   delay = each(0, 200, 900)
   played = each("S.C.K...", "S.C.C...", "..C.K...", "S.C.K..C", "S.C.....")
-  expect until(taps_of(played, delay: delay), "S.C.K...") == 2400 + delay
+  expect until(at_skip(played, delay: delay), "S.C.K...") == 2400 + delay
 }
 
 test "the rests that a pattern begins with aren't taken for a delay" {
-  expect until(taps_of("...CK.S."), "...CK.S.") == 2400
+  expect until(at_skip("...CK.S."), "...CK.S.") == 2400
 }
 
 test "the start of the pattern is waited for, even if it's also one change, played in time" {
-  expect until(taps_of("..C.C.C."), "C.C.C.C.") == 640 + 1920 + 160
-  expect until(taps_of("C.C.C.C."), "C.C.C.K.") == 640 + 1920 + 160
+  expect until(at_skip("..C.C.C."), "C.C.C.C.") == 640 + 1920 + 160
+  expect until(at_skip("C.C.C.C."), "C.C.C.K.") == 640 + 1920 + 160
 }
 
 test "a late start is waited for through a change, a stray tap or a count" {
   stray = Tap { sound: :stamp, at: 2000 }
   (taps, delay) = each(
-    (taps_of("S.S.", delay: 1280), 1280),
-    (taps_of("S.C.", delay: 1280) + [stray], 1280),
-    (taps_of("C.S.C.", delay: 200), 840),
-    (taps_of("C.C.S.C."), 1280),
-    (taps_of("C.C.C.S.C."), 1920),
+    (at_skip("S.S.", delay: 1280), 1280),
+    (at_skip("S.C.", delay: 1280) + [stray], 1280),
+    (at_skip("C.S.C.", delay: 200), 840),
+    (at_skip("C.C.S.C."), 1280),
+    (at_skip("C.C.C.S.C."), 1920),
   )
 
   expect until(taps, "S.C.K..C") == delay + 1280 + 160
@@ -51,7 +47,7 @@ test "a late start is waited for through a change, a stray tap or a count" {
 
 test "a bar that's no late start of anything near the pattern isn't waited for" {
   played = each("K.......", "K.K.C.C.", "S.K.C.C.", "S.C.C.S.", "CCCCCCCC")
-  expect until(taps_of(played), "S.C.K...") is some(time) and time <= 2400
+  expect until(at_skip(played), "S.C.K...") is some(time) and time <= 2400
 }
 
 test "any tap may set the delay of a start, so long as the rest are within half a slot of it" {

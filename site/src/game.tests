@@ -1,13 +1,7 @@
+import ./fixtures { at_first_repeat, play_in_game, read_taps, tap_in_game, taps_on_count }
 import ./pattern { Pattern, change_between, changes_to, from_letters, sound_count }
 import ./settings { Bar, Pace }
 import ./verdict { OfferVerdict }
-
-fn play(edit game: Game, pattern: [Sound?], delay: Int = 0) {
-  for slot, content in pattern {
-    sound = content else continue
-    game.tap(sound, game.turn.bar_starts_at() + slot * game.turn.pace.slot_ms + delay)
-  }
-}
 
 fn skip_to_her_turn(edit game: Game) {
   while game.status == :playing and not game.turn.part.is_played_by_you() {
@@ -15,27 +9,19 @@ fn skip_to_her_turn(edit game: Game) {
   }
 }
 
-fn at_first_repeat(seed: Int, settings: Settings = Settings {}) -> Game {
-  var game = Game(settings, seed, 0)
-  skip_to_her_turn(edit game)
-  game
-}
-
 fn answer(edit game: Game, pattern: [Sound?], delay: Int = 0) {
-  play(edit game, pattern, delay: delay)
+  play_in_game(edit game, pattern, delay: delay)
   _ = game.finish_turn(Memory {})
 }
 
 // She taps on the last `beats` beats of the count.
-fn tap_count(edit game: Game, beats: Int, delay: Int, sound: Sound = :clap) {
-  for beat in reverse 1..=beats {
-    game.tap(sound, game.turn.bar_starts_at() - beat * game.turn.beat_ms() + delay)
-  }
+fn tap_count(edit game: Game, beats: Size, delay: Int, sound: Sound = :clap) {
+  tap_in_game(edit game, taps_on_count(sound, beats, game.turn.slot_ms(), delay))
 }
 
 // Her offer, when the pattern is `letters`. If she has a `measured` delay, it's from her repeat.
 fn at_offer(letters: Str, pace: Pace, measured: Int? = none) -> Game {
-  var game = at_first_repeat(1, settings: Settings { pace })
+  var game = at_first_repeat(settings: Settings { pace })
   if measured is some(delay) {
     answer(edit game, game.chain.latest(), delay: delay)
   } else {
@@ -87,7 +73,7 @@ test "a delay of most of a bar doesn't cut off her last sound" {
 
 test "playing the version before is a miss, and the child then plays hers again" (seed: u8) {
   var game = at_first_repeat(seed)
-  play(edit game, game.chain.opening)
+  play_in_game(edit game, game.chain.opening)
   kind = game.chain.links[0].change.kind()
   expect game.finish_turn(Memory {}) == Round { link: 0, kind, verdict: :missed }
   _ = game.finish_turn(Memory {})
@@ -95,7 +81,7 @@ test "playing the version before is a miss, and the child then plays hers again"
 }
 
 test "an offer with no change gets one more try, and then the pattern goes on as it was" {
-  var game = at_first_repeat(1)
+  var game = at_first_repeat()
   latest = game.chain.latest()
   answer(edit game, latest)
   for _ in 0..2 {
@@ -111,7 +97,7 @@ test "an offer with no change gets one more try, and then the pattern goes on as
 }
 
 test "a silent bar makes the circle wait, and costs her nothing" {
-  var game = at_first_repeat(1)
+  var game = at_first_repeat()
   expect game.finish_turn(Memory {}) is none
   expect game.status == :waiting and game.rounds.is_empty()
 
@@ -122,7 +108,7 @@ test "a silent bar makes the circle wait, and costs her nothing" {
 }
 
 test "a pause drops a half-played bar, and hears no taps" {
-  var game = at_first_repeat(1)
+  var game = at_first_repeat()
   game.tap(:clap, game.turn.bar_starts_at())
   game.pause()
   game.tap(:stamp, game.turn.bar_starts_at() + 320)
@@ -137,7 +123,7 @@ fn rounds_of(kind: Kind, memory: Memory) -> Int {
   for seed in 0..20 {
     var game = Game(Settings {}, seed, 0)
     while game.status == :playing {
-      play(edit game, game.chain.latest())
+      play_in_game(edit game, game.chain.latest())
       _ = game.finish_turn(memory)
     }
 
@@ -171,9 +157,9 @@ fn played_out(seed: Int, bar: Bar, memory: Memory, offers: Offers) -> Game {
     if game.turn.part == :offer {
       offered = offers[game.rounds.size - 1]
       change = rng.choice(changes_to(latest).filter(it => it.kind() == offered))
-      play(edit game, change?.applied_to(latest) else latest)
+      play_in_game(edit game, change?.applied_to(latest) else latest)
     } else {
-      play(edit game, latest)
+      play_in_game(edit game, latest)
     }
 
     _ = game.finish_turn(memory)
@@ -244,7 +230,7 @@ test "a child who finds the handkerchief repeats the pattern, and then changes i
 
 test "the delay from her repeat settles an offer that could be read in two ways" {
   even_claps = pattern.from_letters("C.C.C...")
-  var game = at_first_repeat(1)
+  var game = at_first_repeat()
   answer(edit game, game.chain.latest(), delay: 640)
   skip_to_her_turn(edit game)
   game.chain = Chain(even_claps)
@@ -292,8 +278,8 @@ test "four even claps are a tie between the count and an added clap, and her del
   var late = at_offer("C.C.C...", :sprint, measured: each(300, 500))
   var punctual = at_offer("C.C.C...", :sprint, measured: each(none, some(0)))
   tap_count(edit late, 1, 500)
-  play(edit late, from_letters("C.C.C..."), delay: 500)
-  play(edit punctual, from_letters("C.C.C.C."))
+  play_in_game(edit late, from_letters("C.C.C..."), delay: 500)
+  play_in_game(edit punctual, from_letters("C.C.C.C."))
   expect late.turn.attempt.taps == punctual.turn.attempt.taps
 
   _ = late.finish_turn(Memory {})
@@ -495,7 +481,7 @@ fn after_change(
 ) -> Game {
   bar = Bar.all.first_where(it => it.slots == after.size) else panic("no such bar")
   change = change_between(from_letters(before), from_letters(after)) else panic("no change")
-  var game = at_first_repeat(1, settings: Settings { pace, bar })
+  var game = at_first_repeat(settings: Settings { pace, bar })
   game.set_delay(Delay { in_use: measured, last_measure: measured })
   game.chain = Chain(from_letters(before))
   game.chain.pass_on(:theo, change)
@@ -503,15 +489,10 @@ fn after_change(
   game
 }
 
-// Each tap is a letter and a time in her bar, as in "S0 C640". The result is when her verdict
-// comes.
+// She makes these taps, written as in "S0 C640". The result is when her verdict comes.
 fn answer_with(edit game: Game, taps: Str) -> Int {
   start = game.turn.bar_starts_at()
-  for tap in taps.words() {
-    sound = from_letters(tap)[0] else panic("no such sound")
-    game.tap(sound, start + (tap[1..].to_int() else panic("no such time")))
-  }
-
+  tap_in_game(edit game, read_taps(taps))
   _ = game.finish_turn(Memory {})
   game.turn.starts_at - start
 }

@@ -1,3 +1,4 @@
+import ./fixtures { taps_of }
 import ./pattern { changes_to, from_letters }
 
 const slot_ms = 300
@@ -6,18 +7,13 @@ const slot_ms = 300
 type Wobble = Int where -74 <= it <= 74
 type Delay = Int where -300 <= it <= 5000
 
-fn play(pattern: [Sound?], delay: Int, wobbles: [Wobble] = []) -> List<Tap> {
-  var taps = List<Tap>()
-  for slot, content in pattern {
-    sound = content else continue
-    taps.push(Tap { sound, at: slot * slot_ms + delay + (wobbles.get(slot) else 0) })
-  }
-
-  taps
-}
-
 fn hear_letters(played: Str, expected: Str, delay: Int, usual_delay: Int = 0) -> Hearing {
-  hear(play(from_letters(played), delay), from_letters(expected), slot_ms, usual_delay)
+  hear(
+    taps_of(from_letters(played), slot_ms, delay: delay),
+    from_letters(expected),
+    slot_ms,
+    usual_delay,
+  )
 }
 
 test "a steady delay is not a change, even one of half a slot or of several" {
@@ -66,7 +62,8 @@ test "no taps are heard as a bar of rests" {
 
 test "the average delay evens out her wobbles" {
   expected = from_letters("S.C.K.")
-  expect hear(play(expected, 100, [-30, 0, 60, 0, 0]), expected, slot_ms, 0).average_delay() == 110
+  taps = taps_of(expected, slot_ms, delay: 100, wobbles: [-30, 0, 60, 0, 0])
+  expect hear(taps, expected, slot_ms, 0).average_delay() == 110
 }
 
 test "any one change is heard as itself, through any delay" (
@@ -78,7 +75,8 @@ test "any one change is heard as itself, through any delay" (
   if sound_count(slots) < 2 { return }
   changes = changes_to(slots)
   played = changes[pick % changes.size].applied_to(slots)
-  expect hear(play(played, delay, wobbles), slots, slot_ms, delay).is_exactly(played)
+  taps = taps_of(played, slot_ms, delay: delay, wobbles: wobbles.map(wobble => Int(wobble)))
+  expect hear(taps, slots, slot_ms, delay).is_exactly(played)
 }
 
 type Time = Int where 0 <= it <= 3000
@@ -95,7 +93,7 @@ test "delaying any taps at all, however untidy, changes nothing that's heard" (
 
 test "a tap over a slot before her own bar is on the count, and a later one is a stray" {
   (delay, expected) = (each(0, 330), from_letters("S.C.K..."))
-  bar = play(expected, delay)
+  bar = taps_of(expected, slot_ms, delay: delay)
   on_count = hear([Tap { sound: :clap, at: delay - 301 }] + bar, expected, slot_ms, delay)
   expect on_count.is_exactly(expected) and on_count.taps == bar
   too_late = hear([Tap { sound: :clap, at: delay - 300 }] + bar, expected, slot_ms, delay)

@@ -4,9 +4,6 @@ import test_tabs { BrowserTab, becomes_true, css, open_blank_tab, open_tab, wait
 import ./cues { Cue }
 import ./misses { Miss }
 import ./pattern { from_letters }
-import ./players { Player }
-import ./practice { Practice, Step }
-import ./settings { Pace }
 import ./speaker { Speaker }
 import ./timing { Timing }
 
@@ -140,27 +137,6 @@ pub fn with_sound(pattern: [Text], at: Int, sound: Str) -> List<Text> {
   var changed: List<Text> = pattern
   changed[at] = sound
   changed
-}
-
-pub fn miss_of(before: Str, after: Str, child: Player = :theo, pace: Pace = :skip) -> Miss {
-  Miss { before: from_letters(before), after: from_letters(after), child, pace }
-}
-
-pub const theos_swap = miss_of("S.C.C...", "S.C.K...")
-
-// The start of her first try at this step, when she has caught it at each step before.
-pub fn practice_at(step: Step, miss: Miss = theos_swap) -> Practice {
-  var practice = Practice(miss, 0)
-  while practice.step != step {
-    for index, content in miss.after {
-      sound = content else continue
-      practice.tap(sound, practice.turn.bar_starts_at() + index * practice.turn.slot_ms())
-    }
-
-    practice.finish_turn()
-  }
-
-  practice
 }
 
 pub const theos_deed = "Theo swapped the clap on beat 3 for a knee slap"

@@ -8,7 +8,12 @@ import ./pattern { Sound }
 // Her next tap is a landing if her bar so far is within a slip of the pattern, and its last slot
 // has ended: by the clock, at her usual delay and at its own. The result is then that bar, as it
 // was heard.
-pub fn heard_before_landing(attempt: Attempt, next: Tap, expected: [Sound?], usual: Grid) -> Hearing? {
+pub fn heard_before_landing(
+  attempt: Attempt,
+  next: Tap,
+  expected: [Sound?],
+  usual: Grid,
+) -> Hearing? {
   last_slot = usual.slots - 1
   if next.at < slot_closes_at(last_slot, usual.slot_ms, max(0, usual.delay)) { return none }
   heard = hear_judged(attempt, expected, usual)

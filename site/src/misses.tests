@@ -1,4 +1,4 @@
-import ./helpers { miss_of, theos_swap }
+import ./fixtures { miss_of, theos_swap }
 import ./memory { Memory }
 import ./pattern { changes_to }
 import ./practice { Practice }

@@ -1,7 +1,7 @@
 import test_tabs { css, open_tab, wait }
+import ./fixtures { theos_swap }
 import ./helpers {
-  FakeSpeaker, headline, join, play, read_chalk, entry, open_with_misses, theos_swap, wait_for,
-  watch, your_repeat,
+  FakeSpeaker, entry, headline, join, open_with_misses, play, read_chalk, watch, your_repeat,
 }
 import ./speaker { Speaker }
 

@@ -1,8 +1,8 @@
 import test_tabs { BrowserTab, css, wait }
 import unicode
+import ./fixtures { miss_of }
 import ./helpers {
-  FakeSpeaker, beat, entry, headline, join, miss_of, named, open_with_misses, play, slot, wait_for,
-  watch,
+  FakeSpeaker, beat, entry, headline, join, named, open_with_misses, play, slot, wait_for, watch,
 }
 import ./timing { Timing, to_ms }
 

@@ -1,4 +1,4 @@
-import ./helpers { miss_of, practice_at, theos_swap }
+import ./fixtures { miss_of, play_in_practice, practice_at, read_taps, tap_in_practice, theos_swap }
 import ./pattern { changes_to, from_letters, sound_count }
 import ./settings { Pace }
 
@@ -9,23 +9,19 @@ table letters_for(verdict: RepeatVerdict) -> Str {
   :missed  => "S.C.C..."
 }
 
-fn skip_to_her_turn(edit practice: Practice) {
+fn skip_to_her_try(edit practice: Practice) {
   while practice.turn.part != :repeat { practice.finish_turn() }
 }
 
 // She plays her next bar, and the practice stops at its verdict.
-fn answer(edit practice: Practice, played: [Sound?], delay: Int = 0) {
-  skip_to_her_turn(edit practice)
-  for slot, content in played {
-    sound = content else continue
-    practice.tap(sound, practice.turn.bar_starts_at() + slot * practice.turn.slot_ms() + delay)
-  }
-
+fn make_try(edit practice: Practice, played: [Sound?], delay: Int = 0) {
+  skip_to_her_try(edit practice)
+  play_in_practice(edit practice, played, delay: delay)
   practice.finish_turn()
 }
 
 fn earn(edit practice: Practice, verdict: RepeatVerdict) {
-  answer(edit practice, from_letters(letters_for(verdict)))
+  make_try(edit practice, from_letters(letters_for(verdict)))
   expect practice.turn.part is :review(_, given) and given == verdict
 }
 
@@ -52,7 +48,7 @@ test "a slip stays at its step, even the last" {
 test "at step 1 she's caught 300 ms late, or a beat early, and neither measures her delay" {
   delay = each(300, -960)
   var practice = Practice(theos_swap, 0, delay: Delay { in_use: 0 })
-  answer(edit practice, theos_swap.after, delay: delay)
+  make_try(edit practice, theos_swap.after, delay: delay)
   expect practice.turn.part is :review(heard, :caught)
     and practice.turn.is_early_start(heard) == (delay < 0)
   expect practice.turn.usual_delay == 0
@@ -72,17 +68,17 @@ test "any version after is caught through a steady delay, at any step and pace" 
   after = changes[Int(pick) % changes.size].applied_to(before)
   if sound_count(after) == 0 { return }
   var practice = practice_at(step, miss: Miss { before, after, child: :ada, pace })
-  answer(edit practice, after, delay: lateness * practice.turn.slot_ms() / 100)
+  make_try(edit practice, after, delay: lateness * practice.turn.slot_ms() / 100)
   expect practice.turn.part is :review(_, :caught)
 }
 
 test "her measured delay is allowed for, so a very late player's count doesn't spoil her bar" {
   var practice = Practice(miss_of("S.C.K...", "S.C.K..C"), 0, delay: Delay { in_use: 1500 })
-  skip_to_her_turn(edit practice)
+  skip_to_her_try(edit practice)
   practice.tap(:clap, practice.turn.bar_starts_at() - 960 + 1500)
   var silent = copy practice
   silent.finish_turn()
-  answer(edit practice, from_letters("S.C.K..C"), delay: 1500)
+  make_try(edit practice, from_letters("S.C.K..C"), delay: 1500)
   expect practice.turn.part is :review(_, :caught) and silent.status == :waiting
 }
 
@@ -109,12 +105,9 @@ test "a verdict stands if she pauses while it's given" {
 test "at step 2 a landing just before the next 1 is caught, and a tap in the last slot is a slip" {
   (last_at, verdict) = each((2420, RepeatVerdict.caught), (2540, :caught), (2380, :slipped))
   var practice = practice_at(:at_pace)
-  skip_to_her_turn(edit practice)
+  skip_to_her_try(edit practice)
   start = practice.turn.bar_starts_at()
-  for (sound, at) in [(Sound.stamp, 0), (:clap, 640), (:knees, 1280), (Sound.stamp, last_at)] {
-    practice.tap(sound, start + at)
-  }
-
+  tap_in_practice(edit practice, read_taps("S0 C640 K1280 S{last_at}"))
   practice.finish_turn()
   expect practice.turn.part is :review(_, given) and given == verdict
   expect practice.turn.starts_at == start + 2560

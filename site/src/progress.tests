@@ -1,7 +1,8 @@
 import test_tabs { BrowserTab, css, open_blank_tab, open_tab }
+import ./fixtures { theos_swap }
 import ./helpers {
-  FakeSpeaker, entry, open_with_misses, theos_swap, detail, join, play, read_chalk, wait_for, watch,
-  with_sound, your_offer,
+  FakeSpeaker, detail, entry, join, open_with_misses, play, read_chalk, wait_for, watch, with_sound,
+  your_offer,
 }
 import ./speaker { Speaker }
 

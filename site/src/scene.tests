@@ -1,13 +1,5 @@
-import ./helpers { practice_at }
-import ./memory { Memory }
+import ./fixtures { after_turns, practice_at }
 import ./practice { Step }
-import ./settings { Settings }
-
-fn after_turns(count: Int) -> Game {
-  var game = Game(Settings {}, 1, 0)
-  for _ in 0..count { _ = game.finish_turn(Memory {}) }
-  game
-}
 
 test "the child in turn acts out the pattern, and the others keep still" {
   game = after_turns(1)

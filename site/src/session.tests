@@ -1,10 +1,11 @@
 import test_tabs { BrowserTab, becomes_true, css, open_tab, wait }
 import ./cues { Cue }
+import ./fixtures { miss_of, theos_swap }
 import ./helpers {
   FakeSpeaker, detail, entry, expect_caption_at, have_a_try, headline, heard, join, join_theos_swap,
-  latest_frame, miss_of, named, open_with_misses, play, press_at, saved_list, start_of_her_bar,
-  step_shown, theos_deed, theos_swap, to_practice, version_before, wait_for, wait_until, watch,
-  with_sound, your_offer, your_repeat, your_try,
+  latest_frame, named, open_with_misses, play, press_at, saved_list, start_of_her_bar, step_shown,
+  theos_deed, to_practice, version_before, wait_for, wait_until, watch, with_sound, your_offer,
+  your_repeat, your_try,
 }
 import ./speaker { Speaker }
 import ./timing { PageTiming, to_ms }

@@ -1,8 +1,9 @@
 import test_tabs { BrowserTab, becomes_true, css, wait }
+import ./fixtures { miss_of, theos_swap }
 import ./helpers {
-  FakeSpeaker, beat, entry, expect_caption_at, headline, heard, join, join_theos_swap, latest_frame,
-  miss_of, open_with_misses, play, press_at, read_chalk, start_of_her_bar, wait_for, watch,
-  with_sound, your_offer, your_repeat, your_try, have_a_try, theos_swap,
+  FakeSpeaker, beat, entry, expect_caption_at, have_a_try, headline, heard, join, join_theos_swap,
+  latest_frame, open_with_misses, play, press_at, read_chalk, start_of_her_bar, wait_for, watch,
+  with_sound, your_offer, your_repeat, your_try,
 }
 import ./timing { PageTiming, Timing }
 

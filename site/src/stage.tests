@@ -1,8 +1,9 @@
 import test_tabs { BrowserTab, css, open_tab, wait }
+import ./fixtures { miss_of, theos_swap }
 import ./helpers {
-  FakeSpeaker, beat, entry, have_a_try, headline, join, miss_of, named, open_with_misses, play,
-  read_chalk, slot, step_shown, theos_swap, to_practice, wait_for, watch, join_theos_swap, press_at,
-  start_of_her_bar, your_repeat,
+  FakeSpeaker, beat, entry, have_a_try, headline, join, join_theos_swap, named, open_with_misses,
+  play, press_at, read_chalk, slot, start_of_her_bar, step_shown, to_practice, wait_for, watch,
+  your_repeat,
 }
 import ./speaker { Speaker }
 import ./timing { PageTiming, Timing }

@@ -1,8 +1,9 @@
 import test_tabs { BrowserTab, becomes_true, css, open_blank_tab, wait }
+import ./fixtures { theos_swap }
 import ./helpers {
-  FakeSpeaker, entry, have_a_try, step_shown, version_before, your_try, join_theos_swap, named,
-  open_with_misses, theos_deed, theos_swap, to_practice, your_repeat, detail, headline, heard, join,
-  latest_frame, play, read_chalk, slot, wait_for, watch, with_sound, your_offer,
+  FakeSpeaker, detail, entry, have_a_try, headline, heard, join, join_theos_swap, latest_frame,
+  named, open_with_misses, play, read_chalk, slot, step_shown, theos_deed, to_practice,
+  version_before, wait_for, watch, with_sound, your_offer, your_repeat,
 }
 import ./speaker { Speaker }
 import ./timing { PageTiming, Timing }

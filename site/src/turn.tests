@@ -1,3 +1,4 @@
+import ./fixtures { play_in_turn, tap_in_turn, taps_of, taps_on_count }
 import ./pattern { Pattern, changes_to, from_letters, sound_count }
 
 const expected = from_letters("C.C.S...")
@@ -14,15 +15,8 @@ test "a child's turn is two beats of lead-in and a bar" {
 test "her turn has a beat to spare until she plays, and is longer if she begins late" {
   var turn = turn_for(:repeat)
   expect turn.bar_starts_at() == 4200 and turn.ends_at() == 8200
-  play(edit turn, expected, expected, delay: 1700)
+  play_in_turn(edit turn, expected, expected, delay: 1700)
   expect turn.listens_until() == 4200 + 1700 + 3000 and turn.ends_at() == 9000
-}
-
-// `asked` is the pattern that she has to repeat or change.
-fn play(edit turn: Turn, played: [Sound?], asked: [Sound?], delay: Int = 0) {
-  for slot, content in played {
-    turn.tap(content else continue, turn.bar_starts_at() + slot * turn.slot_ms() + delay, asked)
-  }
 }
 
 // In hundredths of a slot.
@@ -41,17 +35,15 @@ test "at any pace and length, the pattern ends her turn on the beat after her la
   if sound_count(asked) == 0 { return }
   var late = Turn { ..turn_for(:offer), pace, bar, is_slow }, punctual = copy late
   (start, slot_ms) = (late.bar_starts_at(), late.slot_ms())
-  for slot, content in asked {
-    punctual.tap(content else continue, start + (100 * slot + wobbles[slot]) * slot_ms / 100, asked)
-  }
-
+  off_by = wobbles.map(wobble => (wobble * slot_ms).floor_div(100))
+  tap_in_turn(edit punctual, taps_of(asked, slot_ms, wobbles: off_by), asked)
   expect punctual.ends_at() == start + bar.slots * slot_ms
 
   // She has to begin before the circle waits.
   delay = lateness * slot_ms / 100
   first_slot = asked.find_where(content => content is not none) else 0
   if first_slot * slot_ms + delay >= (bar.slots + 2) * slot_ms { return }
-  play(edit late, asked, asked, delay: delay)
+  play_in_turn(edit late, asked, asked, delay: delay)
   var end = start + bar.slots * slot_ms
   while 2 * (end - start - delay) < (2 * bar.slots - 1) * slot_ms { end += 2 * slot_ms }
   expect late.ends_at() == end and late.hear_judged(asked).is_exactly(asked)
@@ -63,7 +55,7 @@ test "every change to these patterns ends her turn with the bar, or is heard who
     for (delay, ends_at) in [(0, 7400), (200, 7400), (201, 8200), (900, 8200), (1500, 9000)] {
       var turn = turn_for(:offer)
       played = change.applied_to(asked)
-      play(edit turn, played, asked, delay: delay)
+      play_in_turn(edit turn, played, asked, delay: delay)
       expect turn.hear_judged(asked).is_exactly(played) and turn.ends_at() == ends_at
     }
   }
@@ -82,7 +74,7 @@ test "in a short bar too, a change in time ends her turn with the bar, unless it
   for change in changes_to(asked) {
     var turn = Turn { ..turn_for(:offer), bar: :short }
     played = change.applied_to(asked)
-    play(edit turn, played, asked)
+    play_in_turn(edit turn, played, asked)
     expect turn.ends_at() == 4200 + if waits.map(from_letters) == played { 3200 } else { 2400 }
   }
 }
@@ -90,7 +82,7 @@ test "in a short bar too, a change in time ends her turn with the bar, unless it
 test "a change that's also the start of the pattern, played late, waits to see which it is" {
   asked = from_letters("C.C.C.C.")
   var turn = turn_for(:offer)
-  play(edit turn, from_letters("..C.C.C."), asked)
+  play_in_turn(edit turn, from_letters("..C.C.C."), asked)
   expect turn.ends_at() == 8200 and turn.hear_judged(asked).is_exactly(from_letters("..C.C.C."))
   turn.tap(:clap, 7400, asked)
   expect turn.ends_at() == 8200 and turn.hear_judged(asked).is_exactly(asked)
@@ -99,7 +91,7 @@ test "a change that's also the start of the pattern, played late, waits to see w
 test "a sound in the last slot is heard at her measured delay, whatever came before it" {
   usual_delay = each(0, 200, 201, 1000)
   var turn = Turn { ..turn_for(:offer), usual_delay }
-  play(edit turn, from_letters(each("K.......", "C.C.S...", "SSSSSS..")), expected)
+  play_in_turn(edit turn, from_letters(each("K.......", "C.C.S...", "SSSSSS..")), expected)
   at = 2800 + usual_delay + 199
   turn.tap(:knees, 4200 + at, expected)
   expect turn.attempt.taps.last() == Tap { sound: :knees, at }
@@ -108,7 +100,7 @@ test "a sound in the last slot is heard at her measured delay, whatever came bef
 test "landing on her next 1 isn't judged, even if she's late and the verdict is still to come" {
   (delay, usual_delay) = each((0, 0), (250, 0), (250, 250), (900, 0), (900, 900))
   var turn = Turn { ..turn_for(:repeat), usual_delay }
-  play(edit turn, expected, expected, delay: delay)
+  play_in_turn(edit turn, expected, expected, delay: delay)
   played = copy turn
   turn.tap(:clap, 7400 + delay, expected)
   expect turn == played
@@ -177,19 +169,13 @@ fn on_the_beat(bar: Bar) -> List<Pattern> {
   patterns.filter(pattern => sound_count(pattern) >= 3)
 }
 
-fn tap_count(edit turn: Turn, sound: Sound, asked: [Sound?], delay: Int) {
-  for beat in reverse 1..=3 {
-    turn.tap(sound, turn.bar_starts_at() - beat * turn.beat_ms() + delay, asked)
-  }
-}
-
 test "whichever sound she counts with, a steady bar is the pattern up to nearly three slots late" {
   set_time_limit(120s)
   (bar, sound, delay) = (each(Bar.short, Bar.usual), each(Sound.all), each(0, 599, 600, 800, 1090))
   for asked in on_the_beat(bar) {
     var turn = Turn { ..turn_for(:offer), bar }
-    tap_count(edit turn, sound, asked, delay)
-    play(edit turn, asked, asked, delay: delay)
+    tap_in_turn(edit turn, taps_on_count(sound, 3, turn.slot_ms(), delay), asked)
+    play_in_turn(edit turn, asked, asked, delay: delay)
 
     // With the count in the bar, three even sounds like it are the very taps of an added fourth.
     is_tie = delay >= 600 and asked == [some(sound), none].repeat(3) + [none, none]
@@ -245,11 +231,8 @@ fn expect_landings_to_be_excused(
   versions.push(asked)
   for played in versions {
     var hers = turn
-    for slot, content in played {
-      early = if slot < 2 { hurry } else { 0 }
-      hers.tap(content else continue, start + slot * turn.slot_ms() - early, asked)
-    }
-
+    taps = taps_of(played, turn.slot_ms(), delay: turn.usual_delay, wobbles: [-hurry, -hurry])
+    tap_in_turn(edit hers, taps, asked)
     (bar, ends_at) = (hers.hear_judged(asked), hers.ends_at())
     lands_at = start + turn.bar_ms() + off
     is_heard = lands_at < hers.listens_until()

@@ -1,3 +1,4 @@
+import ./fixtures { taps_of }
 import ./hearing { Tap, hear }
 import ./pattern { from_letters }
 
@@ -5,43 +6,36 @@ import ./pattern { from_letters }
 const latest = from_letters("S..CK.K.")
 const shift = Change.shift(2, 3, :clap)
 
-fn taps_of(letters: Str) -> List<Tap> {
-  var taps = List<Tap>()
-  for slot, content in from_letters(letters) {
-    if content is some(sound) { taps.push(Tap { sound, at: slot * 300 + 220 }) }
-  }
-
-  taps
-}
-
-fn heard(letters: Str, extra: [Tap] = []) -> Hearing {
-  hear((taps_of(letters) + extra).sorted_by(tap => tap.at), latest, 300, 0)
+fn hearing_of(letters: Str, extra: [Tap] = []) -> Hearing {
+  taps = taps_of(from_letters(letters), 300, delay: 220) + extra
+  hear(taps.sorted_by(tap => tap.at), latest, 300, 0)
 }
 
 test "a repeat is caught, missed, or right about the change and wrong elsewhere" {
-  expect judge_repeat(heard("S..CK.K."), latest, shift) == :caught
-  expect judge_repeat(heard("S.C.K.K."), latest, shift) == :missed
-  expect judge_repeat(heard("S.CCK.K."), latest, shift) == :missed
-  expect judge_repeat(heard("S..CK.C."), latest, shift) == :slipped
+  expect judge_repeat(hearing_of("S..CK.K."), latest, shift) == :caught
+  expect judge_repeat(hearing_of("S.C.K.K."), latest, shift) == :missed
+  expect judge_repeat(hearing_of("S.CCK.K."), latest, shift) == :missed
+  expect judge_repeat(hearing_of("S..CK.C."), latest, shift) == :slipped
 }
 
 test "an offer has to have exactly one change" {
-  expect judge_offer(heard("S..CK.KC"), latest) == :accepted(:add(7, :clap))
-  expect judge_offer(heard("...CK.K."), latest) == :accepted(:remove(0, :stamp))
-  expect judge_offer(heard("S..CK.K."), latest) == :unchanged
-  expect judge_offer(heard("C..CK.KC"), latest) == :muddled
+  expect judge_offer(hearing_of("S..CK.KC"), latest) == :accepted(:add(7, :clap))
+  expect judge_offer(hearing_of("...CK.K."), latest) == :accepted(:remove(0, :stamp))
+  expect judge_offer(hearing_of("S..CK.K."), latest) == :unchanged
+  expect judge_offer(hearing_of("C..CK.KC"), latest) == :muddled
 }
 
 test "a stray tap spoils a repeat and an offer" {
   stray = [Tap { sound: :clap, at: 230 }]
-  expect judge_repeat(heard("S..CK.K.", extra: stray), latest, shift) == :slipped
-  expect judge_offer(heard("S..CK.KC", extra: stray), latest) == :muddled
+  expect judge_repeat(hearing_of("S..CK.K.", extra: stray), latest, shift) == :slipped
+  expect judge_offer(hearing_of("S..CK.KC", extra: stray), latest) == :muddled
 }
 
 test "after a removal, a repeat that's further off than one slip is a miss" {
   (removal, shorter) = (Change.remove(6, :knees), from_letters("S.C.C..."))
   verdicts = ["K.......", "K.K.K...", "S.C.K..."].map(letters => {
-    judge_repeat(hear(taps_of(letters), shorter, 300, 220), shorter, removal)
+    taps = taps_of(from_letters(letters), 300, delay: 220)
+    judge_repeat(hear(taps, shorter, 300, 220), shorter, removal)
   })
 
   expect verdicts == [RepeatVerdict.missed, :missed, :slipped]
@@ -51,7 +45,7 @@ test "one stray tap is one slip wherever it falls, and a second slip makes a mis
   // These are just before the stamp, just after it, and after the bar.
   stray = Tap { sound: :knees, at: each(190, 250, 3000) }
   second = Tap { sound: :clap, at: 2030 }
-  expect judge_repeat(heard("S..CK.K.", extra: [stray]), latest, shift) == :slipped
-  expect judge_repeat(heard("S..CK.K.", extra: [stray, second]), latest, shift) == :missed
-  expect judge_repeat(heard("S..CK.C.", extra: [stray]), latest, shift) == :missed
+  expect judge_repeat(hearing_of("S..CK.K.", extra: [stray]), latest, shift) == :slipped
+  expect judge_repeat(hearing_of("S..CK.K.", extra: [stray, second]), latest, shift) == :missed
+  expect judge_repeat(hearing_of("S..CK.C.", extra: [stray]), latest, shift) == :missed
 }

@@ -1,4 +1,4 @@
-import ./helpers { practice_at }
+import ./fixtures { practice_at }
 import ./practice { Step }
 import ./pattern { from_letters }
 
