@@ -19,28 +19,30 @@ fn tap_count(edit game: Game, beats: Size, delay: Int, sound: Sound = :clap) {
   tap_in_game(edit game, taps_on_count(sound, beats, game.turn.slot_ms(), delay))
 }
 
-// Her offer, when the pattern is `letters`. If she has a `measured` delay, it's from her repeat.
-fn at_offer(letters: Str, pace: Pace, measured: Int? = none) -> Game {
-  var game = at_first_repeat(settings: Settings { pace })
-  if measured is some(delay) {
-    answer(edit game, game.chain.latest(), delay: delay)
-  } else {
-    answer(edit game, game.chain.opening)
-  }
-
+// Her turn to play `part`, when Theo has just made `letters`. He made it from `before`, or else by
+// changing its first slot. If she has a `measured` delay, it's from a repeat that she has played.
+fn her_turn(
+  part: Part,
+  letters: Str,
+  before: Str? = none,
+  pace: Pace = :skip,
+  measured: Int? = some(0),
+) -> Game {
+  bar = Bar.all.first_where(it => it.slots == letters.size) else panic("no such bar")
+  var game = at_first_repeat(settings: Settings { pace, bar })
+  answer(
+    edit game,
+    if measured is none { game.chain.opening } else { game.chain.latest() },
+    delay: measured else 0,
+  )
   skip_to_her_turn(edit game)
-  game.chain = Chain(from_letters(letters))
-  game
-}
+  expect game.delay.in_use == measured
 
-// The same, but in a repeat, after Theo has swapped the first sound for the one in `letters`.
-fn at_repeat(letters: Str, measured: Int = 0) -> Game {
-  var game = at_offer(letters, :skip, measured: measured), before = game.chain.latest()
-  before[0] = if before[0] == :clap { :stamp } else { :clap }
-  change = change_between(before, game.chain.latest()) else panic("no sound was changed")
-  game.chain = Chain(before)
-  game.chain.pass_on(:theo, change)
-  game.turn.part = :repeat
+  first = if letters.starts_with("C") { "S" } else { "C" }
+  earlier = from_letters(before else "{first}{letters[1..]}")
+  game.chain = Chain(earlier)
+  game.chain.pass_on(:theo, change_between(earlier, from_letters(letters)) else panic("no change"))
+  game.turn.part = part
   game
 }
 
@@ -229,14 +231,10 @@ test "a child who finds the handkerchief repeats the pattern, and then changes i
 }
 
 test "the delay from her repeat settles an offer that could be read in two ways" {
-  even_claps = pattern.from_letters("C.C.C...")
-  var game = at_first_repeat()
-  answer(edit game, game.chain.latest(), delay: 640)
-  skip_to_her_turn(edit game)
-  game.chain = Chain(even_claps)
+  var game = her_turn(:offer, "C.C.C...", measured: 640)
 
   // From someone who was on time, these same taps would mean that the first clap had gone.
-  answer(edit game, pattern.from_letters("C.C....."), delay: 640)
+  answer(edit game, from_letters("C.C....."), delay: 640)
   expect game.turn.part is :answer(_, :accepted(:remove(4, :clap)))
 }
 
@@ -260,7 +258,7 @@ test "clapping along with the count doesn't lose her first repeat, with a delay 
 }
 
 test "a late clap on the count isn't taken for an added clap" {
-  var game = at_offer("C.C.C...", :sprint, measured: each(none, some(0), some(260)))
+  var game = her_turn(:offer, "C.C.C...", pace: :sprint, measured: each(none, some(0), some(260)))
   tap_count(edit game, each(1, 3), 260)
   answer(edit game, from_letters("C.C.C..."), delay: 260)
   expect game.turn.part is :answer(_, :unchanged)
@@ -268,15 +266,15 @@ test "a late clap on the count isn't taken for an added clap" {
 
 test "a clap that she does add to three even ones is accepted, count or no count" {
   delay = each(0, 260, 500)
-  var game = at_offer("C.C.C...", :sprint, measured: delay)
+  var game = her_turn(:offer, "C.C.C...", pace: :sprint, measured: delay)
   tap_count(edit game, each(0, 1, 3), delay)
   answer(edit game, from_letters("C.C.C.C."), delay: delay)
   expect game.turn.part is :answer(_, :accepted(:add(6, :clap)))
 }
 
 test "four even claps are a tie between the count and an added clap, and her delay settles it" {
-  var late = at_offer("C.C.C...", :sprint, measured: each(300, 500))
-  var punctual = at_offer("C.C.C...", :sprint, measured: each(none, some(0)))
+  var late = her_turn(:offer, "C.C.C...", pace: :sprint, measured: each(300, 500))
+  var punctual = her_turn(:offer, "C.C.C...", pace: :sprint, measured: each(none, some(0)))
   tap_count(edit late, 1, 500)
   play_in_game(edit late, from_letters("C.C.C..."), delay: 500)
   play_in_game(edit punctual, from_letters("C.C.C.C."))
@@ -289,14 +287,14 @@ test "four even claps are a tie between the count and an added clap, and her del
 }
 
 test "two changes aren't passed off as a clap on the count and one change" {
-  var game = at_offer("S.C.C...", :skip, measured: each(none, some(0)))
+  var game = her_turn(:offer, "S.C.C...", measured: each(none, some(0)))
   answer(edit game, from_letters("S.K.C.C."))
   expect game.turn.part is :answer(_, :muddled)
 }
 
 test "clapping the count doesn't cut off the last sound of a player who's known to be very late" {
   delay = each(800, 1500)
-  var game = at_offer("S.C.K..C", :sprint, measured: delay)
+  var game = her_turn(:offer, "S.C.K..C", pace: :sprint, measured: delay)
   tap_count(edit game, each(1, 3), delay)
   answer(edit game, from_letters("S.C.K..C"), delay: delay)
   expect game.turn.part is :answer(_, :unchanged)
@@ -304,14 +302,14 @@ test "clapping the count doesn't cut off the last sound of a player who's known 
 
 test "if she claps the count and then stays silent, the circle waits, whatever her delay" {
   delay = each(0, 330, 900)
-  var game = at_offer("S.C.K...", :skip, measured: delay)
+  var game = her_turn(:offer, "S.C.K...", measured: delay)
   tap_count(edit game, 3, delay)
   expect game.finish_turn(Memory {}) is none
   expect game.status == :waiting and game.turn.part == :offer
 }
 
 test "a player who was very late once, and is now on time, is still heard" {
-  var game = at_offer("S.C.K...", :skip, measured: 2000)
+  var game = her_turn(:offer, "S.C.K...", measured: 2000)
   var other = copy game
   answer(edit game, from_letters("S.C.K..."))
   answer(edit other, from_letters("S.C.C..."))
@@ -322,13 +320,13 @@ test "a player who was very late once, and is now on time, is still heard" {
 
 test "one wrong tap in her bar is a try, and not a silence" {
   delay = each(0, 330)
-  var game = at_offer("S.C.K...", :skip, measured: delay)
+  var game = her_turn(:offer, "S.C.K...", measured: delay)
   answer(edit game, from_letters("K......."), delay: delay - 160)
   expect game.status == :playing and game.turn.part is :answer(_, :muddled)
 }
 
 test "after a pause in her offer she's reminded, and doesn't have to repeat again" {
-  var game = at_offer("S.C.K...", :skip, measured: 0)
+  var game = her_turn(:offer, "S.C.K...")
   game.pause()
   game.resume(90_000)
   expect game.turn.part == :reminder
@@ -349,16 +347,16 @@ test "in every round she has two tries at an offer, and the children go round in
 }
 
 test "the pattern, begun on the count's 1, is the pattern, and doesn't measure her delay" {
-  var repeat = at_repeat("S.C.C..."), offer = at_offer("S.C.C...", :skip, measured: 0)
+  var repeat = her_turn(:repeat, "S.C.C..."), offer = her_turn(:offer, "S.C.C...")
   answer(edit repeat, from_letters("S.C.C..."), delay: -640)
   answer(edit offer, from_letters("S.C.C..."), delay: -640)
-  expect offer.turn.part is :answer(_, :unchanged) and offer.chain.links.is_empty()
+  expect offer.turn.part is :answer(_, :unchanged) and offer.chain.links.size == 1
   expect repeat.turn.part is :review(_, :caught)
   expect repeat.delay.in_use == 0 and offer.delay.in_use == 0
 }
 
 test "clapping the whole count isn't coming in early, even if the pattern is three even claps" {
-  var game = at_offer("C.C.C...", :skip, measured: 0)
+  var game = her_turn(:offer, "C.C.C...")
   tap_count(edit game, 3, 0)
   var silent = copy game
   answer(edit game, from_letters("C.C....."))
@@ -375,7 +373,7 @@ test "any pattern is itself when it's up to a beat and a half early" (
   lead: Lead,
 ) {
   if sound_count(slots) == 0 { return }
-  var game = at_offer("S.C.C...", pace, measured: each(none, some(0), some(500)))
+  var game = her_turn(:offer, "S.C.C...", pace: pace, measured: each(none, some(0), some(500)))
   game.chain = Chain(slots)
   answer(edit game, slots, delay: -lead * pace.slot_ms / 100)
   expect game.turn.part is :answer(_, :unchanged)
@@ -384,7 +382,7 @@ test "any pattern is itself when it's up to a beat and a half early" (
 test "any other early bar is read from the taps that the page was listening for" {
   (letters, delay, claps_count) =
     each(("S.C.C...", -961, false), ("S.C.C...", -640, true), ("K.C.C...", -640, false))
-  var game = at_offer("S.C.C...", :skip, measured: 0)
+  var game = her_turn(:offer, "S.C.C...")
   if claps_count { game.tap(:clap, game.turn.bar_starts_at() - 1920) }
   answer(edit game, from_letters(letters), delay: delay)
   expect game.turn.part is :answer(heard, verdict)
@@ -393,7 +391,7 @@ test "any other early bar is read from the taps that the page was listening for"
 }
 
 test "an early start isn't spoiled by a tap before the count, or by using both hands" {
-  var game = at_offer("S.C.C...", :skip, measured: 0)
+  var game = her_turn(:offer, "S.C.C...")
   game.tap(:clap, game.turn.bar_starts_at() - 1921)
   game.tap(:stamp, game.turn.bar_starts_at() - 670)
   answer(edit game, from_letters("S.C.C..."), delay: -640)
@@ -401,14 +399,14 @@ test "an early start isn't spoiled by a tap before the count, or by using both h
 }
 
 test "a pattern that's early only by its opening rests still measures her delay" {
-  var game = at_offer("..C.K.C.", :skip)
+  var game = her_turn(:offer, "..C.K.C.", measured: none)
   answer(edit game, from_letters("..C.K.C."), delay: -640)
   expect game.turn.part is :answer(heard, :unchanged) and not game.turn.is_early_start(heard)
   expect game.delay.in_use == -640
 }
 
 test "a false start and then the pattern, a beat late, is caught, and doesn't spoil her offer" {
-  var game = at_repeat("K.S.S...", measured: 0)
+  var game = her_turn(:repeat, "K.S.S...")
   answer(edit game, from_letters("C.K.S.S."))
   expect game.turn.part is :review(_, :caught)
   skip_to_her_turn(edit game)
@@ -432,7 +430,7 @@ test "her delay never moves by over a slot on the word of one bar, and otherwise
   pace: Pace,
   bars: [Lateness; 8],
 ) {
-  var game = at_offer("S.C.K...", pace), in_use = 0
+  var game = her_turn(:offer, "S.C.K...", pace: pace, measured: none), in_use = 0
   for index, tenths in bars {
     is_taken = index == 0 or (tenths - in_use).abs() <= 10 or (tenths - bars[index - 1]).abs() <= 5
     if is_taken { in_use = tenths }
@@ -441,7 +439,7 @@ test "her delay never moves by over a slot on the word of one bar, and otherwise
 }
 
 test "a delay that's over a slot out is taken when her next measure bears it out" {
-  var game = at_offer("S.C.K...", :skip, measured: 0)
+  var game = her_turn(:offer, "S.C.K...")
   expect measure(edit game, 400) == 0
 
   // Neither a change nor an early start is a measure, so they don't come between the two.
@@ -457,7 +455,7 @@ test "a repeat is caught as her bar ends, at any pace and length, and after open
     (:stroll, "K.K.C...K.C.", "K.K.C...S.C.", 4800),
   )
 
-  var game = after_change(before, after, :repeat, pace: pace)
+  var game = her_turn(:repeat, after, before: before, pace: pace)
   start = game.turn.bar_starts_at()
   answer(edit game, from_letters(after))
   expect game.turn.part is :review(_, :caught) and game.turn.starts_at == start + length
@@ -465,28 +463,10 @@ test "a repeat is caught as her bar ends, at any pace and length, and after open
 
 test "a late sound in the last slot is heard before her delay is measured, count or no count" {
   delay = each(160, 330, 500, 680, 950)
-  var game = at_offer(each("S.C.K..C", "C.C.C.K.", "...CK.SS"), :skip)
+  var game = her_turn(:offer, each("S.C.K..C", "C.C.C.K.", "...CK.SS"), measured: none)
   tap_count(edit game, each(0, 1, 3), delay)
   answer(edit game, game.chain.latest(), delay: delay)
   expect game.turn.part is :answer(_, :unchanged) and game.delay.in_use == delay
-}
-
-// Theo has just turned `before` into `after`, and it's her turn to repeat it or to offer a change.
-fn after_change(
-  before: Str,
-  after: Str,
-  part: Part,
-  pace: Pace = :skip,
-  measured: Int? = some(0),
-) -> Game {
-  bar = Bar.all.first_where(it => it.slots == after.size) else panic("no such bar")
-  change = change_between(from_letters(before), from_letters(after)) else panic("no change")
-  var game = at_first_repeat(settings: Settings { pace, bar })
-  game.set_delay(Delay { in_use: measured, last_measure: measured })
-  game.chain = Chain(from_letters(before))
-  game.chain.pass_on(:theo, change)
-  game.turn.part = part
-  game
 }
 
 // She makes these taps, written as in "S0 C640". The result is when her verdict comes.
@@ -498,7 +478,7 @@ fn answer_with(edit game: Game, taps: Str) -> Int {
 }
 
 test "at Sprint, 540 ms late after a stamped count, her repeat is caught and her offer is the same" {
-  var game = after_change("S.S.C.", "S.S.K.", :repeat, pace: :sprint, measured: none)
+  var game = her_turn(:repeat, "S.S.K.", before: "S.S.C.", pace: :sprint, measured: none)
   taps = "S-960 S-460 S40 S540 S1040 K1540"
   expect answer_with(edit game, taps) == 2000
   expect game.turn.part is :review(_, :caught) and game.delay.in_use == 540
@@ -509,7 +489,7 @@ test "at Sprint, 540 ms late after a stamped count, her repeat is caught and her
 
 test "a beat late after a stamped count, an unchanged offer isn't passed on as a swap" {
   (before, after, answered_at) = each(("S.S.C.C.", "S.S.S.C.", 3200), ("K.K.C.", "K.K.K.", 2560))
-  var game = after_change(before, after, :offer)
+  var game = her_turn(:offer, after, before: before)
   start = game.turn.bar_starts_at()
   tap_count(edit game, 3, 640, sound: :stamp)
   answer(edit game, from_letters(after), delay: 640)
@@ -529,13 +509,13 @@ test "a tap from the end of the last slot on is a landing, and one before that i
     ("S0 K640 K1280 S2540", 0, :slipped),
   )
 
-  var game = after_change("S.C.C...", "S.C.K...", :repeat, measured: measured)
+  var game = her_turn(:repeat, "S.C.K...", before: "S.C.C...", measured: measured)
   expect answer_with(edit game, taps) == 2560
   expect game.turn.part is :review(_, given) and given == verdict
 }
 
 test "an offer isn't spoiled by a landing, and a late bar's last slot isn't taken for one" {
-  var landed = after_change("S.C.C...", "S.C.K...", :offer), late = copy landed
+  var landed = her_turn(:offer, "S.C.K...", before: "S.C.C..."), late = copy landed
   expect answer_with(edit landed, "S0 C640 K1280 C1920 S2530") == 2560
   expect landed.turn.part is :answer(_, :accepted(:add(6, :clap)))
   expect answer_with(edit late, "S200 C840 K1480 C2440") == 3200
@@ -550,13 +530,13 @@ test "while the page waits for a late pattern, a tap that doesn't complete it is
     ("K640 K1280 K1920", :unchanged),
   )
 
-  var game = after_change("K.K.C.", "K.K.K.", :offer)
+  var game = her_turn(:offer, "K.K.K.", before: "K.K.C.")
   expect answer_with(edit game, taps) == 2560
   expect game.turn.part is :answer(_, given) and given == verdict
 }
 
 test "a landing plays no part in measuring her delay" {
-  var game = after_change("C.C.K.", "C.C.C.", :repeat, measured: none)
+  var game = her_turn(:repeat, "C.C.C.", before: "C.C.K.", measured: none)
   expect answer_with(edit game, "C0 C640 C1280 C1880") == 1920
   expect game.turn.part is :review(_, :caught) and game.delay.in_use == 0
 }
@@ -567,13 +547,13 @@ test "once later taps have completed the pattern, it's a late bar with a last sl
     ("K640 K1280 K1920 C2400", :unchanged),
   )
 
-  var game = after_change("K.K.C.", "K.K.K.", :offer)
+  var game = her_turn(:offer, "K.K.K.", before: "K.K.C.")
   expect answer_with(edit game, taps) == 2560
   expect game.turn.part is :answer(_, given) and given == verdict
 }
 
 test "it may take two later taps to complete the pattern, after two beats of a late count" {
-  var game = after_change("K.K.S.", "K.K.C.", :offer)
+  var game = her_turn(:offer, "K.K.C.", before: "K.K.S.")
   expect answer_with(edit game, "K-80 K560 K1200 K1840 C2480") == 2560
   expect game.turn.part is :answer(_, :unchanged)
 }
