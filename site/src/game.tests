@@ -14,6 +14,14 @@ fn answer(edit game: Game, pattern: [Sound?], delay: Int = 0) {
   _ = game.finish_turn(Memory {})
 }
 
+// She makes these taps, written as in "S0 C640". The result is when her verdict comes.
+fn answer_with(edit game: Game, taps: Str) -> Int {
+  start = game.turn.bar_starts_at()
+  tap_in_game(edit game, read_taps(taps))
+  _ = game.finish_turn(Memory {})
+  game.turn.starts_at - start
+}
+
 // She taps on the last `beats` beats of the count.
 fn tap_count(edit game: Game, beats: Size, delay: Int, sound: Sound = :clap) {
   tap_in_game(edit game, taps_on_count(sound, beats, game.turn.slot_ms(), delay))
@@ -30,11 +38,8 @@ fn her_turn(
 ) -> Game {
   bar = Bar.all.first_where(it => it.slots == letters.size) else panic("no such bar")
   var game = at_first_repeat(settings: Settings { pace, bar })
-  answer(
-    edit game,
-    if measured is none { game.chain.opening } else { game.chain.latest() },
-    delay: measured else 0,
-  )
+  repeated = if measured is none { game.chain.opening } else { game.chain.latest() }
+  answer(edit game, repeated, delay: measured else 0)
   skip_to_her_turn(edit game)
   expect game.delay.in_use == measured
 
@@ -45,6 +50,8 @@ fn her_turn(
   game.turn.part = part
   game
 }
+
+// --- The order of play ---
 
 fn varied(pattern: [Sound?], pick: Int) -> Pattern {
   changes = changes_to(pattern)
@@ -65,12 +72,6 @@ test "a player who's always late by the same amount catches and changes all six"
 
   expect game.status == :over and game.delay.in_use == delay
   expect game.catches() == 6 and game.changes_of_yours() == 6
-}
-
-test "a delay of most of a bar doesn't cut off her last sound" {
-  var game = at_first_repeat(3)
-  answer(edit game, game.chain.latest(), delay: 2000)
-  expect game.turn.part is :review(_, :caught)
 }
 
 test "playing the version before is a miss, and the child then plays hers again" (seed: u8) {
@@ -98,6 +99,55 @@ test "an offer with no change gets one more try, and then the pattern goes on as
   expect game.changes_of_yours() == 0
 }
 
+test "in every round she has two tries at an offer, and the children go round in order" (seed: u8) {
+  var game = at_first_repeat(seed), offers = List.filled(6, 0)
+  while game.status == :playing {
+    if game.turn.part == :offer { offers[game.rounds.size - 1] += 1 }
+    answer(edit game, game.chain.latest())
+  }
+
+  expect offers == [2, 2, 2, 2, 2, 2]
+  ring = [Player.theo, :ada, :kofi, :yuki, :mina]
+  for index, link in game.chain.links { expect link.author == ring[index % 5] }
+}
+
+test "a child who finds the handkerchief repeats the pattern, and then changes it herself" {
+  var finds = 0
+  for seed in 0..10 {
+    var game = Game(Settings {}, seed, 0)
+    while game.status == :playing {
+      (part, finder, links) = (game.turn.part, game.child, game.chain.links.size)
+      answer(edit game, game.chain.latest())
+      if part != :echo { continue }
+      finds += 1
+      expect game.chain.links.size == links + 1 and game.chain.links[links].author == finder
+    }
+  }
+
+  expect finds >= 10
+}
+
+// --- Pauses and silent bars ---
+
+test "a pause drops a half-played bar, and hears no taps" {
+  var game = at_first_repeat()
+  game.tap(:clap, game.turn.bar_starts_at())
+  game.pause()
+  game.tap(:stamp, game.turn.bar_starts_at() + 320)
+  expect game.turn.attempt.taps.size == 1
+  game.resume(50_000)
+  expect game.turn.attempt.taps.is_empty() and game.turn.attempt.taps_since_count.is_empty()
+}
+
+test "after a pause in her offer she's reminded, and doesn't have to repeat again" {
+  var game = her_turn(:offer, "S.C.K...")
+  game.pause()
+  game.resume(90_000)
+  expect game.turn.part == :reminder
+  skip_to_her_turn(edit game)
+  expect game.turn.part == :offer and game.rounds.size == 1
+}
+
 test "a silent bar makes the circle wait, and costs her nothing" {
   var game = at_first_repeat()
   expect game.finish_turn(Memory {}) is none
@@ -109,15 +159,22 @@ test "a silent bar makes the circle wait, and costs her nothing" {
   expect game.turn.part == :repeat and game.chain.links.size == 1
 }
 
-test "a pause drops a half-played bar, and hears no taps" {
-  var game = at_first_repeat()
-  game.tap(:clap, game.turn.bar_starts_at())
-  game.pause()
-  game.tap(:stamp, game.turn.bar_starts_at() + 320)
-  expect game.turn.attempt.taps.size == 1
-  game.resume(50_000)
-  expect game.turn.attempt.taps.is_empty() and game.turn.attempt.taps_since_count.is_empty()
+test "if she claps the count and then stays silent, the circle waits, whatever her delay" {
+  delay = each(0, 330, 900)
+  var game = her_turn(:offer, "S.C.K...", measured: delay)
+  tap_count(edit game, 3, delay)
+  expect game.finish_turn(Memory {}) is none
+  expect game.status == :waiting and game.turn.part == :offer
 }
+
+test "one wrong tap in her bar is a try, and not a silence" {
+  delay = each(0, 330)
+  var game = her_turn(:offer, "S.C.K...", measured: delay)
+  answer(edit game, from_letters("K......."), delay: delay - 160)
+  expect game.status == :playing and game.turn.part is :answer(_, :muddled)
+}
+
+// --- The changes that come back ---
 
 // Plays twenty games, and counts the rounds that tested `kind`.
 fn rounds_of(kind: Kind, memory: Memory) -> Int {
@@ -214,20 +271,76 @@ test "the children keep their limits, whatever she misses and offers" (
   }
 }
 
-test "a child who finds the handkerchief repeats the pattern, and then changes it herself" {
-  var finds = 0
-  for seed in 0..10 {
-    var game = Game(Settings {}, seed, 0)
-    while game.status == :playing {
-      (part, finder, links) = (game.turn.part, game.child, game.chain.links.size)
-      answer(edit game, game.chain.latest())
-      if part != :echo { continue }
-      finds += 1
-      expect game.chain.links.size == links + 1 and game.chain.links[links].author == finder
-    }
-  }
+// --- The end of her turn ---
 
-  expect finds >= 10
+test "a repeat is caught as her bar ends, at any pace and length, and after opening rests" {
+  (pace, before, after, length) = each(
+    (Pace.skip, "...CK.C.", "...CK.S.", 2560),
+    (:sprint, "S.C.C.", "S.K.C.", 1500),
+    (:stroll, "K.K.C...K.C.", "K.K.C...S.C.", 4800),
+  )
+
+  var game = her_turn(:repeat, after, before: before, pace: pace)
+  start = game.turn.bar_starts_at()
+  answer(edit game, from_letters(after))
+  expect game.turn.part is :review(_, :caught) and game.turn.starts_at == start + length
+}
+
+test "a delay of most of a bar doesn't cut off her last sound" {
+  var game = at_first_repeat(3)
+  answer(edit game, game.chain.latest(), delay: 2000)
+  expect game.turn.part is :review(_, :caught)
+}
+
+test "a late sound in the last slot is heard before her delay is measured, count or no count" {
+  delay = each(160, 330, 500, 680, 950)
+  var game = her_turn(:offer, each("S.C.K..C", "C.C.C.K.", "...CK.SS"), measured: none)
+  tap_count(edit game, each(0, 1, 3), delay)
+  answer(edit game, game.chain.latest(), delay: delay)
+  expect game.turn.part is :answer(_, :unchanged) and game.delay.in_use == delay
+}
+
+test "clapping the count doesn't cut off the last sound of a player who's known to be very late" {
+  delay = each(800, 1500)
+  var game = her_turn(:offer, "S.C.K..C", pace: :sprint, measured: delay)
+  tap_count(edit game, each(1, 3), delay)
+  answer(edit game, from_letters("S.C.K..C"), delay: delay)
+  expect game.turn.part is :answer(_, :unchanged)
+}
+
+// --- Measuring her delay ---
+
+// She offers the pattern unchanged, which measures her delay. The result is the delay in use.
+fn measure(edit game: Game, delay: Int) -> Int {
+  game.turn = Turn { ..game.turn, part: :offer }
+  answer(edit game, game.chain.latest(), delay: delay)
+  expect game.turn.part is :answer(_, :unchanged)
+  game.turn.usual_delay
+}
+
+// In tenths of a slot, so that the limits are often met exactly.
+type Lateness = Int where -10 <= it <= 35
+
+test "her delay never moves by over a slot on the word of one bar, and otherwise follows her" (
+  pace: Pace,
+  bars: [Lateness; 8],
+) {
+  var game = her_turn(:offer, "S.C.K...", pace: pace, measured: none), in_use = 0
+  for index, tenths in bars {
+    is_taken = index == 0 or (tenths - in_use).abs() <= 10 or (tenths - bars[index - 1]).abs() <= 5
+    if is_taken { in_use = tenths }
+    expect measure(edit game, tenths * pace.slot_ms / 10) == in_use * pace.slot_ms / 10
+  }
+}
+
+test "a delay that's over a slot out is taken when her next measure bears it out" {
+  var game = her_turn(:offer, "S.C.K...")
+  expect measure(edit game, 400) == 0
+
+  // Neither a change nor an early start is a measure, so they don't come between the two.
+  game.turn.part = :offer
+  answer(edit game, from_letters(each("S.C.K...", "S.C.C...")), delay: -640)
+  expect measure(edit game, 420) == 420
 }
 
 test "the delay from her repeat settles an offer that could be read in two ways" {
@@ -237,6 +350,28 @@ test "the delay from her repeat settles an offer that could be read in two ways"
   answer(edit game, from_letters("C.C....."), delay: 640)
   expect game.turn.part is :answer(_, :accepted(:remove(4, :clap)))
 }
+
+test "a player who was very late once, and is now on time, is still heard" {
+  var game = her_turn(:offer, "S.C.K...", measured: 2000)
+  var other = copy game
+  answer(edit game, from_letters("S.C.K..."))
+  answer(edit other, from_letters("S.C.C..."))
+  expect game.turn.part is :answer(_, :unchanged) and game.delay.in_use == 2000
+  expect other.turn.part is :answer(_, :accepted(:swap(4, :knees, :clap)))
+  expect measure(edit game, 0) == 0
+}
+
+test "a false start and then the pattern, a beat late, is caught, and doesn't spoil her offer" {
+  var game = her_turn(:repeat, "K.S.S...")
+  answer(edit game, from_letters("C.K.S.S."))
+  expect game.turn.part is :review(_, :caught)
+  skip_to_her_turn(edit game)
+  answer(edit game, from_letters("K.S.S.S."))
+  expect game.turn.part is :answer(_, :accepted(:add(6, :stamp)))
+  expect game.turn.usual_delay == 0
+}
+
+// --- Tapping along with the count ---
 
 test "clapping along with the count doesn't lose her first repeat, with a delay or without" (
   seed: u8,
@@ -292,59 +427,26 @@ test "two changes aren't passed off as a clap on the count and one change" {
   expect game.turn.part is :answer(_, :muddled)
 }
 
-test "clapping the count doesn't cut off the last sound of a player who's known to be very late" {
-  delay = each(800, 1500)
-  var game = her_turn(:offer, "S.C.K..C", pace: :sprint, measured: delay)
-  tap_count(edit game, each(1, 3), delay)
-  answer(edit game, from_letters("S.C.K..C"), delay: delay)
+test "at Sprint, 540 ms late after a stamped count, her repeat is caught and her offer is the same" {
+  var game = her_turn(:repeat, "S.S.K.", before: "S.S.C.", pace: :sprint, measured: none)
+  taps = "S-960 S-460 S40 S540 S1040 K1540"
+  expect answer_with(edit game, taps) == 2000
+  expect game.turn.part is :review(_, :caught) and game.delay.in_use == 540
+  skip_to_her_turn(edit game)
+  _ = answer_with(edit game, taps)
   expect game.turn.part is :answer(_, :unchanged)
 }
 
-test "if she claps the count and then stays silent, the circle waits, whatever her delay" {
-  delay = each(0, 330, 900)
-  var game = her_turn(:offer, "S.C.K...", measured: delay)
-  tap_count(edit game, 3, delay)
-  expect game.finish_turn(Memory {}) is none
-  expect game.status == :waiting and game.turn.part == :offer
+test "a beat late after a stamped count, an unchanged offer isn't passed on as a swap" {
+  (before, after, answered_at) = each(("S.S.C.C.", "S.S.S.C.", 3200), ("K.K.C.", "K.K.K.", 2560))
+  var game = her_turn(:offer, after, before: before)
+  start = game.turn.bar_starts_at()
+  tap_count(edit game, 3, 640, sound: :stamp)
+  answer(edit game, from_letters(after), delay: 640)
+  expect game.turn.part is :answer(_, :unchanged) and game.turn.starts_at == start + answered_at
 }
 
-test "a player who was very late once, and is now on time, is still heard" {
-  var game = her_turn(:offer, "S.C.K...", measured: 2000)
-  var other = copy game
-  answer(edit game, from_letters("S.C.K..."))
-  answer(edit other, from_letters("S.C.C..."))
-  expect game.turn.part is :answer(_, :unchanged) and game.delay.in_use == 2000
-  expect other.turn.part is :answer(_, :accepted(:swap(4, :knees, :clap)))
-  expect measure(edit game, 0) == 0
-}
-
-test "one wrong tap in her bar is a try, and not a silence" {
-  delay = each(0, 330)
-  var game = her_turn(:offer, "S.C.K...", measured: delay)
-  answer(edit game, from_letters("K......."), delay: delay - 160)
-  expect game.status == :playing and game.turn.part is :answer(_, :muddled)
-}
-
-test "after a pause in her offer she's reminded, and doesn't have to repeat again" {
-  var game = her_turn(:offer, "S.C.K...")
-  game.pause()
-  game.resume(90_000)
-  expect game.turn.part == :reminder
-  skip_to_her_turn(edit game)
-  expect game.turn.part == :offer and game.rounds.size == 1
-}
-
-test "in every round she has two tries at an offer, and the children go round in order" (seed: u8) {
-  var game = at_first_repeat(seed), offers = List.filled(6, 0)
-  while game.status == :playing {
-    if game.turn.part == :offer { offers[game.rounds.size - 1] += 1 }
-    answer(edit game, game.chain.latest())
-  }
-
-  expect offers == [2, 2, 2, 2, 2, 2]
-  ring = [Player.theo, :ada, :kofi, :yuki, :mina]
-  for index, link in game.chain.links { expect link.author == ring[index % 5] }
-}
+// --- Coming in early ---
 
 test "the pattern, begun on the count's 1, is the pattern, and doesn't measure her delay" {
   var repeat = her_turn(:repeat, "S.C.C..."), offer = her_turn(:offer, "S.C.C...")
@@ -405,96 +507,7 @@ test "a pattern that's early only by its opening rests still measures her delay"
   expect game.delay.in_use == -640
 }
 
-test "a false start and then the pattern, a beat late, is caught, and doesn't spoil her offer" {
-  var game = her_turn(:repeat, "K.S.S...")
-  answer(edit game, from_letters("C.K.S.S."))
-  expect game.turn.part is :review(_, :caught)
-  skip_to_her_turn(edit game)
-  answer(edit game, from_letters("K.S.S.S."))
-  expect game.turn.part is :answer(_, :accepted(:add(6, :stamp)))
-  expect game.turn.usual_delay == 0
-}
-
-// She offers the pattern unchanged, which measures her delay. The result is the delay in use.
-fn measure(edit game: Game, delay: Int) -> Int {
-  game.turn = Turn { ..game.turn, part: :offer }
-  answer(edit game, game.chain.latest(), delay: delay)
-  expect game.turn.part is :answer(_, :unchanged)
-  game.turn.usual_delay
-}
-
-// In tenths of a slot, so that the limits are often met exactly.
-type Lateness = Int where -10 <= it <= 35
-
-test "her delay never moves by over a slot on the word of one bar, and otherwise follows her" (
-  pace: Pace,
-  bars: [Lateness; 8],
-) {
-  var game = her_turn(:offer, "S.C.K...", pace: pace, measured: none), in_use = 0
-  for index, tenths in bars {
-    is_taken = index == 0 or (tenths - in_use).abs() <= 10 or (tenths - bars[index - 1]).abs() <= 5
-    if is_taken { in_use = tenths }
-    expect measure(edit game, tenths * pace.slot_ms / 10) == in_use * pace.slot_ms / 10
-  }
-}
-
-test "a delay that's over a slot out is taken when her next measure bears it out" {
-  var game = her_turn(:offer, "S.C.K...")
-  expect measure(edit game, 400) == 0
-
-  // Neither a change nor an early start is a measure, so they don't come between the two.
-  game.turn.part = :offer
-  answer(edit game, from_letters(each("S.C.K...", "S.C.C...")), delay: -640)
-  expect measure(edit game, 420) == 420
-}
-
-test "a repeat is caught as her bar ends, at any pace and length, and after opening rests" {
-  (pace, before, after, length) = each(
-    (Pace.skip, "...CK.C.", "...CK.S.", 2560),
-    (:sprint, "S.C.C.", "S.K.C.", 1500),
-    (:stroll, "K.K.C...K.C.", "K.K.C...S.C.", 4800),
-  )
-
-  var game = her_turn(:repeat, after, before: before, pace: pace)
-  start = game.turn.bar_starts_at()
-  answer(edit game, from_letters(after))
-  expect game.turn.part is :review(_, :caught) and game.turn.starts_at == start + length
-}
-
-test "a late sound in the last slot is heard before her delay is measured, count or no count" {
-  delay = each(160, 330, 500, 680, 950)
-  var game = her_turn(:offer, each("S.C.K..C", "C.C.C.K.", "...CK.SS"), measured: none)
-  tap_count(edit game, each(0, 1, 3), delay)
-  answer(edit game, game.chain.latest(), delay: delay)
-  expect game.turn.part is :answer(_, :unchanged) and game.delay.in_use == delay
-}
-
-// She makes these taps, written as in "S0 C640". The result is when her verdict comes.
-fn answer_with(edit game: Game, taps: Str) -> Int {
-  start = game.turn.bar_starts_at()
-  tap_in_game(edit game, read_taps(taps))
-  _ = game.finish_turn(Memory {})
-  game.turn.starts_at - start
-}
-
-test "at Sprint, 540 ms late after a stamped count, her repeat is caught and her offer is the same" {
-  var game = her_turn(:repeat, "S.S.K.", before: "S.S.C.", pace: :sprint, measured: none)
-  taps = "S-960 S-460 S40 S540 S1040 K1540"
-  expect answer_with(edit game, taps) == 2000
-  expect game.turn.part is :review(_, :caught) and game.delay.in_use == 540
-  skip_to_her_turn(edit game)
-  _ = answer_with(edit game, taps)
-  expect game.turn.part is :answer(_, :unchanged)
-}
-
-test "a beat late after a stamped count, an unchanged offer isn't passed on as a swap" {
-  (before, after, answered_at) = each(("S.S.C.C.", "S.S.S.C.", 3200), ("K.K.C.", "K.K.K.", 2560))
-  var game = her_turn(:offer, after, before: before)
-  start = game.turn.bar_starts_at()
-  tap_count(edit game, 3, 640, sound: :stamp)
-  answer(edit game, from_letters(after), delay: 640)
-  expect game.turn.part is :answer(_, :unchanged) and game.turn.starts_at == start + answered_at
-}
+// --- Landing on the next "1" ---
 
 test "a tap from the end of the last slot on is a landing, and one before that is judged" {
   (taps, measured, verdict) = each(
@@ -522,6 +535,12 @@ test "an offer isn't spoiled by a landing, and a late bar's last slot isn't take
   expect late.turn.part is :answer(_, :accepted(:add(7, :clap)))
 }
 
+test "a landing plays no part in measuring her delay" {
+  var game = her_turn(:repeat, "C.C.C.", before: "C.C.K.", measured: none)
+  expect answer_with(edit game, "C0 C640 C1280 C1880") == 1920
+  expect game.turn.part is :review(_, :caught) and game.delay.in_use == 0
+}
+
 test "while the page waits for a late pattern, a tap that doesn't complete it is a landing" {
   (taps, verdict) = each(
     ("C0 K640 K1280 C1960", OfferVerdict.accepted(:swap(0, :knees, :clap))),
@@ -533,12 +552,6 @@ test "while the page waits for a late pattern, a tap that doesn't complete it is
   var game = her_turn(:offer, "K.K.K.", before: "K.K.C.")
   expect answer_with(edit game, taps) == 2560
   expect game.turn.part is :answer(_, given) and given == verdict
-}
-
-test "a landing plays no part in measuring her delay" {
-  var game = her_turn(:repeat, "C.C.C.", before: "C.C.K.", measured: none)
-  expect answer_with(edit game, "C0 C640 C1280 C1880") == 1920
-  expect game.turn.part is :review(_, :caught) and game.delay.in_use == 0
 }
 
 test "once later taps have completed the pattern, it's a late bar with a last slot of its own" {

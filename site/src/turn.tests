@@ -6,11 +6,86 @@ const expected = from_letters("C.C.S...")
 // At this pace a slot is 400 ms, so a beat is 800 ms and the bar is 3,200 ms.
 fn turn_for(part: Part) -> Turn { Turn { part, starts_at: 1000, pace: :stroll, bar: :usual } }
 
+// In hundredths of a slot.
+type Lateness = Int where 0 <= it <= 500
+type Wobble = Int where -24 <= it <= 24
+
+// Every pattern of this length that has three sounds or more, all on the beat. They're the ones
+// that a late count can be mistaken for a part of.
+fn on_the_beat(bar: Bar) -> List<Pattern> {
+  var patterns: List<Pattern> = [[]]
+  for _ in 0..bar.slots / 2 {
+    patterns =
+      patterns.flat_map(start => ["C.", "K.", "S.", ".."].map(it => start + from_letters(it)))
+  }
+
+  patterns.filter(pattern => sound_count(pattern) >= 3)
+}
+
+// --- A turn's timing ---
+
 test "a child's turn is two beats of lead-in and a bar" {
   turn = turn_for(:change)
   expect turn.bar_starts_at() == 2600 and turn.ends_at() == 5800
   expect [2599, 2600, 3000].map(now => turn.slot_at(now)) == [-1, 0, 1]
 }
+
+test "a slow turn's slots are half as long again, and its count and its listening go by them" {
+  var turn = Turn { ..turn_for(:repeat), is_slow: true }
+  expect Pace.all.map(pace => Turn { ..turn, pace }.slot_ms()) == [600, 480, 375]
+  expect turn.bar_starts_at() == 5800 and turn.ends_at() == 11_800
+  for (sound, at) in [(Sound.clap, -3601), (:stamp, -3600), (:clap, -601), (:stamp, -600)] {
+    turn.tap(sound, 5800 + at, expected)
+  }
+
+  expect turn.attempt.taps.map(tap => tap.at) == [-600]
+  expect turn.attempt.taps_since_count.map(tap => tap.at) == [-3600, -601, -600]
+}
+
+test "being early is allowed for up to three quarters of a slot, and being late always is" {
+  turns = [-301, -300, 0, 5000].map(usual_delay => Turn { ..turn_for(:offer), usual_delay })
+  expect turns.map(turn => turn.allows_for_usual_delay()) == [false, true, true, true]
+}
+
+// --- Which taps are collected ---
+
+test "taps during the count, after the end or in a child's turn are only noise" {
+  var hers = turn_for(:offer), theirs = turn_for(:change)
+  for now in [3400, 3799, 3800, 8200] { hers.tap(:clap, now, expected) }
+  theirs.tap(:clap, 3000, expected)
+  expect hers.attempt.taps == [Tap { sound: :clap, at: -400 }] and theirs.attempt.taps.is_empty()
+}
+
+test "a sound in the last slot is heard at her measured delay, whatever came before it" {
+  usual_delay = each(0, 200, 201, 1000)
+  var turn = Turn { ..turn_for(:offer), usual_delay }
+  play_in_turn(edit turn, from_letters(each("K.......", "C.C.S...", "SSSSSS..")), expected)
+  at = 2800 + usual_delay + 199
+  turn.tap(:knees, 4200 + at, expected)
+  expect turn.attempt.taps.last() == Tap { sound: :knees, at }
+}
+
+test "one sound from both hands is one tap, but two sounds are two" {
+  var turn = turn_for(:repeat)
+  turn.tap(:clap, 4200, expected)
+  turn.tap(:clap, 4230, expected)
+  turn.tap(:stamp, 4240, expected)
+  expect turn.attempt.taps == [Tap { sound: :clap, at: 0 }, Tap { sound: :stamp, at: 40 }]
+}
+
+test "the same sound is a bounce after 59 ms, and a second tap after 60" {
+  var turn = turn_for(:repeat)
+  for now in [4200, 4259, 4260] { turn.tap(:clap, now, expected) }
+  expect turn.attempt.taps.map(tap => tap.at) == [0, 60]
+}
+
+test "at Sprint, a hurried clap after a dragged one is still collected" {
+  var turn = Turn { ..turn_for(:repeat), pace: :sprint }
+  for at in [62, 250 - 62] { turn.tap(:clap, turn.bar_starts_at() + at, expected) }
+  expect turn.attempt.taps.map(tap => tap.at) == [62, 188]
+}
+
+// --- The end of her turn ---
 
 test "her turn has a beat to spare until she plays, and is longer if she begins late" {
   var turn = turn_for(:repeat)
@@ -18,10 +93,6 @@ test "her turn has a beat to spare until she plays, and is longer if she begins 
   play_in_turn(edit turn, expected, expected, delay: 1700)
   expect turn.listens_until() == 4200 + 1700 + 3000 and turn.ends_at() == 9000
 }
-
-// In hundredths of a slot.
-type Lateness = Int where 0 <= it <= 500
-type Wobble = Int where -24 <= it <= 24
 
 test "at any pace and length, the pattern ends her turn on the beat after her last slot is over" (
   slots: [Sound?; 12],
@@ -88,24 +159,6 @@ test "a change that's also the start of the pattern, played late, waits to see w
   expect turn.ends_at() == 8200 and turn.hear_judged(asked).is_exactly(asked)
 }
 
-test "a sound in the last slot is heard at her measured delay, whatever came before it" {
-  usual_delay = each(0, 200, 201, 1000)
-  var turn = Turn { ..turn_for(:offer), usual_delay }
-  play_in_turn(edit turn, from_letters(each("K.......", "C.C.S...", "SSSSSS..")), expected)
-  at = 2800 + usual_delay + 199
-  turn.tap(:knees, 4200 + at, expected)
-  expect turn.attempt.taps.last() == Tap { sound: :knees, at }
-}
-
-test "landing on her next 1 isn't judged, even if she's late and the verdict is still to come" {
-  (delay, usual_delay) = each((0, 0), (250, 0), (250, 250), (900, 0), (900, 900))
-  var turn = Turn { ..turn_for(:repeat), usual_delay }
-  play_in_turn(edit turn, expected, expected, delay: delay)
-  played = copy turn
-  turn.tap(:clap, 7400 + delay, expected)
-  expect turn == played
-}
-
 test "however long she drums, her turn ends within a bar and a beat of her first tap" {
   asked = from_letters("C.......")
   var turn = turn_for(:repeat)
@@ -113,61 +166,7 @@ test "however long she drums, her turn ends within a bar and a beat of her first
   expect turn.ends_at() == 8200
 }
 
-test "taps during the count, after the end or in a child's turn are only noise" {
-  var hers = turn_for(:offer), theirs = turn_for(:change)
-  for now in [3400, 3799, 3800, 8200] { hers.tap(:clap, now, expected) }
-  theirs.tap(:clap, 3000, expected)
-  expect hers.attempt.taps == [Tap { sound: :clap, at: -400 }] and theirs.attempt.taps.is_empty()
-}
-
-test "being early is allowed for up to three quarters of a slot, and being late always is" {
-  turns = [-301, -300, 0, 5000].map(usual_delay => Turn { ..turn_for(:offer), usual_delay })
-  expect turns.map(turn => turn.allows_for_usual_delay()) == [false, true, true, true]
-}
-
-test "one sound from both hands is one tap, but two sounds are two" {
-  var turn = turn_for(:repeat)
-  turn.tap(:clap, 4200, expected)
-  turn.tap(:clap, 4230, expected)
-  turn.tap(:stamp, 4240, expected)
-  expect turn.attempt.taps == [Tap { sound: :clap, at: 0 }, Tap { sound: :stamp, at: 40 }]
-}
-
-test "the same sound is a bounce after 59 ms, and a second tap after 60" {
-  var turn = turn_for(:repeat)
-  for now in [4200, 4259, 4260] { turn.tap(:clap, now, expected) }
-  expect turn.attempt.taps.map(tap => tap.at) == [0, 60]
-}
-
-test "at Sprint, a hurried clap after a dragged one is still collected" {
-  var turn = Turn { ..turn_for(:repeat), pace: :sprint }
-  for at in [62, 250 - 62] { turn.tap(:clap, turn.bar_starts_at() + at, expected) }
-  expect turn.attempt.taps.map(tap => tap.at) == [62, 188]
-}
-
-test "a slow turn's slots are half as long again, and its count and its listening go by them" {
-  var turn = Turn { ..turn_for(:repeat), is_slow: true }
-  expect Pace.all.map(pace => Turn { ..turn, pace }.slot_ms()) == [600, 480, 375]
-  expect turn.bar_starts_at() == 5800 and turn.ends_at() == 11_800
-  for (sound, at) in [(Sound.clap, -3601), (:stamp, -3600), (:clap, -601), (:stamp, -600)] {
-    turn.tap(sound, 5800 + at, expected)
-  }
-
-  expect turn.attempt.taps.map(tap => tap.at) == [-600]
-  expect turn.attempt.taps_since_count.map(tap => tap.at) == [-3600, -601, -600]
-}
-
-// Every pattern of this length that has three sounds or more, all on the beat. They're the ones
-// that a late count can be mistaken for a part of.
-fn on_the_beat(bar: Bar) -> List<Pattern> {
-  var patterns: List<Pattern> = [[]]
-  for _ in 0..bar.slots / 2 {
-    patterns =
-      patterns.flat_map(start => ["C.", "K.", "S.", ".."].map(it => start + from_letters(it)))
-  }
-
-  patterns.filter(pattern => sound_count(pattern) >= 3)
-}
+// --- Tapping along with the count ---
 
 test "whichever sound she counts with, a steady bar is the pattern up to nearly three slots late" {
   set_time_limit(120s)
@@ -204,6 +203,17 @@ test "no sound is special: renaming them all changes neither her turn's end nor 
     expect other.listens_until() == turn.listens_until()
     expect other.hear_judged(others).matches == turn.hear_judged(slots).matches
   }
+}
+
+// --- Landing on the next "1" ---
+
+test "landing on her next 1 isn't judged, even if she's late and the verdict is still to come" {
+  (delay, usual_delay) = each((0, 0), (250, 0), (250, 250), (900, 0), (900, 900))
+  var turn = Turn { ..turn_for(:repeat), usual_delay }
+  play_in_turn(edit turn, expected, expected, delay: delay)
+  played = copy turn
+  turn.tap(:clap, 7400 + delay, expected)
+  expect turn == played
 }
 
 // Whether `played`, and then `landing` on the next "1", are the very taps of `asked` played late,
@@ -264,7 +274,7 @@ test "no landing spoils a pattern on the beat or any change to it, unless it mak
 // In milliseconds from the next "1".
 type Landing = Int where -60 <= it <= 60
 
-test "nor does one spoil any other pattern or change, at any pace or measured delay" (
+test "at any pace or measured delay, no landing spoils any pattern, or any change to it" (
   slots: [Sound?; 8],
   pace: Pace,
   lateness: Lateness,
