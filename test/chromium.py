@@ -1,7 +1,7 @@
 # Serves the built page, and drives it in Chromium. The browser takes these presses for a person's,
 # and nothing else that a script does, so it allows sound just when it would for her.
-import contextlib, fcntl, functools, http.server, json, os, shutil, signal, subprocess, sys
-import tempfile, threading, time
+import contextlib, fcntl, functools, http.server, json, os, pathlib, shutil, signal, subprocess
+import sys, tempfile, threading, time
 
 
 class Site(http.server.SimpleHTTPRequestHandler):
@@ -43,7 +43,7 @@ class Page:
             time.sleep(0.02)
 
     def middle_of(self, label):
-        found = f"[...document.querySelectorAll('button')].find(it => it.textContent.startsWith('{label}'))"
+        found = f"window.button?.({json.dumps(label)})"
         self.wait_until(found)
         box = self.run(f"{found}.getBoundingClientRect().toJSON()")
         return {"x": box["x"] + box["width"] / 2, "y": box["y"] + box["height"] / 2}
@@ -54,7 +54,7 @@ class Page:
             self.call("Input.dispatchMouseEvent", type=step, button="left", clickCount=1, **place)
 
 
-# `script` runs before the page's own.
+# page.js and then `script` run before the page's own.
 @contextlib.contextmanager
 def open_page(script, flags=()):
     chromium = os.environ.get("CHROME_PATH") or shutil.which("chromium") or sys.exit("no Chromium")
@@ -83,7 +83,8 @@ def open_page(script, flags=()):
         try:
             page = Page(open(commands, "wb"), open(replies, "rb"))
             page.call("Page.enable")
-            page.call("Page.addScriptToEvaluateOnNewDocument", source=script)
+            for source in [pathlib.Path(__file__).with_name("page.js").read_text(), script]:
+                page.call("Page.addScriptToEvaluateOnNewDocument", source=source)
             page.call("Page.navigate", url=f"http://127.0.0.1:{server.server_port}/")
             yield page
         finally:

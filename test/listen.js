@@ -1,10 +1,8 @@
 // listen.py adds this to the page. It records the page's sound offline, and moves the page's clock
-// in step with the recording, so the result doesn't depend on how fast the machine is.
+// in step with the recording.
 {
   const rate = 44100, frameMs = 40, lengthMs = 10000;
-
-  // The two clocks don't start together in a real page either.
-  const clockGapMs = 70000;
+  const clock = takeOverClock(), recordingStartsAt = clock.now;
 
   // What she presses, and when. The limiter fades in, so her clap isn't the first sound.
   const presses = {
@@ -19,32 +17,18 @@
   Object.defineProperty(recorder, "state", { value: "running" });
   window.AudioContext = function () { return recorder; };
 
-  let now = clockGapMs, awaitingFrame = [];
-  performance.now = () => now;
-  Object.defineProperty(Event.prototype, "timeStamp", { get: () => now });
-  window.requestAnimationFrame = (callback) => awaitingFrame.push(callback);
-
-  const settle = () => new Promise((resolve) => setTimeout(resolve));
-  const button = (label) =>
-    [...document.querySelectorAll("button")].find((it) => it.textContent.startsWith(label));
-
-  async function drawFrame() {
-    for (const callback of awaitingFrame.splice(0)) callback(now);
-    await settle();
-  }
-
   async function record() {
-    while (!button("Clap")) await drawFrame();
+    while (!button("Clap")) await clock.drawFrame();
     const stops = [];
     for (let ms = 0; ms < lengthMs; ms += frameMs) stops.push([ms, recorder.suspend(ms / 1000)]);
     const recording = recorder.startRendering();
     for (const [ms, stopped] of stops) {
       await stopped;
-      now = clockGapMs + ms;
-      if (presses[ms]) button(presses[ms]).click();
+      clock.now = recordingStartsAt + ms;
+      if (presses[ms]) await press(presses[ms]);
       if (keys[ms]) button("Clap").dispatchEvent(new KeyboardEvent("keydown", { ...keys[ms], bubbles: true }));
       await settle();
-      await drawFrame();
+      await clock.drawFrame();
       await carryOn();
     }
 

@@ -3,18 +3,16 @@
 // fills two buffers at once, and from there on moves a whole buffer at a time.
 window.playGame = async ({ bufferMs, startUpMs, outageMs }) => {
   const frameMs = 17, sounds = [];
-  let now = 70000, awaitingFrame = [], startsAt, firstBeatAt;
-  performance.now = () => now;
-  Object.defineProperty(Event.prototype, "timeStamp", { get: () => now });
-  window.requestAnimationFrame = (callback) => awaitingFrame.push(callback);
+  const clock = takeOverClock();
+  let startsAt, firstBeatAt;
 
   const audio = new OfflineAudioContext(2, 1, 44100);
-  const buffersFilled = () => (now < startsAt ? 0 : Math.floor((now - startsAt) / bufferMs) + 2);
+  const buffersFilled = () => (clock.now < startsAt ? 0 : Math.floor((clock.now - startsAt) / bufferMs) + 2);
   let filled = 0;
   Object.defineProperty(audio, "state", { value: "running" });
   Object.defineProperty(audio, "currentTime", { get: () => (filled * bufferMs) / 1000 });
   window.AudioContext = function () {
-    startsAt = now + startUpMs;
+    startsAt = clock.now + startUpMs;
     return audio;
   };
 
@@ -24,34 +22,17 @@ window.playGame = async ({ bufferMs, startUpMs, outageMs }) => {
     if (when > 0) sounds.push({ at: at - firstBeatAt, isTick: this.buffer.duration < 0.1 });
   };
 
-  // A timer would do, but it takes 4 ms.
-  const settle = () =>
-    new Promise((resolve) => {
-      const { port1, port2 } = new MessageChannel();
-      port1.onmessage = resolve;
-      port2.postMessage(null);
-    });
-
   async function wait(ms) {
-    for (const end = now + ms; now < end; ) {
-      now += frameMs;
+    for (const end = clock.now + ms; clock.now < end; ) {
+      clock.now += frameMs;
       filled = Math.max(filled, buffersFilled());
-      for (const callback of awaitingFrame.splice(0)) callback(now);
-      await settle();
+      await clock.drawFrame();
     }
-  }
-
-  const button = (label) =>
-    [...document.querySelectorAll("button")].find((it) => it.textContent.startsWith(label));
-
-  async function press(label) {
-    button(label).click();
-    await settle();
   }
 
   // The sounds that follow this press, timed from the first beat, which is `leadMs` after it.
   async function listen(label, ms, leadMs = 0) {
-    firstBeatAt = now + leadMs;
+    firstBeatAt = clock.now + leadMs;
     await press(label);
     await wait(ms);
     return sounds.splice(0);

@@ -1,9 +1,10 @@
 import test_tabs { BrowserTab, css, open_blank_tab, wait }
 import ./fixtures { miss_of, theos_swap }
 import ./helpers {
-  FakeSpeaker, beat, detail, entry, have_a_try, headline, heard, join, join_theos_swap,
-  latest_frame, named, open_with_misses, play, read_chalk, saved_list, slot, step_shown, theos_deed,
-  to_practice, version_before, wait_for, watch, with_sound, your_offer, your_repeat, your_try,
+  FakeSpeaker, beat, body_sounds, detail, entry, have_a_try, headline, heard, join, join_theos_swap,
+  latest_frame, named, no_delay, open_with_misses, play, read_chalk, saved_list, slot, step_shown,
+  theos_deed, to_practice, version_before, wait_for, watch, with_sound, your_offer, your_repeat,
+  your_try,
 }
 import ./misses { Miss }
 
@@ -196,7 +197,7 @@ test "she practices a miss slowly and then at its own pace, whatever the setting
   expect tab.texts(css(".ear small"))[3] == "0 of 1 caught"
 
   cues = heard().filter(cue => cue.at > began)
-  bars = cues.filter(cue => cue.voice is not (:tick | :bell))
+  bars = body_sounds(cues)
   expect bars.size == 18
   for index, gap in [960, 960, 640, 640, 640, 640] {
     bar = bars[3 * index..3 * index + 3]
@@ -241,7 +242,7 @@ test "a practice allows for a late or early bar, measures neither, and waits for
   tab.click("Carry on")
   expect headline(tab) == version_before and read_chalk(tab) == named("S.C.C...")
   expect step_shown(tab) == "Step 2 of 3"
-  expect tab.stored(:local, "delay") == `{"in_use":0,"last_measure":0}`
+  expect tab.stored(:local, "delay") == no_delay
   expect tab.stored(:local, "memory") is none
 }
 

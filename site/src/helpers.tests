@@ -1,4 +1,5 @@
-// A player for the page tests. She knows only what the page shows her, and counts her own time.
+// What the page tests share: a speaker to listen to, and a player who knows only what the page
+// shows her, and counts her own time.
 import json
 import test_tabs { BrowserTab, becomes_true, css, open_blank_tab, open_tab, wait }
 import ./cues { Cue }
@@ -35,6 +36,14 @@ pub fn heard() -> List<Cue> {
     if hush is some(index) and time_of_call(frames, index) < at { return none }
     Cue { ..call.args.cue, at }
   })
+}
+
+// Every cue that the speaker has been handed, whether or not it was heard.
+pub fn scheduled() -> List<Cue> { Speaker.play.calls.map(call => call.args.cue) }
+
+// The claps, knee slaps and stamps.
+pub fn body_sounds(cues: [Cue]) -> List<Cue> {
+  cues.filter(cue => cue.voice is not (:tick | :bell))
 }
 
 // At the usual pace.
@@ -110,8 +119,8 @@ pub fn play(
 pub fn start_of_her_bar(tab: BrowserTab, step: Duration = slot) -> Int {
   tab.set_frame_rate(100)
   wait(500ms)
-  cues = Speaker.play.calls.map(call => call.args.cue)
-  bell = cues.last_where(cue => cue.voice == :bell and cue.pitch == 12.0) else panic("no count")
+  bell =
+    scheduled().last_where(cue => cue.voice == :bell and cue.pitch == 12.0) else panic("no count")
   bell.at + 6 * step.ms()
 }
 
@@ -139,6 +148,11 @@ pub fn with_sound(pattern: [Text], at: Int, sound: Str) -> List<Text> {
   changed
 }
 
+// This is one change, whatever the pattern.
+pub fn with_first_changed(pattern: [Text]) -> List<Text> {
+  with_sound(pattern, 0, if pattern[0] == "clap" { "stamp" } else { "clap" })
+}
+
 pub const theos_deed = "Theo swapped the clap on beat 3 for a knee slap"
 
 // Starts over until a game begins with `theos_swap`, and returns as her repeat begins. A test can't
@@ -163,12 +177,19 @@ pub fn to_practice(tab: BrowserTab) -> List<Text> { tab.texts(css(".to-practice 
 
 pub fn saved_list(misses: [Miss]) -> Text { "\{\"entries\":{json.encode(misses)}}" }
 
-// Her delay has been measured as 0.
-pub fn open_with_misses(misses: [Miss]) -> BrowserTab {
+// Opens the page when each of these keys has its text in the browser's storage.
+pub fn open_with(stored: [(Str, Str)]) -> BrowserTab {
   tab = open_blank_tab()
-  tab.store(:local, "misses", saved_list(misses))
-  tab.store(:local, "delay", `{"in_use":0,"last_measure":0}`)
+  for (key, text) in stored { tab.store(:local, key, text) }
   tab.visit("/")
+  tab
+}
+
+// As her delay is saved once it has been measured as 0.
+pub const no_delay = `{"in_use":0,"last_measure":0}`
+
+pub fn open_with_misses(misses: [Miss]) -> BrowserTab {
+  tab = open_with([("misses", saved_list(misses)), ("delay", no_delay)])
   tab.set_frame_rate(10)
   tab
 }

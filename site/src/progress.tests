@@ -1,8 +1,8 @@
-import test_tabs { BrowserTab, css, open_blank_tab, open_tab }
+import test_tabs { BrowserTab, css, open_tab }
 import ./fixtures { theos_swap }
 import ./helpers {
-  FakeSpeaker, detail, entry, join, open_with_misses, play, read_chalk, wait_for, watch, with_sound,
-  your_offer,
+  FakeSpeaker, detail, entry, join, no_delay, open_with, open_with_misses, play, read_chalk,
+  wait_for, watch, with_sound, your_offer,
 }
 import ./speaker { Speaker }
 
@@ -14,13 +14,6 @@ fn scores(tab: BrowserTab) -> List<Text> { tab.texts(css(".ear small")) }
 fn only_score(tab: BrowserTab, score: Str) -> List<Text> {
   verbs = ["added", "removed", "shifted", "swapped"]
   verbs.map(verb => if detail(tab).contains(verb) { score } else { "not met yet" })
-}
-
-fn open_with_memory(saved: Str) -> BrowserTab {
-  tab = open_blank_tab()
-  tab.store(:local, "memory", saved)
-  tab.visit("/")
-  tab
 }
 
 test "a catch is counted for its own kind, and her delay is reported" {
@@ -63,10 +56,8 @@ test "her delay is kept for the next game, and the next visit" {
 
 fn delay_told(tab: BrowserTab) -> Text { tab.texts(css(".delay")).join("") }
 
-fn open_with_delay(saved: Str) -> BrowserTab {
-  tab = open_blank_tab()
-  tab.store(:local, "delay", saved)
-  tab.visit("/")
+fn join_with_delay(stored: Str) -> BrowserTab {
+  tab = open_with([("delay", stored)])
   tab.set_frame_rate(50)
   tab.click("Join the circle")
   tab
@@ -80,12 +71,12 @@ test "her delay is told from 20 ms, late or early" {
     (-20, "You play about 20 ms early, and that's allowed for."),
   )
 
-  expect delay_told(open_with_delay("\{\"in_use\":{delay}}")) == told
+  expect delay_told(join_with_delay("\{\"in_use\":{delay}}")) == told
 }
 
 test "a new delay takes two bars, and outlasts a reload" {
   set_time_limit(120s)
-  tab = open_with_delay(`{"in_use":0,"last_measure":0}`)
+  tab = join_with_delay(no_delay)
   latest = watch(tab)
   play(tab, latest, delay: 400ms)
   wait_for(tab, "You caught it!")
@@ -102,7 +93,7 @@ test "a new delay takes two bars, and outlasts a reload" {
 
 test "starting afresh, in this tab or another, forgets her delay in the middle of a game" {
   set_time_limit(120s)
-  tab = open_with_delay(`{"in_use":900,"last_measure":900}`)
+  tab = join_with_delay(`{"in_use":900,"last_measure":900}`)
   expect delay_told(tab) == "You play about 900 ms late, and that's allowed for."
   tab.click("Pause")
   forgetful = if each(true, false) { tab } else { open_tab("/") }
@@ -116,8 +107,8 @@ test "starting afresh, in this tab or another, forgets her delay in the middle o
 }
 
 test "a saved delay that's too early to allow for gets its warning, and a damaged one is ignored" {
-  expect delay_told(open_with_delay(`{"in_use":-300}`)).ends_with("Let the count finish.")
-  expect delay_told(open_with_delay("nonsense")) == ""
+  expect delay_told(join_with_delay(`{"in_use":-300}`)).ends_with("Let the count finish.")
+  expect delay_told(join_with_delay("nonsense")) == ""
 }
 
 test "a miss is remembered after a reload" {
@@ -147,7 +138,7 @@ test "a slip elsewhere in the bar loses the handkerchief, and isn't held against
 
 test "one tap in place of a removal is counted as a miss at removals" {
   set_time_limit(120s)
-  tab = open_with_memory(`{"catches":[["remove",[false,false,false,false,false]]]}`)
+  tab = open_with([("memory", `{"catches":[["remove",[false,false,false,false,false]]]}`)])
   tab.set_frame_rate(20)
   tab.click("Join the circle")
   _ = watch(tab)
@@ -160,7 +151,9 @@ test "one tap in place of a removal is counted as a miss at removals" {
 }
 
 test "the ear names the kind that she misses most, and can be made to forget" {
-  tab = open_with_memory(`{"catches":[["add",[true,false,true]],["shift",[false,false,true]]]}`)
+  tab = open_with([
+    ("memory", `{"catches":[["add",[true,false,true]],["shift",[false,false,true]]]}`),
+  ])
   expect scores(tab) == ["2 of 3 caught", "not met yet", "1 of 3 caught", "not met yet"]
   expect tab.count(css(".tries .missed")) == 3 and tab.count(css(".tries .caught")) == 3
   expect tab.texts(css(".leaning")) == ["Expect more shifted sounds."]
@@ -185,12 +178,12 @@ test "the ear names each kind that ties for the most misses, unless all four do"
     ),
   )
 
-  expect open_with_memory(saved).texts(css(".leaning")) == [leaning]
+  expect open_with([("memory", saved)]).texts(css(".leaning")) == [leaning]
 }
 
 test "what's remembered decides the changes that she's given" {
   set_time_limit(120s)
-  tab = open_with_memory(`{"catches":[["swap",[false,false,false,false,false,false]]]}`)
+  tab = open_with([("memory", `{"catches":[["swap",[false,false,false,false,false,false]]]}`)])
   tab.set_frame_rate(2)
   tab.click("Join the circle")
 
@@ -207,7 +200,7 @@ test "what's remembered decides the changes that she's given" {
 }
 
 test "a damaged memory is treated as an empty one" {
-  expect scores(open_with_memory("nonsense")) == List.filled(4, Text("not met yet"))
+  expect scores(open_with([("memory", "nonsense")])) == List.filled(4, Text("not met yet"))
 }
 
 test "in a practice, whether her delay is allowed for goes by the slot of that try" {

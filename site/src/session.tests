@@ -2,10 +2,10 @@ import test_tabs { BrowserTab, becomes_true, css, open_tab, wait }
 import ./cues { Cue }
 import ./fixtures { miss_of, theos_swap }
 import ./helpers {
-  FakeSpeaker, detail, entry, expect_caption_at, have_a_try, headline, heard, join, join_theos_swap,
-  latest_frame, named, open_with_misses, play, press_at, saved_list, start_of_her_bar, step_shown,
-  theos_deed, to_practice, version_before, wait_for, wait_until, watch, with_sound, your_offer,
-  your_repeat, your_try,
+  FakeSpeaker, body_sounds, detail, entry, expect_caption_at, have_a_try, headline, heard, join,
+  join_theos_swap, latest_frame, named, no_delay, open_with_misses, play, press_at, saved_list,
+  scheduled, start_of_her_bar, step_shown, theos_deed, to_practice, version_before, wait_for,
+  wait_until, watch, with_first_changed, your_offer, your_repeat, your_try,
 }
 import ./speaker { Speaker }
 import ./timing { PageTiming, to_ms }
@@ -46,9 +46,7 @@ test "a gap of just a second doesn't pause the game" with Timing = Stalling { lo
   expect headline(tab) == opening
 }
 
-fn times_of_sounds(cues: [Cue]) -> List<Int> {
-  cues.filter(cue => cue.voice is not (:tick | :bell)).map(cue => cue.at)
-}
+fn times_of_sounds(cues: [Cue]) -> List<Int> { body_sounds(cues).map(cue => cue.at) }
 
 test "a stall that's too short to pause the game doesn't bunch a child's sounds together"
     with Timing = Stalling { lost_ms: 900, at_ms: 2400 } {
@@ -86,7 +84,7 @@ test "however jerky the frames are, each child's sound is heard on its slot"
   tab.click(css(".trail li:last-child button"))
   wait_for(tab, "Paused")
 
-  due = times_of_sounds(Speaker.play.calls.map(call => call.args.cue))
+  due = times_of_sounds(scheduled())
   expect due.size >= 4 * 3
   expect times_of_sounds(heard()) == due
 }
@@ -199,7 +197,7 @@ test "a game that's paused in her third repeat goes on just the same, practice o
 
     play(tab, latest)
     wait_for(tab, your_offer)
-    play(tab, with_sound(latest, 0, if latest[0] == "clap" { "stamp" } else { "clap" }))
+    play(tab, with_first_changed(latest))
   }
 
   expect tab.is_visible("4 caught")
@@ -282,7 +280,7 @@ test "a practice allows for her saved delay, even one that's measured in another
 // Her repeat of Theo's swap, with her delay measured as 0. It gives the time when her bar begins.
 fn at_her_repeat() -> (BrowserTab, Int) {
   tab = join_theos_swap()
-  tab.store(:local, "delay", `{"in_use":0,"last_measure":0}`)
+  tab.store(:local, "delay", no_delay)
   (tab, start_of_her_bar(tab))
 }
 

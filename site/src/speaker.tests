@@ -1,19 +1,29 @@
 import test_tabs { BrowserTab, becomes_true, css, wait }
 import ./fixtures { miss_of, theos_swap }
 import ./helpers {
-  FakeSpeaker, beat, entry, expect_caption_at, have_a_try, headline, heard, join, join_theos_swap,
-  latest_frame, open_with_misses, play, press_at, read_chalk, start_of_her_bar, wait_for, watch,
-  with_sound, your_offer, your_repeat, your_try,
+  FakeSpeaker, beat, body_sounds, entry, expect_caption_at, have_a_try, headline, heard, join,
+  join_theos_swap, latest_frame, open_with_misses, play, press_at, read_chalk, scheduled,
+  start_of_her_bar, wait_for, watch, with_first_changed, your_offer, your_repeat, your_try,
 }
 import ./timing { PageTiming, Timing }
 
 with test_tabs
 
-fn scheduled() -> List<Cue> { Speaker.play.calls.map(call => call.args.cue) }
-
 fn heard_so_far() -> List<Cue> {
   now = latest_frame()
   heard().filter(cue => cue.at <= now)
+}
+
+// Names each slot's sound, as the chalk is read. Each has to be squarely on a slot of its own.
+fn name_slots(cues: [Cue], bar_start: Int, slots: Int, slot_ms: Int) -> List<Text> {
+  var played = List.filled(slots, Text("rest"))
+  for cue in body_sounds(cues) {
+    slot = (cue.at - bar_start) / slot_ms
+    expect cue.at == bar_start + slot * slot_ms and played[slot] == "rest"
+    played[slot] = if cue.voice == :knees { "knee slap" } else { cue.voice.name }
+  }
+
+  played
 }
 
 test "the child is heard to play just what's chalked, in time" with Speaker = FakeSpeaker {} {
@@ -21,19 +31,8 @@ test "the child is heard to play just what's chalked, in time" with Speaker = Fa
   latest = watch(tab)
 
   // The opening takes 8 beats, and then Theo has a lead-in of 2.
-  first_beat = scheduled()[0].at
-  bar_start = first_beat + 9 * 640
-  var played = List.filled(8, Text("rest"))
-  for cue in scheduled().filter(cue => cue.at >= bar_start and cue.voice is not (:tick | :bell)) {
-    expect (cue.at - bar_start) % 320 == 0
-    played[(cue.at - bar_start) / 320] = if cue.voice == :knees {
-      "knee slap"
-    } else {
-      cue.voice.name
-    }
-  }
-
-  expect played == latest
+  bar_start = scheduled()[0].at + 9 * 640
+  expect name_slots(scheduled().filter(cue => cue.at >= bar_start), bar_start, 8, 320) == latest
 }
 
 // Waits out the turn that has just begun, and names what was heard in each slot of its last bar.
@@ -45,15 +44,7 @@ fn listen(tab: BrowserTab, slots: Int, slot_ms: Int) -> List<Text> {
   ticks = cues.filter(cue => cue.voice == :tick).map(cue => cue.at)
   for index in 1..ticks.size { expect ticks[index] - ticks[index - 1] == 2 * slot_ms }
 
-  bar_start = ticks[ticks.size - 1] - slots * slot_ms
-  var played = List.filled(slots, Text("rest"))
-  for cue in cues.filter(cue => cue.voice is not (:tick | :bell)) {
-    slot = (cue.at - bar_start) / slot_ms
-    expect cue.at == bar_start + slot * slot_ms and played[slot] == "rest"
-    played[slot] = if cue.voice == :knees { "knee slap" } else { cue.voice.name }
-  }
-
-  played
+  name_slots(cues, ticks[ticks.size - 1] - slots * slot_ms, slots, slot_ms)
 }
 
 // The turn has to be a child's. What she played is on the chalk once she has finished.
@@ -96,14 +87,7 @@ test "a child who finds the handkerchief is heard to repeat the pattern"
     caption = headline(tab)
     chalked = read_chalk(tab)
     if caption == your_repeat { play(tab, chalked, step: 250ms) }
-    if caption == your_offer {
-      play(
-        tab,
-        with_sound(chalked, 0, if chalked[0] == "clap" { "stamp" } else { "clap" }),
-        step: 250ms,
-      )
-    }
-
+    if caption == your_offer { play(tab, with_first_changed(chalked), step: 250ms) }
     expect becomes_true(20s, () => headline(tab) != caption)
   }
 

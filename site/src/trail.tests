@@ -1,9 +1,10 @@
-import test_tabs { BrowserTab, becomes_true, css, open_blank_tab, wait }
+import test_tabs { BrowserTab, becomes_true, css, wait }
 import ./fixtures { theos_swap }
 import ./helpers {
   FakeSpeaker, detail, entry, have_a_try, headline, heard, join, join_theos_swap, latest_frame,
-  named, open_with_misses, play, read_chalk, slot, step_shown, theos_deed, to_practice,
-  version_before, wait_for, watch, with_sound, your_offer, your_repeat,
+  named, open_with, open_with_misses, play, read_chalk, scheduled, slot, step_shown, theos_deed,
+  to_practice, version_before, wait_for, watch, with_first_changed, with_sound, your_offer,
+  your_repeat,
 }
 import ./speaker { Speaker }
 import ./timing { PageTiming, Timing }
@@ -39,12 +40,11 @@ test "during a pause a version can be heard again, and Stop cuts that short" {
   expect tab.is_disabled(oldest)
 
   tab.click("Pause")
-  before = Speaker.play.calls.size
+  before = scheduled().size
   tab.click(oldest)
   expect detail(tab) == "Mina started it." and read_chalk(tab) == opening
   wait_for(tab, "Paused")
-  cues = Speaker.play.calls[before..].map(call => call.args.cue)
-  expect cues.count(cue => cue.voice != :tick) == 3
+  expect scheduled()[before..].count(cue => cue.voice != :tick) == 3
 
   tab.click(oldest)
   wait(slot)
@@ -97,8 +97,7 @@ test "a whole game ends with her score, and can be heard from start to finish" {
       if round == 2 { ["clap", "clap", "clap", "clap", "clap", "clap", "clap"] } else { latest },
     )
     wait_for(tab, your_offer)
-    swapped = with_sound(latest, 0, if latest[0] == "clap" { "stamp" } else { "clap" })
-    play(tab, swapped)
+    play(tab, with_first_changed(latest))
     wait_for(tab, "The circle takes your change")
   }
 
@@ -150,11 +149,12 @@ test "a catch or a slip isn't listed to practice" {
 }
 
 test "what was saved before there was a list still opens, with an empty one" {
-  tab = open_blank_tab()
-  tab.store(:local, "memory", `{"catches":[["swap",[false]]]}`)
-  tab.store(:local, "settings", `{"pace":"sprint","bar":"long","chalk":"always"}`)
-  tab.store(:local, "delay", `{"in_use":200,"last_measure":200}`)
-  tab.visit("/")
+  tab = open_with([
+    ("memory", `{"catches":[["swap",[false]]]}`),
+    ("settings", `{"pace":"sprint","bar":"long","chalk":"always"}`),
+    ("delay", `{"in_use":200,"last_measure":200}`),
+  ])
+
   tab.click("Join the circle")
   expect tab.is_visible("0 of 1 caught") and read_chalk(tab).size == 12
   expect tab.has_text(css(".delay"), "200 ms late") and to_practice(tab).is_empty()
@@ -170,10 +170,8 @@ test "a saved entry isn't shown unless its versions are one edit apart" {
   )
 
   before = `"stamp",null,"clap",null,"clap",null`
-  tab = open_blank_tab()
   saved = `{"before":[` + before + `],"after":[` + after + `],"child":"theo","pace":"skip"}`
-  tab.store(:local, "misses", `{"entries":[` + saved + "]}")
-  tab.visit("/")
+  tab = open_with([("misses", `{"entries":[` + saved + "]}")])
   expect tab.is_visible("Join the circle")
   expect if is_shown { to_practice(tab) == [theos_deed] } else { to_practice(tab).is_empty() }
 }
