@@ -40,7 +40,7 @@ fn push_unless_bounce(edit taps: List<Tap>, tap: Tap) {
 // This isn't what's judged, if she has landed: see `hear_judged`. If all her taps since the count
 // began are just the pattern, it's the pattern. Otherwise only those that the page was listening
 // for are read, since the rest may be taps on the count.
-pub fn Attempt.hear_with_landings(self, expected: [Sound?], usual: Grid) -> Hearing {
-  hear_whole(@taps_since_count, expected, usual.slot_ms)
-    else hear(@taps, expected, usual.slot_ms, usual.delay)
+pub fn Attempt.hear_with_landings(self, expected: [Sound?], measured: Grid) -> Hearing {
+  hear_whole(@taps_since_count, expected, measured.slot_ms)
+    else hear(@taps, expected, measured.slot_ms, measured.delay)
 }

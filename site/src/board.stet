@@ -109,7 +109,7 @@ fn marks_for(turn: Turn, expected: [Sound?]) -> List<Mark> {
   slot_ms = F64(turn.slot_ms())
   turn.attempt.taps.map(tap => Mark {
     sound: tap.sound,
-    position: F64(tap.at - turn.usual_delay) / slot_ms,
+    position: F64(tap.at - turn.measured_delay) / slot_ms,
   })
 }
 

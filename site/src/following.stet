@@ -37,30 +37,30 @@ pub spec fn awaits_next_sound(until: Int?, taps: [Tap], pattern: [Sound?], slot_
   }
 }
 
-// How long she may yet be playing, or none if she hasn't tapped in the bar at her usual delay.
-pub fn plays_until(attempt: Attempt, expected: [Sound?], usual: Grid) -> Int? {
-  spec followed = attempt.taps.filter(tap => 2 * (tap.at - usual.delay) >= -usual.slot_ms)
+// How long she may yet be playing, or none if she hasn't tapped in the bar at her measured delay.
+pub fn plays_until(attempt: Attempt, expected: [Sound?], measured: Grid) -> Int? {
+  spec followed = attempt.taps.filter(tap => 2 * (tap.at - measured.delay) >= -measured.slot_ms)
   claim (result is none) == followed.is_empty()
-  claim awaits_next_sound(result, followed, expected, usual.slot_ms)
+  claim awaits_next_sound(result, followed, expected, measured.slot_ms)
 
   // No count and bar come to this many taps, and hearing them all again at each would be slow.
   claim if followed.size > 3 + expected.size { hear never called and hear_whole never called }
 
-  in_bar = attempt.taps.filter(tap => 2 * (tap.at - usual.delay) >= -usual.slot_ms)
+  in_bar = attempt.taps.filter(tap => 2 * (tap.at - measured.delay) >= -measured.slot_ms)
   latest_tap = try in_bar.map(tap => tap.at).max()
   at_least = latest_of([latest_tap + 1, wait_kept_by_landing(attempt)])
   if in_bar.size > count_beats + expected.size { return at_least }
 
-  heard = hear_judged(attempt, expected, usual)
+  heard = hear_judged(attempt, expected, measured)
   latest_of([
     at_least,
     // Whatever else these taps could be, they may be the start of the pattern, played late.
-    next_sound_by(in_bar, expected, usual.slot_ms),
-    next_sound_after_count(in_bar, most_late_beats(attempt, heard, expected), expected, usual),
+    next_sound_by(in_bar, expected, measured.slot_ms),
+    next_sound_after_count(in_bar, most_late_beats(attempt, heard, expected), expected, measured),
     if heard.is_close_to(expected) {
-      slot_closes_at(expected.size - 1, usual.slot_ms, heard.average_delay())
+      slot_closes_at(expected.size - 1, measured.slot_ms, heard.average_delay())
     } else {
-      next_sound_with_slip(in_bar, expected, usual.slot_ms)
+      next_sound_with_slip(in_bar, expected, measured.slot_ms)
     },
   ])
 }
@@ -109,13 +109,18 @@ fn next_sound_by(taps: [Tap], version: [Sound?], slot_ms: Int) -> Int? {
 
 // The same, if she's so late that up to `most_beats` of her count fall in the bar. One of them is
 // then in its first beat.
-fn next_sound_after_count(taps: [Tap], most_beats: Size, expected: [Sound?], usual: Grid) -> Int? {
+fn next_sound_after_count(
+  taps: [Tap],
+  most_beats: Size,
+  expected: [Sound?],
+  measured: Grid,
+) -> Int? {
   first = try taps.first()
-  if first.at >= slot_closes_at(1, usual.slot_ms, usual.delay) { return none }
+  if first.at >= slot_closes_at(1, measured.slot_ms, measured.delay) { return none }
   var version: Pattern = expected, times = List<Int?>()
   for _ in 0..most_beats {
     version = [some(first.sound), none] + version
-    times.push(next_sound_by(taps, version, usual.slot_ms))
+    times.push(next_sound_by(taps, version, measured.slot_ms))
   }
 
   latest_of(times)

@@ -6,15 +6,15 @@ fn at_skip(letters: Str, delay: Int = 0) -> List<Tap> {
   taps_of(from_letters(letters), 320, delay: delay)
 }
 
-fn until(taps: [Tap], letters: Str, usual_delay: Int = 0) -> Int? {
-  usual = Grid { slots: 8, slot_ms: 320, delay: usual_delay }
-  plays_until(Attempt { taps }, from_letters(letters), usual)
+fn until(taps: [Tap], letters: Str, measured_delay: Int = 0) -> Int? {
+  measured = Grid { slots: 8, slot_ms: 320, delay: measured_delay }
+  plays_until(Attempt { taps }, from_letters(letters), measured)
 }
 
-test "taps that come before the bar at her usual delay say nothing" {
+test "taps that come before the bar at her measured delay say nothing" {
   expect until([], "S.C.K...") is none
-  expect until(at_skip("C", delay: 339), "S.C.K...", usual_delay: 500) is none
-  expect until(at_skip("C", delay: 340), "S.C.K...", usual_delay: 500) is not none
+  expect until(at_skip("C", delay: 339), "S.C.K...", measured_delay: 500) is none
+  expect until(at_skip("C", delay: 340), "S.C.K...", measured_delay: 500) is not none
 }
 
 test "the pattern, or one slip from it, lasts to its last slot at the delay that it's heard with" {

@@ -46,7 +46,7 @@ pub type Game {
   claim @turn.slot_ms() == @turn.pace.slot_ms
 
 pub fn Game.new(settings: Settings, seed: Int, now: Int, delay: Delay = Delay {}) -> Game {
-  claim result.delay == delay and result.turn.usual_delay == (delay.in_use else 0)
+  claim result.delay == delay and result.turn.measured_delay == (delay.measured else 0)
 
   var rng = random.new(seed)
   chain = Chain(choose_opening(settings.bar.slots, edit rng))
@@ -55,7 +55,7 @@ pub fn Game.new(settings: Settings, seed: Int, now: Int, delay: Delay = Delay {}
     starts_at: now,
     pace: settings.pace,
     bar: settings.bar,
-    usual_delay: delay.in_use else 0,
+    measured_delay: delay.measured else 0,
   }
 
   Game { chain, turn, delay, rng }
@@ -63,7 +63,7 @@ pub fn Game.new(settings: Settings, seed: Int, now: Int, delay: Delay = Delay {}
 
 pub fn Game.set_delay(edit self, delay: Delay) {
   @delay = delay
-  @turn.usual_delay = delay.in_use else 0
+  @turn.measured_delay = delay.measured else 0
 }
 
 pub fn Game.tap(edit self, sound: Sound, now: Int) {
@@ -127,7 +127,7 @@ pub fn Game.finish_turn(edit self, memory: Memory) -> Round? {
     identical(self, Game { ..old self, status: :waiting })
       and result is none
       and turn.part.is_played_by_you()
-      and every tap in turn.attempt.taps { 2 * (tap.at - turn.usual_delay) < -turn.pace.slot_ms }
+      and every tap in turn.attempt.taps { 2 * (tap.at - turn.measured_delay) < -turn.pace.slot_ms }
   }
 
   // The next turn begins as this one ends, which is on a beat.
@@ -169,15 +169,15 @@ pub fn Game.finish_turn(edit self, memory: Memory) -> Round? {
   }
 
   // Her delay is only measured from a bar that was the pattern, and the next turn allows for it.
-  claim if @status == :playing { @turn.usual_delay == (@delay.in_use else 0) }
+  claim if @status == :playing { @turn.measured_delay == (@delay.measured else 0) }
   claim @delay == old @delay or @turn.part is :review(_, :caught) | :answer(_, :unchanged)
 
   // One bar never moves it by over a slot, unless the measure before was much the same.
-  claim if old @delay.in_use is some(was) {
-    @delay.in_use is some(in_use)
-      and ((in_use - was).abs() <= turn.pace.slot_ms
+  claim if old @delay.measured is some(was) {
+    @delay.measured is some(measured)
+      and ((measured - was).abs() <= turn.pace.slot_ms
         or (old @delay.last_measure is some(last)
-          and 2 * (in_use - last).abs() <= turn.pace.slot_ms))
+          and 2 * (measured - last).abs() <= turn.pace.slot_ms))
   }
 
   // If all her taps since the count began are the pattern, it's the pattern. If she came in early,
@@ -205,7 +205,7 @@ pub fn Game.finish_turn(edit self, memory: Memory) -> Round? {
   // It's also so if she has tapped along with the count.
   claim every delay: Int {
     if is_played_after_count(turn.attempt.taps, latest, turn.pace.slot_ms, delay)
-        and is_count_clear(turn.attempt.taps, turn.pace.slot_ms, delay, turn.usual_delay) {
+        and is_count_clear(turn.attempt.taps, turn.pace.slot_ms, delay, turn.measured_delay) {
       finds_no_change(turn.part, @turn.part)
     }
   }
@@ -231,7 +231,7 @@ pub fn Game.finish_turn(edit self, memory: Memory) -> Round? {
 
 fn Game.begin(edit self, take part: Part) {
   @turn.begin(part, @turn.ends_at())
-  @turn.usual_delay = @delay.in_use else 0
+  @turn.measured_delay = @delay.measured else 0
 }
 
 fn Game.go_round(edit self, memory: Memory) {

@@ -41,7 +41,7 @@ fn her_turn(
   repeated = if measured is none { game.chain.opening } else { game.chain.latest() }
   answer(edit game, repeated, delay: measured else 0)
   skip_to_her_turn(edit game)
-  expect game.delay.in_use == measured
+  expect game.delay.measured == measured
 
   first = if letters.starts_with("C") { "S" } else { "C" }
   earlier = from_letters(before else "{first}{letters[1..]}")
@@ -70,7 +70,7 @@ test "a player who's always late by the same amount catches and changes all six"
     skip_to_her_turn(edit game)
   }
 
-  expect game.status == :over and game.delay.in_use == delay
+  expect game.status == :over and game.delay.measured == delay
   expect game.catches() == 6 and game.changes_of_yours() == 6
 }
 
@@ -297,7 +297,7 @@ test "a late sound in the last slot is heard before her delay is measured, count
   var game = her_turn(:offer, each("S.C.K..C", "C.C.C.K.", "...CK.SS"), measured: none)
   tap_count(edit game, each(0, 1, 3), delay)
   answer(edit game, game.chain.latest(), delay: delay)
-  expect game.turn.part is :answer(_, :unchanged) and game.delay.in_use == delay
+  expect game.turn.part is :answer(_, :unchanged) and game.delay.measured == delay
 }
 
 test "clapping the count doesn't cut off the last sound of a player who's known to be very late" {
@@ -310,12 +310,12 @@ test "clapping the count doesn't cut off the last sound of a player who's known 
 
 // --- Measuring her delay ---
 
-// She offers the pattern unchanged, which measures her delay. The result is the delay in use.
+// She offers the pattern unchanged, which measures her delay. The result is her measured delay.
 fn measure(edit game: Game, delay: Int) -> Int {
   game.turn = Turn { ..game.turn, part: :offer }
   answer(edit game, game.chain.latest(), delay: delay)
   expect game.turn.part is :answer(_, :unchanged)
-  game.turn.usual_delay
+  game.turn.measured_delay
 }
 
 // In tenths of a slot, so that the limits are often met exactly.
@@ -325,11 +325,12 @@ test "her delay never moves by over a slot on the word of one bar, and otherwise
   pace: Pace,
   bars: [Lateness; 8],
 ) {
-  var game = her_turn(:offer, "S.C.K...", pace: pace, measured: none), in_use = 0
+  var game = her_turn(:offer, "S.C.K...", pace: pace, measured: none), measured = 0
   for index, tenths in bars {
-    is_taken = index == 0 or (tenths - in_use).abs() <= 10 or (tenths - bars[index - 1]).abs() <= 5
-    if is_taken { in_use = tenths }
-    expect measure(edit game, tenths * pace.slot_ms / 10) == in_use * pace.slot_ms / 10
+    is_taken =
+      index == 0 or (tenths - measured).abs() <= 10 or (tenths - bars[index - 1]).abs() <= 5
+    if is_taken { measured = tenths }
+    expect measure(edit game, tenths * pace.slot_ms / 10) == measured * pace.slot_ms / 10
   }
 }
 
@@ -356,7 +357,7 @@ test "a player who was very late once, and is now on time, is still heard" {
   var other = copy game
   answer(edit game, from_letters("S.C.K..."))
   answer(edit other, from_letters("S.C.C..."))
-  expect game.turn.part is :answer(_, :unchanged) and game.delay.in_use == 2000
+  expect game.turn.part is :answer(_, :unchanged) and game.delay.measured == 2000
   expect other.turn.part is :answer(_, :accepted(:swap(4, :knees, :clap)))
   expect measure(edit game, 0) == 0
 }
@@ -368,7 +369,7 @@ test "a false start and then the pattern, a beat late, is caught, and doesn't sp
   skip_to_her_turn(edit game)
   answer(edit game, from_letters("K.S.S.S."))
   expect game.turn.part is :answer(_, :accepted(:add(6, :stamp)))
-  expect game.turn.usual_delay == 0
+  expect game.turn.measured_delay == 0
 }
 
 // --- Tapping along with the count ---
@@ -386,7 +387,7 @@ test "clapping along with the count doesn't lose her first repeat, with a delay 
         if is_even and 2 * delay >= 3 * pace.slot_ms { continue }
         tap_count(edit game, beats, delay)
         answer(edit game, game.chain.latest(), delay: delay)
-        expect game.turn.part is :review(_, :caught) and game.delay.in_use == delay
+        expect game.turn.part is :review(_, :caught) and game.delay.measured == delay
       }
     }
   }
@@ -431,7 +432,7 @@ test "at Sprint, 540 ms late after a stamped count, her repeat is caught and her
   var game = her_turn(:repeat, "S.S.K.", before: "S.S.C.", pace: :sprint, measured: none)
   taps = "S-960 S-460 S40 S540 S1040 K1540"
   expect answer_with(edit game, taps) == 2000
-  expect game.turn.part is :review(_, :caught) and game.delay.in_use == 540
+  expect game.turn.part is :review(_, :caught) and game.delay.measured == 540
   skip_to_her_turn(edit game)
   _ = answer_with(edit game, taps)
   expect game.turn.part is :answer(_, :unchanged)
@@ -454,7 +455,7 @@ test "the pattern, begun on the count's 1, is the pattern, and doesn't measure h
   answer(edit offer, from_letters("S.C.C..."), delay: -640)
   expect offer.turn.part is :answer(_, :unchanged) and offer.chain.links.size == 1
   expect repeat.turn.part is :review(_, :caught)
-  expect repeat.delay.in_use == 0 and offer.delay.in_use == 0
+  expect repeat.delay.measured == 0 and offer.delay.measured == 0
 }
 
 test "clapping the whole count isn't coming in early, even if the pattern is three even claps" {
@@ -504,7 +505,7 @@ test "a pattern that's early only by its opening rests still measures her delay"
   var game = her_turn(:offer, "..C.K.C.", measured: none)
   answer(edit game, from_letters("..C.K.C."), delay: -640)
   expect game.turn.part is :answer(heard, :unchanged) and not game.turn.is_early_start(heard)
-  expect game.delay.in_use == -640
+  expect game.delay.measured == -640
 }
 
 // --- Landing on the next "1" ---
@@ -538,7 +539,7 @@ test "an offer isn't spoiled by a landing, and a late bar's last slot isn't take
 test "a landing plays no part in measuring her delay" {
   var game = her_turn(:repeat, "C.C.C.", before: "C.C.K.", measured: none)
   expect answer_with(edit game, "C0 C640 C1280 C1880") == 1920
-  expect game.turn.part is :review(_, :caught) and game.delay.in_use == 0
+  expect game.turn.part is :review(_, :caught) and game.delay.measured == 0
 }
 
 test "while the page waits for a late pattern, a tap that doesn't complete it is a landing" {

@@ -120,11 +120,11 @@ pub fn Hearing.is_close_to(self, expected: [Sound?]) -> Bool {
 }
 
 // Whether each of `taps` that this reading leaves out could be on the count. It's before the bar at
-// her usual delay, or else at most half a slot after the count's last beat.
-pub fn Hearing.leaves_out_only_count(self, taps: [Tap], usual_delay: Int) -> Bool {
+// her measured delay, or else at most half a slot after the count's last beat.
+pub fn Hearing.leaves_out_only_count(self, taps: [Tap], measured_delay: Int) -> Bool {
   taps.all(
     tap => @taps.has(tap)
-      or 2 * (tap.at - usual_delay) < -@grid.slot_ms
+      or 2 * (tap.at - measured_delay) < -@grid.slot_ms
       or 2 * (tap.at - @grid.delay) < -3 * @grid.slot_ms
   )
 }
@@ -178,11 +178,12 @@ pub spec fn is_played_after_count(
   not bar.is_empty() and is_played_with_delay(bar, pattern, slot_ms, delay)
 }
 
-// Whether her taps on the count would be outside the bar at her usual delay too. That's so if she
-// has none, or if she claps on its beats and is at most a slot and a quarter later than usual.
-pub spec fn is_count_clear(taps: [Tap], slot_ms: Int, delay: Int, usual_delay: Int) -> Bool {
+// Whether her taps on the count would be outside the bar at her measured delay too. That's so if
+// she has none, or if she claps on its beats and is at most a slot and a quarter later than
+// measured.
+pub spec fn is_count_clear(taps: [Tap], slot_ms: Int, delay: Int, measured_delay: Int) -> Bool {
   every tap in taps {
-    not is_on_count(tap, slot_ms, delay) or 2 * (tap.at - usual_delay) < -slot_ms
+    not is_on_count(tap, slot_ms, delay) or 2 * (tap.at - measured_delay) < -slot_ms
   }
 }
 
@@ -200,13 +201,13 @@ data Reading { heard: Hearing, cost: Int }
 
 // A delay makes her taps on the count late too, so each reading leaves out those that come before
 // its own bar. That would excuse any wrong start, if the delay were long enough. So a tap that's in
-// the bar at her `usual` delay is left out only if the rest are perfect, and that costs as much as
-// a change.
-fn read_at(grid: Grid, usual: Grid, taps: [Tap], expected: [Sound?]) -> Reading {
-  proved require grid.slots == expected.size and grid.slot_ms == usual.slot_ms
+// the bar at her `measured` delay is left out only if the rest are perfect, and that costs as much
+// as a change.
+fn read_at(grid: Grid, measured: Grid, taps: [Tap], expected: [Sound?]) -> Reading {
+  proved require grid.slots == expected.size and grid.slot_ms == measured.slot_ms
   claim result.heard.grid == grid
   claim result.cost >= 0 and if result.cost == 0 { result.heard.is_exactly(expected) }
-  claim if result.cost == 0 { result.heard.leaves_out_only_count(taps, usual.delay) }
+  claim if result.cost == 0 { result.heard.leaves_out_only_count(taps, measured.delay) }
   claim if result.cost == 1 {
     result.heard.is_exactly(expected) or result.heard.is_one_edit_from(expected)
   }
@@ -214,12 +215,14 @@ fn read_at(grid: Grid, usual: Grid, taps: [Tap], expected: [Sound?]) -> Reading 
   claim every delay: Int {
     if is_near(grid.delay, delay, grid.slot_ms)
         and is_played_after_count(taps, expected, grid.slot_ms, delay) {
-      result.cost <= if is_count_clear(taps, grid.slot_ms, delay, usual.delay) { 0 } else { 1 }
+      result.cost <= if is_count_clear(taps, grid.slot_ms, delay, measured.delay) { 0 } else { 1 }
     }
   }
 
-  cautious =
-    match_taps(taps.filter(tap => not (grid.is_in_count(tap) and usual.is_before_bar(tap))), grid)
+  cautious = match_taps(
+    taps.filter(tap => not (grid.is_in_count(tap) and measured.is_before_bar(tap))),
+    grid,
+  )
   generous = match_taps(taps.filter(tap => not grid.is_in_count(tap)), grid)
 
   // A grid that's near her true delay leaves out just the count.
@@ -227,7 +230,7 @@ fn read_at(grid: Grid, usual: Grid, taps: [Tap], expected: [Sound?]) -> Reading 
     if is_near(grid.delay, delay, grid.slot_ms)
         and is_played_after_count(taps, expected, grid.slot_ms, delay) {
       generous.is_exactly(expected)
-        and if is_count_clear(taps, grid.slot_ms, delay, usual.delay) {
+        and if is_count_clear(taps, grid.slot_ms, delay, measured.delay) {
           cautious.is_exactly(expected)
         }
     }
@@ -245,8 +248,9 @@ fn read_at(grid: Grid, usual: Grid, taps: [Tap], expected: [Sound?]) -> Reading 
 }
 
 // Finds the reading of her taps that's closest to `expected`. Some taps can be read in two ways, as
-// when she leaves out the first or the last of three even claps, and `usual_delay` settles those.
-pub fn hear(taps: [Tap], expected: [Sound?], slot_ms: Int, usual_delay: Int) -> Hearing {
+// when she leaves out the first or the last of three even claps, and `measured_delay` settles
+// those.
+pub fn hear(taps: [Tap], expected: [Sound?], slot_ms: Int, measured_delay: Int) -> Hearing {
   proved require slot_ms > 0
   claim result.grid.slots == expected.size and result.grid.slot_ms == slot_ms
 
@@ -266,9 +270,9 @@ pub fn hear(taps: [Tap], expected: [Sound?], slot_ms: Int, usual_delay: Int) -> 
     result.taps.has(tap) or tap.at - result.grid.delay < -slot_ms
   }
 
-  // A tap that's in the bar at her usual delay is never left out to make a change.
+  // A tap that's in the bar at her measured delay is never left out to make a change.
   claim result.is_exactly(expected) or every tap in taps {
-    result.taps.has(tap) or 2 * (tap.at - usual_delay) < -slot_ms
+    result.taps.has(tap) or 2 * (tap.at - measured_delay) < -slot_ms
   }
 
   // A steady delay never counts as a change, however long it is.
@@ -277,14 +281,14 @@ pub fn hear(taps: [Tap], expected: [Sound?], slot_ms: Int, usual_delay: Int) -> 
   }
 
   // Nor does it if she has tapped along with the count, unless the very same taps are one change
-  // played nearer to her usual time.
+  // played nearer to her measured delay.
   claim every delay: Int {
     if is_played_after_count(taps, expected, slot_ms, delay) {
       result.is_exactly(expected)
-        or (not is_count_clear(taps, slot_ms, delay, usual_delay)
+        or (not is_count_clear(taps, slot_ms, delay, measured_delay)
           and result.is_one_edit_from(expected)
-          and 4 * (result.grid.delay - usual_delay).abs()
-            < 4 * (delay - usual_delay).abs() + slot_ms)
+          and 4 * (result.grid.delay - measured_delay).abs()
+            < 4 * (delay - measured_delay).abs() + slot_ms)
     }
   }
 
@@ -292,24 +296,25 @@ pub fn hear(taps: [Tap], expected: [Sound?], slot_ms: Int, usual_delay: Int) -> 
   claim every delay: Int {
     if is_played_with_delay(taps, expected, slot_ms, delay)
         or (is_played_after_count(taps, expected, slot_ms, delay)
-          and is_count_clear(taps, slot_ms, delay, usual_delay)) {
-      result.leaves_out_only_count(taps, usual_delay)
+          and is_count_clear(taps, slot_ms, delay, measured_delay)) {
+      result.leaves_out_only_count(taps, measured_delay)
     }
   }
 
-  usual = Grid { slots: expected.size, slot_ms, delay: usual_delay }
-  delays = delays_to_try(taps, usual.slots, slot_ms)
+  measured = Grid { slots: expected.size, slot_ms, delay: measured_delay }
+  delays = delays_to_try(taps, measured.slots, slot_ms)
 
   // Stating this here keeps the proof quick.
   prove every delay in delays { is_tried(delay, taps, expected.size, slot_ms) }
 
-  readings = delays.map(delay => read_at(Grid { ..usual, delay }, usual, taps, expected))
+  readings = delays.map(delay => read_at(Grid { ..measured, delay }, measured, taps, expected))
 
   prove every delay: Int {
     if is_played_after_count(taps, expected, slot_ms, delay) {
       any reading in readings {
         is_near(reading.heard.grid.delay, delay, slot_ms)
-          and reading.cost <= if is_count_clear(taps, slot_ms, delay, usual_delay) { 0 } else { 1 }
+          and reading.cost
+            <= if is_count_clear(taps, slot_ms, delay, measured_delay) { 0 } else { 1 }
       }
     }
   } by {
@@ -321,11 +326,11 @@ pub fn hear(taps: [Tap], expected: [Sound?], slot_ms: Int, usual_delay: Int) -> 
       any reading in readings { reading.cost == 0 }
     }
   } by {
-    no_count_is_clear(taps, expected, slot_ms, delay, usual_delay)
+    no_count_is_clear(taps, expected, slot_ms, delay, measured_delay)
   }
 
-  best = readings.min_by(it => (it.cost, (it.heard.grid.delay - usual_delay).abs()))
-    else return match_taps(taps, usual)
+  best = readings.min_by(it => (it.cost, (it.heard.grid.delay - measured_delay).abs()))
+    else return match_taps(taps, measured)
 
   // The best reading was made with one of those delays.
   prove delays.has(best.heard.grid.delay)
@@ -383,12 +388,18 @@ pub fn hear_whole(taps: [Tap], expected: [Sound?], slot_ms: Int) -> Hearing? {
 }
 
 // A bar with no taps on the count before it is a special case.
-proof fn no_count_is_clear(taps: [Tap], expected: [Sound?], slot_ms: Int, delay: Int, usual: Int) {
+proof fn no_count_is_clear(
+  taps: [Tap],
+  expected: [Sound?],
+  slot_ms: Int,
+  delay: Int,
+  measured: Int,
+) {
   require slot_ms > 0
 
   claim if is_played_with_delay(taps, expected, slot_ms, delay) and not taps.is_empty() {
     is_played_after_count(taps, expected, slot_ms, delay)
-      and is_count_clear(taps, slot_ms, delay, usual)
+      and is_count_clear(taps, slot_ms, delay, measured)
   }
 }
 

@@ -7,12 +7,12 @@ const slot_ms = 300
 type Wobble = Int where -74 <= it <= 74
 type Delay = Int where -300 <= it <= 5000
 
-fn hear_letters(played: Str, expected: Str, delay: Int, usual_delay: Int = 0) -> Hearing {
+fn hear_letters(played: Str, expected: Str, delay: Int, measured_delay: Int = 0) -> Hearing {
   hear(
     taps_of(from_letters(played), slot_ms, delay: delay),
     from_letters(expected),
     slot_ms,
-    usual_delay,
+    measured_delay,
   )
 }
 
@@ -28,9 +28,9 @@ test "one late sound among punctual ones is a shift" {
   expect hear_letters("S.C..K..", "S.C.K...", 450).pattern == from_letters("S.C..K..")
 }
 
-test "her usual delay tells which of three even claps she left out" {
+test "her measured delay tells which of three even claps she left out" {
   expect hear_letters("..C.C...", "C.C.C...", 0).pattern == from_letters("..C.C...")
-  late = hear_letters("C.C.....", "C.C.C...", 600, usual_delay: 580)
+  late = hear_letters("C.C.....", "C.C.C...", 600, measured_delay: 580)
   expect late.pattern == from_letters("C.C.....")
 }
 
@@ -137,7 +137,7 @@ fn faults_at(taps: [Tap], expected: [Sound?], delay: Int) -> Int {
   faults
 }
 
-test "untidy taps are read with the fewest faults, and a tie goes to the delay nearest her usual" (
+test "untidy taps are read with the fewest faults, and a tie goes to the delay nearest her measured one" (
   slots: [Sound?; 6],
   presses: [(Sound, Time); 4],
 ) {

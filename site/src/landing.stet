@@ -6,26 +6,26 @@ import ./hearing { Grid, Hearing, Tap, hear, hear_whole, slot_closes_at }
 import ./pattern { Sound }
 
 // Her next tap is a landing if her bar so far is within a slip of the pattern, and its last slot
-// has ended: by the clock, at her usual delay and at its own. The result is then that bar, as it
+// has ended: by the clock, at her measured delay and at its own. The result is then that bar, as it
 // was heard.
 pub fn heard_before_landing(
   attempt: Attempt,
   next: Tap,
   expected: [Sound?],
-  usual: Grid,
+  measured: Grid,
 ) -> Hearing? {
-  last_slot = usual.slots - 1
-  if next.at < slot_closes_at(last_slot, usual.slot_ms, max(0, usual.delay)) { return none }
-  heard = hear_judged(attempt, expected, usual)
-  if next.at < slot_closes_at(last_slot, usual.slot_ms, heard.average_delay()) { return none }
+  last_slot = measured.slots - 1
+  if next.at < slot_closes_at(last_slot, measured.slot_ms, max(0, measured.delay)) { return none }
+  heard = hear_judged(attempt, expected, measured)
+  if next.at < slot_closes_at(last_slot, measured.slot_ms, heard.average_delay()) { return none }
   if heard.is_close_to(expected) { heard } else { none }
 }
 
 // Landings aren't judged, unless they complete the pattern.
-pub fn hear_judged(attempt: Attempt, expected: [Sound?], usual: Grid) -> Hearing {
-  before = attempt.before_landing else return attempt.hear_with_landings(expected, usual)
+pub fn hear_judged(attempt: Attempt, expected: [Sound?], measured: Grid) -> Hearing {
+  before = attempt.before_landing else return attempt.hear_with_landings(expected, measured)
   if not may_complete_pattern(attempt, expected) { return before }
-  completed_pattern(attempt, expected, usual) else before
+  completed_pattern(attempt, expected, measured) else before
 }
 
 // If her bar wasn't the pattern, what looks like a landing may be more of the pattern, played late.
@@ -35,10 +35,13 @@ pub fn may_complete_pattern(attempt: Attempt, expected: [Sound?]) -> Bool {
 }
 
 // All her taps, landings too, if they're just the pattern, with or without the count.
-fn completed_pattern(attempt: Attempt, expected: [Sound?], usual: Grid) -> Hearing? {
-  if hear_whole(attempt.taps_since_count, expected, usual.slot_ms) is some(whole) { return whole }
-  heard = hear(attempt.taps, expected, usual.slot_ms, usual.delay)
-  if heard.is_exactly(expected) and heard.leaves_out_only_count(attempt.taps, usual.delay) {
+fn completed_pattern(attempt: Attempt, expected: [Sound?], measured: Grid) -> Hearing? {
+  if hear_whole(attempt.taps_since_count, expected, measured.slot_ms) is some(whole) {
+    return whole
+  }
+
+  heard = hear(attempt.taps, expected, measured.slot_ms, measured.delay)
+  if heard.is_exactly(expected) and heard.leaves_out_only_count(attempt.taps, measured.delay) {
     heard
   } else {
     none

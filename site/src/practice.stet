@@ -42,7 +42,7 @@ pub type Practice {
 
 pub fn Practice.new(miss: Miss, now: Int, delay: Delay = Delay {}) -> Practice {
   claim result.miss == miss and result.step.number == 1 and result.turn.part == :opening
-  claim result.turn.usual_delay == (delay.in_use else 0)
+  claim result.turn.measured_delay == (delay.measured else 0)
 
   turn = Turn {
     part: :opening,
@@ -50,13 +50,13 @@ pub fn Practice.new(miss: Miss, now: Int, delay: Delay = Delay {}) -> Practice {
     pace: miss.pace,
     is_slow: true,
     bar: miss.bar(),
-    usual_delay: delay.in_use else 0,
+    measured_delay: delay.measured else 0,
   }
 
   Practice { miss, turn }
 }
 
-pub fn Practice.set_delay(edit self, delay: Delay) { @turn.usual_delay = delay.in_use else 0 }
+pub fn Practice.set_delay(edit self, delay: Delay) { @turn.measured_delay = delay.measured else 0 }
 
 // The version that this turn is about.
 pub fn Practice.version(self) -> Pattern {
@@ -88,7 +88,7 @@ spec fn Practice.is_next_try_after(self, earlier: Practice) -> Bool {
 }
 
 pub fn Practice.resume(edit self, now: Int) {
-  claim @miss == old @miss and @turn.usual_delay == old @turn.usual_delay
+  claim @miss == old @miss and @turn.measured_delay == old @turn.measured_delay
   claim if old @status is :paused | :waiting {
     @status == :playing and @is_next_try_after(old self)
   } else {
@@ -109,7 +109,7 @@ pub fn Practice.finish_turn(edit self) {
   spec heard = turn.hear_judged(after)
 
   // She goes on with the same two versions, and her delay isn't measured.
-  claim @miss == old @miss and @turn.usual_delay == turn.usual_delay
+  claim @miss == old @miss and @turn.measured_delay == turn.measured_delay
 
   // The next turn begins as this one ends, which is on a beat.
   claim @status == :waiting or @turn.starts_at == turn.ends_at()
@@ -131,7 +131,7 @@ pub fn Practice.finish_turn(edit self) {
   claim if @status == :waiting {
     identical(self, Practice { ..old self, status: :waiting })
       and turn.part == :repeat
-      and every tap in turn.attempt.taps { 2 * (tap.at - turn.usual_delay) < -turn.slot_ms() }
+      and every tap in turn.attempt.taps { 2 * (tap.at - turn.measured_delay) < -turn.slot_ms() }
   } else {
     @turn.attempt == Attempt {}
   }
@@ -141,7 +141,7 @@ pub fn Practice.finish_turn(edit self) {
   claim every delay: Int {
     slot_ms = turn.slot_ms()
     is_after_count = is_played_after_count(turn.attempt.taps, after, slot_ms, delay)
-      and is_count_clear(turn.attempt.taps, slot_ms, delay, turn.usual_delay)
+      and is_count_clear(turn.attempt.taps, slot_ms, delay, turn.measured_delay)
     is_whole = not turn.attempt.taps_since_count.is_empty()
       and is_played_with_delay(turn.attempt.taps_since_count, after, slot_ms, delay)
       and 4 * delay >= -11 * slot_ms

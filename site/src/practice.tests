@@ -47,11 +47,11 @@ test "a slip stays at its step, even the last" {
 
 test "at step 1 she's caught 300 ms late, or a beat early, and neither measures her delay" {
   delay = each(300, -960)
-  var practice = Practice(theos_swap, 0, delay: Delay { in_use: 0 })
+  var practice = Practice(theos_swap, 0, delay: Delay { measured: 0 })
   make_try(edit practice, theos_swap.after, delay: delay)
   expect practice.turn.part is :review(heard, :caught)
     and practice.turn.is_early_start(heard) == (delay < 0)
-  expect practice.turn.usual_delay == 0
+  expect practice.turn.measured_delay == 0
 }
 
 // In hundredths of a slot, from a beat and a half early to just under that much late.
@@ -73,7 +73,7 @@ test "any version after is caught through a steady delay, at any step and pace" 
 }
 
 test "her measured delay is allowed for, so a very late player's count doesn't spoil her bar" {
-  var practice = Practice(miss_of("S.C.K...", "S.C.K..C"), 0, delay: Delay { in_use: 1500 })
+  var practice = Practice(miss_of("S.C.K...", "S.C.K..C"), 0, delay: Delay { measured: 1500 })
   skip_to_her_try(edit practice)
   practice.tap(:clap, practice.turn.bar_starts_at() - 960 + 1500)
   var silent = copy practice

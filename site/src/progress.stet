@@ -31,11 +31,11 @@ pub view Tally(game: Game) {
         </li>
       }
     </ol>
-    if game.delay.in_use is some(delay)
+    if game.delay.measured is some(delay)
         and delay.abs() >= 20
         and session.in_hand is some(activity) {
       // How early she can be depends on the slot, and a practice has its own.
-      <p class="delay">{describe_delay(delay, activity.turn().allows_for_usual_delay())}</p>
+      <p class="delay">{describe_delay(delay, activity.turn().allows_for_measured_delay())}</p>
     }
   </section>
 }

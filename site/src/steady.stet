@@ -24,7 +24,7 @@ pub fn play_steadily(take game: Game, count: [Tap], delay: Int, wobbles: [Int]) 
   // She's at most three quarters of a slot early, or two and three quarters if she leaves the count
   // alone, and she begins within a beat of the bar's end. Or else she keeps to a delay that the
   // page has told her is allowed for, whatever that is.
-  spec is_promised = delay == turn.usual_delay and turn.allows_for_usual_delay()
+  spec is_promised = delay == turn.measured_delay and turn.allows_for_measured_delay()
   spec is_listened_to = is_promised or 4 * delay >= -3 * slot_ms
   proved require is_listened_to or (count.is_empty() and 4 * delay >= -11 * slot_ms)
   proved require any slot in 0..pattern.size {
@@ -33,9 +33,9 @@ pub fn play_steadily(take game: Game, count: [Tap], delay: Int, wobbles: [Int]) 
   }
 
   // If she taps along with the count, she stops at its last beat, and she's at most a slot and a
-  // quarter later than usual.
+  // quarter later than measured.
   proved require every tap in count { 4 * (tap.at - delay + 2 * slot_ms) < slot_ms }
-  proved require count.is_empty() or 4 * (delay - turn.usual_delay) <= 5 * slot_ms
+  proved require count.is_empty() or 4 * (delay - turn.measured_delay) <= 5 * slot_ms
 
   claim finds_no_change(turn.part, result)
 
@@ -65,9 +65,11 @@ pub fn play_steadily(take game: Game, count: [Tap], delay: Int, wobbles: [Int]) 
     sound = content else continue
     at = slot * game.turn.pace.slot_ms + delay + wobbles[slot]
 
-    // If she's later than usual, the turn is following just her bar, and so waits for this sound.
-    spec is_later = 4 * (delay - turn.usual_delay) > slot_ms and is_listened_to
-    spec in_bar = game.turn.attempt.taps.filter(tap => 2 * (tap.at - turn.usual_delay) >= -slot_ms)
+    // If she's later than measured, the turn is following just her bar, and so waits for this
+    // sound.
+    spec is_later = 4 * (delay - turn.measured_delay) > slot_ms and is_listened_to
+    spec in_bar =
+      game.turn.attempt.taps.filter(tap => 2 * (tap.at - turn.measured_delay) >= -slot_ms)
     prove if is_later { identical(in_bar, bar) }
     prove if is_later and bar.is_empty() { game.turn.attempt.plays_until is none }
     prove if is_later and not bar.is_empty() {
@@ -81,7 +83,8 @@ pub fn play_steadily(take game: Game, count: [Tap], delay: Int, wobbles: [Int]) 
     // The turn can be that long, whether her first tap was on the count or in her bar.
     prove if is_later and not bar.is_empty() {
       game.turn.attempt.taps.first() is some(first)
-        and at < game.turn.bar_ms() + max(first.at, game.turn.usual_delay + game.turn.slot_ms() / 2)
+        and at
+          < game.turn.bar_ms() + max(first.at, game.turn.measured_delay + game.turn.slot_ms() / 2)
     }
 
     spec before = game.turn
@@ -106,7 +109,7 @@ pub fn play_steadily(take game: Game, count: [Tap], delay: Int, wobbles: [Int]) 
   // These are the conditions of the claims that `finish_turn` makes about delay.
   prove if is_listened_to {
     is_played_after_count(game.turn.attempt.taps, pattern, slot_ms, delay)
-      and is_count_clear(game.turn.attempt.taps, slot_ms, delay, turn.usual_delay)
+      and is_count_clear(game.turn.attempt.taps, slot_ms, delay, turn.measured_delay)
   } else {
     is_played_with_delay(game.turn.attempt.taps_since_count, pattern, slot_ms, delay)
   }

@@ -45,8 +45,8 @@ pub data Turn {
   // A practice begins slowly. So go by the turn's `slot_ms`, and not by its pace's.
   is_slow: Bool = false,
   bar: Bar,
-  // How late she's expected to be.
-  usual_delay: Int = 0,
+  // How late she's expected to be. It's 0 until she has been measured.
+  measured_delay: Int = 0,
   attempt: Attempt = Attempt {},
 }
 
@@ -65,9 +65,9 @@ pub fn Turn.bar_ms(self) -> Int { @bar.slots * @slot_ms() }
 
 pub fn Turn.bar_starts_at(self) -> Int { @starts_at + @part.lead_beats() * @beat_ms() }
 
-// Her slots, at her usual delay.
-fn Turn.usual_grid(self) -> Grid {
-  Grid { slots: @bar.slots, slot_ms: @slot_ms(), delay: @usual_delay }
+// Her slots, at her measured delay.
+fn Turn.measured_grid(self) -> Grid {
+  Grid { slots: @bar.slots, slot_ms: @slot_ms(), delay: @measured_delay }
 }
 
 pub fn Turn.ends_at(self) -> Int {
@@ -86,19 +86,19 @@ pub fn Turn.ends_at(self) -> Int {
 pub fn Turn.listens_until(self) -> Int {
   spec length = result - @bar_starts_at()
 
-  // It's never before the bar's end, or before its last slot is over at her usual delay.
-  claim length >= @bar_ms() and 2 * (length - @usual_delay - @bar_ms()) >= -@slot_ms()
+  // It's never before the bar's end, or before its last slot is over at her measured delay.
+  claim length >= @bar_ms() and 2 * (length - @measured_delay - @bar_ms()) >= -@slot_ms()
 
-  // Until she has tapped in it, she has a beat to spare, and time for a bar at a bit over her usual
-  // delay.
+  // Until she has tapped in it, she has a beat to spare, and time for a bar at a bit over her
+  // measured delay.
   claim if @attempt.plays_until is none {
-    length >= max(@usual_delay + @slot_ms() / 2, @beat_ms()) + @bar_ms()
+    length >= max(@measured_delay + @slot_ms() / 2, @beat_ms()) + @bar_ms()
   }
 
   // After that she has as long as she may be playing, up to a whole bar from her first tap. That
-  // tap may be on the count, so there's also time for a bar at a bit over her usual delay.
+  // tap may be on the count, so there's also time for a bar at a bit over her measured delay.
   claim if @attempt.taps.first() is some(first) {
-    whole_bar = @bar_ms() + max(first.at, @usual_delay + @slot_ms() / 2)
+    whole_bar = @bar_ms() + max(first.at, @measured_delay + @slot_ms() / 2)
     length >= min(@attempt.plays_until else whole_bar, whole_bar)
   }
 
@@ -107,26 +107,26 @@ pub fn Turn.listens_until(self) -> Int {
   claim length
     <= @bar_ms()
       + @beat_ms()
-      + max(max(@attempt.taps.first()?.at else 0, @usual_delay + @slot_ms() / 2), 0)
+      + max(max(@attempt.taps.first()?.at else 0, @measured_delay + @slot_ms() / 2), 0)
 
   // Once she has played, there's no time to spare.
   claim if @attempt.plays_until is some(until) {
-    length <= max(until, @bar_ms()) or 2 * (length - @usual_delay - @bar_ms()) <= 1 - @slot_ms()
+    length <= max(until, @bar_ms()) or 2 * (length - @measured_delay - @bar_ms()) <= 1 - @slot_ms()
   }
 
-  lateness = max(@attempt.taps.first()?.at else 0, @usual_delay + @slot_ms() / 2)
+  lateness = max(@attempt.taps.first()?.at else 0, @measured_delay + @slot_ms() / 2)
   longest = @bar_ms() + max(lateness.ceil_div(@beat_ms()), 1) * @beat_ms()
-  shortest = max(@bar_ms(), slot_closes_at(@bar.slots - 1, @slot_ms(), @usual_delay))
+  shortest = max(@bar_ms(), slot_closes_at(@bar.slots - 1, @slot_ms(), @measured_delay))
   @bar_starts_at() + (@attempt.plays_until else longest).clamp(shortest, longest)
 }
 
-// Whether she can be told that her usual delay is allowed for. `steady.stet` holds this to its
+// Whether she can be told that her measured delay is allowed for. `steady.stet` holds this to its
 // word.
-pub fn Turn.allows_for_usual_delay(self) -> Bool {
-  claim if @usual_delay >= 0 { result }
+pub fn Turn.allows_for_measured_delay(self) -> Bool {
+  claim if @measured_delay >= 0 { result }
 
   // Listening begins a slot early, and her first sound may be a quarter of a slot out.
-  4 * @usual_delay >= -3 * @slot_ms()
+  4 * @measured_delay >= -3 * @slot_ms()
 }
 
 // The slot that's sounding. It's negative during the lead-in.
@@ -153,15 +153,15 @@ pub spec fn Turn.collects_since_count(self, sound: Sound, now: Int) -> Bool {
 
 // Whether `plays_until` is up to date, so that a steady bar is followed however late it is.
 pub spec fn Turn.is_following(self, expected: [Sound?]) -> Bool {
-  in_bar = @attempt.taps.filter(tap => 2 * (tap.at - @usual_delay) >= -@slot_ms())
+  in_bar = @attempt.taps.filter(tap => 2 * (tap.at - @measured_delay) >= -@slot_ms())
   (@attempt.plays_until is none) == in_bar.is_empty()
     and awaits_next_sound(@attempt.plays_until, in_bar, expected, @slot_ms())
 }
 
-// Whether this tap is half a slot after her last slot is due, or later: by the clock, at her usual
-// delay and at the delay of the bar that was `heard`.
+// Whether this tap is half a slot after her last slot is due, or later: by the clock, at her
+// measured delay and at the delay of the bar that was `heard`.
 spec fn Turn.is_after_last_slot(self, tap: Tap, heard: Hearing) -> Bool {
-  every delay in [0, @usual_delay, heard.average_delay()] {
+  every delay in [0, @measured_delay, heard.average_delay()] {
     2 * (tap.at - delay - @bar_ms()) >= -@slot_ms()
   }
 }
@@ -178,12 +178,12 @@ pub fn Turn.tap(edit self, sound: Sound, now: Int, expected: [Sound?]) {
 
   claim if (old self).is_following(expected) { @is_following(expected) }
 
-  // A sound that's in time for any slot is judged, by the clock or at her usual delay, whatever she
-  // has played before it.
+  // A sound that's in time for any slot is judged, by the clock or at her measured delay, whatever
+  // she has played before it.
   claim every slot in 0..@bar.slots {
     off = tap.at - slot * @slot_ms()
     is_in_time =
-      -@slot_ms() <= 2 * off < @slot_ms() or -@slot_ms() <= 2 * (off - @usual_delay) < @slot_ms()
+      -@slot_ms() <= 2 * off < @slot_ms() or -@slot_ms() <= 2 * (off - @measured_delay) < @slot_ms()
     if @part.is_played_by_you() and is_in_time and tap.at >= -@slot_ms() {
       @attempt.before_landing is none
         and any kept in @attempt.taps { kept.sound == sound and (kept.at - tap.at).abs() < 60 }
@@ -215,10 +215,10 @@ pub fn Turn.tap(edit self, sound: Sound, now: Int, expected: [Sound?]) {
 
   made = Tap { sound, at: now - @bar_starts_at() }
   if not @part.is_played_by_you() or now >= @listens_until() { return }
-  usual = @usual_grid()
-  @attempt.before_landing = landing.heard_before_landing(@attempt, made, expected, usual)
-  @attempt.collect(made, usual.slot_ms)
-  @attempt.plays_until = plays_until(@attempt, expected, usual)
+  measured = @measured_grid()
+  @attempt.before_landing = landing.heard_before_landing(@attempt, made, expected, measured)
+  @attempt.collect(made, measured.slot_ms)
+  @attempt.plays_until = plays_until(@attempt, expected, measured)
 }
 
 // What her verdict goes by, if she stops now.
@@ -227,18 +227,19 @@ pub fn Turn.hear_judged(self, expected: [Sound?]) -> Hearing {
   claim if @attempt.before_landing is none {
     result
       == (hear_whole(@attempt.taps_since_count, expected, @slot_ms())
-        else hear(@attempt.taps, expected, @slot_ms(), @usual_delay))
+        else hear(@attempt.taps, expected, @slot_ms(), @measured_delay))
   }
 
-  landing.hear_judged(@attempt, expected, @usual_grid())
+  landing.hear_judged(@attempt, expected, @measured_grid())
 }
 
-// Taps that all come before her usual time were only the count, unless they're near to the pattern.
+// Taps that all come before her measured delay were only the count, unless they're near to the
+// pattern.
 pub fn Turn.has_tried(self, expected: [Sound?]) -> Bool {
-  if @attempt.taps.any(tap => 2 * (tap.at - @usual_delay) >= -@slot_ms()) { return true }
+  if @attempt.taps.any(tap => 2 * (tap.at - @measured_delay) >= -@slot_ms()) { return true }
 
   // No tap that's this early is a landing, so there are none to leave out.
-  heard = @attempt.hear_with_landings(expected, @usual_grid())
+  heard = @attempt.hear_with_landings(expected, @measured_grid())
   not heard.taps.is_empty() and heard.distance_from(expected) <= 1
 }
 

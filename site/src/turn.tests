@@ -43,8 +43,8 @@ test "a slow turn's slots are half as long again, and its count and its listenin
 }
 
 test "being early is allowed for up to three quarters of a slot, and being late always is" {
-  turns = [-301, -300, 0, 5000].map(usual_delay => Turn { ..turn_for(:offer), usual_delay })
-  expect turns.map(turn => turn.allows_for_usual_delay()) == [false, true, true, true]
+  turns = [-301, -300, 0, 5000].map(measured_delay => Turn { ..turn_for(:offer), measured_delay })
+  expect turns.map(turn => turn.allows_for_measured_delay()) == [false, true, true, true]
 }
 
 // --- Which taps are collected ---
@@ -57,10 +57,10 @@ test "taps during the count, after the end or in a child's turn are only noise" 
 }
 
 test "a sound in the last slot is heard at her measured delay, whatever came before it" {
-  usual_delay = each(0, 200, 201, 1000)
-  var turn = Turn { ..turn_for(:offer), usual_delay }
+  measured_delay = each(0, 200, 201, 1000)
+  var turn = Turn { ..turn_for(:offer), measured_delay }
   play_in_turn(edit turn, from_letters(each("K.......", "C.C.S...", "SSSSSS..")), expected)
-  at = 2800 + usual_delay + 199
+  at = 2800 + measured_delay + 199
   turn.tap(:knees, 4200 + at, expected)
   expect turn.attempt.taps.last() == Tap { sound: :knees, at }
 }
@@ -208,8 +208,8 @@ test "no sound is special: renaming them all changes neither her turn's end nor 
 // --- Landing on the next "1" ---
 
 test "landing on her next 1 isn't judged, even if she's late and the verdict is still to come" {
-  (delay, usual_delay) = each((0, 0), (250, 0), (250, 250), (900, 0), (900, 900))
-  var turn = Turn { ..turn_for(:repeat), usual_delay }
+  (delay, measured_delay) = each((0, 0), (250, 0), (250, 250), (900, 0), (900, 900))
+  var turn = Turn { ..turn_for(:repeat), measured_delay }
   play_in_turn(edit turn, expected, expected, delay: delay)
   played = copy turn
   turn.tap(:clap, 7400 + delay, expected)
@@ -236,12 +236,12 @@ fn expect_landings_to_be_excused(
   off: Int,
   hurry: Int,
 ) {
-  start = turn.bar_starts_at() + turn.usual_delay
+  start = turn.bar_starts_at() + turn.measured_delay
   var versions = changes_to(asked).map(change => change.applied_to(asked))
   versions.push(asked)
   for played in versions {
     var hers = turn
-    taps = taps_of(played, turn.slot_ms(), delay: turn.usual_delay, wobbles: [-hurry, -hurry])
+    taps = taps_of(played, turn.slot_ms(), delay: turn.measured_delay, wobbles: [-hurry, -hurry])
     tap_in_turn(edit hers, taps, asked)
     (bar, ends_at) = (hers.hear_judged(asked), hers.ends_at())
     lands_at = start + turn.bar_ms() + off
@@ -282,6 +282,6 @@ test "at any pace or measured delay, no landing spoils any pattern, or any chang
   off: Landing,
 ) {
   if sound_count(slots) < 3 { return }
-  turn = Turn { ..turn_for(:offer), pace, usual_delay: lateness * pace.slot_ms / 100 }
+  turn = Turn { ..turn_for(:offer), pace, measured_delay: lateness * pace.slot_ms / 100 }
   expect_landings_to_be_excused(slots, turn, landing, off, 0)
 }
