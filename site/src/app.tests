@@ -197,12 +197,12 @@ test "she practices a miss slowly and then at its own pace, whatever the setting
   expect tab.texts(css(".ear small"))[3] == "0 of 1 caught"
 
   cues = heard().filter(cue => cue.at > began)
-  bars = body_sounds(cues)
-  expect bars.size == 18
+  sounds = body_sounds(cues)
+  expect sounds.size == 18
   for index, gap in [960, 960, 640, 640, 640, 640] {
-    bar = bars[3 * index..3 * index + 3]
-    expect bar.map(cue => cue.at - bar[0].at) == [0, gap, 2 * gap]
-    expect bar[2].voice == if index % 2 == 0 { :clap } else { :knees }
+    version = sounds[3 * index..3 * index + 3]
+    expect version.map(cue => cue.at - version[0].at) == [0, gap, 2 * gap]
+    expect version[2].voice == if index % 2 == 0 { :clap } else { :knees }
   }
 
   // The last catch gets the rising bells too.

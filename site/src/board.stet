@@ -1,4 +1,5 @@
 // What's chalked in the middle of the circle: the bar, and under it a mark for each of her taps.
+import ./attempt { count_beats }
 import ./game { Game }
 import ./hearing { Hearing }
 import ./pattern { Sound }
@@ -61,12 +62,13 @@ fn practice_cells(practice: Practice) -> List<Cell>? {
 // With no `cells`, it's covered.
 fn turn_board(turn: Turn, expected: [Sound?], take cells: List<Cell>?, now: Int) -> Board {
   slot = turn.slot_at(now)
+  is_counting = turn.part.is_played_by_you() and -2 * count_beats <= slot < 0
   Board {
     is_covered: cells is none,
     cells: cells else List.filled(turn.bar.slots, Cell {}),
     current_slot: if 0 <= slot < turn.bar.slots { slot } else { none },
     marks: marks_for(turn, expected),
-    countdown: if turn.part.is_played_by_you() and -6 <= slot < 0 { (1 - slot) / 2 } else { none },
+    countdown: if is_counting { (1 - slot) / 2 } else { none },
   }
 }
 

@@ -46,7 +46,7 @@ pub fn plays_until(attempt: Attempt, expected: [Sound?], measured: Grid) -> Int?
   // No count and bar come to this many taps, and hearing them all again at each would be slow.
   claim if followed.size > 3 + expected.size { hear never called and hear_whole never called }
 
-  in_bar = attempt.taps.filter(tap => 2 * (tap.at - measured.delay) >= -measured.slot_ms)
+  in_bar = attempt.taps.filter(tap => not measured.is_before_bar(tap))
   latest_tap = try in_bar.map(tap => tap.at).max()
   at_least = latest_of([latest_tap + 1, wait_kept_by_landing(attempt)])
   if in_bar.size > count_beats + expected.size { return at_least }

@@ -257,7 +257,7 @@ fn Game.make_change(edit self, memory: Memory) {
 fn Game.listen(edit self) -> Hearing {
   heard = @turn.hear_judged(@chain.latest())
   if heard.is_exactly(@chain.latest()) and not @turn.is_early_start(heard) {
-    @delay.record(heard.average_delay(), @turn.pace.slot_ms)
+    @delay.record(heard.average_delay(), @turn.slot_ms())
   }
 
   heard

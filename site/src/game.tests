@@ -323,12 +323,12 @@ type Lateness = Int where -10 <= it <= 35
 
 test "her delay never moves by over a slot on the word of one bar, and otherwise follows her" (
   pace: Pace,
-  bars: [Lateness; 8],
+  measures: [Lateness; 8],
 ) {
   var game = her_turn(:offer, "S.C.K...", pace: pace, measured: none), measured = 0
-  for index, tenths in bars {
+  for index, tenths in measures {
     is_taken =
-      index == 0 or (tenths - measured).abs() <= 10 or (tenths - bars[index - 1]).abs() <= 5
+      index == 0 or (tenths - measured).abs() <= 10 or (tenths - measures[index - 1]).abs() <= 5
     if is_taken { measured = tenths }
     expect measure(edit game, tenths * pace.slot_ms / 10) == measured * pace.slot_ms / 10
   }

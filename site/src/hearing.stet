@@ -15,7 +15,8 @@ fn Grid.covers(self, slot: Int, tap: Tap) -> Bool {
   -@slot_ms <= 2 * (tap.at - @delay - slot * @slot_ms) < @slot_ms
 }
 
-fn Grid.is_before_bar(self, tap: Tap) -> Bool { 2 * (tap.at - @delay) < -@slot_ms }
+// Any other tap is in the bar, or after it.
+pub fn Grid.is_before_bar(self, tap: Tap) -> Bool { 2 * (tap.at - @delay) < -@slot_ms }
 
 // The count ends a slot before the bar. A tap between the two is a stray.
 fn Grid.is_in_count(self, tap: Tap) -> Bool { tap.at - @delay < -@slot_ms }
@@ -122,9 +123,17 @@ pub fn Hearing.is_close_to(self, expected: [Sound?]) -> Bool {
 // Whether each of `taps` that this reading leaves out could be on the count. It's before the bar at
 // her measured delay, or else at most half a slot after the count's last beat.
 pub fn Hearing.leaves_out_only_count(self, taps: [Tap], measured_delay: Int) -> Bool {
+  // Other claims rest on this, so it's stated with figures of its own.
+  claim result == every tap in taps {
+    @taps.has(tap)
+      or 2 * (tap.at - measured_delay) < -@grid.slot_ms
+      or 2 * (tap.at - @grid.delay) < -3 * @grid.slot_ms
+  }
+
+  measured = Grid { ..@grid, delay: measured_delay }
   taps.all(
     tap => @taps.has(tap)
-      or 2 * (tap.at - measured_delay) < -@grid.slot_ms
+      or measured.is_before_bar(tap)
       or 2 * (tap.at - @grid.delay) < -3 * @grid.slot_ms
   )
 }
@@ -174,8 +183,8 @@ pub spec fn is_played_after_count(
   slot_ms: Int,
   delay: Int,
 ) -> Bool {
-  bar = taps.filter(tap => not is_on_count(tap, slot_ms, delay))
-  not bar.is_empty() and is_played_with_delay(bar, pattern, slot_ms, delay)
+  played = taps.filter(tap => not is_on_count(tap, slot_ms, delay))
+  not played.is_empty() and is_played_with_delay(played, pattern, slot_ms, delay)
 }
 
 // Whether her taps on the count would be outside the bar at her measured delay too. That's so if

@@ -93,10 +93,10 @@ test "delaying any taps at all, however untidy, changes nothing that's heard" (
 
 test "a tap over a slot before her own bar is on the count, and a later one is a stray" {
   (delay, expected) = (each(0, 330), from_letters("S.C.K..."))
-  bar = taps_of(expected, slot_ms, delay: delay)
-  on_count = hear([Tap { sound: :clap, at: delay - 301 }] + bar, expected, slot_ms, delay)
-  expect on_count.is_exactly(expected) and on_count.taps == bar
-  too_late = hear([Tap { sound: :clap, at: delay - 300 }] + bar, expected, slot_ms, delay)
+  played = taps_of(expected, slot_ms, delay: delay)
+  on_count = hear([Tap { sound: :clap, at: delay - 301 }] + played, expected, slot_ms, delay)
+  expect on_count.is_exactly(expected) and on_count.taps == played
+  too_late = hear([Tap { sound: :clap, at: delay - 300 }] + played, expected, slot_ms, delay)
   expect too_late.stray_count() == 1
 }
 

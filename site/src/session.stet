@@ -107,7 +107,7 @@ pub fn resume(time_stamp: F64) {
 
 pub fn play_back(versions: [Version], time_stamp: F64) {
   if @is_playing or versions.is_empty() { return }
-  slot_ms = (@game else return).turn.pace.slot_ms
+  slot_ms = (@game else return).turn.slot_ms()
   begin_at_press(time_stamp)
   @replay = Replay { versions, starts_at: clock.now + warning_ms, slot_ms }
   schedule_ahead()

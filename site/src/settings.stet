@@ -6,6 +6,7 @@ pub table Pace is Json | label: Str | slot_ms: Int {
   sprint               | "Sprint"   | 250
 }
 
+// The length of the bar. Anything that's named just `bar` is one of these.
 pub table Bar is Json | label: Str | slots: Int {
   short               | "3 beats"  | 6
   usual               | "4 beats"  | 8

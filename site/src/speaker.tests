@@ -57,9 +57,9 @@ fn expect_to_hear(tab: BrowserTab, words: Str, slots: Int, slot_ms: Int) {
 test "at each pace, an opening, a change, a recap, a reminder and a replay are heard as chalked"
     with Speaker = FakeSpeaker {}, Timing = PageTiming {} {
   set_time_limit(120s)
-  (pace, slot_ms, bar, slots) =
+  (pace, slot_ms, length, slots) =
     each(("Stroll", 400, "3 beats", 6), ("Skip", 320, "4 beats", 8), ("Sprint", 250, "6 beats", 12))
-  tab = join(settings: [pace, bar, "Always"])
+  tab = join(settings: [pace, length, "Always"])
   tab.set_frame_rate(5)
   expect_to_hear(tab, "starts the pattern", slots, slot_ms)
   opening = read_chalk(tab)

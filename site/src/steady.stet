@@ -49,61 +49,70 @@ pub fn play_steadily(take game: Game, count: [Tap], delay: Int, wobbles: [Int]) 
   }
 
   spec on_count = game.turn.attempt.taps
-  spec var bar = List<Tap>()
+  spec var played = List<Tap>()
   latest = game.chain.latest()
   for slot, content in latest {
     invariant if is_listened_to {
-      game.turn.attempt.taps == on_count + bar
+      game.turn.attempt.taps == on_count + played
     } else {
-      game.turn.attempt.taps_since_count == bar
+      game.turn.attempt.taps_since_count == played
     }
 
-    invariant is_played_with_delay(bar, pattern[..slot], slot_ms, delay)
-    invariant is_steady_start(bar, pattern, slot, slot_ms, delay)
+    invariant is_played_with_delay(played, pattern[..slot], slot_ms, delay)
+    invariant is_steady_start(played, pattern, slot, slot_ms, delay)
     invariant game.turn.is_following(pattern)
 
     sound = content else continue
-    at = slot * game.turn.pace.slot_ms + delay + wobbles[slot]
+    at = slot * game.turn.slot_ms() + delay + wobbles[slot]
 
     // If she's later than measured, the turn is following just her bar, and so waits for this
     // sound.
     spec is_later = 4 * (delay - turn.measured_delay) > slot_ms and is_listened_to
     spec in_bar =
       game.turn.attempt.taps.filter(tap => 2 * (tap.at - turn.measured_delay) >= -slot_ms)
-    prove if is_later { identical(in_bar, bar) }
-    prove if is_later and bar.is_empty() { game.turn.attempt.plays_until is none }
-    prove if is_later and not bar.is_empty() {
-      awaits_next_sound(game.turn.attempt.plays_until, bar, pattern, slot_ms)
+    prove if is_later { identical(in_bar, played) }
+    prove if is_later and played.is_empty() { game.turn.attempt.plays_until is none }
+    prove if is_later and not played.is_empty() {
+      awaits_next_sound(game.turn.attempt.plays_until, played, pattern, slot_ms)
     }
 
-    prove if is_later and not bar.is_empty() {
+    prove if is_later and not played.is_empty() {
       game.turn.attempt.plays_until is some(until) and at < until
     }
 
     // The turn can be that long, whether her first tap was on the count or in her bar.
-    prove if is_later and not bar.is_empty() {
+    prove if is_later and not played.is_empty() {
       game.turn.attempt.taps.first() is some(first)
         and at
           < game.turn.bar_ms() + max(first.at, game.turn.measured_delay + game.turn.slot_ms() / 2)
     }
 
+    // Otherwise this is her first sound, which comes before the circle waits, or she's no later
+    // than the page expects.
+    prove if is_later and played.is_empty() {
+      every earlier in 0..slot { pattern[earlier] is none }
+    }
+
+    prove if is_later and played.is_empty() { at < game.turn.bar_ms() + game.turn.beat_ms() }
+    prove slot * slot_ms <= game.turn.bar_ms() - slot_ms
+
     spec before = game.turn
     game.tap(sound, start + at)
     prove before.bar_starts_at() == start
     prove if not is_later { start + at < before.listens_until() }
-    prove if is_later and bar.is_empty() { start + at < before.listens_until() }
-    prove if is_later and not bar.is_empty() { start + at < before.listens_until() }
-    spec bar.push(Tap { sound, at })
+    prove if is_later and played.is_empty() { start + at < before.listens_until() }
+    prove if is_later and not played.is_empty() { start + at < before.listens_until() }
+    spec played.push(Tap { sound, at })
   }
 
   // Every sound of her bar was collected, and whatever came before it can be told from it.
   prove every tap in on_count { is_on_count(tap, slot_ms, delay) }
-  prove every tap in bar { not is_on_count(tap, slot_ms, delay) }
+  prove every tap in played { not is_on_count(tap, slot_ms, delay) }
   prove on_count.filter(tap => not is_on_count(tap, slot_ms, delay)).is_empty()
-  prove identical(bar.filter(tap => not is_on_count(tap, slot_ms, delay)), bar)
-  prove if is_listened_to { identical(game.turn.attempt.taps, on_count + bar) }
+  prove identical(played.filter(tap => not is_on_count(tap, slot_ms, delay)), played)
+  prove if is_listened_to { identical(game.turn.attempt.taps, on_count + played) }
   prove if is_listened_to {
-    game.turn.attempt.taps.filter(tap => not is_on_count(tap, slot_ms, delay)) == bar
+    game.turn.attempt.taps.filter(tap => not is_on_count(tap, slot_ms, delay)) == played
   }
 
   // These are the conditions of the claims that `finish_turn` makes about delay.

@@ -42,7 +42,8 @@ pub data Turn {
   part: Part,
   starts_at: Int,
   pace: Pace,
-  // A practice begins slowly. So go by the turn's `slot_ms`, and not by its pace's.
+  // A practice begins slowly. So code goes by the turn's `slot_ms`, and not by its pace's.
+  // Only a claim about a game uses the pace's, since a game is never slow.
   is_slow: Bool = false,
   bar: Bar,
   // How late she's expected to be. It's 0 until she has been measured.
@@ -199,8 +200,8 @@ pub fn Turn.tap(edit self, sound: Sound, now: Int, expected: [Sound?]) {
   }
 
   // No other tap is taken for a landing.
-  claim if (old self).collects(sound, now) and @attempt.before_landing is some(bar) {
-    bar == so_far and so_far.is_close_to(expected) and @is_after_last_slot(tap, so_far)
+  claim if (old self).collects(sound, now) and @attempt.before_landing is some(heard) {
+    heard == so_far and so_far.is_close_to(expected) and @is_after_last_slot(tap, so_far)
   }
 
   // A tap after her turn isn't judged.
@@ -236,10 +237,11 @@ pub fn Turn.hear_judged(self, expected: [Sound?]) -> Hearing {
 // Taps that all come before her measured delay were only the count, unless they're near to the
 // pattern.
 pub fn Turn.has_tried(self, expected: [Sound?]) -> Bool {
-  if @attempt.taps.any(tap => 2 * (tap.at - @measured_delay) >= -@slot_ms()) { return true }
+  measured = @measured_grid()
+  if @attempt.taps.any(tap => not measured.is_before_bar(tap)) { return true }
 
   // No tap that's this early is a landing, so there are none to leave out.
-  heard = @attempt.hear_with_landings(expected, @measured_grid())
+  heard = @attempt.hear_with_landings(expected, measured)
   not heard.taps.is_empty() and heard.distance_from(expected) <= 1
 }
 

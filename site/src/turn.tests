@@ -243,16 +243,16 @@ fn expect_landings_to_be_excused(
     var hers = turn
     taps = taps_of(played, turn.slot_ms(), delay: turn.measured_delay, wobbles: [-hurry, -hurry])
     tap_in_turn(edit hers, taps, asked)
-    (bar, ends_at) = (hers.hear_judged(asked), hers.ends_at())
+    (before, ends_at) = (hers.hear_judged(asked), hers.ends_at())
     lands_at = start + turn.bar_ms() + off
     is_heard = lands_at < hers.listens_until()
     hers.tap(landing, lands_at, asked)
     heard = hers.hear_judged(asked)
-    expect bar.is_exactly(played) and hers.ends_at() >= ends_at
+    expect before.is_exactly(played) and hers.ends_at() >= ends_at
     if is_heard and played != asked and is_late_pattern(played, landing, asked) {
       expect heard.is_exactly(asked)
     } else {
-      expect heard == bar
+      expect heard == before
     }
   }
 }
