@@ -5,6 +5,7 @@ import ./helpers {
   join_theos_swap, latest_frame, open_with_misses, play, press_at, read_chalk, scheduled,
   start_of_her_bar, wait_for, watch, with_first_changed, your_offer, your_repeat, your_try,
 }
+import ./synth { Voice }
 import ./timing { PageTiming, Timing }
 
 with test_tabs
