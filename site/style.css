@@ -20,9 +20,23 @@
 
 :root, body { background: var(--paper) }
 
-/* The stage is as wide as it can be while the pads still fit under it. */
+/* The header, the stage and the pads have to be on the screen together, and are sized from these. */
 .page {
-  --stage-width: clamp(620px, (100dvh - 168px) * 960 / 660, 1200px);
+  --header-height: 60px;
+  --pads-gap: 12px;
+  --pad-height: 72px;
+  --room-for-stage: calc(100dvh - var(--header-height) - var(--pads-gap) - var(--pad-height));
+
+  /* The yard is drawn 960 units wide and 660 high. */
+  --yard-ratio: 960 / 660;
+
+  /* Shrinking is shared out in proportion, so a box with this factor does all of it while it can. */
+  --shrinks-first: 100000;
+}
+
+/* The stage is as wide as it can be while the pads still fit under it, with 24px to spare. */
+.page {
+  --stage-width: clamp(620px, (var(--room-for-stage) - 24px) * var(--yard-ratio), 1200px);
   display: grid;
   grid-template-columns: minmax(0, var(--stage-width)) 308px;
   justify-content: center;
@@ -31,9 +45,9 @@
   outline: none;
 }
 
-.page > header { grid-column: 1 / -1; display: flex; align-items: center; gap: 4px; height: 60px }
+.page > header { grid-column: 1 / -1; display: flex; align-items: center; gap: 4px; height: var(--header-height) }
 .page > header h1 { margin: 0 auto 0 0; font: 700 26px var(--font-heading); white-space: nowrap }
-.page > main { display: grid; align-content: start; gap: 12px }
+.page > main { display: grid; align-content: start; gap: var(--pads-gap) }
 
 /* The panels are as tall as the stage, and the list of versions scrolls to fit. */
 .page > aside { display: flex; flex-direction: column; gap: 12px; contain: size }
@@ -57,21 +71,20 @@
   .page > aside { margin-top: 20px; contain: none }
 }
 
-/* A phone on its side has the pads beside the stage. */
+/* A phone on its side has the pads beside the stage, which leaves 52px for the header at its tallest. */
 @media (max-height: 500px) and (orientation: landscape) {
-  .page { grid-template-columns: minmax(0, 1fr) }
-  .page > header { height: 44px }
-  .page > main { grid-template-columns: minmax(0, calc((100dvh - 52px) * 960 / 660)) minmax(140px, 1fr) }
+  .page { --header-height: 44px; --room-for-stage: calc(100dvh - 52px); grid-template-columns: minmax(0, 1fr) }
+  .page > main { grid-template-columns: minmax(0, calc(var(--room-for-stage) * var(--yard-ratio))) minmax(140px, 1fr) }
   .page > aside { margin-top: 20px; contain: none }
 }
 
 @media (max-width: 600px) {
-  .page { padding: 0 10px 16px }
-  .page > header { height: 52px }
+  .page { --header-height: 52px; --pad-height: 112px; padding: 0 10px 16px }
   .page > header h1 { font-size: 21px }
 }
 
-/* If a phone is too short for them, the pads give up some height, then the chalk, then the yard. */
+/* If a phone is too short for them, the pads give up some height, then the chalk, then the yard.
+   Under 390px the ring would be too small to read, so the page scrolls instead. */
 @media (max-width: 600px) and (orientation: portrait) {
-  .page > main { display: flex; flex-direction: column; max-height: max(100svh - 52px, 390px) }
+  .page > main { display: flex; flex-direction: column; max-height: max(100svh - var(--header-height), 390px) }
 }

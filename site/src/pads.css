@@ -5,7 +5,7 @@
   align-items: center;
   justify-content: center;
   gap: 9px;
-  height: 72px;
+  height: var(--pad-height);
   border-radius: 18px;
   background: var(--sound);
   box-shadow: 0 5px 0 color-mix(in oklab, var(--sound), #000 28%);
@@ -29,13 +29,14 @@
 }
 
 @media (max-width: 600px) {
-  .pad { flex-direction: column; gap: 4px; height: 112px; font-size: 17px }
+  .pad { flex-direction: column; gap: 4px; font-size: 17px }
 }
 
 @media (max-width: 600px) and (orientation: portrait) {
-  .pads { container-type: size; flex: 0 100000 112px; min-height: 74px }
+  .pads { container-type: size; flex: 0 var(--shrinks-first) var(--pad-height); min-height: 74px }
 
-  /* They're then at the foot of the screen, and need room for their shadows. */
+  /* If they have shrunk, they're at the foot of the screen, and need room for their shadows. A query
+     can't read a variable, so this is a phone's --pad-height, less half a pixel for rounding. */
   @container (height < 111.5px) {
     .pad { height: calc(100cqh - 8px) }
   }

@@ -54,11 +54,7 @@
 
 /* In a low window, it's no taller than the header and the pads leave room for. */
 @media (min-height: 501px) and (orientation: landscape) {
-  .stage { width: min(100%, (100dvh - 144px) * 960 / 660); margin-inline: auto }
-
-  @media (max-width: 600px) {
-    .stage { width: min(100%, (100dvh - 176px) * 960 / 660) }
-  }
+  .stage { width: min(100%, var(--room-for-stage) * var(--yard-ratio)); margin-inline: auto }
 }
 
 /* On a phone on its side, the caption is tighter, so that a second line clears Ada's head. */
@@ -78,7 +74,7 @@
   .middle {
     position: static;
     order: 1;
-    flex-shrink: 100000;
+    flex-shrink: var(--shrinks-first);
     grid-template-rows: minmax(88px, auto);
     align-items: center;
     height: 124px;
