@@ -77,8 +77,21 @@ fn match_taps(taps: [Tap], grid: Grid) -> Hearing {
 // A tap is a stray if it fell outside the bar, or in a slot that another tap had filled.
 pub fn Hearing.stray_count(self) -> Int {
   claim result == @taps.size - @matches.count(found => found is not none)
+  claim result >= 0
 
+  proof matches_are_no_more_than_taps(@matches, @taps.size)
   @taps.size - sound_count(@pattern)
+}
+
+// No tap fills two slots, so the first `taps` of them fill no more slots than that.
+proof fn matches_are_no_more_than_taps(matches: [Int?], taps: Size) {
+  require every a in 0..matches.size {
+    every b in 0..a { matches[a] is none or matches[a] != matches[b] }
+  }
+
+  claim matches.count(found => found is some(index) and 0 <= index < taps) <= taps
+
+  if taps > 0 { matches_are_no_more_than_taps(matches, taps - 1) }
 }
 
 pub fn Hearing.is_exactly(self, expected: [Sound?]) -> Bool {
@@ -146,7 +159,7 @@ pub fn Hearing.distance_from(self, expected: [Sound?]) -> Int {
   if @is_exactly(expected) { return 0 }
   if @stray_count() == 0 and change_between(expected, @pattern) is not none { return 1 }
 
-  var distance = 2 + @stray_count().abs()
+  var distance = 2 + @stray_count()
   for slot, sound in @pattern {
     if expected.get(slot) != some(sound) { distance += 1 }
   }
