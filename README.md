@@ -32,12 +32,13 @@ time, the verdict comes on the next "1". A tap from then on makes its sound, and
 
 - **If you play late, your bar ends late.** It lasts until half a slot after its last slot is due,
   both at your measured delay and at the delay that this bar is heard with. Later taps aren't
-  judged, and the verdict comes on the next beat. Playing early never brings it forward.
+  judged, and the verdict comes on the next beat, so at Skip, being 200 ms late leaves a dead beat.
+  Playing early never brings it forward.
 - **If you may not have finished, the page waits for your next sound,** until that's half a slot
   overdue, since a delay must never count as a change. It does so when your taps are the start of
   the pattern, played late, with or without a late tap on the count, of any sound. So against
   `C.C.C.C.`, dropping the first clap is answered a beat later than other changes, and so is
-  `K.K.K.` against `K.K.C.`. If your taps aren't yet within a slip of the whole pattern, it also
+  `K.K.K.` against `K.K.C.`. A few changes wait two beats. If your taps aren't yet within a slip of the whole pattern, it also
   waits if they could start a late bar with one slip.
 - **If you haven't played, or have only tapped the count,** the circle waits a beat after the bar's
   end, or later if your measured delay is long. Nothing is counted.
@@ -225,6 +226,7 @@ The first three need you to tap along with the count.
   The pattern itself is still recognized, which measures your delay. Until that's taken, which needs
   two such bars unless it's your first, a real change is refused, or misread if the count and the
   start of your bar make another change. Excusing that tap would let two changes pass for one.
+  Tapping such a late count and nothing else is a miss, and not a silent bar.
 - **If you're also nearly three slots late** (690 ms at Sprint), your turn may end before a sound in
   the bar's last slots.
 - **If you're more than a slot early,** a sound in the first slot comes before the page listens, so a
@@ -273,6 +275,11 @@ The first three need you to tap along with the count.
 - A false start and then the exact pattern, a beat late, can be caught, since it looks the same as a
   late tap on the count. If that's your first measure, your delay is a beat out until you have played
   the pattern twice more.
+- Your first measure is taken however far out it is. If you play your first pattern a whole bar late,
+  then until you have played the pattern twice more, a bar in time is answered five beats late, and
+  one with two mistakes can be taken for silence, so that the miss isn't recorded.
+- The catch that ends a practice shows no marks and doesn't uncover the pattern, since the buttons
+  take the chalk's place at once.
 - A game and its versions are lost on a reload, Start over or Play again, without a warning.
 - An offer with no change, or with more than one, gets one more try.
 - Your last six tries at each kind are kept in the browser. A repeat that has the change right and
