@@ -1,4 +1,4 @@
-import test_tabs { BrowserTab, css, open_blank_tab, wait }
+import test_tabs { BrowserTab, becomes_true, css, open_blank_tab, wait }
 import ./fixtures { miss_of, theos_swap }
 import ./helpers {
   FakeSpeaker, beat, body_sounds, detail, entry, have_a_try, headline, heard, join, join_theos_swap,
@@ -9,6 +9,19 @@ import ./helpers {
 import ./misses { Miss }
 
 with test_tabs, Speaker = FakeSpeaker {}
+
+test "the round in README.md goes as it says" {
+  set_time_limit(120s)
+  tab = join_theos_swap()
+  play(tab, named("S.C.K..."))
+  wait_for(tab, "You caught it!")
+  wait_for(tab, your_offer)
+  play(tab, named("S.C.K.C."))
+  wait_for(tab, "The circle takes your change")
+  expect detail(tab) == "You added a clap on beat 4."
+  expect becomes_true(10s, () => headline(tab).starts_with("Ada"))
+  expect read_chalk(tab) == named("S.C.K.C.")
+}
 
 test "she catches a change and offers her own, and a steady delay counts as neither" {
   set_time_limit(120s)

@@ -68,7 +68,8 @@ pub fn plays_until(attempt: Attempt, expected: [Sound?], measured: Grid) -> Int?
 fn latest_of(times: [Int?]) -> Int? { times.filter_map(time => time).max() }
 
 // How many beats of her count may be among her taps in the bar. There are none if she has been
-// heard to play the pattern. If she's a slip from it, there may be one, and otherwise any number.
+// heard to play the pattern. If she's a slip from it and hasn't landed, there may be one, and
+// otherwise any number.
 fn most_late_beats(attempt: Attempt, heard: Hearing, expected: [Sound?]) -> Size {
   if heard.is_exactly(expected) { return 0 }
   if heard.is_close_to(expected) and not may_complete_pattern(attempt, expected) {

@@ -234,8 +234,8 @@ pub fn Turn.hear_judged(self, expected: [Sound?]) -> Hearing {
   landing.hear_judged(@attempt, expected, @measured_grid())
 }
 
-// Taps that all come before her measured delay were only the count, unless they're near to the
-// pattern.
+// Taps that all come before the bar at her measured delay were only the count, unless they're near
+// to the pattern.
 pub fn Turn.has_tried(self, expected: [Sound?]) -> Bool {
   measured = @measured_grid()
   if @attempt.taps.any(tap => not measured.is_before_bar(tap)) { return true }
