@@ -70,6 +70,14 @@ pub fn play_steadily(take game: Game, count: [Tap], delay: Int, wobbles: [Int]) 
     spec is_later = 4 * (delay - turn.measured_delay) > slot_ms and is_listened_to
     spec in_bar =
       game.turn.attempt.taps.filter(tap => 2 * (tap.at - turn.measured_delay) >= -slot_ms)
+    prove if is_later {
+      on_count.filter(tap => 2 * (tap.at - turn.measured_delay) >= -slot_ms).is_empty()
+    }
+
+    prove if is_later {
+      every tap in played { 2 * (tap.at - turn.measured_delay) >= -slot_ms }
+    }
+
     prove if is_later { identical(in_bar, played) }
     prove if is_later and played.is_empty() { game.turn.attempt.plays_until is none }
     prove if is_later and not played.is_empty() {
