@@ -85,9 +85,10 @@ recognized through a delay is only tested too.
   by the clock and at your measured delay, that your turn ends on the next beat after it stops, and
   that a later tap isn't judged (`turn.stet`). A longer wait is proved only in the steady cases
   above. That a bar in time is answered on the next "1" is only tested.
-- **A landing leaves what's heard as it was, or else makes it the pattern.** This is proved, and so
-  is which taps are landings (`turn.stet`). Which of them complete the pattern, this bar's own
-  delay, and when the verdict then comes are only tested.
+- **A landing leaves what's heard as it was, or else makes it the pattern.** This is proved of any
+  tap after the last slot of a bar that's within a slip of the pattern, and so is that no other tap
+  is a landing (`turn.stet`). Which taps complete the pattern, this bar's own delay, and when the
+  verdict then comes are only tested.
 - **Verdicts follow from what was heard.** It's proved when a repeat is a catch, a slip or a miss,
   when an offer is accepted, and that what was heard is what's passed on and recorded
   (`verdict.stet`, `game.stet`, `chain.stet`).
@@ -96,9 +97,10 @@ recognized through a delay is only tested too.
   `game.stet`). That a bar is measured when it should be, the value, and forgetting it are only
   tested.
 - **The changes that you miss come back.** It's proved that the last six tries are kept, that each
-  missed kind is in the draw, that more misses give more chances, and that six at one kind alone give
-  it at least two in three (`memory.stet`). That the children use the draw, make room and keep their
-  limits is only tested. So is that two rounds in three then test that kind, over many games.
+  missed kind is in the draw, that more misses give more chances, and that six at one kind alone
+  give it at least two in three (`memory.stet`). That the children use the draw, make room and keep
+  their limits is only tested. So is that two rounds in three then test that kind, over many games,
+  at any bar length and whatever you offer.
 - **You practice just what you missed.** It's proved which rounds make an entry and what's in it,
   that its versions are one edit apart, and that the list keeps its order and limit, with no repeats
   (`misses.stet`). Leaving out a damaged entry, starting the one that you chose and taking it off
@@ -186,9 +188,9 @@ warns you instead.
   that tap would let two changes pass for one. Such a count with nothing after it is a miss, and not
   a silent bar. If you're also nearly three slots late (690 ms at Sprint), your turn may end before
   a sound in the bar's last slots.
-- **If you're more than a slot early,** a sound in the first slot comes before the page listens, so a
-  real change can be misread. So can the pattern itself, if you also tapped on the count, or are over
-  a beat and a half early.
+- **If you're more than a slot early,** a sound in the first slot comes before the page listens, so
+  a real change can be misread. So can the pattern itself, if you also tapped on the count, or are
+  over a beat and a half early.
 - **If you're half a slot or more from your measured delay,** a change that fits two stories can be
   misread. If you're late, dropping the last sound of `SSS...` is heard as dropping the first.
 - **A late change can be cut short.** If you're later than measured, and the start of your bar is
